@@ -1,0 +1,26 @@
+# Notes
+
+## Open questions about the spec
+- **Does one bad branch stop the whole run?** The spec says both that the run is released only when
+  it balances, and that balanced branches are released at cutoff. Here the branch is the unit: it's
+  released whole or held whole.
+- **When is cutoff?** When the payroll office sends `CUTOFF`. It's final. Shifts that were held back
+  or are late go in a later run, which accepts earlier dates and knows what has been paid.
+- **What makes two lines the same shift?** The same worker, date and start time. Shifts that only
+  overlap are taken to be different, since paid hours needn't be hours on the clock.
+- **Who gets a shift that two branches send?** Neither. Both are held until one takes it out, since
+  the server can't tell whose amount is right. So one branch's mistake can hold up another.
+- **How does a batch's mismatch point to a page?** One total for the batch can't, if each page
+  agrees with itself. So a batch's cover also lists the totals of each of its pages. That also
+  catches two out-of-date pages whose differences cancel out.
+- **Can an amount be negative?** No. Taking back pay that was released is left to payroll.
+
+## Rules that must always hold
+1. The lines that are released add up exactly to the declared totals of their page, their batch and
+   their branch, in count, hours and cents.
+2. Two page errors that cancel out never make a batch acceptable.
+3. No shift is paid twice, whatever is resent, corrected or renumbered, in one run or across runs.
+4. We're only asked to resend pages that could explain a mismatch.
+5. At cutoff, every branch with nothing wrong is released, and every other is listed with why.
+6. What the server has confirmed survives a crash, and nothing in a run changes after its cutoff.
+7. Only we can send or change our branch's timesheets, and only payroll can release them.
