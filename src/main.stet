@@ -1,4 +1,4 @@
-// payrun --listen HOST:PORT
+// TOKENS=payroll:TOKEN,BRANCH:TOKEN,… [DATA=DIR] payrun --listen HOST:PORT
 //
 // Receives the branches' timesheets for a weekly pay run, and releases those that balance.
 // README.md describes the protocol.
@@ -8,6 +8,7 @@ import system
 import tasks
 import server/listener
 import server/saved_state
+import ./access { Accounts }
 import ./state { database }
 import ./talk
 
@@ -15,13 +16,13 @@ data Options is cli.Cli {
   listen: net.Address,  // where clients connect
 }
 
-fn serve(address: net.Address) {
+fn serve(address: net.Address, accounts: Accounts) {
   has_listened = listener.serve(
     address.host,
     address.port,
     talk.options,
     port => Console.line("listening on {address.line_with_port(port)}"),
-    connection => talk.handle_connection(edit connection),
+    connection => talk.handle_connection(edit connection, accounts),
     talk.send_goodbye,
   )
   if not has_listened { tasks.quit(1) }
@@ -30,5 +31,8 @@ fn serve(address: net.Address) {
 fn main() {
   system.private_file_modes()  // so that this machine's other users can't read anyone's pay
   options = cli.read<Options>("payrun")
-  with saved_state.Store = database.open() { database.upkeep().run(() => serve(options.listen)) }
+  accounts = Accounts.from_env()
+  with saved_state.Store = database.open() {
+    database.upkeep().run(() => serve(options.listen, accounts))
+  }
 }

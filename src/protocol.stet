@@ -5,6 +5,12 @@ import ./state { Week }
 
 pub type Request = open(Week)
 
+// Returns the token in a connection's first line.
+pub fn parse_login(line: [u8]) -> Str? {
+  ["LOGIN", token] = (try line.utf8()).words().list() else return none
+  token
+}
+
 pub fn parse(line: [u8]) -> Request {
   words = (line.utf8() else fail Rejection.unknown_command).words().list()
   request = match words.first() else "" {

@@ -1,8 +1,10 @@
 // Handles one connection. A write gets its reply only once it's safely on disk.
 import error
 import net
+import server/auth_throttle
 import server/listener
 import server/rules
+import ./access { Accounts, Caller }
 import ./protocol { Request }
 import ./rejection { Rejection }
 import ./state { database }
@@ -15,11 +17,12 @@ pub const options: listener.Options = listener.Options {
   shutdown_timeout: 4s,
 }
 
-pub fn handle_connection(edit connection: listener.Connection) {
+pub fn handle_connection(edit connection: listener.Connection, accounts: Accounts) {
+  caller = log_in(edit connection, accounts) else return
   loop {
     connection.mark_idle()  // A shutdown doesn't wait for a connection that is between requests.
     line = connection.read_line(max_line_size)
-    reply = respond(protocol.parse(line)) catch e {
+    reply = respond(caller, protocol.parse(line)) catch e {
       match e {
         // The client may be speaking another protocol, so its later lines mustn't run as commands.
         Rejection(:unknown_command) => return connection.send("ERR unknown_command\n")
@@ -35,7 +38,29 @@ pub fn handle_connection(edit connection: listener.Connection) {
   }
 }
 
-fn respond(request: Request) -> Text {
+// Reads the first line, and replies to it. Returns none unless it's a LOGIN with a valid token.
+fn log_in(edit connection: listener.Connection, accounts: Accounts) -> Caller? {
+  connection.mark_idle()
+  line = connection.read_line(max_line_size)
+  token = protocol.parse_login(line) else {
+    connection.send("ERR login_first\n")
+    return none
+  }
+
+  match auth_throttle.verify_token_text(connection.socket, token, accounts.tokens) {
+    :valid(name) => {
+      connection.send("OK {name}\n")
+      return accounts.caller(name)
+    }
+    :invalid => connection.send("ERR bad_token\n")
+    :try_later => connection.send("ERR busy\n")
+  }
+
+  none
+}
+
+fn respond(caller: Caller, request: Request) -> Text {
+  if not caller.may_make(request) { fail Rejection.forbidden }
   match request {
     :open(week) => database.change(rules.no_caller(), (state, _) => state.open_run(week))
   }
