@@ -1,8 +1,53 @@
 // What a branch sends. Each value's range is part of its type, so it's checked once, where it's
 // read from a request or from the disk.
+import time
+import ./totals { Hours, Totals }
+
+pub const max_lines_per_page = 500
+pub const max_pages_per_batch = 1_000
 
 pub type BranchName = Text where is_branch_name(it)
 
+// A worker's or a client's code. It has no small letters, so that a shift has only one spelling.
+pub type Code = Text where is_code(it)
+
+pub type BatchNumber = Int where 1 <= it
+pub type PageNumber = Int where 1 <= it <= max_pages_per_batch
+pub type MinuteOfDay = Int where 0 <= it < 24 * 60
+pub type ShiftHours = Hours where 0 <= it <= 168
+pub type ShiftCents = Int where 0 <= it <= 100_000_000
+
+// Two lines are for the same shift if these are equal, whatever they pay.
+pub data Shift { worker: Code, date: time.Date, start: MinuteOfDay }
+
+pub data Line { shift: Shift, hours: ShiftHours, cents: ShiftCents }
+
+pub data Page { declared: Totals, lines: List<Line> }
+
+// A batch's cover lists the totals of each of its pages. `received` is the latest copy of the page.
+pub data Slot { listed: Totals, received: Page? }
+
+// One client's pages, numbered from 1.
+pub data Batch { number: BatchNumber, client: Code, declared: Totals, slots: List<Slot> }
+
+pub data BranchHeader { batches: Int, declared: Totals }
+
+// All that a branch has sent for a run. Its batches are in the order that they first arrived.
+pub data BranchFile { branch: BranchName, header: BranchHeader?, batches: List<Batch> }
+
 fn is_branch_name(text: Str) -> Bool {
   1 <= text.size <= 32 and text.bytes.all(c => c is 'a'..='z' | '0'..='9' | '-')
+}
+
+fn is_code(text: Str) -> Bool {
+  1 <= text.size <= 32 and text.bytes.all(c => c is 'A'..='Z' | '0'..='9' | '-')
+}
+
+// What the page's lines really add up to.
+pub fn Page.counted(self) -> Totals {
+  Totals {
+    lines: @lines.size,
+    hours: @lines.sum(line => line.hours),
+    cents: @lines.sum(line => line.cents),
+  }
 }

@@ -1,0 +1,178 @@
+// Checks the control totals of a branch's file at each level, and narrows a mismatch down to the
+// sections that could explain it.
+import ./findings { Finding, PageProblem }
+import ./timesheet { Batch, BranchFile, Line, Page, Slot }
+import ./totals { Totals }
+
+// ## What it means to balance
+// Each level is compared with the lines themselves, and not with the level below it.
+
+pub spec fn lines_in(slot: Slot) -> [Line] {
+  if slot.received is some(page) { page.lines } else { [] }
+}
+
+pub spec fn adds_up(lines: [Line], declared: Totals) -> Bool {
+  lines.size == declared.lines
+    and lines.sum(line => line.hours.units) == declared.hours.units
+    and lines.sum(line => line.cents) == declared.cents
+}
+
+pub spec fn page_balances(slot: Slot) -> Bool {
+  slot.received is some(page)
+    and adds_up(page.lines, page.declared)
+    and adds_up(page.lines, slot.listed)
+}
+
+pub spec fn batch_lines(batch: Batch) -> [Line] { batch.slots.flat_map(slot => lines_in(slot)) }
+
+pub spec fn batch_balances(batch: Batch) -> Bool {
+  every slot in batch.slots { page_balances(slot) } and adds_up(batch_lines(batch), batch.declared)
+}
+
+pub spec fn file_lines(file: BranchFile) -> [Line] {
+  file.batches.flat_map(batch => batch_lines(batch))
+}
+
+pub spec fn file_balances(file: BranchFile) -> Bool {
+  file.header is some(header)
+    and header.batches == file.batches.size
+    and every batch in file.batches { batch_balances(batch) }
+    and adds_up(file_lines(file), header.declared)
+}
+
+// ## The checks
+
+// A cover that doesn't add up is known to be wrong, so it isn't evidence against a page.
+fn page_problem(slot: Slot, trusts_cover: Bool) -> PageProblem? {
+  claim if trusts_cover { (result is none) == page_balances(slot) }
+  claim if page_balances(slot) { result is none }
+
+  page = slot.received else return :missing
+  counted = page.counted()
+  if counted != page.declared { return :off(counted.minus(page.declared)) }
+  if trusts_cover and counted != slot.listed { return :differs(counted.minus(slot.listed)) }
+  none
+}
+
+fn check_pages(batch: Batch, trusts_cover: Bool) -> List<Finding> {
+  claim if trusts_cover {
+    result.is_empty() == every slot in batch.slots { page_balances(slot) }
+  }
+
+  claim every finding in result { blames_fairly(finding, batch) }
+
+  var found = List<Finding>()
+  for index, slot in batch.slots {
+    invariant if trusts_cover {
+      found.is_empty() == every i in 0..index { page_balances(batch.slots[i]) }
+    }
+
+    invariant every finding in found { blames_fairly(finding, batch) }
+
+    if page_problem(slot, trusts_cover) is some(problem) {
+      found.push(:page(batch.number, index + 1, problem))
+    }
+  }
+
+  found
+}
+
+// If the finding asks for a page, it's one of this batch's that doesn't balance.
+spec fn blames_fairly(finding: Finding, batch: Batch) -> Bool {
+  if finding is :page(batch_number, number, _) {
+    batch_number == batch.number
+      and 1 <= number <= batch.slots.size
+      and not page_balances(batch.slots[number - 1])
+  }
+}
+
+fn check_batch(batch: Batch) -> List<Finding> {
+  // A batch passes only if each page does by itself, so errors can't cancel out.
+  claim result.is_empty() == batch_balances(batch)
+  claim every finding in result { blames_fairly(finding, batch) }
+
+  listed = totals.sum(batch.slots.map(slot => slot.listed))
+  proof pieces_add_up(batch.slots, slot => lines_in(slot), slot => slot.listed, listed)
+  if listed == batch.declared { return check_pages(batch, true) }
+
+  var found: List<Finding> = [:cover_off(batch.number, listed.minus(batch.declared))]
+  found.append(check_pages(batch, false))
+  found
+}
+
+// No page can explain this mismatch by itself, since changing it would unbalance its batch.
+fn check_header(file: BranchFile) -> Finding? {
+  claim if every batch in file.batches { batch_balances(batch) } {
+    (result is none) == file_balances(file)
+  }
+
+  claim result is not some(:page(_, _, _))
+
+  header = file.header else return :header_missing
+  covers = totals.sum(file.batches.map(batch => batch.declared))
+  proof pieces_add_up(file.batches, batch => batch_lines(batch), batch => batch.declared, covers)
+  if file.batches.size == header.batches and covers == header.declared { return none }
+  :header_off(file.batches.size - header.batches, covers.minus(header.declared))
+}
+
+pub fn check_totals(file: BranchFile) -> List<Finding> {
+  // **Totals.** There's nothing to ask for exactly when the lines add up at every level.
+  claim result.is_empty() == file_balances(file)
+
+  // **Requests.** A page that agrees with its own totals and its batch's cover isn't asked for.
+  claim every finding in result {
+    if finding is :page(_, _, _) {
+      any batch in file.batches { blames_fairly(finding, batch) }
+    }
+  }
+
+  var found = List<Finding>()
+  for index, batch in file.batches {
+    invariant found.is_empty() == every i in 0..index { batch_balances(file.batches[i]) }
+    invariant every finding in found {
+      any i in 0..index { blames_fairly(finding, file.batches[i]) }
+    }
+
+    found.append(check_batch(batch))
+  }
+
+  if check_header(file) is some(finding) { found.push(finding) }
+  found
+}
+
+// If each piece's lines add up to its totals, all of the lines add up to the sum of those.
+proof fn pieces_add_up<T: Exact>(
+  pieces: [T],
+  lines_of: fn(T) -> [Line],
+  totals_of: fn(T) -> Totals,
+  sum: Totals,
+) {
+  require sum.lines == pieces.map(totals_of).sum(part => part.lines)
+  require sum.hours.units == pieces.map(totals_of).sum(part => part.hours.units)
+  require sum.cents == pieces.map(totals_of).sum(part => part.cents)
+  claim if every piece in pieces { adds_up(lines_of(piece), totals_of(piece)) } {
+    adds_up(pieces.flat_map(lines_of), sum)
+  }
+
+  if every piece in pieces { adds_up(lines_of(piece), totals_of(piece)) } {
+    sums_of_pieces(pieces, lines_of, totals_of)
+  }
+}
+
+proof fn sums_of_pieces<T: Exact>(
+  pieces: [T],
+  lines_of: fn(T) -> [Line],
+  totals_of: fn(T) -> Totals,
+) {
+  require every piece in pieces { adds_up(lines_of(piece), totals_of(piece)) }
+
+  spec lines = pieces.flat_map(lines_of)
+  spec parts = pieces.map(totals_of)
+  claim lines.size == parts.sum(part => part.lines)
+  claim lines.sum(line => line.hours.units) == parts.sum(part => part.hours.units)
+  claim lines.sum(line => line.cents) == parts.sum(part => part.cents)
+
+  if pieces.size > 0 {
+    sums_of_pieces(pieces[..pieces.size - 1], lines_of, totals_of)
+  }
+}

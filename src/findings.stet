@@ -1,0 +1,15 @@
+// What the server asks a branch to send, and why. Each finding is a reason to hold the branch back.
+import ./timesheet { BatchNumber }
+import ./totals { Totals }
+
+// Each Totals is a difference: what was added up, less what was declared for it.
+pub type PageProblem =
+  | missing
+  | off(Totals)      // Its lines don't add up to its own totals.
+  | differs(Totals)  // They do, but its batch's cover lists other totals for it.
+
+pub type Finding =
+  | page(batch: BatchNumber, number: Int, problem: PageProblem)
+  | cover_off(batch: BatchNumber, gap: Totals)  // The listed pages don't add up to the batch.
+  | header_missing
+  | header_off(batches: Int, gap: Totals)  // The batches don't add up to the branch.
