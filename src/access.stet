@@ -1,6 +1,6 @@
 // Who may do what.
 import server/config
-import ./protocol { Request }
+import ./rejection { Rejection }
 import ./timesheet { BranchName }
 
 // The token with this name is the payroll office's. Every other token's name is a branch's.
@@ -31,8 +31,12 @@ pub fn Accounts.caller(self, name: Str) -> Caller {
   :branch(BranchName.of(name) else panic("the names were checked at startup"))
 }
 
-pub fn Caller.may_make(self, request: Request) -> Bool {
-  match request {
-    :open(_) => self is :payroll
-  }
+pub fn Caller.check_is_payroll(self) {
+  if self is not :payroll { fail Rejection.forbidden }
+}
+
+// Returns the branch whose file the caller may change. A request can't name another.
+pub fn Caller.own_branch(self) -> BranchName {
+  :branch(name) = self else fail Rejection.forbidden
+  name
 }

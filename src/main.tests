@@ -77,3 +77,28 @@ test "the server doesn't start without a token for payroll, or with a bad name f
     expect since.exit_codes() == [2]
   })
 }
+
+test "a section needs its run and its cover, and a bad one leaves the connection usable" {
+  with_server(() => {
+    cover = "BATCH 2027-01-10 7 ACME 1 8 100\n1 8 100\nEND"
+    body = "W1 2027-01-04 09:00 8 100\nEND"
+    expect send("north", cover) == "ERR no_such_run"
+    expect send("payroll", "OPEN 2027-01-10") == "OK"
+    expect send("payroll", cover) == "ERR forbidden"
+    expect send("north", cover) == "OK"
+
+    expect send("south", "PAGE 2027-01-10 7 1 1 8 100\n{body}") == "ERR no_such_batch"
+    expect send("south", "DROP 2027-01-10 7") == "ERR no_such_batch"
+    expect send("north", "PAGE 2027-01-10 7 2 1 8 100\n{body}") == "ERR no_such_page"
+    expect send("north", "PAGE 2027-01-10 7\n{body}") == "ERR bad_arguments"
+    expect send("north", "PAGE 2027-01-10 7 1 1 8 100\nDROP 2027-01-10 7\nEND") == "ERR bad_line 1"
+    expect send("north", "PAGE 2027-01-10 7 1 1 8 100\n{body}") == "OK"
+  })
+}
+
+test "a page that's too long closes the connection" {
+  with_server(() => {
+    lines = "W1 2027-01-04 09:00 8 100\n".repeat(501)
+    expect_last_reply("north", "PAGE 2027-01-10 7 1 1 8 100\n{lines}END\n", "ERR too_long\n")
+  })
+}

@@ -1,9 +1,25 @@
 // Turns what a client sends into a request.
 import time
 import ./rejection { Rejection }
-import ./state { Week }
+import ./timesheet {
+  BatchNumber, BranchHeader, Code, Cover, Line, Page, PageNumber, Shift, ShiftCents, ShiftHours,
+  Week,
+}
+import ./totals { Hours, Totals }
 
-pub type Request = open(Week)
+// These are far above what a branch can send, and low enough that adding them up can't overflow.
+const max_declared_count = 1_000_000_000
+const max_declared_hours: Hours = 1_000_000_000
+const max_declared_cents = 1_000_000_000_000_000
+
+// A change to the sender's own file.
+pub type Section =
+  | header(BranchHeader)
+  | cover(batch: BatchNumber, cover: Cover)
+  | page(batch: BatchNumber, number: PageNumber, page: Page)
+  | drop(batch: BatchNumber)
+
+pub type Request = open(Week) | send(Week, Section)
 
 // Returns the token in a connection's first line.
 pub fn parse_login(line: [u8]) -> Str? {
@@ -11,17 +27,129 @@ pub fn parse_login(line: [u8]) -> Str? {
   token
 }
 
-pub fn parse(line: [u8]) -> Request {
-  words = (line.utf8() else fail Rejection.unknown_command).words().list()
-  request = match words.first() else "" {
-    "OPEN" => parse_open(words[1..])
+// If a body follows this line, returns how many lines it may have before its END.
+pub fn max_body_lines(line: [u8]) -> Int? {
+  match line.utf8_lossy().words().first() else "" {
+    "BATCH" => timesheet.max_pages_per_batch
+    "PAGE" => timesheet.max_lines_per_page
+    else => none
+  }
+}
+
+pub fn ends_body(line: [u8]) -> Bool { line.trim() == "END" }
+
+// A byte that isn't UTF-8 becomes a character that no argument accepts.
+pub fn parse(line: [u8], body: [List<u8>]) -> Request {
+  text = line.utf8_lossy()
+  words = text.words().list()
+  command = words.first() else fail Rejection.unknown_command
+  arguments = words[1..]
+  request: Request? = match command {
+    "OPEN" => parse_week(arguments).map(week => Request.open(week))
+    "BRANCH" => parse_header(arguments)
+    "BATCH" => parse_cover(arguments, body)
+    "PAGE" => parse_page(arguments, body)
+    "DROP" => parse_drop(arguments)
     else => fail Rejection.unknown_command
   }
 
   request else fail Rejection.bad_arguments
 }
 
-fn parse_open(words: [Str]) -> Request? {
-  [week] = words else return none
-  :open(try time.Date.parse(week))
+// ## Commands
+
+fn parse_week(arguments: [Str]) -> Week? {
+  [week] = arguments else return none
+  time.Date.parse(week)
+}
+
+fn parse_header(arguments: [Str]) -> Request? {
+  [week, batches, ..] = arguments else return none
+  header = BranchHeader {
+    batches: try parse_up_to(batches, max_declared_count),
+    declared: try parse_totals(arguments[2..]),
+  }
+
+  :send(try time.Date.parse(week), :header(header))
+}
+
+fn parse_cover(arguments: [Str], body: [List<u8>]) -> Request? {
+  [week, batch, client, ..] = arguments else return none
+  run = try time.Date.parse(week)
+  number = try parse_batch_number(batch)
+  cover = Cover {
+    client: try Code.of(client),
+    declared: try parse_totals(arguments[3..]),
+    listed: parse_body(body, words => parse_totals(words)),
+  }
+
+  :send(run, :cover(number, cover))
+}
+
+fn parse_page(arguments: [Str], body: [List<u8>]) -> Request? {
+  [week, batch, page, ..] = arguments else return none
+  run = try time.Date.parse(week)
+  batch_number = try parse_batch_number(batch)
+  number = try PageNumber.of(try page.parse_digits(10))
+  declared = try parse_totals(arguments[3..])
+  lines = parse_body(body, words => parse_line(words, run))
+  :send(run, :page(batch_number, number, Page { declared, lines }))
+}
+
+fn parse_drop(arguments: [Str]) -> Request? {
+  [week, batch] = arguments else return none
+  :send(try time.Date.parse(week), :drop(try parse_batch_number(batch)))
+}
+
+// ## Their parts
+
+fn parse_body<T: Owned>(body: [List<u8>], parse_words: fn([Str]) -> T?) -> List<T> {
+  var items = List<T>()
+  for index, line in body {
+    text = line.utf8_lossy()
+    items.push(parse_words(text.words().list()) else fail Rejection.bad_line(index + 1))
+  }
+
+  items
+}
+
+// A shift may be from before the run's week, since it may have been held back, but not after it.
+fn parse_line(words: [Str], week: Week) -> Line? {
+  [worker, date, start, hours, cents] = words else return none
+  if start.size != "HH:MM".size { return none }
+  time_of_day = try time.TimeOfDay.parse(start)
+  shift = Shift {
+    worker: try Code.of(worker),
+    date: try time.Date.parse(date),
+    start: time_of_day.hour * 60 + time_of_day.minute,
+  }
+
+  if shift.date > week { return none }
+  Line {
+    shift,
+    hours: try ShiftHours.of(try parse_hours(hours)),
+    cents: try ShiftCents.of(try cents.parse_digits(10)),
+  }
+}
+
+fn parse_totals(words: [Str]) -> Totals? {
+  [lines, hours, cents] = words else return none
+  Totals {
+    lines: try parse_up_to(lines, max_declared_count),
+    hours: try parse_hours(hours),
+    cents: try parse_up_to(cents, max_declared_cents),
+  }
+}
+
+fn parse_batch_number(word: Str) -> BatchNumber? { BatchNumber.of(try word.parse_digits(10)) }
+
+fn parse_up_to(word: Str, highest: Int) -> Int? {
+  number = try word.parse_digits(10)
+  if number <= highest { number } else { none }
+}
+
+fn parse_hours(word: Str) -> Hours? {
+  if not word.bytes.all(c => c is '0'..='9' | '.') { return none }  // No sign, and no exponent.
+  hours = try Hours.read(word)
+  if hours <= max_declared_hours { hours } else { none }
 }

@@ -2,8 +2,14 @@
 pub type Rejection =
   | unknown_command  // There's no such command.
   | bad_arguments    // An argument is missing, malformed or out of range.
+  | bad_line(Int)    // The same is true of this line of the body, counting from 1.
   | forbidden        // The caller may not do that.
   | run_exists       // That week's run was opened before.
+  | no_such_run      // That week's run hasn't been opened.
+  | no_such_batch    // The branch has no cover with that number.
+  | no_such_page     // The batch's cover doesn't list that many pages.
 
 // The reply that the client gets.
-pub fn Rejection.reply(self) -> Text { "ERR {@name}" }
+pub fn Rejection.reply(self) -> Text {
+  if self is :bad_line(number) { "ERR bad_line {number}" } else { "ERR {self}" }
+}

@@ -15,6 +15,7 @@ pub const options: listener.Options = listener.Options {
   idle_timeout: 5m,
   request_read_timeout: 1m,
   shutdown_timeout: 4s,
+  memory_per_connection: 512 << 10,  // This fits the longest body.
 }
 
 pub fn handle_connection(edit connection: listener.Connection, accounts: Accounts) {
@@ -22,7 +23,10 @@ pub fn handle_connection(edit connection: listener.Connection, accounts: Account
   loop {
     connection.mark_idle()  // A shutdown doesn't wait for a connection that is between requests.
     line = connection.read_line(max_line_size)
-    reply = respond(caller, protocol.parse(line)) catch e {
+    var body = List<List<u8>>()
+    if protocol.max_body_lines(line) is some(limit) { body = read_body(edit connection, limit) }
+
+    reply = respond(caller, protocol.parse(line, body)) catch e {
       match e {
         // The client may be speaking another protocol, so its later lines mustn't run as commands.
         Rejection(:unknown_command) => return connection.send("ERR unknown_command\n")
@@ -59,13 +63,30 @@ fn log_in(edit connection: listener.Connection, accounts: Accounts) -> Caller? {
   none
 }
 
-fn respond(caller: Caller, request: Request) -> Text {
-  if not caller.may_make(request) { fail Rejection.forbidden }
-  match request {
-    :open(week) => database.change(rules.no_caller(), (state, _) => state.open_run(week))
+// The whole body is read before any of it is judged, so a bad line can't be taken for a command.
+fn read_body(edit connection: listener.Connection, max_lines: Int) -> List<List<u8>> {
+  var body = List<List<u8>>()
+  loop {
+    line = connection.read_line(max_line_size)
+    if protocol.ends_body(line) { return body }
+    if body.size == max_lines { fail listener.EndReason.too_long }
+    body.push(line)
   }
+}
 
-  "OK"
+fn respond(caller: Caller, request: Request) -> Text {
+  match request {
+    :open(week) => {
+      caller.check_is_payroll()
+      database.change(rules.no_caller(), (state, _) => state.open_run(week))
+      "OK"
+    }
+    :send(week, section) => {
+      branch = caller.own_branch()
+      database.change(rules.no_caller(), (state, _) => state.receive(week, branch, section))
+      "OK"
+    }
+  }
 }
 
 // The listener calls this whenever a connection ends, unless handle_connection returned normally.

@@ -6,6 +6,9 @@ import ./totals { Hours, Totals }
 pub const max_lines_per_page = 500
 pub const max_pages_per_batch = 1_000
 
+// A run is named by the last day of its week.
+pub type Week = time.Date
+
 pub type BranchName = Text where is_branch_name(it)
 
 // A worker's or a client's code. It has no small letters, so that a shift has only one spelling.
@@ -24,7 +27,10 @@ pub data Line { shift: Shift, hours: ShiftHours, cents: ShiftCents }
 
 pub data Page { declared: Totals, lines: List<Line> }
 
-// A batch's cover lists the totals of each of its pages. `received` is the latest copy of the page.
+// A batch's cover declares its totals, and lists those of each of its pages.
+pub data Cover { client: Code, declared: Totals, listed: List<Totals> }
+
+// A page's entry on the cover, and the latest copy of the page itself.
 pub data Slot { listed: Totals, received: Page? }
 
 // One client's pages, numbered from 1.

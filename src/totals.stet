@@ -1,9 +1,12 @@
 // Control totals: a count of lines, and the sums of their hours and of their cents.
+import bytes { Bytes }
 
 pub type Hours = Decimal(2)
 
 // The difference between two of these is also a Totals, whose numbers may be negative.
 pub data Totals { lines: Int = 0, hours: Hours = 0, cents: Int = 0 }
+
+pub Totals is Bytes
 
 pub fn Totals.minus(self, other: Totals) -> Totals {
   Totals { lines: @lines - other.lines, hours: @hours - other.hours, cents: @cents - other.cents }
