@@ -40,3 +40,9 @@ pub fn Caller.own_branch(self) -> BranchName {
   :branch(name) = self else fail Rejection.forbidden
   name
 }
+
+pub fn Caller.check_may_read(self, branch: BranchName) {
+  claim succeeds == (self is :payroll or self == :branch(branch))
+
+  if self is :branch(own) and own != branch { fail Rejection.forbidden }
+}

@@ -2,8 +2,8 @@
 import time
 import ./rejection { Rejection }
 import ./timesheet {
-  BatchNumber, BranchHeader, Code, Cover, Line, Page, PageNumber, Shift, ShiftCents, ShiftHours,
-  Week,
+  BatchNumber, BranchHeader, BranchName, Code, Cover, Line, Page, PageNumber, Shift, ShiftCents,
+  ShiftHours, Week,
 }
 import ./totals { Hours, Totals }
 
@@ -19,7 +19,11 @@ pub type Section =
   | page(batch: BatchNumber, number: PageNumber, page: Page)
   | drop(batch: BatchNumber)
 
-pub type Request = open(Week) | send(Week, Section)
+pub type Command = open(Week) | send(Week, Section)
+pub type Query = status(Week, BranchName)
+
+// A command changes the state, and a query only reads it.
+pub type Request = command(Command) | query(Query)
 
 // Returns the token in a connection's first line.
 pub fn parse_login(line: [u8]) -> Str? {
@@ -42,18 +46,23 @@ pub fn ends_body(line: [u8]) -> Bool { line.trim() == "END" }
 pub fn parse(line: [u8], body: [List<u8>]) -> Request {
   text = line.utf8_lossy()
   words = text.words().list()
-  command = words.first() else fail Rejection.unknown_command
-  arguments = words[1..]
-  request: Request? = match command {
-    "OPEN" => parse_week(arguments).map(week => Request.open(week))
-    "BRANCH" => parse_header(arguments)
-    "BATCH" => parse_cover(arguments, body)
-    "PAGE" => parse_page(arguments, body)
-    "DROP" => parse_drop(arguments)
+  name = words.first() else fail Rejection.unknown_command
+  parse_request(name, words[1..], body) else fail Rejection.bad_arguments
+}
+
+fn parse_request(name: Str, arguments: [Str], body: [List<u8>]) -> Request? {
+  match name {
+    "OPEN" => :command(:open(try parse_week(arguments)))
+    "BRANCH" => :command(try parse_header(arguments))
+    "BATCH" => :command(try parse_cover(arguments, body))
+    "PAGE" => :command(try parse_page(arguments, body))
+    "DROP" => :command(try parse_drop(arguments))
+    "STATUS" => {
+      (week, branch) = try parse_week_and_branch(arguments)
+      :query(:status(week, branch))
+    }
     else => fail Rejection.unknown_command
   }
-
-  request else fail Rejection.bad_arguments
 }
 
 // ## Commands
@@ -63,7 +72,12 @@ fn parse_week(arguments: [Str]) -> Week? {
   time.Date.parse(week)
 }
 
-fn parse_header(arguments: [Str]) -> Request? {
+fn parse_week_and_branch(arguments: [Str]) -> (Week, BranchName)? {
+  [week, branch] = arguments else return none
+  (try time.Date.parse(week), try BranchName.of(branch))
+}
+
+fn parse_header(arguments: [Str]) -> Command? {
   [week, batches, ..] = arguments else return none
   header = BranchHeader {
     batches: try parse_up_to(batches, max_declared_count),
@@ -73,7 +87,7 @@ fn parse_header(arguments: [Str]) -> Request? {
   :send(try time.Date.parse(week), :header(header))
 }
 
-fn parse_cover(arguments: [Str], body: [List<u8>]) -> Request? {
+fn parse_cover(arguments: [Str], body: [List<u8>]) -> Command? {
   [week, batch, client, ..] = arguments else return none
   run = try time.Date.parse(week)
   number = try parse_batch_number(batch)
@@ -86,7 +100,7 @@ fn parse_cover(arguments: [Str], body: [List<u8>]) -> Request? {
   :send(run, :cover(number, cover))
 }
 
-fn parse_page(arguments: [Str], body: [List<u8>]) -> Request? {
+fn parse_page(arguments: [Str], body: [List<u8>]) -> Command? {
   [week, batch, page, ..] = arguments else return none
   run = try time.Date.parse(week)
   batch_number = try parse_batch_number(batch)
@@ -96,7 +110,7 @@ fn parse_page(arguments: [Str], body: [List<u8>]) -> Request? {
   :send(run, :page(batch_number, number, Page { declared, lines }))
 }
 
-fn parse_drop(arguments: [Str]) -> Request? {
+fn parse_drop(arguments: [Str]) -> Command? {
   [week, batch] = arguments else return none
   :send(try time.Date.parse(week), :drop(try parse_batch_number(batch)))
 }

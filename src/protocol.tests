@@ -5,7 +5,7 @@ fn parse_text(text: Str) -> Request {
 
 test "a page is read with its totals and its lines" {
   request = parse_text("PAGE 2027-01-10 7 2 1 7.5 11250\nW-1  2027-01-10 09:30 7.50 11251")
-  :send(week, :page(7, 2, page)) = request else panic("it isn't page 2 of batch 7")
+  :command(:send(week, :page(7, 2, page))) = request else panic("it isn't page 2 of batch 7")
   expect "{week}" == "2027-01-10"
   expect page.declared == Totals { lines: 1, hours: 7.5, cents: 11_250 }
   expect page.lines
@@ -14,7 +14,7 @@ test "a page is read with its totals and its lines" {
 
 test "a cover is read with the totals of each page" {
   request = parse_text("BATCH 2027-01-10 7 ACME 3 24 360\n1 8 120\n2 16 240")
-  :send(_, :cover(7, cover)) = request else panic("it isn't batch 7's cover")
+  :command(:send(_, :cover(7, cover))) = request else panic("it isn't batch 7's cover")
   expect cover.client == "ACME"
   expect cover.declared == Totals { lines: 3, hours: 24, cents: 360 }
   expect cover.listed.map(listed => "{listed}") == ["1 8.00 120", "2 16.00 240"]

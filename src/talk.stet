@@ -5,6 +5,7 @@ import server/auth_throttle
 import server/listener
 import server/rules
 import ./access { Accounts, Caller }
+import ./commands
 import ./protocol { Request }
 import ./rejection { Rejection }
 import ./state { database }
@@ -26,7 +27,7 @@ pub fn handle_connection(edit connection: listener.Connection, accounts: Account
     var body = List<List<u8>>()
     if protocol.max_body_lines(line) is some(limit) { body = read_body(edit connection, limit) }
 
-    reply = respond(caller, protocol.parse(line, body)) catch e {
+    reply = respond(caller, protocol.parse(line, body), accounts) catch e {
       match e {
         // The client may be speaking another protocol, so its later lines mustn't run as commands.
         Rejection(:unknown_command) => return connection.send("ERR unknown_command\n")
@@ -74,18 +75,12 @@ fn read_body(edit connection: listener.Connection, max_lines: Int) -> List<List<
   }
 }
 
-fn respond(caller: Caller, request: Request) -> Text {
+fn respond(caller: Caller, request: Request, accounts: Accounts) -> Text {
   match request {
-    :open(week) => {
-      caller.check_is_payroll()
-      database.change(rules.no_caller(), (state, _) => state.open_run(week))
-      "OK"
-    }
-    :send(week, section) => {
-      branch = caller.own_branch()
-      database.change(rules.no_caller(), (state, _) => state.receive(week, branch, section))
-      "OK"
-    }
+    :query(query) => commands.answer(database.state(), caller, query)
+    :command(command) => database.change(rules.no_caller(), (state, _) => {
+      commands.apply(edit state, caller, command, accounts.branches)
+    })
   }
 }
 

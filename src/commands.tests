@@ -1,0 +1,91 @@
+import ./protocol
+import ./samples { batch, cover, header, page, week }
+
+const north: Caller = :branch("north")
+const south: Caller = :branch("south")
+
+// Handles a request as talk.stet does, but with no connection and no disk.
+pub fn send(edit state: State, caller: Caller, text: Str) -> Text {
+  lines = text.lines().map(line => copy line.bytes)
+  body = lines[1..].filter(line => not protocol.ends_body(line))
+  var draft = copy state
+  reply = respond(edit draft, caller, lines[0], body) catch reason { return reason.reply() }
+  state = draft
+  reply
+}
+
+fn respond(edit state: State, caller: Caller, line: [u8], body: [List<u8>]) -> Text {
+  match protocol.parse(line, body) {
+    :command(command) => apply(edit state, caller, command, ["north", "south"])
+    :query(query) => answer(state, caller, query)
+  }
+}
+
+fn opened() -> State {
+  var state = State.new()
+  expect send(edit state, :payroll, "OPEN {week}") == "OK"
+  state
+}
+
+fn send_all(edit state: State, caller: Caller, sections: [Text]) {
+  for section in sections { expect send(edit state, caller, section) == "OK" }
+}
+
+// The lines of a branch's status, apart from its list of batches and the END.
+fn status(edit state: State, branch: Str, run: Str = week) -> List<Text> {
+  reply = send(edit state, :payroll, "STATUS {run} {branch}")
+  reply.lines()
+    .filter(line => not line.starts_with("BATCH") and line != "END")
+    .map(line => copy line)
+}
+
+test "a branch is told what's still to send, until it balances" {
+  var state = opened()
+  expect status(edit state, "north") == ["OK unbalanced", "SEND BRANCH missing"]
+
+  send_all(edit state, north, [header(1, [("A", 100), ("B", 200)])])
+  expect status(edit state, "north") == ["OK unbalanced", "SEND BRANCH off -1 -2 -16.00 -300"]
+
+  send_all(edit state, north, [cover(7, [[("A", 100)], [("B", 200)]]), page(7, 2, [("B", 200)])])
+  expect status(edit state, "north") == ["OK unbalanced", "SEND PAGE 7 1 missing"]
+
+  send_all(edit state, north, [page(7, 1, [("A", 100)]).replace("09:00 8 100", "09:00 7.5 110")])
+  expect status(edit state, "north") == ["OK unbalanced", "SEND PAGE 7 1 off 0 -0.50 10"]
+
+  send_all(edit state, north, [page(7, 1, [("A", 100)])])
+  expect send(edit state, north, "STATUS {week} north")
+    == "OK balanced\nBATCH 7 ACME 2 16.00 300\nEND"
+}
+
+test "a corrected page replaces the old one, and balances once the totals above it follow" {
+  var state = opened()
+  send_all(edit state, north, batch(7, [[("A", 100)]]) + [header(1, [("A", 100)])])
+  send_all(edit state, north, [page(7, 1, [("A", 130)]), page(7, 1, [("A", 130)])])
+  expect status(edit state, "north") == ["OK unbalanced", "SEND PAGE 7 1 differs 0 0.00 30"]
+
+  send_all(edit state, north, [cover(7, [[("A", 130)]])])
+  expect status(edit state, "north") == ["OK unbalanced", "SEND BRANCH off 0 0 0.00 30"]
+
+  send_all(edit state, north, [header(1, [("A", 130)])])
+  expect status(edit state, "north") == ["OK balanced"]
+}
+
+test "pages that a shorter cover or a DROP removed don't come back" {
+  var state = opened()
+  both = cover(7, [[("A", 100)], [("B", 200)]])
+  send_all(edit state, north, batch(7, [[("A", 100)], [("B", 200)]]))
+  send_all(edit state, north, [header(1, [("A", 100), ("B", 200)]), cover(7, [[("A", 100)]]), both])
+  expect status(edit state, "north") == ["OK unbalanced", "SEND PAGE 7 2 missing"]
+
+  send_all(edit state, north, ["DROP {week} 7", both])
+  expect status(edit state, "north")
+    == ["OK unbalanced", "SEND PAGE 7 1 missing", "SEND PAGE 7 2 missing"]
+}
+
+test "a branch sees only its own status" {
+  var state = opened()
+  expect send(edit state, south, "STATUS {week} north") == "ERR forbidden"
+  expect send(edit state, south, "STATUS {week} west") == "ERR forbidden"
+  expect send(edit state, :payroll, "STATUS {week} west") == "ERR no_such_branch"
+  expect send(edit state, south, "STATUS 2027-01-17 south") == "ERR no_such_run"
+}

@@ -1,0 +1,30 @@
+// Writes the replies that have more than one line. Each begins with OK and ends with END.
+import ./audit { Report }
+import ./findings { Finding, PageProblem }
+
+pub fn status(report: Report) -> Text {
+  var reply = "OK {if report.is_clean() { "balanced" } else { "unbalanced" }}\n"
+  for batch in report.batches {
+    reply.add("BATCH {batch.number} {batch.client} {batch.declared}\n")
+  }
+
+  for finding in report.findings { reply.add("SEND {describe(finding)}\n") }
+  reply + "END"
+}
+
+fn describe(finding: Finding) -> Text {
+  match finding {
+    :page(batch, number, problem) => "PAGE {batch} {number} {describe_problem(problem)}"
+    :cover_off(batch, gap) => "BATCH {batch} off {gap}"
+    :header_missing => "BRANCH missing"
+    :header_off(batches, gap) => "BRANCH off {batches} {gap}"
+  }
+}
+
+fn describe_problem(problem: PageProblem) -> Text {
+  match problem {
+    :missing => "missing"
+    :off(gap) => "off {gap}"
+    :differs(gap) => "differs {gap}"
+  }
+}
