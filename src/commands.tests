@@ -89,3 +89,43 @@ test "a branch sees only its own status" {
   expect send(edit state, :payroll, "STATUS {week} west") == "ERR no_such_branch"
   expect send(edit state, south, "STATUS 2027-01-17 south") == "ERR no_such_run"
 }
+
+// ## Resent batches
+
+test "a batch that's resent under a new number is counted once, however it's split into pages" {
+  var state = opened()
+  send_all(edit state, north, batch(7, [[("A", 100)], [("B", 200)]]))
+  send_all(edit state, north, batch(3, [[("B", 200), ("A", 100)]]))
+  send_all(edit state, north, [header(1, [("A", 100), ("B", 200)])])
+  expect send(edit state, north, "STATUS {week} north")
+    == "OK balanced\nBATCH 3 ACME 2 16.00 300\nRESENT 7 AS 3\nEND"
+
+  // A late repeat of the old batch doesn't make it the newer one.
+  send_all(edit state, north, batch(7, [[("A", 100)], [("B", 200)]]))
+  expect status(edit state, "north") == ["OK balanced", "RESENT 7 AS 3"]
+}
+
+test "a branch whose totals count a resent batch twice doesn't balance" {
+  var state = opened()
+  send_all(edit state, north, batch(7, [[("A", 100)]]) + batch(8, [[("A", 100)]]))
+  send_all(edit state, north, [header(2, [("A", 100), ("A", 100)])])
+  expect status(edit state, "north")
+    == ["OK unbalanced", "RESENT 7 AS 8", "SEND BRANCH off -1 -1 -8.00 -100"]
+}
+
+test "a resend replaces a batch that was cut short or had the wrong pay" {
+  var state = opened()
+  send_all(edit state, north, [cover(7, [[("A", 100)], [("B", 200)]]), page(7, 1, [("A", 100)])])
+  send_all(edit state, north, batch(8, [[("A", 100)], [("B", 200)]]))
+  send_all(edit state, north, batch(9, [[("A", 150)], [("B", 200)]]))
+  send_all(edit state, north, [header(1, [("A", 150), ("B", 200)])])
+  expect status(edit state, "north") == ["OK balanced", "RESENT 7 AS 9", "RESENT 8 AS 9"]
+}
+
+test "batches with the same totals but other shifts both count, and so does one with no lines yet" {
+  var state = opened()
+  send_all(edit state, north, [cover(6, [[("C", 100)]])])
+  send_all(edit state, north, batch(7, [[("A", 100)]]) + batch(8, [[("B", 100)]]))
+  send_all(edit state, north, [header(3, [("A", 100), ("B", 100), ("C", 100)])])
+  expect status(edit state, "north") == ["OK unbalanced", "SEND PAGE 6 1 missing"]
+}

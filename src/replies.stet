@@ -8,6 +8,10 @@ pub fn status(report: Report) -> Text {
     reply.add("BATCH {batch.number} {batch.client} {batch.declared}\n")
   }
 
+  for resend in report.resends {
+    reply.add("RESENT {resend.old_number} AS {resend.new_number}\n")
+  }
+
   for finding in report.findings { reply.add("SEND {describe(finding)}\n") }
   reply + "END"
 }

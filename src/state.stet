@@ -111,7 +111,7 @@ fn State.file(self, week: Week, branch: BranchName, header: BranchHeader?) -> Br
 fn State.batch(self, week: Week, branch: BranchName, number: BatchNumber, cover: Cover) -> Batch {
   var slots = List<Slot>()
   for index, listed in cover.listed {
-    slots.push(Slot { listed, received: @pages.get((week, branch, number, index + 1)) })
+    slots.push(Slot { listed, received: @pages.get((week, branch, number, PageNumber(index + 1))) })
   }
 
   Batch { number, client: cover.client, declared: cover.declared, slots }

@@ -57,3 +57,12 @@ pub fn Page.counted(self) -> Totals {
     cents: @lines.sum(line => line.cents),
   }
 }
+
+// The page's lines, or none of them if it hasn't arrived.
+pub fn Slot.lines(self) -> [Line] {
+  if @received is some(page) { page.lines } else { [] }
+}
+
+pub fn Batch.shifts(self) -> List<Shift> {
+  @slots.flat_map(slot => slot.lines().map(line => line.shift))
+}
