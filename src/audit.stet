@@ -1,34 +1,48 @@
 // Works out, from all that the branches have sent for a run, what holds each of them back.
-import ./balance
+import ./balance { file_balances }
+import ./duplicates { searched_in, times_sent, Sightings }
 import ./findings { Finding }
 import ./resends { Resend }
-import ./timesheet { Batch, BatchNumber, BranchFile, BranchName, Code }
+import ./timesheet { BatchNumber, BranchFile, Code }
 import ./totals { Totals }
 
 pub data BatchSummary { number: BatchNumber, client: Code, declared: Totals }
 
-pub data Report {
-  branch: BranchName,
-  batches: List<BatchSummary>,  // those that count
-  resends: List<Resend>,
-  findings: List<Finding>,
-}
+// What a branch is told.
+pub data Report { batches: List<BatchSummary>, resends: List<Resend>, findings: List<Finding> }
 
-pub fn Report.is_clean(self) -> Bool { @findings.is_empty() }
+// `file` has only the batches that count.
+pub data Audited { file: BranchFile, resends: List<Resend>, findings: List<Finding> }
 
-// Returns a report for each file, in the same order.
-pub fn audit(files: [BranchFile]) -> List<Report> {
-  files.map(sent => {
-    counted = resends.set_aside_resent(sent)
-    Report {
-      branch: sent.branch,
-      batches: counted.file.batches.map(batch => summary(batch)),
-      resends: counted.resends,
-      findings: balance.check_totals(counted.file),
-    }
+pub fn Audited.is_releasable(self) -> Bool { @findings.is_empty() }
+
+pub fn Audited.report(self) -> Report {
+  batches = @file.batches.map(batch => BatchSummary {
+    number: batch.number,
+    client: batch.client,
+    declared: batch.declared,
   })
+
+  Report { batches, resends: @resends, findings: @findings }
 }
 
-fn summary(batch: Batch) -> BatchSummary {
-  BatchSummary { number: batch.number, client: batch.client, declared: batch.declared }
+pub fn audit(sent: [BranchFile]) -> List<Audited> {
+  var files = List<BranchFile>(), resent = List<List<Resend>>()
+  for file in sent {
+    counted = resends.set_aside_resent(file)
+    files.push(counted.file)
+    resent.push(counted.resends)
+  }
+
+  sightings = Sightings.of(files)
+  var audited = List<Audited>()
+  for index, file in files {
+    audited.push(Audited { file, resends: resent[index], findings: check(file, sightings) })
+  }
+
+  audited
+}
+
+fn check(file: BranchFile, sightings: Sightings) -> List<Finding> {
+  balance.check_totals(file) + duplicates.check_shifts(file, sightings)
 }

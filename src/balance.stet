@@ -54,6 +54,12 @@ fn page_problem(slot: Slot, trusts_cover: Bool) -> PageProblem? {
   none
 }
 
+pub fn is_page_balanced(slot: Slot) -> Bool {
+  claim result == page_balances(slot)
+
+  page_problem(slot, true) is none
+}
+
 fn check_pages(batch: Batch, trusts_cover: Bool) -> List<Finding> {
   claim if trusts_cover {
     result.is_empty() == every slot in batch.slots { page_balances(slot) }

@@ -129,3 +129,62 @@ test "batches with the same totals but other shifts both count, and so does one 
   send_all(edit state, north, [header(3, [("A", 100), ("B", 100), ("C", 100)])])
   expect status(edit state, "north") == ["OK unbalanced", "SEND PAGE 6 1 missing"]
 }
+
+// ## Repeated shifts
+
+test "a shift that's on two pages holds the branch, even if every total counts it twice" {
+  var state = opened()
+  send_all(edit state, north, batch(7, [[("A", 100)], [("B", 200)], [("A", 120)]]))
+  send_all(edit state, north, [header(1, [("A", 100), ("B", 200), ("A", 120)])])
+  expect status(edit state, "north") == [
+    "OK unbalanced",
+    "SEND PAGE 7 1 duplicate A 2027-01-04 09:00 north 7 3",
+    "SEND PAGE 7 3 duplicate A 2027-01-04 09:00 north 7 1",
+  ]
+}
+
+test "a shift that's twice on one page holds the branch, but a worker's second shift doesn't" {
+  var state = opened()
+  twice: List<samples.Pay> = [("A", 100), ("A", 100)]
+  send_all(edit state, north, batch(7, [twice]) + [header(1, twice)])
+  expect status(edit state, "north")
+    == ["OK unbalanced", "SEND PAGE 7 1 duplicate A 2027-01-04 09:00 north 7 1"]
+
+  send_all(edit state, north, [page(7, 1, twice).replace("09:00 8 100\nEND", "18:00 8 100\nEND")])
+  expect status(edit state, "north") == ["OK balanced"]
+}
+
+test "a shift that two branches send holds both, until one takes it out" {
+  var state = opened()
+  send_all(edit state, north, batch(7, [[("A", 100)]]) + [header(1, [("A", 100)])])
+  send_all(edit state, south, batch(2, [[("A", 100)]]) + [header(1, [("A", 100)])])
+  expect status(edit state, "north")
+    == ["OK unbalanced", "SEND PAGE 7 1 duplicate A 2027-01-04 09:00 south 2 1"]
+  expect status(edit state, "south")
+    == ["OK unbalanced", "SEND PAGE 2 1 duplicate A 2027-01-04 09:00 north 7 1"]
+
+  send_all(edit state, south, ["DROP {week} 2", header(0, [])])
+  for branch in ["north", "south"] { expect status(edit state, branch) == ["OK balanced"] }
+}
+
+test "a line that strays onto another page doesn't get the good page asked for" {
+  var state = opened()
+  send_all(edit state, north, batch(7, [[("A", 100)], [("B", 200)]]))
+  send_all(edit state, north, [header(1, [("A", 100), ("B", 200)])])
+  send_all(edit state, north, [page(7, 1, [("A", 100), ("B", 200)])])
+  expect status(edit state, "north") == ["OK unbalanced", "SEND PAGE 7 1 differs 1 8.00 200"]
+}
+
+test "batches that share only some shifts, or are for different clients, aren't taken for a resend" {
+  var state = opened()
+  (lines, client) = each(([("A", 100), ("C", 5)], "ACME"), ([("A", 100), ("B", 5)], "OTHER"))
+  send_all(edit state, north, batch(7, [[("A", 100), ("B", 5)]]))
+  send_all(edit state, north, batch(8, [copy lines[..]], client: client))
+  send_all(edit state, north, [header(1, lines)])
+  expect status(edit state, "north") == [
+    "OK unbalanced",
+    "SEND BRANCH off 1 2 16.00 105",
+    "SEND PAGE 7 1 duplicate A 2027-01-04 09:00 north 8 1",
+    "SEND PAGE 8 1 duplicate A 2027-01-04 09:00 north 7 1",
+  ]
+}

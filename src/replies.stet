@@ -1,9 +1,10 @@
 // Writes the replies that have more than one line. Each begins with OK and ends with END.
 import ./audit { Report }
-import ./findings { Finding, PageProblem }
+import ./findings { Finding, PageProblem, Place }
+import ./timesheet { Shift }
 
 pub fn status(report: Report) -> Text {
-  var reply = "OK {if report.is_clean() { "balanced" } else { "unbalanced" }}\n"
+  var reply = "OK {if report.findings.is_empty() { "balanced" } else { "unbalanced" }}\n"
   for batch in report.batches {
     reply.add("BATCH {batch.number} {batch.client} {batch.declared}\n")
   }
@@ -30,5 +31,12 @@ fn describe_problem(problem: PageProblem) -> Text {
     :missing => "missing"
     :off(gap) => "off {gap}"
     :differs(gap) => "differs {gap}"
+    :duplicate(shift, other) => "duplicate {shift_text(shift)} {place_text(other)}"
   }
 }
+
+fn shift_text(shift: Shift) -> Text {
+  "{shift.worker} {shift.date} {(shift.start / 60).zero_pad(2)}:{(shift.start % 60).zero_pad(2)}"
+}
+
+fn place_text(place: Place) -> Text { "{place.branch} {place.batch} {place.page}" }

@@ -90,8 +90,9 @@ fn State.remove_pages_after(
 
 pub fn State.report(self, week: Week, branch: BranchName) -> Report {
   if not @runs.has(week) { fail Rejection.no_such_run }
-  reports = audit.audit(@files(week))
-  reports.first_where(report => report.branch == branch) else fail Rejection.no_such_branch
+  all = audit.audit(@files(week))
+  audited = all.first_where(each => each.file.branch == branch) else fail Rejection.no_such_branch
+  audited.report()
 }
 
 fn State.files(self, week: Week) -> List<BranchFile> {

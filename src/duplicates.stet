@@ -1,0 +1,155 @@
+// Finds the shifts that are on more than one line of a run, in any of its branches.
+//
+// Only pages that balance are searched. The others have to be sent again anyway, and a line that's
+// on one by mistake shouldn't cast doubt on a good page.
+import ./balance { lines_in, page_balances }
+import ./findings { Finding, PageProblem, Place }
+import ./timesheet { Batch, BranchFile, BranchName, Line, Shift, Slot }
+
+pub spec fn times_in(lines: [Line], shift: Shift) -> Int {
+  lines.count(line => line.shift == shift)
+}
+
+spec fn searched_on_page(slot: Slot) -> [Line] {
+  if page_balances(slot) { lines_in(slot) } else { [] }
+}
+
+spec fn searched_in_batch(batch: Batch) -> [Line] {
+  batch.slots.flat_map(slot => searched_on_page(slot))
+}
+
+pub spec fn searched_in(file: BranchFile) -> [Line] {
+  file.batches.flat_map(batch => searched_in_batch(batch))
+}
+
+pub spec fn times_sent(files: [BranchFile], shift: Shift) -> Int {
+  files.sum(file => times_in(searched_in(file), shift))
+}
+
+// ## Where each shift is
+
+// Each shift has a place here for each line that it's on.
+pub type Sightings { places: Map<Shift, List<Place>> = Map() }
+
+pub spec fn Sightings.count(self, shift: Shift) -> Int {
+  if @places.get(shift) is some(places) { places.size } else { 0 }
+}
+
+pub fn Sightings.of(files: [BranchFile]) -> Sightings {
+  claim every shift: Shift { result.count(shift) == times_sent(files, shift) }
+
+  var sightings = Sightings {}
+  for index, file in files {
+    invariant every shift: Shift { sightings.count(shift) == times_sent(files[..index], shift) }
+
+    sightings.add_file(file)
+  }
+
+  sightings
+}
+
+fn Sightings.add_file(edit self, file: BranchFile) {
+  claim every shift: Shift {
+    @count(shift) == (old self).count(shift) + times_in(searched_in(file), shift)
+  }
+
+  for index, batch in file.batches {
+    invariant every shift: Shift {
+      @count(shift)
+        == (old self).count(shift)
+          + times_in(file.batches[..index].flat_map(done => searched_in_batch(done)), shift)
+    }
+
+    @add_batch(file.branch, batch)
+  }
+}
+
+fn Sightings.add_batch(edit self, branch: BranchName, batch: Batch) {
+  claim every shift: Shift {
+    @count(shift) == (old self).count(shift) + times_in(searched_in_batch(batch), shift)
+  }
+
+  for index, slot in batch.slots {
+    invariant every shift: Shift {
+      @count(shift)
+        == (old self).count(shift)
+          + times_in(batch.slots[..index].flat_map(done => searched_on_page(done)), shift)
+    }
+
+    @add_lines(lines_to_search(slot), Place { branch, batch: batch.number, page: index + 1 })
+  }
+}
+
+fn Sightings.add_lines(edit self, lines: [Line], place: Place) {
+  claim every shift: Shift {
+    @count(shift) == (old self).count(shift) + times_in(lines, shift)
+  }
+
+  for index, line in lines {
+    invariant every shift: Shift {
+      @count(shift) == (old self).count(shift) + times_in(lines[..index], shift)
+    }
+
+    @places.get_or_insert(line.shift, []).push(place)
+  }
+}
+
+fn lines_to_search(slot: Slot) -> [Line] {
+  claim result == searched_on_page(slot)
+
+  if balance.is_page_balanced(slot) { slot.lines() } else { [] }
+}
+
+// ## The check
+
+pub spec fn are_single(lines: [Line], sightings: Sightings) -> Bool {
+  every line in lines { sightings.count(line.shift) <= 1 }
+}
+
+// Returns the first problem with the lines of the page that's `here`.
+fn page_problem(lines: [Line], here: Place, sightings: Sightings) -> PageProblem? {
+  claim (result is none) == are_single(lines, sightings)
+
+  for index, line in lines {
+    invariant are_single(lines[..index], sightings)
+
+    if sightings.places.get(line.shift) is some(places) and places.size > 1 {
+      other = places.first_where(place => place != here) else here  // It may be twice on one page.
+      return :duplicate(line.shift, other)
+    }
+  }
+
+  none
+}
+
+fn check_batch(branch: BranchName, batch: Batch, sightings: Sightings) -> List<Finding> {
+  claim result.is_empty() == are_single(searched_in_batch(batch), sightings)
+
+  var found = List<Finding>()
+  for index, slot in batch.slots {
+    invariant found.is_empty()
+      == are_single(batch.slots[..index].flat_map(done => searched_on_page(done)), sightings)
+
+    here = Place { branch, batch: batch.number, page: index + 1 }
+    if page_problem(lines_to_search(slot), here, sightings) is some(problem) {
+      found.push(:page(batch.number, index + 1, problem))
+    }
+  }
+
+  found
+}
+
+// Every page that has a repeated shift is asked for, since any of them could be the wrong one.
+pub fn check_shifts(file: BranchFile, sightings: Sightings) -> List<Finding> {
+  claim result.is_empty() == are_single(searched_in(file), sightings)
+
+  var found = List<Finding>()
+  for index, batch in file.batches {
+    invariant found.is_empty()
+      == are_single(file.batches[..index].flat_map(done => searched_in_batch(done)), sightings)
+
+    found.append(check_batch(file.branch, batch, sightings))
+  }
+
+  found
+}
