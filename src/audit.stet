@@ -1,6 +1,6 @@
 // Works out, from all that the branches have sent for a run, what holds each of them back.
 import ./balance { file_balances }
-import ./duplicates { searched_in, times_sent, Sightings }
+import ./duplicates { searched_in, times_sent, Paid, Sightings }
 import ./findings { Finding }
 import ./resends { Resend }
 import ./timesheet { BatchNumber, BranchFile, Code }
@@ -9,7 +9,14 @@ import ./totals { Totals }
 pub data BatchSummary { number: BatchNumber, client: Code, declared: Totals }
 
 // What a branch is told.
-pub data Report { batches: List<BatchSummary>, resends: List<Resend>, findings: List<Finding> }
+pub data Report {
+  counted: Totals,              // of the lines that have arrived, in batches that count
+  batches: List<BatchSummary>,  // those that count
+  resends: List<Resend>,
+  findings: List<Finding>,
+}
+
+pub fn Report.is_clean(self) -> Bool { @findings.is_empty() }
 
 // `file` has only the batches that count.
 pub data Audited { file: BranchFile, resends: List<Resend>, findings: List<Finding> }
@@ -23,10 +30,10 @@ pub fn Audited.report(self) -> Report {
     declared: batch.declared,
   })
 
-  Report { batches, resends: @resends, findings: @findings }
+  Report { counted: @file.counted(), batches, resends: @resends, findings: @findings }
 }
 
-pub fn audit(sent: [BranchFile]) -> List<Audited> {
+pub fn audit(sent: [BranchFile], paid: Paid) -> List<Audited> {
   var files = List<BranchFile>(), resent = List<List<Resend>>()
   for file in sent {
     counted = resends.set_aside_resent(file)
@@ -37,12 +44,12 @@ pub fn audit(sent: [BranchFile]) -> List<Audited> {
   sightings = Sightings.of(files)
   var audited = List<Audited>()
   for index, file in files {
-    audited.push(Audited { file, resends: resent[index], findings: check(file, sightings) })
+    audited.push(Audited { file, resends: resent[index], findings: check(file, sightings, paid) })
   }
 
   audited
 }
 
-fn check(file: BranchFile, sightings: Sightings) -> List<Finding> {
-  balance.check_totals(file) + duplicates.check_shifts(file, sightings)
+fn check(file: BranchFile, sightings: Sightings, paid: Paid) -> List<Finding> {
+  balance.check_totals(file) + duplicates.check_shifts(file, sightings, paid)
 }

@@ -17,6 +17,11 @@ pub fn apply(edit state: State, caller: Caller, command: Command, branches: [Bra
       state.receive(week, caller.own_branch(), section)
       "OK"
     }
+    :cutoff(week) => {
+      caller.check_is_payroll()
+      state.cut_off(week)
+      replies.cutoff(state.verdicts(week))
+    }
   }
 }
 
@@ -24,7 +29,7 @@ pub fn answer(state: State, caller: Caller, query: Query) -> Text {
   match query {
     :status(week, branch) => {
       caller.check_may_read(branch)
-      replies.status(state.report(week, branch))
+      replies.status(state.report(week, branch), state.is_closed(week))
     }
   }
 }

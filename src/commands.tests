@@ -188,3 +188,67 @@ test "batches that share only some shifts, or are for different clients, aren't 
     "SEND PAGE 8 1 duplicate A 2027-01-04 09:00 north 7 1",
   ]
 }
+
+// ## Cutoff
+
+const next_week = "2027-01-17"
+
+// North balances, and south's second page never comes.
+fn after_cutoff() -> State {
+  var state = opened()
+  send_all(edit state, north, batch(7, [[("A", 100)]]) + [header(1, [("A", 100)])])
+  send_all(edit state, south, batch(2, [[("B", 200)], [("C", 300)]])[..2])
+  send_all(edit state, south, [header(1, [("B", 200), ("C", 300)])])
+  expect send(edit state, north, "CUTOFF {week}") == "ERR forbidden"
+  expect send(edit state, :payroll, "CUTOFF {week}") == first_cutoff
+  state
+}
+
+const first_cutoff = """
+  OK 1 8.00 100
+  RELEASED north 1 8.00 100
+  HELD south 1 8.00 200
+  WHY south PAGE 2 2 missing
+  END
+  """
+
+test "cutoff releases the branch that balances, holds the other, and is final" {
+  var state = after_cutoff()
+  expect send(edit state, south, page(2, 2, [("C", 300)])) == "ERR run_closed"
+  expect send(edit state, north, "DROP {week} 7") == "ERR run_closed"
+  expect send(edit state, :payroll, "OPEN {week}") == "ERR run_exists"
+  expect send(edit state, :payroll, "CUTOFF {week}") == first_cutoff
+  expect status(edit state, "north") == ["OK released"]
+  expect status(edit state, "south") == ["OK held", "SEND PAGE 2 2 missing"]
+}
+
+test "a silent branch is held, one with no work is released, and a new one can join" {
+  var state = opened()
+  send_all(edit state, south, [header(0, [])])
+  send_all(edit state, :branch("west"), batch(1, [[("A", 100)]]) + [header(1, [("A", 100)])])
+  expect send(edit state, :payroll, "CUTOFF {week}") == """
+    OK 1 8.00 100
+    HELD north 0 0.00 0
+    WHY north BRANCH missing
+    RELEASED south 0 0.00 0
+    RELEASED west 1 8.00 100
+    END
+    """
+}
+
+test "the next run pays the shifts that were held back, and not those that were released" {
+  var state = after_cutoff()
+  send_all(edit state, :payroll, ["OPEN {next_week}"])
+  send_all(edit state, north, batch(8, [[("A", 100)]], next_week))
+  send_all(edit state, north, [header(1, [("A", 100)], next_week)])
+  send_all(edit state, south, batch(2, [[("B", 200)], [("C", 300)]], next_week))
+  send_all(edit state, south, [header(1, [("B", 200), ("C", 300)], next_week)])
+  expect send(edit state, :payroll, "CUTOFF {next_week}") == """
+    OK 2 16.00 500
+    HELD north 1 8.00 100
+    WHY north PAGE 8 1 paid A 2027-01-04 09:00 2027-01-10 north 7 1
+    RELEASED south 2 16.00 500
+    END
+    """
+  expect send(edit state, :payroll, "CUTOFF {week}") == first_cutoff
+}

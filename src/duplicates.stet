@@ -1,9 +1,11 @@
-// Finds the shifts that are on more than one line of a run, in any of its branches.
+// Finds the shifts that are on more than one line of a run, in any of its branches, or that
+// another run has paid.
 //
 // Only pages that balance are searched. The others have to be sent again anyway, and a line that's
 // on one by mistake shouldn't cast doubt on a good page.
 import ./balance { lines_in, page_balances }
 import ./findings { Finding, PageProblem, Place }
+import ./payments { Payment }
 import ./timesheet { Batch, BranchFile, BranchName, Line, Shift, Slot }
 
 pub spec fn times_in(lines: [Line], shift: Shift) -> Int {
@@ -102,16 +104,25 @@ fn lines_to_search(slot: Slot) -> [Line] {
 
 // ## The check
 
-pub spec fn are_single(lines: [Line], sightings: Sightings) -> Bool {
-  every line in lines { sightings.count(line.shift) <= 1 }
+// Of the shifts in this run, those that another has released.
+pub type Paid = Map<Shift, Payment>
+
+pub spec fn are_payable(lines: [Line], sightings: Sightings, paid: Paid) -> Bool {
+  every line in lines {
+    sightings.count(line.shift) <= 1 and not paid.has(line.shift)
+  }
 }
 
 // Returns the first problem with the lines of the page that's `here`.
-fn page_problem(lines: [Line], here: Place, sightings: Sightings) -> PageProblem? {
-  claim (result is none) == are_single(lines, sightings)
+fn page_problem(lines: [Line], here: Place, sightings: Sightings, paid: Paid) -> PageProblem? {
+  claim (result is none) == are_payable(lines, sightings, paid)
 
   for index, line in lines {
-    invariant are_single(lines[..index], sightings)
+    invariant are_payable(lines[..index], sightings, paid)
+
+    if paid.get(line.shift) is some(payment) {
+      return :paid(line.shift, payment.week, payment.place)
+    }
 
     if sightings.places.get(line.shift) is some(places) and places.size > 1 {
       other = places.first_where(place => place != here) else here  // It may be twice on one page.
@@ -122,16 +133,21 @@ fn page_problem(lines: [Line], here: Place, sightings: Sightings) -> PageProblem
   none
 }
 
-fn check_batch(branch: BranchName, batch: Batch, sightings: Sightings) -> List<Finding> {
-  claim result.is_empty() == are_single(searched_in_batch(batch), sightings)
+fn check_batch(
+  branch: BranchName,
+  batch: Batch,
+  sightings: Sightings,
+  paid: Paid,
+) -> List<Finding> {
+  claim result.is_empty() == are_payable(searched_in_batch(batch), sightings, paid)
 
   var found = List<Finding>()
   for index, slot in batch.slots {
     invariant found.is_empty()
-      == are_single(batch.slots[..index].flat_map(done => searched_on_page(done)), sightings)
+      == are_payable(batch.slots[..index].flat_map(done => searched_on_page(done)), sightings, paid)
 
     here = Place { branch, batch: batch.number, page: index + 1 }
-    if page_problem(lines_to_search(slot), here, sightings) is some(problem) {
+    if page_problem(lines_to_search(slot), here, sightings, paid) is some(problem) {
       found.push(:page(batch.number, index + 1, problem))
     }
   }
@@ -140,15 +156,18 @@ fn check_batch(branch: BranchName, batch: Batch, sightings: Sightings) -> List<F
 }
 
 // Every page that has a repeated shift is asked for, since any of them could be the wrong one.
-pub fn check_shifts(file: BranchFile, sightings: Sightings) -> List<Finding> {
-  claim result.is_empty() == are_single(searched_in(file), sightings)
+pub fn check_shifts(file: BranchFile, sightings: Sightings, paid: Paid) -> List<Finding> {
+  claim result.is_empty() == are_payable(searched_in(file), sightings, paid)
 
   var found = List<Finding>()
   for index, batch in file.batches {
-    invariant found.is_empty()
-      == are_single(file.batches[..index].flat_map(done => searched_in_batch(done)), sightings)
+    invariant found.is_empty() == are_payable(
+      file.batches[..index].flat_map(done => searched_in_batch(done)),
+      sightings,
+      paid,
+    )
 
-    found.append(check_batch(file.branch, batch, sightings))
+    found.append(check_batch(file.branch, batch, sightings, paid))
   }
 
   found

@@ -1,5 +1,5 @@
 // What the server asks a branch to send, and why. Each finding is a reason to hold the branch back.
-import ./timesheet { BatchNumber, BranchName, Shift }
+import ./timesheet { BatchNumber, BranchName, Shift, Week }
 import ./totals { Totals }
 
 pub data Place { branch: BranchName, batch: BatchNumber, page: Int }
@@ -7,9 +7,10 @@ pub data Place { branch: BranchName, batch: BatchNumber, page: Int }
 // Each Totals is a difference: what was added up, less what was declared for it.
 pub type PageProblem =
   | missing
-  | off(Totals)              // Its lines don't add up to its own totals.
-  | differs(Totals)          // They do, but its batch's cover lists other totals for it.
-  | duplicate(Shift, Place)  // This shift of its is at that place too.
+  | off(Totals)               // Its lines don't add up to its own totals.
+  | differs(Totals)           // They do, but its batch's cover lists other totals for it.
+  | duplicate(Shift, Place)   // This shift of its is at that place too.
+  | paid(Shift, Week, Place)  // Another run has released this shift, from that place.
 
 pub type Finding =
   | page(batch: BatchNumber, number: Int, problem: PageProblem)

@@ -19,7 +19,7 @@ pub type Section =
   | page(batch: BatchNumber, number: PageNumber, page: Page)
   | drop(batch: BatchNumber)
 
-pub type Command = open(Week) | send(Week, Section)
+pub type Command = open(Week) | send(Week, Section) | cutoff(Week)
 pub type Query = status(Week, BranchName)
 
 // A command changes the state, and a query only reads it.
@@ -57,6 +57,7 @@ fn parse_request(name: Str, arguments: [Str], body: [List<u8>]) -> Request? {
     "BATCH" => :command(try parse_cover(arguments, body))
     "PAGE" => :command(try parse_page(arguments, body))
     "DROP" => :command(try parse_drop(arguments))
+    "CUTOFF" => :command(:cutoff(try parse_week(arguments)))
     "STATUS" => {
       (week, branch) = try parse_week_and_branch(arguments)
       :query(:status(week, branch))

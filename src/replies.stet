@@ -1,10 +1,18 @@
 // Writes the replies that have more than one line. Each begins with OK and ends with END.
 import ./audit { Report }
 import ./findings { Finding, PageProblem, Place }
-import ./timesheet { Shift }
+import ./timesheet { BranchName, Shift }
+import ./totals { Totals }
 
-pub fn status(report: Report) -> Text {
-  var reply = "OK {if report.findings.is_empty() { "balanced" } else { "unbalanced" }}\n"
+table standing(is_closed: Bool, is_clean: Bool) -> Str {
+  false | true  => "balanced"
+  false | false => "unbalanced"
+  true  | true  => "released"
+  true  | false => "held"
+}
+
+pub fn status(report: Report, is_closed: Bool) -> Text {
+  var reply = "OK {standing(is_closed, report.is_clean())}\n"
   for batch in report.batches {
     reply.add("BATCH {batch.number} {batch.client} {batch.declared}\n")
   }
@@ -15,6 +23,21 @@ pub fn status(report: Report) -> Text {
 
   for finding in report.findings { reply.add("SEND {describe(finding)}\n") }
   reply + "END"
+}
+
+pub fn cutoff(verdicts: [(BranchName, Report)]) -> Text {
+  var released = List<Totals>(), listing = ""
+  for (branch, report) in verdicts {
+    if report.is_clean() {
+      released.push(report.counted)
+      listing.add("RELEASED {branch} {report.counted}\n")
+    } else {
+      listing.add("HELD {branch} {report.counted}\n")
+      for finding in report.findings { listing.add("WHY {branch} {describe(finding)}\n") }
+    }
+  }
+
+  "OK {totals.sum(released)}\n{listing}END"
 }
 
 fn describe(finding: Finding) -> Text {
@@ -32,6 +55,7 @@ fn describe_problem(problem: PageProblem) -> Text {
     :off(gap) => "off {gap}"
     :differs(gap) => "differs {gap}"
     :duplicate(shift, other) => "duplicate {shift_text(shift)} {place_text(other)}"
+    :paid(shift, week, place) => "paid {shift_text(shift)} {week} {place_text(place)}"
   }
 }
 

@@ -1,17 +1,21 @@
 // The stored data, and the rules that every change to it has to follow.
 import server/saved_state
 import server/store
-import ./audit { Report }
+import ./audit { Audited, Report }
+import ./duplicates { Paid }
+import ./payments { Payment }
 import ./protocol { Section }
 import ./rejection { Rejection }
 import ./timesheet {
-  Batch, BatchNumber, BranchFile, BranchHeader, BranchName, Cover, Page, PageNumber, Slot, Week,
+  Batch, BatchNumber, BranchFile, BranchHeader, BranchName, Cover, Page, PageNumber, Shift, Slot,
+  Week,
 }
 
 data Run { is_closed: Bool = false }
 
-// A branch's part in a run.
-data Submission { header: BranchHeader? = none }
+// A branch's part in a run. `verdict` is its report as of the cutoff, which later runs can't
+// change.
+data Submission { header: BranchHeader? = none, verdict: Report? = none }
 
 // `arrival` orders the batches by when each one's first cover came.
 data SavedCover { arrival: Int, cover: Cover }
@@ -22,6 +26,7 @@ pub type State {
   submissions: store.Table<(Week, BranchName), Submission> = store.Table(),
   covers: store.Table<(Week, BranchName, BatchNumber), SavedCover> = store.Table(),
   pages: store.Table<(Week, BranchName, BatchNumber, PageNumber), Page> = store.Table(),
+  payments: store.Table<Shift, Payment> = store.Table(),  // of every run
   arrivals: Int = 0,
 }
 
@@ -42,10 +47,15 @@ pub fn State.open_run(edit self, week: Week, branches: [BranchName]) {
   for branch in branches { @submissions.put((week, branch), Submission {}) }
 }
 
+pub fn State.is_closed(self, week: Week) -> Bool {
+  run = @runs.get(week) else fail Rejection.no_such_run
+  run.is_closed
+}
+
 // ## Receiving sections
 
 pub fn State.receive(edit self, week: Week, branch: BranchName, section: Section) {
-  if not @runs.has(week) { fail Rejection.no_such_run }
+  if @is_closed(week) { fail Rejection.run_closed }
   var submission = @submissions.get((week, branch)) else Submission {}
   match section {
     :header(header) => submission.header = header
@@ -86,13 +96,57 @@ fn State.remove_pages_after(
   }
 }
 
-// ## Reading them back
+// ## Cutoff
+
+// Releases each branch that has nothing against it. Doing it again changes nothing, so it's safe to
+// retry after a lost reply.
+pub fn State.cut_off(edit self, week: Week) {
+  if @is_closed(week) { return }
+  for audited in @audit_run(week) {
+    key = (week, audited.file.branch)
+    @submissions.put(key, Submission { header: audited.file.header, verdict: audited.report() })
+    if not audited.is_releasable() { continue }
+
+    // `insert` panics, and nothing is saved, if a shift has been paid already.
+    for payment in payments.for_file(week, audited.file) {
+      @payments.insert(payment.line.shift, payment)
+    }
+  }
+
+  @runs.put(week, Run { is_closed: true })
+}
+
+// Returns each branch's report from a run that's closed.
+pub fn State.verdicts(self, week: Week) -> List<(BranchName, Report)> {
+  @submissions.all().under(week).map(row => {
+    (row.key().1, row.value().verdict else panic("cutoff gives every branch a verdict"))
+  })
+}
+
+// ## Auditing
 
 pub fn State.report(self, week: Week, branch: BranchName) -> Report {
-  if not @runs.has(week) { fail Rejection.no_such_run }
-  all = audit.audit(@files(week))
-  audited = all.first_where(each => each.file.branch == branch) else fail Rejection.no_such_branch
+  is_closed = @is_closed(week)
+  submission = @submissions.get((week, branch)) else fail Rejection.no_such_branch
+  if is_closed {
+    return submission.verdict else panic("cutoff gives every branch a verdict")
+  }
+
+  all = @audit_run(week)
+  audited = all.first_where(each => each.file.branch == branch) else panic("every file is audited")
   audited.report()
+}
+
+fn State.audit_run(self, week: Week) -> List<Audited> {
+  files = @files(week)
+  var paid = Paid()
+  for file in files {
+    for shift in file.batches.flat_map(batch => batch.shifts()) {
+      if @payments.get(shift) is some(payment) { paid[shift] = payment }
+    }
+  }
+
+  audit.audit(files, paid)
 }
 
 fn State.files(self, week: Week) -> List<BranchFile> {

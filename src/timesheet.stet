@@ -22,6 +22,7 @@ pub type ShiftCents = Int where 0 <= it <= 100_000_000
 
 // Two lines are for the same shift if these are equal, whatever they pay.
 pub data Shift { worker: Code, date: time.Date, start: MinuteOfDay }
+pub Shift is Ordered
 
 pub data Line { shift: Shift, hours: ShiftHours, cents: ShiftCents }
 
@@ -65,4 +66,9 @@ pub fn Slot.lines(self) -> [Line] {
 
 pub fn Batch.shifts(self) -> List<Shift> {
   @slots.flat_map(slot => slot.lines().map(line => line.shift))
+}
+
+// What the lines that have arrived add up to.
+pub fn BranchFile.counted(self) -> Totals {
+  totals.sum(@batches.flat_map(batch => batch.slots.filter_map(slot => slot.received?.counted())))
 }
