@@ -48,7 +48,7 @@ fn page_problem(slot: Slot, trusts_cover: Bool) -> PageProblem? {
   claim if page_balances(slot) { result is none }
 
   page = slot.received else return :missing
-  counted = page.counted()
+  counted = timesheet.count(page.lines)
   if counted != page.declared { return :off(counted.minus(page.declared)) }
   if trusts_cover and counted != slot.listed { return :differs(counted.minus(slot.listed)) }
   none

@@ -31,5 +31,9 @@ pub fn answer(state: State, caller: Caller, query: Query) -> Text {
       caller.check_may_read(branch)
       replies.status(state.report(week, branch), state.is_closed(week))
     }
+    :lines(week, branch) => {
+      caller.check_may_read(branch)
+      replies.lines(state.released(week, branch))
+    }
   }
 }

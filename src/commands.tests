@@ -252,3 +252,22 @@ test "the next run pays the shifts that were held back, and not those that were 
     """
   expect send(edit state, :payroll, "CUTOFF {week}") == first_cutoff
 }
+
+test "the released lines are listed once each, as last corrected, and only after a release" {
+  var state = opened()
+  send_all(edit state, north, batch(7, [[("B", 200)], [("A", 100)]]))
+  send_all(edit state, north, batch(8, [[("B", 200)], [("A", 100)]]))
+  send_all(edit state, north, batch(8, [[("B", 200)], [("A", 130)]]))
+  send_all(edit state, north, [header(1, [("A", 130), ("B", 200)])])
+  expect send(edit state, north, "LINES {week} north") == "ERR not_released"
+
+  _ = send(edit state, :payroll, "CUTOFF {week}")
+  expect send(edit state, each(north, Caller.payroll), "LINES {week} north") == """
+    OK 2 16.00 330
+    LINE A 2027-01-04 09:00 8.00 130 ACME 8 2
+    LINE B 2027-01-04 09:00 8.00 200 ACME 8 1
+    END
+    """
+  expect send(edit state, south, "LINES {week} north") == "ERR forbidden"
+  expect send(edit state, south, "LINES {week} south") == "ERR not_released"
+}

@@ -20,7 +20,7 @@ pub type Section =
   | drop(batch: BatchNumber)
 
 pub type Command = open(Week) | send(Week, Section) | cutoff(Week)
-pub type Query = status(Week, BranchName)
+pub type Query = status(Week, BranchName) | lines(Week, BranchName)
 
 // A command changes the state, and a query only reads it.
 pub type Request = command(Command) | query(Query)
@@ -61,6 +61,10 @@ fn parse_request(name: Str, arguments: [Str], body: [List<u8>]) -> Request? {
     "STATUS" => {
       (week, branch) = try parse_week_and_branch(arguments)
       :query(:status(week, branch))
+    }
+    "LINES" => {
+      (week, branch) = try parse_week_and_branch(arguments)
+      :query(:lines(week, branch))
     }
     else => fail Rejection.unknown_command
   }

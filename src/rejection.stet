@@ -7,6 +7,7 @@ pub type Rejection =
   | run_exists       // That week's run was opened before.
   | no_such_run      // That week's run hasn't been opened.
   | run_closed       // That week's run is past its cutoff.
+  | not_released     // The run is still open, or the branch was held back.
   | no_such_branch   // That branch has no part in the run.
   | no_such_batch    // The branch has no cover with that number.
   | no_such_page     // The batch's cover doesn't list that many pages.

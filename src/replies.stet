@@ -1,6 +1,7 @@
 // Writes the replies that have more than one line. Each begins with OK and ends with END.
 import ./audit { Report }
 import ./findings { Finding, PageProblem, Place }
+import ./payments { Payment }
 import ./timesheet { BranchName, Shift }
 import ./totals { Totals }
 
@@ -38,6 +39,17 @@ pub fn cutoff(verdicts: [(BranchName, Report)]) -> Text {
   }
 
   "OK {totals.sum(released)}\n{listing}END"
+}
+
+pub fn lines(released: [Payment]) -> Text {
+  var reply = "OK {timesheet.count(released.map(payment => payment.line))}\n"
+  for payment in released {
+    Payment { place, client, line, .. } = payment
+    source = "{client} {place.batch} {place.page}"
+    reply.add("LINE {shift_text(line.shift)} {line.hours} {line.cents} {source}\n")
+  }
+
+  reply + "END"
 }
 
 fn describe(finding: Finding) -> Text {

@@ -20,13 +20,23 @@ data Submission { header: BranchHeader? = none, verdict: Report? = none }
 // `arrival` orders the batches by when each one's first cover came.
 data SavedCover { arrival: Int, cover: Cover }
 
+data PaymentIndexes { release: store.Index<(Week, BranchName)> }
+
+PaymentIndexes is store.Indexes<Shift, Payment> {
+  fn add_keys(edit self, _shift: Shift, payment: Payment) {
+    @release.add((payment.week, payment.place.branch))
+  }
+}
+
 // A section is stored under its number, so a new copy replaces the old one and isn't added to it.
 pub type State {
   runs: store.Table<Week, Run> = store.Table(),
   submissions: store.Table<(Week, BranchName), Submission> = store.Table(),
   covers: store.Table<(Week, BranchName, BatchNumber), SavedCover> = store.Table(),
   pages: store.Table<(Week, BranchName, BatchNumber, PageNumber), Page> = store.Table(),
-  payments: store.Table<Shift, Payment> = store.Table(),  // of every run
+
+  // What every run has released. It has no room for a second payment of a shift.
+  payments: store.Table<Shift, Payment, store.InMemory, PaymentIndexes> = store.Table(),
   arrivals: Int = 0,
 }
 
@@ -121,6 +131,12 @@ pub fn State.verdicts(self, week: Week) -> List<(BranchName, Report)> {
   @submissions.all().under(week).map(row => {
     (row.key().1, row.value().verdict else panic("cutoff gives every branch a verdict"))
   })
+}
+
+// Returns what the run pays a branch's workers, in order of worker, date and start.
+pub fn State.released(self, week: Week, branch: BranchName) -> List<Payment> {
+  if not @is_closed(week) or not @report(week, branch).is_clean() { fail Rejection.not_released }
+  @payments.all_with_key(it => it.release, (week, branch)).values()
 }
 
 // ## Auditing

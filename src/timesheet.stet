@@ -50,12 +50,12 @@ fn is_code(text: Str) -> Bool {
   1 <= text.size <= 32 and text.bytes.all(c => c is 'A'..='Z' | '0'..='9' | '-')
 }
 
-// What the page's lines really add up to.
-pub fn Page.counted(self) -> Totals {
+// What the lines really add up to.
+pub fn count(lines: [Line]) -> Totals {
   Totals {
-    lines: @lines.size,
-    hours: @lines.sum(line => line.hours),
-    cents: @lines.sum(line => line.cents),
+    lines: lines.size,
+    hours: lines.sum(line => line.hours),
+    cents: lines.sum(line => line.cents),
   }
 }
 
@@ -70,5 +70,5 @@ pub fn Batch.shifts(self) -> List<Shift> {
 
 // What the lines that have arrived add up to.
 pub fn BranchFile.counted(self) -> Totals {
-  totals.sum(@batches.flat_map(batch => batch.slots.filter_map(slot => slot.received?.counted())))
+  totals.sum(@batches.flat_map(batch => batch.slots.map(slot => count(slot.lines()))))
 }
