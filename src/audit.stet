@@ -1,9 +1,9 @@
 // Works out, from all that the branches have sent for a run, what holds each of them back.
-import ./balance { file_balances }
-import ./duplicates { searched_in, times_sent, Paid, Sightings }
+import ./balance { file_balances, file_lines }
+import ./duplicates { times_in, times_sent, Paid, Sightings }
 import ./findings { Finding }
 import ./resends { Resend }
-import ./timesheet { BatchNumber, BranchFile, Code }
+import ./timesheet { BatchNumber, BranchFile, Code, Shift }
 import ./totals { Totals }
 
 pub data BatchSummary { number: BatchNumber, client: Code, declared: Totals }
@@ -33,23 +33,78 @@ pub fn Audited.report(self) -> Report {
   Report { counted: @file.counted(), batches, resends: @resends, findings: @findings }
 }
 
+// How many of the lines that would be released are for this shift.
+spec fn times_released(audited: [Audited], shift: Shift) -> Int {
+  audited.sum(each => if each.findings.size == 0 {
+    times_in(file_lines(each.file), shift)
+  } else {
+    0
+  })
+}
+
+// The file balances, and none of its shifts is repeated among `files` or has been paid.
+spec fn is_in_order(file: BranchFile, files: [BranchFile], paid: Paid) -> Bool {
+  file_balances(file) and every line in file_lines(file) {
+    times_sent(files, line.shift) <= 1 and not paid.has(line.shift)
+  }
+}
+
 pub fn audit(sent: [BranchFile], paid: Paid) -> List<Audited> {
-  var files = List<BranchFile>(), resent = List<List<Resend>>()
-  for file in sent {
-    counted = resends.set_aside_resent(file)
-    files.push(counted.file)
-    resent.push(counted.resends)
+  claim result.size == sent.size
+  claim every index, each in result { each.file == resends.set_aside_resent(sent[index]).file }
+
+  // **Cutoff.** A branch can be released exactly when it's in order.
+  claim every each in result {
+    each.is_releasable() == is_in_order(each.file, result.map(other => other.file), paid)
   }
 
+  // **Double pay.** No shift is released twice, or after another run has paid it.
+  claim every shift: Shift {
+    times_released(result, shift) <= if paid.has(shift) { 0 } else { 1 }
+  }
+
+  counted = sent.map(file => resends.set_aside_resent(file))
+  files = counted.map(each => each.file)
   sightings = Sightings.of(files)
-  var audited = List<Audited>()
-  for index, file in files {
-    audited.push(Audited { file, resends: resent[index], findings: check(file, sightings, paid) })
+  audited = counted.map(each => Audited {
+    file: each.file,
+    resends: each.resends,
+    findings: check(each.file, sightings, paid),
+  })
+
+  prove identical(audited.map(each => each.file), files)
+  prove every each in audited { each.is_releasable() == is_in_order(each.file, files, paid) }
+  prove every shift: Shift {
+    times_released(audited, shift) <= if paid.has(shift) { 0 } else { 1 }
+  } by {
+    released_once(audited, files, paid, shift)
   }
 
   audited
 }
 
 fn check(file: BranchFile, sightings: Sightings, paid: Paid) -> List<Finding> {
+  claim result.is_empty()
+    == (file_balances(file) and duplicates.are_payable(file_lines(file), sightings, paid))
+
+  proof duplicates.all_are_searched(file)
   balance.check_totals(file) + duplicates.check_shifts(file, sightings, paid)
+}
+
+// If a shift is released at all, it was sent just once, and a release has only lines that were
+// sent.
+proof fn released_once(audited: [Audited], files: [BranchFile], paid: Paid, shift: Shift) {
+  require every each in audited {
+    if each.findings.size == 0 { is_in_order(each.file, files, paid) }
+  }
+
+  claim times_released(audited, shift) <= times_sent(audited.map(each => each.file), shift)
+  claim if times_released(audited, shift) > 0 {
+    times_sent(files, shift) <= 1 and not paid.has(shift)
+  }
+
+  if audited.last() is some(last) {
+    released_once(audited[..audited.size - 1], files, paid, shift)
+    duplicates.all_are_searched(last.file)
+  }
 }

@@ -28,6 +28,30 @@ pub spec fn times_sent(files: [BranchFile], shift: Shift) -> Int {
   files.sum(file => times_in(searched_in(file), shift))
 }
 
+pub proof fn all_are_searched(file: BranchFile) {
+  claim if balance.file_balances(file) { identical(searched_in(file), balance.file_lines(file)) }
+
+  if balance.file_balances(file) {
+    prove every batch in file.batches {
+      identical(searched_in_batch(batch), balance.batch_lines(batch))
+    } by {
+      flat_map_same(
+        batch.slots,
+        slot => searched_on_page(slot),
+        batch.slots,
+        slot => lines_in(slot),
+      )
+    }
+
+    flat_map_same(
+      file.batches,
+      batch => searched_in_batch(batch),
+      file.batches,
+      batch => balance.batch_lines(batch),
+    )
+  }
+}
+
 // ## Where each shift is
 
 // Each shift has a place here for each line that it's on.
