@@ -1,0 +1,66 @@
+// These tests break each rule in `State.rules` on purpose, which the commands never do.
+import time
+import ./findings { Place }
+
+const week = time.Date { year: 2027, month: 1, day: 10 }
+const shift = Shift { worker: "A", date: week, start: 0 }
+const declared = Totals { lines: 1, hours: 8, cents: 100 }
+const page = Page { declared, lines: [Line { shift, hours: 8, cents: 100 }] }
+
+// North balances, and south has sent nothing.
+fn before_cutoff() -> State {
+  var state = State.new()
+  state.open_run(week, ["north", "south"])
+  state.receive(week, "north", :header(BranchHeader { batches: 1, declared }))
+  state.receive(week, "north", :cover(7, Cover { client: "ACME", declared, listed: [declared] }))
+  state.receive(week, "north", :page(7, 1, page))
+  state
+}
+
+fn is_allowed(before: State, make_edit: fn(edit State) fails Rejection) -> Bool {
+  var after = copy before, tx = saved_state.fake_tx("", Moment.epoch())
+  make_edit(edit after)
+  saved_state.run_rules(before, after, edit tx)
+  tx.broken_rule is none
+}
+
+fn is_allowed_at_cutoff(make_edit: fn(edit State)) -> Bool {
+  is_allowed(before_cutoff(), state => {
+    state.cut_off(week)
+    make_edit(edit state)
+  })
+}
+
+fn is_allowed_after_cutoff(make_edit: fn(edit State)) -> Bool {
+  var closed = before_cutoff()
+  closed.cut_off(week)
+  is_allowed(closed, state => make_edit(edit state))
+}
+
+test "a cutoff can't pay other than what was declared, or pay a branch that's held" {
+  expect is_allowed_at_cutoff(_ => {})
+  expect not is_allowed_at_cutoff(state => state.payments.remove(shift))
+  expect not is_allowed_at_cutoff(state => {
+    _ = state.payments.update(shift, payment => { payment.line.cents = 101 })
+  })
+
+  expect not is_allowed_at_cutoff(state => {
+    _ = state.payments.update(shift, payment => { payment.line.hours = 9 })
+  })
+
+  branch: BranchName = each("north", "south")
+  line = Line { shift: Shift { ..shift, worker: "B" }, hours: 0, cents: 0 }
+  extra = Payment { week, place: Place { branch, batch: 7, page: 1 }, client: "ACME", line }
+  expect not is_allowed_at_cutoff(state => state.payments.insert(line.shift, extra))
+}
+
+test "a closed run and its payments can't be changed" {
+  expect is_allowed_after_cutoff(_ => {})
+  expect not is_allowed_after_cutoff(state => state.runs.put(week, Run {}))
+  expect not is_allowed_after_cutoff(state => state.submissions.remove((week, "south")))
+  expect not is_allowed_after_cutoff(state => state.covers.remove((week, "north", 7)))
+  expect not is_allowed_after_cutoff(state => state.pages.put((week, "north", 7, 2), page))
+  expect not is_allowed_after_cutoff(state => {
+    _ = state.payments.update(shift, payment => { payment.client = "OTHER" })
+  })
+}
