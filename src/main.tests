@@ -1,5 +1,7 @@
 // These tests run the real main on a simulated network, disk and clock.
-import server/scenarios { checkpoint, close, power_loss, start, write_bytes }
+import tasks
+import server/scenarios { checkpoint, close, power_loss, set_disk_fault, start, write_bytes }
+import ./samples { batch, header, page, week }
 
 with scenarios
 
@@ -100,5 +102,122 @@ test "a page that's too long closes the connection" {
   with_server(() => {
     lines = "W1 2027-01-04 09:00 8 100\n".repeat(501)
     expect_last_reply("north", "PAGE 2027-01-10 7 1 1 8 100\n{lines}END\n", "ERR too_long\n")
+  })
+}
+
+// ## Races and failures
+
+fn send_all(connection: Str, requests: [Text]) {
+  for request in requests { expect send(connection, request) == "OK" }
+}
+
+// Opens a run, in which north sends all of a file that pays A 100 cents.
+fn open_with_north(run: Str = week) {
+  expect send("payroll", "OPEN {run}") == "OK"
+  send_all("north", batch(7, [[("A", 100)]], run) + [header(1, [("A", 100)], run)])
+}
+
+const north_released = """
+  OK 1 8.00 100
+  RELEASED north 1 8.00 100
+  HELD south 0 0.00 0
+  WHY south BRANCH missing
+  END
+  """
+
+const north_lines = "OK 1 8.00 100\nLINE A 2027-01-04 09:00 8.00 100 ACME 7 1\nEND"
+
+test "a correction that's cut off before its END changes nothing" {
+  with_server(() => {
+    open_with_north()
+    expect send("north", page(7, 1, [("A", 130)]).trim_suffix("\nEND")) == ""
+    close("north")
+    expect send("payroll", "CUTOFF {week}") == north_released
+  })
+}
+
+test "a correction that races the cutoff is either refused, or holds the branch" {
+  with_server(() => {
+    open_with_north()
+    (correction, cutoff) = simulate(
+      only: [],
+      () => tasks.all(
+        () => send("north", page(7, 1, [("A", 130)])),
+        () => send("payroll", "CUTOFF {week}"),
+      ),
+    )
+
+    lines = send("payroll", "LINES {week} north")
+    if correction == "OK" {
+      expect cutoff.contains("WHY north PAGE 7 1 differs 0 0.00 30") and lines == "ERR not_released"
+    } else {
+      expect correction == "ERR run_closed" and cutoff == north_released and lines == north_lines
+    }
+  })
+}
+
+test "a batch that's sent on several connections at once, under two numbers, is paid once" {
+  with_server(() => {
+    expect send("payroll", "OPEN {week}") == "OK"
+    for i in 0..3 { log_in("north-{i}", "north") }
+    simulate(only: [], () => {
+      _ = tasks.map_index(3, i => send_all("north-{i}", batch(7 + i % 2, [[("A", 100)]])))
+    })
+
+    send_all("north", [header(1, [("A", 100)])])
+    expect send("payroll", "CUTOFF {week}") == north_released
+  })
+}
+
+test "of two runs that have the same shift and close at once, only one pays it" {
+  with_server(() => {
+    runs: List<Text> = [week, "2027-01-17"]
+    for run in runs {
+      open_with_north(run)
+      log_in(run, "payroll")
+    }
+
+    replies = simulate(only: [], () => tasks.map(runs, run => send(run, "CUTOFF {run}")))
+    expect replies.count(reply => reply == north_released) == 1
+    expect replies.count(reply => reply.contains("WHY north PAGE 7 1 paid A")) == 1
+  })
+}
+
+test "a page that can't be saved is refused, and isn't counted" {
+  with_server(() => {
+    open_with_north()
+    set_disk_fault(:full)
+    expect send("north", page(7, 1, [("A", 130)])) == "ERR not_saved"
+    set_disk_fault(:ok)
+    expect send("payroll", "CUTOFF {week}") == north_released
+  })
+}
+
+// These two run many times, each with a different fault inside `simulate`: a crash, a power loss,
+// a full disk or a failed sync, at each write and sync in turn.
+test "whatever fails, a confirmed correction is kept, and a refused one isn't" {
+  with_server(() => {
+    open_with_north()
+    reply = simulate(() => send("north", page(7, 1, [("A", 130)])))
+
+    log_in("after", "north")
+    status = send("after", "STATUS {week} north")
+    was_saved =
+      status == "OK unbalanced\nBATCH 7 ACME 1 8.00 100\nSEND PAGE 7 1 differs 0 0.00 30\nEND"
+    was_dropped = status == "OK balanced\nBATCH 7 ACME 1 8.00 100\nEND"
+    expect (was_saved and reply != "ERR not_saved") or (was_dropped and reply != "OK")
+  })
+}
+
+test "whatever fails, a cutoff happens whole or not at all, and a retry pays nothing twice" {
+  with_server(() => {
+    open_with_north()
+    reply = simulate(() => send("payroll", "CUTOFF {week}"))
+
+    log_in("after", "payroll")
+    lines = send("after", "LINES {week} north")
+    expect lines == north_lines or (lines == "ERR not_released" and not reply.starts_with("OK"))
+    expect send("after", "CUTOFF {week}") == north_released
+    expect send("after", "LINES {week} north") == north_lines
   })
 }
