@@ -271,3 +271,17 @@ test "the released lines are listed once each, as last corrected, and only after
   expect send(edit state, south, "LINES {week} north") == "ERR forbidden"
   expect send(edit state, south, "LINES {week} south") == "ERR not_released"
 }
+
+// ## Quotas
+
+test "a branch that's at its quota can still correct, and has room again after a DROP" {
+  var state = opened()
+  pages = List.filled(1_000, List<samples.Pay>())
+  for number in 1..=10 { send_all(edit state, north, [cover(number, pages)]) }
+
+  one_more = cover(11, [[("A", 100)]])
+  expect send(edit state, north, one_more) == "ERR over_quota"
+  expect send(edit state, north, page(11, 1, [("A", 100)])) == "ERR no_such_batch"
+  send_all(edit state, south, [one_more])
+  send_all(edit state, north, [cover(1, pages, client: "OTHER"), "DROP {week} 1", one_more])
+}

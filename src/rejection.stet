@@ -11,6 +11,7 @@ pub type Rejection =
   | no_such_branch   // That branch has no part in the run.
   | no_such_batch    // The branch has no cover with that number.
   | no_such_page     // The batch's cover doesn't list that many pages.
+  | over_quota       // The branch or the run would hold too much.
 
 // The reply that the client gets.
 pub fn Rejection.reply(self) -> Text {

@@ -5,6 +5,7 @@ import ./audit { Audited, Report }
 import ./duplicates { Paid }
 import ./payments { Payment }
 import ./protocol { Section }
+import ./quota { Usage }
 import ./rejection { Rejection }
 import ./timesheet {
   Batch, BatchNumber, BranchFile, BranchHeader, BranchName, Cover, Line, Page, PageNumber, Shift,
@@ -12,11 +13,13 @@ import ./timesheet {
 }
 import ./totals { Totals }
 
-data Run { is_closed: Bool = false }
+data Run { is_closed: Bool = false, usage: Usage = Usage {} }
 
 // A branch's part in a run. `verdict` is its report as of the cutoff, which later runs can't
 // change.
-data Submission { header: BranchHeader? = none, verdict: Report? = none }
+data Submission { header: BranchHeader? = none, usage: Usage = Usage {}, verdict: Report? = none }
+
+type BatchKey = (Week, BranchName, BatchNumber)
 
 // `arrival` orders the batches by when each one's first cover came.
 data SavedCover { arrival: Int, cover: Cover }
@@ -33,7 +36,7 @@ PaymentIndexes is store.Indexes<Shift, Payment> {
 pub type State {
   runs: store.Table<Week, Run> = store.Table(),
   submissions: store.Table<(Week, BranchName), Submission> = store.Table(),
-  covers: store.Table<(Week, BranchName, BatchNumber), SavedCover> = store.Table(),
+  covers: store.Table<BatchKey, SavedCover> = store.Table(),
   pages: store.Table<(Week, BranchName, BatchNumber, PageNumber), Page> = store.Table(),
 
   // What every run has released. It has no room for a second payment of a shift.
@@ -113,46 +116,68 @@ pub fn State.is_closed(self, week: Week) -> Bool {
 
 // ## Receiving sections
 
+// If this fails, discard the State, since the section may be in it.
 pub fn State.receive(edit self, week: Week, branch: BranchName, section: Section) {
-  if @is_closed(week) { fail Rejection.run_closed }
+  var run = @runs.get(week) else fail Rejection.no_such_run
+  if run.is_closed { fail Rejection.run_closed }
+
   var submission = @submissions.get((week, branch)) else Submission {}
-  match section {
-    :header(header) => submission.header = header
-    :cover(batch, cover) => {
-      arrival = @covers.get((week, branch, batch))?.arrival else @next_arrival()
-      @covers.put((week, branch, batch), SavedCover { arrival, cover })
-      @remove_pages_after(week, branch, batch, cover.listed.size)
+  growth = match section {
+    :header(header) => {
+      submission.header = header
+      Usage {}
     }
-    :page(batch, number, page) => {
-      saved = @covers.get((week, branch, batch)) else fail Rejection.no_such_batch
-      if number > saved.cover.listed.size { fail Rejection.no_such_page }
-      @pages.put((week, branch, batch, number), page)
-    }
-    :drop(batch) => {
-      if not @covers.has((week, branch, batch)) { fail Rejection.no_such_batch }
-      @covers.remove((week, branch, batch))
-      @remove_pages_after(week, branch, batch, 0)
-    }
+    :cover(batch, cover) => @put_cover((week, branch, batch), cover)
+    :page(batch, number, page) => @put_page((week, branch, batch), number, page)
+    :drop(batch) => @drop_batch((week, branch, batch))
   }
 
+  submission.usage.add(growth)
+  run.usage.add(growth)
+  if not quota.allows(submission.usage, run.usage) { fail Rejection.over_quota }
   @submissions.put((week, branch), submission)
+  @runs.put(week, run)
 }
 
-fn State.next_arrival(edit self) -> Int {
-  @arrivals += 1
-  @arrivals
-}
-
-fn State.remove_pages_after(
-  edit self,
-  week: Week,
-  branch: BranchName,
-  batch: BatchNumber,
-  last: Int,
-) {
-  for key in @pages.all().under((week, branch, batch)).keys() {
-    if key.3 > last { @pages.remove(key) }
+// Each of these three returns how much it added to the run.
+fn State.put_cover(edit self, batch: BatchKey, cover: Cover) -> Usage {
+  earlier = @covers.get(batch) else {
+    @arrivals += 1
+    @covers.insert(batch, SavedCover { arrival: @arrivals, cover })
+    return Usage { batches: 1, pages: cover.listed.size }
   }
+
+  @covers.put(batch, SavedCover { arrival: earlier.arrival, cover })
+  removed = @remove_pages_after(batch, cover.listed.size)
+  Usage { pages: cover.listed.size - earlier.cover.listed.size, lines: -removed }
+}
+
+fn State.put_page(edit self, batch: BatchKey, number: PageNumber, page: Page) -> Usage {
+  saved = @covers.get(batch) else fail Rejection.no_such_batch
+  if number > saved.cover.listed.size { fail Rejection.no_such_page }
+
+  key = (batch.0, batch.1, batch.2, number)
+  replaced = if @pages.get(key) is some(earlier) { earlier.lines.size } else { 0 }
+  @pages.put(key, page)
+  Usage { lines: page.lines.size - replaced }
+}
+
+fn State.drop_batch(edit self, batch: BatchKey) -> Usage {
+  saved = @covers.get(batch) else fail Rejection.no_such_batch
+  @covers.remove(batch)
+  Usage { batches: -1, pages: -saved.cover.listed.size, lines: -@remove_pages_after(batch, 0) }
+}
+
+// Returns how many lines were on them.
+fn State.remove_pages_after(edit self, batch: BatchKey, last: Int) -> Int {
+  var lines = 0
+  for (key, page) in @pages.all().under(batch).to_list() {
+    if key.3 <= last { continue }
+    @pages.remove(key)
+    lines += page.lines.size
+  }
+
+  lines
 }
 
 // ## Cutoff
@@ -163,7 +188,7 @@ pub fn State.cut_off(edit self, week: Week) {
   if @is_closed(week) { return }
   for audited in @audit_run(week) {
     key = (week, audited.file.branch)
-    @submissions.put(key, Submission { header: audited.file.header, verdict: audited.report() })
+    _ = @submissions.update(key, submission => { submission.verdict = audited.report() })
     if not audited.is_releasable() { continue }
 
     // `insert` panics, and nothing is saved, if a shift has been paid already.
@@ -172,7 +197,7 @@ pub fn State.cut_off(edit self, week: Week) {
     }
   }
 
-  @runs.put(week, Run { is_closed: true })
+  _ = @runs.update(week, run => { run.is_closed = true })
 }
 
 // Returns each branch's report from a run that's closed.

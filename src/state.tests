@@ -64,3 +64,23 @@ test "a closed run and its payments can't be changed" {
     _ = state.payments.update(shift, payment => { payment.client = "OTHER" })
   })
 }
+
+test "usage follows what's stored, as sections are added, replaced and dropped" {
+  var state = before_cutoff()
+  two_lines = Page { declared, lines: page.lines + page.lines }
+  longer = Cover { client: "ACME", declared, listed: [declared, declared] }
+  for (section, expected) in [
+    (Section.page(7, 1, two_lines), Usage { batches: 1, pages: 1, lines: 2 }),
+    (Section.cover(7, longer), Usage { batches: 1, pages: 2, lines: 2 }),
+    (Section.page(7, 2, page), Usage { batches: 1, pages: 2, lines: 3 }),
+    (
+      Section.cover(7, Cover { ..longer, listed: [declared] }),
+      Usage { batches: 1, pages: 1, lines: 2 },
+    ),
+    (Section.drop(7), Usage {}),
+  ] {
+    state.receive(week, "north", section)
+    expect state.submissions.get((week, "north"))?.usage == expected
+    expect state.runs.get(week)?.usage == expected
+  }
+}
