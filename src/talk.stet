@@ -1,4 +1,5 @@
 // Handles one connection. A write gets its reply only once it's safely on disk.
+import cores
 import error
 import net
 import server/auth_throttle
@@ -77,7 +78,12 @@ fn read_body(edit connection: listener.Connection, max_lines: Int) -> List<List<
 
 fn respond(caller: Caller, request: Request, accounts: Accounts) -> Text {
   match request {
-    :query(query) => commands.answer(database.state(), caller, query)
+    :query(query) => {
+      // A status audits the whole run, which can take seconds. This lets other clients go on
+      // meanwhile.
+      saved = database.state()
+      cores.compute(() => commands.answer(saved, caller, query)) else "ERR busy"
+    }
     :command(command) => database.change(rules.no_caller(), (state, _) => {
       commands.apply(edit state, caller, command, accounts.branches)
     })
