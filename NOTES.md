@@ -24,3 +24,22 @@
 5. At cutoff, every branch with nothing wrong is released, and every other is listed with why.
 6. What the server has confirmed survives a crash, and nothing in a run changes after its cutoff.
 7. Only we can send or change our branch's timesheets, and only payroll can release them.
+
+## Other rules
+- A shift may be dated before its run's week, but not after it. It pays up to 168 hours and
+  100,000,000 cents. The server doesn't check hours against cents, since it knows no rates.
+- A page may have no lines, and a batch no pages. A branch with no work declares `0 0 0 0`.
+- A run expects the branches that had a token when it was opened. One that's added later joins the
+  run by sending something.
+- Several runs may be open at once. If two have the same shift, the first to release it pays it.
+- The latest copy of a section wins, even if it doesn't balance and the earlier one did. A copy that
+  is refused leaves the earlier one in place.
+- A cover that lists fewer pages than before discards the pages beyond them.
+- A cover that doesn't add up isn't held against its pages, until a new one comes.
+- Of two batches, the later is the one whose first cover came later, whatever their numbers.
+- A batch that was set aside as resent still uses quota, and counts again if its replacement is
+  dropped or loses one of its shifts.
+- A page that doesn't balance isn't searched for repeated shifts. For a page that does, only the
+  first repeated or paid shift is named.
+- A retried `OPEN` or `DROP` that had gone through gets `run_exists` or `no_such_batch`.
+- A connection is closed after five idle minutes, or if a request takes a minute to arrive.
