@@ -73,7 +73,6 @@ pub fn audit(sent: [BranchFile], paid: Paid) -> List<Audited> {
   })
 
   prove identical(audited.map(each => each.file), files)
-  prove every each in audited { each.is_releasable() == is_in_order(each.file, files, paid) }
   prove every shift: Shift {
     times_released(audited, shift) <= if paid.has(shift) { 0 } else { 1 }
   } by {

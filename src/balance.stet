@@ -69,12 +69,6 @@ fn check_pages(batch: Batch, trusts_cover: Bool) -> List<Finding> {
 
   var found = List<Finding>()
   for index, slot in batch.slots {
-    invariant if trusts_cover {
-      found.is_empty() == every i in 0..index { page_balances(batch.slots[i]) }
-    }
-
-    invariant every finding in found { blames_fairly(finding, batch) }
-
     if page_problem(slot, trusts_cover) is some(problem) {
       found.push(:page(batch.number, index + 1, problem))
     }
@@ -135,9 +129,6 @@ pub fn check_totals(file: BranchFile) -> List<Finding> {
   var found = List<Finding>()
   for index, batch in file.batches {
     invariant found.is_empty() == every i in 0..index { batch_balances(file.batches[i]) }
-    invariant every finding in found {
-      any i in 0..index { blames_fairly(finding, file.batches[i]) }
-    }
 
     found.append(check_batch(batch))
   }

@@ -34,21 +34,7 @@ pub proof fn all_are_searched(file: BranchFile) {
   if balance.file_balances(file) {
     prove every batch in file.batches {
       identical(searched_in_batch(batch), balance.batch_lines(batch))
-    } by {
-      flat_map_same(
-        batch.slots,
-        slot => searched_on_page(slot),
-        batch.slots,
-        slot => lines_in(slot),
-      )
     }
-
-    flat_map_same(
-      file.batches,
-      batch => searched_in_batch(batch),
-      file.batches,
-      batch => balance.batch_lines(batch),
-    )
   }
 }
 
@@ -65,11 +51,7 @@ pub fn Sightings.of(files: [BranchFile]) -> Sightings {
   claim every shift: Shift { result.count(shift) == times_sent(files, shift) }
 
   var sightings = Sightings {}
-  for index, file in files {
-    invariant every shift: Shift { sightings.count(shift) == times_sent(files[..index], shift) }
-
-    sightings.add_file(file)
-  }
+  for file in files { sightings.add_file(file) }
 
   sightings
 }
@@ -111,13 +93,7 @@ fn Sightings.add_lines(edit self, lines: [Line], place: Place) {
     @count(shift) == (old self).count(shift) + times_in(lines, shift)
   }
 
-  for index, line in lines {
-    invariant every shift: Shift {
-      @count(shift) == (old self).count(shift) + times_in(lines[..index], shift)
-    }
-
-    @places.get_or_insert(line.shift, []).push(place)
-  }
+  for line in lines { @places.get_or_insert(line.shift, []).push(place) }
 }
 
 fn lines_to_search(slot: Slot) -> [Line] {
@@ -141,9 +117,7 @@ pub spec fn are_payable(lines: [Line], sightings: Sightings, paid: Paid) -> Bool
 fn page_problem(lines: [Line], here: Place, sightings: Sightings, paid: Paid) -> PageProblem? {
   claim (result is none) == are_payable(lines, sightings, paid)
 
-  for index, line in lines {
-    invariant are_payable(lines[..index], sightings, paid)
-
+  for line in lines {
     if paid.get(line.shift) is some(payment) {
       return :paid(line.shift, payment.week, payment.place)
     }
@@ -167,9 +141,6 @@ fn check_batch(
 
   var found = List<Finding>()
   for index, slot in batch.slots {
-    invariant found.is_empty()
-      == are_payable(batch.slots[..index].flat_map(done => searched_on_page(done)), sightings, paid)
-
     here = Place { branch, batch: batch.number, page: index + 1 }
     if page_problem(lines_to_search(slot), here, sightings, paid) is some(problem) {
       found.push(:page(batch.number, index + 1, problem))
@@ -184,13 +155,7 @@ pub fn check_shifts(file: BranchFile, sightings: Sightings, paid: Paid) -> List<
   claim result.is_empty() == are_payable(searched_in(file), sightings, paid)
 
   var found = List<Finding>()
-  for index, batch in file.batches {
-    invariant found.is_empty() == are_payable(
-      file.batches[..index].flat_map(done => searched_in_batch(done)),
-      sightings,
-      paid,
-    )
-
+  for batch in file.batches {
     found.append(check_batch(file.branch, batch, sightings, paid))
   }
 

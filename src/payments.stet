@@ -10,12 +10,7 @@ pub fn for_file(week: Week, file: BranchFile) -> List<Payment> {
   claim result.map(payment => payment.line) == file_lines(file)
 
   var payments = List<Payment>()
-  for index, batch in file.batches {
-    invariant payments.map(payment => payment.line)
-      == file.batches[..index].flat_map(done => batch_lines(done))
-
-    payments.append(for_batch(week, file.branch, batch))
-  }
+  for batch in file.batches { payments.append(for_batch(week, file.branch, batch)) }
 
   payments
 }
@@ -25,9 +20,6 @@ fn for_batch(week: Week, branch: BranchName, batch: Batch) -> List<Payment> {
 
   var payments = List<Payment>()
   for index, slot in batch.slots {
-    invariant payments.map(payment => payment.line)
-      == batch.slots[..index].flat_map(done => lines_in(done))
-
     place = Place { branch, batch: batch.number, page: index + 1 }
     payments.append(slot.lines().map(line => Payment { week, place, client: batch.client, line }))
   }

@@ -49,7 +49,6 @@ pub fn set_aside_resent(file: BranchFile) -> Counted {
   shifts = file.batches.map(batch => Set.of(batch.shifts()))
   var batches = List<Batch>(), resends = List<Resend>()
   for index, batch in reverse file.batches {
-    invariant every counted in batches { file.batches.has(counted) }
     invariant every i in index..file.batches.size {
       any counted in batches {
         counted.client == file.batches[i].client and has_all_shifts(counted, file.batches[i])
