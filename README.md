@@ -130,9 +130,10 @@ other changes wait for it. Every run stays in memory, at under 1 KB a line, and 
 
 ## How far it's checked
 **Proved,** of the audit that decides a status and a cutoff, for any files that it's given:
-- A branch can be released exactly when its lines add up to the count, hours and cents declared by
-  each page, each cover and the branch, it has as many batches as it declared, and none of its shifts
-  has been paid or is on another line of a page that balances. So page errors can't cancel out.
+- Leaving out resent batches, a branch can be released exactly when its lines add up to the count,
+  hours and cents declared by each page, each cover and the branch, it has as many batches as it
+  declared, and none of its shifts has been paid or is on another line of a page that balances. So
+  page errors can't cancel out.
 - No shift is on two of the lines that can be released, or on one of them if the audit was told
   that it has been paid.
 - A page that agrees with its own totals and with its cover isn't asked for over a mismatch in

@@ -1,6 +1,7 @@
 // What a branch sends. Each value's range is part of its type, so it's checked once, where it's
 // read from a request or from the disk.
 import time
+import ./balance
 import ./totals { Hours, Totals }
 
 pub const max_lines_per_page = 500
@@ -65,6 +66,8 @@ pub fn Slot.lines(self) -> [Line] {
 }
 
 pub fn Batch.shifts(self) -> List<Shift> {
+  claim result == balance.batch_lines(self).map(line => line.shift)
+
   @slots.flat_map(slot => slot.lines().map(line => line.shift))
 }
 
