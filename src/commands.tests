@@ -44,17 +44,26 @@ test "a branch is told what's still to send, until it balances" {
   expect status(edit state, "north") == ["OK unbalanced", "SEND BRANCH missing"]
 
   send_all(edit state, north, [header(1, [("A", 100), ("B", 200)])])
-  expect status(edit state, "north") == ["OK unbalanced", "SEND BRANCH off -1 -2 -16.00 -300"]
+  expect status(edit state, "north") == ["OK unbalanced", "SEND BRANCH off -1 -2 -15.50 -300"]
 
   send_all(edit state, north, [cover(7, [[("A", 100)], [("B", 200)]]), page(7, 2, [("B", 200)])])
   expect status(edit state, "north") == ["OK unbalanced", "SEND PAGE 7 1 missing"]
 
-  send_all(edit state, north, [page(7, 1, [("A", 100)]).replace("09:00 8 100", "09:00 7.5 110")])
+  send_all(edit state, north, [page(7, 1, [("A", 100)]).replace("09:00 8.00 100", "09:00 7.5 110")])
   expect status(edit state, "north") == ["OK unbalanced", "SEND PAGE 7 1 off 0 -0.50 10"]
 
   send_all(edit state, north, [page(7, 1, [("A", 100)])])
   expect send(edit state, north, "STATUS {week} north")
-    == "OK balanced\nBATCH 7 ACME 2 16.00 300\nEND"
+    == "OK balanced\nBATCH 7 ACME 2 15.50 300\nEND"
+}
+
+test "two pages whose hours are swapped hold the branch, though every cent is right" {
+  var state = opened()
+  send_all(edit state, north, [cover(7, [[("A", 100)], [("B", 100)]])])
+  send_all(edit state, north, [page(7, 1, [("B", 100)]), page(7, 2, [("A", 100)])])
+  send_all(edit state, north, [header(1, [("A", 100), ("B", 100)])])
+  expect status(edit state, "north")
+    == ["OK unbalanced", "SEND PAGE 7 1 differs 0 -0.50 0", "SEND PAGE 7 2 differs 0 0.50 0"]
 }
 
 test "a corrected page replaces the old one, and balances once the totals above it follow" {
@@ -98,7 +107,7 @@ test "a batch that's resent under a new number is counted once, however it's spl
   send_all(edit state, north, batch(3, [[("B", 200), ("A", 100)]]))
   send_all(edit state, north, [header(1, [("A", 100), ("B", 200)])])
   expect send(edit state, north, "STATUS {week} north")
-    == "OK balanced\nBATCH 3 ACME 2 16.00 300\nRESENT 7 AS 3\nEND"
+    == "OK balanced\nBATCH 3 ACME 2 15.50 300\nRESENT 7 AS 3\nEND"
 
   // A late repeat of the old batch doesn't make it the newer one.
   send_all(edit state, north, batch(7, [[("A", 100)], [("B", 200)]]))
@@ -125,8 +134,8 @@ test "a resend replaces a batch that was cut short or had the wrong pay" {
 test "batches with the same totals but other shifts both count, and so does one with no lines yet" {
   var state = opened()
   send_all(edit state, north, [cover(6, [[("C", 100)]])])
-  send_all(edit state, north, batch(7, [[("A", 100)]]) + batch(8, [[("B", 100)]]))
-  send_all(edit state, north, [header(3, [("A", 100), ("B", 100), ("C", 100)])])
+  send_all(edit state, north, batch(7, [[("A", 100)]]) + batch(8, [[("D", 100)]]))
+  send_all(edit state, north, [header(3, [("A", 100), ("D", 100), ("C", 100)])])
   expect status(edit state, "north") == ["OK unbalanced", "SEND PAGE 6 1 missing"]
 }
 
@@ -150,8 +159,19 @@ test "a shift that's twice on one page holds the branch, but a worker's second s
   expect status(edit state, "north")
     == ["OK unbalanced", "SEND PAGE 7 1 duplicate A 2027-01-04 09:00 north 7 1"]
 
-  send_all(edit state, north, [page(7, 1, twice).replace("09:00 8 100\nEND", "18:00 8 100\nEND")])
+  other = each("01-04 18:00", "01-04 09:01", "01-05 09:00")
+  second_shift = page(7, 1, twice).replace("01-04 09:00 8.00 100\nEND", "{other} 8.00 100\nEND")
+  send_all(edit state, north, [second_shift])
   expect status(edit state, "north") == ["OK balanced"]
+}
+
+test "a shift is repeated even if its hours are different" {
+  var state = opened()
+  send_all(edit state, north, batch(7, [[("B", 200)]]) + [header(1, [("B", 200)])])
+  longer = batch(2, [[("B", 200)]]).map(section => section.replace("7.50", "9"))
+  send_all(edit state, south, longer)
+  expect status(edit state, "north")
+    == ["OK unbalanced", "SEND PAGE 7 1 duplicate B 2027-01-10 22:30 south 2 1"]
 }
 
 test "a shift that two branches send holds both, until one takes it out" {
@@ -172,7 +192,7 @@ test "a line that strays onto another page doesn't get the good page asked for" 
   send_all(edit state, north, batch(7, [[("A", 100)], [("B", 200)]]))
   send_all(edit state, north, [header(1, [("A", 100), ("B", 200)])])
   send_all(edit state, north, [page(7, 1, [("A", 100), ("B", 200)])])
-  expect status(edit state, "north") == ["OK unbalanced", "SEND PAGE 7 1 differs 1 8.00 200"]
+  expect status(edit state, "north") == ["OK unbalanced", "SEND PAGE 7 1 differs 1 7.50 200"]
 }
 
 test "batches that share only some shifts, or are for different clients, aren't taken for a resend" {
@@ -183,7 +203,7 @@ test "batches that share only some shifts, or are for different clients, aren't 
   send_all(edit state, north, [header(1, lines)])
   expect status(edit state, "north") == [
     "OK unbalanced",
-    "SEND BRANCH off 1 2 16.00 105",
+    "SEND BRANCH off 1 2 15.50 105",
     "SEND PAGE 7 1 duplicate A 2027-01-04 09:00 north 8 1",
     "SEND PAGE 8 1 duplicate A 2027-01-04 09:00 north 7 1",
   ]
@@ -207,7 +227,7 @@ fn after_cutoff() -> State {
 const first_cutoff = """
   OK 1 8.00 100
   RELEASED north 1 8.00 100
-  HELD south 1 8.00 200
+  HELD south 1 7.50 200
   WHY south PAGE 2 2 missing
   END
   """
@@ -244,10 +264,10 @@ test "the next run pays the shifts that were held back, and not those that were 
   send_all(edit state, south, batch(2, [[("B", 200)], [("C", 300)]], next_week))
   send_all(edit state, south, [header(1, [("B", 200), ("C", 300)], next_week)])
   expect send(edit state, :payroll, "CUTOFF {next_week}") == """
-    OK 2 16.00 500
+    OK 2 7.75 500
     HELD north 1 8.00 100
     WHY north PAGE 8 1 paid A 2027-01-04 09:00 2027-01-10 north 7 1
-    RELEASED south 2 16.00 500
+    RELEASED south 2 7.75 500
     END
     """
   expect send(edit state, :payroll, "CUTOFF {week}") == first_cutoff
@@ -263,9 +283,9 @@ test "the released lines are listed once each, as last corrected, and only after
 
   _ = send(edit state, :payroll, "CUTOFF {week}")
   expect send(edit state, each(north, Caller.payroll), "LINES {week} north") == """
-    OK 2 16.00 330
+    OK 2 15.50 330
     LINE A 2027-01-04 09:00 8.00 130 ACME 8 2
-    LINE B 2027-01-04 09:00 8.00 200 ACME 8 1
+    LINE B 2027-01-10 22:30 7.50 200 ACME 8 1
     END
     """
   expect send(edit state, south, "LINES {week} north") == "ERR forbidden"

@@ -1,12 +1,24 @@
-// What the tests send. Every shift is for 8 hours, from 09:00 on the Monday of one week.
+// What the tests send. Each worker has one shift, on a date and at a time of its own.
+import ./totals { Hours }
 
 pub const week = "2027-01-10"
 
 // A worker and what their shift pays, in cents.
 pub type Pay = (Str, Int)
 
+// Returns the date and the start of the worker's shift, and its hours.
+fn shift_of(worker: Str) -> (Str, Hours) {
+  match worker {
+    "A" => ("2027-01-04 09:00", 8)
+    "B" => ("2027-01-10 22:30", 7.5)
+    "C" => ("2026-12-31 00:05", 0.25)
+    "D" => ("2027-01-06 13:00", 8)
+    else => panic("there's no such worker")
+  }
+}
+
 pub fn totals_of(lines: [Pay]) -> Text {
-  "{lines.size} {8 * lines.size} {lines.sum(line => line.1)}"
+  "{lines.size} {lines.sum(line => shift_of(line.0).1)} {lines.sum(line => line.1)}"
 }
 
 pub fn header(batches: Int, lines: [Pay], run: Str = week) -> Text {
@@ -21,7 +33,11 @@ pub fn cover(batch: Int, pages: [List<Pay>], run: Str = week, client: Str = "ACM
 
 pub fn page(batch: Int, number: Int, lines: [Pay], run: Str = week) -> Text {
   var text = "PAGE {run} {batch} {number} {totals_of(lines)}\n"
-  for (worker, cents) in lines { text.add("{worker} 2027-01-04 09:00 8 {cents}\n") }
+  for (worker, cents) in lines {
+    (start, hours) = shift_of(worker)
+    text.add("{worker} {start} {hours} {cents}\n")
+  }
+
   text + "END"
 }
 
