@@ -1,222 +1,301 @@
-// Compares the server with a slow, plain model that's written from README.md, and that shares none
-// of its code. There are few workers, amounts and numbers, so that steps often collide.
-import ./commands
-import ./samples { Pay }
-import ./state { State }
+// A slow, plain model of the server, which gives the whole reply to each request. It's written from
+// README.md and NOTES.md, and shares none of the server's code. It has no quotas.
 
-type Office = north | south
-type Client = acme | other
-type Worker = a | b | c | d
-type Small = Int where 1 <= it <= 3
-data Entry { worker: Worker, cents: Small }
-type Sheet = List<Entry> where it.size <= 2
-type Sheets = List<Sheet> where it.size <= 2
+pub type Hours = Decimal(2)
+pub data Sums { lines: Int = 0, hours: Hours = 0, cents: Int = 0 }
 
-type Step =
-  | whole_batch(Office, Small, Client, Sheets)
-  | cover(Office, Small, Client, Sheets)
-  | page(Office, Small, Small, Sheet)
-  | miskeyed_page(Office, Small, Small, Sheet)
-  | drop(Office, Small)
-  | next_run
+// `shift` is the worker, the date and the start, as they're sent.
+pub data Entry { shift: Text, hours: Hours, cents: Int }
+pub data Sheet { declared: Sums, entries: List<Entry> }
+pub data Header { batches: Int, declared: Sums }
 
-data ModelPage { entries: List<Entry>, is_miskeyed: Bool }
+// Each request is for one week's run.
+pub type Request =
+  | open
+  | header(Header)
+  | cover(batch: Int, client: Text, declared: Sums, listed: List<Sums>)
+  | page(batch: Int, number: Int, sheet: Sheet)
+  | drop(batch: Int)
+  | status(branch: Text)
+  | cutoff
+  | lines(branch: Text)
 
-data ModelBatch {
-  office: Office,
+pub fn Sums.plus(self, other: Sums, times: Int = 1) -> Sums {
+  Sums {
+    lines: @lines + other.lines * times,
+    hours: @hours + other.hours * times,
+    cents: @cents + other.cents * times,
+  }
+}
+
+pub fn Sums.words(self) -> Text { "{@lines} {@hours} {@cents}" }
+
+pub fn add_up(parts: [Sums]) -> Sums {
+  var total = Sums {}
+  for part in parts { total = total.plus(part) }
+  total
+}
+
+pub fn sums_of(entries: [Entry]) -> Sums {
+  add_up(entries.map(entry => Sums { lines: 1, hours: entry.hours, cents: entry.cents }))
+}
+
+fn gap(added_up: Sums, declared: Sums) -> Text { added_up.plus(declared, times: -1).words() }
+
+// ## One branch's file
+
+pub data Batch {
   number: Int,
-  client: Client,
-  listed: List<Sheet>,
-  pages: Map<Int, ModelPage> = Map(),
+  client: Text,
+  declared: Sums,
+  listed: List<Sums>,
+  sheets: Map<Int, Sheet> = Map(),
 }
 
-// `batches` are the open run's, oldest first.
-type Model { batches: List<ModelBatch> = [], paid: List<Worker> = [] }
+// `batches` are oldest first.
+pub data File { header: Header? = none, batches: List<Batch> = [] }
 
-fn Model.position(self, office: Office, number: Int) -> Int? {
-  @batches.find_where(batch => batch.office == office and batch.number == number)
+fn File.receive(edit self, request: Request) -> Text {
+  match request {
+    :header(header) => @header = header
+    :cover(number, client, declared, listed) => {
+      var batch = Batch { number, client, declared, listed }
+      if @position(number) is some(at) {
+        batch.sheets = @batches[at].sheets
+        batch.sheets.retain((page, _) => page <= listed.size)
+        @batches[at] = batch
+      } else {
+        @batches.push(batch)
+      }
+    }
+    :page(batch, number, sheet) => {
+      at = @position(batch) else return "ERR no_such_batch"
+      if number > @batches[at].listed.size { return "ERR no_such_page" }
+      @batches[at].sheets[number] = sheet
+    }
+    :drop(batch) => {
+      at = @position(batch) else return "ERR no_such_batch"
+      _ = @batches.remove(at)
+    }
+    :open | :status(_) | :cutoff | :lines(_) => panic("that isn't a section")
+  }
+
+  "OK"
 }
 
-fn ModelBatch.entries(self) -> List<Entry> { @pages.values().flat_map(page => page.entries) }
+fn File.position(self, number: Int) -> Int? { @batches.find_where(batch => batch.number == number) }
 
-fn ModelBatch.is_good_page(self, number: Int) -> Bool {
-  page = @pages.get(number) else return false
-  listed = @listed[number - 1]
-  not page.is_miskeyed
-    and page.entries.size == listed.size
-    and page.entries.sum(entry => entry.cents) == listed.sum(entry => entry.cents)
+pub fn Batch.entries(self) -> List<Entry> { @sheets.values().flat_map(sheet => sheet.entries) }
+
+// The number of the latest batch that the one at `index` was resent as.
+fn File.resent_as(self, index: Int) -> Int? {
+  batch = @batches[index]
+  if batch.entries().is_empty() { return none }
+  @batches[index + 1..].last_where(later => {
+    later.client == batch.client
+      and batch.entries().all(entry => later.entries().any(each => each.shift == entry.shift))
+  })?.number
 }
 
-fn Model.counted(self) -> List<ModelBatch> {
-  var counted = List<ModelBatch>()
+pub fn File.counted(self) -> List<Batch> {
+  var counted = List<Batch>()
   for index, batch in @batches {
-    is_resent = not batch.entries().is_empty() and @batches[index + 1..].any(later => {
-      later.office == batch.office
-        and later.client == batch.client
-        and batch.entries().all(entry => later.entries().any(each => each.worker == entry.worker))
-    })
-
-    if not is_resent { counted.push(batch) }
+    if @resent_as(index) is none { counted.push(batch) }
   }
 
   counted
 }
 
-// The pages that the office should be asked for, as "batch page", in order.
-fn Model.wanted(self, office: Office) -> List<Text> {
-  var seen = List<Worker>(), wanted = List<Text>()
-  for batch in @counted() {
-    for number, page in batch.pages {
-      if batch.is_good_page(number) { seen.append(page.entries.map(entry => entry.worker)) }
-    }
+// What the branch is asked for over its totals.
+fn File.mismatches(self) -> List<Text> {
+  var asked = @counted().flat_map(batch => batch.mismatches())
+  header = @header else return asked + ["BRANCH missing"]
+  covers = add_up(@counted().map(batch => batch.declared))
+  if @counted().size != header.batches or covers != header.declared {
+    asked.push("BRANCH off {@counted().size - header.batches} {gap(covers, header.declared)}")
   }
 
-  for batch in @counted().filter(each => each.office == office) {
-    for number in 1..=batch.listed.size {
-      is_fine = batch.is_good_page(number)
-        and batch.pages.get(number) is some(page)
-        and page.entries.all(entry => {
-          seen.count(worker => worker == entry.worker) == 1 and not @paid.has(entry.worker)
-        })
+  asked
+}
 
-      if not is_fine { wanted.push("{batch.number} {number}") }
-    }
+fn Batch.mismatches(self) -> List<Text> {
+  var asked = List<Text>()
+  is_cover_right = add_up(@listed) == @declared
+  if not is_cover_right {
+    asked.push("BATCH {@number} off {gap(add_up(@listed), @declared)}")
   }
 
-  wanted.sorted()
-}
-
-// ## Driving both
-
-type Trial { state: State, model: Model = Model {}, day: Int = 10 }
-
-fn code(worker: Worker) -> Str {
-  match worker {
-    :a => "A"
-    :b => "B"
-    :c => "C"
-    :d => "D"
-  }
-}
-
-fn pay(entries: [Entry]) -> List<Pay> {
-  entries.map(entry => (code(entry.worker), Int(entry.cents)))
-}
-
-fn Trial.run(self) -> Text { "2027-01-{@day}" }
-
-fn Trial.send(edit self, office: Office, text: Str) -> Text {
-  commands.send(edit @state, :branch(office.name), text)
-}
-
-fn Trial.ask(edit self, text: Str) -> List<Text> {
-  commands.send(edit @state, :payroll, text).lines().map(line => copy line)
-}
-
-fn Trial.send_cover(edit self, office: Office, number: Int, client: Client, sheets: Sheets) {
-  text = samples.cover(number, sheets.map(sheet => pay(sheet)), @run(), client.name.upper_ascii())
-  expect @send(office, text) == "OK"
-
-  position = @model.position(office, number)
-    else return @model.batches.push(ModelBatch { office, number, client, listed: sheets })
-  edit batch = @model.batches[position]
-  batch.client = client
-  batch.listed = sheets
-  batch.pages.retain((page, _) => page <= sheets.size)
-}
-
-fn Trial.send_page(edit self, office: Office, batch: Int, number: Int, page: ModelPage) {
-  var text = samples.page(batch, number, pay(page.entries), @run())
-  if page.is_miskeyed {
-    text = text.replace(
-      "{batch} {number} {samples.totals_of(pay(page.entries))}\n",
-      "{batch} {number} 9 9 9\n",
-    )
-  }
-
-  reply = @send(office, text)
-
-  position = @model.position(office, batch)
-  if position is some(at) and number <= @model.batches[at].listed.size {
-    expect reply == "OK"
-    @model.batches[at].pages[number] = page
-  } else {
-    expect reply == if position is none { "ERR no_such_batch" } else { "ERR no_such_page" }
-  }
-}
-
-fn Trial.take_step(edit self, step: Step) {
-  match step {
-    :whole_batch(office, number, client, sheets) => {
-      @send_cover(office, number, client, sheets)
-      for index, entries in sheets {
-        @send_page(office, number, index + 1, ModelPage { entries, is_miskeyed: false })
-      }
-    }
-    :cover(office, number, client, sheets) => @send_cover(office, number, client, sheets)
-    :page(office, batch, number, entries) =>
-      @send_page(office, batch, number, ModelPage { entries, is_miskeyed: false })
-    :miskeyed_page(office, batch, number, entries) =>
-      @send_page(office, batch, number, ModelPage { entries, is_miskeyed: true })
-    :drop(office, number) => {
-      position = @model.position(office, number)
-      expect (@send(office, "DROP {@run()} {number}") == "OK") == (position is not none)
-      if position is some(at) { _ = @model.batches.remove(at) }
-    }
-    :next_run => if @day < 31 {
-      @close_run()
-      @day += 1
-      expect @ask("OPEN {@run()}") == ["OK"]
-    }
-  }
-}
-
-// Each office declares what the model says that it should, so only its pages can hold it back.
-fn Trial.close_run(edit self) {
-  for office in Office.all {
-    batches = @model.counted().filter(batch => batch.office == office)
-    listed = batches.flat_map(batch => batch.listed.flat_map(sheet => copy sheet[..]))
-    expect @send(office, samples.header(batches.size, pay(listed), @run())) == "OK"
-  }
-
-  why = @ask("CUTOFF {@run()}").filter(line => line.starts_with("WHY"))
-  var released = List<Entry>()
-  for office in Office.all {
-    asked =
-      why.filter(line => line.starts_with("WHY {office.name} ")).map(line => words(line, [3, 4]))
-    expect asked.sorted() == @model.wanted(office)
-
-    lines = @ask("LINES {@run()} {office.name}")
-    if not asked.is_empty() {
-      expect lines == ["ERR not_released"]
+  for index, listed in @listed {
+    page = "PAGE {@number} {index + 1}"
+    sheet = @sheets.get(index + 1) else {
+      asked.push("{page} missing")
       continue
     }
 
-    entries =
-      @model.counted().filter(batch => batch.office == office).flat_map(batch => batch.entries())
-    expect lines[1..lines.size - 1].map(line => words(line, [1, 5]))
-      == entries.map(entry => "{code(entry.worker)} {entry.cents}").sorted()
-    released.append(entries)
+    sums = sums_of(sheet.entries)
+    if sums != sheet.declared {
+      asked.push("{page} off {gap(sums, sheet.declared)}")
+    } else if is_cover_right and sums != listed {
+      asked.push("{page} differs {gap(sums, listed)}")
+    }
   }
 
-  for entry in released {
-    expect not @model.paid.has(entry.worker)  // No shift is paid twice.
-    @model.paid.push(entry.worker)
+  asked
+}
+
+// A line of a page that balances, in a batch that counts. `page` is "batch page".
+data Placed { entry: Entry, branch: Text, client: Text, page: Text }
+
+fn File.placed(self, branch: Str) -> List<Placed> {
+  var placed = List<Placed>()
+  for batch in @counted() {
+    for index, listed in batch.listed {
+      sheet = batch.sheets.get(index + 1) else continue
+      if sums_of(sheet.entries) != sheet.declared or sheet.declared != listed { continue }
+      for entry in sheet.entries {
+        placed.push(Placed {
+          entry,
+          branch,
+          client: batch.client,
+          page: "{batch.number} {index + 1}",
+        })
+      }
+    }
   }
 
-  @model.batches.clear()
+  placed
 }
 
-fn words(line: Str, positions: [Int]) -> Text {
-  all = line.words().list()
-  positions.map(position => all[position]).join(" ")
+// ## Runs
+
+// `verdicts` has what each branch was asked for, as of the cutoff.
+data Run { files: Map<Text, File> = Map(), verdicts: Map<Text, List<Text>>? = none }
+
+data Payment { week: Text, line: Placed }
+
+// A run expects `branches` from when it's opened.
+pub data Model { branches: List<Text>, runs: Map<Text, Run> = Map(), paid: List<Payment> = [] }
+
+pub fn Model.file(self, week: Str, branch: Str) -> File {
+  run = @runs.get(week) else return File {}
+  run.files.get(branch) else File {}
 }
 
-test "the server asks for the same pages as the model, and pays the same lines" (
-  steps: List<Step>,
-) {
-  var trial = Trial { state: State.new() }
-  expect trial.ask("OPEN {trial.run()}") == ["OK"]
-  for step in steps { trial.take_step(step) }
-  trial.close_run()
+// `caller` is "payroll" or a branch.
+pub fn Model.reply(edit self, caller: Str, week: Str, request: Request) -> Text {
+  is_allowed = match request {
+    :open | :cutoff => caller == "payroll"
+    :status(branch) | :lines(branch) => caller == "payroll" or caller == branch
+    :header(_) | :cover(_, _, _, _) | :page(_, _, _) | :drop(_) => caller != "payroll"
+  }
+
+  if not is_allowed { return "ERR forbidden" }
+  if request is not :open and not @runs.has(week) { return "ERR no_such_run" }
+  match request {
+    :open => @open(week)
+    :status(branch) => @status(week, branch)
+    :cutoff => @cut_off(week)
+    :lines(branch) => @lines(week, branch)
+    :header(_) | :cover(_, _, _, _) | :page(_, _, _) | :drop(_) => @receive(week, caller, request)
+  }
+}
+
+fn Model.is_closed(self, week: Str) -> Bool { @runs[week].verdicts is not none }
+
+fn Model.open(edit self, week: Str) -> Text {
+  if @runs.has(week) { return "ERR run_exists" }
+  @runs[week] = Run { files: Map.of(@branches, branch => (copy branch, File {})) }
+  "OK"
+}
+
+fn Model.receive(edit self, week: Str, branch: Str, request: Request) -> Text {
+  if @is_closed(week) { return "ERR run_closed" }
+  var file = @file(week, branch)
+  reply = file.receive(request)
+  if reply == "OK" { @runs[week].files[branch] = file }
+  reply
+}
+
+fn Model.names(self, week: Str) -> List<Text> { @runs[week].files.keys().sorted() }
+
+// All that the branch is asked for.
+fn Model.asked(self, week: Str, branch: Str) -> List<Text> {
+  if @runs[week].verdicts is some(verdicts) { return verdicts[branch] }
+
+  var asked = @file(week, branch).mismatches(), named = List<Text>()
+  whole_run = @names(week).flat_map(name => @file(week, name).placed(name))
+  for line in @file(week, branch).placed(branch) {
+    if named.has(line.page) { continue }
+    problem = @shift_problem(line, whole_run) else continue
+    named.push(line.page)
+    asked.push("PAGE {line.page} {problem}")
+  }
+
+  asked
+}
+
+fn Model.shift_problem(self, line: Placed, whole_run: [Placed]) -> Text? {
+  shift = line.entry.shift
+  if @paid.first_where(payment => payment.line.entry.shift == shift) is some(payment) {
+    return "paid {shift} {payment.week} {payment.line.branch} {payment.line.page}"
+  }
+
+  copies = whole_run.filter(each => each.entry.shift == shift)
+  if copies.size == 1 { return none }
+  other = copies.first_where(each => each.branch != line.branch or each.page != line.page) else line
+  "duplicate {shift} {other.branch} {other.page}"
+}
+
+fn Model.status(self, week: Str, branch: Str) -> Text {
+  file = @runs[week].files.get(branch) else return "ERR no_such_branch"
+  asked = @asked(week, branch)
+  (good, bad) = if @is_closed(week) { ("released", "held") } else { ("balanced", "unbalanced") }
+  var reply = "OK {if asked.is_empty() { good } else { bad }}\n"
+  for batch in file.counted() {
+    reply.add("BATCH {batch.number} {batch.client} {batch.declared.words()}\n")
+  }
+
+  for index, batch in file.batches {
+    if file.resent_as(index) is some(later) { reply.add("RESENT {batch.number} AS {later}\n") }
+  }
+
+  for section in asked { reply.add("SEND {section}\n") }
+  reply + "END"
+}
+
+fn Model.cut_off(edit self, week: Str) -> Text {
+  if not @is_closed(week) {
+    verdicts = Map.of(@names(week), branch => (copy branch, @asked(week, branch)))
+    for branch, asked in verdicts {
+      if not asked.is_empty() { continue }
+      @paid.append(@file(week, branch).placed(branch).map(line => Payment { week, line }))
+    }
+
+    @runs[week].verdicts = verdicts
+  }
+
+  var listing = ""
+  for branch in @names(week) {
+    asked = @asked(week, branch)
+    sums = sums_of(@file(week, branch).counted().flat_map(batch => batch.entries()))
+    listing.add("{if asked.is_empty() { "RELEASED" } else { "HELD" }} {branch} {sums.words()}\n")
+    for section in asked { listing.add("WHY {branch} {section}\n") }
+  }
+
+  released = @paid.filter(payment => payment.week == week).map(payment => payment.line.entry)
+  "OK {sums_of(released).words()}\n{listing}END"
+}
+
+fn Model.lines(self, week: Str, branch: Str) -> Text {
+  if not @is_closed(week) { return "ERR not_released" }
+  if not @runs[week].files.has(branch) { return "ERR no_such_branch" }
+  if not @asked(week, branch).is_empty() { return "ERR not_released" }
+
+  lines = @file(week, branch).placed(branch).sorted_by(line => line.entry.shift[..])
+  var reply = "OK {sums_of(lines.map(line => line.entry)).words()}\n"
+  for Placed { entry, client, page, .. } in lines {
+    reply.add("LINE {entry.shift} {entry.hours} {entry.cents} {client} {page}\n")
+  }
+
+  reply + "END"
 }

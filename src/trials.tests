@@ -1,0 +1,224 @@
+// Takes generated steps on both the server and the model, and compares every reply. There are few
+// shifts, amounts and numbers, so that steps often collide.
+import ./access { Caller }
+import ./commands
+import ./model { add_up, sums_of, Entry, Header, Hours, Model, Request, Sheet, Sums }
+import ./state { State }
+
+// West gets its token after the runs are opened.
+table Office | first_shift: Int {
+  north      | 0
+  south      | 3
+  west       | 6
+}
+
+table Run | week: Str {
+  first   | "2027-01-10"
+  second  | "2027-01-17"
+  third   | "2027-01-24"
+}
+
+// Each office draws five of these, from its `first_shift`, so it shares some with its neighbor.
+const shifts: List<Text> = [
+  "A 2027-01-04 09:00",
+  "A 2027-01-04 22:30",
+  "A 2026-12-31 09:00",
+  "B 2027-01-04 09:00",
+  "B 2027-01-10 00:00",
+  "B 2027-01-10 23:59",
+  "B-2 2027-01-10 00:00",
+  "C 2027-01-04 09:00",
+  "C 2027-01-04 09:01",
+  "C 2027-01-05 09:00",
+  "C 2026-01-04 09:00",
+]
+
+const hours: List<Hours> = [8, 7.5, 0.25, 0]
+
+type Small = Int where 1 <= it <= 3
+type Client = acme | other
+type ShiftChoice = Int where 0 <= it < 5
+type Amount = Int where 0 <= it < 4
+data Pick { shift: ShiftChoice, hours: Amount, cents: Amount }
+type Picks = List<Pick> where it.size <= 2
+type Pages = List<Picks> where it.size <= 3
+
+// A mistake in what's declared.
+type Slip = no_slip | extra_line | extra_hours | extra_cent | all_zero
+
+// Something that an office does in a run.
+type Action =
+  | whole_batch(Small, Client, Pages)
+  | resend(from: Small, to: Small, extra: Picks)
+  | cover(Small, Client, Pages, in_total: Slip, in_first_entry: Slip)
+  | cover_again(Small, in_total: Slip, in_first_entry: Slip)
+  | page(Small, Small, Picks, Slip)
+  | drop(Small)
+  | header(Slip, has_extra_batch: Bool)
+
+type Step =
+  | act(Office, Action)  // in the earliest run that's open
+  | act_in(Run, Office, Action)
+  | open(Run)
+  | cutoff(Run)
+  | overstep(Office, Run)
+
+fn Slip.applied_to(self, sums: Sums) -> Sums {
+  match self {
+    :no_slip => sums
+    :extra_line => sums.plus(Sums { lines: 1 })
+    :extra_hours => sums.plus(Sums { hours: 0.25 })
+    :extra_cent => sums.plus(Sums { cents: 1 })
+    :all_zero => Sums {}
+  }
+}
+
+fn request_text(week: Str, request: Request) -> Text {
+  match request {
+    :open => "OPEN {week}"
+    :header(header) => "BRANCH {week} {header.batches} {header.declared.words()}"
+    :cover(batch, client, declared, listed) => {
+      body = listed.map(sums => "{sums.words()}\n").join("")
+      "BATCH {week} {batch} {client} {declared.words()}\n{body}END"
+    }
+    :page(batch, number, sheet) => {
+      body = sheet.entries.map(entry => "{entry.shift} {entry.hours} {entry.cents}\n").join("")
+      "PAGE {week} {batch} {number} {sheet.declared.words()}\n{body}END"
+    }
+    :drop(batch) => "DROP {week} {batch}"
+    :status(branch) => "STATUS {week} {branch}"
+    :cutoff => "CUTOFF {week}"
+    :lines(branch) => "LINES {week} {branch}"
+  }
+}
+
+type Trial {
+  state: State = State.new(),
+  model: Model = Model { branches: ["north", "south"] },
+  current: Run = :first,
+}
+
+// Starts with two runs open.
+fn Trial.new() -> Trial {
+  var trial = Trial {}
+  for run in [Run.first, :second] { trial.take_step(:open(run)) }
+  trial
+}
+
+fn Trial.send(edit self, name: Str, run: Run, request: Request) -> Text {
+  caller: Caller = if name == "payroll" { :payroll } else { :branch(name) }
+  reply = commands.send(edit @state, caller, request_text(run.week, request))
+  expect reply == @model.reply(name, run.week, request)
+  reply
+}
+
+fn entries_of(office: Office, picks: [Pick]) -> List<Entry> {
+  picks.map(pick => Entry {
+    shift: shifts[office.first_shift + pick.shift],
+    hours: hours[pick.hours],
+    cents: 100 * pick.cents,
+  })
+}
+
+fn cover_of(batch: Int, client: Str, take listed: List<Sums>, total: Slip, entry: Slip) -> Request {
+  declared = total.applied_to(add_up(listed))
+  if not listed.is_empty() { listed[0] = entry.applied_to(listed[0]) }
+  :cover(batch, client, declared, listed)
+}
+
+fn page_of(batch: Int, number: Int, entries: [Entry], slip: Slip) -> Request {
+  :page(batch, number, Sheet { declared: slip.applied_to(sums_of(entries)), entries })
+}
+
+fn whole_batch(batch: Int, client: Str, pages: [List<Entry>]) -> List<Request> {
+  listed = pages.map(entries => sums_of(entries))
+  var requests: List<Request> = [cover_of(batch, client, listed, :no_slip, :no_slip)]
+  for index, entries in pages { requests.push(page_of(batch, index + 1, entries, :no_slip)) }
+  requests
+}
+
+// Returns what the office sends for the action, given what it has sent before.
+fn Trial.requests(self, run: Run, office: Office, action: Action) -> List<Request> {
+  file = @model.file(run.week, office.name)
+  match action {
+    :whole_batch(batch, client, pages) =>
+      whole_batch(batch, client.name.upper_ascii(), pages.map(picks => entries_of(office, picks)))
+    :resend(from, to, extra) => {
+      earlier = file.batches.first_where(batch => batch.number == from) else return []
+      whole_batch(to, earlier.client, [entries_of(office, extra), earlier.entries().reversed()])
+    }
+    :cover(batch, client, pages, in_total, in_first_entry) => {
+      listed = pages.map(picks => sums_of(entries_of(office, picks)))
+      [cover_of(batch, client.name.upper_ascii(), listed, in_total, in_first_entry)]
+    }
+    :cover_again(number, in_total, in_first_entry) => {
+      earlier = file.batches.first_where(batch => batch.number == number) else return []
+      [cover_of(number, earlier.client, earlier.listed, in_total, in_first_entry)]
+    }
+    :page(batch, number, picks, slip) => [page_of(batch, number, entries_of(office, picks), slip)]
+    :drop(batch) => [:drop(batch)]
+    :header(slip, has_extra_batch) => {
+      declared = slip.applied_to(add_up(file.counted().map(batch => batch.declared)))
+      batches = file.counted().size + if has_extra_batch { 1 } else { 0 }
+      [:header(Header { batches, declared })]
+    }
+  }
+}
+
+// Unless it's a declaration, the action is followed by a right one, so that branches often balance.
+fn Trial.act(edit self, run: Run, office: Office, action: Action) {
+  for request in @requests(run, office, action) { _ = @send(office.name, run, request) }
+  if action is not :header(_, _) { @act(run, office, :header(:no_slip, false)) }
+}
+
+fn Trial.take_step(edit self, step: Step) {
+  match step {
+    :act(office, action) => @act(@current, office, action)
+    :act_in(run, office, action) => @act(run, office, action)
+    :open(run) => _ = @send("payroll", run, :open)
+    :cutoff(run) => {
+      _ = @send("payroll", run, :cutoff)
+      if run == @current { @current = Run.all[min(Int(run) + 1, Run.all.size - 1)] }
+    }
+    :overstep(office, run) => {
+      _ = @send("payroll", run, :drop(1))
+      for request in [Request.open, :cutoff, :status("north"), :lines("south")] {
+        _ = @send(office.name, run, request)
+      }
+    }
+  }
+}
+
+// Each office asks for all that it may see.
+fn Trial.look(edit self) {
+  for run in Run.all {
+    for office in Office.all {
+      _ = @send(office.name, run, :status(office.name))
+      _ = @send(office.name, run, :lines(office.name))
+    }
+  }
+}
+
+// Takes the steps, and then closes every run.
+fn Trial.play(edit self, steps: [Step]) {
+  for step in steps + [Step.cutoff(:second), :cutoff(:first), :cutoff(:third)] {
+    @take_step(step)
+    @look()
+  }
+}
+
+test "the server gives the model's reply to every request, and pays no shift twice" (
+  steps: List<Step>,
+) {
+  var trial = Trial.new()
+  trial.play(steps)
+
+  var listed = List<Text>()
+  for run in Run.all {
+    for office in Office.all { listed.push(trial.send("payroll", run, :lines(office.name))) }
+  }
+
+  for shift in shifts {
+    expect listed.sum(reply => reply.count("LINE {shift} ")) <= 1
+  }
+}
