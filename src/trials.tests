@@ -56,7 +56,7 @@ type Action =
   | drop(Small)
   | header(Slip, has_extra_batch: Bool)
 
-type Step =
+pub type Step =
   | act(Office, Action)  // in the earliest run that's open
   | act_in(Run, Office, Action)
   | open(Run)
@@ -92,10 +92,19 @@ fn request_text(week: Str, request: Request) -> Text {
   }
 }
 
+// `name` is the caller's.
+pub data Exchange { name: Text, week: Text, request: Request, reply: Text }
+
+pub fn send(edit state: State, name: Str, week: Str, request: Request) -> Text {
+  caller: Caller = if name == "payroll" { :payroll } else { :branch(name) }
+  commands.send(edit state, caller, request_text(week, request))
+}
+
 type Trial {
   state: State = State.new(),
   model: Model = Model { branches: ["north", "south"] },
   current: Run = :first,
+  history: List<Exchange> = [],
 }
 
 // Starts with two runs open.
@@ -106,9 +115,9 @@ fn Trial.new() -> Trial {
 }
 
 fn Trial.send(edit self, name: Str, run: Run, request: Request) -> Text {
-  caller: Caller = if name == "payroll" { :payroll } else { :branch(name) }
-  reply = commands.send(edit @state, caller, request_text(run.week, request))
+  reply = send(edit @state, name, run.week, request)
   expect reply == @model.reply(name, run.week, request)
+  @history.push(Exchange { name, week: run.week, request, reply })
   reply
 }
 
@@ -205,6 +214,13 @@ fn Trial.play(edit self, steps: [Step]) {
     @take_step(step)
     @look()
   }
+}
+
+// Returns every request that the steps led to, with its reply.
+pub fn history_of(steps: [Step]) -> List<Exchange> {
+  var trial = Trial.new()
+  trial.play(steps)
+  trial.history
 }
 
 test "the server gives the model's reply to every request, and pays no shift twice" (
