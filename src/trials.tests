@@ -216,19 +216,46 @@ fn Trial.play(edit self, steps: [Step]) {
   }
 }
 
-// Returns every request that the steps led to, with its reply.
-pub fn history_of(steps: [Step]) -> List<Exchange> {
+// Generated steps seldom get this far. North is paid for a shift in the first run. In the second,
+// south has that shift on one page, and one of west's on another.
+fn crossed_start() -> List<Step> {
+  [
+    :act_in(:first, :north, :whole_batch(1, :acme, [[Pick { shift: 3, hours: 0, cents: 1 }]])),
+    :cutoff(:first),
+    :act(:west, :whole_batch(1, :acme, [[Pick { shift: 0, hours: 1, cents: 2 }]])),
+    :act(:south, :whole_batch(1, :acme, [[Pick { shift: 0, hours: 2, cents: 3 }]])),
+    :act(:south, :whole_batch(2, :acme, [[Pick { shift: 3, hours: 2, cents: 3 }]])),
+    :act_in(:first, :south, :drop(1)),
+  ]
+}
+
+// Plays the steps from the start, and then again from `crossed_start`.
+fn play_both_ways(steps: [Step]) -> Trial {
   var trial = Trial.new()
-  trial.play(steps)
-  trial.history
+  trial.play(if each(false, true) { crossed_start() + steps } else { copy steps })
+  trial
+}
+
+// Returns every request that the steps led to, with its reply.
+pub fn history_of(steps: [Step]) -> List<Exchange> { play_both_ways(steps).history }
+
+test "the crossed start tells south of another branch's paid shift, and of a repeated one" {
+  var trial = Trial.new()
+  trial.play(crossed_start())
+  expect trial.send("south", :second, :status("south")) == """
+    OK held
+    BATCH 1 ACME 1 0.25 300
+    BATCH 2 ACME 1 0.25 300
+    SEND PAGE 1 1 paid B 2027-01-04 09:00 2027-01-10 north 1 1
+    SEND PAGE 2 1 duplicate B-2 2027-01-10 00:00 west 1 1
+    END
+    """
 }
 
 test "the server gives the model's reply to every request, and pays no shift twice" (
   steps: List<Step>,
 ) {
-  var trial = Trial.new()
-  trial.play(steps)
-
+  var trial = play_both_ways(steps)
   var listed = List<Text>()
   for run in Run.all {
     for office in Office.all { listed.push(trial.send("payroll", run, :lines(office.name))) }
