@@ -1,6 +1,6 @@
 // Checks the control totals of a branch's file at each level, and narrows a mismatch down to the
 // sections that could explain it.
-import ./findings { Finding, PageProblem }
+import ./findings { asks_for_page, Finding, PageProblem }
 import ./timesheet { Batch, BranchFile, Line, Page, Slot }
 import ./totals { Totals }
 
@@ -40,12 +40,110 @@ pub spec fn file_balances(file: BranchFile) -> Bool {
     and adds_up(file_lines(file), header.declared)
 }
 
+// ## What has to be asked for
+
+spec fn is_sum(parts: [Totals], declared: Totals) -> Bool {
+  parts.sum(part => part.lines) == declared.lines
+    and parts.sum(part => part.hours.units) == declared.hours.units
+    and parts.sum(part => part.cents) == declared.cents
+}
+
+spec fn cover_adds_up(batch: Batch) -> Bool {
+  is_sum(batch.slots.map(slot => slot.listed), batch.declared)
+}
+
+spec fn header_agrees(file: BranchFile) -> Bool {
+  file.header is some(header)
+    and header.batches == file.batches.size
+    and is_sum(file.batches.map(batch => batch.declared), header.declared)
+}
+
+// The page is missing, or it contradicts itself, or else a cover that's believed.
+spec fn is_wrong(slot: Slot, trusts_cover: Bool) -> Bool {
+  page = slot.received else return true
+  not adds_up(page.lines, page.declared) or (trusts_cover and not adds_up(page.lines, slot.listed))
+}
+
+spec fn asks_for_wrong_pages(found: [Finding], batch: Batch, trusts_cover: Bool) -> Bool {
+  every index, slot in batch.slots {
+    if is_wrong(slot, trusts_cover) { asks_for_page(found, batch.number, index + 1) }
+  }
+}
+
+spec fn asks_for_cover(found: [Finding], batch: Int) -> Bool {
+  any finding in found { finding is :cover_off(named, _) and named == batch }
+}
+
+spec fn asks_for_all_of_batch(found: [Finding], batch: Batch) -> Bool {
+  asks_for_wrong_pages(found, batch, cover_adds_up(batch))
+    and (cover_adds_up(batch) or asks_for_cover(found, batch.number))
+}
+
+pub spec fn asks_for_every_mismatch(found: [Finding], file: BranchFile) -> Bool {
+  every batch in file.batches { asks_for_all_of_batch(found, batch) }
+    and (header_agrees(file)
+      or any finding in found { finding is :header_missing | :header_off(_, _) })
+}
+
+// ## What a finding has to say
+
+spec fn is_gap_in_lines(gap: Totals, lines: [Line], declared: Totals) -> Bool {
+  gap.lines == lines.size - declared.lines
+    and gap.hours.units == lines.sum(line => line.hours.units) - declared.hours.units
+    and gap.cents == lines.sum(line => line.cents) - declared.cents
+}
+
+spec fn is_gap_in_sum(gap: Totals, parts: [Totals], declared: Totals) -> Bool {
+  gap.lines == parts.sum(part => part.lines) - declared.lines
+    and gap.hours.units == parts.sum(part => part.hours.units) - declared.hours.units
+    and gap.cents == parts.sum(part => part.cents) - declared.cents
+}
+
+spec fn is_true_of_page(problem: PageProblem, slot: Slot) -> Bool {
+  page = slot.received else return problem is :missing
+  if adds_up(page.lines, page.declared) {
+    problem is :differs(gap) and is_gap_in_lines(gap, page.lines, slot.listed)
+  } else {
+    problem is :off(gap) and is_gap_in_lines(gap, page.lines, page.declared)
+  }
+}
+
+spec fn names_wrong_page(finding: Finding, batch: Batch, trusts_cover: Bool) -> Bool {
+  finding is :page(named, number, problem)
+    and named == batch.number
+    and 1 <= number <= batch.slots.size
+    and is_wrong(batch.slots[number - 1], trusts_cover)
+    and is_true_of_page(problem, batch.slots[number - 1])
+}
+
+spec fn is_true_of_batch(finding: Finding, batch: Batch) -> Bool {
+  :cover_off(named, gap) =
+    finding else return names_wrong_page(finding, batch, cover_adds_up(batch))
+  named == batch.number
+    and not cover_adds_up(batch)
+    and is_gap_in_sum(gap, batch.slots.map(slot => slot.listed), batch.declared)
+}
+
+spec fn is_true_of_header(finding: Finding, file: BranchFile) -> Bool {
+  header = file.header else return finding is :header_missing
+  finding is :header_off(batches, gap)
+    and not header_agrees(file)
+    and batches == file.batches.size - header.batches
+    and is_gap_in_sum(gap, file.batches.map(batch => batch.declared), header.declared)
+}
+
+pub spec fn is_true_mismatch(finding: Finding, file: BranchFile) -> Bool {
+  is_true_of_header(finding, file) or any batch in file.batches { is_true_of_batch(finding, batch) }
+}
+
 // ## The checks
 
 // A cover that doesn't add up is known to be wrong, so it isn't evidence against a page.
 fn page_problem(slot: Slot, trusts_cover: Bool) -> PageProblem? {
   claim if trusts_cover { (result is none) == page_balances(slot) }
   claim if page_balances(slot) { result is none }
+  claim (result is not none) == is_wrong(slot, trusts_cover)
+  claim if result is some(problem) { is_true_of_page(problem, slot) }
 
   page = slot.received else return :missing
   counted = timesheet.count(page.lines)
@@ -66,6 +164,8 @@ fn check_pages(batch: Batch, trusts_cover: Bool) -> List<Finding> {
   }
 
   claim every finding in result { blames_fairly(finding, batch) }
+  claim every finding in result { names_wrong_page(finding, batch, trusts_cover) }
+  claim asks_for_wrong_pages(result, batch, trusts_cover)
 
   var found = List<Finding>()
   for index, slot in batch.slots {
@@ -90,6 +190,8 @@ fn check_batch(batch: Batch) -> List<Finding> {
   // A batch passes only if each page does by itself, so errors can't cancel out.
   claim result.is_empty() == batch_balances(batch)
   claim every finding in result { blames_fairly(finding, batch) }
+  claim every finding in result { is_true_of_batch(finding, batch) }
+  claim asks_for_all_of_batch(result, batch)
 
   listed = totals.sum(batch.slots.map(slot => slot.listed))
   proof pieces_add_up(batch.slots, slot => lines_in(slot), slot => slot.listed, listed)
@@ -107,6 +209,8 @@ fn check_header(file: BranchFile) -> Finding? {
   }
 
   claim result is not some(:page(_, _, _))
+  claim (result is none) == header_agrees(file)
+  claim if result is some(finding) { is_true_of_header(finding, file) }
 
   header = file.header else return :header_missing
   covers = totals.sum(file.batches.map(batch => batch.declared))
@@ -125,6 +229,10 @@ pub fn check_totals(file: BranchFile) -> List<Finding> {
       any batch in file.batches { blames_fairly(finding, batch) }
     }
   }
+
+  // Each request is for a section that's wrong, with the right figures, and none is left out.
+  claim every finding in result { is_true_mismatch(finding, file) }
+  claim asks_for_every_mismatch(result, file)
 
   var found = List<Finding>()
   for index, batch in file.batches {

@@ -17,3 +17,9 @@ pub type Finding =
   | cover_off(batch: BatchNumber, gap: Totals)  // The listed pages don't add up to the batch.
   | header_missing
   | header_off(batches: Int, gap: Totals)  // The batches don't add up to the branch.
+
+pub spec fn asks_for_page(findings: [Finding], batch: Int, page: Int) -> Bool {
+  any finding in findings {
+    finding is :page(named, number, _) and named == batch and number == page
+  }
+}
