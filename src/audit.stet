@@ -49,9 +49,32 @@ spec fn is_in_order(file: BranchFile, files: [BranchFile], paid: Paid) -> Bool {
   }
 }
 
+// Each finding is true, and each section that's wrong has one.
+spec fn is_whole_truth(
+  found: [Finding],
+  file: BranchFile,
+  sightings: Sightings,
+  paid: Paid,
+) -> Bool {
+  every finding in found {
+    balance.is_true_mismatch(finding, file)
+      or duplicates.is_true_repeat(finding, file, sightings, paid)
+  }
+    and balance.asks_for_every_mismatch(found, file)
+    and duplicates.asks_for_every_repeat(found, file, sightings, paid)
+}
+
 pub fn audit(sent: [BranchFile], paid: Paid) -> List<Audited> {
   claim result.size == sent.size
   claim every index, each in result { each.file == resends.set_aside_resent(sent[index]).file }
+  claim every index, each in result {
+    each.resends == resends.set_aside_resent(sent[index]).resends
+  }
+
+  // **Requests.** A branch is asked for exactly the sections that are wrong, and told why.
+  claim every each in result {
+    is_whole_truth(each.findings, each.file, Sightings.of(result.map(other => other.file)), paid)
+  }
 
   // **Cutoff.** A branch can be released exactly when it's in order.
   claim every each in result {
@@ -85,6 +108,7 @@ pub fn audit(sent: [BranchFile], paid: Paid) -> List<Audited> {
 fn check(file: BranchFile, sightings: Sightings, paid: Paid) -> List<Finding> {
   claim result.is_empty()
     == (file_balances(file) and duplicates.are_payable(file_lines(file), sightings, paid))
+  claim is_whole_truth(result, file, sightings, paid)
 
   proof duplicates.all_are_searched(file)
   balance.check_totals(file) + duplicates.check_shifts(file, sightings, paid)

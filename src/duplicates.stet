@@ -4,7 +4,7 @@
 // Only pages that balance are searched. The others have to be sent again anyway, and a line that's
 // on one by mistake shouldn't cast doubt on a good page.
 import ./balance { lines_in, page_balances }
-import ./findings { Finding, PageProblem, Place }
+import ./findings { asks_for_page, Finding, PageProblem, Place }
 import ./payments { Payment }
 import ./timesheet { Batch, BranchFile, BranchName, Line, Shift, Slot }
 
@@ -40,18 +40,85 @@ pub proof fn all_are_searched(file: BranchFile) {
 
 // ## Where each shift is
 
+// The page at `place` balances, and has the shift.
+spec fn is_at(files: [BranchFile], place: Place, shift: Shift) -> Bool {
+  any file in files { is_in_file(file, place, shift) }
+}
+
+spec fn is_in_file(file: BranchFile, place: Place, shift: Shift) -> Bool {
+  any batch in file.batches { is_in_batch(file.branch, batch, place, shift) }
+}
+
+spec fn is_in_batch(branch: BranchName, batch: Batch, place: Place, shift: Shift) -> Bool {
+  place.branch == branch
+    and place.batch == batch.number
+    and 1 <= place.page <= batch.slots.size
+    and times_in(searched_on_page(batch.slots[place.page - 1]), shift) > 0
+}
+
+// The place of each searched line that's for this shift, in order.
+pub spec fn places_in(files: [BranchFile], shift: Shift) -> [Place] {
+  files.flat_map(file => places_in_file(file, shift))
+}
+
+spec fn places_in_file(file: BranchFile, shift: Shift) -> [Place] {
+  file.batches.flat_map(batch => places_in_batch(file.branch, batch, shift))
+}
+
+spec fn places_in_batch(branch: BranchName, batch: Batch, shift: Shift) -> [Place] {
+  range_list(0, batch.slots.size).flat_map(index => places_on_page(branch, batch, index, shift))
+}
+
+spec fn places_on_page(branch: BranchName, batch: Batch, index: Int, shift: Shift) -> [Place] {
+  if not 0 <= index < batch.slots.size { return [] }
+  place = Place { branch, batch: batch.number, page: index + 1 }
+  searched_on_page(batch.slots[index]).filter(line => line.shift == shift).map(_ => place)
+}
+
+proof fn places_are_true(files: [BranchFile], shift: Shift) {
+  claim every place in places_in(files, shift) { is_at(files, place, shift) }
+
+  prove every file in files {
+    every place in places_in_file(file, shift) { is_in_file(file, place, shift) }
+  } by {
+    prove every batch in file.batches {
+      if places_in_batch(file.branch, batch, shift).has(place) {
+        is_in_batch(file.branch, batch, place, shift)
+      }
+    }
+  }
+}
+
 // Each shift has a place here for each line that it's on.
 pub type Sightings { places: Map<Shift, List<Place>> = Map() }
 
-pub spec fn Sightings.count(self, shift: Shift) -> Int {
-  if @places.get(shift) is some(places) { places.size } else { 0 }
+pub spec fn Sightings.places_of(self, shift: Shift) -> [Place] {
+  if @places.get(shift) is some(places) { places } else { [] }
 }
+
+pub spec fn Sightings.count(self, shift: Shift) -> Int { @places_of(shift).size }
 
 pub fn Sightings.of(files: [BranchFile]) -> Sightings {
   claim every shift: Shift { result.count(shift) == times_sent(files, shift) }
+  claim every shift: Shift { result.places_of(shift) == places_in(files, shift) }
+  claim every shift: Shift {
+    every place in result.places_of(shift) { is_at(files, place, shift) }
+  }
 
   var sightings = Sightings {}
-  for file in files { sightings.add_file(file) }
+  for index, file in files {
+    invariant every shift: Shift {
+      sightings.places_of(shift) == places_in(files[..index], shift)
+    }
+
+    sightings.add_file(file)
+  }
+
+  prove every shift: Shift {
+    every place in places_in(files, shift) { is_at(files, place, shift) }
+  } by {
+    places_are_true(files, shift)
+  }
 
   sightings
 }
@@ -61,7 +128,17 @@ fn Sightings.add_file(edit self, file: BranchFile) {
     @count(shift) == (old self).count(shift) + times_in(searched_in(file), shift)
   }
 
+  claim every shift: Shift {
+    @places_of(shift) == (old self).places_of(shift) + places_in_file(file, shift)
+  }
+
   for index, batch in file.batches {
+    invariant every shift: Shift {
+      @places_of(shift)
+        == (old self).places_of(shift)
+          + file.batches[..index].flat_map(done => places_in_batch(file.branch, done, shift))
+    }
+
     invariant every shift: Shift {
       @count(shift)
         == (old self).count(shift)
@@ -77,7 +154,17 @@ fn Sightings.add_batch(edit self, branch: BranchName, batch: Batch) {
     @count(shift) == (old self).count(shift) + times_in(searched_in_batch(batch), shift)
   }
 
+  claim every shift: Shift {
+    @places_of(shift) == (old self).places_of(shift) + places_in_batch(branch, batch, shift)
+  }
+
   for index, slot in batch.slots {
+    invariant every shift: Shift {
+      @places_of(shift)
+        == (old self).places_of(shift)
+          + range_list(0, index).flat_map(done => places_on_page(branch, batch, done, shift))
+    }
+
     invariant every shift: Shift {
       @count(shift)
         == (old self).count(shift)
@@ -91,6 +178,11 @@ fn Sightings.add_batch(edit self, branch: BranchName, batch: Batch) {
 fn Sightings.add_lines(edit self, lines: [Line], place: Place) {
   claim every shift: Shift {
     @count(shift) == (old self).count(shift) + times_in(lines, shift)
+  }
+
+  claim every shift: Shift {
+    @places_of(shift)
+      == (old self).places_of(shift) + lines.filter(line => line.shift == shift).map(_ => place)
   }
 
   for line in lines { @places.get_or_insert(line.shift, []).push(place) }
@@ -113,9 +205,78 @@ pub spec fn are_payable(lines: [Line], sightings: Sightings, paid: Paid) -> Bool
   }
 }
 
+// The page that's `here` has the shift that's named, and so does the other place. That's only the
+// same page if the shift is nowhere else.
+spec fn is_true_of_lines(
+  problem: PageProblem,
+  lines: [Line],
+  here: Place,
+  sightings: Sightings,
+  paid: Paid,
+) -> Bool {
+  match problem {
+    :paid(shift, week, place) => times_in(lines, shift) > 0
+      and paid.get(shift) is some(payment)
+      and payment.week == week
+      and payment.place == place
+    :duplicate(shift, other) => times_in(lines, shift) > 0
+      and sightings.count(shift) > 1
+      and sightings.places_of(shift).has(other)
+      and (other != here or every place in sightings.places_of(shift) { place == here })
+    :missing | :off(_) | :differs(_) => false
+  }
+}
+
+spec fn is_true_of_batch(
+  finding: Finding,
+  branch: BranchName,
+  batch: Batch,
+  sightings: Sightings,
+  paid: Paid,
+) -> Bool {
+  :page(named, page, problem) = finding else return false
+  here = Place { branch, batch: named, page }
+  named == batch.number
+    and 1 <= page <= batch.slots.size
+    and is_true_of_lines(problem, searched_on_page(batch.slots[page - 1]), here, sightings, paid)
+}
+
+pub spec fn is_true_repeat(
+  finding: Finding,
+  file: BranchFile,
+  sightings: Sightings,
+  paid: Paid,
+) -> Bool {
+  any batch in file.batches {
+    is_true_of_batch(finding, file.branch, batch, sightings, paid)
+  }
+}
+
+spec fn asks_for_repeats_in(
+  found: [Finding],
+  batch: Batch,
+  sightings: Sightings,
+  paid: Paid,
+) -> Bool {
+  every index, slot in batch.slots {
+    are_payable(searched_on_page(slot), sightings, paid)
+      or asks_for_page(found, batch.number, index + 1)
+  }
+}
+
+pub spec fn asks_for_every_repeat(
+  found: [Finding],
+  file: BranchFile,
+  sightings: Sightings,
+  paid: Paid,
+) -> Bool {
+  every batch in file.batches { asks_for_repeats_in(found, batch, sightings, paid) }
+}
+
 // Returns the first problem with the lines of the page that's `here`.
 fn page_problem(lines: [Line], here: Place, sightings: Sightings, paid: Paid) -> PageProblem? {
   claim (result is none) == are_payable(lines, sightings, paid)
+  claim if result is some(problem) { is_true_of_lines(problem, lines, here, sightings, paid) }
 
   for line in lines {
     if paid.get(line.shift) is some(payment) {
@@ -138,6 +299,8 @@ fn check_batch(
   paid: Paid,
 ) -> List<Finding> {
   claim result.is_empty() == are_payable(searched_in_batch(batch), sightings, paid)
+  claim every finding in result { is_true_of_batch(finding, branch, batch, sightings, paid) }
+  claim asks_for_repeats_in(result, batch, sightings, paid)
 
   var found = List<Finding>()
   for index, slot in batch.slots {
@@ -153,6 +316,8 @@ fn check_batch(
 // Every page that has a repeated shift is asked for, since any of them could be the wrong one.
 pub fn check_shifts(file: BranchFile, sightings: Sightings, paid: Paid) -> List<Finding> {
   claim result.is_empty() == are_payable(searched_in(file), sightings, paid)
+  claim every finding in result { is_true_repeat(finding, file, sightings, paid) }
+  claim asks_for_every_repeat(result, file, sightings, paid)
 
   var found = List<Finding>()
   for batch in file.batches {
