@@ -34,7 +34,7 @@ pub fn Audited.report(self) -> Report {
 }
 
 // How many of the lines that would be released are for this shift.
-spec fn times_released(audited: [Audited], shift: Shift) -> Int {
+pub spec fn times_released(audited: [Audited], shift: Shift) -> Int {
   audited.sum(each => if each.findings.size == 0 {
     times_in(file_lines(each.file), shift)
   } else {

@@ -1,8 +1,11 @@
 // The stored data, and the rules that every change to it has to follow.
+part gathering
+
 import server/saved_state
 import server/store
 import ./audit { Audited, Report }
-import ./duplicates { Paid }
+import ./balance { file_balances, file_lines }
+import ./duplicates { times_sent, Paid }
 import ./payments { Payment }
 import ./protocol { Section }
 import ./quota { Usage }
@@ -225,39 +228,4 @@ pub fn State.report(self, week: Week, branch: BranchName) -> Report {
   all = @audit_run(week)
   audited = all.first_where(each => each.file.branch == branch) else panic("every file is audited")
   audited.report()
-}
-
-fn State.audit_run(self, week: Week) -> List<Audited> {
-  files = @files(week)
-  var paid = Paid()
-  for file in files {
-    for shift in file.batches.flat_map(batch => batch.shifts()) {
-      if @payments.get(shift) is some(payment) { paid[shift] = payment }
-    }
-  }
-
-  audit.audit(files, paid)
-}
-
-fn State.files(self, week: Week) -> List<BranchFile> {
-  @submissions.all().under(week).map(row => @file(week, row.key().1, row.value().header))
-}
-
-fn State.file(self, week: Week, branch: BranchName, header: BranchHeader?) -> BranchFile {
-  var covers = @covers.all().under((week, branch)).to_list()
-  covers.sort_by(((_, saved)) => saved.arrival)
-  BranchFile {
-    branch,
-    header,
-    batches: covers.map(((key, saved)) => @batch(week, branch, key.2, saved.cover)),
-  }
-}
-
-fn State.batch(self, week: Week, branch: BranchName, number: BatchNumber, cover: Cover) -> Batch {
-  var slots = List<Slot>()
-  for index, listed in cover.listed {
-    slots.push(Slot { listed, received: @pages.get((week, branch, number, PageNumber(index + 1))) })
-  }
-
-  Batch { number, client: cover.client, declared: cover.declared, slots }
 }

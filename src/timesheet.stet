@@ -71,6 +71,12 @@ pub fn Batch.shifts(self) -> List<Shift> {
   @slots.flat_map(slot => slot.lines().map(line => line.shift))
 }
 
+pub fn BranchFile.shifts(self) -> List<Shift> {
+  claim result == balance.file_lines(self).map(line => line.shift)
+
+  @batches.flat_map(batch => batch.shifts())
+}
+
 // What the lines that have arrived add up to.
 pub fn BranchFile.counted(self) -> Totals {
   totals.sum(@batches.flat_map(batch => batch.slots.map(slot => count(slot.lines()))))

@@ -1,0 +1,204 @@
+// Gathers a run's stored sections, and the payments of earlier runs, and audits them.
+part of state
+
+// ## What it means to be what's stored
+
+spec fn State.stores_batch(self, week: Week, branch: BranchName, batch: Batch) -> Bool {
+  @covers.row((week, branch, batch.number)) is some(saved)
+    and @is_batch_of(week, branch, batch, saved.cover)
+}
+
+spec fn State.is_batch_of(
+  self,
+  week: Week,
+  branch: BranchName,
+  batch: Batch,
+  cover: Cover,
+) -> Bool {
+  batch.client == cover.client
+    and batch.declared == cover.declared
+    and batch.slots.size == cover.listed.size
+    and every index, slot in batch.slots {
+      slot.listed == cover.listed[index]
+        and index < timesheet.max_pages_per_batch
+        and slot.received == @pages.row((week, branch, batch.number, PageNumber(index + 1)))
+    }
+}
+
+spec fn State.arrival_of(self, week: Week, branch: BranchName, batch: Batch) -> Int {
+  @covers.row((week, branch, batch.number))?.arrival else 0
+}
+
+// The file has each of the branch's batches once, in the order that they arrived, and no others.
+spec fn State.stores_batches(self, week: Week, branch: BranchName, batches: [Batch]) -> Bool {
+  every batch in batches { @stores_batch(week, branch, batch) }
+    and every number: BatchNumber {
+      if @covers.row((week, branch, number)) is not none {
+        any batch in batches { batch.number == number }
+      }
+    }
+    and batches.all_distinct(batch => batch.number)
+    and every i in 1..batches.size {
+      @arrival_of(week, branch, batches[i - 1]) <= @arrival_of(week, branch, batches[i])
+    }
+}
+
+spec fn State.stores_file(self, week: Week, file: BranchFile) -> Bool {
+  @submissions.row((week, file.branch)) is some(submission)
+    and file.header == submission.header
+    and @stores_batches(week, file.branch, file.batches)
+}
+
+// The file has the branch's stored declaration, and only batches that are stored for it.
+spec fn State.stores_all_of(self, week: Week, file: BranchFile) -> Bool {
+  @submissions.row((week, file.branch)) is some(submission)
+    and file.header == submission.header
+    and every batch in file.batches { @stores_batch(week, file.branch, batch) }
+}
+
+// There's one file for each branch in the run.
+spec fn State.has_just_branches(self, week: Week, files: [BranchFile]) -> Bool {
+  files.all_distinct(file => file.branch)
+    and every file in files { @submissions.row((week, file.branch)) is not none }
+    and every branch: BranchName {
+      if @submissions.row((week, branch)) is not none {
+        any file in files { file.branch == branch }
+      }
+    }
+}
+
+// The file balances, and none of its shifts is repeated among `files` or has a stored payment.
+spec fn State.is_in_order(self, file: BranchFile, files: [BranchFile]) -> Bool {
+  file_balances(file) and every line in file_lines(file) {
+    times_sent(files, line.shift) <= 1 and @payments.row(line.shift) is none
+  }
+}
+
+// ## Gathering
+
+fn State.audit_run(self, week: Week) -> List<Audited> {
+  spec counted = result.map(each => each.file)
+  claim result == audit.audit(@files(week), @paid_among(@files(week)))
+  claim @has_just_branches(week, counted)
+  claim every each in result { @stores_all_of(week, each.file) }
+  claim every each in result { each.is_releasable() == @is_in_order(each.file, counted) }
+  claim every shift: Shift { audit.times_released(result, shift) <= 1 }
+
+  files = @files(week)
+  paid = @paid_among(files)
+  audited = audit.audit(files, paid)
+  prove every i, each in audited {
+    each.file.branch == files[i].branch and each.file.header == files[i].header
+  }
+
+  prove every i, each in audited {
+    every batch in each.file.batches { files[i].batches.has(batch) }
+  }
+
+  prove every i, each in audited {
+    every line in file_lines(each.file) { file_lines(files[i]).has(line) }
+  }
+
+  prove every each in audited {
+    every line in file_lines(each.file) {
+      paid.has(line.shift) == (@payments.row(line.shift) is not none)
+    }
+  }
+
+  audited
+}
+
+fn State.paid_among(self, files: [BranchFile]) -> Paid {
+  // **Earlier runs.** The audit is told of each payment for one of these shifts, and of no false
+  // one.
+  claim every file in files {
+    every line in file_lines(file) { result.get(line.shift) == @payments.row(line.shift) }
+  }
+
+  claim every shift, payment in result { @payments.row(shift) == payment }
+
+  var paid = Paid()
+  for done, file in files {
+    invariant every shift, payment in paid { @payments.row(shift) == payment }
+    invariant every i in 0..done {
+      every line in file_lines(files[i]) { paid.get(line.shift) == @payments.row(line.shift) }
+    }
+
+    @look_up(file.shifts(), edit paid)
+  }
+
+  paid
+}
+
+fn State.look_up(self, shifts: [Shift], edit paid: Paid) {
+  claim every shift: Shift {
+    paid.get(shift)
+      == if shifts.has(shift) and @payments.row(shift) is not none {
+        @payments.row(shift)
+      } else {
+        (old paid).get(shift)
+      }
+  }
+
+  for shift in shifts {
+    if @payments.get(shift) is some(payment) { paid[shift] = payment }
+  }
+}
+
+fn State.files(self, week: Week) -> List<BranchFile> {
+  // **Files.** The audit gets one file for each branch in the run, with just what's stored for it.
+  claim every file in result { @stores_file(week, file) }
+  claim @has_just_branches(week, result)
+
+  rows = @submissions.all().under(week).to_list()
+  prove rows.all_distinct(row => row.0)
+  prove every row in rows { row.0.0 == week }
+  prove rows.all_distinct(row => row.0.1)
+  rows.map(((key, submission)) => @file(week, key.1, submission.header))
+}
+
+fn State.file(self, week: Week, branch: BranchName, header: BranchHeader?) -> BranchFile {
+  claim result.branch == branch and result.header == header
+  claim @stores_batches(week, branch, result.batches)
+
+  var covers = @covers.all().under((week, branch)).to_list()
+  prove every row in covers { row.0 == (week, branch, row.0.2) }
+  prove covers.all_distinct(row => row.0)
+  prove covers.all_distinct(row => row.0.2)
+  prove every row in covers { @covers.row((week, branch, row.0.2)) == row.1 }
+  prove every number: BatchNumber {
+    if @covers.row((week, branch, number)) is not none {
+      any row in covers { row.0.2 == number }
+    }
+  }
+
+  covers.sort_by(((_, saved)) => saved.arrival)
+  prove every number: BatchNumber {
+    if @covers.row((week, branch, number)) is not none {
+      any row in covers { row.0.2 == number }
+    }
+  }
+
+  prove covers.all_distinct(row => row.0.2)
+  prove every row in covers { @covers.row((week, branch, row.0.2)) == row.1 }
+  batches = covers.map(((key, saved)) => @batch(week, branch, key.2, saved.cover))
+  prove every i, batch in batches { batch.number == covers[i].0.2 }
+  prove every i, batch in batches { @arrival_of(week, branch, batch) == covers[i].1.arrival }
+  prove every row in covers {
+    any batch in batches { batch.number == row.0.2 }
+  }
+
+  prove every batch in batches { @stores_batch(week, branch, batch) }
+  BranchFile { branch, header, batches }
+}
+
+fn State.batch(self, week: Week, branch: BranchName, number: BatchNumber, cover: Cover) -> Batch {
+  claim result.number == number and @is_batch_of(week, branch, result, cover)
+
+  var slots = List<Slot>()
+  for index, listed in cover.listed {
+    slots.push(Slot { listed, received: @pages.get((week, branch, number, PageNumber(index + 1))) })
+  }
+
+  Batch { number, client: cover.client, declared: cover.declared, slots }
+}
