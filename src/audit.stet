@@ -23,7 +23,20 @@ pub data Audited { file: BranchFile, resends: List<Resend>, findings: List<Findi
 
 pub fn Audited.is_releasable(self) -> Bool { @findings.is_empty() }
 
+pub spec fn Report.is_of(self, audited: Audited) -> Bool {
+  @findings == audited.findings
+    and @resends == audited.resends
+    and balance.adds_up(file_lines(audited.file), @counted)
+    and @batches.size == audited.file.batches.size
+    and every index, batch in audited.file.batches {
+      @batches[index]
+        == BatchSummary { number: batch.number, client: batch.client, declared: batch.declared }
+    }
+}
+
 pub fn Audited.report(self) -> Report {
+  claim result.is_of(self)
+
   batches = @file.batches.map(batch => BatchSummary {
     number: batch.number,
     client: batch.client,

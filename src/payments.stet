@@ -5,9 +5,24 @@ import ./timesheet { Batch, BranchFile, BranchName, Code, Line, Week }
 
 pub data Payment { week: Week, place: Place, client: Code, line: Line }
 
+// The payment names the run, the client and the page that its line is on.
+pub spec fn is_from(payment: Payment, week: Week, file: BranchFile) -> Bool {
+  any batch in file.batches { is_from_batch(payment, week, file.branch, batch) }
+}
+
+spec fn is_from_batch(payment: Payment, week: Week, branch: BranchName, batch: Batch) -> Bool {
+  payment.week == week
+    and payment.client == batch.client
+    and payment.place.branch == branch
+    and payment.place.batch == batch.number
+    and 1 <= payment.place.page <= batch.slots.size
+    and lines_in(batch.slots[payment.place.page - 1]).has(payment.line)
+}
+
 pub fn for_file(week: Week, file: BranchFile) -> List<Payment> {
   // **Releases.** A release pays the lines that were checked, unchanged, and no others.
   claim result.map(payment => payment.line) == file_lines(file)
+  claim every payment in result { is_from(payment, week, file) }
 
   var payments = List<Payment>()
   for batch in file.batches { payments.append(for_batch(week, file.branch, batch)) }
@@ -17,6 +32,7 @@ pub fn for_file(week: Week, file: BranchFile) -> List<Payment> {
 
 fn for_batch(week: Week, branch: BranchName, batch: Batch) -> List<Payment> {
   claim result.map(payment => payment.line) == batch_lines(batch)
+  claim every payment in result { is_from_batch(payment, week, branch, batch) }
 
   var payments = List<Payment>()
   for index, slot in batch.slots {

@@ -1,11 +1,11 @@
 // The stored data, and the rules that every change to it has to follow.
-part gathering
+part cutoff, gathering
 
 import server/saved_state
 import server/store
 import ./audit { Audited, Report }
 import ./balance { file_balances, file_lines }
-import ./duplicates { times_sent, Paid }
+import ./duplicates { times_in, times_sent, Paid }
 import ./payments { Payment }
 import ./protocol { Section }
 import ./quota { Usage }
@@ -183,25 +183,7 @@ fn State.remove_pages_after(edit self, batch: BatchKey, last: Int) -> Int {
   lines
 }
 
-// ## Cutoff
-
-// Releases each branch that has nothing against it. Doing it again changes nothing, so it's safe to
-// retry after a lost reply.
-pub fn State.cut_off(edit self, week: Week) {
-  if @is_closed(week) { return }
-  for audited in @audit_run(week) {
-    key = (week, audited.file.branch)
-    _ = @submissions.update(key, submission => { submission.verdict = audited.report() })
-    if not audited.is_releasable() { continue }
-
-    // `insert` panics, and nothing is saved, if a shift has been paid already.
-    for payment in payments.for_file(week, audited.file) {
-      @payments.insert(payment.line.shift, payment)
-    }
-  }
-
-  _ = @runs.update(week, run => { run.is_closed = true })
-}
+// ## After cutoff
 
 // Returns each branch's report from a run that's closed.
 pub fn State.verdicts(self, week: Week) -> List<(BranchName, Report)> {

@@ -79,5 +79,27 @@ pub fn BranchFile.shifts(self) -> List<Shift> {
 
 // What the lines that have arrived add up to.
 pub fn BranchFile.counted(self) -> Totals {
-  totals.sum(@batches.flat_map(batch => batch.slots.map(slot => count(slot.lines()))))
+  claim balance.adds_up(balance.file_lines(self), result)
+
+  var counted = Totals {}
+  for done, batch in @batches {
+    invariant balance.adds_up(@batches[..done].flat_map(each => balance.batch_lines(each)), counted)
+
+    counted = counted.plus(batch.counted())
+  }
+
+  counted
+}
+
+fn Batch.counted(self) -> Totals {
+  claim balance.adds_up(balance.batch_lines(self), result)
+
+  var counted = Totals {}
+  for done, slot in @slots {
+    invariant balance.adds_up(@slots[..done].flat_map(each => balance.lines_in(each)), counted)
+
+    counted = counted.plus(count(slot.lines()))
+  }
+
+  counted
 }

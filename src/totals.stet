@@ -8,6 +8,10 @@ pub data Totals { lines: Int = 0, hours: Hours = 0, cents: Int = 0 }
 
 pub Totals is Bytes
 
+pub fn Totals.plus(self, other: Totals) -> Totals {
+  Totals { lines: @lines + other.lines, hours: @hours + other.hours, cents: @cents + other.cents }
+}
+
 pub fn Totals.minus(self, other: Totals) -> Totals {
   Totals { lines: @lines - other.lines, hours: @hours - other.hours, cents: @cents - other.cents }
 }

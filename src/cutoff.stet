@@ -1,0 +1,106 @@
+// Closes a run: saves each branch's verdict, and the payments of those that are released.
+part of state
+
+// Each of the file's lines is its shift's payment, which names the page that it came from.
+spec fn State.pays(self, week: Week, file: BranchFile) -> Bool {
+  every line in file_lines(file) {
+    @payments.row(line.shift) is some(payment)
+      and payment.line == line
+      and payments.is_from(payment, week, file)
+  }
+}
+
+spec fn State.has_verdict(self, week: Week, audited: Audited) -> Bool {
+  @submissions.row((week, audited.file.branch)) is some(submission)
+    and submission.verdict is some(report)
+    and report.is_of(audited)
+}
+
+// Releases each branch that has nothing against it. Doing it again changes nothing, so it's safe to
+// retry after a lost reply.
+pub fn State.cut_off(edit self, week: Week) {
+  claim succeeds == (old self).runs.has(week)
+  claim if succeeds { @has_closed(week) }
+  claim if fails or (old self).has_closed(week) { identical(self, old self) }
+
+  // **Cutoff.** Each branch gets the audit's verdict, and each line that it releases is paid.
+  claim if succeeds and not (old self).has_closed(week) {
+    every each in (old self).audit_run(week) {
+      @has_verdict(week, each) and if each.is_releasable() { @pays(week, each.file) }
+    }
+  }
+
+  // Nothing else is paid.
+  claim every shift: Shift {
+    @payments.row(shift) == (old self).payments.row(shift)
+      or audit.times_released((old self).audit_run(week), shift) == 1
+  }
+
+  // **Double pay.** A shift that has been paid keeps its one payment.
+  claim every shift: Shift {
+    if (old self).payments.row(shift) is some(payment) { @payments.row(shift) == payment }
+  }
+
+  claim identical(@covers, old @covers) and identical(@pages, old @pages)
+
+  if @is_closed(week) { return }
+  all = @audit_run(week)
+  spec before = self
+  prove every shift: Shift {
+    if audit.times_released(all, shift) > 0 { @payments.row(shift) is none }
+  }
+
+  for done, audited in all {
+    invariant identical(@runs, before.runs)
+      and identical(@covers, before.covers)
+      and identical(@pages, before.pages)
+    invariant every each in all { @submissions.row((week, each.file.branch)) is not none }
+    invariant every i in 0..done { @has_verdict(week, all[i]) }
+    invariant every i in 0..done {
+      if all[i].is_releasable() { @pays(week, all[i].file) }
+    }
+
+    invariant every shift: Shift {
+      @payments.row(shift) == before.payments.row(shift)
+        or audit.times_released(all[..done], shift) > 0
+    }
+
+    prove every shift: Shift {
+      audit.times_released(all[..done + 1], shift) <= audit.times_released(all, shift)
+    }
+
+    key = (week, audited.file.branch)
+    _ = @submissions.update(key, submission => { submission.verdict = audited.report() })
+    if audited.is_releasable() { @release(week, audited.file) }
+  }
+
+  _ = @runs.update(week, run => { run.is_closed = true })
+}
+
+fn State.release(edit self, week: Week, file: BranchFile) {
+  // So `insert` can't panic, which would leave a run that could never be closed.
+  proved require every line in file_lines(file) {
+    @payments.row(line.shift) is none and times_in(file_lines(file), line.shift) <= 1
+  }
+
+  claim @pays(week, file)
+  claim every shift: Shift {
+    times_in(file_lines(file), shift) > 0 or @payments.row(shift) == (old self).payments.row(shift)
+  }
+
+  claim identical(self, State { ..old self, payments: @payments })
+
+  due = payments.for_file(week, file)
+  prove every i, line in file_lines(file) { due[i].line == line }
+  for done, payment in due {
+    invariant every i in 0..done { @payments.row(due[i].line.shift) == due[i] }
+    invariant every shift: Shift {
+      times_in(file_lines(file)[..done], shift) > 0
+        or @payments.row(shift) == (old self).payments.row(shift)
+    }
+
+    // This step is the proof that the shift has no payment yet.
+    prove @payments.row(payment.line.shift) is none
+    @payments.insert(payment.line.shift, payment)
+  }
+}
