@@ -1,5 +1,5 @@
 // The stored data, and the rules that every change to it has to follow.
-part cutoff, gathering
+part cutoff, gathering, receiving
 
 import server/saved_state
 import server/store
@@ -23,6 +23,7 @@ data Run { is_closed: Bool = false, usage: Usage = Usage {} }
 data Submission { header: BranchHeader? = none, usage: Usage = Usage {}, verdict: Report? = none }
 
 type BatchKey = (Week, BranchName, BatchNumber)
+type PageKey = (Week, BranchName, BatchNumber, PageNumber)
 
 // `arrival` orders the batches by when each one's first cover came.
 data SavedCover { arrival: Int, cover: Cover }
@@ -115,72 +116,6 @@ pub fn State.open_run(edit self, week: Week, branches: [BranchName]) {
 pub fn State.is_closed(self, week: Week) -> Bool {
   run = @runs.get(week) else fail Rejection.no_such_run
   run.is_closed
-}
-
-// ## Receiving sections
-
-// If this fails, discard the State, since the section may be in it.
-pub fn State.receive(edit self, week: Week, branch: BranchName, section: Section) {
-  var run = @runs.get(week) else fail Rejection.no_such_run
-  if run.is_closed { fail Rejection.run_closed }
-
-  var submission = @submissions.get((week, branch)) else Submission {}
-  growth = match section {
-    :header(header) => {
-      submission.header = header
-      Usage {}
-    }
-    :cover(batch, cover) => @put_cover((week, branch, batch), cover)
-    :page(batch, number, page) => @put_page((week, branch, batch), number, page)
-    :drop(batch) => @drop_batch((week, branch, batch))
-  }
-
-  submission.usage.add(growth)
-  run.usage.add(growth)
-  if not quota.allows(submission.usage, run.usage) { fail Rejection.over_quota }
-  @submissions.put((week, branch), submission)
-  @runs.put(week, run)
-}
-
-// Each of these three returns how much it added to the run.
-fn State.put_cover(edit self, batch: BatchKey, cover: Cover) -> Usage {
-  earlier = @covers.get(batch) else {
-    @arrivals += 1
-    @covers.insert(batch, SavedCover { arrival: @arrivals, cover })
-    return Usage { batches: 1, pages: cover.listed.size }
-  }
-
-  @covers.put(batch, SavedCover { arrival: earlier.arrival, cover })
-  removed = @remove_pages_after(batch, cover.listed.size)
-  Usage { pages: cover.listed.size - earlier.cover.listed.size, lines: -removed }
-}
-
-fn State.put_page(edit self, batch: BatchKey, number: PageNumber, page: Page) -> Usage {
-  saved = @covers.get(batch) else fail Rejection.no_such_batch
-  if number > saved.cover.listed.size { fail Rejection.no_such_page }
-
-  key = (batch.0, batch.1, batch.2, number)
-  replaced = if @pages.get(key) is some(earlier) { earlier.lines.size } else { 0 }
-  @pages.put(key, page)
-  Usage { lines: page.lines.size - replaced }
-}
-
-fn State.drop_batch(edit self, batch: BatchKey) -> Usage {
-  saved = @covers.get(batch) else fail Rejection.no_such_batch
-  @covers.remove(batch)
-  Usage { batches: -1, pages: -saved.cover.listed.size, lines: -@remove_pages_after(batch, 0) }
-}
-
-// Returns how many lines were on them.
-fn State.remove_pages_after(edit self, batch: BatchKey, last: Int) -> Int {
-  var lines = 0
-  for (key, page) in @pages.all().under(batch).to_list() {
-    if key.3 <= last { continue }
-    @pages.remove(key)
-    lines += page.lines.size
-  }
-
-  lines
 }
 
 // ## After cutoff

@@ -1,0 +1,168 @@
+// Stores the sections that a branch sends.
+part of state
+
+// ## What a section may change
+
+pub spec fn State.is_open(self, week: Week) -> Bool {
+  @runs.row(week) is some(run) and not run.is_closed
+}
+
+// No run was opened or closed, nothing was paid, and only this branch's file in this run may
+// differ.
+pub spec fn State.differs_only_in_file(self, was: State, week: Week, branch: BranchName) -> Bool {
+  identical(@payments, was.payments)
+    and every other: Week {
+      @runs.row(other)?.is_closed == was.runs.row(other)?.is_closed
+        and (other == week or @runs.row(other) == was.runs.row(other))
+    }
+    and every key: (Week, BranchName) {
+      key == (week, branch) or @submissions.row(key) == was.submissions.row(key)
+    }
+    and @submissions.row((week, branch))?.verdict == was.submissions.row((week, branch))?.verdict
+    and every key: BatchKey {
+      (key.0 == week and key.1 == branch) or @covers.row(key) == was.covers.row(key)
+    }
+    and every key: PageKey {
+      (key.0 == week and key.1 == branch) or @pages.row(key) == was.pages.row(key)
+    }
+}
+
+pub spec fn State.has_received(
+  self,
+  was: State,
+  week: Week,
+  branch: BranchName,
+  section: Section,
+) -> Bool {
+  submission = @submissions.row((week, branch)) else return false
+  keeps_header = submission.header == was.submissions.row((week, branch))?.header
+  match section {
+    :header(header) => submission.header == header
+      and identical(@covers, was.covers)
+      and identical(@pages, was.pages)
+    :cover(batch, cover) => keeps_header and @has_new_cover(was, (week, branch, batch), cover)
+    :page(batch, number, page) => keeps_header
+      and identical(@covers, was.covers)
+      and @pages.differs_only_at(was.pages, (week, branch, batch, number))
+      and @pages.row((week, branch, batch, number)) == page
+    :drop(batch) => keeps_header and @has_dropped(was, (week, branch, batch))
+  }
+}
+
+// A batch keeps its place in the order of arrival, and a new one goes last.
+spec fn State.has_new_cover(self, was: State, batch: BatchKey, cover: Cover) -> Bool {
+  saved = @covers.row(batch) else return false
+  saved.cover == cover
+    and @covers.differs_only_at(was.covers, batch)
+    and if was.covers.row(batch) is some(earlier) {
+      saved.arrival == earlier.arrival and @keeps_pages_up_to(was, batch, cover.listed.size)
+    } else {
+      saved.arrival == @arrivals and @arrivals > was.arrivals and identical(@pages, was.pages)
+    }
+}
+
+spec fn State.has_dropped(self, was: State, batch: BatchKey) -> Bool {
+  @covers.row(batch) is none
+    and @covers.differs_only_at(was.covers, batch)
+    and @keeps_pages_up_to(was, batch, 0)
+}
+
+// The batch's pages after `last` are gone, and every other page is as it was.
+spec fn State.keeps_pages_up_to(self, was: State, batch: BatchKey, last: Int) -> Bool {
+  every key: PageKey {
+    @pages.row(key)
+      == if (key.0, key.1, key.2) == batch and key.3 > last { none } else { was.pages.row(key) }
+  }
+}
+
+// ## Receiving
+
+// If this fails, discard the State, since the section may be in it.
+pub fn State.receive(edit self, week: Week, branch: BranchName, section: Section) {
+  // **Ownership.** No other branch's file changes, and nothing in another run.
+  claim @differs_only_in_file(old self, week, branch)
+  claim if not (old self).is_open(week) { fails and identical(self, old self) }
+
+  // **Corrections.** The section replaces its earlier copy, and the rest of the file is kept.
+  claim if succeeds { @has_received(old self, week, branch, section) }
+
+  var run = @runs.get(week) else fail Rejection.no_such_run
+  if run.is_closed { fail Rejection.run_closed }
+
+  var submission = @submissions.get((week, branch)) else Submission {}
+  growth = match section {
+    :header(header) => {
+      submission.header = header
+      Usage {}
+    }
+    :cover(batch, cover) => @put_cover((week, branch, batch), cover)
+    :page(batch, number, page) => @put_page((week, branch, batch), number, page)
+    :drop(batch) => @drop_batch((week, branch, batch))
+  }
+
+  submission.usage.add(growth)
+  run.usage.add(growth)
+  if not quota.allows(submission.usage, run.usage) { fail Rejection.over_quota }
+  @submissions.put((week, branch), submission)
+  @runs.put(week, run)
+}
+
+// Each of these three returns how much it added to the run.
+fn State.put_cover(edit self, batch: BatchKey, cover: Cover) -> Usage {
+  claim @has_new_cover(old self, batch, cover)
+  claim identical(self, State { ..old self, covers: @covers, pages: @pages, arrivals: @arrivals })
+
+  earlier = @covers.get(batch) else {
+    @arrivals += 1
+    @covers.insert(batch, SavedCover { arrival: @arrivals, cover })
+    return Usage { batches: 1, pages: cover.listed.size }
+  }
+
+  @covers.put(batch, SavedCover { arrival: earlier.arrival, cover })
+  removed = @remove_pages_after(batch, cover.listed.size)
+  Usage { pages: cover.listed.size - earlier.cover.listed.size, lines: -removed }
+}
+
+fn State.put_page(edit self, batch: BatchKey, number: PageNumber, page: Page) -> Usage {
+  saved = @covers.get(batch) else fail Rejection.no_such_batch
+  if number > saved.cover.listed.size { fail Rejection.no_such_page }
+
+  key = (batch.0, batch.1, batch.2, number)
+  replaced = if @pages.get(key) is some(earlier) { earlier.lines.size } else { 0 }
+  @pages.put(key, page)
+  Usage { lines: page.lines.size - replaced }
+}
+
+fn State.drop_batch(edit self, batch: BatchKey) -> Usage {
+  claim if succeeds { @has_dropped(old self, batch) } else { identical(self, old self) }
+  claim identical(self, State { ..old self, covers: @covers, pages: @pages })
+
+  saved = @covers.get(batch) else fail Rejection.no_such_batch
+  @covers.remove(batch)
+  Usage { batches: -1, pages: -saved.cover.listed.size, lines: -@remove_pages_after(batch, 0) }
+}
+
+// Returns how many lines were on them.
+fn State.remove_pages_after(edit self, batch: BatchKey, last: Int) -> Int {
+  claim @keeps_pages_up_to(old self, batch, last)
+  claim identical(self, State { ..old self, pages: @pages })
+
+  var lines = 0
+  rows = @pages.all().under(batch).to_list()
+  for done, (key, page) in rows {
+    invariant every other: PageKey {
+      @pages.row(other)
+        == if other.3 > last and rows[..done].any(row => row.0 == other) {
+          none
+        } else {
+          (old self).pages.row(other)
+        }
+    }
+
+    if key.3 <= last { continue }
+    @pages.remove(key)
+    lines += page.lines.size
+  }
+
+  lines
+}
