@@ -1,12 +1,31 @@
 // Carries out each request for its caller, and returns the reply. Nothing here waits.
 import ./access { Caller }
 import ./protocol { Command, Query }
+import ./rejection { Rejection }
 import ./replies
 import ./state { State }
 import ./timesheet { BranchName }
 
 // This edits a draft of the State, which is discarded if the command is rejected.
 pub fn apply(edit state: State, caller: Caller, command: Command, branches: [BranchName]) -> Text {
+  // **Ownership.** A branch can change only its own file. It can't open, close or pay a run.
+  claim if caller is :branch(own) {
+    if command is :send(week, section) {
+      state.differs_only_in_file(old state, week, own)
+        and if succeeds { state.has_received(old state, week, own, section) }
+    } else {
+      fails and identical(state, old state)
+    }
+  }
+
+  // Payroll can't change a branch's timesheets.
+  claim if caller is :payroll {
+    match command {
+      :open(week) | :cutoff(week) => state.differs_only_in_run(old state, week)
+      :send(_, _) => fails and identical(state, old state)
+    }
+  }
+
   match command {
     :open(week) => {
       caller.check_is_payroll()
@@ -26,6 +45,21 @@ pub fn apply(edit state: State, caller: Caller, command: Command, branches: [Bra
 }
 
 pub fn answer(state: State, caller: Caller, query: Query) -> Text {
+  // **Privacy.** A branch that asks about another gets the same refusal, whatever is stored.
+  claim if caller is :branch(own)
+      and query is :status(_, named) | :lines(_, named)
+      and named != own {
+    fails Rejection.forbidden
+  }
+
+  claim if succeeds {
+    match query {
+      :status(week, branch) =>
+        result == replies.status(state.report(week, branch), state.is_closed(week))
+      :lines(week, branch) => result == replies.lines(state.released(week, branch))
+    }
+  }
+
   match query {
     :status(week, branch) => {
       caller.check_may_read(branch)

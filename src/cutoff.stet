@@ -41,7 +41,7 @@ pub fn State.cut_off(edit self, week: Week) {
     if (old self).payments.row(shift) is some(payment) { @payments.row(shift) == payment }
   }
 
-  claim identical(@covers, old @covers) and identical(@pages, old @pages)
+  claim @differs_only_in_run(old self, week)
 
   if @is_closed(week) { return }
   all = @audit_run(week)
@@ -51,9 +51,7 @@ pub fn State.cut_off(edit self, week: Week) {
   }
 
   for done, audited in all {
-    invariant identical(@runs, before.runs)
-      and identical(@covers, before.covers)
-      and identical(@pages, before.pages)
+    invariant identical(@runs, before.runs) and @differs_only_in_run(before, week)
     invariant every each in all { @submissions.row((week, each.file.branch)) is not none }
     invariant every i in 0..done { @has_verdict(week, all[i]) }
     invariant every i in 0..done {

@@ -12,6 +12,9 @@ import ./access { Accounts }
 import ./state { database }
 import ./talk
 
+// Nothing is saved except in answer to a request, so there is no way around the claims on commands.
+claim never uses saved_state.Database.change except [talk.respond]
+
 data Options is cli.Cli {
   listen: net.Address,  // where clients connect
 }

@@ -106,8 +106,32 @@ fn Submission.released_header(self) -> BranchHeader? {
   if @verdict is some(report) and report.is_clean() { @header } else { none }
 }
 
+// No timesheet was changed. Only this run, its verdicts and its payments may have been.
+pub spec fn State.differs_only_in_run(self, was: State, week: Week) -> Bool {
+  identical(@covers, was.covers)
+    and identical(@pages, was.pages)
+    and @arrivals == was.arrivals
+    and every other: Week { other == week or @runs.row(other) == was.runs.row(other) }
+    and every key: (Week, BranchName) {
+      if key.0 != week {
+        @submissions.row(key) == was.submissions.row(key)
+      } else if was.runs.has(week) {
+        (@submissions.row(key) is none) == (was.submissions.row(key) is none)
+          and @submissions.row(key)?.header == was.submissions.row(key)?.header
+      }
+    }
+}
+
 // Each of the branches is expected to send a file, so one that stays silent is still listed.
 pub fn State.open_run(edit self, week: Week, branches: [BranchName]) {
+  claim succeeds == not (old self).runs.has(week)
+  claim if succeeds { @is_open(week) } else { identical(self, old self) }
+  claim if succeeds {
+    every branch in branches { @submissions.row((week, branch)) == Submission {} }
+  }
+
+  claim @differs_only_in_run(old self, week) and identical(@payments, old @payments)
+
   if @runs.has(week) { fail Rejection.run_exists }
   @runs.insert(week, Run {})
   for branch in branches { @submissions.put((week, branch), Submission {}) }
@@ -129,6 +153,31 @@ pub fn State.verdicts(self, week: Week) -> List<(BranchName, Report)> {
 
 // Returns what the run pays a branch's workers, in order of worker, date and start.
 pub fn State.released(self, week: Week, branch: BranchName) -> List<Payment> {
+  claim if succeeds {
+    @has_closed(week)
+      and every payment in result { payment.week == week and payment.place.branch == branch }
+  }
+
+  claim if succeeds {
+    every payment in result {
+      any shift: Shift { @payments.row(shift) == payment }
+    }
+  }
+
+  claim if succeeds {
+    every shift: Shift {
+      if @payments.row(shift) is some(payment)
+          and payment.week == week
+          and payment.place.branch == branch {
+        result.has(payment)
+      }
+    }
+  }
+
+  claim if succeeds {
+    result.size == @payments.rows_with(it => it.release, (week, branch)).size()
+  }
+
   if not @is_closed(week) or not @report(week, branch).is_clean() { fail Rejection.not_released }
   @payments.all_with_key(it => it.release, (week, branch)).values()
 }
@@ -136,6 +185,12 @@ pub fn State.released(self, week: Week, branch: BranchName) -> List<Payment> {
 // ## Auditing
 
 pub fn State.report(self, week: Week, branch: BranchName) -> Report {
+  claim succeeds == (@runs.has(week) and @submissions.has((week, branch)))
+  claim if succeeds and @has_closed(week) { @submissions.row((week, branch))?.verdict == result }
+  claim if succeeds and not @has_closed(week) {
+    any each in @audit_run(week) { each.file.branch == branch and result.is_of(each) }
+  }
+
   is_closed = @is_closed(week)
   submission = @submissions.get((week, branch)) else fail Rejection.no_such_branch
   if is_closed {

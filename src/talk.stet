@@ -21,6 +21,11 @@ pub const options: listener.Options = listener.Options {
 }
 
 pub fn handle_connection(edit connection: listener.Connection, accounts: Accounts) {
+  // **Callers.** Each request is carried out for whoever logged in on this connection.
+  claim before respond(acting, _, _) {
+    last log_in returned some(logged_in) and logged_in == acting
+  }
+
   caller = log_in(edit connection, accounts) else return
   loop {
     connection.mark_idle()  // A shutdown doesn't wait for a connection that is between requests.
@@ -77,6 +82,9 @@ fn read_body(edit connection: listener.Connection, max_lines: Int) -> List<List<
 }
 
 fn respond(caller: Caller, request: Request, accounts: Accounts) -> Text {
+  claim before commands.apply(_, acting, _, _) { acting == caller }
+  claim before commands.answer(_, acting, _) { acting == caller }
+
   match request {
     :query(query) => {
       // A status audits the whole run, which can take seconds. This lets other clients go on
