@@ -1,5 +1,5 @@
-// The stored data, and the rules that every change to it has to follow.
-part cutoff, gathering, receiving
+// The stored data, and how it's read. The parts have the changes to it, and their rules.
+part cutoff, gathering, receiving, store_rules
 
 import server/saved_state
 import server/store
@@ -54,57 +54,7 @@ pub const database = saved_state.Database<State>.new()
 
 pub fn State.new() -> State { State {} }
 
-pub State is saved_state.Stored {
-  // This runs after every change, and nothing is saved if a rule is broken.
-  fn rules(before: State, after: State, edit tx: saved_state.Tx) {
-    payments_are_final = after.payments.all_old_rows(before.payments, _ => false)
-    tx.guard_rule("a payment is never changed or removed", payments_are_final)
-
-    payments_add_up = payments_match(before, after, _ => 1, declared => declared.lines)
-      and payments_match(before, after, line => line.hours.units, declared => declared.hours.units)
-      and payments_match(before, after, line => line.cents, declared => declared.cents)
-    tx.guard_rule(
-      "a branch is paid what it declared if it's released, or else nothing",
-      payments_add_up,
-    )
-
-    only_open_runs_change = after.runs.all_old_rows(before.runs, run => not run.is_closed)
-      and after.submissions.all_changes(
-        before.submissions,
-        (key, _, _) => not before.has_closed(key.0),
-      )
-      and after.covers.all_changes(before.covers, (key, _, _) => not before.has_closed(key.0))
-      and after.pages.all_changes(before.pages, (key, _, _) => not before.has_closed(key.0))
-    tx.guard_rule("nothing in a run changes after its cutoff", only_open_runs_change)
-  }
-}
-
 fn State.has_closed(self, week: Week) -> Bool { @runs.get(week) is some(run) and run.is_closed }
-
-// Compares the payments with the branches' own declarations, in one of the three totals.
-fn payments_match(
-  before: State,
-  after: State,
-  paid: fn(Line) -> Int,
-  declared: fn(Totals) -> Int,
-) -> Bool {
-  after.payments.totals_match(
-    before.payments,
-    key: payment => (payment.week, payment.place.branch),
-    amount: payment => paid(payment.line),
-    totals: after.submissions,
-    totals_before: before.submissions,
-    total: submission => if submission.released_header() is some(header) {
-      declared(header.declared)
-    } else {
-      0
-    },
-  )
-}
-
-fn Submission.released_header(self) -> BranchHeader? {
-  if @verdict is some(report) and report.is_clean() { @header } else { none }
-}
 
 // No timesheet was changed. Only this run, its verdicts and its payments may have been.
 pub spec fn State.differs_only_in_run(self, was: State, week: Week) -> Bool {

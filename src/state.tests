@@ -1,6 +1,7 @@
 // These tests break each rule in `State.rules` on purpose, which the commands never do.
 import time
 import ./findings { Place }
+import ./timesheet { Code }
 
 const week = time.Date { year: 2027, month: 1, day: 10 }
 const shift = Shift { worker: "A", date: week, start: 0 }
@@ -54,6 +55,82 @@ test "a cutoff can't pay other than what was declared, or pay a branch that's he
   expect not is_allowed_at_cutoff(state => state.payments.insert(line.shift, extra))
 }
 
+// North has three lines of 8 hours: one on each page of batch 7, and one in batch 8.
+fn with_three_pages() -> State {
+  var state = State.new()
+  state.open_run(week, ["north"])
+  two = declared.plus(declared)
+  state.receive(week, "north", :header(BranchHeader { batches: 2, declared: two.plus(declared) }))
+  state.receive(week, "north", :cover(7, Cover {
+    client: "ACME",
+    declared: two,
+    listed: [declared, declared],
+  }))
+
+  state.receive(week, "north", :cover(8, Cover { client: "ACME", declared, listed: [declared] }))
+  state.receive(week, "north", :page(7, 1, page))
+  state.receive(week, "north", :page(7, 2, page_for("B")))
+  state.receive(week, "north", :page(8, 1, page_for("C")))
+  state
+}
+
+fn page_for(worker: Code) -> Page {
+  Page { declared, lines: [Line { shift: Shift { ..shift, worker }, hours: 8, cents: 100 }] }
+}
+
+fn is_allowed_with_three_pages(make_edit: fn(edit State)) -> Bool {
+  is_allowed(with_three_pages(), state => {
+    state.cut_off(week)
+    make_edit(edit state)
+  })
+}
+
+test "a cutoff can't move hours, cents or a line between pages or batches, though the branch's totals are right" {
+  expect is_allowed_with_three_pages(_ => {})
+
+  (worker, batch, number): (Code, BatchNumber, Int) = each(("B", 7, 2), ("C", 8, 1))
+  other = Shift { ..shift, worker }
+  expect not is_allowed_with_three_pages(state => {
+    _ = state.payments.update(shift, payment => { payment.line.cents = 90 })
+    _ = state.payments.update(other, payment => { payment.line.cents = 110 })
+  })
+
+  expect not is_allowed_with_three_pages(state => {
+    _ = state.payments.update(shift, payment => { payment.line.hours = 7.5 })
+    _ = state.payments.update(other, payment => { payment.line.hours = 8.5 })
+  })
+
+  expect not is_allowed_with_three_pages(state => {
+    _ = state.payments.update(shift, payment => {
+      payment.place = Place { branch: "north", batch, page: number }
+    })
+  })
+}
+
+test "a cutoff can't release a branch if any one of its declarations is wrong" {
+  wrong = declared.plus(each(Totals { lines: 1 }, Totals { hours: 0.25 }, Totals { cents: 1 }))
+  expect not is_allowed_at_cutoff(state => {
+    _ = state.pages.update((week, "north", 7, 1), saved => { saved.declared = wrong })
+  })
+
+  expect not is_allowed_at_cutoff(state => {
+    _ = state.covers.update((week, "north", 7), saved => { saved.cover.listed = [wrong] })
+  })
+
+  expect not is_allowed_at_cutoff(state => {
+    _ = state.covers.update((week, "north", 7), saved => { saved.cover.declared = wrong })
+  })
+
+  for header in [
+    BranchHeader { batches: 1, declared: wrong },
+    BranchHeader { batches: 2, declared },
+  ] {
+    expect not is_allowed_at_cutoff(state => {
+      _ = state.submissions.update((week, "north"), saved => { saved.header = header })
+    })
+  }
+}
+
 test "a closed run and its payments can't be changed" {
   expect is_allowed_after_cutoff(_ => {})
   expect not is_allowed_after_cutoff(state => state.runs.put(week, Run {}))
@@ -63,6 +140,10 @@ test "a closed run and its payments can't be changed" {
   expect not is_allowed_after_cutoff(state => {
     _ = state.payments.update(shift, payment => { payment.client = "OTHER" })
   })
+
+  line = Line { shift: Shift { ..shift, worker: "B" }, hours: 0, cents: 0 }
+  late = Payment { week, place: Place { branch: "north", batch: 7, page: 1 }, client: "ACME", line }
+  expect not is_allowed_after_cutoff(state => state.payments.insert(line.shift, late))
 }
 
 test "usage follows what's stored, as sections are added, replaced and dropped" {
