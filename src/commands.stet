@@ -26,6 +26,8 @@ pub fn apply(edit state: State, caller: Caller, command: Command, branches: [Bra
     }
   }
 
+  claim if succeeds and (old state).is_valid() { state.is_valid() }
+
   match command {
     :open(week) => {
       caller.check_is_payroll()

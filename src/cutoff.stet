@@ -42,6 +42,7 @@ pub fn State.cut_off(edit self, week: Week) {
   }
 
   claim @differs_only_in_run(old self, week)
+  claim if succeeds and (old self).is_valid() { @is_valid() }
 
   if @is_closed(week) { return }
   all = @audit_run(week)
@@ -73,6 +74,35 @@ pub fn State.cut_off(edit self, week: Week) {
   }
 
   _ = @runs.update(week, run => { run.is_closed = true })
+  prove every branch: BranchName {
+    if @submissions.row((week, branch)) is some(submission) { submission.verdict is not none }
+  }
+
+  prove if before.is_valid() { @has_verdicts_when_closed() }
+  prove if before.is_valid() { @has_no_stray_sections() }
+  prove every each in all {
+    if each.is_releasable() {
+      every line in file_lines(each.file) {
+        @payments.row(line.shift) is some(payment) and payment.line == line and @backs(payment)
+      }
+    }
+  } by {
+    @release_is_backed(week, each)
+  }
+
+  prove every shift: Shift {
+    if audit.times_released(all, shift) > 0 {
+      @payments.row(shift) is some(payment) and payment.line.shift == shift and @backs(payment)
+    }
+  }
+
+  prove if before.is_valid() {
+    every shift: Shift {
+      if before.payments.row(shift) is some(payment) { payment.week != week and @backs(payment) }
+    }
+  }
+
+  prove if before.is_valid() { @pays_only_balanced_pages() }
 }
 
 fn State.release(edit self, week: Week, file: BranchFile) {
@@ -100,5 +130,14 @@ fn State.release(edit self, week: Week, file: BranchFile) {
     // This step is the proof that the shift has no payment yet.
     prove @payments.row(payment.line.shift) is none
     @payments.insert(payment.line.shift, payment)
+  }
+}
+
+proof fn State.release_is_backed(self, week: Week, audited: Audited) {
+  require audited.findings.size == 0, file_balances(audited.file)
+  require every batch in audited.file.batches { @stores_batch(week, audited.file.branch, batch) }
+  require @has_verdict(week, audited)
+  claim every payment: Payment {
+    if payments.is_from(payment, week, audited.file) { @backs(payment) }
   }
 }

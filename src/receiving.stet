@@ -85,6 +85,7 @@ pub fn State.receive(edit self, week: Week, branch: BranchName, section: Section
 
   // **Corrections.** The section replaces its earlier copy, and the rest of the file is kept.
   claim if succeeds { @has_received(old self, week, branch, section) }
+  claim if succeeds and (old self).is_valid() { @is_valid() }
 
   var run = @runs.get(week) else fail Rejection.no_such_run
   if run.is_closed { fail Rejection.run_closed }

@@ -81,6 +81,7 @@ pub fn State.open_run(edit self, week: Week, branches: [BranchName]) {
   }
 
   claim @differs_only_in_run(old self, week) and identical(@payments, old @payments)
+  claim if succeeds and (old self).is_valid() { @is_valid() }
 
   if @runs.has(week) { fail Rejection.run_exists }
   @runs.insert(week, Run {})

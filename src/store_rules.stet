@@ -5,7 +5,8 @@ pub State is saved_state.Stored {
   // This runs after every change, and nothing is saved if a rule is broken.
   fn rules(before: State, after: State, edit tx: saved_state.Tx) {
     payments_are_final = after.payments.all_old_rows(before.payments, _ => false)
-    tx.guard_rule("a payment is never changed or removed", payments_are_final)
+    kept_payments = tx.keeps_rule("a payment is never changed or removed", payments_are_final)
+    proved require kept_payments
 
     // Counting them covers a branch that's held, and one whose own row didn't change.
     payments_are_counted = after.payments.totals_match(
@@ -37,8 +38,66 @@ pub State is saved_state.Stored {
       )
       and after.covers.all_changes(before.covers, (key, _, _) => not before.has_closed(key.0))
       and after.pages.all_changes(before.pages, (key, _, _) => not before.has_closed(key.0))
-    tx.guard_rule("nothing in a run changes after its cutoff", only_open_runs_change)
+    kept_closed_runs =
+      tx.keeps_rule("nothing in a run changes after its cutoff", only_open_runs_change)
+    proved require kept_closed_runs
+
+    if not tx.skips_proof {
+      proved require if before.is_valid() { after.is_valid() }
+    }
   }
+}
+
+// ## What's true of the stored data, from the start and after every change
+
+pub proof fn new_state_is_valid() { claim State {}.is_valid() }
+
+pub spec fn State.is_valid(self) -> Bool {
+  @has_verdicts_when_closed() and @has_no_stray_sections() and @pays_only_balanced_pages()
+}
+
+spec fn State.has_verdicts_when_closed(self) -> Bool {
+  every key: (Week, BranchName) {
+    if @submissions.row(key) is some(submission) {
+      @runs.row(key.0) is some(run) and run.is_closed == (submission.verdict is not none)
+    }
+  }
+}
+
+// The audit reaches every stored section, and a new batch comes after all the others.
+spec fn State.has_no_stray_sections(self) -> Bool {
+  every key: BatchKey {
+    if @covers.row(key) is some(saved) {
+      @submissions.row((key.0, key.1)) is not none and saved.arrival <= @arrivals
+    }
+  }
+    and every key: PageKey {
+      if @pages.row(key) is not none {
+        @covers.row((key.0, key.1, key.2)) is some(saved) and key.3 <= saved.cover.listed.size
+      }
+    }
+}
+
+// **No stray pay.** Each payment is under its own shift, so no shift has two.
+spec fn State.pays_only_balanced_pages(self) -> Bool {
+  every shift: Shift {
+    if @payments.row(shift) is some(payment) { payment.line.shift == shift and @backs(payment) }
+  }
+}
+
+// The payment's branch was released, and its line is on the stored page that it names. That page
+// adds up to its own totals and to its cover's entry for it.
+spec fn State.backs(self, payment: Payment) -> Bool {
+  (week, place) = (payment.week, payment.place)
+  number = PageNumber.of(place.page) else return false
+  report = @submissions.row((week, place.branch))?.verdict else return false
+  saved = @covers.row((week, place.branch, place.batch)) else return false
+  page = @pages.row((week, place.branch, place.batch, number)) else return false
+  report.findings.size == 0
+    and page.lines.has(payment.line)
+    and balance.adds_up(page.lines, page.declared)
+    and number <= saved.cover.listed.size
+    and balance.adds_up(page.lines, saved.cover.listed[number - 1])
 }
 
 // Adds up a released branch's stored payments, and compares them with its stored sections. This
