@@ -2,6 +2,7 @@
 import ./balance { file_balances, file_lines }
 import ./duplicates { times_in, times_sent, Paid, Sightings }
 import ./findings { Finding }
+import ./privacy
 import ./resends { Resend }
 import ./timesheet { BatchNumber, BranchFile, Code, Shift }
 import ./totals { Totals }
@@ -89,6 +90,13 @@ pub fn audit(sent: [BranchFile], paid: Paid) -> List<Audited> {
     is_whole_truth(each.findings, each.file, Sightings.of(result.map(other => other.file)), paid)
   }
 
+  // privacy.stet builds on this.
+  claim every each in result {
+    each.findings
+      == balance.check_totals(each.file)
+        + privacy.told_of_file(each.file, Sightings.of(result.map(other => other.file)), paid)
+  }
+
   // **Cutoff.** A branch can be released exactly when it's in order.
   claim every each in result {
     each.is_releasable() == is_in_order(each.file, result.map(other => other.file), paid)
@@ -122,6 +130,7 @@ fn check(file: BranchFile, sightings: Sightings, paid: Paid) -> List<Finding> {
   claim result.is_empty()
     == (file_balances(file) and duplicates.are_payable(file_lines(file), sightings, paid))
   claim is_whole_truth(result, file, sightings, paid)
+  claim result == balance.check_totals(file) + privacy.told_of_file(file, sightings, paid)
 
   proof duplicates.all_are_searched(file)
   balance.check_totals(file) + duplicates.check_shifts(file, sightings, paid)

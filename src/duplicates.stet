@@ -6,17 +6,18 @@
 import ./balance { lines_in, page_balances }
 import ./findings { asks_for_page, Finding, PageProblem, Place }
 import ./payments { Payment }
+import ./privacy
 import ./timesheet { Batch, BranchFile, BranchName, Line, Shift, Slot }
 
 pub spec fn times_in(lines: [Line], shift: Shift) -> Int {
   lines.count(line => line.shift == shift)
 }
 
-spec fn searched_on_page(slot: Slot) -> [Line] {
+pub spec fn searched_on_page(slot: Slot) -> [Line] {
   if page_balances(slot) { lines_in(slot) } else { [] }
 }
 
-spec fn searched_in_batch(batch: Batch) -> [Line] {
+pub spec fn searched_in_batch(batch: Batch) -> [Line] {
   batch.slots.flat_map(slot => searched_on_page(slot))
 }
 
@@ -277,6 +278,7 @@ pub spec fn asks_for_every_repeat(
 fn page_problem(lines: [Line], here: Place, sightings: Sightings, paid: Paid) -> PageProblem? {
   claim (result is none) == are_payable(lines, sightings, paid)
   claim if result is some(problem) { is_true_of_lines(problem, lines, here, sightings, paid) }
+  claim result == privacy.told_of_lines(lines, here, sightings, paid)
 
   for line in lines {
     if paid.get(line.shift) is some(payment) {
@@ -301,9 +303,13 @@ fn check_batch(
   claim result.is_empty() == are_payable(searched_in_batch(batch), sightings, paid)
   claim every finding in result { is_true_of_batch(finding, branch, batch, sightings, paid) }
   claim asks_for_repeats_in(result, batch, sightings, paid)
+  claim result == privacy.told_of_batch(branch, batch, sightings, paid)
 
   var found = List<Finding>()
   for index, slot in batch.slots {
+    invariant found == range_list(0, index)
+      .flat_map(done => privacy.told_of_page(branch, batch, done, sightings, paid))
+
     here = Place { branch, batch: batch.number, page: index + 1 }
     if page_problem(lines_to_search(slot), here, sightings, paid) is some(problem) {
       found.push(:page(batch.number, index + 1, problem))
@@ -318,6 +324,7 @@ pub fn check_shifts(file: BranchFile, sightings: Sightings, paid: Paid) -> List<
   claim result.is_empty() == are_payable(searched_in(file), sightings, paid)
   claim every finding in result { is_true_repeat(finding, file, sightings, paid) }
   claim asks_for_every_repeat(result, file, sightings, paid)
+  claim result == privacy.told_of_file(file, sightings, paid)
 
   var found = List<Finding>()
   for batch in file.batches {

@@ -1,0 +1,173 @@
+// Proves what the audit's report to a branch can give away about the others. None of this runs.
+import ./audit { Audited }
+import ./balance { file_lines }
+import ./duplicates { places_in, searched_in, searched_in_batch, searched_on_page, Paid, Sightings }
+import ./findings { Finding, PageProblem, Place }
+import ./timesheet { Batch, BranchFile, BranchName, Line, Shift }
+
+// **Privacy.** Take any two runs in which a branch sent the same file. The rest of them may differ
+// in any way, as long as each of that file's shifts is on the same balanced pages, and was paid by
+// the same run from the same page, or not at all. Then the branch gets the same report in both.
+pub proof fn only_shared_shifts_show(
+  sent: [BranchFile],
+  paid: Paid,
+  at: Size,
+  other_sent: [BranchFile],
+  other_paid: Paid,
+  other_at: Size,
+) {
+  require at < sent.size, other_at < other_sent.size, sent[at] == other_sent[other_at]
+
+  spec one = audit.audit(sent, paid)
+  spec other = audit.audit(other_sent, other_paid)
+  claim if every line in file_lines(sent[at]) {
+    places_in(files_of(one), line.shift) == places_in(files_of(other), line.shift)
+      and is_paid_alike(line.shift, paid, other_paid)
+  } {
+    one[at] == other[other_at]
+  }
+
+  if every line in file_lines(sent[at]) {
+    places_in(files_of(one), line.shift) == places_in(files_of(other), line.shift)
+      and is_paid_alike(line.shift, paid, other_paid)
+  } {
+    prove one[at].file == other[other_at].file
+    prove every batch in one[at].file.batches { sent[at].batches.has(batch) }
+    searched_lines_were_sent(one[at].file, sent[at])
+    file_is_told_alike(
+      one[at].file,
+      Sightings.of(one.map(each => each.file)),
+      paid,
+      Sightings.of(other.map(each => each.file)),
+      other_paid,
+    )
+  }
+}
+
+spec fn files_of(audited: [Audited]) -> [BranchFile] { audited.map(each => each.file) }
+
+// The two payments may be for other hours, cents and clients.
+spec fn is_paid_alike(shift: Shift, paid: Paid, other: Paid) -> Bool {
+  paid.get(shift)?.week == other.get(shift)?.week
+    and paid.get(shift)?.place == other.get(shift)?.place
+}
+
+// ## Exactly what a branch is told about its shifts
+// duplicates.stet claims to give these answers, which a proof can compare between two runs.
+
+spec fn told_of_shift(shift: Shift, here: Place, sightings: Sightings, paid: Paid) -> PageProblem? {
+  if paid.get(shift) is some(payment) { return :paid(shift, payment.week, payment.place) }
+  places = sightings.places_of(shift)
+  if places.size <= 1 { return none }
+  :duplicate(shift, places.first_where(place => place != here) else here)
+}
+
+pub spec fn told_of_lines(
+  lines: [Line],
+  here: Place,
+  sightings: Sightings,
+  paid: Paid,
+) -> PageProblem? {
+  first = lines.first_where(line => paid.has(line.shift) or sightings.count(line.shift) > 1)
+    else return none
+  told_of_shift(first.shift, here, sightings, paid)
+}
+
+pub spec fn told_of_page(
+  branch: BranchName,
+  batch: Batch,
+  index: Int,
+  sightings: Sightings,
+  paid: Paid,
+) -> [Finding] {
+  if not 0 <= index < batch.slots.size { return [] }
+  here = Place { branch, batch: batch.number, page: index + 1 }
+  problem =
+    told_of_lines(searched_on_page(batch.slots[index]), here, sightings, paid) else return []
+  [:page(batch.number, index + 1, problem)]
+}
+
+pub spec fn told_of_batch(
+  branch: BranchName,
+  batch: Batch,
+  sightings: Sightings,
+  paid: Paid,
+) -> [Finding] {
+  range_list(0, batch.slots.size)
+    .flat_map(index => told_of_page(branch, batch, index, sightings, paid))
+}
+
+pub spec fn told_of_file(file: BranchFile, sightings: Sightings, paid: Paid) -> [Finding] {
+  file.batches.flat_map(batch => told_of_batch(file.branch, batch, sightings, paid))
+}
+
+// ## Lemmas
+
+proof fn searched_lines_were_sent(counted: BranchFile, sent: BranchFile) {
+  require every batch in counted.batches { sent.batches.has(batch) }
+  claim every line in searched_in(counted) { file_lines(sent).has(line) }
+
+  prove every batch in counted.batches {
+    every line in searched_in_batch(batch) { balance.batch_lines(batch).has(line) }
+  }
+}
+
+spec fn look_alike(lines: [Line], a: Sightings, a_paid: Paid, b: Sightings, b_paid: Paid) -> Bool {
+  every line in lines {
+    a.places_of(line.shift) == b.places_of(line.shift) and is_paid_alike(line.shift, a_paid, b_paid)
+  }
+}
+
+proof fn file_is_told_alike(
+  file: BranchFile,
+  a: Sightings,
+  a_paid: Paid,
+  b: Sightings,
+  b_paid: Paid,
+) {
+  require look_alike(searched_in(file), a, a_paid, b, b_paid)
+  claim told_of_file(file, a, a_paid) == told_of_file(file, b, b_paid)
+
+  prove every batch in file.batches {
+    told_of_batch(file.branch, batch, a, a_paid) == told_of_batch(file.branch, batch, b, b_paid)
+  } by {
+    batch_is_told_alike(file.branch, batch, a, a_paid, b, b_paid)
+  }
+}
+
+proof fn batch_is_told_alike(
+  branch: BranchName,
+  batch: Batch,
+  a: Sightings,
+  a_paid: Paid,
+  b: Sightings,
+  b_paid: Paid,
+) {
+  require look_alike(searched_in_batch(batch), a, a_paid, b, b_paid)
+  claim told_of_batch(branch, batch, a, a_paid) == told_of_batch(branch, batch, b, b_paid)
+
+  prove every index in 0..batch.slots.size {
+    told_of_page(branch, batch, index, a, a_paid) == told_of_page(branch, batch, index, b, b_paid)
+  } by {
+    lines_are_told_alike(
+      searched_on_page(batch.slots[index]),
+      Place { branch, batch: batch.number, page: index + 1 },
+      a,
+      a_paid,
+      b,
+      b_paid,
+    )
+  }
+}
+
+proof fn lines_are_told_alike(
+  lines: [Line],
+  here: Place,
+  a: Sightings,
+  a_paid: Paid,
+  b: Sightings,
+  b_paid: Paid,
+) {
+  require look_alike(lines, a, a_paid, b, b_paid)
+  claim told_of_lines(lines, here, a, a_paid) == told_of_lines(lines, here, b, b_paid)
+}
