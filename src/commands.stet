@@ -26,6 +26,12 @@ pub fn apply(edit state: State, caller: Caller, command: Command, branches: [Bra
     }
   }
 
+  // A run is opened or closed when that's confirmed, and a cutoff's reply has the saved verdicts.
+  claim if succeeds and command is :open(week) { state.is_open(week) }
+  claim if succeeds and command is :cutoff(week) {
+    state.is_closed(week) and result == replies.cutoff(state.verdicts(week))
+  }
+
   claim if succeeds and (old state).is_valid() { state.is_valid() }
 
   match command {

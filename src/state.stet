@@ -97,8 +97,21 @@ pub fn State.is_closed(self, week: Week) -> Bool {
 
 // Returns each branch's report from a run that's closed.
 pub fn State.verdicts(self, week: Week) -> List<(BranchName, Report)> {
-  @submissions.all().under(week).map(row => {
-    (row.key().1, row.value().verdict else panic("cutoff gives every branch a verdict"))
+  // **Held branches.** Each branch is listed once, with its own verdict.
+  claim result.all_distinct(entry => entry.0)
+  claim every (branch, report) in result { @submissions.row((week, branch))?.verdict == report }
+  claim every branch: BranchName {
+    if @submissions.row((week, branch)) is not none {
+      any entry in result { entry.0 == branch }
+    }
+  }
+
+  rows = @submissions.all().under(week).to_list()
+  prove rows.all_distinct(row => row.0)
+  prove every row in rows { row.0.0 == week }
+  prove rows.all_distinct(row => row.0.1)
+  rows.map(((key, submission)) => {
+    (key.1, submission.verdict else panic("cutoff gives every branch a verdict"))
   })
 }
 
