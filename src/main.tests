@@ -169,6 +169,24 @@ test "a batch that's sent on several connections at once, under two numbers, is 
   })
 }
 
+test "branches that use the same batch number at the same time each change and see only their own" {
+  with_server(() => {
+    expect send("payroll", "OPEN {week}") == "OK"
+    simulate(only: [], () => {
+      _ = tasks.all(
+        () => send_all("north", batch(7, [[("A", 100)]]) + [header(1, [("A", 100)])]),
+        () => send_all("south", batch(7, [[("B", 200)]]) + [samples.cover(7, []), "DROP {week} 7"]),
+      )
+    })
+
+    expect send("south", "CUTOFF {week}") == "ERR forbidden"
+    expect send("payroll", "CUTOFF {week}") == north_released
+    expect send("north", "LINES {week} north") == north_lines
+    expect send("south", "LINES {week} north") == "ERR forbidden"
+    expect send("south", "STATUS {week} north") == "ERR forbidden"
+  })
+}
+
 test "of two runs that have the same shift and close at once, only one pays it" {
   with_server(() => {
     runs: List<Text> = [week, "2027-01-17"]

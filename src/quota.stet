@@ -21,5 +21,8 @@ fn fits(usage: Usage, limit: Usage) -> Bool {
 
 expect allows(per_branch, per_run)
 expect not allows(Usage { batches: 1_001 }, Usage {})
+expect not allows(Usage { pages: 10_001 }, Usage {})
 expect not allows(Usage { lines: 50_001 }, Usage {})
+expect not allows(Usage {}, Usage { batches: 20_001 })
+expect not allows(Usage {}, Usage { pages: 50_001 })
 expect not allows(Usage {}, Usage { lines: 200_001 })

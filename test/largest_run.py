@@ -1,6 +1,7 @@
 #!/usr/bin/env python3
 """Sends the built server a run that fills its quota of lines, with the longest names and the largest
-amounts, from four branches at once. Then kills it, and checks what the cutoff releases.
+amounts, from four branches at once. Then kills it, and checks what the cutoff releases. In the
+next run, one branch is held for every page that its quota allows, which is the largest verdict.
 
 The test runner sets PROGRAM and PORT.
 """
@@ -11,7 +12,7 @@ import subprocess
 import time
 from concurrent.futures import ThreadPoolExecutor
 
-WEEK = "2027-01-10"
+WEEK, NEXT_WEEK = "2027-01-10", "2027-01-17"
 BATCHES, PAGES, LINES = 10, 10, 500  # in a branch, a batch and a page
 BRANCH_LINES = BATCHES * PAGES * LINES
 HOURS, CENTS = 168, 100_000_000
@@ -117,14 +118,44 @@ def check_lines():
         assert payroll.listing(f"LINES {WEEK} {branch}") == [f"OK {totals(BRANCH_LINES)}", *expected]
 
 
+def paid_again():
+    """Returns 10,000 released lines, each with its old place, and a new page of its own."""
+    released = ((line, old) for old in all_pages() for line in page_lines(BRANCHES[0], *old))
+    pages = ((2**63 - 1 - batch, page) for batch in range(1_000) for page in range(1, 11))
+    return [(line, old, new) for (line, old), new in zip(released, pages)]
+
+
+def hold_next_run():
+    payroll, client = Client("payroll"), Client(BRANCHES[1])
+    payroll.expect("OK", f"OPEN {NEXT_WEEK}")
+    client.expect("OK", f"BRANCH {NEXT_WEEK} 1000 {totals(10_000)}")
+    for line, _, (batch, page) in paid_again():
+        if page == 1:
+            cover = f"BATCH {NEXT_WEEK} {batch} {CLIENT} {totals(10)}"
+            client.expect("OK", cover, *[totals(1)] * 10, "END")
+        client.expect("OK", f"PAGE {NEXT_WEEK} {batch} {page} {totals(1)}", line, "END")
+    assert payroll.listing(f"CUTOFF {NEXT_WEEK}")[0] == f"OK {totals(0)}"
+
+
+def check_held():
+    status = Client(BRANCHES[1]).listing(f"STATUS {NEXT_WEEK} {BRANCHES[1]}")
+    assert status[0] == "OK held"
+    assert status[1 + 1_000 :] == [
+        f"SEND PAGE {new[0]} {new[1]} paid {line.split()[0]} 2027-01-04 09:00 "
+        f"{WEEK} {BRANCHES[0]} {old[0]} {old[1]}"
+        for line, old, new in paid_again()
+    ]
+
+
 server = start_server()
 try:
-    for stage in [send_run, release_run]:
+    for stage in [send_run, release_run, hold_next_run]:
         stage()
         server.kill()
         server.wait()
         server = start_server()
     check_lines()
+    check_held()
     server.terminate()
     assert server.wait(timeout=20) == 0, "the server didn't stop cleanly"
 finally:
