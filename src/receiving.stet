@@ -27,6 +27,15 @@ pub spec fn State.differs_only_in_file(self, was: State, week: Week, branch: Bra
     }
 }
 
+spec fn State.has_place_for(self, week: Week, branch: BranchName, section: Section) -> Bool {
+  match section {
+    :header(_) | :cover(_, _) => true
+    :page(batch, number, _) =>
+      @covers.row((week, branch, batch)) is some(saved) and number <= saved.cover.listed.size
+    :drop(batch) => @covers.row((week, branch, batch)) is not none
+  }
+}
+
 pub spec fn State.has_received(
   self,
   was: State,
@@ -82,6 +91,10 @@ pub fn State.receive(edit self, week: Week, branch: BranchName, section: Section
   // **Ownership.** No other branch's file changes, and nothing in another run.
   claim @differs_only_in_file(old self, week, branch)
   claim if not (old self).is_open(week) { fails and identical(self, old self) }
+
+  claim if (old self).is_open(week) and (old self).has_place_for(week, branch, section) {
+    succeeds or fails Rejection.over_quota
+  }
 
   // **Corrections.** The section replaces its earlier copy, and the rest of the file is kept.
   claim if succeeds { @has_received(old self, week, branch, section) }

@@ -117,6 +117,18 @@ pub fn State.verdicts(self, week: Week) -> List<(BranchName, Report)> {
 
 // Returns what the run pays a branch's workers, in order of worker, date and start.
 pub fn State.released(self, week: Week, branch: BranchName) -> List<Payment> {
+  // A refusal depends only on the run and on this branch's verdict.
+  claim if not @runs.has(week) {
+    fails Rejection.no_such_run
+  } else if not @has_closed(week) {
+    fails Rejection.not_released
+  } else if @submissions.row((week, branch))?.verdict is some(report) {
+    if report.is_clean() { succeeds } else { fails Rejection.not_released }
+  } else {
+    fails Rejection.no_such_branch
+  }
+
+  // **Lines.** These are all of the branch's payments in the run, and no others.
   claim if succeeds {
     @has_closed(week)
       and every payment in result { payment.week == week and payment.place.branch == branch }
@@ -149,7 +161,14 @@ pub fn State.released(self, week: Week, branch: BranchName) -> List<Payment> {
 // ## Auditing
 
 pub fn State.report(self, week: Week, branch: BranchName) -> Report {
-  claim succeeds == (@runs.has(week) and @submissions.has((week, branch)))
+  claim if not @runs.has(week) {
+    fails Rejection.no_such_run
+  } else if not @submissions.has((week, branch)) {
+    fails Rejection.no_such_branch
+  } else {
+    succeeds
+  }
+
   claim if succeeds and @has_closed(week) { @submissions.row((week, branch))?.verdict == result }
   claim if succeeds and not @has_closed(week) {
     any each in @audit_run(week) { each.file.branch == branch and result.is_of(each) }
