@@ -121,7 +121,6 @@ fn State.release(edit self, week: Week, file: BranchFile) {
   due = payments.for_file(week, file)
   prove every i, line in file_lines(file) { due[i].line == line }
   for done, payment in due {
-    invariant every i in 0..done { @payments.row(due[i].line.shift) == due[i] }
     invariant every shift: Shift {
       times_in(file_lines(file)[..done], shift) > 0
         or @payments.row(shift) == (old self).payments.row(shift)

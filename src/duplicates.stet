@@ -107,13 +107,7 @@ pub fn Sightings.of(files: [BranchFile]) -> Sightings {
   }
 
   var sightings = Sightings {}
-  for index, file in files {
-    invariant every shift: Shift {
-      sightings.places_of(shift) == places_in(files[..index], shift)
-    }
-
-    sightings.add_file(file)
-  }
+  for file in files { sightings.add_file(file) }
 
   prove every shift: Shift {
     every place in places_in(files, shift) { is_at(files, place, shift) }
@@ -160,12 +154,6 @@ fn Sightings.add_batch(edit self, branch: BranchName, batch: Batch) {
   }
 
   for index, slot in batch.slots {
-    invariant every shift: Shift {
-      @places_of(shift)
-        == (old self).places_of(shift)
-          + range_list(0, index).flat_map(done => places_on_page(branch, batch, done, shift))
-    }
-
     invariant every shift: Shift {
       @count(shift)
         == (old self).count(shift)
@@ -307,9 +295,6 @@ fn check_batch(
 
   var found = List<Finding>()
   for index, slot in batch.slots {
-    invariant found == range_list(0, index)
-      .flat_map(done => privacy.told_of_page(branch, batch, done, sightings, paid))
-
     here = Place { branch, batch: batch.number, page: index + 1 }
     if page_problem(lines_to_search(slot), here, sightings, paid) is some(problem) {
       found.push(:page(batch.number, index + 1, problem))

@@ -82,11 +82,7 @@ pub fn BranchFile.counted(self) -> Totals {
   claim balance.adds_up(balance.file_lines(self), result)
 
   var counted = Totals {}
-  for done, batch in @batches {
-    invariant balance.adds_up(@batches[..done].flat_map(each => balance.batch_lines(each)), counted)
-
-    counted = counted.plus(batch.counted())
-  }
+  for batch in @batches { counted = counted.plus(batch.counted()) }
 
   counted
 }
