@@ -74,6 +74,56 @@ pub fn State.cut_off(edit self, week: Week) {
   }
 
   _ = @runs.update(week, run => { run.is_closed = true })
+  proof @stays_valid(before, week, all)
+}
+
+fn State.release(edit self, week: Week, file: BranchFile) {
+  // So `insert` can't panic, which would leave a run that could never be closed.
+  proved require every line in file_lines(file) {
+    @payments.row(line.shift) is none and times_in(file_lines(file), line.shift) <= 1
+  }
+
+  claim @pays(week, file)
+  claim every shift: Shift {
+    times_in(file_lines(file), shift) > 0 or @payments.row(shift) == (old self).payments.row(shift)
+  }
+
+  claim identical(self, State { ..old self, payments: @payments })
+
+  due = payments.for_file(week, file)
+  prove every i, line in file_lines(file) { due[i].line == line }
+  for done, payment in due {
+    invariant every shift: Shift {
+      times_in(file_lines(file)[..done], shift) > 0
+        or @payments.row(shift) == (old self).payments.row(shift)
+    }
+
+    // This step is the proof that the shift has no payment yet.
+    prove @payments.row(payment.line.shift) is none
+    @payments.insert(payment.line.shift, payment)
+  }
+}
+
+// ## Lemmas
+
+// `self` is `before` after the cutoff whose audit was `all`.
+proof fn State.stays_valid(self, before: State, week: Week, all: [Audited]) {
+  require before.is_open(week), @has_closed(week), @differs_only_in_run(before, week)
+  require before.has_just_branches(week, all.map(each => each.file))
+  require every each in all {
+    before.stores_all_of(week, each.file) and @has_verdict(week, each)
+  }
+
+  require every each in all {
+    if each.is_releasable() { file_balances(each.file) and @pays(week, each.file) }
+  }
+
+  require every shift: Shift {
+    @payments.row(shift) == before.payments.row(shift) or audit.times_released(all, shift) > 0
+  }
+
+  claim if before.is_valid() { @is_valid() }
+
   prove every branch: BranchName {
     if @submissions.row((week, branch)) is some(submission) { submission.verdict is not none }
   }
@@ -103,33 +153,6 @@ pub fn State.cut_off(edit self, week: Week) {
   }
 
   prove if before.is_valid() { @pays_only_balanced_pages() }
-}
-
-fn State.release(edit self, week: Week, file: BranchFile) {
-  // So `insert` can't panic, which would leave a run that could never be closed.
-  proved require every line in file_lines(file) {
-    @payments.row(line.shift) is none and times_in(file_lines(file), line.shift) <= 1
-  }
-
-  claim @pays(week, file)
-  claim every shift: Shift {
-    times_in(file_lines(file), shift) > 0 or @payments.row(shift) == (old self).payments.row(shift)
-  }
-
-  claim identical(self, State { ..old self, payments: @payments })
-
-  due = payments.for_file(week, file)
-  prove every i, line in file_lines(file) { due[i].line == line }
-  for done, payment in due {
-    invariant every shift: Shift {
-      times_in(file_lines(file)[..done], shift) > 0
-        or @payments.row(shift) == (old self).payments.row(shift)
-    }
-
-    // This step is the proof that the shift has no payment yet.
-    prove @payments.row(payment.line.shift) is none
-    @payments.insert(payment.line.shift, payment)
-  }
 }
 
 proof fn State.release_is_backed(self, week: Week, audited: Audited) {

@@ -162,33 +162,14 @@ fn State.file(self, week: Week, branch: BranchName, header: BranchHeader?) -> Br
   claim @stores_batches(week, branch, result.batches)
 
   var covers = @covers.all().under((week, branch)).to_list()
-  prove every row in covers { row.0 == (week, branch, row.0.2) }
   prove covers.all_distinct(row => row.0)
+  prove every row in covers { row.0 == (week, branch, row.0.2) }
   prove covers.all_distinct(row => row.0.2)
-  prove every row in covers { @covers.row((week, branch, row.0.2)) == row.1 }
-  prove every number: BatchNumber {
-    if @covers.row((week, branch, number)) is not none {
-      any row in covers { row.0.2 == number }
-    }
-  }
-
+  prove @are_covers_of(week, branch, covers)
   covers.sort_by(((_, saved)) => saved.arrival)
-  prove every number: BatchNumber {
-    if @covers.row((week, branch, number)) is not none {
-      any row in covers { row.0.2 == number }
-    }
-  }
-
-  prove covers.all_distinct(row => row.0.2)
-  prove every row in covers { @covers.row((week, branch, row.0.2)) == row.1 }
+  prove @are_covers_of(week, branch, covers)
   batches = covers.map(((key, saved)) => @batch(week, branch, key.2, saved.cover))
-  prove every i, batch in batches { batch.number == covers[i].0.2 }
-  prove every i, batch in batches { @arrival_of(week, branch, batch) == covers[i].1.arrival }
-  prove every row in covers {
-    any batch in batches { batch.number == row.0.2 }
-  }
-
-  prove every batch in batches { @stores_batch(week, branch, batch) }
+  proof @covers_make_batches(week, branch, covers, batches)
   BranchFile { branch, header, batches }
 }
 
@@ -201,4 +182,42 @@ fn State.batch(self, week: Week, branch: BranchName, number: BatchNumber, cover:
   }
 
   Batch { number, client: cover.client, declared: cover.declared, slots }
+}
+
+// ## Lemmas
+
+spec fn State.are_covers_of(
+  self,
+  week: Week,
+  branch: BranchName,
+  rows: [(BatchKey, SavedCover)],
+) -> Bool {
+  rows.all_distinct(row => row.0.2)
+    and every row in rows { @covers.row((week, branch, row.0.2)) == row.1 }
+    and every number: BatchNumber {
+      if @covers.row((week, branch, number)) is not none {
+        any row in rows { row.0.2 == number }
+      }
+    }
+}
+
+proof fn State.covers_make_batches(
+  self,
+  week: Week,
+  branch: BranchName,
+  rows: [(BatchKey, SavedCover)],
+  batches: [Batch],
+) {
+  require @are_covers_of(week, branch, rows), batches.size == rows.size
+  require every i in 1..rows.size { rows[i - 1].1.arrival <= rows[i].1.arrival }
+  require every i, batch in batches {
+    batch.number == rows[i].0.2 and @is_batch_of(week, branch, batch, rows[i].1.cover)
+  }
+
+  claim @stores_batches(week, branch, batches)
+
+  prove every i, batch in batches { @arrival_of(week, branch, batch) == rows[i].1.arrival }
+  prove every row in rows {
+    any batch in batches { batch.number == row.0.2 }
+  }
 }
