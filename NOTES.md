@@ -10,6 +10,8 @@
   overlap are taken to be different, since paid hours needn't be hours on the clock.
 - **Who gets a shift that two branches send?** Neither. Both are held until one takes it out, since
   the server can't tell whose amount is right. So one branch's mistake can hold up another.
+- **May a branch be told where else its shift is?** Yes: the other branch, batch and page, so that
+  the two can settle it. That also lets a branch test a guess about who worked when for another.
 - **How does a batch's mismatch point to a page?** One total for the batch can't, if each page
   agrees with itself. So a batch's cover also lists the totals of each of its pages. That also
   catches two out-of-date pages whose differences cancel out.
@@ -24,6 +26,7 @@
 5. At cutoff, every branch with nothing wrong is released, and every other is listed with why.
 6. What the server has confirmed survives a crash, and nothing in a run changes after its cutoff.
 7. Only we can send or change our branch's timesheets, and only payroll can release them.
+8. No reply to another branch gives away our hours or pay.
 
 ## Other rules
 - A shift may be dated before its run's week, but not after it. It pays up to 168 hours and

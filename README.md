@@ -128,25 +128,67 @@ A line may have 256 bytes, a page 500 lines and a batch 1,000 pages. In one run,
 and 200,000 lines. A cutoff of 10,000 lines takes about 0.05 s. One of 200,000 takes about 2 s, and
 other changes wait for it. Every run stays in memory, at under 1 KB a line, and none is ever removed.
 
+## What a branch can learn of another
+No reply to a branch has another's hours, pay, clients or totals. It can learn these things:
+- **Where one of its own shifts also is.** A `duplicate` names the other branch, and its batch and
+  page, and so tells that this page balances and that its batch counts. A `paid` names the run,
+  branch, batch and page that released the shift. A branch can send any worker, date and start, and
+  drop the batch afterward, so it can test a guess about who worked when for another branch.
+- **How full the run is.** `over_quota` may come from the limits that all branches share.
+- **How busy the server is,** from `busy` and from how long a reply takes.
+
+A branch can't change another's file, but it can hold that branch back by sending one of its shifts.
+
 ## How far it's checked
-**Proved,** of the audit that decides a status and a cutoff, for any files that it's given:
-- Leaving out resent batches, a branch can be released exactly when its lines add up to the count,
-  hours and cents declared by each page, each cover and the branch, it has as many batches as it
-  declared, and none of its shifts has been paid or is on another line of a page that balances. So
-  page errors can't cancel out.
-- No shift is on two of the lines that can be released, or on one of them if the audit was told
-  that it has been paid.
-- A page that agrees with its own totals and with its cover isn't asked for over a mismatch in
-  totals.
-- When a batch is set aside as resent, all of its shifts are in a batch that counts.
-- The payments made from a branch's file are exactly its lines.
+### Proved
+- **Totals.** Leaving out resent batches, a branch can be released exactly when its stored lines add
+  up to the count, hours and cents declared by each page, each cover and the branch, it has as many
+  batches as it declared, and none of its shifts has been paid or is on another line of a page that
+  balances. So page errors can't cancel out.
+- **Cutoff.** It audits every branch of the run, on just the stored sections and earlier payments,
+  and saves each verdict. It pays each line of the branches that can be released, under the page that
+  it came from, and nothing else. No shift is among those lines twice, or has been paid before. A
+  second cutoff changes nothing.
+- **Resends.** A batch is set aside exactly when at least one of its shifts has come, and a later
+  batch for the same client has all that have. Each is listed once as `RESENT`, with such a batch
+  that does count. So no shift that has come is lost.
+- **Requests.** A page is asked for exactly when it's missing, it contradicts its own totals or a
+  cover that adds up, or it balances and has a repeated or paid shift. A cover is asked for exactly
+  when it doesn't add up, and the declaration when it's missing or disagrees with the covers. Each
+  gap has the right figures, and a shift that's named is on that page, and at the other place or in
+  the payment that's named.
+- **Corrections.** A section replaces its earlier copy and leaves the rest of the file alone, except
+  that a shorter cover or a `DROP` removes the pages that it should. In an open run, a section is
+  refused only for a missing cover, a page that the cover doesn't list, or a quota.
+- **Who may do what.** Each request is carried out for the caller who logged in. A branch changes
+  only its own file in the run that it names, and can't open, close or pay a run. Payroll can't
+  change a timesheet in a run. A branch that asks about another always gets `forbidden`.
+- **Privacy.** The audit's report to a branch depends on nothing but its own file, which balanced
+  pages have its shifts, and which run and page paid them. `LINES` is made from all of that branch's
+  payments in the run, and no others.
+- **After any change at all,** no payment has been changed or removed, and nothing in a closed run
+  has changed. Each payment is its shift's only one, and is a line of a released branch's stored
+  page that adds up. Every stored page and cover belongs to a file that the audit reads.
 
-**Checked on every change,** which isn't saved otherwise:
-- A shift has at most one payment, over all runs, and a payment is never changed or removed.
-- A released branch's payments add up to the totals that it declared, and a held one has none.
-- Nothing in a run changes after its cutoff.
+The proofs begin with a parsed request and the caller that `LOGIN` gave, and end with the values that
+a reply is written from. They're about calls that return, so they don't rule out a panic, which fails
+that request. They take the store's word for how its tables behave, and that it saves a change whole
+or not at all. What's said of every stored payment, page and cover holds for a store that began empty.
 
-**Only tested:** reading requests and writing replies, who may do what, quotas, replacing a section,
-gathering the files and the earlier payments for the audit, that a resend is recognized, and which
-pages are named for a repeated shift. The tests include a plain model, simulated races, crashes and
-disk failures, and a run of 200,000 lines through the built server.
+### Checked on every change
+A change isn't saved unless these hold. They use none of the audit's checks.
+- A released branch's payments add up to the totals declared by each page, each cover and the
+  branch, and a held one has none.
+- A payment is never changed or removed, and nothing in a run changes after its cutoff.
+
+### Only tested
+- Reading requests, writing replies, checking a token, quotas, and the order of `LINES`.
+- That a confirmed change survives a crash, and that a refused one is discarded.
+- That the whole text of every reply to a branch, refusals included, is the same whatever the other
+  branches' hours, pay and clients are, as long as the same pages balance. That's tested below the
+  quotas, and not for timing.
+
+A plain model gives the expected reply to every request in generated histories, which have wrong
+pages, covers and declarations, resends, and several runs open at once. There are also simulated
+races, crashes and disk failures, and a run of 200,000 lines and one with 10,000 held pages through
+the built server.
