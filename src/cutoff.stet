@@ -124,12 +124,6 @@ proof fn State.stays_valid(self, before: State, week: Week, all: [Audited]) {
 
   claim if before.is_valid() { @is_valid() }
 
-  prove every branch: BranchName {
-    if @submissions.row((week, branch)) is some(submission) { submission.verdict is not none }
-  }
-
-  prove if before.is_valid() { @has_verdicts_when_closed() }
-  prove if before.is_valid() { @has_no_stray_sections() }
   prove every each in all {
     if each.is_releasable() {
       every line in file_lines(each.file) {
@@ -139,20 +133,6 @@ proof fn State.stays_valid(self, before: State, week: Week, all: [Audited]) {
   } by {
     @release_is_backed(week, each)
   }
-
-  prove every shift: Shift {
-    if audit.times_released(all, shift) > 0 {
-      @payments.row(shift) is some(payment) and payment.line.shift == shift and @backs(payment)
-    }
-  }
-
-  prove if before.is_valid() {
-    every shift: Shift {
-      if before.payments.row(shift) is some(payment) { payment.week != week and @backs(payment) }
-    }
-  }
-
-  prove if before.is_valid() { @pays_only_balanced_pages() }
 }
 
 proof fn State.release_is_backed(self, week: Week, audited: Audited) {

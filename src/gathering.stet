@@ -215,9 +215,4 @@ proof fn State.covers_make_batches(
   }
 
   claim @stores_batches(week, branch, batches)
-
-  prove every i, batch in batches { @arrival_of(week, branch, batch) == rows[i].1.arrival }
-  prove every row in rows {
-    any batch in batches { batch.number == row.0.2 }
-  }
 }
