@@ -146,34 +146,36 @@ A branch can't change another's file, but it can hold that branch back by sendin
   batches as it declared, and none of its shifts has been paid or is on another line of a page that
   balances. So page errors can't cancel out.
 - **Cutoff.** It audits every branch of the run, on just the stored sections and earlier payments,
-  and saves each verdict. It pays each line of the branches that can be released, under the page that
-  it came from, and nothing else. No shift is among those lines twice, or has been paid before. A
-  second cutoff changes nothing.
+  and saves each verdict. It pays each line of the branches that can be released, under the page
+  that it came from, and nothing else. No shift is among those lines twice, or has been paid before.
+  A second cutoff changes nothing.
 - **Resends.** A batch is set aside exactly when at least one of its shifts has come, and a later
   batch for the same client has all that have. Each is listed once as `RESENT`, with such a batch
   that does count. So no shift that has come is lost.
-- **Requests.** A page is asked for exactly when it's missing, it contradicts its own totals or a
-  cover that adds up, or it balances and has a repeated or paid shift. A cover is asked for exactly
-  when it doesn't add up, and the declaration when it's missing or disagrees with the covers. Each
-  gap has the right figures, and a shift that's named is on that page, and at the other place or in
-  the payment that's named.
+- **Requests.** Among the batches that count, a page is asked for exactly when it's missing, it
+  contradicts its own totals or a cover that adds up, or it balances and has a repeated or paid
+  shift. A cover is asked for exactly when it doesn't add up, and the declaration when it's missing
+  or disagrees with the covers. Each gap has the right figures, and a shift that's named is on that
+  page, and at the other place or in the payment that's named.
 - **Corrections.** A section replaces its earlier copy and leaves the rest of the file alone, except
-  that a shorter cover or a `DROP` removes the pages that it should. In an open run, a section is
-  refused only for a missing cover, a page that the cover doesn't list, or a quota.
+  that a shorter cover or a `DROP` removes the pages that it should. In an open run, and unless it
+  can't be saved, a branch's section is refused only for a missing cover, a page that the cover
+  doesn't list, or a quota.
 - **Who may do what.** Each request is carried out for the caller who logged in. A branch changes
   only its own file in the run that it names, and can't open, close or pay a run. Payroll can't
   change a timesheet in a run. A branch that asks about another always gets `forbidden`.
-- **Privacy.** The audit's report to a branch depends on nothing but its own file, which balanced
-  pages have its shifts, and which run and page paid them. `LINES` is made from all of that branch's
-  payments in the run, and no others.
+- **Privacy.** The audit's report to a branch depends on nothing but its own file, the list of
+  balanced pages that have each of its shifts, and which run and page paid them. `LINES` is made
+  from all of that branch's payments in the run, and no others.
 - **After any change at all,** no payment has been changed or removed, and nothing in a closed run
   has changed. Each payment is its shift's only one, and is a line of a released branch's stored
   page that adds up. Every stored page and cover belongs to a file that the audit reads.
 
-The proofs begin with a parsed request and the caller that `LOGIN` gave, and end with the values that
-a reply is written from. They're about calls that return, so they don't rule out a panic, which fails
-that request. They take the store's word for how its tables behave, and that it saves a change whole
-or not at all. What's said of every stored payment, page and cover holds for a store that began empty.
+The proofs begin with a parsed request and the caller that `LOGIN` gave, and end with the values
+that a reply is written from. They're about calls that return, so they don't rule out a panic, which
+fails that request. They take the store's word for how its tables behave, and that it saves a change
+whole or not at all. What's said of every stored payment, page and cover holds for a store that
+began empty.
 
 ### Checked on every change
 A change isn't saved unless these hold. They use none of the audit's checks.
