@@ -139,6 +139,23 @@ test "batches with the same totals but other shifts both count, and so does one 
   expect status(edit state, "north") == ["OK unbalanced", "SEND PAGE 6 1 missing"]
 }
 
+test "a page under another batch's number is asked for, though that batch now looks resent" {
+  var state = opened()
+  seven: List<List<samples.Pay>> = [[("A", 100)], [("B", 200)]]
+  send_all(edit state, north, [header(2, [("A", 100), ("B", 200), ("C", 300)]), cover(7, seven)])
+  send_all(edit state, north, batch(8, [[("C", 300)]]) + [page(7, 1, [("C", 300)])])
+  expect status(edit state, "north") == [
+    "OK unbalanced",
+    "RESENT 7 AS 8",
+    "SEND BRANCH off -1 -2 -15.50 -300",
+    "SEND PAGE 7 1 differs 0 -7.75 200",
+    "SEND PAGE 7 2 missing",
+  ]
+
+  send_all(edit state, north, batch(7, seven)[1..])
+  expect status(edit state, "north") == ["OK balanced"]
+}
+
 // ## Repeated shifts
 
 test "a shift that's on two pages holds the branch, even if every total counts it twice" {
