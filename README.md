@@ -117,6 +117,10 @@ A batch is *resent* if a later one from the same branch, for the same client, ha
 has come for it. The status says `RESENT 7 AS 9`, and only the later one counts, so the branch's
 totals should include it once. If a resend leaves out some shifts, `DROP` the old batch.
 
+A lost or misnumbered page can make a batch look resent when it wasn't. So while a branch declares
+more batches than count, it's also asked for the missing and wrong sections of the resent ones. Send
+those before you change the branch's totals.
+
 ### Errors and limits
 A refusal is `ERR` and a word, and changes nothing. [src/rejection.stet](src/rejection.stet) explains
 most of the words. `not_saved` and `busy` mean try again later, and so does `maybe_saved`, though
@@ -156,7 +160,8 @@ A branch can't change another's file, but it can hold that branch back by sendin
   contradicts its own totals or a cover that adds up, or it balances and has a repeated or paid
   shift. A cover is asked for exactly when it doesn't add up, and the declaration when it's missing
   or disagrees with the covers. Each gap has the right figures, and a shift that's named is on that
-  page, and at the other place or in the payment that's named.
+  page, and at the other place or in the payment that's named. A resent batch's missing or wrong
+  pages and cover are asked for too, exactly while the branch declares more batches than count.
 - **Corrections.** A section replaces its earlier copy and leaves the rest of the file alone, except
   that a shorter cover or a `DROP` removes the pages that it should. In an open run, and unless it
   can't be saved, a branch's section is refused only for a missing cover, a page that the cover
@@ -191,6 +196,7 @@ A change isn't saved unless these hold. They use none of the audit's checks.
   quotas, and not for timing.
 
 A plain model gives the expected reply to every request in generated histories, which have wrong
-pages, covers and declarations, resends, and several runs open at once. There are also simulated
-races, crashes and disk failures, and a run of 200,000 lines and one with 10,000 held pages through
-the built server.
+pages, covers and declarations, resends, and several runs open at once. Another test loses and
+misnumbers a right file's pages, and checks that sending just those asked for gets everyone paid.
+There are also simulated races, crashes and disk failures, and a run of 200,000 lines and one with
+10,000 held pages through the built server.

@@ -4,7 +4,7 @@ import ./duplicates { times_in, times_sent, Paid, Sightings }
 import ./findings { Finding }
 import ./privacy
 import ./resends { Resend }
-import ./timesheet { BatchNumber, BranchFile, Code, Shift }
+import ./timesheet { Batch, BatchNumber, BranchFile, Code, Shift }
 import ./totals { Totals }
 
 pub data BatchSummary { number: BatchNumber, client: Code, declared: Totals }
@@ -19,8 +19,13 @@ pub data Report {
 
 pub fn Report.is_clean(self) -> Bool { @findings.is_empty() }
 
-// `file` has only the batches that count.
-pub data Audited { file: BranchFile, resends: List<Resend>, findings: List<Finding> }
+// `file` has only the batches that count, and `set_aside` has the others.
+pub data Audited {
+  file: BranchFile,
+  set_aside: List<Batch>,
+  resends: List<Resend>,
+  findings: List<Finding>,
+}
 
 pub fn Audited.is_releasable(self) -> Bool { @findings.is_empty() }
 
@@ -67,14 +72,17 @@ spec fn is_in_order(file: BranchFile, files: [BranchFile], paid: Paid) -> Bool {
 spec fn is_whole_truth(
   found: [Finding],
   file: BranchFile,
+  set_aside: [Batch],
   sightings: Sightings,
   paid: Paid,
 ) -> Bool {
   every finding in found {
     balance.is_true_mismatch(finding, file)
+      or balance.is_true_of_set_aside(finding, file, set_aside)
       or duplicates.is_true_repeat(finding, file, sightings, paid)
   }
     and balance.asks_for_every_mismatch(found, file)
+    and balance.asks_for_all_set_aside(found, file, set_aside)
     and duplicates.asks_for_every_repeat(found, file, sightings, paid)
 }
 
@@ -85,15 +93,21 @@ pub fn audit(sent: [BranchFile], paid: Paid) -> List<Audited> {
     each.resends == resends.set_aside_resent(sent[index]).resends
   }
 
+  claim every index, each in result {
+    each.set_aside == resends.set_aside_resent(sent[index]).set_aside
+  }
+
   // **Requests.** A branch is asked for exactly the sections that are wrong, and told why.
   claim every each in result {
-    is_whole_truth(each.findings, each.file, Sightings.of(result.map(other => other.file)), paid)
+    sightings = Sightings.of(result.map(other => other.file))
+    is_whole_truth(each.findings, each.file, each.set_aside, sightings, paid)
   }
 
   // privacy.stet builds on this.
   claim every each in result {
     each.findings
       == balance.check_totals(each.file)
+        + balance.check_set_aside(each.file, each.set_aside)
         + privacy.told_of_file(each.file, Sightings.of(result.map(other => other.file)), paid)
   }
 
@@ -112,8 +126,9 @@ pub fn audit(sent: [BranchFile], paid: Paid) -> List<Audited> {
   sightings = Sightings.of(files)
   audited = counted.map(each => Audited {
     file: each.file,
+    set_aside: each.set_aside,
     resends: each.resends,
-    findings: check(each.file, sightings, paid),
+    findings: check(each.file, each.set_aside, sightings, paid),
   })
 
   prove identical(audited.map(each => each.file), files)
@@ -126,14 +141,19 @@ pub fn audit(sent: [BranchFile], paid: Paid) -> List<Audited> {
   audited
 }
 
-fn check(file: BranchFile, sightings: Sightings, paid: Paid) -> List<Finding> {
+fn check(file: BranchFile, set_aside: [Batch], sightings: Sightings, paid: Paid) -> List<Finding> {
   claim result.is_empty()
     == (file_balances(file) and duplicates.are_payable(file_lines(file), sightings, paid))
-  claim is_whole_truth(result, file, sightings, paid)
-  claim result == balance.check_totals(file) + privacy.told_of_file(file, sightings, paid)
+  claim is_whole_truth(result, file, set_aside, sightings, paid)
+  claim result
+    == balance.check_totals(file)
+      + balance.check_set_aside(file, set_aside)
+      + privacy.told_of_file(file, sightings, paid)
 
   proof duplicates.all_are_searched(file)
-  balance.check_totals(file) + duplicates.check_shifts(file, sightings, paid)
+  balance.check_totals(file)
+    + balance.check_set_aside(file, set_aside)
+    + duplicates.check_shifts(file, sightings, paid)
 }
 
 // If a shift is released at all, it was sent just once, and a release has only lines that were

@@ -85,6 +85,17 @@ pub spec fn asks_for_every_mismatch(found: [Finding], file: BranchFile) -> Bool 
       or any finding in found { finding is :header_missing | :header_off(_, _) })
 }
 
+// The branch declares more batches than count, so one may have been set aside by mistake.
+spec fn lacks_batches(file: BranchFile) -> Bool {
+  file.header is some(header) and header.batches > file.batches.size
+}
+
+pub spec fn asks_for_all_set_aside(found: [Finding], file: BranchFile, set_aside: [Batch]) -> Bool {
+  if lacks_batches(file) {
+    every batch in set_aside { asks_for_all_of_batch(found, batch) }
+  }
+}
+
 // ## What a finding has to say
 
 spec fn is_gap_in_lines(gap: Totals, lines: [Line], declared: Totals) -> Bool {
@@ -134,6 +145,10 @@ spec fn is_true_of_header(finding: Finding, file: BranchFile) -> Bool {
 
 pub spec fn is_true_mismatch(finding: Finding, file: BranchFile) -> Bool {
   is_true_of_header(finding, file) or any batch in file.batches { is_true_of_batch(finding, batch) }
+}
+
+pub spec fn is_true_of_set_aside(finding: Finding, file: BranchFile, set_aside: [Batch]) -> Bool {
+  lacks_batches(file) and any batch in set_aside { is_true_of_batch(finding, batch) }
 }
 
 // ## The checks
@@ -202,7 +217,8 @@ fn check_batch(batch: Batch) -> List<Finding> {
   found
 }
 
-// No page can explain this mismatch by itself, since changing it would unbalance its batch.
+// No page of a batch that counts can explain this mismatch by itself, since changing it would
+// unbalance its batch.
 fn check_header(file: BranchFile) -> Finding? {
   claim if every batch in file.batches { batch_balances(batch) } {
     (result is none) == file_balances(file)
@@ -242,6 +258,22 @@ pub fn check_totals(file: BranchFile) -> List<Finding> {
   }
 
   if check_header(file) is some(finding) { found.push(finding) }
+  found
+}
+
+// A lost or misnumbered page can make a batch look like a resend. So while the branch declares more
+// batches than count, whatever is wrong in those that were set aside could explain it.
+pub fn check_set_aside(file: BranchFile, set_aside: [Batch]) -> List<Finding> {
+  claim if file_balances(file) { result.is_empty() }
+  claim every finding in result { is_true_of_set_aside(finding, file, set_aside) }
+  claim asks_for_all_set_aside(result, file, set_aside)
+
+  header = file.header else return []
+  if header.batches <= file.batches.size { return [] }
+
+  var found = List<Finding>()
+  for batch in set_aside { found.append(check_batch(batch)) }
+
   found
 }
 

@@ -115,6 +115,12 @@ fn File.mismatches(self) -> List<Text> {
     asked.push("BRANCH off {@counted().size - header.batches} {gap(covers, header.declared)}")
   }
 
+  if header.batches > @counted().size {
+    for index, batch in @batches {
+      if @resent_as(index) is not none { asked.append(batch.mismatches()) }
+    }
+  }
+
   asked
 }
 

@@ -7,8 +7,8 @@ import ./timesheet { Batch, BatchNumber, BranchFile, Shift }
 
 pub data Resend { old_number: BatchNumber, new_number: BatchNumber }
 
-// `file` has only the batches that count.
-pub data Counted { file: BranchFile, resends: List<Resend> }
+// `file` has only the batches that count, and `set_aside` has the others.
+pub data Counted { file: BranchFile, set_aside: List<Batch>, resends: List<Resend> }
 
 spec fn has_all_shifts(later: Batch, earlier: Batch) -> Bool {
   every shift in earlier.shifts() { later.shifts().has(shift) }
@@ -72,6 +72,7 @@ pub fn set_aside_resent(file: BranchFile) -> Counted {
 
   // Each of the others is listed once, with the batch that counts in its place.
   spec set_aside = positions.filter(i => is_resent(file.batches, i))
+  claim result.set_aside == set_aside.map(i => file.batches[i])
   claim result.resends.size == set_aside.size
   claim every at, resend in result.resends { tells_of(resend, file.batches, set_aside[at]) }
 
@@ -88,12 +89,13 @@ pub fn set_aside_resent(file: BranchFile) -> Counted {
   }
 
   shifts = file.batches.map(batch => Set.of(batch.shifts()))
-  var batches = List<Batch>(), resends = List<Resend>()
+  var batches = List<Batch>(), replaced = List<Batch>(), resends = List<Resend>()
   for index, batch in file.batches {
     spec done = range_list(0, index)
     spec aside = done.filter(i => is_resent(file.batches, i))
 
     invariant batches == done.filter(i => not is_resent(file.batches, i)).map(i => file.batches[i])
+    invariant replaced == aside.map(i => file.batches[i])
     invariant resends.size == aside.size
     invariant every at, resend in resends { tells_of(resend, file.batches, aside[at]) }
     invariant every i in 0..index { is_resent(file.batches, i) or batches.has(file.batches[i]) }
@@ -106,11 +108,13 @@ pub fn set_aside_resent(file: BranchFile) -> Counted {
     }
 
     if replacement(file.batches, shifts, index) is some(later) {
+      replaced.push(batch)
       resends.push(Resend { old_number: batch.number, new_number: file.batches[later].number })
     } else {
       batches.push(batch)
     }
   }
 
-  Counted { file: BranchFile { branch: file.branch, header: file.header, batches }, resends }
+  counted = BranchFile { branch: file.branch, header: file.header, batches }
+  Counted { file: counted, set_aside: replaced, resends }
 }
