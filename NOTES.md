@@ -46,3 +46,4 @@
   first repeated or paid shift is named.
 - A retried `OPEN` or `DROP` that had gone through gets `run_exists` or `no_such_batch`.
 - A connection is closed after five idle minutes, or if a request takes a minute to arrive.
+  When the server is full, a branch's is closed after five idle seconds, to let another caller in.

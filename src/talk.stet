@@ -27,6 +27,10 @@ pub fn handle_connection(edit connection: listener.Connection, accounts: Account
   }
 
   caller = log_in(edit connection, accounts) else return
+
+  // If the server is full, a branch's idle connection makes way, so that it can't shut others out.
+  if caller is :branch(_) { connection.evict_when_full = :any_idle }
+
   loop {
     connection.mark_idle()  // A shutdown doesn't wait for a connection that is between requests.
     line = connection.read_line(max_line_size)
