@@ -169,6 +169,8 @@ A branch can't change another's file, but it can hold that branch back by sendin
 - **Who may do what.** Each request is carried out for the caller who logged in. A branch changes
   only its own file in the run that it names, and can't open, close or pay a run. Payroll can't
   change a timesheet in a run. A branch that asks about another always gets `forbidden`.
+  Unless the server is busy or can't save, payroll can always open a new run and close one that
+  exists, and payroll and the branch itself can always get its status and its released lines.
 - **Privacy.** The audit's report to a branch depends on nothing but its own file, the list of
   balanced pages that have each of its shifts, and which run and page paid them. `LINES` is made
   from all of that branch's payments in the run, and no others.

@@ -26,6 +26,17 @@ pub fn apply(edit state: State, caller: Caller, command: Command, branches: [Bra
     }
   }
 
+  // **Refusals.** A caller who may give a command isn't refused without a reason.
+  claim match command {
+    :open(week) => succeeds == (caller is :payroll and not (old state).has_run(week))
+    :cutoff(week) => succeeds == (caller is :payroll and (old state).has_run(week))
+    :send(week, section) => if caller is :branch(own)
+        and (old state).is_open(week)
+        and (old state).has_place_for(week, own, section) {
+      succeeds or fails Rejection.over_quota
+    }
+  }
+
   // A run is opened or closed when that's confirmed, and a cutoff's reply has the saved verdicts.
   claim if succeeds and command is :open(week) { state.is_open(week) }
   claim if succeeds and command is :cutoff(week) {
@@ -58,6 +69,15 @@ pub fn answer(state: State, caller: Caller, query: Query) -> Text {
       and query is :status(_, named) | :lines(_, named)
       and named != own {
     fails Rejection.forbidden
+  }
+
+  // **Refusals.** Payroll and the branch itself get an answer whenever there is one.
+  claim if query is :status(_, named) | :lines(_, named)
+      and (caller is :payroll or caller == :branch(named)) {
+    match query {
+      :status(week, branch) => succeeds == state.has_branch(week, branch)
+      :lines(week, branch) => succeeds == state.has_released(week, branch)
+    }
   }
 
   claim if succeeds {

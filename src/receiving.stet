@@ -27,7 +27,7 @@ pub spec fn State.differs_only_in_file(self, was: State, week: Week, branch: Bra
     }
 }
 
-spec fn State.has_place_for(self, week: Week, branch: BranchName, section: Section) -> Bool {
+pub spec fn State.has_place_for(self, week: Week, branch: BranchName, section: Section) -> Bool {
   match section {
     :header(_) | :cover(_, _) => true
     :page(batch, number, _) =>

@@ -56,6 +56,18 @@ pub fn State.new() -> State { State {} }
 
 fn State.has_closed(self, week: Week) -> Bool { @runs.get(week) is some(run) and run.is_closed }
 
+pub spec fn State.has_run(self, week: Week) -> Bool { @runs.has(week) }
+
+pub spec fn State.has_branch(self, week: Week, branch: BranchName) -> Bool {
+  @runs.has(week) and @submissions.has((week, branch))
+}
+
+pub spec fn State.has_released(self, week: Week, branch: BranchName) -> Bool {
+  @has_closed(week)
+    and @submissions.row((week, branch))?.verdict is some(report)
+    and report.findings.size == 0
+}
+
 // No timesheet was changed. Only this run, its verdicts and its payments may have been.
 pub spec fn State.differs_only_in_run(self, was: State, week: Week) -> Bool {
   identical(@covers, was.covers)

@@ -86,8 +86,11 @@ fn read_body(edit connection: listener.Connection, max_lines: Int) -> List<List<
 }
 
 fn respond(caller: Caller, request: Request, accounts: Accounts) -> Text {
-  claim before commands.apply(_, acting, _, _) { acting == caller }
-  claim before commands.answer(_, acting, _) { acting == caller }
+  claim before commands.apply(_, acting, given, _) {
+    acting == caller and request == :command(given)
+  }
+
+  claim before commands.answer(_, acting, asked) { acting == caller and request == :query(asked) }
 
   match request {
     :query(query) => {
