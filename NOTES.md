@@ -7,14 +7,23 @@
 - **When is cutoff?** When the payroll office sends `CUTOFF`. It's final. Shifts that were held back
   or are late go in a later run, which accepts earlier dates and knows what has been paid.
 - **What makes two lines the same shift?** The same worker, date and start time. Shifts that only
-  overlap are taken to be different, since paid hours needn't be hours on the clock.
+  overlap are taken to be different, since paid hours needn't be hours on the clock. So a
+  shift that was paid at 09:00, and is sent to a later run corrected to 09:15, is paid again. The
+  alternative is to hold a worker's overlapping shifts.
 - **Who gets a shift that two branches send?** Neither. Both are held until one takes it out, since
   the server can't tell whose amount is right. So one branch's mistake can hold up another.
+- **Should payroll be able to withdraw a branch's batch?** It can't. So what a branch sent stays in
+  the run after its token is taken away: it's released if it balances, and can hold up another.
+- **Should a batch with none of its lines be recognized as resent?** It isn't, even if a later cover
+  has the same client and totals. The branch is held until it sends the pages or drops the batch.
+- **Should a branch's connections be limited?** They aren't. Idle ones make way when the server is
+  full, but a branch that keeps hundreds of them busy can still shut out payroll.
 - **May a branch be told where else its shift is?** Yes: the other branch, batch and page, so that
   the two can settle it. That also lets a branch test a guess about who worked when for another.
 - **How does a batch's mismatch point to a page?** One total for the batch can't, if each page
   agrees with itself. So a batch's cover also lists the totals of each of its pages. That also
-  catches two out-of-date pages whose differences cancel out.
+  catches two out-of-date pages whose differences cancel out. A page with the wrong lines and just
+  the totals that its cover lists is believed, so a misnumbered one can pass for a resend.
 - **Can an amount be negative?** No. Taking back pay that was released is left to payroll.
 
 ## Rules that must always hold

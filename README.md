@@ -16,8 +16,8 @@ behind a TLS tunnel. Everything is saved in the folder `DATA`, and a change gets
 on disk.
 
 ## An example
-Connect with any line-based client, such as `nc 127.0.0.1 7000`. Replies are marked here with `<`.
-Payroll opens the week:
+Connect with any line-based client, such as `nc 127.0.0.1 7000`. Replies are marked here with `<`,
+and each `LOGIN` begins a new connection. Payroll opens the week:
 
     LOGIN example-payroll-token
     < OK payroll
@@ -131,6 +131,8 @@ A line may have 256 bytes, a page 500 lines and a batch 1,000 pages. In one run,
 1,000 batches, 10,000 pages and 50,000 lines, and all branches together 20,000 batches, 50,000 pages
 and 200,000 lines. A cutoff of 10,000 lines takes about 0.05 s. One of 200,000 takes about 2 s, and
 other changes wait for it. Every run stays in memory, at under 1 KB a line, and none is ever removed.
+The largest cutoff needs about 250 MB more while it runs. Without that room it closes the connection
+and leaves the run open, so restart the server with more memory, and send `CUTOFF` again.
 
 ## What a branch can learn of another
 No reply to a branch has another's hours, pay, clients or totals. It can learn these things:
@@ -145,6 +147,9 @@ A branch can't change another's file, but it can hold that branch back by sendin
 
 ## How far it's checked
 ### Proved
+Here a *shift* is a worker, a date and a start time. Lines that differ in any of those are different
+shifts, even if they overlap.
+
 - **Totals.** Leaving out resent batches, a branch can be released exactly when its stored lines add
   up to the count, hours and cents declared by each page, each cover and the branch, it has as many
   batches as it declared, and none of its shifts has been paid or is on another line of a page that
@@ -179,10 +184,10 @@ A branch can't change another's file, but it can hold that branch back by sendin
   page that adds up. Every stored page and cover belongs to a file that the audit reads.
 
 The proofs begin with a parsed request and the caller that `LOGIN` gave, and end with the values
-that a reply is written from. They're about calls that return, so they don't rule out a panic, which
-fails that request. They take the store's word for how its tables behave, and that it saves a change
-whole or not at all. What's said of every stored payment, page and cover holds for a store that
-began empty.
+that a reply is written from. They're about calls that return, so they don't rule out a panic or
+running out of memory, which fail that request. They take the store's word for how its tables
+behave, and that it saves a change whole or not at all. What's said of every stored payment, page
+and cover holds for a store that began empty.
 
 ### Checked on every change
 A change isn't saved unless these hold. They use none of the audit's checks.
@@ -200,5 +205,5 @@ A change isn't saved unless these hold. They use none of the audit's checks.
 A plain model gives the expected reply to every request in generated histories, which have wrong
 pages, covers and declarations, resends, and several runs open at once. Another test loses and
 misnumbers a right file's pages, and checks that sending just those asked for gets everyone paid.
-There are also simulated races, crashes and disk failures, and a run of 200,000 lines and one with
-10,000 held pages through the built server.
+There are also simulated races, crashes and disk failures, and the built server is given a run of
+200,000 lines, one with 10,000 held pages, and more connections than it has room for.
