@@ -16,8 +16,6 @@
   the run after its token is taken away: it's released if it balances, and can hold up another.
 - **Should a batch with none of its lines be recognized as resent?** It isn't, even if a later cover
   has the same client and totals. The branch is held until it sends the pages or drops the batch.
-- **Should a branch's connections be limited?** They aren't. Idle ones make way when the server is
-  full, but a branch that keeps hundreds of them busy can still shut out payroll.
 - **May a branch be told where else its shift is?** Yes: the other branch, batch and page, so that
   the two can settle it. That also lets a branch test a guess about who worked when for another.
 - **How does a batch's mismatch point to a page?** One total for the batch can't, if each page
@@ -36,6 +34,7 @@
 6. What the server has confirmed survives a crash, and nothing in a run changes after its cutoff.
 7. Only we can send or change our branch's timesheets, and only payroll can release them.
 8. No reply to another branch gives away our hours or pay.
+9. One branch's logged-in connections never keep payroll or another branch from logging in.
 
 ## Other rules
 - A shift may be dated before its run's week, but not after it. It pays up to 168 hours and

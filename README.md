@@ -127,6 +127,10 @@ most of the words. `not_saved` and `busy` mean try again later, and so does `may
 that change may have been made. The server closes the connection after a failed login,
 `unknown_command` or `too_long`.
 
+A branch may have 16 connections logged in at once, and payroll any number. A further `LOGIN` gets
+`ERR busy`, until one of the 16 has ended. The server has room for about one connection for each MB
+of its memory, so enough branches together can still fill it, and then payroll gets `ERR busy` too.
+
 A line may have 256 bytes, a page 500 lines and a batch 1,000 pages. In one run, a branch may have
 1,000 batches, 10,000 pages and 50,000 lines, and all branches together 20,000 batches, 50,000 pages
 and 200,000 lines. A cutoff of 10,000 lines takes about 0.05 s. One of 200,000 takes about 2 s, and

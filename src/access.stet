@@ -31,6 +31,10 @@ pub fn Accounts.caller(self, name: Str) -> Caller {
   :branch(BranchName.of(name) else panic("the names were checked at startup"))
 }
 
+pub fn Caller.token_name(self) -> Str {
+  if self is :branch(name) { name } else { payroll_name }
+}
+
 pub fn Caller.check_is_payroll(self) {
   if self is not :payroll { fail Rejection.forbidden }
 }

@@ -5,6 +5,7 @@ import net
 import server/auth_throttle
 import server/listener
 import server/rules
+import server/slots
 import ./access { Accounts, Caller }
 import ./commands
 import ./protocol { Request }
@@ -12,6 +13,7 @@ import ./rejection { Rejection }
 import ./state { database }
 
 const max_line_size = 256
+const branch_connections = slots.Limit { name: "branch connections", max_per_key: 16 }
 
 pub const options: listener.Options = listener.Options {
   idle_timeout: 5m,
@@ -23,14 +25,21 @@ pub const options: listener.Options = listener.Options {
 pub fn handle_connection(edit connection: listener.Connection, accounts: Accounts) {
   // **Callers.** Each request is carried out for whoever logged in on this connection.
   claim before respond(acting, _, _) {
-    last log_in returned some(logged_in) and logged_in == acting
+    last identify returned some(logged_in) and logged_in == acting
   }
 
-  caller = log_in(edit connection, accounts) else return
+  caller = identify(edit connection, accounts) else return
+  :branch(branch) = caller else return serve(edit connection, caller, accounts)
 
   // If the server is full, a branch's idle connection makes way, so that it can't shut others out.
-  if caller is :branch(_) { connection.evict_when_full = :any_idle }
+  connection.evict_when_full = :any_idle
+  served = slots.try_run(branch_connections, branch, () => serve(edit connection, caller, accounts))
+  if served is none { connection.send("ERR busy\n") }
+}
 
+// Confirms the login, and answers requests until the connection ends.
+fn serve(edit connection: listener.Connection, caller: Caller, accounts: Accounts) {
+  connection.send("OK {caller.token_name()}\n")
   loop {
     connection.mark_idle()  // A shutdown doesn't wait for a connection that is between requests.
     line = connection.read_line(max_line_size)
@@ -53,8 +62,8 @@ pub fn handle_connection(edit connection: listener.Connection, accounts: Account
   }
 }
 
-// Reads the first line, and replies to it. Returns none unless it's a LOGIN with a valid token.
-fn log_in(edit connection: listener.Connection, accounts: Accounts) -> Caller? {
+// Reads the first line. Unless it's a LOGIN with a valid token, refuses it and returns none.
+fn identify(edit connection: listener.Connection, accounts: Accounts) -> Caller? {
   connection.mark_idle()
   line = connection.read_line(max_line_size)
   token = protocol.parse_login(line) else {
@@ -63,10 +72,7 @@ fn log_in(edit connection: listener.Connection, accounts: Accounts) -> Caller? {
   }
 
   match auth_throttle.verify_token_text(connection.socket, token, accounts.tokens) {
-    :valid(name) => {
-      connection.send("OK {name}\n")
-      return accounts.caller(name)
-    }
+    :valid(name) => return accounts.caller(name)
     :invalid => connection.send("ERR bad_token\n")
     :try_later => connection.send("ERR busy\n")
   }

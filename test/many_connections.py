@@ -11,7 +11,8 @@ import subprocess
 import time
 
 WEEK = "2027-01-10"
-TOKENS = {name: secrets.token_hex(16) for name in ["payroll", "north", "south"]}
+BRANCHES = ["north", "south", *(f"branch-{i}" for i in range(11))]
+TOKENS = {name: secrets.token_hex(16) for name in ["payroll", *BRANCHES]}
 MEMORY, MORE_THAN_FIT = "128M", 200  # That has room for 128 connections.
 PER_BRANCH = 16
 IDLE_SECONDS = 7  # The listener takes a connection to be idle after 5.
@@ -39,7 +40,8 @@ def ask_as(name, request):
 def leave_connections_idle():
     assert ask_as("north", f"BRANCH {WEEK} 0 0 0 0") == "OK"
 
-    leaked = [log_in("north") for _ in range(MORE_THAN_FIT)]
+    leaked = [log_in(branch) for branch in BRANCHES for _ in range(PER_BRANCH)]
+    assert len(leaked) >= MORE_THAN_FIT
     time.sleep(IDLE_SECONDS)
     assert ask_as("payroll", f"CUTOFF {WEEK}") == "OK 0 0.00 0"
 
