@@ -4,6 +4,7 @@ still has to be able to close the run.
 
 The test runner sets PROGRAM and PORT.
 """
+import contextlib
 import os
 import secrets
 import socket
@@ -64,8 +65,26 @@ def keep_connections_busy():
     assert [reply for _, reply in again] == ["OK north", "ERR busy"]
 
 
+def go_on_using_refused_connections():
+    working = [log_in("north")[0] for _ in range(PER_BRANCH)]
+    time.sleep(IDLE_SECONDS)
+
+    refused = []
+    for _ in range(MORE_THAN_FIT):
+        stream, reply = log_in("north")
+        assert reply == "ERR busy"
+        refused.append(stream)
+        for each in refused:
+            with contextlib.suppress(ConnectionError):  # The server has closed it.
+                assert ask(each, f"DROP {WEEK} 1") == ""
+
+    assert ask_as("payroll", f"CUTOFF {WEEK}") == "OK 0 0.00 0"
+    for stream in working:
+        assert ask(stream, f"DROP {WEEK} 1") == "ERR run_closed"
+
+
 tokens = ",".join(f"{name}:{token}" for name, token in TOKENS.items())
-for scenario in [leave_connections_idle, keep_connections_busy]:
+for scenario in [leave_connections_idle, keep_connections_busy, go_on_using_refused_connections]:
     server = subprocess.Popen(
         [os.environ["PROGRAM"], "--listen", f"127.0.0.1:{os.environ['PORT']}"],
         env={**os.environ, "TOKENS": tokens, "DATA": scenario.__name__, "STET_MEMORY": MEMORY},
