@@ -55,3 +55,5 @@
 - A retried `OPEN` or `DROP` that had gone through gets `run_exists` or `no_such_batch`.
 - A connection is closed after five idle minutes, or if a request takes a minute to arrive.
   When the server is full, a branch's is closed after five idle seconds, to let another caller in.
+- A branch's 17th connection is closed at once after its `ERR busy`. A client that sent more without
+  waiting for that reply may see only a reset.

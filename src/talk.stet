@@ -34,7 +34,15 @@ pub fn handle_connection(edit connection: listener.Connection, accounts: Account
   // If the server is full, a branch's idle connection makes way, so that it can't shut others out.
   connection.evict_when_full = :any_idle
   served = slots.try_run(branch_connections, branch, () => serve(edit connection, caller, accounts))
-  if served is none { connection.send("ERR busy\n") }
+  if served is none { turn_away(edit connection) }
+}
+
+// The listener would take seconds to close the connection, and a branch's refused logins could fill
+// the server meanwhile.
+fn turn_away(edit connection: listener.Connection) {
+  connection.send("ERR busy\n")
+  connection.flush()
+  Net.close(connection.socket)
 }
 
 // Confirms the login, and answers requests until the connection ends.
