@@ -1,7 +1,7 @@
 // These tests run the real main on a simulated network, disk and clock.
 import tasks
 import server/scenarios { checkpoint, close, power_loss, set_disk_fault, start, write_bytes }
-import ./samples { batch, header, page, week }
+import ./samples { batch, header, one_page_file, page, week }
 
 with scenarios
 
@@ -21,7 +21,9 @@ fn log_everyone_in() {
 }
 
 // A connection from before a restart is dead, and has to be closed before its name is used again.
-fn reconnect_everyone() {
+fn restart() {
+  power_loss()
+  start([])
   for name in ["payroll", "north", "south"] { close(name) }
   log_everyone_in()
 }
@@ -47,9 +49,7 @@ test "a run is opened once, and survives a power failure" {
   with_server(() => {
     expect send("payroll", "OPEN 2027-02-30") == "ERR bad_arguments"
     expect send("payroll", "OPEN 2027-01-10") == "OK"
-    power_loss()
-    start([])
-    reconnect_everyone()
+    restart()
     expect send("payroll", "OPEN 2027-01-10") == "ERR run_exists"
   })
 }
@@ -285,6 +285,32 @@ test "of two runs that have the same shift and close at once, only one pays it" 
     replies = simulate(only: [], () => tasks.map(runs, run => send(run, "CUTOFF {run}")))
     expect replies.count(reply => reply == north_released) == 1
     expect replies.count(reply => reply.contains("WHY north PAGE 7 1 paid A")) == 1
+  })
+}
+
+test "a shift that was paid isn't paid again with a corrected start, even after a restart" {
+  with_server(() => {
+    send_all("payroll", ["OPEN 2027-01-10", "OPEN 2027-01-17"])
+    send_all("north", one_page_file(["W1 2027-01-04 09:00 8 12000"]))
+    expect send("payroll", "CUTOFF 2027-01-10").contains("RELEASED north 1 8.00 12000")
+
+    send_all("north", one_page_file(["W1 2027-01-04 09:15 7.75 11625"], "2027-01-17"))
+    why = "PAGE 1 1 overlaps W1 2027-01-04 09:15 2027-01-04 09:00 2027-01-10 1 1"
+    status = "BATCH 1 ACME 1 7.75 11625\nSEND {why}\nEND"
+    expect send("north", "STATUS 2027-01-17 north") == "OK unbalanced\n{status}"
+
+    restart()
+    expect send("payroll", "CUTOFF 2027-01-17") == """
+      OK 0 0.00 0
+      HELD north 1 7.75 11625
+      WHY north {why}
+      HELD south 0 0.00 0
+      WHY south BRANCH missing
+      END
+      """
+
+    restart()
+    expect send("north", "STATUS 2027-01-17 north") == "OK held\n{status}"
   })
 }
 

@@ -47,3 +47,40 @@ pub fn batch(number: Int, pages: [List<Pay>], run: Str = week, client: Str = "AC
   for index, lines in pages { sections.push(page(number, index + 1, lines, run)) }
   sections
 }
+
+// ## Lines that are written out, as they're sent
+
+pub data Written { number: Int = 1, client: Text = "ACME", pages: List<List<Text>> }
+
+fn written_totals(lines: [Text]) -> Text {
+  var hours: Hours = 0, cents = 0
+  for line in lines {
+    words = line.words().list()
+    hours += Hours.read(words[3]) else panic("those aren't hours")
+    cents += words[4].to_int() else panic("those aren't cents")
+  }
+
+  "{lines.size} {hours} {cents}"
+}
+
+pub fn written_page(batch: Int, number: Int, lines: [Text], run: Str = week) -> Text {
+  "PAGE {run} {batch} {number} {written_totals(lines)}\n{lines.map(line => "{line}\n").join("")}END"
+}
+
+// Every section of a file, with the right totals.
+pub fn written_file(batches: [Written], run: Str = week) -> List<Text> {
+  var sections = List<Text>(), all = List<Text>()
+  for Written { number, client, pages } in batches {
+    lines = pages.flat_map(each => each)
+    listed = pages.map(each => "{written_totals(each)}\n").join("")
+    sections.push("BATCH {run} {number} {client} {written_totals(lines)}\n{listed}END")
+    for index, each in pages { sections.push(written_page(number, index + 1, each, run)) }
+    all.append(lines)
+  }
+
+  sections + ["BRANCH {run} {batches.size} {written_totals(all)}"]
+}
+
+pub fn one_page_file(lines: [Text], run: Str = week) -> List<Text> {
+  written_file([Written { pages: [copy lines] }], run)
+}
