@@ -44,6 +44,7 @@ pub fn apply(edit state: State, caller: Caller, command: Command, branches: [Bra
   }
 
   claim if succeeds and (old state).is_valid() { state.is_valid() }
+  claim if (old state).is_valid() { state.pays_no_time_twice_since(old state) }
 
   match command {
     :open(week) => {

@@ -41,6 +41,8 @@ pub fn State.cut_off(edit self, week: Week) {
     if (old self).payments.row(shift) is some(payment) { @payments.row(shift) == payment }
   }
 
+  claim if (old self).is_valid() { @pays_no_time_twice_since(old self) }
+
   claim @differs_only_in_run(old self, week)
   claim if succeeds and (old self).is_valid() { @is_valid() }
 

@@ -44,8 +44,35 @@ pub State is saved_state.Stored {
 
     if not tx.skips_proof {
       proved require if before.is_valid() { after.is_valid() }
+      proved require if before.is_valid() { after.pays_no_time_twice_since(before) }
     }
   }
+}
+
+// **Double pay.** No new payment shares time with another for the same branch and worker. Those
+// that an earlier version saved may overlap each other. This uses none of the audit's arithmetic.
+pub spec fn State.pays_no_time_twice_since(self, was: State) -> Bool {
+  every shift: Shift {
+    every other_shift: Shift {
+      if was.payments.row(shift) is none
+          and other_shift != shift
+          and @payments.row(shift) is some(payment)
+          and @payments.row(other_shift) is some(other)
+          and payment.place.branch == other.place.branch {
+        are_apart(payment.line, other.line)
+      }
+    }
+  }
+}
+
+spec fn are_apart(a: Line, b: Line) -> Bool {
+  a.shift.worker != b.shift.worker or a.hours == 0 or b.hours == 0 or ends_by(a, b) or ends_by(b, a)
+}
+
+spec fn ends_by(line: Line, next: Line) -> Bool {
+  days = next.shift.date.day_number() - line.shift.date.day_number()
+  minutes = days * 24 * 60 + next.shift.start - line.shift.start
+  line.hours.units * 60 <= minutes * 100
 }
 
 // ## What's true of the stored data, from the start and after every change
