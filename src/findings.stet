@@ -1,8 +1,11 @@
 // What the server asks a branch to send, and why. Each finding is a reason to hold the branch back.
-import ./timesheet { BatchNumber, BranchName, Shift, Week }
+import ./timesheet { BatchNumber, BranchName, Line, Shift, Week }
 import ./totals { Totals }
 
 pub data Place { branch: BranchName, batch: BatchNumber, page: Int }
+
+// One of a branch's own lines, with the run and the page that it's on.
+pub data PlacedLine { line: Line, week: Week, batch: BatchNumber, page: Int }
 
 // Each Totals is a difference: what was added up, less what was declared for it.
 pub type PageProblem =
