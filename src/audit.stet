@@ -4,7 +4,8 @@ import ./duplicates { times_in, times_sent, Paid, Sightings }
 import ./findings { Finding }
 import ./privacy
 import ./resends { Resend }
-import ./timesheet { Batch, BatchNumber, BranchFile, Code, Shift }
+import ./timeline { Timeline }
+import ./timesheet { Batch, BatchNumber, BranchFile, Code, Shift, Week }
 import ./totals { Totals }
 
 pub data BatchSummary { number: BatchNumber, client: Code, declared: Totals }
@@ -86,7 +87,7 @@ spec fn is_whole_truth(
     and duplicates.asks_for_every_repeat(found, file, sightings, paid)
 }
 
-pub fn audit(sent: [BranchFile], paid: Paid) -> List<Audited> {
+pub fn audit(week: Week, sent: [BranchFile], paid: Paid) -> List<Audited> {
   claim result.size == sent.size
   claim every index, each in result { each.file == resends.set_aside_resent(sent[index]).file }
   claim every index, each in result {
@@ -128,7 +129,13 @@ pub fn audit(sent: [BranchFile], paid: Paid) -> List<Audited> {
     file: each.file,
     set_aside: each.set_aside,
     resends: each.resends,
-    findings: check(each.file, each.set_aside, sightings, paid),
+    findings: check(
+      each.file,
+      each.set_aside,
+      sightings,
+      paid,
+      Timeline.of(duplicates.placed_lines(week, each.file)),
+    ),
   })
 
   prove identical(audited.map(each => each.file), files)
@@ -141,7 +148,13 @@ pub fn audit(sent: [BranchFile], paid: Paid) -> List<Audited> {
   audited
 }
 
-fn check(file: BranchFile, set_aside: [Batch], sightings: Sightings, paid: Paid) -> List<Finding> {
+fn check(
+  file: BranchFile,
+  set_aside: [Batch],
+  sightings: Sightings,
+  paid: Paid,
+  own: Timeline,
+) -> List<Finding> {
   claim result.is_empty()
     == (file_balances(file) and duplicates.are_payable(file_lines(file), sightings, paid))
   claim is_whole_truth(result, file, set_aside, sightings, paid)
@@ -153,7 +166,7 @@ fn check(file: BranchFile, set_aside: [Batch], sightings: Sightings, paid: Paid)
   proof duplicates.all_are_searched(file)
   balance.check_totals(file)
     + balance.check_set_aside(file, set_aside)
-    + duplicates.check_shifts(file, sightings, paid)
+    + duplicates.check_shifts(file, sightings, paid, own)
 }
 
 // If a shift is released at all, it was sent just once, and a release has only lines that were

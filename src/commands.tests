@@ -21,18 +21,18 @@ fn respond(edit state: State, caller: Caller, line: [u8], body: [List<u8>]) -> T
   }
 }
 
-fn opened() -> State {
+pub fn opened() -> State {
   var state = State.new()
   expect send(edit state, :payroll, "OPEN {week}") == "OK"
   state
 }
 
-fn send_all(edit state: State, caller: Caller, sections: [Text]) {
+pub fn send_all(edit state: State, caller: Caller, sections: [Text]) {
   for section in sections { expect send(edit state, caller, section) == "OK" }
 }
 
 // The lines of a branch's status, apart from its list of batches and the END.
-fn status(edit state: State, branch: Str, run: Str = week) -> List<Text> {
+pub fn status(edit state: State, branch: Str, run: Str = week) -> List<Text> {
   reply = send(edit state, :payroll, "STATUS {run} {branch}")
   reply.lines()
     .filter(line => not line.starts_with("BATCH") and line != "END")
@@ -176,7 +176,7 @@ test "a shift that's twice on one page holds the branch, but a worker's second s
   expect status(edit state, "north")
     == ["OK unbalanced", "SEND PAGE 7 1 duplicate A 2027-01-04 09:00 north 7 1"]
 
-  other = each("01-04 18:00", "01-04 09:01", "01-05 09:00")
+  other = each("01-04 18:00", "01-04 17:00", "01-05 09:00")
   second_shift = page(7, 1, twice).replace("01-04 09:00 8.00 100\nEND", "{other} 8.00 100\nEND")
   send_all(edit state, north, [second_shift])
   expect status(edit state, "north") == ["OK balanced"]

@@ -1,13 +1,14 @@
 // Finds the shifts that are on more than one line of a run, in any of its branches, or that
-// another run has paid.
+// another run has paid, and the lines that overlap another of their own branch's.
 //
 // Only pages that balance are searched. The others have to be sent again anyway, and a line that's
 // on one by mistake shouldn't cast doubt on a good page.
 import ./balance { lines_in, page_balances }
-import ./findings { asks_for_page, Finding, PageProblem, Place }
+import ./findings { asks_for_page, Finding, PageProblem, Place, PlacedLine }
 import ./payments { Payment }
 import ./privacy
-import ./timesheet { Batch, BranchFile, BranchName, Line, Shift, Slot }
+import ./timeline { Timeline }
+import ./timesheet { Batch, BranchFile, BranchName, Line, Shift, Slot, Week }
 
 pub spec fn times_in(lines: [Line], shift: Shift) -> Int {
   lines.count(line => line.shift == shift)
@@ -183,6 +184,26 @@ fn lines_to_search(slot: Slot) -> [Line] {
   if balance.is_page_balanced(slot) { slot.lines() } else { [] }
 }
 
+// The file's searched lines, in the order of its batches and pages.
+pub fn placed_lines(week: Week, file: BranchFile) -> List<PlacedLine> {
+  file.batches.flat_map(batch => placed_in_batch(week, batch))
+}
+
+fn placed_in_batch(week: Week, batch: Batch) -> List<PlacedLine> {
+  var placed = List<PlacedLine>()
+  for index, slot in batch.slots {
+    lines = lines_to_search(slot)
+    placed.append(lines.map(line => PlacedLine {
+      line,
+      week,
+      batch: batch.number,
+      page: index + 1,
+    }))
+  }
+
+  placed
+}
+
 // ## The check
 
 // Of the shifts in this run, those that another has released.
@@ -212,6 +233,7 @@ spec fn is_true_of_lines(
       and sightings.count(shift) > 1
       and sightings.places_of(shift).has(other)
       and (other != here or every place in sightings.places_of(shift) { place == here })
+    :overlaps(shift, _) => times_in(lines, shift) > 0
     :missing | :off(_) | :differs(_) => false
   }
 }
@@ -262,8 +284,14 @@ pub spec fn asks_for_every_repeat(
   every batch in file.batches { asks_for_repeats_in(found, batch, sightings, paid) }
 }
 
-// Returns the first problem with the lines of the page that's `here`.
-fn page_problem(lines: [Line], here: Place, sightings: Sightings, paid: Paid) -> PageProblem? {
+// Returns the first paid or repeated shift of the page that's `here`, or else its first overlap.
+fn page_problem(
+  lines: [Line],
+  here: Place,
+  sightings: Sightings,
+  paid: Paid,
+  own: Timeline,
+) -> PageProblem? {
   claim (result is none) == are_payable(lines, sightings, paid)
   claim if result is some(problem) { is_true_of_lines(problem, lines, here, sightings, paid) }
   claim result == privacy.told_of_lines(lines, here, sightings, paid)
@@ -279,6 +307,10 @@ fn page_problem(lines: [Line], here: Place, sightings: Sightings, paid: Paid) ->
     }
   }
 
+  for line in lines {
+    if own.first_overlap(line) is some(other) { return :overlaps(line.shift, other) }
+  }
+
   none
 }
 
@@ -287,6 +319,7 @@ fn check_batch(
   batch: Batch,
   sightings: Sightings,
   paid: Paid,
+  own: Timeline,
 ) -> List<Finding> {
   claim result.is_empty() == are_payable(searched_in_batch(batch), sightings, paid)
   claim every finding in result { is_true_of_batch(finding, branch, batch, sightings, paid) }
@@ -296,7 +329,7 @@ fn check_batch(
   var found = List<Finding>()
   for index, slot in batch.slots {
     here = Place { branch, batch: batch.number, page: index + 1 }
-    if page_problem(lines_to_search(slot), here, sightings, paid) is some(problem) {
+    if page_problem(lines_to_search(slot), here, sightings, paid, own) is some(problem) {
       found.push(:page(batch.number, index + 1, problem))
     }
   }
@@ -304,8 +337,14 @@ fn check_batch(
   found
 }
 
-// Every page that has a repeated shift is asked for, since any of them could be the wrong one.
-pub fn check_shifts(file: BranchFile, sightings: Sightings, paid: Paid) -> List<Finding> {
+// Every page that has a repeat or an overlap is asked for, since any of them could be the wrong
+// one.
+pub fn check_shifts(
+  file: BranchFile,
+  sightings: Sightings,
+  paid: Paid,
+  own: Timeline,
+) -> List<Finding> {
   claim result.is_empty() == are_payable(searched_in(file), sightings, paid)
   claim every finding in result { is_true_repeat(finding, file, sightings, paid) }
   claim asks_for_every_repeat(result, file, sightings, paid)
@@ -313,7 +352,7 @@ pub fn check_shifts(file: BranchFile, sightings: Sightings, paid: Paid) -> List<
 
   var found = List<Finding>()
   for batch in file.batches {
-    found.append(check_batch(file.branch, batch, sightings, paid))
+    found.append(check_batch(file.branch, batch, sightings, paid, own))
   }
 
   found

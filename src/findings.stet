@@ -10,10 +10,11 @@ pub data PlacedLine { line: Line, week: Week, batch: BatchNumber, page: Int }
 // Each Totals is a difference: what was added up, less what was declared for it.
 pub type PageProblem =
   | missing
-  | off(Totals)               // Its lines don't add up to its own totals.
-  | differs(Totals)           // They do, but its batch's cover lists other totals for it.
-  | duplicate(Shift, Place)   // This shift of its is at that place too.
-  | paid(Shift, Week, Place)  // Another run has released this shift, from that place.
+  | off(Totals)                  // Its lines don't add up to its own totals.
+  | differs(Totals)              // They do, but its batch's cover lists other totals for it.
+  | duplicate(Shift, Place)      // This shift of its is at that place too.
+  | paid(Shift, Week, Place)     // Another run has released this shift, from that place.
+  | overlaps(Shift, PlacedLine)  // This shift of its shares some time with that line.
 
 pub type Finding =
   | page(batch: BatchNumber, number: Int, problem: PageProblem)

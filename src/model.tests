@@ -1,5 +1,6 @@
 // A slow, plain model of the server, which gives the whole reply to each request. It's written from
 // README.md and NOTES.md, and shares none of the server's code. It has no quotas.
+import time
 
 pub type Hours = Decimal(2)
 pub data Sums { lines: Int = 0, hours: Hours = 0, cents: Int = 0 }
@@ -41,6 +42,25 @@ pub fn sums_of(entries: [Entry]) -> Sums {
 }
 
 fn gap(added_up: Sums, declared: Sums) -> Text { added_up.plus(declared, times: -1).words() }
+
+// ## Time on the clock
+
+fn Entry.worker(self) -> Str { @shift.cut(' ').0 }
+fn Entry.date_and_start(self) -> Str { @shift[@worker().size + 1..] }
+
+fn Entry.start(self) -> Moment {
+  time.parse("{@date_and_start().replace(" ", "T")}:00Z") else panic("that isn't a shift")
+}
+
+fn Entry.end(self) -> Moment { @start() + 36s * @hours.units }
+
+fn share_time(a: Entry, b: Entry) -> Bool {
+  a.worker() == b.worker()
+    and a.hours > 0
+    and b.hours > 0
+    and a.start() < b.end()
+    and b.start() < a.end()
+}
 
 // ## One branch's file
 
@@ -228,13 +248,12 @@ fn Model.names(self, week: Str) -> List<Text> { @runs[week].files.keys().sorted(
 fn Model.asked(self, week: Str, branch: Str) -> List<Text> {
   if @runs[week].verdicts is some(verdicts) { return verdicts[branch] }
 
-  var asked = @file(week, branch).mismatches(), named = List<Text>()
+  var asked = @file(week, branch).mismatches()
   whole_run = @names(week).flat_map(name => @file(week, name).placed(name))
-  for line in @file(week, branch).placed(branch) {
-    if named.has(line.page) { continue }
-    problem = @shift_problem(line, whole_run) else continue
-    named.push(line.page)
-    asked.push("PAGE {line.page} {problem}")
+  for page, lines in @file(week, branch).placed(branch).group_by(line => line.page) {
+    problems = lines.filter_map(line => @shift_problem(line, whole_run))
+      + lines.filter_map(line => @overlap(week, line, whole_run))
+    if problems.first() is some(problem) { asked.push("PAGE {page} {problem}") }
   }
 
   asked
@@ -250,6 +269,16 @@ fn Model.shift_problem(self, line: Placed, whole_run: [Placed]) -> Text? {
   if copies.size == 1 { return none }
   other = copies.first_where(each => each.branch != line.branch or each.page != line.page) else line
   "duplicate {shift} {other.branch} {other.page}"
+}
+
+fn Model.overlap(self, week: Str, line: Placed, whole_run: [Placed]) -> Text? {
+  in_run = whole_run.filter(each => each != line).map(each => Payment { week, line: each })
+  others = (@paid + in_run).filter(each => {
+    each.line.branch == line.branch and share_time(each.line.entry, line.entry)
+  })
+
+  other = try others.min_by(each => each.line.entry.start())
+  "overlaps {line.entry.shift} {other.line.entry.date_and_start()} {other.week} {other.line.page}"
 }
 
 fn Model.status(self, week: Str, branch: Str) -> Text {

@@ -3,12 +3,13 @@ import ./audit { Audited }
 import ./balance { file_lines }
 import ./duplicates { places_in, searched_in, searched_in_batch, searched_on_page, Paid, Sightings }
 import ./findings { Finding, PageProblem, Place }
-import ./timesheet { Batch, BranchFile, BranchName, Line, Shift }
+import ./timesheet { Batch, BranchFile, BranchName, Line, Shift, Week }
 
 // **Privacy.** Take any two runs in which a branch sent the same file. The rest of them may differ
 // in any way, as long as each of that file's shifts is on the same balanced pages, and was paid by
 // the same run from the same page, or not at all. Then the branch gets the same report in both.
 pub proof fn only_shared_shifts_show(
+  week: Week,
   sent: [BranchFile],
   paid: Paid,
   at: Size,
@@ -18,8 +19,8 @@ pub proof fn only_shared_shifts_show(
 ) {
   require at < sent.size, other_at < other_sent.size, sent[at] == other_sent[other_at]
 
-  spec one = audit.audit(sent, paid)
-  spec other = audit.audit(other_sent, other_paid)
+  spec one = audit.audit(week, sent, paid)
+  spec other = audit.audit(week, other_sent, other_paid)
   claim if every line in file_lines(sent[at]) {
     places_in(files_of(one), line.shift) == places_in(files_of(other), line.shift)
       and is_paid_alike(line.shift, paid, other_paid)

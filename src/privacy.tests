@@ -4,38 +4,58 @@ import ./model { Entry, Header, Request, Sheet, Sums }
 import ./state { State }
 import ./trials { history_of, Step }
 
-// Every line gets other hours and other pay, and the totals follow, so the same pages balance.
-fn other_entry(entry: Entry) -> Entry {
-  Entry { ..entry, hours: entry.hours * 3 + 1, cents: entry.cents * 7 + 13 }
+// Every line gets other pay, and may get other hours. The totals follow, so the same pages balance.
+data Disguise { changes_hours: Bool }
+
+fn Disguise.entry(self, entry: Entry) -> Entry {
+  Sums { hours, cents, .. } = @sums(model.sums_of([entry]))
+  Entry { ..entry, hours, cents }
 }
 
-fn other_sums(sums: Sums) -> Sums {
-  hours = sums.hours * 3 + model.Hours.units(100 * sums.lines)
+fn Disguise.sums(self, sums: Sums) -> Sums {
+  hours = if @changes_hours {
+    sums.hours * 3 + model.Hours.units(100 * sums.lines)
+  } else {
+    sums.hours
+  }
+
   Sums { ..sums, hours, cents: sums.cents * 7 + 13 * sums.lines }
 }
 
-fn with_other_pay(request: Request) -> Request {
+fn Disguise.request(self, request: Request) -> Request {
   match request {
-    :header(header) => :header(Header { ..header, declared: other_sums(header.declared) })
+    :header(header) => :header(Header { ..header, declared: @sums(header.declared) })
     :cover(batch, client, declared, listed) =>
-      :cover(batch, "{client}-2", other_sums(declared), listed.map(other_sums))
+      :cover(batch, "{client}-2", @sums(declared), listed.map(sums => @sums(sums)))
     :page(batch, number, Sheet { declared, entries }) => :page(batch, number, Sheet {
-      declared: other_sums(declared),
-      entries: entries.map(other_entry),
+      declared: @sums(declared),
+      entries: entries.map(entry => @entry(entry)),
     })
     :open | :drop(_) | :status(_) | :cutoff | :lines(_) => request
   }
 }
 
-test "no reply to a branch depends on the other branches' hours, pay or clients" (
+fn released_by(cutoff: Str) -> List<Str> {
+  ["north", "south", "west"].filter(branch => cutoff.contains("RELEASED {branch} "))
+}
+
+test "no reply to a branch depends on the others' pay or clients, or on hours that don't hold them" (
   steps: List<Step>,
 ) {
+  disguise = Disguise { changes_hours: each(false, true) }
   var state = State.new()
   for past in history_of(steps) {
     if past.name == "south" {
       expect trials.send(edit state, past.name, past.week, past.request) == past.reply
-    } else {
-      _ = trials.send(edit state, past.name, past.week, with_other_pay(past.request))
+      continue
+    }
+
+    // A branch that's held for an overlap has no shift paid, and south can see that from then on.
+    reply = trials.send(edit state, past.name, past.week, disguise.request(past.request))
+    if released_by(reply) != released_by(past.reply) {
+      expect disguise.changes_hours and reply.contains(" overlaps ")
+      expect released_by(reply).has("south") == released_by(past.reply).has("south")
+      return
     }
   }
 }

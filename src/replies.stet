@@ -1,6 +1,6 @@
 // Writes the replies that have more than one line. Each begins with OK and ends with END.
 import ./audit { Report }
-import ./findings { Finding, PageProblem, Place }
+import ./findings { Finding, PageProblem, Place, PlacedLine }
 import ./payments { Payment }
 import ./timesheet { BranchName, Shift }
 import ./totals { Totals }
@@ -68,11 +68,15 @@ fn describe_problem(problem: PageProblem) -> Text {
     :differs(gap) => "differs {gap}"
     :duplicate(shift, other) => "duplicate {shift_text(shift)} {place_text(other)}"
     :paid(shift, week, place) => "paid {shift_text(shift)} {week} {place_text(place)}"
+    :overlaps(shift, PlacedLine { line, week, batch, page }) =>
+      "overlaps {shift_text(shift)} {start_text(line.shift)} {week} {batch} {page}"
   }
 }
 
-fn shift_text(shift: Shift) -> Text {
-  "{shift.worker} {shift.date} {(shift.start / 60).zero_pad(2)}:{(shift.start % 60).zero_pad(2)}"
+fn shift_text(shift: Shift) -> Text { "{shift.worker} {start_text(shift)}" }
+
+fn start_text(shift: Shift) -> Text {
+  "{shift.date} {(shift.start / 60).zero_pad(2)}:{(shift.start % 60).zero_pad(2)}"
 }
 
 fn place_text(place: Place) -> Text { "{place.branch} {place.batch} {place.page}" }

@@ -33,12 +33,12 @@ const shifts: List<Text> = [
   "C 2026-01-04 09:00",
 ]
 
-const hours: List<Hours> = [8, 7.5, 0.25, 0]
+const hours: List<Hours> = [8, 7.5, 0.25, 0, 13.5, 24]
 
 type Small = Int where 1 <= it <= 3
 type Client = acme | other
 type ShiftChoice = Int where 0 <= it < 5
-type Amount = Int where 0 <= it < 4
+type Amount = Int where 0 <= it < 6
 data Pick { shift: ShiftChoice, hours: Amount, cents: Amount }
 type Picks = List<Pick> where it.size <= 2
 type Pages = List<Picks> where it.size <= 3

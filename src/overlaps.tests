@@ -1,0 +1,89 @@
+// Examples of lines that share some time, and of lines that only come close.
+import ./access { Caller }
+import ./commands { opened, send, send_all, status }
+import ./samples { one_page_file, week, written_file, written_page, Written }
+
+const north: Caller = :branch("north")
+const south: Caller = :branch("south")
+
+fn status_of(sections: [Text]) -> List<Text> {
+  var state = opened()
+  send_all(edit state, north, sections)
+  status(edit state, "north")
+}
+
+test "both pages are asked for, whatever their clients, until one line starts as the other ends" {
+  file = written_file([
+    Written { pages: [["W1 2027-01-04 09:00 8 12000"]] },
+    Written {
+      number: 2,
+      client: "BOLT",
+      pages: [["W2 2027-01-04 09:00 8 12000"], ["W1 2027-01-04 16:59 2 3000"]],
+    },
+  ])
+
+  expect status_of(file) == [
+    "OK unbalanced",
+    "SEND PAGE 1 1 overlaps W1 2027-01-04 09:00 2027-01-04 16:59 2027-01-10 2 2",
+    "SEND PAGE 2 2 overlaps W1 2027-01-04 16:59 2027-01-04 09:00 2027-01-10 1 1",
+  ]
+
+  expect status_of(file + [written_page(2, 2, ["W1 2027-01-04 17:00 2 3000"])]) == ["OK balanced"]
+}
+
+test "a hundredth of an hour is under a minute, and a line of no hours overlaps nothing" {
+  later: List<Text> = ["W1 2027-01-04 09:01 8 12000", "W1 2027-01-04 12:00 0 500"]
+  expect status_of(one_page_file(["W1 2027-01-04 09:00 0.01 15"] + later)) == ["OK balanced"]
+  expect status_of(one_page_file(["W1 2027-01-04 09:00 0.02 15"] + later)) == [
+    "OK unbalanced",
+    "SEND PAGE 1 1 overlaps W1 2027-01-04 09:00 2027-01-04 09:01 2027-01-10 1 1",
+  ]
+}
+
+test "a long line overlaps each line within it, but only while its page balances" {
+  long = "W1 2027-01-04 06:00 12 18000"
+  file = written_file([
+    Written { pages: [[long], ["W1 2027-01-04 08:00 1 1500"], ["W1 2027-01-04 15:00 1 1500"]] },
+  ])
+
+  expect status_of(file) == [
+    "OK unbalanced",
+    "SEND PAGE 1 1 overlaps W1 2027-01-04 06:00 2027-01-04 08:00 2027-01-10 1 2",
+    "SEND PAGE 1 2 overlaps W1 2027-01-04 08:00 2027-01-04 06:00 2027-01-10 1 1",
+    "SEND PAGE 1 3 overlaps W1 2027-01-04 15:00 2027-01-04 06:00 2027-01-10 1 1",
+  ]
+
+  wrong = written_page(1, 1, [long]).replace("18000\nEND", "18001\nEND")
+  expect status_of(file + [wrong]) == ["OK unbalanced", "SEND PAGE 1 1 off 0 0.00 1"]
+}
+
+test "lines from two branches don't overlap" {
+  var state = opened()
+  send_all(edit state, north, one_page_file(["W1 2027-01-04 09:00 8 12000"]))
+  send_all(edit state, south, one_page_file(["W1 2027-01-04 10:00 4 6000"]))
+  expect send(edit state, :payroll, "CUTOFF {week}")
+    == "OK 2 12.00 18000\nRELEASED north 1 8.00 12000\nRELEASED south 1 4.00 6000\nEND"
+}
+
+test "a batch that was resent overlaps nothing" {
+  file = written_file([
+    Written { number: 7, pages: [["W1 2027-01-04 09:00 8 12000"]] },
+    Written { number: 9, pages: [["W1 2027-01-04 09:00 4 6000", "W1 2027-01-04 13:00 4 6000"]] },
+  ])
+
+  expect status_of(file + ["BRANCH {week} 1 2 8 12000"]) == ["OK balanced", "RESENT 7 AS 9"]
+}
+
+test "a duplicate comes before an earlier line's overlap, and a tie goes to the batch that came first" {
+  file = written_file([
+    Written { number: 9, pages: [["W1 2027-01-04 08:00 1.5 1", "W1 2027-01-04 09:00 4 1"]] },
+    Written { number: 2, pages: [["W1 2027-01-04 09:00 8 1"], ["W1 2027-01-04 12:00 1 1"]] },
+  ])
+
+  expect status_of(file) == [
+    "OK unbalanced",
+    "SEND PAGE 9 1 duplicate W1 2027-01-04 09:00 north 2 1",
+    "SEND PAGE 2 1 duplicate W1 2027-01-04 09:00 north 9 1",
+    "SEND PAGE 2 2 overlaps W1 2027-01-04 12:00 2027-01-04 09:00 2027-01-10 9 1",
+  ]
+}
