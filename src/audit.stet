@@ -1,7 +1,7 @@
 // Works out, from all that the branches have sent for a run, what holds each of them back.
 import ./balance { file_balances, file_lines }
 import ./duplicates { times_in, times_sent, Paid, Sightings }
-import ./findings { Finding }
+import ./findings { Finding, PlacedLine }
 import ./privacy
 import ./resends { Resend }
 import ./timeline { Timeline }
@@ -87,7 +87,16 @@ spec fn is_whole_truth(
     and duplicates.asks_for_every_repeat(found, file, sightings, paid)
 }
 
-pub fn audit(week: Week, sent: [BranchFile], paid: Paid) -> List<Audited> {
+// Beside each file, `released` has the lines that its branch has been paid for, and that it could
+// overlap.
+pub fn audit(
+  week: Week,
+  sent: [BranchFile],
+  paid: Paid,
+  released: [List<PlacedLine>],
+) -> List<Audited> {
+  require released.size == sent.size
+
   claim result.size == sent.size
   claim every index, each in result { each.file == resends.set_aside_resent(sent[index]).file }
   claim every index, each in result {
@@ -125,17 +134,15 @@ pub fn audit(week: Week, sent: [BranchFile], paid: Paid) -> List<Audited> {
   counted = sent.map(file => resends.set_aside_resent(file))
   files = counted.map(each => each.file)
   sightings = Sightings.of(files)
-  audited = counted.map(each => Audited {
-    file: each.file,
-    set_aside: each.set_aside,
-    resends: each.resends,
-    findings: check(
-      each.file,
-      each.set_aside,
-      sightings,
-      paid,
-      Timeline.of(duplicates.placed_lines(week, each.file)),
-    ),
+  audited = List.filled_by(sent.size, index => {
+    each = counted[index]
+    own = Timeline.of(released[index] + duplicates.placed_lines(week, each.file))
+    Audited {
+      file: each.file,
+      set_aside: each.set_aside,
+      resends: each.resends,
+      findings: check(each.file, each.set_aside, sightings, paid, own),
+    }
   })
 
   prove identical(audited.map(each => each.file), files)

@@ -78,7 +78,12 @@ spec fn State.is_in_order(self, file: BranchFile, files: [BranchFile]) -> Bool {
 
 fn State.audit_run(self, week: Week) -> List<Audited> {
   spec counted = result.map(each => each.file)
-  claim result == audit.audit(week, @files(week), @paid_among(@files(week)))
+  claim result == audit.audit(
+    week,
+    @files(week),
+    @paid_among(@files(week)),
+    @files(week).map(file => @released_near(file)),
+  )
   claim @has_just_branches(week, counted)
   claim every each in result { @stores_all_of(week, each.file) }
   claim every each in result { each.is_releasable() == @is_in_order(each.file, counted) }
@@ -86,7 +91,7 @@ fn State.audit_run(self, week: Week) -> List<Audited> {
 
   files = @files(week)
   paid = @paid_among(files)
-  audited = audit.audit(week, files, paid)
+  audited = audit.audit(week, files, paid, files.map(file => @released_near(file)))
   prove every i, each in audited {
     each.file.branch == files[i].branch and each.file.header == files[i].header
   }

@@ -2,6 +2,7 @@
 import ./access { Caller }
 import ./commands { opened, send, send_all, status }
 import ./samples { one_page_file, week, written_file, written_page, Written }
+import ./state { State }
 
 const north: Caller = :branch("north")
 const south: Caller = :branch("south")
@@ -86,4 +87,59 @@ test "a duplicate comes before an earlier line's overlap, and a tie goes to the 
     "SEND PAGE 2 1 duplicate W1 2027-01-04 09:00 north 9 1",
     "SEND PAGE 2 2 overlaps W1 2027-01-04 12:00 2027-01-04 09:00 2027-01-10 9 1",
   ]
+}
+
+// ## Across runs
+
+const next_week = "2027-01-17"
+
+fn release(edit state: State, lines: [Text], run: Str) {
+  send_all(edit state, :payroll, ["OPEN {run}"])
+  send_all(edit state, north, one_page_file(lines, run))
+  expect send(edit state, :payroll, "CUTOFF {run}").contains("RELEASED north")
+}
+
+test "of two open runs whose lines overlap, the first to close releases its own" {
+  var state = opened()
+  send_all(edit state, :payroll, ["OPEN {next_week}"])
+  send_all(edit state, north, one_page_file(["W1 2027-01-10 22:00 8 12000"]))
+  send_all(edit state, north, one_page_file(["W1 2027-01-11 05:00 4 6000"], next_week))
+  for run in [week, next_week] { expect status(edit state, "north", run) == ["OK balanced"] }
+
+  expect send(edit state, :payroll, "CUTOFF {next_week}").contains("RELEASED north 1 4.00 6000")
+  expect status(edit state, "north") == [
+    "OK unbalanced",
+    "SEND PAGE 1 1 overlaps W1 2027-01-10 22:00 2027-01-11 05:00 2027-01-17 1 1",
+  ]
+}
+
+test "a released line wins a tie, and holds no other branch" {
+  var state = opened()
+  release(edit state, ["W1 2027-01-04 09:00 8 1"], next_week)
+  send_all(edit state, south, one_page_file(["W1 2027-01-04 11:00 1 1"]))
+  send_all(edit state, north, written_file([
+    Written {
+      pages: [["W1 2027-01-04 08:00 2 1", "W1 2027-01-04 09:00 8 1"], ["W1 2027-01-04 10:00 1 1"]],
+    },
+  ]))
+
+  expect status(edit state, "south") == ["OK balanced"]
+  expect status(edit state, "north") == [
+    "OK unbalanced",
+    "SEND PAGE 1 1 paid W1 2027-01-04 09:00 2027-01-17 north 1 1",
+    "SEND PAGE 1 2 overlaps W1 2027-01-04 10:00 2027-01-04 09:00 2027-01-17 1 1",
+  ]
+}
+
+test "the longest line overlaps one that starts seven dates later, even at the calendar's ends" {
+  (first, last) =
+    each(("2028-02-25", "2028-03-03"), ("0000-01-01", "0000-01-08"), ("9999-12-23", "9999-12-30"))
+  (long, late) = ("{first} 23:59", "{last} 23:58")
+  (paid, sent) = each((long, late), (late, long))
+  var state = State.new()
+  release(edit state, ["W1 {paid} 168 1"], "9999-12-30")
+  send_all(edit state, :payroll, ["OPEN 9999-12-31"])
+  send_all(edit state, north, one_page_file(["W1 {sent} 168 1"], "9999-12-31"))
+  expect status(edit state, "north", "9999-12-31")
+    == ["OK unbalanced", "SEND PAGE 1 1 overlaps W1 {sent} {paid} 9999-12-30 1 1"]
 }

@@ -1,9 +1,13 @@
 // What a release pays.
 import ./balance { batch_lines, file_lines, lines_in }
-import ./findings { Place }
+import ./findings { Place, PlacedLine }
 import ./timesheet { Batch, BranchFile, BranchName, Code, Line, Week }
 
 pub data Payment { week: Week, place: Place, client: Code, line: Line }
+
+pub fn Payment.placed_line(self) -> PlacedLine {
+  PlacedLine { line: @line, week: @week, batch: @place.batch, page: @place.page }
+}
 
 // The payment names the run, the client and the page that its line is on.
 pub spec fn is_from(payment: Payment, week: Week, file: BranchFile) -> Bool {

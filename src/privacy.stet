@@ -2,7 +2,7 @@
 import ./audit { Audited }
 import ./balance { file_lines }
 import ./duplicates { places_in, searched_in, searched_in_batch, searched_on_page, Paid, Sightings }
-import ./findings { Finding, PageProblem, Place }
+import ./findings { Finding, PageProblem, Place, PlacedLine }
 import ./timesheet { Batch, BranchFile, BranchName, Line, Shift, Week }
 
 // **Privacy.** Take any two runs in which a branch sent the same file. The rest of them may differ
@@ -12,15 +12,19 @@ pub proof fn only_shared_shifts_show(
   week: Week,
   sent: [BranchFile],
   paid: Paid,
+  released: [List<PlacedLine>],
   at: Size,
   other_sent: [BranchFile],
   other_paid: Paid,
+  other_released: [List<PlacedLine>],
   other_at: Size,
 ) {
   require at < sent.size, other_at < other_sent.size, sent[at] == other_sent[other_at]
+  require released.size == sent.size, other_released.size == other_sent.size
+  require released[at] == other_released[other_at]
 
-  spec one = audit.audit(week, sent, paid)
-  spec other = audit.audit(week, other_sent, other_paid)
+  spec one = audit.audit(week, sent, paid, released)
+  spec other = audit.audit(week, other_sent, other_paid, other_released)
   claim if every line in file_lines(sent[at]) {
     places_in(files_of(one), line.shift) == places_in(files_of(other), line.shift)
       and is_paid_alike(line.shift, paid, other_paid)

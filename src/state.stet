@@ -1,18 +1,20 @@
 // The stored data, and how it's read. The parts have the changes to it, and their rules.
-part cutoff, gathering, receiving, store_rules
+part cutoff, earlier_lines, gathering, receiving, store_rules
 
+import time
 import server/saved_state
 import server/store
 import ./audit { Audited, Report }
 import ./balance { file_balances, file_lines }
 import ./duplicates { times_in, times_sent, Paid }
+import ./findings { PlacedLine }
 import ./payments { Payment }
 import ./protocol { Section }
 import ./quota { Usage }
 import ./rejection { Rejection }
 import ./timesheet {
-  Batch, BatchNumber, BranchFile, BranchHeader, BranchName, Cover, Line, Page, PageNumber, Shift,
-  Slot, Week,
+  Batch, BatchNumber, BranchFile, BranchHeader, BranchName, Code, Cover, Line, Page, PageNumber,
+  Shift, Slot, Week,
 }
 import ./totals { Totals }
 

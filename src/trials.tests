@@ -265,3 +265,42 @@ test "the server gives the model's reply to every request, and pays no shift twi
     expect listed.sum(reply => reply.count("LINE {shift} ")) <= 1
   }
 }
+
+// ## One worker's lines, which often touch or overlap
+
+const dates: List<Text> = ["2026-12-27", "2027-01-02", "2027-01-03", "2027-01-10"]
+const starts: List<Text> = ["00:00", "08:00", "23:59"]
+const lengths: List<Hours> = [8, 8.01, 0, 0.01, 0.02, 24, 168]
+
+type DateChoice = Int where 0 <= it < 4
+type StartChoice = Int where 0 <= it < 3
+type LengthChoice = Int where 0 <= it < 7
+data Stint { date: DateChoice, start: StartChoice, length: LengthChoice }
+type Stints = List<Stint> where it.size <= 2
+type StintPages = List<Stints> where it.size <= 2
+
+fn Stint.entry(self) -> Entry {
+  Entry { shift: "W {dates[@date]} {starts[@start]}", hours: lengths[@length], cents: 1 }
+}
+
+test "the server names the model's overlaps, within a run and with lines that were released" (
+  released: Stint,
+  batches: List<(Run, Office, Small, StintPages)>,
+) {
+  var trial = Trial.new()
+  trial.take_step(:open(:third))
+  trial.send_stints(:first, :north, 1, [[released]])
+  trial.take_step(:cutoff(:first))
+  for (run, office, batch, pages) in batches {
+    trial.send_stints(run, office, batch, pages)
+    trial.look()
+  }
+
+  trial.play([])
+}
+
+fn Trial.send_stints(edit self, run: Run, office: Office, batch: Int, pages: [Stints]) {
+  entries = pages.map(stints => stints.map(stint => stint.entry()))
+  for request in whole_batch(batch, "ACME", entries) { _ = @send(office.name, run, request) }
+  @act(run, office, :header(:no_slip, false))
+}
