@@ -5,7 +5,7 @@ import ./findings { Finding, PlacedLine }
 import ./privacy
 import ./resends { Resend }
 import ./timeline { Timeline }
-import ./timesheet { Batch, BatchNumber, BranchFile, Code, Shift, Week }
+import ./timesheet { Batch, BatchNumber, BranchFile, Code, Line, Shift, Week }
 import ./totals { Totals }
 
 pub data BatchSummary { number: BatchNumber, client: Code, declared: Totals }
@@ -69,6 +69,14 @@ spec fn is_in_order(file: BranchFile, files: [BranchFile], paid: Paid) -> Bool {
   }
 }
 
+// None of the file's lines overlaps another, or one of `released`.
+pub spec fn has_no_overlaps(file: BranchFile, released: [PlacedLine]) -> Bool {
+  every line in file_lines(file) {
+    timeline.is_clear(line, released)
+      and every other in file_lines(file) { not timeline.overlap(line, other) }
+  }
+}
+
 // Each finding is true, and each section that's wrong has one.
 spec fn is_whole_truth(
   found: [Finding],
@@ -76,15 +84,16 @@ spec fn is_whole_truth(
   set_aside: [Batch],
   sightings: Sightings,
   paid: Paid,
+  own: Timeline,
 ) -> Bool {
   every finding in found {
     balance.is_true_mismatch(finding, file)
       or balance.is_true_of_set_aside(finding, file, set_aside)
-      or duplicates.is_true_repeat(finding, file, sightings, paid)
+      or duplicates.is_true_repeat(finding, file, sightings, paid, own)
   }
     and balance.asks_for_every_mismatch(found, file)
     and balance.asks_for_all_set_aside(found, file, set_aside)
-    and duplicates.asks_for_every_repeat(found, file, sightings, paid)
+    and duplicates.asks_for_every_repeat(found, file, sightings, paid, own)
 }
 
 // Beside each file, `released` has the lines that its branch has been paid for, and that it could
@@ -108,22 +117,26 @@ pub fn audit(
   }
 
   // **Requests.** A branch is asked for exactly the sections that are wrong, and told why.
-  claim every each in result {
+  claim every index, each in result {
     sightings = Sightings.of(result.map(other => other.file))
-    is_whole_truth(each.findings, each.file, each.set_aside, sightings, paid)
+    own = timeline_of(week, each.file, released[index])
+    is_whole_truth(each.findings, each.file, each.set_aside, sightings, paid, own)
   }
 
   // privacy.stet builds on this.
-  claim every each in result {
+  claim every index, each in result {
+    own = timeline_of(week, each.file, released[index])
     each.findings
       == balance.check_totals(each.file)
         + balance.check_set_aside(each.file, each.set_aside)
-        + privacy.told_of_file(each.file, Sightings.of(result.map(other => other.file)), paid)
+        + privacy.told_of_file(each.file, Sightings.of(result.map(other => other.file)), paid, own)
   }
 
-  // **Cutoff.** A branch can be released exactly when it's in order.
-  claim every each in result {
-    each.is_releasable() == is_in_order(each.file, result.map(other => other.file), paid)
+  // **Cutoff.** A branch can be released exactly when it's in order, and has no overlaps.
+  claim every index, each in result {
+    each.is_releasable()
+      == (is_in_order(each.file, result.map(other => other.file), paid)
+        and has_no_overlaps(each.file, released[index]))
   }
 
   // **Double pay.** No shift is released twice, or after another run has paid it.
@@ -136,7 +149,7 @@ pub fn audit(
   sightings = Sightings.of(files)
   audited = List.filled_by(sent.size, index => {
     each = counted[index]
-    own = Timeline.of(released[index] + duplicates.placed_lines(week, each.file))
+    own = timeline_of(week, each.file, released[index])
     Audited {
       file: each.file,
       set_aside: each.set_aside,
@@ -155,6 +168,29 @@ pub fn audit(
   audited
 }
 
+// The released lines come first, so that they win a tie.
+pub fn timeline_of(week: Week, file: BranchFile, released: [PlacedLine]) -> Timeline {
+  claim result.lines == released + duplicates.placed_lines(week, file)
+  claim if file_balances(file) {
+    has_no_overlaps(file, released)
+      == every line in file_lines(file) { timeline.is_clear(line, result.lines) }
+  }
+
+  sent = duplicates.placed_lines(week, file)
+  proof duplicates.all_are_searched(file)
+  prove every line: Line {
+    timeline.is_clear(line, sent)
+      == every other in duplicates.searched_in(file) { not timeline.overlap(line, other) }
+  }
+
+  prove every line: Line {
+    timeline.is_clear(line, released + sent)
+      == (timeline.is_clear(line, released) and timeline.is_clear(line, sent))
+  }
+
+  Timeline.of(released + sent)
+}
+
 fn check(
   file: BranchFile,
   set_aside: [Batch],
@@ -163,12 +199,12 @@ fn check(
   own: Timeline,
 ) -> List<Finding> {
   claim result.is_empty()
-    == (file_balances(file) and duplicates.are_payable(file_lines(file), sightings, paid))
-  claim is_whole_truth(result, file, set_aside, sightings, paid)
+    == (file_balances(file) and duplicates.are_payable(file_lines(file), sightings, paid, own))
+  claim is_whole_truth(result, file, set_aside, sightings, paid, own)
   claim result
     == balance.check_totals(file)
       + balance.check_set_aside(file, set_aside)
-      + privacy.told_of_file(file, sightings, paid)
+      + privacy.told_of_file(file, sightings, paid, own)
 
   proof duplicates.all_are_searched(file)
   balance.check_totals(file)

@@ -44,7 +44,9 @@ pub fn apply(edit state: State, caller: Caller, command: Command, branches: [Bra
   }
 
   claim if succeeds and (old state).is_valid() { state.is_valid() }
-  claim if (old state).is_valid() { state.pays_no_time_twice_since(old state) }
+  claim if (old state).is_valid() and (old state).reads_whole_ranges() {
+    state.pays_no_time_twice_since(old state)
+  }
 
   match command {
     :open(week) => {

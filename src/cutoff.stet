@@ -41,7 +41,9 @@ pub fn State.cut_off(edit self, week: Week) {
     if (old self).payments.row(shift) is some(payment) { @payments.row(shift) == payment }
   }
 
-  claim if (old self).is_valid() { @pays_no_time_twice_since(old self) }
+  claim if (old self).is_valid() and (old self).reads_whole_ranges() {
+    @pays_no_time_twice_since(old self)
+  }
 
   claim @differs_only_in_run(old self, week)
   claim if succeeds and (old self).is_valid() { @is_valid() }
@@ -77,6 +79,7 @@ pub fn State.cut_off(edit self, week: Week) {
 
   _ = @runs.update(week, run => { run.is_closed = true })
   proof @stays_valid(before, week, all)
+  proof @pays_no_time_twice(before, week, all)
 }
 
 fn State.release(edit self, week: Week, file: BranchFile) {
@@ -135,6 +138,51 @@ proof fn State.stays_valid(self, before: State, week: Week, all: [Audited]) {
   } by {
     @release_is_backed(week, each)
   }
+}
+
+proof fn State.pays_no_time_twice(self, before: State, week: Week, all: [Audited]) {
+  require every each in all {
+    if each.is_releasable() { @pays(week, each.file) }
+  }
+
+  require every each in all {
+    if each.is_releasable() and before.reads_whole_ranges() { before.has_no_overlaps(each.file) }
+  }
+
+  require all.map(each => each.file).all_distinct(file => file.branch)
+  require every shift: Shift {
+    @payments.row(shift) == before.payments.row(shift) or audit.times_released(all, shift) > 0
+  }
+
+  claim if @is_valid() and before.reads_whole_ranges() { @pays_no_time_twice_since(before) }
+
+  if @is_valid() and before.reads_whole_ranges() {
+    prove every shift: Shift {
+      if @payments.row(shift) is some(payment) { payment.line.shift == shift }
+    }
+
+    prove every shift: Shift {
+      if @payments.row(shift) is some(payment) and before.payments.row(shift) != payment {
+        any each in all { releases(each, payment) }
+      }
+    }
+
+    prove every a: Line {
+      every b: Line {
+        a.shift == b.shift or timeline.overlap(a, b) or are_apart(a, b)
+      }
+    }
+
+    prove every one in all {
+      every other in all { one.file.branch != other.file.branch or one == other }
+    }
+  }
+}
+
+spec fn releases(audited: Audited, payment: Payment) -> Bool {
+  audited.findings.size == 0
+    and audited.file.branch == payment.place.branch
+    and file_lines(audited.file).has(payment.line)
 }
 
 proof fn State.release_is_backed(self, week: Week, audited: Audited) {

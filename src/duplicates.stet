@@ -186,10 +186,28 @@ fn lines_to_search(slot: Slot) -> [Line] {
 
 // The file's searched lines, in the order of its batches and pages.
 pub fn placed_lines(week: Week, file: BranchFile) -> List<PlacedLine> {
-  file.batches.flat_map(batch => placed_in_batch(week, batch))
+  claim result.map(each => each.line) == searched_in(file)
+  claim every each in result {
+    any batch in file.batches { is_placed_in(each, week, batch) }
+  }
+
+  var placed = List<PlacedLine>()
+  for batch in file.batches { placed.append(placed_in_batch(week, batch)) }
+
+  placed
+}
+
+spec fn is_placed_in(placed: PlacedLine, week: Week, batch: Batch) -> Bool {
+  placed.week == week
+    and placed.batch == batch.number
+    and 1 <= placed.page <= batch.slots.size
+    and searched_on_page(batch.slots[placed.page - 1]).has(placed.line)
 }
 
 fn placed_in_batch(week: Week, batch: Batch) -> List<PlacedLine> {
+  claim result.map(each => each.line) == searched_in_batch(batch)
+  claim every each in result { is_placed_in(each, week, batch) }
+
   var placed = List<PlacedLine>()
   for index, slot in batch.slots {
     lines = lines_to_search(slot)
@@ -209,9 +227,11 @@ fn placed_in_batch(week: Week, batch: Batch) -> List<PlacedLine> {
 // Of the shifts in this run, those that another has released.
 pub type Paid = Map<Shift, Payment>
 
-pub spec fn are_payable(lines: [Line], sightings: Sightings, paid: Paid) -> Bool {
+pub spec fn are_payable(lines: [Line], sightings: Sightings, paid: Paid, own: Timeline) -> Bool {
   every line in lines {
-    sightings.count(line.shift) <= 1 and not paid.has(line.shift)
+    sightings.count(line.shift) <= 1
+      and not paid.has(line.shift)
+      and timeline.is_clear(line, own.lines)
   }
 }
 
@@ -223,6 +243,7 @@ spec fn is_true_of_lines(
   here: Place,
   sightings: Sightings,
   paid: Paid,
+  own: Timeline,
 ) -> Bool {
   match problem {
     :paid(shift, week, place) => times_in(lines, shift) > 0
@@ -233,7 +254,9 @@ spec fn is_true_of_lines(
       and sightings.count(shift) > 1
       and sightings.places_of(shift).has(other)
       and (other != here or every place in sightings.places_of(shift) { place == here })
-    :overlaps(shift, _) => times_in(lines, shift) > 0
+    :overlaps(shift, other) => any line in lines {
+      line.shift == shift and timeline.is_first_overlap(other, line, own.lines)
+    }
     :missing | :off(_) | :differs(_) => false
   }
 }
@@ -244,12 +267,20 @@ spec fn is_true_of_batch(
   batch: Batch,
   sightings: Sightings,
   paid: Paid,
+  own: Timeline,
 ) -> Bool {
   :page(named, page, problem) = finding else return false
   here = Place { branch, batch: named, page }
   named == batch.number
     and 1 <= page <= batch.slots.size
-    and is_true_of_lines(problem, searched_on_page(batch.slots[page - 1]), here, sightings, paid)
+    and is_true_of_lines(
+      problem,
+      searched_on_page(batch.slots[page - 1]),
+      here,
+      sightings,
+      paid,
+      own,
+    )
 }
 
 pub spec fn is_true_repeat(
@@ -257,9 +288,10 @@ pub spec fn is_true_repeat(
   file: BranchFile,
   sightings: Sightings,
   paid: Paid,
+  own: Timeline,
 ) -> Bool {
   any batch in file.batches {
-    is_true_of_batch(finding, file.branch, batch, sightings, paid)
+    is_true_of_batch(finding, file.branch, batch, sightings, paid, own)
   }
 }
 
@@ -268,9 +300,10 @@ spec fn asks_for_repeats_in(
   batch: Batch,
   sightings: Sightings,
   paid: Paid,
+  own: Timeline,
 ) -> Bool {
   every index, slot in batch.slots {
-    are_payable(searched_on_page(slot), sightings, paid)
+    are_payable(searched_on_page(slot), sightings, paid, own)
       or asks_for_page(found, batch.number, index + 1)
   }
 }
@@ -280,8 +313,9 @@ pub spec fn asks_for_every_repeat(
   file: BranchFile,
   sightings: Sightings,
   paid: Paid,
+  own: Timeline,
 ) -> Bool {
-  every batch in file.batches { asks_for_repeats_in(found, batch, sightings, paid) }
+  every batch in file.batches { asks_for_repeats_in(found, batch, sightings, paid, own) }
 }
 
 // Returns the first paid or repeated shift of the page that's `here`, or else its first overlap.
@@ -292,9 +326,9 @@ fn page_problem(
   paid: Paid,
   own: Timeline,
 ) -> PageProblem? {
-  claim (result is none) == are_payable(lines, sightings, paid)
-  claim if result is some(problem) { is_true_of_lines(problem, lines, here, sightings, paid) }
-  claim result == privacy.told_of_lines(lines, here, sightings, paid)
+  claim (result is none) == are_payable(lines, sightings, paid, own)
+  claim if result is some(problem) { is_true_of_lines(problem, lines, here, sightings, paid, own) }
+  claim result == privacy.told_of_lines(lines, here, sightings, paid, own)
 
   for line in lines {
     if paid.get(line.shift) is some(payment) {
@@ -321,10 +355,13 @@ fn check_batch(
   paid: Paid,
   own: Timeline,
 ) -> List<Finding> {
-  claim result.is_empty() == are_payable(searched_in_batch(batch), sightings, paid)
-  claim every finding in result { is_true_of_batch(finding, branch, batch, sightings, paid) }
-  claim asks_for_repeats_in(result, batch, sightings, paid)
-  claim result == privacy.told_of_batch(branch, batch, sightings, paid)
+  claim result.is_empty() == are_payable(searched_in_batch(batch), sightings, paid, own)
+  claim every finding in result {
+    is_true_of_batch(finding, branch, batch, sightings, paid, own)
+  }
+
+  claim asks_for_repeats_in(result, batch, sightings, paid, own)
+  claim result == privacy.told_of_batch(branch, batch, sightings, paid, own)
 
   var found = List<Finding>()
   for index, slot in batch.slots {
@@ -345,10 +382,10 @@ pub fn check_shifts(
   paid: Paid,
   own: Timeline,
 ) -> List<Finding> {
-  claim result.is_empty() == are_payable(searched_in(file), sightings, paid)
-  claim every finding in result { is_true_repeat(finding, file, sightings, paid) }
-  claim asks_for_every_repeat(result, file, sightings, paid)
-  claim result == privacy.told_of_file(file, sightings, paid)
+  claim result.is_empty() == are_payable(searched_in(file), sightings, paid, own)
+  claim every finding in result { is_true_repeat(finding, file, sightings, paid, own) }
+  claim asks_for_every_repeat(result, file, sightings, paid, own)
+  claim result == privacy.told_of_file(file, sightings, paid, own)
 
   var found = List<Finding>()
   for batch in file.batches {

@@ -5,16 +5,29 @@ const max_days_per_line = 7
 
 data Dates { first: time.Date, last: time.Date }
 
+spec fn Dates.has(self, date: time.Date) -> Bool {
+  @first.day_number() <= date.day_number() <= @last.day_number()
+}
+
 // When each worker's shifts start. It's by month, so that one old line doesn't bring in all since.
 type Worked = Map<(Code, time.YearMonth), Dates>
 
+spec fn is_among(shift: Shift, worked: Worked) -> Bool {
+  worked.get((shift.worker, shift.date.year_month())) is some(dates) and dates.has(shift.date)
+}
+
 fn dates_worked(shifts: [Shift]) -> Worked {
+  claim every shift in shifts { is_among(shift, result) }
+
   var worked = Worked()
-  for Shift { worker, date, .. } in shifts {
+  for done, shift in shifts {
+    invariant every i in 0..done { is_among(shifts[i], worked) }
+
+    Shift { worker, date, .. } = shift
     edit dates =
       worked.get_or_insert((worker, date.year_month()), Dates { first: date, last: date })
-    if date < dates.first { dates.first = date }
-    if date > dates.last { dates.last = date }
+    if date.is_before(dates.first) { dates.first = date }
+    if date.is_after(dates.last) { dates.last = date }
   }
 
   worked
@@ -22,25 +35,128 @@ fn dates_worked(shifts: [Shift]) -> Worked {
 
 // The dates that a line could start on, if it overlaps one that starts on these.
 fn Dates.widened(self) -> Dates {
+  claim every date: time.Date {
+    if @first.day_number() - max_days_per_line
+        <= date.day_number()
+        <= @last.day_number() + max_days_per_line {
+      result.has(date)
+    }
+  }
+
+  proof time.date_round_trip_from_day(@first.day_number() - max_days_per_line)
+  proof time.date_round_trip_from_day(@last.day_number() + max_days_per_line)
   Dates {
     first: @first.plus_days(-max_days_per_line) else time.Date { year: 0, month: 1, day: 1 },
     last: @last.plus_days(max_days_per_line) else time.Date { year: 9999, month: 12, day: 31 },
   }
 }
 
+fn State.payments_between(self, first: Shift, last: Shift) -> List<Payment> {
+  claim every payment in result {
+    any shift: Shift { @payments.row(shift) == payment }
+  }
+
+  claim if @reads_whole_ranges() {
+    every shift: Shift {
+      if first <= shift <= last and @payments.row(shift) is some(payment) { result.has(payment) }
+    }
+  }
+
+  @payments.all().from(first).through(last).values()
+}
+
+// The store promises this, but the prover doesn't know how it orders keys that have dates. So the
+// claims that no overlap is missed have it as a condition, and state.tests tests it.
+pub spec fn State.reads_whole_ranges(self) -> Bool {
+  every first: Shift {
+    every last: Shift {
+      every shift: Shift {
+        if first <= shift <= last and @payments.row(shift) is not none {
+          @payments.all().from(first).through(last).plan.rows.has(shift)
+        }
+      }
+    }
+  }
+}
+
+spec fn State.has_paid(self, branch: BranchName, placed: PlacedLine) -> Bool {
+  any shift: Shift {
+    @payments.row(shift) is some(payment)
+      and payment.place.branch == branch
+      and payment.placed_line() == placed
+  }
+}
+
 fn State.released_on(self, dates: Dates, branch: BranchName, worker: Code) -> List<PlacedLine> {
-  @payments.all()
-    .from(Shift { worker, date: dates.first, start: 0 })
-    .through(Shift { worker, date: dates.last, start: 24 * 60 - 1 })
-    .values()
-    .filter(payment => payment.place.branch == branch)
-    .map(payment => payment.placed_line())
+  claim every each in result { @has_paid(branch, each) }
+  claim if @reads_whole_ranges() {
+    every shift: Shift {
+      if shift.worker == worker
+          and dates.has(shift.date)
+          and @payments.row(shift) is some(payment)
+          and payment.place.branch == branch {
+        result.has(payment.placed_line())
+      }
+    }
+  }
+
+  first = Shift { worker, date: dates.first, start: 0 }
+  last = Shift { worker, date: dates.last, start: 24 * 60 - 1 }
+  paid = @payments_between(first, last)
+  prove every payment in paid { @has_paid(payment.place.branch, payment.placed_line()) }
+  prove every shift: Shift {
+    if shift.worker == worker and dates.has(shift.date) { first <= shift <= last }
+  } by {
+    time.epoch_day_is_monotonic(shift.date, dates.first)
+    time.epoch_day_is_monotonic(dates.last, shift.date)
+  }
+
+  paid.filter(payment => payment.place.branch == branch).map(payment => payment.placed_line())
+}
+
+// `released` has each of the branch's payments that overlaps the line.
+spec fn State.lists_overlaps(self, released: [PlacedLine], branch: BranchName, line: Line) -> Bool {
+  every shift: Shift {
+    if @payments.row(shift) is some(payment)
+        and payment.line.shift == shift
+        and payment.place.branch == branch
+        and timeline.overlap(line, payment.line) {
+      released.has(payment.placed_line())
+    }
+  }
 }
 
 fn State.released_near(self, file: BranchFile) -> List<PlacedLine> {
+  // **Privacy.** None of these is another branch's.
+  claim every each in result { @has_paid(file.branch, each) }
+
+  // **Earlier runs.** No line that overlaps one of the file's is left out.
+  claim if @reads_whole_ranges() {
+    every line in file_lines(file) { @lists_overlaps(result, file.branch, line) }
+  }
+
+  worked = dates_worked(file.shifts())
+  prove every i, line in file_lines(file) {
+    file.shifts()[i] == line.shift and is_among(line.shift, worked)
+  }
+
   var released = List<PlacedLine>()
-  for (worker, _), dates in dates_worked(file.shifts()) {
-    released.append(@released_on(dates.widened(), file.branch, worker))
+  for key, dates in worked {
+    invariant every each in released { @has_paid(file.branch, each) }
+    invariant every line in file_lines(file) {
+      not @reads_whole_ranges()
+        or _rest.has((line.shift.worker, line.shift.date.year_month()))
+        or @lists_overlaps(released, file.branch, line)
+    }
+
+    near = @released_on(dates.widened(), file.branch, key.0)
+    prove every line: Line {
+      if @reads_whole_ranges() and line.shift.worker == key.0 and dates.has(line.shift.date) {
+        @lists_overlaps(near, file.branch, line)
+      }
+    }
+
+    released.append(near)
   }
 
   released

@@ -74,6 +74,14 @@ spec fn State.is_in_order(self, file: BranchFile, files: [BranchFile]) -> Bool {
   }
 }
 
+// None of the file's lines overlaps another, or a stored payment of its branch's.
+spec fn State.has_no_overlaps(self, file: BranchFile) -> Bool {
+  every line in file_lines(file) {
+    every other in file_lines(file) { not timeline.overlap(line, other) }
+      and @lists_overlaps([], file.branch, line)
+  }
+}
+
 // ## Gathering
 
 fn State.audit_run(self, week: Week) -> List<Audited> {
@@ -86,12 +94,26 @@ fn State.audit_run(self, week: Week) -> List<Audited> {
   )
   claim @has_just_branches(week, counted)
   claim every each in result { @stores_all_of(week, each.file) }
-  claim every each in result { each.is_releasable() == @is_in_order(each.file, counted) }
+  claim every each in result {
+    if each.is_releasable() { @is_in_order(each.file, counted) }
+  }
+
+  claim every each in result {
+    if each.is_releasable() and @reads_whole_ranges() { @has_no_overlaps(each.file) }
+  }
+
+  claim every each in result {
+    if @is_valid() and @is_in_order(each.file, counted) and @has_no_overlaps(each.file) {
+      each.is_releasable()
+    }
+  }
+
   claim every shift: Shift { audit.times_released(result, shift) <= 1 }
 
   files = @files(week)
   paid = @paid_among(files)
-  audited = audit.audit(week, files, paid, files.map(file => @released_near(file)))
+  released = files.map(file => @released_near(file))
+  audited = audit.audit(week, files, paid, released)
   prove every i, each in audited {
     each.file.branch == files[i].branch and each.file.header == files[i].header
   }
@@ -108,6 +130,16 @@ fn State.audit_run(self, week: Week) -> List<Audited> {
     every line in file_lines(each.file) {
       paid.has(line.shift) == (@payments.row(line.shift) is not none)
     }
+  }
+
+  prove every i, each in audited {
+    if audit.has_no_overlaps(each.file, released[i]) {
+      if @reads_whole_ranges() { @has_no_overlaps(each.file) }
+    } else {
+      if @is_valid() { not @has_no_overlaps(each.file) }
+    }
+  } by {
+    @near_lines_decide(each.file, released[i])
   }
 
   audited
@@ -190,6 +222,19 @@ fn State.batch(self, week: Week, branch: BranchName, number: BatchNumber, cover:
 }
 
 // ## Lemmas
+
+proof fn State.near_lines_decide(self, file: BranchFile, released: [PlacedLine]) {
+  require every each in released { @has_paid(file.branch, each) }
+  require if @reads_whole_ranges() {
+    every line in file_lines(file) { @lists_overlaps(released, file.branch, line) }
+  }
+
+  claim if audit.has_no_overlaps(file, released) {
+    if @reads_whole_ranges() { @has_no_overlaps(file) }
+  } else {
+    if @is_valid() { not @has_no_overlaps(file) }
+  }
+}
 
 spec fn State.are_covers_of(
   self,

@@ -3,11 +3,13 @@ import ./audit { Audited }
 import ./balance { file_lines }
 import ./duplicates { places_in, searched_in, searched_in_batch, searched_on_page, Paid, Sightings }
 import ./findings { Finding, PageProblem, Place, PlacedLine }
+import ./timeline { Timeline }
 import ./timesheet { Batch, BranchFile, BranchName, Line, Shift, Week }
 
-// **Privacy.** Take any two runs in which a branch sent the same file. The rest of them may differ
-// in any way, as long as each of that file's shifts is on the same balanced pages, and was paid by
-// the same run from the same page, or not at all. Then the branch gets the same report in both.
+// **Privacy.** Take any two runs in which a branch sent the same file, and has the same released
+// lines of its own. The rest of them may differ in any way, as long as each of that file's shifts
+// is on the same balanced pages, and was paid by the same run from the same page, or not at all.
+// Then the branch gets the same report in both.
 pub proof fn only_shared_shifts_show(
   week: Week,
   sent: [BranchFile],
@@ -45,6 +47,7 @@ pub proof fn only_shared_shifts_show(
       paid,
       Sightings.of(other.map(each => each.file)),
       other_paid,
+      audit.timeline_of(week, one[at].file, released[at]),
     )
   }
 }
@@ -67,14 +70,20 @@ spec fn told_of_shift(shift: Shift, here: Place, sightings: Sightings, paid: Pai
   :duplicate(shift, places.first_where(place => place != here) else here)
 }
 
+spec fn told_of_overlap(lines: [Line], own: Timeline) -> PageProblem? {
+  first = try lines.first_where(line => not timeline.is_clear(line, own.lines))
+  :overlaps(first.shift, try own.first_overlap(first))
+}
+
 pub spec fn told_of_lines(
   lines: [Line],
   here: Place,
   sightings: Sightings,
   paid: Paid,
+  own: Timeline,
 ) -> PageProblem? {
   first = lines.first_where(line => paid.has(line.shift) or sightings.count(line.shift) > 1)
-    else return none
+    else return told_of_overlap(lines, own)
   told_of_shift(first.shift, here, sightings, paid)
 }
 
@@ -84,11 +93,12 @@ pub spec fn told_of_page(
   index: Int,
   sightings: Sightings,
   paid: Paid,
+  own: Timeline,
 ) -> [Finding] {
   if not 0 <= index < batch.slots.size { return [] }
   here = Place { branch, batch: batch.number, page: index + 1 }
   problem =
-    told_of_lines(searched_on_page(batch.slots[index]), here, sightings, paid) else return []
+    told_of_lines(searched_on_page(batch.slots[index]), here, sightings, paid, own) else return []
   [:page(batch.number, index + 1, problem)]
 }
 
@@ -97,13 +107,19 @@ pub spec fn told_of_batch(
   batch: Batch,
   sightings: Sightings,
   paid: Paid,
+  own: Timeline,
 ) -> [Finding] {
   range_list(0, batch.slots.size)
-    .flat_map(index => told_of_page(branch, batch, index, sightings, paid))
+    .flat_map(index => told_of_page(branch, batch, index, sightings, paid, own))
 }
 
-pub spec fn told_of_file(file: BranchFile, sightings: Sightings, paid: Paid) -> [Finding] {
-  file.batches.flat_map(batch => told_of_batch(file.branch, batch, sightings, paid))
+pub spec fn told_of_file(
+  file: BranchFile,
+  sightings: Sightings,
+  paid: Paid,
+  own: Timeline,
+) -> [Finding] {
+  file.batches.flat_map(batch => told_of_batch(file.branch, batch, sightings, paid, own))
 }
 
 // ## Lemmas
@@ -129,14 +145,16 @@ proof fn file_is_told_alike(
   a_paid: Paid,
   b: Sightings,
   b_paid: Paid,
+  own: Timeline,
 ) {
   require look_alike(searched_in(file), a, a_paid, b, b_paid)
-  claim told_of_file(file, a, a_paid) == told_of_file(file, b, b_paid)
+  claim told_of_file(file, a, a_paid, own) == told_of_file(file, b, b_paid, own)
 
   prove every batch in file.batches {
-    told_of_batch(file.branch, batch, a, a_paid) == told_of_batch(file.branch, batch, b, b_paid)
+    told_of_batch(file.branch, batch, a, a_paid, own)
+      == told_of_batch(file.branch, batch, b, b_paid, own)
   } by {
-    batch_is_told_alike(file.branch, batch, a, a_paid, b, b_paid)
+    batch_is_told_alike(file.branch, batch, a, a_paid, b, b_paid, own)
   }
 }
 
@@ -147,12 +165,14 @@ proof fn batch_is_told_alike(
   a_paid: Paid,
   b: Sightings,
   b_paid: Paid,
+  own: Timeline,
 ) {
   require look_alike(searched_in_batch(batch), a, a_paid, b, b_paid)
-  claim told_of_batch(branch, batch, a, a_paid) == told_of_batch(branch, batch, b, b_paid)
+  claim told_of_batch(branch, batch, a, a_paid, own) == told_of_batch(branch, batch, b, b_paid, own)
 
   prove every index in 0..batch.slots.size {
-    told_of_page(branch, batch, index, a, a_paid) == told_of_page(branch, batch, index, b, b_paid)
+    told_of_page(branch, batch, index, a, a_paid, own)
+      == told_of_page(branch, batch, index, b, b_paid, own)
   } by {
     lines_are_told_alike(
       searched_on_page(batch.slots[index]),
@@ -161,6 +181,7 @@ proof fn batch_is_told_alike(
       a_paid,
       b,
       b_paid,
+      own,
     )
   }
 }
@@ -172,7 +193,8 @@ proof fn lines_are_told_alike(
   a_paid: Paid,
   b: Sightings,
   b_paid: Paid,
+  own: Timeline,
 ) {
   require look_alike(lines, a, a_paid, b, b_paid)
-  claim told_of_lines(lines, here, a, a_paid) == told_of_lines(lines, here, b, b_paid)
+  claim told_of_lines(lines, here, a, a_paid, own) == told_of_lines(lines, here, b, b_paid, own)
 }

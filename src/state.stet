@@ -12,6 +12,7 @@ import ./payments { Payment }
 import ./protocol { Section }
 import ./quota { Usage }
 import ./rejection { Rejection }
+import ./timeline
 import ./timesheet {
   Batch, BatchNumber, BranchFile, BranchHeader, BranchName, Code, Cover, Line, Page, PageNumber,
   Shift, Slot, Week,

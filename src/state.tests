@@ -165,3 +165,36 @@ test "usage follows what's stored, as sections are added, replaced and dropped" 
     expect state.runs.get(week)?.usage == expected
   }
 }
+
+type DaysLater = Int where -20_000 <= it <= 20_000
+data NearbyShift { is_other_worker: Bool, days: DaysLater, start: timesheet.MinuteOfDay }
+
+fn NearbyShift.shift(self) -> Shift {
+  Shift {
+    worker: if @is_other_worker { "A-2" } else { "A" },
+    date: time.Date.from_day_number(@days),
+    start: @start,
+  }
+}
+
+// The proofs take this as given, in `reads_whole_ranges`.
+test "a range of payments has just those whose shifts are between its ends" (
+  paid: List<NearbyShift>,
+  first: NearbyShift,
+  last: NearbyShift,
+) {
+  var state = State.new()
+  shifts = Set.of(paid.map(each => each.shift())).keys().sorted()
+  for each in shifts {
+    line = Line { shift: each, hours: 8, cents: 100 }
+    state.payments.put(each, Payment {
+      week,
+      place: Place { branch: "north", batch: 7, page: 1 },
+      client: "ACME",
+      line,
+    })
+  }
+
+  expect state.payments_between(first.shift(), last.shift()).map(payment => payment.line.shift)
+    == shifts.filter(each => first.shift() <= each <= last.shift())
+}

@@ -44,7 +44,6 @@ pub State is saved_state.Stored {
 
     if not tx.skips_proof {
       proved require if before.is_valid() { after.is_valid() }
-      proved require if before.is_valid() { after.pays_no_time_twice_since(before) }
     }
   }
 }

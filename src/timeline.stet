@@ -68,6 +68,19 @@ fn Diary.of(take lines: List<PlacedLine>) -> Diary {
 }
 
 fn Diary.first_overlap(self, line: Line) -> PlacedLine? {
+  proved require every each in @lines { each.line.shift.worker == line.shift.worker }
+  claim if result is some(found) {
+    is_first_overlap(found, line, @lines)
+  } else {
+    is_clear(line, @lines)
+  }
+
+  prove every each in @lines {
+    (each.line.shift == line.shift) == (start_of(each.line) == start_of(line))
+  } by {
+    start_tells_shift(each.line, line)
+  }
+
   if line.hours == 0 { return none }
   start = start_of(line)
   unfinished = try @lines.get(@latest_ends.partition_point(end => end <= start))
@@ -79,18 +92,44 @@ fn Diary.first_overlap(self, line: Line) -> PlacedLine? {
 
 // ## All of them
 
-pub type Timeline { diaries: Map<Code, Diary> }
+pub type Timeline { diaries: Map<Code, Diary>, pub readonly lines: ProofOnly<List<PlacedLine>> }
+  claim every each in @lines { @diaries.has(each.line.shift.worker) }
+  claim every worker, diary in @diaries { diary.is_for(worker, @lines) }
+
+spec fn Diary.is_for(self, worker: Code, all: [PlacedLine]) -> Bool {
+  every each in @lines { each.line.shift.worker == worker and all.has(each) }
+    and every each in all {
+      if each.line.shift.worker == worker and each.line.hours > 0 { @lines.has(each) }
+    }
+}
 
 // Of lines that start together, the one that comes first here is the one that's found.
 pub fn Timeline.of(lines: [PlacedLine]) -> Timeline {
+  claim result.lines == lines
+
   var diaries = Map<Code, Diary>()
   for worker, own in lines.group_by(each => each.line.shift.worker) {
     diaries[worker] = Diary.of(own)
   }
 
-  Timeline { diaries }
+  Timeline { diaries, lines: proof_only(lines) }
 }
 
 pub fn Timeline.first_overlap(self, line: Line) -> PlacedLine? {
+  claim if result is some(found) {
+    is_first_overlap(found, line, @lines)
+  } else {
+    is_clear(line, @lines)
+  }
+
   (try @diaries.get(line.shift.worker)).first_overlap(line)
+}
+
+// ## Lemmas
+
+proof fn start_tells_shift(a: Line, b: Line) {
+  claim if a.shift.worker == b.shift.worker and start_of(a) == start_of(b) { a.shift == b.shift }
+
+  time.epoch_day_round_trip(a.shift.date)
+  time.epoch_day_round_trip(b.shift.date)
 }
