@@ -176,19 +176,8 @@ pub fn timeline_of(week: Week, file: BranchFile, released: [PlacedLine]) -> Time
       == every line in file_lines(file) { timeline.is_clear(line, result.lines) }
   }
 
-  sent = duplicates.placed_lines(week, file)
   proof duplicates.all_are_searched(file)
-  prove every line: Line {
-    timeline.is_clear(line, sent)
-      == every other in duplicates.searched_in(file) { not timeline.overlap(line, other) }
-  }
-
-  prove every line: Line {
-    timeline.is_clear(line, released + sent)
-      == (timeline.is_clear(line, released) and timeline.is_clear(line, sent))
-  }
-
-  Timeline.of(released + sent)
+  Timeline.of(released + duplicates.placed_lines(week, file))
 }
 
 fn check(

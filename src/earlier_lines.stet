@@ -3,13 +3,16 @@ part of state
 
 const max_days_per_line = 7
 
+// ## Which dates to read
+
 data Dates { first: time.Date, last: time.Date }
 
 spec fn Dates.has(self, date: time.Date) -> Bool {
   @first.day_number() <= date.day_number() <= @last.day_number()
 }
 
-// When each worker's shifts start. It's by month, so that one old line doesn't bring in all since.
+// The dates that each worker's shifts start on. They're kept by month, so that one old line doesn't
+// have every payment since then read.
 type Worked = Map<(Code, time.YearMonth), Dates>
 
 spec fn is_among(shift: Shift, worked: Worked) -> Bool {
@@ -43,13 +46,13 @@ fn Dates.widened(self) -> Dates {
     }
   }
 
-  proof time.date_round_trip_from_day(@first.day_number() - max_days_per_line)
-  proof time.date_round_trip_from_day(@last.day_number() + max_days_per_line)
   Dates {
     first: @first.plus_days(-max_days_per_line) else time.Date { year: 0, month: 1, day: 1 },
     last: @last.plus_days(max_days_per_line) else time.Date { year: 9999, month: 12, day: 31 },
   }
 }
+
+// ## Reading them
 
 fn State.payments_between(self, first: Shift, last: Shift) -> List<Payment> {
   claim every payment in result {
@@ -103,7 +106,6 @@ fn State.released_on(self, dates: Dates, branch: BranchName, worker: Code) -> Li
   first = Shift { worker, date: dates.first, start: 0 }
   last = Shift { worker, date: dates.last, start: 24 * 60 - 1 }
   paid = @payments_between(first, last)
-  prove every payment in paid { @has_paid(payment.place.branch, payment.placed_line()) }
   prove every shift: Shift {
     if shift.worker == worker and dates.has(shift.date) { first <= shift <= last }
   } by {
@@ -136,27 +138,15 @@ fn State.released_near(self, file: BranchFile) -> List<PlacedLine> {
   }
 
   worked = dates_worked(file.shifts())
-  prove every i, line in file_lines(file) {
-    file.shifts()[i] == line.shift and is_among(line.shift, worked)
-  }
-
   var released = List<PlacedLine>()
   for key, dates in worked {
-    invariant every each in released { @has_paid(file.branch, each) }
     invariant every line in file_lines(file) {
       not @reads_whole_ranges()
         or _rest.has((line.shift.worker, line.shift.date.year_month()))
         or @lists_overlaps(released, file.branch, line)
     }
 
-    near = @released_on(dates.widened(), file.branch, key.0)
-    prove every line: Line {
-      if @reads_whole_ranges() and line.shift.worker == key.0 and dates.has(line.shift.date) {
-        @lists_overlaps(near, file.branch, line)
-      }
-    }
-
-    released.append(near)
+    released.append(@released_on(dates.widened(), file.branch, key.0))
   }
 
   released

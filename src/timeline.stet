@@ -1,6 +1,5 @@
 // When one branch's workers were on the clock. It finds the lines that overlap by binary search,
 // since one worker may have all of a branch's lines.
-import time
 import ./findings { PlacedLine }
 import ./timesheet { Code, Line }
 
@@ -75,12 +74,6 @@ fn Diary.first_overlap(self, line: Line) -> PlacedLine? {
     is_clear(line, @lines)
   }
 
-  prove every each in @lines {
-    (each.line.shift == line.shift) == (start_of(each.line) == start_of(line))
-  } by {
-    start_tells_shift(each.line, line)
-  }
-
   if line.hours == 0 { return none }
   start = start_of(line)
   unfinished = try @lines.get(@latest_ends.partition_point(end => end <= start))
@@ -123,13 +116,4 @@ pub fn Timeline.first_overlap(self, line: Line) -> PlacedLine? {
   }
 
   (try @diaries.get(line.shift.worker)).first_overlap(line)
-}
-
-// ## Lemmas
-
-proof fn start_tells_shift(a: Line, b: Line) {
-  claim if a.shift.worker == b.shift.worker and start_of(a) == start_of(b) { a.shift == b.shift }
-
-  time.epoch_day_round_trip(a.shift.date)
-  time.epoch_day_round_trip(b.shift.date)
 }

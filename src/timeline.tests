@@ -1,3 +1,4 @@
+import time
 import ./timesheet { Shift }
 import ./totals { Hours }
 
