@@ -131,6 +131,24 @@ test "a released line wins a tie, and holds no other branch" {
   ]
 }
 
+// This is the open question in NOTES.md.
+test "another branch can tell that a shift wasn't paid, but not that an overlap held it" {
+  var state = opened()
+  (hours, expected): (Int, List<Text>) = each(
+    (4, ["OK unbalanced", "SEND PAGE 1 1 paid W1 2027-01-04 09:00 2027-01-10 north 1 1"]),
+    (5, ["OK balanced"]),
+  )
+
+  send_all(edit state, north, one_page_file([
+    "W1 2027-01-04 09:00 {hours} 1",
+    "W1 2027-01-04 13:00 4 1",
+  ]))
+  _ = send(edit state, :payroll, "CUTOFF {week}")
+  send_all(edit state, :payroll, ["OPEN {next_week}"])
+  send_all(edit state, south, one_page_file(["W1 2027-01-04 09:00 1 1"], next_week))
+  expect status(edit state, "south", next_week) == expected
+}
+
 test "the longest line overlaps one that starts seven dates later, even at the calendar's ends" {
   (first, last) =
     each(("2028-02-25", "2028-03-03"), ("0000-01-01", "0000-01-08"), ("9999-12-23", "9999-12-30"))

@@ -166,6 +166,27 @@ test "usage follows what's stored, as sections are added, replaced and dropped" 
   }
 }
 
+// ## Payments that were already stored
+
+const day_before = time.Date { year: 2027, month: 1, day: 9 }
+
+fn old_payment(paid: Shift, hours: timesheet.ShiftHours) -> Payment {
+  place = Place { branch: "north", batch: 1, page: 1 }
+  Payment { week: day_before, place, client: "ACME", line: Line { shift: paid, hours, cents: 100 } }
+}
+
+// An earlier version released such lines.
+test "payments that overlap each other hold only a new line that overlaps one of them" {
+  var state = before_cutoff()
+  hours: timesheet.ShiftHours = each(24, 24.01)
+  long = old_payment(Shift { ..shift, date: day_before }, hours)
+  within = old_payment(Shift { ..shift, date: day_before, start: 60 }, 1)
+  for payment in [long, within] { state.payments.put(payment.line.shift, payment) }
+
+  expect state.report(week, "north").findings
+    == if hours == 24 { [] } else { [:page(7, 1, :overlaps(shift, long.placed_line()))] }
+}
+
 type DaysLater = Int where -20_000 <= it <= 20_000
 data NearbyShift { is_other_worker: Bool, days: DaysLater, start: timesheet.MinuteOfDay }
 
@@ -185,15 +206,7 @@ test "a range of payments has just those whose shifts are between its ends" (
 ) {
   var state = State.new()
   shifts = Set.of(paid.map(each => each.shift())).keys().sorted()
-  for each in shifts {
-    line = Line { shift: each, hours: 8, cents: 100 }
-    state.payments.put(each, Payment {
-      week,
-      place: Place { branch: "north", batch: 7, page: 1 },
-      client: "ACME",
-      line,
-    })
-  }
+  for each in shifts { state.payments.put(each, old_payment(each, 8)) }
 
   expect state.payments_between(first.shift(), last.shift()).map(payment => payment.line.shift)
     == shifts.filter(each => first.shift() <= each <= last.shift())
