@@ -109,9 +109,21 @@ what was added up less what was declared.
 | `PAGE batch page differs gap` | It doesn't match its entry on the cover. If the page is right, send a new cover |
 | `PAGE batch page duplicate worker date start branch batch page` | That shift is also on that page |
 | `PAGE batch page paid worker date start week branch batch page` | That week's run has released that shift |
+| `PAGE batch page overlaps worker date start date start week batch page` | That line shares time with the branch's line that has the second date and start, on that run's page |
 | `BATCH batch off gap` | The cover's entries don't add up to its totals |
 | `BRANCH missing` | The branch hasn't declared its totals |
 | `BRANCH off batches gap` | The covers don't add up to the branch's count or totals. Compare the status's list of batches with your own |
+
+Hours are time on the clock, so any extra pay goes in the cents. A line lasts from its start for
+exactly its hours (0.01 is 36 seconds), and every day has 24. Two lines *overlap* if they're from the
+same branch, for the same worker, and share some time, whatever their clients. A line may start just
+as another ends, and one of 0 hours overlaps nothing. A branch is held if one of its lines overlaps
+another in that run, or one that any run has released for it. The request names the page's first
+overlapping line and, of the lines that it overlaps, the one that starts first. A page that gets
+`duplicate` or `paid` gets just that.
+
+That catches a corrected start, but not every correction. A line that moves to another worker, or
+clear of its old time, or to another branch with a new start, is a new shift, and is paid.
 
 A batch is *resent* if a later one from the same branch, for the same client, has every shift that
 has come for it. The status says `RESENT 7 AS 9`, and only the later one counts, so the branch's
@@ -120,6 +132,10 @@ totals should include it once. If a resend leaves out some shifts, `DROP` the ol
 A lost or misnumbered page can make a batch look resent when it wasn't. So while a branch declares
 more batches than count, it's also asked for the missing and wrong sections of the resent ones. Send
 those before you change the branch's totals.
+
+Payroll can't withdraw a batch, and taking a branch's token away leaves its batches in the run. To
+withdraw a closed branch's batches, give it a new token in `TOKENS`, restart the server, and send
+`DROP` with that token.
 
 ### Errors and limits
 A refusal is `ERR` and a word, and changes nothing. [src/rejection.stet](src/rejection.stet) explains
@@ -144,6 +160,9 @@ No reply to a branch has another's hours, pay, clients or totals. It can learn t
   page, and so tells that this page balances and that its batch counts. A `paid` names the run,
   branch, batch and page that released the shift. A branch can send any worker, date and start, and
   drop the batch afterward, so it can test a guess about who worked when for another branch.
+- **Whether another branch was released,** by whether a shift that it sent is `paid`. A released
+  branch had no overlaps, so one who guesses two of a worker's starts there knows that those lines
+  shared no time.
 - **How full the run is.** `over_quota` may come from the limits that all branches share.
 - **How busy the server is,** from `busy` and from how long a reply takes.
 
@@ -151,13 +170,14 @@ A branch can't change another's file, but it can hold that branch back by sendin
 
 ## How far it's checked
 ### Proved
-Here a *shift* is a worker, a date and a start time. Lines that differ in any of those are different
-shifts, even if they overlap.
+Here a *shift* is a worker, a date and a start time.
 
 - **Totals.** Leaving out resent batches, a branch can be released exactly when its stored lines add
   up to the count, hours and cents declared by each page, each cover and the branch, it has as many
-  batches as it declared, and none of its shifts has been paid or is on another line of a page that
-  balances. So page errors can't cancel out.
+  batches as it declared, none of its shifts has been paid or is on another line of a page that
+  balances, and it has no overlaps. So page errors can't cancel out.
+- **Overlaps.** No command pays a line that shares time with another paid line of the same branch
+  and worker, in that run or any other. Lines that an earlier version paid may overlap each other.
 - **Cutoff.** It audits every branch of the run, on just the stored sections and earlier payments,
   and saves each verdict. It pays each line of the branches that can be released, under the page
   that it came from, and nothing else. No shift is among those lines twice, or has been paid before.
@@ -167,10 +187,11 @@ shifts, even if they overlap.
   that does count. So no shift that has come is lost.
 - **Requests.** Among the batches that count, a page is asked for exactly when it's missing, it
   contradicts its own totals or a cover that adds up, or it balances and has a repeated or paid
-  shift. A cover is asked for exactly when it doesn't add up, and the declaration when it's missing
-  or disagrees with the covers. Each gap has the right figures, and a shift that's named is on that
-  page, and at the other place or in the payment that's named. A resent batch's missing or wrong
-  pages and cover are asked for too, exactly while the branch declares more batches than count.
+  shift or an overlap. A cover is asked for exactly when it doesn't add up, and the declaration when
+  it's missing or disagrees with the covers. Each gap has the right figures, and a shift that's named
+  is on that page, and at the other place or in the payment that's named. An overlap's other line
+  does overlap it, and none that does starts earlier. A resent batch's missing or wrong pages and
+  cover are asked for too, exactly while the branch declares more batches than count.
 - **Corrections.** A section replaces its earlier copy and leaves the rest of the file alone, except
   that a shorter cover or a `DROP` removes the pages that it should. In an open run, and unless it
   can't be saved, a branch's section is refused only for a missing cover, a page that the cover
@@ -180,9 +201,9 @@ shifts, even if they overlap.
   change a timesheet in a run. A branch that asks about another always gets `forbidden`.
   Unless the server is busy or can't save, payroll can always open a new run and close one that
   exists, and payroll and the branch itself can always get its status and its released lines.
-- **Privacy.** The audit's report to a branch depends on nothing but its own file, the list of
-  balanced pages that have each of its shifts, and which run and page paid them. `LINES` is made
-  from all of that branch's payments in the run, and no others.
+- **Privacy.** The audit's report to a branch depends on nothing but its own file, its own released
+  lines, the list of balanced pages that have each of its shifts, and which run and page paid them.
+  `LINES` is made from all of that branch's payments in the run, and no others.
 - **After any change at all,** no payment has been changed or removed, and nothing in a closed run
   has changed. Each payment is its shift's only one, and is a line of a released branch's stored
   page that adds up. Every stored page and cover belongs to a file that the audit reads.
@@ -191,7 +212,8 @@ The proofs begin with a parsed request and the caller that `LOGIN` gave, and end
 that a reply is written from. They're about calls that return, so they don't rule out a panic or
 running out of memory, which fail that request. They take the store's word for how its tables
 behave, and that it saves a change whole or not at all. What's said of every stored payment, page
-and cover holds for a store that began empty.
+and cover holds for a store that began empty. That no overlap with another run is missed is proved
+on one condition, which is only tested: a range of payments that's read from the store leaves none out.
 
 ### Checked on every change
 A change isn't saved unless these hold. They use none of the audit's checks.
@@ -201,13 +223,16 @@ A change isn't saved unless these hold. They use none of the audit's checks.
 
 ### Only tested
 - Reading requests, writing replies, checking a token, quotas, and the order of `LINES`.
+- Which line an `overlaps` names when several start together.
+- The limit on a branch's connections.
 - That a confirmed change survives a crash, and that a refused one is discarded.
 - That the whole text of every reply to a branch, refusals included, is the same whatever the other
-  branches' hours, pay and clients are, as long as the same pages balance. That's tested below the
-  quotas, and not for timing.
+  branches' hours, pay and clients are, as long as the same pages balance and the same branches are
+  released. That's tested below the quotas, and not for timing.
 
 A plain model gives the expected reply to every request in generated histories, which have wrong
-pages, covers and declarations, resends, and several runs open at once. Another test loses and
-misnumbers a right file's pages, and checks that sending just those asked for gets everyone paid.
+pages, covers and declarations, resends, overlaps, and several runs open at once. Another test loses
+and misnumbers a right file's pages, and checks that sending just those asked for gets everyone paid.
 There are also simulated races, crashes and disk failures, and the built server is given a run of
-200,000 lines, one with 10,000 held pages, and more connections than it has room for.
+200,000 lines, one with 10,000 held pages, one whose 200,000 lines all overlap, and more connections
+than it has room for.
