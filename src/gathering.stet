@@ -124,6 +124,8 @@ fn State.audit_run(self, week: Week) -> List<Audited> {
 
   prove every i, each in audited {
     every line in file_lines(each.file) { file_lines(files[i]).has(line) }
+  } by {
+    counted_lines_were_sent(each.file, files[i])
   }
 
   prove every each in audited {
@@ -222,6 +224,11 @@ fn State.batch(self, week: Week, branch: BranchName, number: BatchNumber, cover:
 }
 
 // ## Lemmas
+
+proof fn counted_lines_were_sent(counted: BranchFile, sent: BranchFile) {
+  require every batch in counted.batches { sent.batches.has(batch) }
+  claim every line in file_lines(counted) { file_lines(sent).has(line) }
+}
 
 proof fn State.near_lines_decide(self, file: BranchFile, released: [PlacedLine]) {
   require every each in released { @has_paid(file.branch, each) }
