@@ -115,12 +115,12 @@ what was added up less what was declared.
 | `BRANCH off batches gap` | The covers don't add up to the branch's count or totals. Compare the status's list of batches with your own |
 
 Hours are time on the clock, so any extra pay goes in the cents. A line lasts from its start for
-exactly its hours (0.01 is 36 seconds), and every day has 24. Two lines *overlap* if they're from the
-same branch, for the same worker, and share some time, whatever their clients. A line may start just
-as another ends, and one of 0 hours overlaps nothing. A branch is held if one of its lines overlaps
-another in that run, or one that any run has released for it. The request names the page's first
-overlapping line and, of the lines that it overlaps, the one that starts first. A page that gets
-`duplicate` or `paid` gets just that.
+exactly its hours (0.01 is 36 seconds), and every day has 24. Two lines *overlap* if they're from
+the same branch, for the same worker, and share some time, whatever their clients. A line may start
+just as another ends, and one of 0 hours overlaps nothing. A branch is held if one of its lines
+overlaps another in that run, or one that any run has released for it. The request names the page's
+first overlapping line and, of the lines that it overlaps, the one that starts first. A page that
+gets `duplicate` or `paid` gets just that.
 
 That catches a corrected start, but not every correction. A line that moves to another worker, or
 clear of its old time, or to another branch with a new start, is a new shift, and is paid.
@@ -138,9 +138,9 @@ withdraw a closed branch's batches, give it a new token in `TOKENS`, restart the
 `DROP` with that token.
 
 ### Errors and limits
-A refusal is `ERR` and a word, and changes nothing. [src/rejection.stet](src/rejection.stet) explains
-most of the words. `not_saved` and `busy` mean try again later, and so does `maybe_saved`, though
-that change may have been made. The server closes the connection after a failed login,
+A refusal is `ERR` and a word, and changes nothing. [src/rejection.stet](src/rejection.stet)
+explains most of the words. `not_saved` and `busy` mean try again later, and so does `maybe_saved`,
+though that change may have been made. The server closes the connection after a failed login,
 `unknown_command` or `too_long`.
 
 A branch may have 16 connections logged in at once, and payroll any number. A further `LOGIN` gets
@@ -150,9 +150,9 @@ of its memory, so enough branches together can still fill it, and then payroll g
 A line may have 256 bytes, a page 500 lines and a batch 1,000 pages. In one run, a branch may have
 1,000 batches, 10,000 pages and 50,000 lines, and all branches together 20,000 batches, 50,000 pages
 and 200,000 lines. A cutoff of 10,000 lines takes about 0.05 s. One of 200,000 takes about 2 s, and
-other changes wait for it. Every run stays in memory, at under 1 KB a line, and none is ever removed.
-The largest cutoff needs about 250 MB more while it runs. Without that room it closes the connection
-and leaves the run open, so restart the server with more memory, and send `CUTOFF` again.
+other changes wait for it. Every run stays in memory, at under 1 KB a line, and none is ever
+removed. The largest cutoff needs about 250 MB more while it runs. Without that room it closes the
+connection and leaves the run open, so restart the server with more memory, and send `CUTOFF` again.
 
 ## What a branch can learn of another
 No reply to a branch has another's hours, pay, clients or totals. It can learn these things:
@@ -188,10 +188,10 @@ Here a *shift* is a worker, a date and a start time.
 - **Requests.** Among the batches that count, a page is asked for exactly when it's missing, it
   contradicts its own totals or a cover that adds up, or it balances and has a repeated or paid
   shift or an overlap. A cover is asked for exactly when it doesn't add up, and the declaration when
-  it's missing or disagrees with the covers. Each gap has the right figures, and a shift that's named
-  is on that page, and at the other place or in the payment that's named. An overlap's other line
-  does overlap it, and none that does starts earlier. A resent batch's missing or wrong pages and
-  cover are asked for too, exactly while the branch declares more batches than count.
+  it's missing or disagrees with the covers. Each gap has the right figures, and a shift that's
+  named is on that page, and at the other place or in the payment that's named. An overlap's other
+  line does overlap it, and none that does starts earlier. A resent batch's missing or wrong pages
+  and cover are asked for too, exactly while the branch declares more batches than count.
 - **Corrections.** A section replaces its earlier copy and leaves the rest of the file alone, except
   that a shorter cover or a `DROP` removes the pages that it should. In an open run, and unless it
   can't be saved, a branch's section is refused only for a missing cover, a page that the cover
@@ -213,7 +213,8 @@ that a reply is written from. They're about calls that return, so they don't rul
 running out of memory, which fail that request. They take the store's word for how its tables
 behave, and that it saves a change whole or not at all. What's said of every stored payment, page
 and cover holds for a store that began empty. That no overlap with another run is missed is proved
-on one condition, which is only tested: a range of payments that's read from the store leaves none out.
+on one condition, which is only tested: a range of payments that's read from the store leaves none
+out.
 
 ### Checked on every change
 A change isn't saved unless these hold. They use none of the audit's checks.
@@ -232,7 +233,7 @@ A change isn't saved unless these hold. They use none of the audit's checks.
 
 A plain model gives the expected reply to every request in generated histories, which have wrong
 pages, covers and declarations, resends, overlaps, and several runs open at once. Another test loses
-and misnumbers a right file's pages, and checks that sending just those asked for gets everyone paid.
-There are also simulated races, crashes and disk failures, and the built server is given a run of
-200,000 lines, one with 10,000 held pages, one whose 200,000 lines all overlap, and more connections
-than it has room for.
+and misnumbers a right file's pages, and checks that sending just those asked for gets everyone
+paid. There are also simulated races, crashes and disk failures, and the built server is given a run
+of 200,000 lines, one with 10,000 held pages, one whose 200,000 lines all overlap, and more
+connections than it has room for.
