@@ -106,6 +106,8 @@ fn State.released_on(self, dates: Dates, branch: BranchName, worker: Code) -> Li
   first = Shift { worker, date: dates.first, start: 0 }
   last = Shift { worker, date: dates.last, start: 24 * 60 - 1 }
   paid = @payments_between(first, last)
+
+  // One range is enough, since shifts are ordered by worker and then by date.
   prove every shift: Shift {
     if shift.worker == worker and dates.has(shift.date) { first <= shift <= last }
   } by {
