@@ -1,43 +1,48 @@
 # Notes
 
 ## Open questions about the spec
-- **May a branch learn that another was held for an overlap?** Rule 8 can't hold in full beside
-  rule 3. North's hours can hold it though all its pages balance. If south then sends one of north's
-  shifts to a later run, it gets `paid` only if north was released. Hiding that would mean paying a
-  shift twice, or refusing one that nobody was paid for. So south can tell whether north was
-  released, but not why, and sees no hours.
+None.
 
 ## Rules that must always hold
 1. The lines that are released add up exactly to the declared totals of their page, their batch and
-   their branch, in count, hours and cents.
+   their branch, in count, hours and cents. A branch's totals are net of its reversals.
 2. Two page errors that cancel out never make a batch acceptable.
-3. No shift is paid twice, whatever is resent, corrected or renumbered, in one run or across runs.
-   Nor is a line released that shares time with another released for the same branch and worker.
+3. No shift has two standing payments, whatever is resent, corrected or renumbered, in one run or
+   across runs. No new payment shares time with another that stands for the same branch and worker.
 4. We're only asked to resend pages that could explain a mismatch.
 5. At cutoff, every branch with nothing wrong is released, and every other is listed with why.
 6. What the server has confirmed survives a crash, and nothing in a run changes after its cutoff.
+   A closed run's answers never change, even once its pay has been reversed.
 7. Only we can send or change our branch's timesheets, and only payroll can release them.
-8. No reply to another branch gives away our hours or pay, or depends on them beyond which of our
-   pages balance (but see the open question).
+8. No reply to another branch gives away our hours, pay or clients, or depends on them beyond which
+   of our pages balance and which of our payments stand, and so whether we were released.
 9. One branch's logged-in connections never keep payroll or another branch from logging in.
+10. Each released reversal takes back exactly one payment of its own branch, in full, and no payment
+    is taken back twice.
 
 ## Other rules
 - A branch is released whole or held whole, and one that's held doesn't stop the others.
 - Cutoff is when payroll sends `CUTOFF`, and it's final. Held or late shifts go in a later run.
 - Two lines are the same shift if they have the same worker, date and start. Between branches only
-  that clashes, and both are held until one takes it out.
+  that clashes, and only on pay lines. Both are held until one takes it out, even if one of them is
+  correcting its own payment.
 - A batch with none of its lines isn't recognized as resent, even if a later cover has the same
   client and totals. The branch is held until it sends the pages or drops the batch.
 - A page with the wrong lines and just the totals that its cover lists is believed, so a misnumbered
   one can pass for a resend.
-- No amount is negative. Taking back pay that was released is left to payroll.
+- A searched reversal line that matches a payment frees it for the branch's pay lines, even while
+  its page is asked for as `unpaid` or `duplicate`.
+- A reversal line names no run, so it takes back whichever matching payment stands at its cutoff.
+- `BRANCH` reads `-0` as 0.
 - A closed run keeps its answers, even if it paid overlapping lines.
-- A shift may be dated before its run's week, but not after it. It pays up to 168 hours and
-  100,000,000 cents. The server doesn't check hours against cents, since it knows no rates.
+- A shift may be dated before its run's week, but not after it, even on a reversal line. It pays up
+  to 168 hours and 100,000,000 cents. The server doesn't check hours against cents, since it knows
+  no rates.
 - A page may have no lines, and a batch no pages. A branch with no work declares `0 0 0 0`.
 - A run expects the branches that had a token when it was opened. One that's added later joins the
   run by sending something.
 - Several runs may be open at once. If two have the same shift, the first to release it pays it.
+  If two reverse the same payment, the first to release its reversal takes it back.
 - The latest copy of a section wins, even if it doesn't balance and the earlier one did. A copy that
   is refused leaves the earlier one in place.
 - A cover that lists fewer pages than before discards the pages beyond them.
