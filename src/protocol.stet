@@ -86,7 +86,7 @@ fn parse_header(arguments: [Str]) -> Command? {
   [week, batches, ..] = arguments else return none
   header = BranchHeader {
     batches: try parse_up_to(batches, max_declared_count),
-    declared: try parse_totals(arguments[2..]),
+    declared: try parse_net_totals(arguments[2..]),
   }
 
   :send(try time.Date.parse(week), :header(header))
@@ -158,6 +158,15 @@ fn parse_totals(words: [Str]) -> Totals? {
     hours: try parse_hours(hours),
     cents: try parse_up_to(cents, max_declared_cents),
   }
+}
+
+// A branch may take back more than it pays, so its hours and its cents may each have a minus sign.
+fn parse_net_totals(words: [Str]) -> Totals? {
+  [lines, hours, cents] = words else return none
+  var net = try parse_totals([lines, hours.trim_prefix("-"), cents.trim_prefix("-")])
+  if hours.starts_with("-") { net.hours = -net.hours }
+  if cents.starts_with("-") { net.cents = -net.cents }
+  net
 }
 
 fn parse_batch_number(word: Str) -> BatchNumber? { BatchNumber.of(try word.parse_digits(10)) }

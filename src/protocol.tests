@@ -20,18 +20,41 @@ test "a cover is read with the totals of each page" {
   expect cover.listed.map(listed => "{listed}") == ["1 8.00 120", "2 16.00 240"]
 }
 
+test "a branch's hours and cents may each be negative, and zero has no sign" {
+  (sent, expected) = each(
+    ("2 -0.5 -750", "2 -0.50 -750"),
+    ("2 -0.25 400", "2 -0.25 400"),
+    ("1 8 -5", "1 8.00 -5"),
+    ("2 -0.00 -0", "2 0.00 0"),
+  )
+
+  request = parse_text("BRANCH 2027-01-10 1 {sent}")
+  :command(:send(_, :header(header))) = request else panic("it isn't a branch's totals")
+  expect "{header.declared}" == expected
+}
+
 test "a malformed or out-of-range argument is rejected" {
   line = each(
     "OPEN",
     "OPEN 2027-01-10 now",
     "BRANCH 2027-01-10 1 1 8",
-    "BRANCH 2027-01-10 1 1 8 -5",
+    "BRANCH 2027-01-10 -1 1 8 5",
+    "BRANCH 2027-01-10 1 -1 -8 -5",
+    "BRANCH 2027-01-10 1 1 --8 5",
+    "BRANCH 2027-01-10 1 1 8 --5",
+    "BRANCH 2027-01-10 1 1 - 5",
+    "BRANCH 2027-01-10 1 1 8 -",
+    "BRANCH 2027-01-10 1 1 8 +5",
+    "BRANCH 2027-01-10 1 1 8 -1000000000000001",
+    "BRANCH 2027-01-10 1 1 -1000000000.01 5",
     "BRANCH 2027-01-10 1 1 8 1000000000000001",
     "BRANCH 2027-01-10 1 1 8 99999999999999999999",
     "BRANCH 2027-01-10 1 1 1000000000.01 5",
     "BRANCH 2027-01-10 1000000001 1 8 5",
     "BATCH 2027-01-10 0 ACME 1 8 5",
     "BATCH 2027-01-10 7 acme 1 8 5",
+    "BATCH 2027-01-10 7 ACME 1 8 -5",
+    "PAGE 2027-01-10 7 1 1 -8 5",
     "PAGE 2027-01-10 7 0 1 8 5",
     "PAGE 2027-01-10 7 1001 1 8 5",
     "DROP 2027-01-10 seven",
