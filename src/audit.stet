@@ -5,10 +5,10 @@ import ./findings { Finding, PlacedLine }
 import ./privacy
 import ./resends { Resend }
 import ./timeline { Timeline }
-import ./timesheet { Batch, BatchNumber, BranchFile, Code, Line, Shift, Week }
+import ./timesheet { Batch, BatchNumber, BranchFile, Code, Kind, Line, Shift, Week }
 import ./totals { Totals }
 
-pub data BatchSummary { number: BatchNumber, client: Code, declared: Totals }
+pub data BatchSummary { number: BatchNumber, client: Code, declared: Totals, kind: Kind = :pay }
 
 // What a branch is told.
 pub data Report {
@@ -36,8 +36,12 @@ pub spec fn Report.is_of(self, audited: Audited) -> Bool {
     and balance.adds_up(file_lines(audited.file), @counted)
     and @batches.size == audited.file.batches.size
     and every index, batch in audited.file.batches {
-      @batches[index]
-        == BatchSummary { number: batch.number, client: batch.client, declared: batch.declared }
+      @batches[index] == BatchSummary {
+        number: batch.number,
+        client: batch.client,
+        declared: batch.declared,
+        kind: batch.kind,
+      }
     }
 }
 
@@ -48,6 +52,7 @@ pub fn Audited.report(self) -> Report {
     number: batch.number,
     client: batch.client,
     declared: batch.declared,
+    kind: batch.kind,
   })
 
   Report { counted: @file.counted(), batches, resends: @resends, findings: @findings }

@@ -1,7 +1,7 @@
 // Checks the control totals of a branch's file at each level, and narrows a mismatch down to the
 // sections that could explain it.
 import ./findings { asks_for_page, Finding, PageProblem }
-import ./timesheet { Batch, BranchFile, Line, Page, Slot }
+import ./timesheet { Batch, BranchFile, Kind, Line, Page, Slot }
 import ./totals { Totals }
 
 // ## What it means to balance
@@ -33,11 +33,24 @@ pub spec fn file_lines(file: BranchFile) -> [Line] {
   file.batches.flat_map(batch => batch_lines(batch))
 }
 
+spec fn signed(kind: Kind, amount: Int) -> Int {
+  if kind is :reversal { -amount } else { amount }
+}
+
+// A reversal line counts as a line, and its hours and cents are subtracted.
+pub spec fn nets_to(batches: [Batch], declared: Totals) -> Bool {
+  batches.sum(batch => batch_lines(batch).size) == declared.lines
+    and batches.sum(batch => signed(batch.kind, batch_lines(batch).sum(line => line.hours.units)))
+      == declared.hours.units
+    and batches.sum(batch => signed(batch.kind, batch_lines(batch).sum(line => line.cents)))
+      == declared.cents
+}
+
 pub spec fn file_balances(file: BranchFile) -> Bool {
   file.header is some(header)
     and header.batches == file.batches.size
     and every batch in file.batches { batch_balances(batch) }
-    and adds_up(file_lines(file), header.declared)
+    and nets_to(file.batches, header.declared)
 }
 
 // ## What has to be asked for
@@ -52,10 +65,18 @@ spec fn cover_adds_up(batch: Batch) -> Bool {
   is_sum(batch.slots.map(slot => slot.listed), batch.declared)
 }
 
+// The covers' net totals, less those that were declared, are `gap`.
+spec fn is_gap_in_covers(gap: Totals, batches: [Batch], declared: Totals) -> Bool {
+  gap.lines == batches.sum(batch => batch.declared.lines) - declared.lines
+    and gap.hours.units
+      == batches.sum(batch => signed(batch.kind, batch.declared.hours.units)) - declared.hours.units
+    and gap.cents == batches.sum(batch => signed(batch.kind, batch.declared.cents)) - declared.cents
+}
+
 spec fn header_agrees(file: BranchFile) -> Bool {
   file.header is some(header)
     and header.batches == file.batches.size
-    and is_sum(file.batches.map(batch => batch.declared), header.declared)
+    and is_gap_in_covers(Totals {}, file.batches, header.declared)
 }
 
 // The page is missing, or it contradicts itself, or else a cover that's believed.
@@ -140,7 +161,7 @@ spec fn is_true_of_header(finding: Finding, file: BranchFile) -> Bool {
   finding is :header_off(batches, gap)
     and not header_agrees(file)
     and batches == file.batches.size - header.batches
-    and is_gap_in_sum(gap, file.batches.map(batch => batch.declared), header.declared)
+    and is_gap_in_covers(gap, file.batches, header.declared)
 }
 
 pub spec fn is_true_mismatch(finding: Finding, file: BranchFile) -> Bool {
@@ -217,6 +238,21 @@ fn check_batch(batch: Batch) -> List<Finding> {
   found
 }
 
+fn net_of_covers(batches: [Batch]) -> Totals {
+  claim is_gap_in_covers(Totals {}, batches, result)
+  claim if every batch in batches { batch_balances(batch) } { nets_to(batches, result) }
+
+  var net = Totals {}
+  for done, batch in batches {
+    invariant is_gap_in_covers(Totals {}, batches[..done], net)
+    invariant if every each in batches { batch_balances(each) } { nets_to(batches[..done], net) }
+
+    net = net.plus(batch.kind.net(batch.declared))
+  }
+
+  net
+}
+
 // No page of a batch that counts can explain this mismatch by itself, since changing it would
 // unbalance its batch.
 fn check_header(file: BranchFile) -> Finding? {
@@ -229,8 +265,7 @@ fn check_header(file: BranchFile) -> Finding? {
   claim if result is some(finding) { is_true_of_header(finding, file) }
 
   header = file.header else return :header_missing
-  covers = totals.sum(file.batches.map(batch => batch.declared))
-  proof pieces_add_up(file.batches, batch => batch_lines(batch), batch => batch.declared, covers)
+  covers = net_of_covers(file.batches)
   if file.batches.size == header.batches and covers == header.declared { return none }
   :header_off(file.batches.size - header.batches, covers.minus(header.declared))
 }

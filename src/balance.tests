@@ -14,7 +14,7 @@ fn slot(paid: ShiftCents, declared: Int, listed: Int) -> Slot {
 }
 
 fn batch_of(cents: Int, take slots: List<Slot>) -> Batch {
-  Batch { number: 7, client: "ACME", declared: totals_of(slots.size, cents), slots }
+  Batch { number: 7, kind: :pay, client: "ACME", declared: totals_of(slots.size, cents), slots }
 }
 
 fn gap(cents: Int) -> Totals { Totals { cents } }

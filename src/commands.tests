@@ -35,7 +35,9 @@ pub fn send_all(edit state: State, caller: Caller, sections: [Text]) {
 pub fn status(edit state: State, branch: Str, run: Str = week) -> List<Text> {
   reply = send(edit state, :payroll, "STATUS {run} {branch}")
   reply.lines()
-    .filter(line => not line.starts_with("BATCH") and line != "END")
+    .filter(
+      line => not line.starts_with("BATCH") and not line.starts_with("REVERSE") and line != "END"
+    )
     .map(line => copy line)
 }
 

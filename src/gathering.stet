@@ -15,7 +15,8 @@ spec fn State.is_batch_of(
   batch: Batch,
   cover: Cover,
 ) -> Bool {
-  batch.client == cover.client
+  batch.kind == cover.kind
+    and batch.client == cover.client
     and batch.declared == cover.declared
     and batch.slots.size == cover.listed.size
     and every index, slot in batch.slots {
@@ -220,7 +221,7 @@ fn State.batch(self, week: Week, branch: BranchName, number: BatchNumber, cover:
     slots.push(Slot { listed, received: @pages.get((week, branch, number, PageNumber(index + 1))) })
   }
 
-  Batch { number, client: cover.client, declared: cover.declared, slots }
+  Batch { number, kind: cover.kind, client: cover.client, declared: cover.declared, slots }
 }
 
 // ## Lemmas

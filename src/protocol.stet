@@ -2,8 +2,8 @@
 import time
 import ./rejection { Rejection }
 import ./timesheet {
-  BatchNumber, BranchHeader, BranchName, Code, Cover, Line, Page, PageNumber, Shift, ShiftCents,
-  ShiftHours, Week,
+  BatchNumber, BranchHeader, BranchName, Code, Cover, Kind, Line, Page, PageNumber, Shift,
+  ShiftCents, ShiftHours, Week,
 }
 import ./totals { Hours, Totals }
 
@@ -34,7 +34,7 @@ pub fn parse_login(line: [u8]) -> Str? {
 // If a body follows this line, returns how many lines it may have before its END.
 pub fn max_body_lines(line: [u8]) -> Int? {
   match line.utf8_lossy().words().first() else "" {
-    "BATCH" => timesheet.max_pages_per_batch
+    "BATCH" | "REVERSE" => timesheet.max_pages_per_batch
     "PAGE" => timesheet.max_lines_per_page
     else => none
   }
@@ -54,7 +54,8 @@ fn parse_request(name: Str, arguments: [Str], body: [List<u8>]) -> Request? {
   match name {
     "OPEN" => :command(:open(try parse_week(arguments)))
     "BRANCH" => :command(try parse_header(arguments))
-    "BATCH" => :command(try parse_cover(arguments, body))
+    "BATCH" => :command(try parse_cover(:pay, arguments, body))
+    "REVERSE" => :command(try parse_cover(:reversal, arguments, body))
     "PAGE" => :command(try parse_page(arguments, body))
     "DROP" => :command(try parse_drop(arguments))
     "CUTOFF" => :command(:cutoff(try parse_week(arguments)))
@@ -92,7 +93,7 @@ fn parse_header(arguments: [Str]) -> Command? {
   :send(try time.Date.parse(week), :header(header))
 }
 
-fn parse_cover(arguments: [Str], body: [List<u8>]) -> Command? {
+fn parse_cover(kind: Kind, arguments: [Str], body: [List<u8>]) -> Command? {
   [week, batch, client, ..] = arguments else return none
   run = try time.Date.parse(week)
   number = try parse_batch_number(batch)
@@ -100,6 +101,7 @@ fn parse_cover(arguments: [Str], body: [List<u8>]) -> Command? {
     client: try Code.of(client),
     declared: try parse_totals(arguments[3..]),
     listed: parse_body(body, words => parse_totals(words)),
+    kind,
   }
 
   :send(run, :cover(number, cover))

@@ -54,6 +54,7 @@ test "a malformed or out-of-range argument is rejected" {
     "BATCH 2027-01-10 0 ACME 1 8 5",
     "BATCH 2027-01-10 7 acme 1 8 5",
     "BATCH 2027-01-10 7 ACME 1 8 -5",
+    "REVERSE 2027-01-10 7 ACME 1 8 -5",
     "PAGE 2027-01-10 7 1 1 -8 5",
     "PAGE 2027-01-10 7 0 1 8 5",
     "PAGE 2027-01-10 7 1001 1 8 5",

@@ -2,7 +2,7 @@
 import ./audit { Report }
 import ./findings { Finding, PageProblem, Place, PlacedLine }
 import ./payments { Payment }
-import ./timesheet { BranchName, Shift }
+import ./timesheet { BranchName, Kind, Shift }
 import ./totals { Totals }
 
 table standing(is_closed: Bool, is_clean: Bool) -> Str {
@@ -12,10 +12,15 @@ table standing(is_closed: Bool, is_clean: Bool) -> Str {
   true  | false => "held"
 }
 
+table cover_word(kind: Kind) -> Str {
+  :pay      => "BATCH"
+  :reversal => "REVERSE"
+}
+
 pub fn status(report: Report, is_closed: Bool) -> Text {
   var reply = "OK {standing(is_closed, report.is_clean())}\n"
   for batch in report.batches {
-    reply.add("BATCH {batch.number} {batch.client} {batch.declared}\n")
+    reply.add("{cover_word(batch.kind)} {batch.number} {batch.client} {batch.declared}\n")
   }
 
   for resend in report.resends {

@@ -16,7 +16,10 @@ spec fn has_all_shifts(later: Batch, earlier: Batch) -> Bool {
 
 // `later` would be a resend of `earlier`, if it came after it.
 spec fn repeats(later: Batch, earlier: Batch) -> Bool {
-  later.client == earlier.client and earlier.shifts().size > 0 and has_all_shifts(later, earlier)
+  later.kind == earlier.kind
+    and later.client == earlier.client
+    and earlier.shifts().size > 0
+    and has_all_shifts(later, earlier)
 }
 
 spec fn is_resent(batches: [Batch], index: Int) -> Bool {
@@ -53,7 +56,9 @@ fn replacement(batches: [Batch], shifts: [Set<Shift>], index: Size) -> Size? {
   // Until one of its lines has arrived, nothing says which batch this is.
   if shifts[index].is_empty() { return none }
   for later in reverse index + 1..batches.size {
-    if batches[later].client == batches[index].client and shifts[later].has_all(shifts[index]) {
+    if batches[later].kind == batches[index].kind
+        and batches[later].client == batches[index].client
+        and shifts[later].has_all(shifts[index]) {
       return later
     }
   }
@@ -84,7 +89,9 @@ pub fn set_aside_resent(file: BranchFile) -> Counted {
   // No shift is lost by setting a batch aside.
   claim every batch in file.batches {
     any counted in result.file.batches {
-      counted.client == batch.client and has_all_shifts(counted, batch)
+      counted.kind == batch.kind
+        and counted.client == batch.client
+        and has_all_shifts(counted, batch)
     }
   }
 

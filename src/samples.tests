@@ -1,5 +1,5 @@
 // What the tests send. Each worker has one shift, on a date and at a time of its own.
-import ./totals { Hours }
+import ./totals { Hours, Totals }
 
 pub const week = "2027-01-10"
 
@@ -50,9 +50,14 @@ pub fn batch(number: Int, pages: [List<Pay>], run: Str = week, client: Str = "AC
 
 // ## Lines that are written out, as they're sent
 
-pub data Written { number: Int = 1, client: Text = "ACME", pages: List<List<Text>> }
+pub data Written {
+  number: Int = 1,
+  client: Text = "ACME",
+  is_reversal: Bool = false,
+  pages: List<List<Text>>,
+}
 
-fn written_totals(lines: [Text]) -> Text {
+fn written_totals(lines: [Text]) -> Totals {
   var hours: Hours = 0, cents = 0
   for line in lines {
     words = line.words().list()
@@ -60,7 +65,7 @@ fn written_totals(lines: [Text]) -> Text {
     cents += words[4].to_int() else panic("those aren't cents")
   }
 
-  "{lines.size} {hours} {cents}"
+  Totals { lines: lines.size, hours, cents }
 }
 
 pub fn written_page(batch: Int, number: Int, lines: [Text], run: Str = week) -> Text {
@@ -69,16 +74,21 @@ pub fn written_page(batch: Int, number: Int, lines: [Text], run: Str = week) -> 
 
 // Every section of a file, with the right totals.
 pub fn written_file(batches: [Written], run: Str = week) -> List<Text> {
-  var sections = List<Text>(), all = List<Text>()
-  for Written { number, client, pages } in batches {
-    lines = pages.flat_map(each => each)
+  var sections = List<Text>(), net = Totals {}
+  for Written { number, client, is_reversal, pages } in batches {
+    (command, sign) = if is_reversal { ("REVERSE", -1) } else { ("BATCH", 1) }
+    declared = written_totals(pages.flat_map(each => each))
     listed = pages.map(each => "{written_totals(each)}\n").join("")
-    sections.push("BATCH {run} {number} {client} {written_totals(lines)}\n{listed}END")
+    sections.push("{command} {run} {number} {client} {declared}\n{listed}END")
     for index, each in pages { sections.push(written_page(number, index + 1, each, run)) }
-    all.append(lines)
+    net = net.plus(Totals {
+      ..declared,
+      hours: declared.hours * sign,
+      cents: declared.cents * sign,
+    })
   }
 
-  sections + ["BRANCH {run} {batches.size} {written_totals(all)}"]
+  sections + ["BRANCH {run} {batches.size} {net}"]
 }
 
 pub fn one_page_file(lines: [Text], run: Str = week) -> List<Text> {

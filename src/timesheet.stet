@@ -29,14 +29,23 @@ pub data Line { shift: Shift, hours: ShiftHours, cents: ShiftCents }
 
 pub data Page { declared: Totals, lines: List<Line> }
 
+// Each line of a reversal batch repeats a released line, to take its payment back.
+pub type Kind = pay | reversal
+
 // A batch's cover declares its totals, and lists those of each of its pages.
-pub data Cover { client: Code, declared: Totals, listed: List<Totals> }
+pub data Cover { client: Code, declared: Totals, listed: List<Totals>, kind: Kind = :pay }
 
 // A page's entry on the cover, and the latest copy of the page itself.
 pub data Slot { listed: Totals, received: Page? }
 
 // One client's pages, numbered from 1.
-pub data Batch { number: BatchNumber, client: Code, declared: Totals, slots: List<Slot> }
+pub data Batch {
+  number: BatchNumber,
+  kind: Kind,
+  client: Code,
+  declared: Totals,
+  slots: List<Slot>,
+}
 
 pub data BranchHeader { batches: Int, declared: Totals }
 
@@ -60,6 +69,14 @@ pub fn count(lines: [Line]) -> Totals {
   }
 }
 
+// What lines of this kind add to their branch's totals.
+pub fn Kind.net(self, amount: Totals) -> Totals {
+  match self {
+    :pay => amount
+    :reversal => Totals { lines: amount.lines, hours: -amount.hours, cents: -amount.cents }
+  }
+}
+
 // The page's lines, or none of them if it hasn't arrived.
 pub fn Slot.lines(self) -> [Line] {
   if @received is some(page) { page.lines } else { [] }
@@ -77,12 +94,16 @@ pub fn BranchFile.shifts(self) -> List<Shift> {
   @batches.flat_map(batch => batch.shifts())
 }
 
-// What the lines that have arrived add up to.
+// What the lines that have arrived add up to, net of reversals.
 pub fn BranchFile.counted(self) -> Totals {
-  claim balance.adds_up(balance.file_lines(self), result)
+  claim balance.nets_to(@batches, result)
 
   var counted = Totals {}
-  for batch in @batches { counted = counted.plus(batch.counted()) }
+  for done, batch in @batches {
+    invariant balance.nets_to(@batches[..done], counted)
+
+    counted = counted.plus(batch.kind.net(batch.counted()))
+  }
 
   counted
 }

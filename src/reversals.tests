@@ -1,0 +1,75 @@
+// Examples of reversals and corrections.
+import ./access { Caller }
+import ./commands { send, send_all, status }
+import ./samples { one_page_file, written_file, Written }
+import ./state { State }
+
+const north: Caller = :branch("north")
+const south: Caller = :branch("south")
+
+const first = "2027-01-10"
+const second = "2027-01-17"
+const third = "2027-01-24"
+
+const old_line = "W1 2027-01-04 09:00 8 12000"
+const new_line = "W1 2027-01-04 09:00 7.5 11250"
+
+// The first run has released north's old line. The others are open, and south has no work in them.
+fn after_payday() -> State {
+  var state = State.new()
+  for run in [first, second, third] {
+    send_all(edit state, :payroll, ["OPEN {run}"])
+    send_all(edit state, south, written_file([], run))
+  }
+
+  send_all(edit state, north, one_page_file([old_line], first))
+  expect send(edit state, :payroll, "CUTOFF {first}").contains("RELEASED north 1 8.00 12000")
+  state
+}
+
+fn pay(number: Int, line: Str) -> Written { Written { number, pages: [[line]] } }
+
+fn reversal(number: Int, line: Str) -> Written {
+  Written { ..pay(number, line), is_reversal: true }
+}
+
+test "a branch's totals are net of its reversals, and a pay batch doesn't resend a reversal" {
+  var state = after_payday()
+  send_all(edit state, north, written_file([reversal(1, old_line), pay(2, new_line)], second))
+  send_all(edit state, north, ["BRANCH {second} 2 2 15.5 23250"])
+  expect send(edit state, north, "STATUS {second} north").lines()[..4] == [
+    "OK unbalanced",
+    "REVERSE 1 ACME 1 8.00 12000",
+    "BATCH 2 ACME 1 7.50 11250",
+    "SEND BRANCH off 0 0 -16.00 -24000",
+  ]
+
+  expect send(edit state, :payroll, "CUTOFF {second}").contains("HELD north 2 -0.50 -750\n")
+}
+
+test "a reversal's cover and pages are asked for in the usual words, with gaps that aren't negated" {
+  var state = after_payday()
+  send_all(edit state, north, [
+    "REVERSE {second} 1 ACME 2 9 12000\n1 8 12000\n1 1 100\nEND",
+    "PAGE {second} 1 1 1 8 11999\n{old_line}\nEND",
+    "BRANCH {second} 1 2 -9 -12000",
+  ])
+
+  expect status(edit state, "north", second) == [
+    "OK unbalanced",
+    "SEND BATCH 1 off 0 0.00 100",
+    "SEND PAGE 1 1 off 0 0.00 1",
+    "SEND PAGE 1 2 missing",
+  ]
+}
+
+test "a reversal's cover is refused as a pay batch's is" {
+  var state = after_payday()
+  cover = "REVERSE {second} 1 ACME 1 8 12000\n1 8 12000\nEND"
+  expect send(edit state, :payroll, cover) == "ERR forbidden"
+  expect send(edit state, north, cover.replace(second, first)) == "ERR run_closed"
+  expect send(edit state, north, cover.replace("ACME 1 8 12000", "ACME 1 -8 -12000"))
+    == "ERR bad_arguments"
+  expect send(edit state, north, cover.replace("\n1 8 12000", "\n1 -8 -12000")) == "ERR bad_line 1"
+  expect send(edit state, north, "BRANCH {second} 1 -1 -8 -12000") == "ERR bad_arguments"
+}
