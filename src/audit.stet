@@ -1,9 +1,10 @@
 // Works out, from all that the branches have sent for a run, what holds each of them back.
-import ./balance { file_balances, file_lines }
-import ./duplicates { times_in, times_sent, Paid, Sightings }
+import ./balance { file_balances, lines_of }
+import ./duplicates { times_in, times_sent, OwnLines, Paid, Sightings }
 import ./findings { Finding, PlacedLine }
 import ./privacy
 import ./resends { Resend }
+import ./reversals
 import ./timeline { Timeline }
 import ./timesheet { Batch, BatchNumber, BranchFile, Code, Kind, Line, Shift, Week }
 import ./totals { Totals }
@@ -33,7 +34,7 @@ pub fn Audited.is_releasable(self) -> Bool { @findings.is_empty() }
 pub spec fn Report.is_of(self, audited: Audited) -> Bool {
   @findings == audited.findings
     and @resends == audited.resends
-    and balance.adds_up(file_lines(audited.file), @counted)
+    and balance.nets_to(audited.file.batches, @counted)
     and @batches.size == audited.file.batches.size
     and every index, batch in audited.file.batches {
       @batches[index] == BatchSummary {
@@ -58,27 +59,30 @@ pub fn Audited.report(self) -> Report {
   Report { counted: @file.counted(), batches, resends: @resends, findings: @findings }
 }
 
-// How many of the lines that would be released are for this shift.
+// How many of the pay lines that would be released are for this shift.
 pub spec fn times_released(audited: [Audited], shift: Shift) -> Int {
   audited.sum(each => if each.findings.size == 0 {
-    times_in(file_lines(each.file), shift)
+    times_in(lines_of(each.file, :pay), shift)
   } else {
     0
   })
 }
 
-// The file balances, and none of its shifts is repeated among `files` or has been paid.
+// The file balances, its reversals match, and no shift that it pays is repeated among `files` or
+// has been paid.
 spec fn is_in_order(file: BranchFile, files: [BranchFile], paid: Paid) -> Bool {
-  file_balances(file) and every line in file_lines(file) {
-    times_sent(files, line.shift) <= 1 and not paid.has(line.shift)
-  }
+  file_balances(file)
+    and reversals.are_in_order(file, paid)
+    and every line in lines_of(file, :pay) {
+      times_sent(files, line.shift) <= 1 and not paid.has(line.shift)
+    }
 }
 
-// None of the file's lines overlaps another, or one of `released`.
+// None of the file's pay lines overlaps another, or one of `released`.
 pub spec fn has_no_overlaps(file: BranchFile, released: [PlacedLine]) -> Bool {
-  every line in file_lines(file) {
+  every line in lines_of(file, :pay) {
     timeline.is_clear(line, released)
-      and every other in file_lines(file) { not timeline.overlap(line, other) }
+      and every other in lines_of(file, :pay) { not timeline.overlap(line, other) }
   }
 }
 
@@ -89,7 +93,7 @@ spec fn is_whole_truth(
   set_aside: [Batch],
   sightings: Sightings,
   paid: Paid,
-  own: Timeline,
+  own: OwnLines,
 ) -> Bool {
   every finding in found {
     balance.is_true_mismatch(finding, file)
@@ -124,13 +128,13 @@ pub fn audit(
   // **Requests.** A branch is asked for exactly the sections that are wrong, and told why.
   claim every index, each in result {
     sightings = Sightings.of(result.map(other => other.file))
-    own = timeline_of(week, each.file, released[index])
+    own = own_lines(week, each.file, released[index])
     is_whole_truth(each.findings, each.file, each.set_aside, sightings, paid, own)
   }
 
   // privacy.stet builds on this.
   claim every index, each in result {
-    own = timeline_of(week, each.file, released[index])
+    own = own_lines(week, each.file, released[index])
     each.findings
       == balance.check_totals(each.file)
         + balance.check_set_aside(each.file, each.set_aside)
@@ -154,7 +158,7 @@ pub fn audit(
   sightings = Sightings.of(files)
   audited = List.filled_by(sent.size, index => {
     each = counted[index]
-    own = timeline_of(week, each.file, released[index])
+    own = own_lines(week, each.file, released[index])
     Audited {
       file: each.file,
       set_aside: each.set_aside,
@@ -173,16 +177,20 @@ pub fn audit(
   audited
 }
 
-// The released lines come first, so that they win a tie.
-pub fn timeline_of(week: Week, file: BranchFile, released: [PlacedLine]) -> Timeline {
-  claim result.lines == released + duplicates.placed_lines(week, file)
+pub fn own_lines(week: Week, file: BranchFile, released: [PlacedLine]) -> OwnLines {
+  claim result.timeline.lines == released + duplicates.placed_lines(week, file)
+  claim identical(result.reversals, Sightings.of_reversals(file))
   claim if file_balances(file) {
     has_no_overlaps(file, released)
-      == every line in file_lines(file) { timeline.is_clear(line, result.lines) }
+      == every line in lines_of(file, :pay) { timeline.is_clear(line, result.timeline.lines) }
   }
 
-  proof duplicates.all_are_searched(file)
-  Timeline.of(released + duplicates.placed_lines(week, file))
+  proof duplicates.all_are_searched(file, :pay)
+  OwnLines {
+    // The released lines come first, so that they win a tie.
+    timeline: Timeline.of(released + duplicates.placed_lines(week, file)),
+    reversals: Sightings.of_reversals(file),
+  }
 }
 
 fn check(
@@ -190,17 +198,26 @@ fn check(
   set_aside: [Batch],
   sightings: Sightings,
   paid: Paid,
-  own: Timeline,
+  own: OwnLines,
 ) -> List<Finding> {
   claim result.is_empty()
-    == (file_balances(file) and duplicates.are_payable(file_lines(file), sightings, paid, own))
+    == (file_balances(file) and every batch in file.batches {
+      duplicates.are_acceptable(
+        balance.batch_lines(batch),
+        file.branch,
+        batch,
+        sightings,
+        paid,
+        own,
+      )
+    })
+
   claim is_whole_truth(result, file, set_aside, sightings, paid, own)
   claim result
     == balance.check_totals(file)
       + balance.check_set_aside(file, set_aside)
       + privacy.told_of_file(file, sightings, paid, own)
 
-  proof duplicates.all_are_searched(file)
   balance.check_totals(file)
     + balance.check_set_aside(file, set_aside)
     + duplicates.check_shifts(file, sightings, paid, own)
@@ -220,6 +237,6 @@ proof fn released_once(audited: [Audited], files: [BranchFile], paid: Paid, shif
 
   if audited.last() is some(last) {
     released_once(audited[..audited.size - 1], files, paid, shift)
-    duplicates.all_are_searched(last.file)
+    duplicates.all_are_searched(last.file, :pay)
   }
 }

@@ -33,6 +33,10 @@ pub spec fn file_lines(file: BranchFile) -> [Line] {
   file.batches.flat_map(batch => batch_lines(batch))
 }
 
+pub spec fn lines_of(file: BranchFile, kind: Kind) -> [Line] {
+  file.batches.flat_map(batch => if batch.kind == kind { batch_lines(batch) } else { [] })
+}
+
 spec fn signed(kind: Kind, amount: Int) -> Int {
   if kind is :reversal { -amount } else { amount }
 }

@@ -1,5 +1,6 @@
-// Finds the shifts that are on more than one line of a run, in any of its branches, or that
-// another run has paid, and the lines that overlap another of their own branch's.
+// Finds the shifts that are on more than one pay line of a run, in any of its branches, or that
+// another run has paid, and the pay lines that overlap another of their own branch's. Reversal
+// pages are passed to reversals.stet.
 //
 // Only pages that balance are searched. The others have to be sent again anyway, and a line that's
 // on one by mistake shouldn't cast doubt on a good page.
@@ -7,8 +8,9 @@ import ./balance { lines_in, page_balances }
 import ./findings { asks_for_page, Finding, PageProblem, Place, PlacedLine }
 import ./payments { Payment }
 import ./privacy
+import ./reversals
 import ./timeline { Timeline }
-import ./timesheet { Batch, BranchFile, BranchName, Line, Shift, Slot, Week }
+import ./timesheet { Batch, BranchFile, BranchName, Kind, Line, Shift, Slot, Week }
 
 pub spec fn times_in(lines: [Line], shift: Shift) -> Int {
   lines.count(line => line.shift == shift)
@@ -22,16 +24,22 @@ pub spec fn searched_in_batch(batch: Batch) -> [Line] {
   batch.slots.flat_map(slot => searched_on_page(slot))
 }
 
-pub spec fn searched_in(file: BranchFile) -> [Line] {
-  file.batches.flat_map(batch => searched_in_batch(batch))
+spec fn searched_of_kind(batch: Batch, kind: Kind) -> [Line] {
+  if batch.kind == kind { searched_in_batch(batch) } else { [] }
+}
+
+pub spec fn searched_in(file: BranchFile, kind: Kind) -> [Line] {
+  file.batches.flat_map(batch => searched_of_kind(batch, kind))
 }
 
 pub spec fn times_sent(files: [BranchFile], shift: Shift) -> Int {
-  files.sum(file => times_in(searched_in(file), shift))
+  files.sum(file => times_in(searched_in(file, :pay), shift))
 }
 
-pub proof fn all_are_searched(file: BranchFile) {
-  claim if balance.file_balances(file) { identical(searched_in(file), balance.file_lines(file)) }
+pub proof fn all_are_searched(file: BranchFile, kind: Kind) {
+  claim if balance.file_balances(file) {
+    identical(searched_in(file, kind), balance.lines_of(file, kind))
+  }
 
   if balance.file_balances(file) {
     prove every batch in file.batches {
@@ -42,13 +50,15 @@ pub proof fn all_are_searched(file: BranchFile) {
 
 // ## Where each shift is
 
-// The page at `place` balances, and has the shift.
+// The pay page at `place` balances, and has the shift.
 spec fn is_at(files: [BranchFile], place: Place, shift: Shift) -> Bool {
-  any file in files { is_in_file(file, place, shift) }
+  any file in files { is_in_file(file, :pay, place, shift) }
 }
 
-spec fn is_in_file(file: BranchFile, place: Place, shift: Shift) -> Bool {
-  any batch in file.batches { is_in_batch(file.branch, batch, place, shift) }
+spec fn is_in_file(file: BranchFile, kind: Kind, place: Place, shift: Shift) -> Bool {
+  any batch in file.batches {
+    batch.kind == kind and is_in_batch(file.branch, batch, place, shift)
+  }
 }
 
 spec fn is_in_batch(branch: BranchName, batch: Batch, place: Place, shift: Shift) -> Bool {
@@ -58,13 +68,17 @@ spec fn is_in_batch(branch: BranchName, batch: Batch, place: Place, shift: Shift
     and times_in(searched_on_page(batch.slots[place.page - 1]), shift) > 0
 }
 
-// The place of each searched line that's for this shift, in order.
+// The place of each searched pay line that's for this shift, in order.
 pub spec fn places_in(files: [BranchFile], shift: Shift) -> [Place] {
-  files.flat_map(file => places_in_file(file, shift))
+  files.flat_map(file => places_in_file(file, :pay, shift))
 }
 
-spec fn places_in_file(file: BranchFile, shift: Shift) -> [Place] {
-  file.batches.flat_map(batch => places_in_batch(file.branch, batch, shift))
+spec fn places_in_file(file: BranchFile, kind: Kind, shift: Shift) -> [Place] {
+  file.batches.flat_map(batch => places_of_kind(file.branch, batch, kind, shift))
+}
+
+spec fn places_of_kind(branch: BranchName, batch: Batch, kind: Kind, shift: Shift) -> [Place] {
+  if batch.kind == kind { places_in_batch(branch, batch, shift) } else { [] }
 }
 
 spec fn places_in_batch(branch: BranchName, batch: Batch, shift: Shift) -> [Place] {
@@ -81,12 +95,18 @@ proof fn places_are_true(files: [BranchFile], shift: Shift) {
   claim every place in places_in(files, shift) { is_at(files, place, shift) }
 
   prove every file in files {
-    every place in places_in_file(file, shift) { is_in_file(file, place, shift) }
+    every place in places_in_file(file, :pay, shift) { is_in_file(file, :pay, place, shift) }
   } by {
-    prove every batch in file.batches {
-      if places_in_batch(file.branch, batch, shift).has(place) {
-        is_in_batch(file.branch, batch, place, shift)
-      }
+    places_in_file_are_true(file, :pay, shift)
+  }
+}
+
+proof fn places_in_file_are_true(file: BranchFile, kind: Kind, shift: Shift) {
+  claim every place in places_in_file(file, kind, shift) { is_in_file(file, kind, place, shift) }
+
+  prove every batch in file.batches {
+    every place in places_in_batch(file.branch, batch, shift) {
+      is_in_batch(file.branch, batch, place, shift)
     }
   }
 }
@@ -100,6 +120,24 @@ pub spec fn Sightings.places_of(self, shift: Shift) -> [Place] {
 
 pub spec fn Sightings.count(self, shift: Shift) -> Int { @places_of(shift).size }
 
+// The shift is on two lines, and `other` has one. That's only `here` if the shift is nowhere else.
+pub spec fn Sightings.is_repeat(self, shift: Shift, here: Place, other: Place) -> Bool {
+  @count(shift) > 1
+    and @places_of(shift).has(other)
+    and (other != here or every place in @places_of(shift) { place == here })
+}
+
+// Returns where else a shift of the page that's `here` is.
+pub fn Sightings.other_place(self, shift: Shift, here: Place) -> Place? {
+  claim if result is some(other) { @is_repeat(shift, here, other) } else { @count(shift) <= 1 }
+  claim result == privacy.told_of_repeat(shift, here, self)
+
+  places = try @places.get(shift)
+  if places.size <= 1 { return none }
+  places.first_where(place => place != here) else here  // It may be twice on one page.
+}
+
+// These are of the whole run's pay lines.
 pub fn Sightings.of(files: [BranchFile]) -> Sightings {
   claim every shift: Shift { result.count(shift) == times_sent(files, shift) }
   claim every shift: Shift { result.places_of(shift) == places_in(files, shift) }
@@ -108,7 +146,7 @@ pub fn Sightings.of(files: [BranchFile]) -> Sightings {
   }
 
   var sightings = Sightings {}
-  for file in files { sightings.add_file(file) }
+  for file in files { sightings.add_file(file, :pay) }
 
   prove every shift: Shift {
     every place in places_in(files, shift) { is_at(files, place, shift) }
@@ -119,29 +157,45 @@ pub fn Sightings.of(files: [BranchFile]) -> Sightings {
   sightings
 }
 
-fn Sightings.add_file(edit self, file: BranchFile) {
+pub fn Sightings.of_reversals(file: BranchFile) -> Sightings {
   claim every shift: Shift {
-    @count(shift) == (old self).count(shift) + times_in(searched_in(file), shift)
+    result.count(shift) == times_in(searched_in(file, :reversal), shift)
   }
 
   claim every shift: Shift {
-    @places_of(shift) == (old self).places_of(shift) + places_in_file(file, shift)
+    every place in result.places_of(shift) { is_in_file(file, :reversal, place, shift) }
+  } by {
+    places_in_file_are_true(file, :reversal, shift)
+  }
+
+  var sightings = Sightings {}
+  sightings.add_file(file, :reversal)
+  sightings
+}
+
+fn Sightings.add_file(edit self, file: BranchFile, kind: Kind) {
+  claim every shift: Shift {
+    @count(shift) == (old self).count(shift) + times_in(searched_in(file, kind), shift)
+  }
+
+  claim every shift: Shift {
+    @places_of(shift) == (old self).places_of(shift) + places_in_file(file, kind, shift)
   }
 
   for index, batch in file.batches {
     invariant every shift: Shift {
       @places_of(shift)
         == (old self).places_of(shift)
-          + file.batches[..index].flat_map(done => places_in_batch(file.branch, done, shift))
+          + file.batches[..index].flat_map(done => places_of_kind(file.branch, done, kind, shift))
     }
 
     invariant every shift: Shift {
       @count(shift)
         == (old self).count(shift)
-          + times_in(file.batches[..index].flat_map(done => searched_in_batch(done)), shift)
+          + times_in(file.batches[..index].flat_map(done => searched_of_kind(done, kind)), shift)
     }
 
-    @add_batch(file.branch, batch)
+    if batch.kind == kind { @add_batch(file.branch, batch) }
   }
 }
 
@@ -184,15 +238,17 @@ fn lines_to_search(slot: Slot) -> [Line] {
   if balance.is_page_balanced(slot) { slot.lines() } else { [] }
 }
 
-// The file's searched lines, in the order of its batches and pages.
+// The file's searched pay lines, in the order of its batches and pages.
 pub fn placed_lines(week: Week, file: BranchFile) -> List<PlacedLine> {
-  claim result.map(each => each.line) == searched_in(file)
+  claim result.map(each => each.line) == searched_in(file, :pay)
   claim every each in result {
-    any batch in file.batches { is_placed_in(each, week, batch) }
+    any batch in file.batches { batch.kind is :pay and is_placed_in(each, week, batch) }
   }
 
   var placed = List<PlacedLine>()
-  for batch in file.batches { placed.append(placed_in_batch(week, batch)) }
+  for batch in file.batches {
+    if batch.kind is :pay { placed.append(placed_in_batch(week, batch)) }
+  }
 
   placed
 }
@@ -224,40 +280,55 @@ fn placed_in_batch(week: Week, batch: Batch) -> List<PlacedLine> {
 
 // ## The check
 
-// Of the shifts in this run, those that another has released.
+// The payments that stand for the shifts in this run.
 pub type Paid = Map<Shift, Payment>
 
-pub spec fn are_payable(lines: [Line], sightings: Sightings, paid: Paid, own: Timeline) -> Bool {
+// One branch's lines, which only its own are checked against.
+pub data OwnLines { timeline: Timeline, reversals: Sightings }
+
+pub spec fn are_payable(lines: [Line], sightings: Sightings, paid: Paid, own: OwnLines) -> Bool {
   every line in lines {
     sightings.count(line.shift) <= 1
       and not paid.has(line.shift)
-      and timeline.is_clear(line, own.lines)
+      and timeline.is_clear(line, own.timeline.lines)
   }
 }
 
-// The page that's `here` has the shift that's named, and so does the other place. That's only the
-// same page if the shift is nowhere else.
+// The lines are from that batch of that branch.
+pub spec fn are_acceptable(
+  lines: [Line],
+  branch: BranchName,
+  batch: Batch,
+  sightings: Sightings,
+  paid: Paid,
+  own: OwnLines,
+) -> Bool {
+  match batch.kind {
+    :pay => are_payable(lines, sightings, paid, own)
+    :reversal => reversals.are_reversible(lines, branch, batch.client, paid, own.reversals)
+  }
+}
+
+// The page that's `here` has the shift that's named, and so does the other place.
 spec fn is_true_of_lines(
   problem: PageProblem,
   lines: [Line],
   here: Place,
   sightings: Sightings,
   paid: Paid,
-  own: Timeline,
+  own: OwnLines,
 ) -> Bool {
   match problem {
     :paid(shift, week, place) => times_in(lines, shift) > 0
       and paid.get(shift) is some(payment)
       and payment.week == week
       and payment.place == place
-    :duplicate(shift, other) => times_in(lines, shift) > 0
-      and sightings.count(shift) > 1
-      and sightings.places_of(shift).has(other)
-      and (other != here or every place in sightings.places_of(shift) { place == here })
+    :duplicate(shift, other) =>
+      times_in(lines, shift) > 0 and sightings.is_repeat(shift, here, other)
     :overlaps(shift, other) => any line in lines {
-      line.shift == shift and timeline.is_first_overlap(other, line, own.lines)
+      line.shift == shift and timeline.is_first_overlap(other, line, own.timeline.lines)
     }
-    :missing | :off(_) | :differs(_) => false
+    :missing | :off(_) | :differs(_) | :unpaid(_) => false
   }
 }
 
@@ -267,20 +338,17 @@ spec fn is_true_of_batch(
   batch: Batch,
   sightings: Sightings,
   paid: Paid,
-  own: Timeline,
+  own: OwnLines,
 ) -> Bool {
   :page(named, page, problem) = finding else return false
+  if named != batch.number or not 1 <= page <= batch.slots.size { return false }
+
   here = Place { branch, batch: named, page }
-  named == batch.number
-    and 1 <= page <= batch.slots.size
-    and is_true_of_lines(
-      problem,
-      searched_on_page(batch.slots[page - 1]),
-      here,
-      sightings,
-      paid,
-      own,
-    )
+  lines = searched_on_page(batch.slots[page - 1])
+  match batch.kind {
+    :pay => is_true_of_lines(problem, lines, here, sightings, paid, own)
+    :reversal => reversals.is_true_of_lines(problem, lines, here, batch.client, paid, own.reversals)
+  }
 }
 
 pub spec fn is_true_repeat(
@@ -288,7 +356,7 @@ pub spec fn is_true_repeat(
   file: BranchFile,
   sightings: Sightings,
   paid: Paid,
-  own: Timeline,
+  own: OwnLines,
 ) -> Bool {
   any batch in file.batches {
     is_true_of_batch(finding, file.branch, batch, sightings, paid, own)
@@ -297,13 +365,14 @@ pub spec fn is_true_repeat(
 
 spec fn asks_for_repeats_in(
   found: [Finding],
+  branch: BranchName,
   batch: Batch,
   sightings: Sightings,
   paid: Paid,
-  own: Timeline,
+  own: OwnLines,
 ) -> Bool {
   every index, slot in batch.slots {
-    are_payable(searched_on_page(slot), sightings, paid, own)
+    are_acceptable(searched_on_page(slot), branch, batch, sightings, paid, own)
       or asks_for_page(found, batch.number, index + 1)
   }
 }
@@ -313,9 +382,11 @@ pub spec fn asks_for_every_repeat(
   file: BranchFile,
   sightings: Sightings,
   paid: Paid,
-  own: Timeline,
+  own: OwnLines,
 ) -> Bool {
-  every batch in file.batches { asks_for_repeats_in(found, batch, sightings, paid, own) }
+  every batch in file.batches {
+    asks_for_repeats_in(found, file.branch, batch, sightings, paid, own)
+  }
 }
 
 // Returns the first paid or repeated shift of the page that's `here`, or else its first overlap.
@@ -324,7 +395,7 @@ fn page_problem(
   here: Place,
   sightings: Sightings,
   paid: Paid,
-  own: Timeline,
+  own: OwnLines,
 ) -> PageProblem? {
   claim (result is none) == are_payable(lines, sightings, paid, own)
   claim if result is some(problem) { is_true_of_lines(problem, lines, here, sightings, paid, own) }
@@ -335,14 +406,13 @@ fn page_problem(
       return :paid(line.shift, payment.week, payment.place)
     }
 
-    if sightings.places.get(line.shift) is some(places) and places.size > 1 {
-      other = places.first_where(place => place != here) else here  // It may be twice on one page.
+    if sightings.other_place(line.shift, here) is some(other) {
       return :duplicate(line.shift, other)
     }
   }
 
   for line in lines {
-    if own.first_overlap(line) is some(other) { return :overlaps(line.shift, other) }
+    if own.timeline.first_overlap(line) is some(other) { return :overlaps(line.shift, other) }
   }
 
   none
@@ -353,22 +423,27 @@ fn check_batch(
   batch: Batch,
   sightings: Sightings,
   paid: Paid,
-  own: Timeline,
+  own: OwnLines,
 ) -> List<Finding> {
-  claim result.is_empty() == are_payable(searched_in_batch(batch), sightings, paid, own)
+  claim result.is_empty()
+    == are_acceptable(searched_in_batch(batch), branch, batch, sightings, paid, own)
   claim every finding in result {
     is_true_of_batch(finding, branch, batch, sightings, paid, own)
   }
 
-  claim asks_for_repeats_in(result, batch, sightings, paid, own)
+  claim asks_for_repeats_in(result, branch, batch, sightings, paid, own)
   claim result == privacy.told_of_batch(branch, batch, sightings, paid, own)
 
   var found = List<Finding>()
   for index, slot in batch.slots {
     here = Place { branch, batch: batch.number, page: index + 1 }
-    if page_problem(lines_to_search(slot), here, sightings, paid, own) is some(problem) {
-      found.push(:page(batch.number, index + 1, problem))
+    lines = lines_to_search(slot)
+    first_problem = match batch.kind {
+      :pay => page_problem(lines, here, sightings, paid, own)
+      :reversal => reversals.page_problem(lines, here, batch.client, paid, own.reversals)
     }
+
+    if first_problem is some(problem) { found.push(:page(batch.number, index + 1, problem)) }
   }
 
   found
@@ -380,9 +455,12 @@ pub fn check_shifts(
   file: BranchFile,
   sightings: Sightings,
   paid: Paid,
-  own: Timeline,
+  own: OwnLines,
 ) -> List<Finding> {
-  claim result.is_empty() == are_payable(searched_in(file), sightings, paid, own)
+  claim result.is_empty() == every batch in file.batches {
+    are_acceptable(searched_in_batch(batch), file.branch, batch, sightings, paid, own)
+  }
+
   claim every finding in result { is_true_repeat(finding, file, sightings, paid, own) }
   claim asks_for_every_repeat(result, file, sightings, paid, own)
   claim result == privacy.told_of_file(file, sightings, paid, own)

@@ -15,6 +15,7 @@ pub type PageProblem =
   | duplicate(Shift, Place)      // This shift of its is at that place too.
   | paid(Shift, Week, Place)     // Another run has released this shift, from that place.
   | overlaps(Shift, PlacedLine)  // This shift of its shares some time with that line.
+  | unpaid(Shift)                // Its reversal of this shift matches no payment that stands.
 
 pub type Finding =
   | page(batch: BatchNumber, number: Int, problem: PageProblem)

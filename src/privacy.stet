@@ -1,10 +1,13 @@
 // Proves what the audit's report to a branch can give away about the others. None of this runs.
 import ./audit { Audited }
 import ./balance { file_lines }
-import ./duplicates { places_in, searched_in, searched_in_batch, searched_on_page, Paid, Sightings }
+import ./duplicates {
+  places_in, searched_in, searched_in_batch, searched_on_page, OwnLines, Paid, Sightings,
+}
 import ./findings { Finding, PageProblem, Place, PlacedLine }
+import ./reversals { is_payment_for }
 import ./timeline { Timeline }
-import ./timesheet { Batch, BranchFile, BranchName, Line, Shift, Week }
+import ./timesheet { Batch, BranchFile, BranchName, Code, Line, Shift, Week }
 
 // **Privacy.** Take any two runs in which a branch sent the same file, and has the same released
 // lines of its own. The rest of them may differ in any way, as long as each of that file's shifts
@@ -47,7 +50,7 @@ pub proof fn only_shared_shifts_show(
       paid,
       Sightings.of(other.map(each => each.file)),
       other_paid,
-      audit.timeline_of(week, one[at].file, released[at]),
+      audit.own_lines(week, one[at].file, released[at]),
     )
   }
 }
@@ -65,9 +68,13 @@ spec fn is_paid_alike(shift: Shift, paid: Paid, other: Paid) -> Bool {
 
 spec fn told_of_shift(shift: Shift, here: Place, sightings: Sightings, paid: Paid) -> PageProblem? {
   if paid.get(shift) is some(payment) { return :paid(shift, payment.week, payment.place) }
+  :duplicate(shift, try told_of_repeat(shift, here, sightings))
+}
+
+pub spec fn told_of_repeat(shift: Shift, here: Place, sightings: Sightings) -> Place? {
   places = sightings.places_of(shift)
   if places.size <= 1 { return none }
-  :duplicate(shift, places.first_where(place => place != here) else here)
+  places.first_where(place => place != here) else here
 }
 
 spec fn told_of_overlap(lines: [Line], own: Timeline) -> PageProblem? {
@@ -80,11 +87,30 @@ pub spec fn told_of_lines(
   here: Place,
   sightings: Sightings,
   paid: Paid,
-  own: Timeline,
+  own: OwnLines,
 ) -> PageProblem? {
   first = lines.first_where(line => paid.has(line.shift) or sightings.count(line.shift) > 1)
-    else return told_of_overlap(lines, own)
+    else return told_of_overlap(lines, own.timeline)
   told_of_shift(first.shift, here, sightings, paid)
+}
+
+pub spec fn told_of_reversals(
+  lines: [Line],
+  here: Place,
+  client: Code,
+  paid: Paid,
+  sent: Sightings,
+) -> PageProblem? {
+  first = try lines.first_where(line => {
+    not is_payment_for(paid.get(line.shift), here.branch, client, line)
+      or sent.count(line.shift) > 1
+  })
+
+  if not is_payment_for(paid.get(first.shift), here.branch, client, first) {
+    return :unpaid(first.shift)
+  }
+
+  :duplicate(first.shift, try told_of_repeat(first.shift, here, sent))
 }
 
 pub spec fn told_of_page(
@@ -93,13 +119,17 @@ pub spec fn told_of_page(
   index: Int,
   sightings: Sightings,
   paid: Paid,
-  own: Timeline,
+  own: OwnLines,
 ) -> [Finding] {
   if not 0 <= index < batch.slots.size { return [] }
   here = Place { branch, batch: batch.number, page: index + 1 }
-  problem =
-    told_of_lines(searched_on_page(batch.slots[index]), here, sightings, paid, own) else return []
-  [:page(batch.number, index + 1, problem)]
+  lines = searched_on_page(batch.slots[index])
+  told = match batch.kind {
+    :pay => told_of_lines(lines, here, sightings, paid, own)
+    :reversal => told_of_reversals(lines, here, batch.client, paid, own.reversals)
+  }
+
+  if told is some(problem) { [:page(batch.number, index + 1, problem)] } else { [] }
 }
 
 pub spec fn told_of_batch(
@@ -107,7 +137,7 @@ pub spec fn told_of_batch(
   batch: Batch,
   sightings: Sightings,
   paid: Paid,
-  own: Timeline,
+  own: OwnLines,
 ) -> [Finding] {
   range_list(0, batch.slots.size)
     .flat_map(index => told_of_page(branch, batch, index, sightings, paid, own))
@@ -117,7 +147,7 @@ pub spec fn told_of_file(
   file: BranchFile,
   sightings: Sightings,
   paid: Paid,
-  own: Timeline,
+  own: OwnLines,
 ) -> [Finding] {
   file.batches.flat_map(batch => told_of_batch(file.branch, batch, sightings, paid, own))
 }
@@ -126,7 +156,7 @@ pub spec fn told_of_file(
 
 proof fn searched_lines_were_sent(counted: BranchFile, sent: BranchFile) {
   require every batch in counted.batches { sent.batches.has(batch) }
-  claim every line in searched_in(counted) { file_lines(sent).has(line) }
+  claim every line in searched_in(counted, :pay) { file_lines(sent).has(line) }
 
   prove every batch in counted.batches {
     every line in searched_in_batch(batch) { balance.batch_lines(batch).has(line) }
@@ -145,9 +175,9 @@ proof fn file_is_told_alike(
   a_paid: Paid,
   b: Sightings,
   b_paid: Paid,
-  own: Timeline,
+  own: OwnLines,
 ) {
-  require look_alike(searched_in(file), a, a_paid, b, b_paid)
+  require look_alike(searched_in(file, :pay), a, a_paid, b, b_paid)
   claim told_of_file(file, a, a_paid, own) == told_of_file(file, b, b_paid, own)
 
   prove every batch in file.batches {
@@ -165,7 +195,7 @@ proof fn batch_is_told_alike(
   a_paid: Paid,
   b: Sightings,
   b_paid: Paid,
-  own: Timeline,
+  own: OwnLines,
 ) {
   require look_alike(searched_in_batch(batch), a, a_paid, b, b_paid)
   claim told_of_batch(branch, batch, a, a_paid, own) == told_of_batch(branch, batch, b, b_paid, own)
@@ -193,7 +223,7 @@ proof fn lines_are_told_alike(
   a_paid: Paid,
   b: Sightings,
   b_paid: Paid,
-  own: Timeline,
+  own: OwnLines,
 ) {
   require look_alike(lines, a, a_paid, b, b_paid)
   claim told_of_lines(lines, here, a, a_paid, own) == told_of_lines(lines, here, b, b_paid, own)

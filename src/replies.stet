@@ -75,6 +75,7 @@ fn describe_problem(problem: PageProblem) -> Text {
     :paid(shift, week, place) => "paid {shift_text(shift)} {week} {place_text(place)}"
     :overlaps(shift, PlacedLine { line, week, batch, page }) =>
       "overlaps {shift_text(shift)} {start_text(line.shift)} {week} {batch} {page}"
+    :unpaid(shift) => "unpaid {shift_text(shift)}"
   }
 }
 

@@ -73,3 +73,64 @@ test "a reversal's cover is refused as a pay batch's is" {
   expect send(edit state, north, cover.replace("\n1 8 12000", "\n1 -8 -12000")) == "ERR bad_line 1"
   expect send(edit state, north, "BRANCH {second} 1 -1 -8 -12000") == "ERR bad_arguments"
 }
+
+// ## What may be reversed
+
+const unpaid = "SEND PAGE 1 1 unpaid W1 2027-01-04 09:00"
+
+test "a reversal with other cents, hours, client or branch gets the same request" {
+  var state = after_payday()
+  (branch, batch) = each(
+    ("north", reversal(1, "W1 2027-01-04 09:00 8 11999")),
+    ("north", reversal(1, "W1 2027-01-04 09:00 7 12000")),
+    ("north", Written { ..reversal(1, old_line), client: "BOLT" }),
+    ("south", reversal(1, old_line)),
+  )
+
+  send_all(edit state, :branch(branch), written_file([batch], second))
+  expect status(edit state, branch, second) == ["OK unbalanced", unpaid]
+}
+
+test "a reversal batch can be resent, but a line that's in it twice is a duplicate" {
+  var state = after_payday()
+  send_all(edit state, north, written_file([reversal(7, old_line), reversal(9, old_line)], second))
+  send_all(edit state, north, ["BRANCH {second} 1 1 -8 -12000"])
+  expect status(edit state, "north", second) == ["OK balanced", "RESENT 7 AS 9"]
+
+  twice = Written { number: 9, is_reversal: true, pages: [[old_line], [old_line]] }
+  send_all(edit state, north, written_file([twice], second) + ["BRANCH {second} 1 2 -16 -24000"])
+  expect status(edit state, "north", second) == [
+    "OK unbalanced",
+    "RESENT 7 AS 9",
+    "SEND PAGE 9 1 duplicate W1 2027-01-04 09:00 north 9 2",
+    "SEND PAGE 9 2 duplicate W1 2027-01-04 09:00 north 9 1",
+  ]
+}
+
+test "a reversal that matches nothing is unpaid, and still makes a duplicate of one that matches" {
+  var state = after_payday()
+  send_all(edit state, north, written_file([reversal(1, new_line), reversal(2, old_line)], second))
+  send_all(edit state, north, ["REVERSE {second} 1 BOLT 1 7.5 11250\n1 7.5 11250\nEND"])
+  expect status(edit state, "north", second)
+    == ["OK unbalanced", unpaid, "SEND PAGE 2 1 duplicate W1 2027-01-04 09:00 north 1 1"]
+}
+
+test "a batch's latest cover sets its kind" {
+  var state = after_payday()
+  send_all(edit state, north, one_page_file([old_line], second) + ["BRANCH {second} 1 1 -8 -12000"])
+  expect status(edit state, "north", second) == [
+    "OK unbalanced",
+    "SEND BRANCH off 0 0 16.00 24000",
+    "SEND PAGE 1 1 paid W1 2027-01-04 09:00 2027-01-10 north 1 1",
+  ]
+
+  send_all(edit state, north, ["REVERSE {second} 1 ACME 1 8 12000\n1 8 12000\nEND"])
+  expect status(edit state, "north", second) == ["OK balanced"]
+}
+
+test "another branch can't hold a reversal back, with a line of either kind" {
+  var state = after_payday()
+  send_all(edit state, north, written_file([reversal(1, old_line)], second))
+  send_all(edit state, south, written_file([each(pay(1, old_line), reversal(1, old_line))], second))
+  expect status(edit state, "north", second) == ["OK balanced"]
+}

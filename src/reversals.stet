@@ -1,0 +1,84 @@
+// Matches a branch's reversal lines with the payments that stand.
+import ./balance { batch_lines, lines_of }
+import ./duplicates { times_in, Paid, Sightings }
+import ./findings { PageProblem, Place }
+import ./payments { Payment }
+import ./privacy
+import ./timesheet { BranchFile, BranchName, Code, Line }
+
+pub spec fn is_payment_for(found: Payment?, branch: BranchName, client: Code, line: Line) -> Bool {
+  found is some(payment)
+    and payment.place.branch == branch
+    and payment.client == client
+    and payment.line == line
+}
+
+// Each of the file's reversal lines matches a payment, and no two match the same one.
+pub spec fn are_in_order(file: BranchFile, paid: Paid) -> Bool {
+  every batch in file.batches {
+    if batch.kind is :reversal {
+      every line in batch_lines(batch) {
+        is_payment_for(paid.get(line.shift), file.branch, batch.client, line)
+          and times_in(lines_of(file, :reversal), line.shift) <= 1
+      }
+    }
+  }
+}
+
+// Here and below, `sent` has the branch's own reversal lines.
+pub spec fn are_reversible(
+  lines: [Line],
+  branch: BranchName,
+  client: Code,
+  paid: Paid,
+  sent: Sightings,
+) -> Bool {
+  every line in lines {
+    is_payment_for(paid.get(line.shift), branch, client, line) and sent.count(line.shift) <= 1
+  }
+}
+
+pub spec fn is_true_of_lines(
+  problem: PageProblem,
+  lines: [Line],
+  here: Place,
+  client: Code,
+  paid: Paid,
+  sent: Sightings,
+) -> Bool {
+  match problem {
+    :unpaid(shift) => any line in lines {
+      line.shift == shift and not is_payment_for(paid.get(shift), here.branch, client, line)
+    }
+    :duplicate(shift, other) => times_in(lines, shift) > 0 and sent.is_repeat(shift, here, other)
+    :missing | :off(_) | :differs(_) | :paid(_, _, _) | :overlaps(_, _) => false
+  }
+}
+
+fn has_match(line: Line, branch: BranchName, client: Code, paid: Paid) -> Bool {
+  claim result == is_payment_for(paid.get(line.shift), branch, client, line)
+
+  payment = paid.get(line.shift) else return false
+  payment.place.branch == branch and payment.client == client and payment.line == line
+}
+
+// Returns the first unmatched or repeated line of the page that's `here`. An `unpaid` gives no
+// reason, so that a branch can't use it to guess another's hours, pay or client.
+pub fn page_problem(
+  lines: [Line],
+  here: Place,
+  client: Code,
+  paid: Paid,
+  sent: Sightings,
+) -> PageProblem? {
+  claim (result is none) == are_reversible(lines, here.branch, client, paid, sent)
+  claim if result is some(problem) { is_true_of_lines(problem, lines, here, client, paid, sent) }
+  claim result == privacy.told_of_reversals(lines, here, client, paid, sent)
+
+  for line in lines {
+    if not has_match(line, here.branch, client, paid) { return :unpaid(line.shift) }
+    if sent.other_place(line.shift, here) is some(other) { return :duplicate(line.shift, other) }
+  }
+
+  none
+}
