@@ -178,7 +178,7 @@ pub fn audit(
 }
 
 pub fn own_lines(week: Week, file: BranchFile, released: [PlacedLine]) -> OwnLines {
-  claim result.timeline.lines == released + duplicates.placed_lines(week, file)
+  claim result.timeline.lines == released + duplicates.placed_lines(week, file, :pay)
   claim identical(result.reversals, Sightings.of_reversals(file))
   claim if file_balances(file) {
     has_no_overlaps(file, released)
@@ -188,7 +188,7 @@ pub fn own_lines(week: Week, file: BranchFile, released: [PlacedLine]) -> OwnLin
   proof duplicates.all_are_searched(file, :pay)
   OwnLines {
     // The released lines come first, so that they win a tie.
-    timeline: Timeline.of(released + duplicates.placed_lines(week, file)),
+    timeline: Timeline.of(released + duplicates.placed_lines(week, file, :pay)),
     reversals: Sightings.of_reversals(file),
   }
 }

@@ -1,4 +1,5 @@
-// Closes a run: saves each branch's verdict, and the payments of those that are released.
+// Closes a run: saves each branch's verdict, and the reversals and payments of those that are
+// released.
 part of state
 
 // Each of the file's lines is its shift's payment, which names the page that it came from.
@@ -50,6 +51,7 @@ pub fn State.cut_off(edit self, week: Week) {
 
   if @is_closed(week) { return }
   all = @audit_run(week)
+  @take_back_all(week, all)  // This comes first, to make room for the corrections.
   spec before = self
   prove every shift: Shift {
     if audit.times_released(all, shift) > 0 { @payments.row(shift) is none }

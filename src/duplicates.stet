@@ -238,16 +238,16 @@ fn lines_to_search(slot: Slot) -> [Line] {
   if balance.is_page_balanced(slot) { slot.lines() } else { [] }
 }
 
-// The file's searched pay lines, in the order of its batches and pages.
-pub fn placed_lines(week: Week, file: BranchFile) -> List<PlacedLine> {
-  claim result.map(each => each.line) == searched_in(file, :pay)
+// The file's searched lines of one kind, in the order of its batches and pages.
+pub fn placed_lines(week: Week, file: BranchFile, kind: Kind) -> List<PlacedLine> {
+  claim result.map(each => each.line) == searched_in(file, kind)
   claim every each in result {
-    any batch in file.batches { batch.kind is :pay and is_placed_in(each, week, batch) }
+    any batch in file.batches { batch.kind == kind and is_placed_in(each, week, batch) }
   }
 
   var placed = List<PlacedLine>()
   for batch in file.batches {
-    if batch.kind is :pay { placed.append(placed_in_batch(week, batch)) }
+    if batch.kind == kind { placed.append(placed_in_batch(week, batch)) }
   }
 
   placed

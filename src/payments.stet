@@ -1,9 +1,20 @@
-// What a release pays.
-import ./balance { batch_lines, file_lines, lines_in }
+// What a release pays, and what it takes back.
+import ./balance { batch_lines, lines_in, lines_of }
 import ./findings { Place, PlacedLine }
-import ./timesheet { Batch, BranchFile, BranchName, Code, Line, Week }
+import ./timesheet { Batch, BatchNumber, BranchFile, BranchName, Code, Line, Shift, Week }
 
 pub data Payment { week: Week, place: Place, client: Code, line: Line }
+
+// A run pays a shift at most once.
+pub type PaymentId = (Week, Shift)
+
+// A payment that was taken back, with the run and the page of its branch's line that did so.
+pub data Reversal { week: Week, batch: BatchNumber, page: Int, payment: Payment }
+
+// All that a run released for a branch. A later cutoff may have reversed some of the payments.
+pub data Release { payments: List<Payment>, reversals: List<Reversal> }
+
+pub fn Payment.id(self) -> PaymentId { (@week, @line.shift) }
 
 pub fn Payment.placed_line(self) -> PlacedLine {
   PlacedLine { line: @line, week: @week, batch: @place.batch, page: @place.page }
@@ -11,7 +22,9 @@ pub fn Payment.placed_line(self) -> PlacedLine {
 
 // The payment names the run, the client and the page that its line is on.
 pub spec fn is_from(payment: Payment, week: Week, file: BranchFile) -> Bool {
-  any batch in file.batches { is_from_batch(payment, week, file.branch, batch) }
+  any batch in file.batches {
+    batch.kind is :pay and is_from_batch(payment, week, file.branch, batch)
+  }
 }
 
 spec fn is_from_batch(payment: Payment, week: Week, branch: BranchName, batch: Batch) -> Bool {
@@ -25,11 +38,13 @@ spec fn is_from_batch(payment: Payment, week: Week, branch: BranchName, batch: B
 
 pub fn for_file(week: Week, file: BranchFile) -> List<Payment> {
   // **Releases.** A release pays the lines that were checked, unchanged, and no others.
-  claim result.map(payment => payment.line) == file_lines(file)
+  claim result.map(payment => payment.line) == lines_of(file, :pay)
   claim every payment in result { is_from(payment, week, file) }
 
   var payments = List<Payment>()
-  for batch in file.batches { payments.append(for_batch(week, file.branch, batch)) }
+  for batch in file.batches {
+    if batch.kind is :pay { payments.append(for_batch(week, file.branch, batch)) }
+  }
 
   payments
 }

@@ -1,7 +1,7 @@
 // Writes the replies that have more than one line. Each begins with OK and ends with END.
 import ./audit { Report }
 import ./findings { Finding, PageProblem, Place, PlacedLine }
-import ./payments { Payment }
+import ./payments { Payment, Release, Reversal }
 import ./timesheet { BranchName, Kind, Shift }
 import ./totals { Totals }
 
@@ -46,15 +46,28 @@ pub fn cutoff(verdicts: [(BranchName, Report)]) -> Text {
   "OK {totals.sum(released)}\n{listing}END"
 }
 
-pub fn lines(released: [Payment]) -> Text {
-  var reply = "OK {timesheet.count(released.map(payment => payment.line))}\n"
-  for payment in released {
-    Payment { place, client, line, .. } = payment
-    source = "{client} {place.batch} {place.page}"
-    reply.add("LINE {shift_text(line.shift)} {line.hours} {line.cents} {source}\n")
-  }
+pub fn lines(release: Release) -> Text {
+  // The sort is stable, so a shift's reversal stays before its new payment.
+  var rows = release.reversals.map(each => (each.payment.line.shift, reversal_text(each)))
+  rows.append(release.payments.map(each => (each.line.shift, payment_text(each))))
+  rows.sort_with((a, b) => a.0 < b.0)
 
+  paid = timesheet.count(release.payments.map(each => each.line))
+  taken_back = timesheet.count(release.reversals.map(each => each.payment.line))
+  var reply = "OK {paid.plus(Kind.reversal.net(taken_back))}\n"
+  for (_, text) in rows { reply.add("{text}\n") }
   reply + "END"
+}
+
+fn payment_text(payment: Payment) -> Text {
+  Payment { place, client, line, .. } = payment
+  "LINE {shift_text(line.shift)} {line.hours} {line.cents} {client} {place.batch} {place.page}"
+}
+
+fn reversal_text(reversal: Reversal) -> Text {
+  Payment { week, client, line, .. } = reversal.payment
+  source = "{client} {reversal.batch} {reversal.page}"
+  "REVERSAL {shift_text(line.shift)} {-line.hours} {-line.cents} {source} {week}"
 }
 
 fn describe(finding: Finding) -> Text {

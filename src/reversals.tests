@@ -134,3 +134,57 @@ test "another branch can't hold a reversal back, with a line of either kind" {
   send_all(edit state, south, written_file([each(pay(1, old_line), reversal(1, old_line))], second))
   expect status(edit state, "north", second) == ["OK balanced"]
 }
+
+// ## Releasing
+
+fn release(edit state: State, batches: [Written], run: Str) {
+  send_all(edit state, north, written_file(batches, run))
+  expect send(edit state, :payroll, "CUTOFF {run}").contains("RELEASED north")
+}
+
+fn answers(edit state: State, closed_run: Str) -> List<Text> {
+  ["LINES {closed_run} north", "STATUS {closed_run} north", "CUTOFF {closed_run}"].map(
+    request => send(edit state, :payroll, request)
+  )
+}
+
+test "of two open runs that reverse a payment, the first to close takes it back" {
+  var state = after_payday()
+  for run in [second, third] {
+    send_all(edit state, north, written_file([reversal(1, old_line)], run))
+  }
+
+  for run in [second, third] { expect status(edit state, "north", run) == ["OK balanced"] }
+  expect send(edit state, :payroll, "CUTOFF {third}").starts_with("OK 1 -8.00 -12000\n")
+  expect status(edit state, "north", second) == ["OK unbalanced", unpaid]
+}
+
+test "another branch can be paid for a reversed shift, but only after that cutoff" {
+  var state = after_payday()
+  line = "W1 2027-01-04 09:00 8 13000"
+  send_all(edit state, north, written_file([reversal(1, old_line)], second))
+  send_all(edit state, south, one_page_file([line], second))
+  expect send(edit state, :payroll, "CUTOFF {second}") == """
+    OK 1 -8.00 -12000
+    RELEASED north 1 -8.00 -12000
+    HELD south 1 8.00 13000
+    WHY south PAGE 1 1 paid W1 2027-01-04 09:00 2027-01-10 north 1 1
+    END
+    """
+
+  send_all(edit state, south, one_page_file([line], third))
+  expect send(edit state, :payroll, "CUTOFF {third}").contains("RELEASED south 1 8.00 13000")
+}
+
+test "a run's answers stay the same once some of its pay is reversed, and zero gets no sign" {
+  var state = after_payday()
+  nothing = "B 2027-01-11 09:00 0 0"
+  lines: List<Text> = ["C 2027-01-11 09:00 1 1", nothing, "A 2027-01-11 09:00 1 1"]
+  release(edit state, [Written { pages: [lines] }], second)
+  before = answers(edit state, second)
+
+  release(edit state, [reversal(4, nothing)], third)
+  expect answers(edit state, second) == before
+  expect send(edit state, north, "LINES {third} north")
+    == "OK 1 0.00 0\nREVERSAL B 2027-01-11 09:00 0.00 0 ACME 4 1 2027-01-17\nEND"
+}

@@ -1,5 +1,5 @@
 // The stored data, and how it's read. The parts have the changes to it, and their rules.
-part cutoff, earlier_lines, gathering, receiving, store_rules
+part cutoff, earlier_lines, gathering, receiving, store_rules, taking_back
 
 import time
 import server/saved_state
@@ -8,7 +8,7 @@ import ./audit { Audited, Report }
 import ./balance { file_balances, file_lines }
 import ./duplicates { times_in, times_sent, Paid }
 import ./findings { PlacedLine }
-import ./payments { Payment }
+import ./payments { Payment, PaymentId, Release, Reversal }
 import ./protocol { Section }
 import ./quota { Usage }
 import ./rejection { Rejection }
@@ -39,6 +39,18 @@ PaymentIndexes is store.Indexes<Shift, Payment> {
   }
 }
 
+data ReversalIndexes {
+  release: store.Index<(Week, BranchName)>,
+  payment_release: store.Index<(Week, BranchName)>,
+}
+
+ReversalIndexes is store.Indexes<PaymentId, Reversal> {
+  fn add_keys(edit self, _id: PaymentId, reversal: Reversal) {
+    @release.add((reversal.week, reversal.payment.place.branch))
+    @payment_release.add((reversal.payment.week, reversal.payment.place.branch))
+  }
+}
+
 // A section is stored under its number, so a new copy replaces the old one and isn't added to it.
 pub type State {
   runs: store.Table<Week, Run> = store.Table(),
@@ -46,8 +58,11 @@ pub type State {
   covers: store.Table<BatchKey, SavedCover> = store.Table(),
   pages: store.Table<(Week, BranchName, BatchNumber, PageNumber), Page> = store.Table(),
 
-  // What every run has released. It has no room for a second payment of a shift.
+  // The payments that stand. There's no room for a second one of a shift.
   payments: store.Table<Shift, Payment, store.InMemory, PaymentIndexes> = store.Table(),
+
+  // Each of the other payments is in its reversal. There's no room for a second one of a payment.
+  reversals: store.Table<PaymentId, Reversal, store.InMemory, ReversalIndexes> = store.Table(),
   arrivals: Int = 0,
 }
 
@@ -130,8 +145,18 @@ pub fn State.verdicts(self, week: Week) -> List<(BranchName, Report)> {
   })
 }
 
-// Returns what the run pays a branch's workers, in order of worker, date and start.
-pub fn State.released(self, week: Week, branch: BranchName) -> List<Payment> {
+// The payment was released, whether or not it still stands.
+spec fn State.has_payment(self, payment: Payment) -> Bool {
+  any shift: Shift { @payments.row(shift) == payment } or any id: PaymentId {
+    @reversals.row(id) is some(reversal) and reversal.payment == payment
+  }
+}
+
+spec fn State.has_reversal(self, reversal: Reversal) -> Bool {
+  any id: PaymentId { @reversals.row(id) == reversal }
+}
+
+pub fn State.released(self, week: Week, branch: BranchName) -> Release {
   // A refusal depends only on the run and on this branch's verdict.
   claim if not @runs.has(week) {
     fails Rejection.no_such_run
@@ -143,34 +168,40 @@ pub fn State.released(self, week: Week, branch: BranchName) -> List<Payment> {
     fails Rejection.no_such_branch
   }
 
-  // **Lines.** These are all of the branch's payments in the run, and no others.
+  // **Lines.** These are all of the branch's payments and reversals in the run, and no others.
   claim if succeeds {
-    @has_closed(week)
-      and every payment in result { payment.week == week and payment.place.branch == branch }
-  }
-
-  claim if succeeds {
-    every payment in result {
-      any shift: Shift { @payments.row(shift) == payment }
+    @has_closed(week) and every payment: Payment {
+      result.payments.has(payment)
+        == (@has_payment(payment) and payment.week == week and payment.place.branch == branch)
     }
   }
 
   claim if succeeds {
-    every shift: Shift {
-      if @payments.row(shift) is some(payment)
-          and payment.week == week
-          and payment.place.branch == branch {
-        result.has(payment)
-      }
+    every reversal: Reversal {
+      result.reversals.has(reversal)
+        == (@has_reversal(reversal)
+          and reversal.week == week
+          and reversal.payment.place.branch == branch)
     }
   }
 
   claim if succeeds {
-    result.size == @payments.rows_with(it => it.release, (week, branch)).size()
+    result.payments.size
+      == @payments.rows_with(it => it.release, (week, branch)).size()
+        + @reversals.rows_with(it => it.payment_release, (week, branch)).size()
+  }
+
+  claim if succeeds {
+    result.reversals.size == @reversals.rows_with(it => it.release, (week, branch)).size()
   }
 
   if not @is_closed(week) or not @report(week, branch).is_clean() { fail Rejection.not_released }
-  @payments.all_with_key(it => it.release, (week, branch)).values()
+  standing = @payments.all_with_key(it => it.release, (week, branch)).values()
+  reversed_since = @reversals.all_with_key(it => it.payment_release, (week, branch)).values()
+  Release {
+    payments: standing + reversed_since.map(reversal => reversal.payment),
+    reversals: @reversals.all_with_key(it => it.release, (week, branch)).values(),
+  }
 }
 
 // ## Auditing

@@ -166,6 +166,66 @@ test "usage follows what's stored, as sections are added, replaced and dropped" 
   }
 }
 
+// ## Reversals
+
+const next_week = time.Date { year: 2027, month: 1, day: 17 }
+
+// North has been paid, and the next run would take that back.
+fn before_reversal() -> State {
+  var state = before_cutoff()
+  state.cut_off(week)
+  state.open_run(next_week, ["north"])
+  for section in [
+    Section.header(BranchHeader {
+      batches: 1,
+      declared: Totals { lines: 1, hours: -8, cents: -100 },
+    }),
+    :cover(1, Cover { client: "ACME", declared, listed: [declared], kind: :reversal }),
+    :page(1, 1, page),
+  ] {
+    state.receive(next_week, "north", section)
+  }
+
+  state
+}
+
+fn is_allowed_at_reversal(make_edit: fn(edit State)) -> Bool {
+  is_allowed(before_reversal(), state => {
+    state.cut_off(next_week)
+    make_edit(edit state)
+  })
+}
+
+test "a reversal has to be declared, and to take back the payment that stood" {
+  payment = before_reversal().payments.get(shift) else panic("north was released")
+  expect is_allowed_at_reversal(_ => {})
+  expect not is_allowed_at_reversal(state => state.payments.insert(shift, payment))
+  expect not is_allowed_at_reversal(state => state.reversals.remove(payment.id()))
+
+  right = Reversal { week: next_week, batch: 1, page: 1, payment }
+  for wrong in [
+    Reversal { ..right, page: 2 },
+    Reversal { ..right, week },
+    Reversal { ..right, payment: Payment { ..payment, client: "OTHER" } },
+  ] {
+    expect not is_allowed_at_reversal(state => state.reversals.put(payment.id(), wrong))
+  }
+
+  expect not is_allowed(before_reversal(), state => {
+    state.payments.remove(shift)
+    state.reversals.insert(payment.id(), right)
+  })
+}
+
+test "a released reversal can't be changed or removed" {
+  var closed = before_reversal()
+  closed.cut_off(next_week)
+  expect not is_allowed(closed, state => state.reversals.remove((week, shift)))
+  expect not is_allowed(closed, state => {
+    _ = state.reversals.update((week, shift), reversal => { reversal.batch = 2 })
+  })
+}
+
 // ## Payments that were already stored
 
 const day_before = time.Date { year: 2027, month: 1, day: 9 }

@@ -4,22 +4,44 @@ part of state
 pub State is saved_state.Stored {
   // This runs after every change, and nothing is saved if a rule is broken.
   fn rules(before: State, after: State, edit tx: saved_state.Tx) {
-    payments_are_final = after.payments.all_old_rows(before.payments, _ => false)
-    kept_payments = tx.keeps_rule("a payment is never changed or removed", payments_are_final)
+    payments_are_final = after.reversals.all_old_rows(before.reversals, _ => false)
+      and after.payments.all_old_rows(before.payments, payment => {
+        after.reversals.read(payment.id(), reversal => reversal.payment == payment) == true
+      })
+
+    kept_payments = tx.keeps_rule(
+      "a payment only moves into its reversal, and neither is ever changed or removed",
+      payments_are_final,
+    )
     proved require kept_payments
 
+    reversals_take_back = after.reversals.all_changes(before.reversals, (id, _, reversal) => {
+      reversal is some(now)
+        and now.payment.id() == id
+        and before.payments.get(id.1) == now.payment
+        and after.payments.get(id.1) != now.payment
+    })
+
+    tx.guard_rule("a reversal takes back a payment that stood", reversals_take_back)
+
     // Counting them covers a branch that's held, and one whose own row didn't change.
-    payments_are_counted = after.payments.totals_match(
-      before.payments,
-      key: payment => (payment.week, payment.place.branch),
-      amount: _ => 1,
-      totals: after.submissions,
-      totals_before: before.submissions,
-      total: submission => submission.released_header()?.declared.lines else 0,
+    lines_are_counted = after.submissions.all_changes(
+      before.submissions,
+      (key, _, _) => after.has_declared_lines(key),
     )
+      and after.payments.all_new_values(
+        before.payments,
+        payment => (payment.week, payment.place.branch),
+        key => after.has_declared_lines(key),
+      )
+      and after.reversals.all_new_values(
+        before.reversals,
+        reversal => (reversal.week, reversal.payment.place.branch),
+        key => after.has_declared_lines(key),
+      )
     tx.guard_rule(
-      "a branch is paid as many lines as it declared if it's released, or else none",
-      payments_are_counted,
+      "a branch has as many payments and reversals as it declared if it's released, or else none",
+      lines_are_counted,
     )
 
     releases_add_up = after.submissions.all_changes(before.submissions, (key, _, submission) => {
@@ -126,7 +148,18 @@ spec fn State.backs(self, payment: Payment) -> Bool {
     and balance.adds_up(page.lines, saved.cover.listed[number - 1])
 }
 
-// Adds up a released branch's stored payments, and compares them with its stored sections. This
+// ## Adding up a release
+
+fn State.has_declared_lines(self, key: (Week, BranchName)) -> Bool {
+  stored = @payments.count_by(it => it.release, key)
+    + @reversals.count_by(it => it.payment_release, key)
+    + @reversals.count_by(it => it.release, key)
+  declared =
+    @submissions.read(key, submission => submission.released_header()?.declared.lines else 0)
+  stored == (declared else 0)
+}
+
+// Compares a released branch's stored payments and reversals with its stored sections. This
 // shares none of the audit's code, so that it's a second opinion.
 fn State.release_adds_up(self, key: (Week, BranchName), submission: Submission) -> Bool {
   report = submission.verdict else return true
@@ -143,6 +176,7 @@ fn State.release_adds_up(self, key: (Week, BranchName), submission: Submission) 
   in_branch == header.declared and report.batches.size == header.batches
 }
 
+// A reversal's hours and cents are negative here.
 type PaidByPage = Map<(BatchNumber, Int), Totals>
 
 fn State.paid_by_page(self, key: (Week, BranchName)) -> PaidByPage {
@@ -158,22 +192,33 @@ fn State.paid_by_page(self, key: (Week, BranchName)) -> PaidByPage {
     total = total.plus(amount)
   }
 
+  for row in @reversals.all_with_key(it => it.release, key) {
+    (page, amount) = row.read(reversal => {
+      Line { hours, cents, .. } = reversal.payment.line
+      ((reversal.batch, reversal.page), Totals { lines: 1, hours: -hours, cents: -cents })
+    })
+
+    edit total = paid.get_or_insert(page, Totals {})
+    total = total.plus(amount)
+  }
+
   paid
 }
 
-// Returns none unless the payments match each of the batch's pages, and its cover.
+// Returns none unless what was released matches each of the batch's pages, and its cover.
 fn State.paid_in_batch(self, batch: BatchKey, paid: PaidByPage) -> Totals? {
   saved = try @covers.get(batch)
+  kind = saved.cover.kind
   var in_batch = Totals {}
   for index, listed in saved.cover.listed {
     on_page = paid.get((batch.2, index + 1)) else Totals {}
     declared =
       try @pages.read((batch.0, batch.1, batch.2, PageNumber(index + 1)), page => page.declared)
-    if on_page != declared or on_page != listed { return none }
+    if on_page != kind.net(declared) or on_page != kind.net(listed) { return none }
     in_batch = in_batch.plus(on_page)
   }
 
-  if in_batch == saved.cover.declared { in_batch } else { none }
+  if in_batch == kind.net(saved.cover.declared) { in_batch } else { none }
 }
 
 fn Submission.released_header(self) -> BranchHeader? {
