@@ -4,7 +4,7 @@ import ./duplicates { times_in, times_sent, OwnLines, Paid, Sightings }
 import ./findings { Finding, PlacedLine }
 import ./privacy
 import ./resends { Resend }
-import ./reversals
+import ./reversals { matched_lines, reverses }
 import ./timeline { Timeline }
 import ./timesheet { Batch, BatchNumber, BranchFile, Code, Kind, Line, Shift, Week }
 import ./totals { Totals }
@@ -69,20 +69,22 @@ pub spec fn times_released(audited: [Audited], shift: Shift) -> Int {
 }
 
 // The file balances, its reversals match, and no shift that it pays is repeated among `files` or
-// has been paid.
+// has a payment that it doesn't reverse.
 spec fn is_in_order(file: BranchFile, files: [BranchFile], paid: Paid) -> Bool {
   file_balances(file)
     and reversals.are_in_order(file, paid)
     and every line in lines_of(file, :pay) {
-      times_sent(files, line.shift) <= 1 and not paid.has(line.shift)
+      times_sent(files, line.shift) <= 1
+        and (not paid.has(line.shift) or reverses(file, line.shift))
     }
 }
 
-// None of the file's pay lines overlaps another, or one of `released`.
+// None of the file's pay lines overlaps another, or one of `released` that it doesn't reverse.
 pub spec fn has_no_overlaps(file: BranchFile, released: [PlacedLine]) -> Bool {
   every line in lines_of(file, :pay) {
-    timeline.is_clear(line, released)
-      and every other in lines_of(file, :pay) { not timeline.overlap(line, other) }
+    every other in released {
+      reverses(file, other.line.shift) or not timeline.overlap(line, other.line)
+    } and every other in lines_of(file, :pay) { not timeline.overlap(line, other) }
   }
 }
 
@@ -128,13 +130,13 @@ pub fn audit(
   // **Requests.** A branch is asked for exactly the sections that are wrong, and told why.
   claim every index, each in result {
     sightings = Sightings.of(result.map(other => other.file))
-    own = own_lines(week, each.file, released[index])
+    own = own_lines(week, each.file, released[index], matched_lines(each.file, paid))
     is_whole_truth(each.findings, each.file, each.set_aside, sightings, paid, own)
   }
 
   // privacy.stet builds on this.
   claim every index, each in result {
-    own = own_lines(week, each.file, released[index])
+    own = own_lines(week, each.file, released[index], matched_lines(each.file, paid))
     each.findings
       == balance.check_totals(each.file)
         + balance.check_set_aside(each.file, each.set_aside)
@@ -158,7 +160,7 @@ pub fn audit(
   sightings = Sightings.of(files)
   audited = List.filled_by(sent.size, index => {
     each = counted[index]
-    own = own_lines(week, each.file, released[index])
+    own = own_lines(week, each.file, released[index], matched_lines(each.file, paid))
     Audited {
       file: each.file,
       set_aside: each.set_aside,
@@ -177,19 +179,31 @@ pub fn audit(
   audited
 }
 
-pub fn own_lines(week: Week, file: BranchFile, released: [PlacedLine]) -> OwnLines {
-  claim result.timeline.lines == released + duplicates.placed_lines(week, file, :pay)
+// The payments for the reversal lines in `matched` are treated as gone.
+pub fn own_lines(
+  week: Week,
+  file: BranchFile,
+  released: [PlacedLine],
+  matched: [Line],
+) -> OwnLines {
+  claim every shift: Shift { result.freed.has(shift) == (times_in(matched, shift) > 0) }
+  claim result.timeline.lines
+    == released.filter(each => not result.freed.has(each.line.shift))
+      + duplicates.placed_lines(week, file, :pay)
   claim identical(result.reversals, Sightings.of_reversals(file))
-  claim if file_balances(file) {
+  claim if file_balances(file) and matched == lines_of(file, :reversal) {
     has_no_overlaps(file, released)
       == every line in lines_of(file, :pay) { timeline.is_clear(line, result.timeline.lines) }
   }
 
   proof duplicates.all_are_searched(file, :pay)
+  freed = Set.of(matched.map(line => line.shift))
+  standing = released.filter(each => not freed.has(each.line.shift))
   OwnLines {
     // The released lines come first, so that they win a tie.
-    timeline: Timeline.of(released + duplicates.placed_lines(week, file, :pay)),
+    timeline: Timeline.of(standing + duplicates.placed_lines(week, file, :pay)),
     reversals: Sightings.of_reversals(file),
+    freed,
   }
 }
 

@@ -24,7 +24,7 @@ pub spec fn searched_in_batch(batch: Batch) -> [Line] {
   batch.slots.flat_map(slot => searched_on_page(slot))
 }
 
-spec fn searched_of_kind(batch: Batch, kind: Kind) -> [Line] {
+pub spec fn searched_of_kind(batch: Batch, kind: Kind) -> [Line] {
   if batch.kind == kind { searched_in_batch(batch) } else { [] }
 }
 
@@ -232,7 +232,7 @@ fn Sightings.add_lines(edit self, lines: [Line], place: Place) {
   for line in lines { @places.get_or_insert(line.shift, []).push(place) }
 }
 
-fn lines_to_search(slot: Slot) -> [Line] {
+pub fn lines_to_search(slot: Slot) -> [Line] {
   claim result == searched_on_page(slot)
 
   if balance.is_page_balanced(slot) { slot.lines() } else { [] }
@@ -284,12 +284,20 @@ fn placed_in_batch(week: Week, batch: Batch) -> List<PlacedLine> {
 pub type Paid = Map<Shift, Payment>
 
 // One branch's lines, which only its own are checked against.
-pub data OwnLines { timeline: Timeline, reversals: Sightings }
+pub data OwnLines {
+  timeline: Timeline,
+  reversals: Sightings,
+  freed: Set<Shift>,  // Its reversal lines match these shifts' payments.
+}
+
+pub spec fn is_still_paid(shift: Shift, paid: Paid, own: OwnLines) -> Bool {
+  paid.has(shift) and not own.freed.has(shift)
+}
 
 pub spec fn are_payable(lines: [Line], sightings: Sightings, paid: Paid, own: OwnLines) -> Bool {
   every line in lines {
     sightings.count(line.shift) <= 1
-      and not paid.has(line.shift)
+      and not is_still_paid(line.shift, paid, own)
       and timeline.is_clear(line, own.timeline.lines)
   }
 }
@@ -320,6 +328,7 @@ spec fn is_true_of_lines(
 ) -> Bool {
   match problem {
     :paid(shift, week, place) => times_in(lines, shift) > 0
+      and not own.freed.has(shift)
       and paid.get(shift) is some(payment)
       and payment.week == week
       and payment.place == place
@@ -402,7 +411,7 @@ fn page_problem(
   claim result == privacy.told_of_lines(lines, here, sightings, paid, own)
 
   for line in lines {
-    if paid.get(line.shift) is some(payment) {
+    if paid.get(line.shift) is some(payment) and not own.freed.has(line.shift) {
       return :paid(line.shift, payment.week, payment.place)
     }
 

@@ -1,7 +1,7 @@
 // These tests run the real main on a simulated network, disk and clock.
 import tasks
 import server/scenarios { checkpoint, close, power_loss, set_disk_fault, start, write_bytes }
-import ./samples { batch, header, one_page_file, page, week }
+import ./samples { batch, header, one_page_file, page, week, written_file, Written }
 
 with scenarios
 
@@ -350,5 +350,93 @@ test "whatever fails, a cutoff happens whole or not at all, and a retry pays not
     expect lines == north_lines or (lines == "ERR not_released" and not reply.starts_with("OK"))
     expect send("after", "CUTOFF {week}") == north_released
     expect send("after", "LINES {week} north") == north_lines
+  })
+}
+
+// ## Corrections
+
+const next_week = "2027-01-17"
+const old_line = "W1 2027-01-04 09:00 8 12000"
+
+const corrected_lines = """
+  OK 2 -0.50 -750
+  REVERSAL W1 2027-01-04 09:00 -8.00 -12000 ACME 1 1 2027-01-10
+  LINE W1 2027-01-04 09:00 7.50 11250 ACME 2 1
+  END
+  """
+
+fn pay_old_line() {
+  send_all("payroll", ["OPEN {week}"])
+  send_all("north", one_page_file([old_line]))
+  expect send("payroll", "CUTOFF {week}").contains("RELEASED north 1 8.00 12000")
+}
+
+fn open_with_correction(run: Str) {
+  send_all("payroll", ["OPEN {run}"])
+  send_all(
+    "north",
+    written_file(
+      [
+        Written { is_reversal: true, pages: [[old_line]] },
+        Written { number: 2, pages: [["W1 2027-01-04 09:00 7.5 11250"]] },
+      ],
+      run,
+    ),
+  )
+}
+
+fn releases_correction(cutoff: Str) -> Bool {
+  cutoff.starts_with("OK 2 -0.50 -750\nRELEASED north 2 -0.50 -750\n")
+}
+
+fn first_run_answers(connection: Str) -> List<Text> {
+  ["LINES {week} north", "STATUS {week} north", "CUTOFF {week}"].map(
+    request => send(connection, request)
+  )
+}
+
+test "a correction survives a restart, and the run that it corrects answers as before" {
+  with_server(() => {
+    pay_old_line()
+    before = first_run_answers("payroll")
+    open_with_correction(next_week)
+    expect send("north", "STATUS {next_week} north")
+      == "OK balanced\nREVERSE 1 ACME 1 8.00 12000\nBATCH 2 ACME 1 7.50 11250\nEND"
+    expect releases_correction(send("payroll", "CUTOFF {next_week}"))
+
+    restart()
+    expect send("north", "LINES {next_week} north") == corrected_lines
+    expect first_run_answers("payroll") == before
+  })
+}
+
+test "of two runs that have the same correction and close at once, only one releases it" {
+  with_server(() => {
+    pay_old_line()
+    runs: List<Text> = [next_week, "2027-01-24"]
+    for run in runs {
+      open_with_correction(run)
+      log_in(run, "payroll")
+    }
+
+    replies = simulate(only: [], () => tasks.map(runs, run => send(run, "CUTOFF {run}")))
+    expect replies.count(reply => releases_correction(reply)) == 1
+    expect replies.count(reply => reply.contains("WHY north PAGE 1 1 unpaid W1")) == 1
+  })
+}
+
+test "whatever fails, a correction is released whole or not at all, and only once" {
+  with_server(() => {
+    pay_old_line()
+    before = first_run_answers("payroll")
+    open_with_correction(next_week)
+    reply = simulate(() => send("payroll", "CUTOFF {next_week}"))
+
+    log_in("after", "payroll")
+    lines = send("after", "LINES {next_week} north")
+    expect lines == corrected_lines or (lines == "ERR not_released" and not reply.starts_with("OK"))
+    expect releases_correction(send("after", "CUTOFF {next_week}"))
+    expect send("after", "LINES {next_week} north") == corrected_lines
+    expect first_run_answers("after") == before
   })
 }

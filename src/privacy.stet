@@ -50,7 +50,12 @@ pub proof fn only_shared_shifts_show(
       paid,
       Sightings.of(other.map(each => each.file)),
       other_paid,
-      audit.own_lines(week, one[at].file, released[at]),
+      audit.own_lines(
+        week,
+        one[at].file,
+        released[at],
+        reversals.matched_lines(one[at].file, paid),
+      ),
     )
   }
 }

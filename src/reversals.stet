@@ -4,13 +4,17 @@ import ./duplicates { times_in, Paid, Sightings }
 import ./findings { PageProblem, Place }
 import ./payments { Payment }
 import ./privacy
-import ./timesheet { BranchFile, BranchName, Code, Line }
+import ./timesheet { Batch, BranchFile, BranchName, Code, Line, Shift }
 
 pub spec fn is_payment_for(found: Payment?, branch: BranchName, client: Code, line: Line) -> Bool {
   found is some(payment)
     and payment.place.branch == branch
     and payment.client == client
     and payment.line == line
+}
+
+pub spec fn reverses(file: BranchFile, shift: Shift) -> Bool {
+  times_in(lines_of(file, :reversal), shift) > 0
 }
 
 // Each of the file's reversal lines matches a payment, and no two match the same one.
@@ -81,4 +85,35 @@ pub fn page_problem(
   }
 
   none
+}
+
+// ## What a correction replaces
+
+pub spec fn matched_in(file: BranchFile, paid: Paid) -> [Line] {
+  file.batches.flat_map(batch => matched_in_batch(file.branch, batch, paid))
+}
+
+pub spec fn matched_in_batch(branch: BranchName, batch: Batch, paid: Paid) -> [Line] {
+  duplicates.searched_of_kind(batch, :reversal)
+    .filter(line => is_payment_for(paid.get(line.shift), branch, batch.client, line))
+}
+
+// Returns the file's searched reversal lines that match a payment.
+pub fn matched_lines(file: BranchFile, paid: Paid) -> List<Line> {
+  claim result == matched_in(file, paid)
+
+  var matched = List<Line>()
+  for batch in file.batches { matched.append(match_batch(file.branch, batch, paid)) }
+
+  matched
+}
+
+fn match_batch(branch: BranchName, batch: Batch, paid: Paid) -> List<Line> {
+  claim result == matched_in_batch(branch, batch, paid)
+
+  if batch.kind is :pay { return [] }
+  var lines = List<Line>()
+  for slot in batch.slots { lines.extend(duplicates.lines_to_search(slot)) }
+
+  lines.filter(line => has_match(line, branch, batch.client, paid))
 }

@@ -188,3 +188,57 @@ test "a run's answers stay the same once some of its pay is reversed, and zero g
   expect send(edit state, north, "LINES {third} north")
     == "OK 1 0.00 0\nREVERSAL B 2027-01-11 09:00 0.00 0 ACME 4 1 2027-01-17\nEND"
 }
+
+// ## Correcting
+
+fn correction() -> List<Written> { [reversal(1, old_line), pay(2, new_line)] }
+
+test "a correction can't be released twice, and its own payment can be reversed in turn" {
+  var state = after_payday()
+  release(edit state, correction(), second)
+  send_all(edit state, north, written_file(correction(), third))
+  expect status(edit state, "north", third)
+    == ["OK unbalanced", unpaid, "SEND PAGE 2 1 paid W1 2027-01-04 09:00 2027-01-17 north 2 1"]
+
+  send_all(edit state, north, ["DROP {third} 2"])
+  release(edit state, [reversal(1, new_line)], third)
+  expect send(edit state, north, "LINES {third} north")
+    == "OK 1 -7.50 -11250\nREVERSAL W1 2027-01-04 09:00 -7.50 -11250 ACME 1 1 2027-01-17\nEND"
+}
+
+test "a reversal frees its time only while its page balances, and a held branch reverses nothing" {
+  var state = after_payday()
+  file = [pay(1, "W1 2027-01-04 09:15 7.75 12400"), reversal(2, old_line)]
+  send_all(edit state, north, written_file(file, second) + ["BRANCH {second} 2 2 -0.25 400"])
+  expect status(edit state, "north", second) == ["OK balanced"]
+
+  send_all(edit state, north, ["PAGE {second} 2 1 1 8 12000\nW1 2027-01-04 09:00 8 12001\nEND"])
+  expect send(edit state, :payroll, "CUTOFF {second}") == """
+    OK 0 0.00 0
+    HELD north 2 -0.25 399
+    WHY north PAGE 2 1 off 0 0.00 1
+    WHY north PAGE 1 1 overlaps W1 2027-01-04 09:15 2027-01-04 09:00 2027-01-10 1 1
+    RELEASED south 0 0.00 0
+    END
+    """
+
+  release(edit state, file, third)
+}
+
+test "a reversal line that matches frees its shift, though another on its page doesn't" {
+  var state = after_payday()
+  both = Written { is_reversal: true, pages: [["W2 2027-01-04 09:00 1 1", old_line]] }
+  send_all(edit state, north, written_file([both, pay(2, new_line)], second))
+  expect status(edit state, "north", second)
+    == ["OK unbalanced", "SEND PAGE 1 1 unpaid W2 2027-01-04 09:00"]
+}
+
+test "a corrected shift that another branch also sends holds both" {
+  var state = after_payday()
+  send_all(edit state, north, written_file(correction(), second))
+  send_all(edit state, south, one_page_file([new_line], second))
+  expect status(edit state, "north", second)
+    == ["OK unbalanced", "SEND PAGE 2 1 duplicate W1 2027-01-04 09:00 south 1 1"]
+  expect status(edit state, "south", second)
+    == ["OK unbalanced", "SEND PAGE 1 1 paid W1 2027-01-04 09:00 2027-01-10 north 1 1"]
+}
