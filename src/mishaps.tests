@@ -27,7 +27,7 @@ fn declare(edit state: State, file: [BatchFates]) {
   var covers = List<model.Sums>()
   for index, pages in file {
     listed = List.filled_by(pages.size, page => sheet(index + 1, page + 1).declared)
-    send(edit state, :cover(index + 1, "ACME", add_up(listed), listed))
+    send(edit state, :cover(index + 1, :pay, "ACME", add_up(listed), listed))
     covers.push(add_up(listed))
   }
 

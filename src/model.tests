@@ -8,13 +8,20 @@ pub data Sums { lines: Int = 0, hours: Hours = 0, cents: Int = 0 }
 // `shift` is the worker, the date and the start, as they're sent.
 pub data Entry { shift: Text, hours: Hours, cents: Int }
 pub data Sheet { declared: Sums, entries: List<Entry> }
-pub data Header { batches: Int, declared: Sums }
+
+// `reversal_lines` isn't sent. It says how many of the declared lines were subtracted.
+pub data Header { batches: Int, declared: Sums, reversal_lines: Int = 0 }
+
+pub table Kind | word: Str | sign: Int {
+  pay          | "BATCH"   | 1
+  reversal     | "REVERSE" | -1
+}
 
 // Each request is for one week's run.
 pub type Request =
   | open
   | header(Header)
-  | cover(batch: Int, client: Text, declared: Sums, listed: List<Sums>)
+  | cover(batch: Int, kind: Kind, client: Text, declared: Sums, listed: List<Sums>)
   | page(batch: Int, number: Int, sheet: Sheet)
   | drop(batch: Int)
   | status(branch: Text)
@@ -39,6 +46,10 @@ pub fn add_up(parts: [Sums]) -> Sums {
 
 pub fn sums_of(entries: [Entry]) -> Sums {
   add_up(entries.map(entry => Sums { lines: 1, hours: entry.hours, cents: entry.cents }))
+}
+
+pub fn Kind.net(self, sums: Sums) -> Sums {
+  Sums { ..sums, hours: sums.hours * @sign, cents: sums.cents * @sign }
 }
 
 fn gap(added_up: Sums, declared: Sums) -> Text { added_up.plus(declared, times: -1).words() }
@@ -66,6 +77,7 @@ fn share_time(a: Entry, b: Entry) -> Bool {
 
 pub data Batch {
   number: Int,
+  kind: Kind,
   client: Text,
   declared: Sums,
   listed: List<Sums>,
@@ -78,8 +90,8 @@ pub data File { header: Header? = none, batches: List<Batch> = [] }
 fn File.receive(edit self, request: Request) -> Text {
   match request {
     :header(header) => @header = header
-    :cover(number, client, declared, listed) => {
-      var batch = Batch { number, client, declared, listed }
+    :cover(number, kind, client, declared, listed) => {
+      var batch = Batch { number, kind, client, declared, listed }
       if @position(number) is some(at) {
         batch.sheets = @batches[at].sheets
         batch.sheets.retain((page, _) => page <= listed.size)
@@ -112,7 +124,8 @@ fn File.resent_as(self, index: Int) -> Int? {
   batch = @batches[index]
   if batch.entries().is_empty() { return none }
   @batches[index + 1..].last_where(later => {
-    later.client == batch.client
+    later.kind == batch.kind
+      and later.client == batch.client
       and batch.entries().all(entry => later.entries().any(each => each.shift == entry.shift))
   })?.number
 }
@@ -130,7 +143,7 @@ pub fn File.counted(self) -> List<Batch> {
 fn File.mismatches(self) -> List<Text> {
   var asked = @counted().flat_map(batch => batch.mismatches())
   header = @header else return asked + ["BRANCH missing"]
-  covers = add_up(@counted().map(batch => batch.declared))
+  covers = add_up(@counted().map(batch => batch.kind.net(batch.declared)))
   if @counted().size != header.batches or covers != header.declared {
     asked.push("BRANCH off {@counted().size - header.batches} {gap(covers, header.declared)}")
   }
@@ -170,7 +183,7 @@ fn Batch.mismatches(self) -> List<Text> {
 }
 
 // A line of a page that balances, in a batch that counts. `page` is "batch page".
-data Placed { entry: Entry, branch: Text, client: Text, page: Text }
+pub data Placed { entry: Entry, kind: Kind, branch: Text, client: Text, page: Text }
 
 fn File.placed(self, branch: Str) -> List<Placed> {
   var placed = List<Placed>()
@@ -181,6 +194,7 @@ fn File.placed(self, branch: Str) -> List<Placed> {
       for entry in sheet.entries {
         placed.push(Placed {
           entry,
+          kind: batch.kind,
           branch,
           client: batch.client,
           page: "{batch.number} {index + 1}",
@@ -197,7 +211,12 @@ fn File.placed(self, branch: Str) -> List<Placed> {
 // `verdicts` has what each branch was asked for, as of the cutoff.
 data Run { files: Map<Text, File> = Map(), verdicts: Map<Text, List<Text>>? = none }
 
-data Payment { week: Text, line: Placed }
+pub data Payment { week: Text, line: Placed, reversed_in: Text? = none }
+
+fn Placed.matches(self, payment: Payment) -> Bool {
+  @kind is :reversal
+    and (@branch, @client, @entry) == (payment.line.branch, payment.line.client, payment.line.entry)
+}
 
 // A run expects `branches` from when it's opened.
 pub data Model { branches: List<Text>, runs: Map<Text, Run> = Map(), paid: List<Payment> = [] }
@@ -212,7 +231,7 @@ pub fn Model.reply(edit self, caller: Str, week: Str, request: Request) -> Text 
   is_allowed = match request {
     :open | :cutoff => caller == "payroll"
     :status(branch) | :lines(branch) => caller == "payroll" or caller == branch
-    :header(_) | :cover(_, _, _, _) | :page(_, _, _) | :drop(_) => caller != "payroll"
+    :header(_) | :cover(_, _, _, _, _) | :page(_, _, _) | :drop(_) => caller != "payroll"
   }
 
   if not is_allowed { return "ERR forbidden" }
@@ -222,7 +241,8 @@ pub fn Model.reply(edit self, caller: Str, week: Str, request: Request) -> Text 
     :status(branch) => @status(week, branch)
     :cutoff => @cut_off(week)
     :lines(branch) => @lines(week, branch)
-    :header(_) | :cover(_, _, _, _) | :page(_, _, _) | :drop(_) => @receive(week, caller, request)
+    :header(_) | :cover(_, _, _, _, _) | :page(_, _, _) | :drop(_) =>
+      @receive(week, caller, request)
   }
 }
 
@@ -249,31 +269,50 @@ fn Model.asked(self, week: Str, branch: Str) -> List<Text> {
   if @runs[week].verdicts is some(verdicts) { return verdicts[branch] }
 
   var asked = @file(week, branch).mismatches()
-  whole_run = @names(week).flat_map(name => @file(week, name).placed(name))
-  for page, lines in @file(week, branch).placed(branch).group_by(line => line.page) {
-    problems = lines.filter_map(line => @shift_problem(line, whole_run))
-      + lines.filter_map(line => @overlap(week, line, whole_run))
+  whole_run =
+    @names(week).flat_map(name => @file(week, name).placed(name)).filter(line => line.kind is :pay)
+  own = @file(week, branch).placed(branch)
+  reversals = own.filter(line => line.kind is :reversal)
+  standing = @paid.filter(payment => payment.reversed_in is none)
+  left = standing.filter(payment => not reversals.any(line => line.matches(payment)))
+  for page, lines in own.group_by(line => line.page) {
+    problems = match lines[0].kind {
+      :reversal => lines.filter_map(line => reversal_problem(line, standing, reversals))
+      :pay => lines.filter_map(line => shift_problem(line, left, whole_run))
+        + lines.filter_map(line => overlap(week, line, left, whole_run))
+    }
+
     if problems.first() is some(problem) { asked.push("PAGE {page} {problem}") }
   }
 
   asked
 }
 
-fn Model.shift_problem(self, line: Placed, whole_run: [Placed]) -> Text? {
+fn reversal_problem(line: Placed, paid: [Payment], reversals: [Placed]) -> Text? {
+  if not paid.any(payment => line.matches(payment)) { return "unpaid {line.entry.shift}" }
+  duplicate(line, reversals)
+}
+
+fn shift_problem(line: Placed, paid: [Payment], whole_run: [Placed]) -> Text? {
   shift = line.entry.shift
-  if @paid.first_where(payment => payment.line.entry.shift == shift) is some(payment) {
+  if paid.first_where(payment => payment.line.entry.shift == shift) is some(payment) {
     return "paid {shift} {payment.week} {payment.line.branch} {payment.line.page}"
   }
 
-  copies = whole_run.filter(each => each.entry.shift == shift)
+  duplicate(line, whole_run)
+}
+
+fn duplicate(line: Placed, among: [Placed]) -> Text? {
+  shift = line.entry.shift
+  copies = among.filter(each => each.entry.shift == shift)
   if copies.size == 1 { return none }
   other = copies.first_where(each => each.branch != line.branch or each.page != line.page) else line
   "duplicate {shift} {other.branch} {other.page}"
 }
 
-fn Model.overlap(self, week: Str, line: Placed, whole_run: [Placed]) -> Text? {
+fn overlap(week: Str, line: Placed, paid: [Payment], whole_run: [Placed]) -> Text? {
   in_run = whole_run.filter(each => each != line).map(each => Payment { week, line: each })
-  others = (@paid + in_run).filter(each => {
+  others = (paid + in_run).filter(each => {
     each.line.branch == line.branch and share_time(each.line.entry, line.entry)
   })
 
@@ -287,7 +326,7 @@ fn Model.status(self, week: Str, branch: Str) -> Text {
   (good, bad) = if @is_closed(week) { ("released", "held") } else { ("balanced", "unbalanced") }
   var reply = "OK {if asked.is_empty() { good } else { bad }}\n"
   for batch in file.counted() {
-    reply.add("BATCH {batch.number} {batch.client} {batch.declared.words()}\n")
+    reply.add("{batch.kind.word} {batch.number} {batch.client} {batch.declared.words()}\n")
   }
 
   for index, batch in file.batches {
@@ -303,22 +342,30 @@ fn Model.cut_off(edit self, week: Str) -> Text {
     verdicts = Map.of(@names(week), branch => (copy branch, @asked(week, branch)))
     for branch, asked in verdicts {
       if not asked.is_empty() { continue }
-      @paid.append(@file(week, branch).placed(branch).map(line => Payment { week, line }))
+      lines = @file(week, branch).placed(branch)
+      for edit payment in @paid {
+        if payment.reversed_in is none and lines.any(line => line.matches(payment)) {
+          payment.reversed_in = week
+        }
+      }
+
+      @paid.append(lines.filter(line => line.kind is :pay).map(line => Payment { week, line }))
     }
 
     @runs[week].verdicts = verdicts
   }
 
-  var listing = ""
+  var listing = "", released = Sums {}
   for branch in @names(week) {
     asked = @asked(week, branch)
-    sums = sums_of(@file(week, branch).counted().flat_map(batch => batch.entries()))
+    batches = @file(week, branch).counted()
+    sums = add_up(batches.map(batch => batch.kind.net(sums_of(batch.entries()))))
+    if asked.is_empty() { released = released.plus(sums) }
     listing.add("{if asked.is_empty() { "RELEASED" } else { "HELD" }} {branch} {sums.words()}\n")
     for section in asked { listing.add("WHY {branch} {section}\n") }
   }
 
-  released = @paid.filter(payment => payment.week == week).map(payment => payment.line.entry)
-  "OK {sums_of(released).words()}\n{listing}END"
+  "OK {released.words()}\n{listing}END"
 }
 
 fn Model.lines(self, week: Str, branch: Str) -> Text {
@@ -326,10 +373,16 @@ fn Model.lines(self, week: Str, branch: Str) -> Text {
   if not @runs[week].files.has(branch) { return "ERR no_such_branch" }
   if not @asked(week, branch).is_empty() { return "ERR not_released" }
 
-  lines = @file(week, branch).placed(branch).sorted_by(line => line.entry.shift[..])
-  var reply = "OK {sums_of(lines.map(line => line.entry)).words()}\n"
-  for Placed { entry, client, page, .. } in lines {
-    reply.add("LINE {entry.shift} {entry.hours} {entry.cents} {client} {page}\n")
+  lines =
+    @file(week, branch).placed(branch).sorted_by(line => (line.entry.shift[..], line.kind.sign))
+  var reply = "OK {add_up(lines.map(line => line.kind.net(sums_of([line.entry])))).words()}\n"
+  for line in lines {
+    Sums { hours, cents, .. } = line.kind.net(sums_of([line.entry]))
+    words = "{line.entry.shift} {hours} {cents} {line.client} {line.page}"
+    reversed = @paid.first_where(payment => payment.reversed_in == week and line.matches(payment))
+    reply.add(
+      if reversed is some(payment) { "REVERSAL {words} {payment.week}\n" } else { "LINE {words}\n" }
+    )
   }
 
   reply + "END"

@@ -12,21 +12,23 @@ fn Disguise.entry(self, entry: Entry) -> Entry {
   Entry { ..entry, hours, cents }
 }
 
-fn Disguise.sums(self, sums: Sums) -> Sums {
+fn Disguise.sums(self, sums: Sums, reversal_lines: Int = 0) -> Sums {
+  net_lines = sums.lines - 2 * reversal_lines
   hours = if @changes_hours {
-    sums.hours * 3 + model.Hours.units(100 * sums.lines)
+    sums.hours * 3 + model.Hours.units(100 * net_lines)
   } else {
     sums.hours
   }
 
-  Sums { ..sums, hours, cents: sums.cents * 7 + 13 * sums.lines }
+  Sums { ..sums, hours, cents: sums.cents * 7 + 13 * net_lines }
 }
 
 fn Disguise.request(self, request: Request) -> Request {
   match request {
-    :header(header) => :header(Header { ..header, declared: @sums(header.declared) })
-    :cover(batch, client, declared, listed) =>
-      :cover(batch, "{client}-2", @sums(declared), listed.map(sums => @sums(sums)))
+    :header(header) =>
+      :header(Header { ..header, declared: @sums(header.declared, header.reversal_lines) })
+    :cover(batch, kind, client, declared, listed) =>
+      :cover(batch, kind, "{client}-2", @sums(declared), listed.map(sums => @sums(sums)))
     :page(batch, number, Sheet { declared, entries }) => :page(batch, number, Sheet {
       declared: @sums(declared),
       entries: entries.map(entry => @entry(entry)),
@@ -39,9 +41,7 @@ fn released_by(cutoff: Str) -> List<Str> {
   ["north", "south", "west"].filter(branch => cutoff.contains("RELEASED {branch} "))
 }
 
-test "no reply to a branch depends on the others' pay or clients, or on hours that don't hold them" (
-  steps: List<Step>,
-) {
+fn compare_in_disguise(steps: [Step]) {
   disguise = Disguise { changes_hours: each(false, true) }
   var state = State.new()
   for past in history_of(steps) {
@@ -58,6 +58,16 @@ test "no reply to a branch depends on the others' pay or clients, or on hours th
       return
     }
   }
+}
+
+test "no reply to a branch depends on the others' pay or clients, or on hours that don't hold them" (
+  steps: List<Step>,
+) {
+  compare_in_disguise(steps)
+}
+
+test "hours that hold another branch don't show before its cutoff" {
+  compare_in_disguise(trials.near_overlap())
 }
 
 // None of south's workers has a code that begins with X.

@@ -2,7 +2,7 @@
 // shifts, amounts and numbers, so that steps often collide.
 import ./access { Caller }
 import ./commands
-import ./model { add_up, sums_of, Entry, Header, Hours, Model, Request, Sheet, Sums }
+import ./model { add_up, sums_of, Entry, Header, Hours, Kind, Model, Request, Sheet, Sums }
 import ./state { State }
 
 // West gets its token after the runs are opened.
@@ -46,15 +46,20 @@ type Pages = List<Picks> where it.size <= 3
 // A mistake in what's declared.
 type Slip = no_slip | extra_line | extra_hours | extra_cent | all_zero
 
+// A mistake in a reversal line.
+type Miss = no_miss | other_hours | other_cents | other_client
+
 // Something that an office does in a run.
 type Action =
   | whole_batch(Small, Client, Pages)
   | resend(from: Small, to: Small, extra: Picks)
-  | cover(Small, Client, Pages, in_total: Slip, in_first_entry: Slip)
-  | cover_again(Small, in_total: Slip, in_first_entry: Slip)
+  | cover(Small, Kind, Client, Pages, in_total: Slip, in_first_entry: Slip)
+  | cover_again(Small, Kind, in_total: Slip, in_first_entry: Slip)
   | page(Small, Small, Picks, Slip)
   | drop(Small)
   | header(Slip, has_extra_batch: Bool)
+  | reverse(Small, released: Amount, Miss)         // of any office's line
+  | correct(released: Amount, replacement: Picks)  // of its own
 
 pub type Step =
   | act(Office, Action)  // in the earliest run that's open
@@ -77,9 +82,9 @@ fn request_text(week: Str, request: Request) -> Text {
   match request {
     :open => "OPEN {week}"
     :header(header) => "BRANCH {week} {header.batches} {header.declared.words()}"
-    :cover(batch, client, declared, listed) => {
+    :cover(batch, kind, client, declared, listed) => {
       body = listed.map(sums => "{sums.words()}\n").join("")
-      "BATCH {week} {batch} {client} {declared.words()}\n{body}END"
+      "{kind.word} {week} {batch} {client} {declared.words()}\n{body}END"
     }
     :page(batch, number, sheet) => {
       body = sheet.entries.map(entry => "{entry.shift} {entry.hours} {entry.cents}\n").join("")
@@ -129,21 +134,42 @@ fn entries_of(office: Office, picks: [Pick]) -> List<Entry> {
   })
 }
 
-fn cover_of(batch: Int, client: Str, take listed: List<Sums>, total: Slip, entry: Slip) -> Request {
+fn cover_of(
+  batch: Int,
+  kind: Kind,
+  client: Str,
+  take listed: List<Sums>,
+  total: Slip,
+  entry: Slip,
+) -> Request {
   declared = total.applied_to(add_up(listed))
   if not listed.is_empty() { listed[0] = entry.applied_to(listed[0]) }
-  :cover(batch, client, declared, listed)
+  :cover(batch, kind, client, declared, listed)
 }
 
 fn page_of(batch: Int, number: Int, entries: [Entry], slip: Slip) -> Request {
   :page(batch, number, Sheet { declared: slip.applied_to(sums_of(entries)), entries })
 }
 
-fn whole_batch(batch: Int, client: Str, pages: [List<Entry>]) -> List<Request> {
+fn whole_batch(batch: Int, client: Str, pages: [List<Entry>], kind: Kind = :pay) -> List<Request> {
   listed = pages.map(entries => sums_of(entries))
-  var requests: List<Request> = [cover_of(batch, client, listed, :no_slip, :no_slip)]
+  var requests: List<Request> = [cover_of(batch, kind, client, listed, :no_slip, :no_slip)]
   for index, entries in pages { requests.push(page_of(batch, index + 1, entries, :no_slip)) }
   requests
+}
+
+// Reverses one of the payments, whether or not it still stands.
+fn reversal_of(paid: [model.Payment], choice: Int, batch: Int, miss: Miss) -> List<Request> {
+  if paid.is_empty() { return [] }
+  var line = copy paid[choice % paid.size].line
+  match miss {
+    :no_miss => {}
+    :other_hours => line.entry.hours += 0.25
+    :other_cents => line.entry.cents += 1
+    :other_client => line.client = "BOLT"
+  }
+
+  whole_batch(batch, line.client, [[line.entry]], :reversal)
 }
 
 // Returns what the office sends for the action, given what it has sent before.
@@ -154,22 +180,36 @@ fn Trial.requests(self, run: Run, office: Office, action: Action) -> List<Reques
       whole_batch(batch, client.name.upper_ascii(), pages.map(picks => entries_of(office, picks)))
     :resend(from, to, extra) => {
       earlier = file.batches.first_where(batch => batch.number == from) else return []
-      whole_batch(to, earlier.client, [entries_of(office, extra), earlier.entries().reversed()])
+      whole_batch(
+        to,
+        earlier.client,
+        [entries_of(office, extra), earlier.entries().reversed()],
+        earlier.kind,
+      )
     }
-    :cover(batch, client, pages, in_total, in_first_entry) => {
+    :cover(batch, kind, client, pages, in_total, in_first_entry) => {
       listed = pages.map(picks => sums_of(entries_of(office, picks)))
-      [cover_of(batch, client.name.upper_ascii(), listed, in_total, in_first_entry)]
+      [cover_of(batch, kind, client.name.upper_ascii(), listed, in_total, in_first_entry)]
     }
-    :cover_again(number, in_total, in_first_entry) => {
+    :cover_again(number, kind, in_total, in_first_entry) => {
       earlier = file.batches.first_where(batch => batch.number == number) else return []
-      [cover_of(number, earlier.client, earlier.listed, in_total, in_first_entry)]
+      [cover_of(number, kind, earlier.client, earlier.listed, in_total, in_first_entry)]
     }
     :page(batch, number, picks, slip) => [page_of(batch, number, entries_of(office, picks), slip)]
     :drop(batch) => [:drop(batch)]
     :header(slip, has_extra_batch) => {
-      declared = slip.applied_to(add_up(file.counted().map(batch => batch.declared)))
+      declared =
+        slip.applied_to(add_up(file.counted().map(batch => batch.kind.net(batch.declared))))
       batches = file.counted().size + if has_extra_batch { 1 } else { 0 }
-      [:header(Header { batches, declared })]
+      reversal_lines =
+        file.counted().filter(batch => batch.kind is :reversal).sum(batch => batch.declared.lines)
+      [:header(Header { batches, declared, reversal_lines })]
+    }
+    :reverse(batch, released, miss) => reversal_of(@model.paid, released, batch, miss)
+    :correct(released, replacement) => {
+      own = @model.paid.filter(payment => payment.line.branch == office.name)
+      reversal_of(own, released, 1, :no_miss)
+        + whole_batch(2, "ACME", [entries_of(office, replacement)])
     }
   }
 }
@@ -229,6 +269,12 @@ fn crossed_start() -> List<Step> {
   ]
 }
 
+// North's two lines would overlap if the first were much longer.
+pub fn near_overlap() -> List<Step> {
+  lines: Picks = [Pick { shift: 0, hours: 0, cents: 1 }, Pick { shift: 1, hours: 0, cents: 1 }]
+  [:act(:north, :whole_batch(1, :acme, [lines]))]
+}
+
 // Plays the steps from the start, and then again from `crossed_start`.
 fn play_both_ways(steps: [Step]) -> Trial {
   var trial = Trial.new()
@@ -252,18 +298,66 @@ test "the crossed start tells south of another branch's paid shift, and of a rep
     """
 }
 
-test "the server gives the model's reply to every request, and pays no shift twice" (
-  steps: List<Step>,
-) {
-  var trial = play_both_ways(steps)
-  var listed = List<Text>()
+// This goes by the server's listings alone, and not by the model.
+fn Trial.check_ledger(edit self) {
+  var paid = List<Text>(), taken_back = List<Text>()
   for run in Run.all {
-    for office in Office.all { listed.push(trial.send("payroll", run, :lines(office.name))) }
+    for office in Office.all {
+      for row in @send("payroll", run, :lines(office.name)).lines() {
+        words = row.words().list().map(word => copy word.trim_prefix("-"))
+        if words[0] == "LINE" { paid.push("{words[1..7].join(" ")} {office} {run.week}") }
+        if words[0] == "REVERSAL" {
+          taken_back.push("{words[1..7].join(" ")} {office} {words[9]}")
+        }
+      }
+    }
+  }
+
+  for payment in taken_back {
+    _ = paid.remove(paid.find(payment) else panic("it doesn't stand"))
   }
 
   for shift in shifts {
-    expect listed.sum(reply => reply.count("LINE {shift} ")) <= 1
+    expect paid.count(payment => payment.starts_with(shift)) <= 1
   }
+}
+
+test "the server gives the model's reply to every request, and no shift has two standing payments" (
+  steps: List<Step>,
+) {
+  var trial = play_both_ways(steps)
+  trial.check_ledger()
+}
+
+// ## Corrections, which other generated steps seldom release
+
+type Amendment =
+  | correct(Office, released: Amount, replacement: Picks)
+  | reverse(Office, Small, released: Amount, Miss)
+
+type Amendments = List<Amendment> where it.size <= 4
+
+fn Amendment.step(self) -> Step {
+  match self {
+    :correct(office, released, replacement) => :act(office, :correct(released, replacement))
+    :reverse(office, batch, released, miss) => :act(office, :reverse(batch, released, miss))
+  }
+}
+
+test "corrections get the model's replies, and each reversal takes back one payment of its branch" (
+  in_second: Amendments,
+  in_third: Amendments,
+) {
+  lines: Picks = [Pick { shift: 0, hours: 5, cents: 1 }, Pick { shift: 2, hours: 0, cents: 2 }]
+  var trial = Trial.new()
+  trial.play(
+    Office.all.map(office => Step.act(office, :whole_batch(1, :acme, [lines])))
+      + [Step.cutoff(:first), :open(:third)]
+      + in_second.map(each => each.step())
+      + [Step.cutoff(:second)]
+      + in_third.map(each => each.step())
+  )
+  trial.check_ledger()
 }
 
 // ## One worker's lines, which often touch or overlap
