@@ -1,5 +1,5 @@
 // How much a run may hold. A cutoff is saved as one change, and these keep it within what the
-// store takes at once.
+// store takes at once, which is 64 MiB. A run full of reversals can write about 60 MB.
 
 // `pages` counts those that covers list, whether or not they have arrived.
 pub data Usage { batches: Int = 0, pages: Int = 0, lines: Int = 0 }
