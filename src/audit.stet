@@ -4,7 +4,7 @@ import ./duplicates { times_in, times_sent, OwnLines, Paid, Sightings }
 import ./findings { Finding, PlacedLine }
 import ./privacy
 import ./resends { Resend }
-import ./reversals { matched_lines, reverses }
+import ./reversals { matched_in, reverses }
 import ./timeline { Timeline }
 import ./timesheet { Batch, BatchNumber, BranchFile, Code, Kind, Line, Shift, Week }
 import ./totals { Totals }
@@ -68,15 +68,27 @@ pub spec fn times_released(audited: [Audited], shift: Shift) -> Int {
   })
 }
 
-// The file balances, its reversals match, and no shift that it pays is repeated among `files` or
-// has a payment that it doesn't reverse.
-spec fn is_in_order(file: BranchFile, files: [BranchFile], paid: Paid) -> Bool {
+// A reversal of this shift would be released.
+pub spec fn is_taken_back(audited: [Audited], shift: Shift) -> Bool {
+  any each in audited { each.findings.size == 0 and reverses(each.file, shift) }
+}
+
+// The file balances, its reversals match, and it reverses any payment of a shift that it pays.
+spec fn is_sound(file: BranchFile, paid: Paid) -> Bool {
   file_balances(file)
     and reversals.are_in_order(file, paid)
     and every line in lines_of(file, :pay) {
-      times_sent(files, line.shift) <= 1
-        and (not paid.has(line.shift) or reverses(file, line.shift))
+      not paid.has(line.shift) or reverses(file, line.shift)
     }
+}
+
+// It's sound, and no shift that it pays is repeated among `files`.
+pub spec fn is_in_order(file: BranchFile, files: [BranchFile], paid: Paid) -> Bool {
+  is_sound(file, paid) and every line in lines_of(file, :pay) { times_sent(files, line.shift) <= 1 }
+}
+
+spec fn has_no_repeats(file: BranchFile, sightings: Sightings) -> Bool {
+  every line in lines_of(file, :pay) { sightings.count(line.shift) <= 1 }
 }
 
 // None of the file's pay lines overlaps another, or one of `released` that it doesn't reverse.
@@ -127,16 +139,23 @@ pub fn audit(
     each.set_aside == resends.set_aside_resent(sent[index]).set_aside
   }
 
+  // This lets the claims below call `own_lines`.
+  claim every index, each in result {
+    matched = matched_in(each.file, paid)
+    matched.size <= Size.max_items()
+      and own_lines(week, each.file, released[index], matched) returns _
+  }
+
   // **Requests.** A branch is asked for exactly the sections that are wrong, and told why.
   claim every index, each in result {
     sightings = Sightings.of(result.map(other => other.file))
-    own = own_lines(week, each.file, released[index], matched_lines(each.file, paid))
+    own = own_lines(week, each.file, released[index], matched_in(each.file, paid))
     is_whole_truth(each.findings, each.file, each.set_aside, sightings, paid, own)
   }
 
   // privacy.stet builds on this.
   claim every index, each in result {
-    own = own_lines(week, each.file, released[index], matched_lines(each.file, paid))
+    own = own_lines(week, each.file, released[index], matched_in(each.file, paid))
     each.findings
       == balance.check_totals(each.file)
         + balance.check_set_aside(each.file, each.set_aside)
@@ -150,9 +169,10 @@ pub fn audit(
         and has_no_overlaps(each.file, released[index]))
   }
 
-  // **Double pay.** No shift is released twice, or after another run has paid it.
+  // **Double pay.** No shift is released twice, or while another payment of it would still stand.
   claim every shift: Shift {
-    times_released(result, shift) <= if paid.has(shift) { 0 } else { 1 }
+    times_released(result, shift)
+      <= if paid.has(shift) and not is_taken_back(result, shift) { 0 } else { 1 }
   }
 
   counted = sent.map(file => resends.set_aside_resent(file))
@@ -160,18 +180,18 @@ pub fn audit(
   sightings = Sightings.of(files)
   audited = List.filled_by(sent.size, index => {
     each = counted[index]
-    own = own_lines(week, each.file, released[index], matched_lines(each.file, paid))
     Audited {
       file: each.file,
       set_aside: each.set_aside,
       resends: each.resends,
-      findings: check(each.file, each.set_aside, sightings, paid, own),
+      findings: check(week, each.file, each.set_aside, sightings, paid, released[index]),
     }
   })
 
   prove identical(audited.map(each => each.file), files)
   prove every shift: Shift {
-    times_released(audited, shift) <= if paid.has(shift) { 0 } else { 1 }
+    times_released(audited, shift)
+      <= if paid.has(shift) and not is_taken_back(audited, shift) { 0 } else { 1 }
   } by {
     released_once(audited, files, paid, shift)
   }
@@ -190,7 +210,7 @@ pub fn own_lines(
   claim result.timeline.lines
     == released.filter(each => not result.freed.has(each.line.shift))
       + duplicates.placed_lines(week, file, :pay)
-  claim identical(result.reversals, Sightings.of_reversals(file))
+  claim result.reversals.are_reversals_of(file)
   claim if file_balances(file) and matched == lines_of(file, :reversal) {
     has_no_overlaps(file, released)
       == every line in lines_of(file, :pay) { timeline.is_clear(line, result.timeline.lines) }
@@ -207,34 +227,85 @@ pub fn own_lines(
   }
 }
 
+spec fn passes_checks(file: BranchFile, sightings: Sightings, paid: Paid, own: OwnLines) -> Bool {
+  file_balances(file) and every batch in file.batches {
+    duplicates.are_acceptable(
+      duplicates.searched_in_batch(batch),
+      file.branch,
+      batch,
+      sightings,
+      paid,
+      own,
+    )
+  }
+}
+
 fn check(
+  week: Week,
   file: BranchFile,
   set_aside: [Batch],
   sightings: Sightings,
   paid: Paid,
-  own: OwnLines,
+  released: [PlacedLine],
 ) -> List<Finding> {
   claim result.is_empty()
-    == (file_balances(file) and every batch in file.batches {
-      duplicates.are_acceptable(
-        balance.batch_lines(batch),
-        file.branch,
-        batch,
-        sightings,
-        paid,
-        own,
-      )
-    })
+    == (is_sound(file, paid)
+      and has_no_repeats(file, sightings)
+      and has_no_overlaps(file, released))
 
-  claim is_whole_truth(result, file, set_aside, sightings, paid, own)
+  claim matched_in(file, paid).size <= Size.max_items()
+  claim own_lines(week, file, released, matched_in(file, paid)) returns _
+  spec against = own_lines(week, file, released, matched_in(file, paid))
+  claim is_whole_truth(result, file, set_aside, sightings, paid, against)
   claim result
     == balance.check_totals(file)
       + balance.check_set_aside(file, set_aside)
-      + privacy.told_of_file(file, sightings, paid, own)
+      + privacy.told_of_file(file, sightings, paid, against)
 
-  balance.check_totals(file)
+  own = own_lines(week, file, released, reversals.matched_lines(file, paid))
+  proof checks_decide(file, released, sightings, paid, own)
+  found = balance.check_totals(file)
     + balance.check_set_aside(file, set_aside)
     + duplicates.check_shifts(file, sightings, paid, own)
+  prove found.is_empty() == passes_checks(file, sightings, paid, own)
+  found
+}
+
+// ## Lemmas
+
+proof fn checks_decide(
+  file: BranchFile,
+  released: [PlacedLine],
+  sightings: Sightings,
+  paid: Paid,
+  own: OwnLines,
+) {
+  spec matched = matched_in(file, paid)
+
+  require every shift: Shift { own.freed.has(shift) == (times_in(matched, shift) > 0) }
+  require own.reversals.are_reversals_of(file)
+  require if file_balances(file) and matched == lines_of(file, :reversal) {
+    has_no_overlaps(file, released)
+      == every line in lines_of(file, :pay) { timeline.is_clear(line, own.timeline.lines) }
+  }
+
+  claim passes_checks(file, sightings, paid, own)
+    == (is_sound(file, paid)
+      and has_no_repeats(file, sightings)
+      and has_no_overlaps(file, released))
+
+  duplicates.all_are_searched(file, :reversal)
+  reversals.all_are_matched(file, paid)
+  if file_balances(file) {
+    prove every batch in file.batches {
+      identical(duplicates.searched_in_batch(batch), balance.batch_lines(batch))
+    }
+  }
+
+  prove passes_checks(file, sightings, paid, own)
+    == (file_balances(file)
+      and reversals.are_in_order(file, paid)
+      and duplicates.are_payable(lines_of(file, :pay), sightings, paid, own))
 }
 
 // If a shift is released at all, it was sent just once, and a release has only lines that were
@@ -246,7 +317,7 @@ proof fn released_once(audited: [Audited], files: [BranchFile], paid: Paid, shif
 
   claim times_released(audited, shift) <= times_sent(audited.map(each => each.file), shift)
   claim if times_released(audited, shift) > 0 {
-    times_sent(files, shift) <= 1 and not paid.has(shift)
+    times_sent(files, shift) <= 1 and (not paid.has(shift) or is_taken_back(audited, shift))
   }
 
   if audited.last() is some(last) {

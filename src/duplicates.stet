@@ -157,13 +157,20 @@ pub fn Sightings.of(files: [BranchFile]) -> Sightings {
   sightings
 }
 
-pub fn Sightings.of_reversals(file: BranchFile) -> Sightings {
-  claim every shift: Shift {
-    result.count(shift) == times_in(searched_in(file, :reversal), shift)
+pub spec fn Sightings.are_reversals_of(self, file: BranchFile) -> Bool {
+  every shift: Shift {
+    @count(shift) == times_in(searched_in(file, :reversal), shift)
+      and every place in @places_of(shift) { is_in_file(file, :reversal, place, shift) }
   }
+}
 
-  claim every shift: Shift {
-    every place in result.places_of(shift) { is_in_file(file, :reversal, place, shift) }
+pub fn Sightings.of_reversals(file: BranchFile) -> Sightings {
+  claim result.are_reversals_of(file)
+
+  prove every shift: Shift {
+    every place in places_in_file(file, :reversal, shift) {
+      is_in_file(file, :reversal, place, shift)
+    }
   } by {
     places_in_file_are_true(file, :reversal, shift)
   }
@@ -253,7 +260,7 @@ pub fn placed_lines(week: Week, file: BranchFile, kind: Kind) -> List<PlacedLine
   placed
 }
 
-spec fn is_placed_in(placed: PlacedLine, week: Week, batch: Batch) -> Bool {
+pub spec fn is_placed_in(placed: PlacedLine, week: Week, batch: Batch) -> Bool {
   placed.week == week
     and placed.batch == batch.number
     and 1 <= placed.page <= batch.slots.size

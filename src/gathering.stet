@@ -68,18 +68,39 @@ spec fn State.has_just_branches(self, week: Week, files: [BranchFile]) -> Bool {
     }
 }
 
-// The file balances, and none of its shifts is repeated among `files` or has a stored payment.
-spec fn State.is_in_order(self, file: BranchFile, files: [BranchFile]) -> Bool {
-  file_balances(file) and every line in file_lines(file) {
-    times_sent(files, line.shift) <= 1 and @payments.row(line.shift) is none
+// Each of the file's reversal lines matches a payment that stands, and no two match the same one.
+spec fn State.can_take_back(self, file: BranchFile) -> Bool {
+  every batch in file.batches {
+    if batch.kind is :reversal {
+      every line in balance.batch_lines(batch) {
+        is_payment_for(@payments.row(line.shift), file.branch, batch.client, line)
+          and times_in(lines_of(file, :reversal), line.shift) <= 1
+      }
+    }
   }
 }
 
-// None of the file's lines overlaps another, or a stored payment of its branch's.
+// The file balances, its reversals match, and no shift that it pays is repeated among `files` or
+// has a stored payment that it doesn't reverse.
+spec fn State.is_in_order(self, file: BranchFile, files: [BranchFile]) -> Bool {
+  file_balances(file) and @can_take_back(file) and every line in lines_of(file, :pay) {
+    times_sent(files, line.shift) <= 1
+      and (@payments.row(line.shift) is none or reverses(file, line.shift))
+  }
+}
+
+// None of the file's pay lines overlaps another, or a stored payment of its branch's that it
+// doesn't reverse.
 spec fn State.has_no_overlaps(self, file: BranchFile) -> Bool {
-  every line in file_lines(file) {
-    every other in file_lines(file) { not timeline.overlap(line, other) }
-      and @lists_overlaps([], file.branch, line)
+  every line in lines_of(file, :pay) {
+    every other in lines_of(file, :pay) { not timeline.overlap(line, other) }
+      and every shift: Shift {
+        if @payments.row(shift) is some(payment)
+            and payment.line.shift == shift
+            and payment.place.branch == file.branch {
+          reverses(file, shift) or not timeline.overlap(line, payment.line)
+        }
+      }
   }
 }
 
@@ -130,9 +151,14 @@ fn State.audit_run(self, week: Week) -> List<Audited> {
   }
 
   prove every each in audited {
-    every line in file_lines(each.file) {
-      paid.has(line.shift) == (@payments.row(line.shift) is not none)
-    }
+    every line in file_lines(each.file) { paid.get(line.shift) == @payments.row(line.shift) }
+  }
+
+  prove every each in audited {
+    audit.is_in_order(each.file, audited.map(other => other.file), paid)
+      == @is_in_order(each.file, audited.map(other => other.file))
+  } by {
+    @looked_up_payments_decide(each.file, audited.map(other => other.file), paid)
   }
 
   prove every i, each in audited {
@@ -229,6 +255,17 @@ fn State.batch(self, week: Week, branch: BranchName, number: BatchNumber, cover:
 proof fn counted_lines_were_sent(counted: BranchFile, sent: BranchFile) {
   require every batch in counted.batches { sent.batches.has(batch) }
   claim every line in file_lines(counted) { file_lines(sent).has(line) }
+}
+
+proof fn State.looked_up_payments_decide(self, file: BranchFile, files: [BranchFile], paid: Paid) {
+  require every line in file_lines(file) { paid.get(line.shift) == @payments.row(line.shift) }
+  claim audit.is_in_order(file, files, paid) == @is_in_order(file, files)
+
+  prove every batch in file.batches {
+    every line in balance.batch_lines(batch) { file_lines(file).has(line) }
+  }
+
+  prove every line in lines_of(file, :pay) { file_lines(file).has(line) }
 }
 
 proof fn State.near_lines_decide(self, file: BranchFile, released: [PlacedLine]) {

@@ -1,7 +1,7 @@
 // What a release pays, and what it takes back.
 import ./balance { batch_lines, lines_in, lines_of }
 import ./findings { Place, PlacedLine }
-import ./timesheet { Batch, BatchNumber, BranchFile, BranchName, Code, Line, Shift, Week }
+import ./timesheet { Batch, BatchNumber, BranchFile, BranchName, Code, Kind, Line, Shift, Week }
 
 pub data Payment { week: Week, place: Place, client: Code, line: Line }
 
@@ -20,10 +20,19 @@ pub fn Payment.placed_line(self) -> PlacedLine {
   PlacedLine { line: @line, week: @week, batch: @place.batch, page: @place.page }
 }
 
+// Its payment's line, on the reversal's own run and page.
+pub spec fn Reversal.as_sent(self) -> Payment {
+  Payment {
+    ..@payment,
+    week: @week,
+    place: Place { branch: @payment.place.branch, batch: @batch, page: @page },
+  }
+}
+
 // The payment names the run, the client and the page that its line is on.
-pub spec fn is_from(payment: Payment, week: Week, file: BranchFile) -> Bool {
+pub spec fn is_from(payment: Payment, week: Week, file: BranchFile, kind: Kind) -> Bool {
   any batch in file.batches {
-    batch.kind is :pay and is_from_batch(payment, week, file.branch, batch)
+    batch.kind == kind and is_from_batch(payment, week, file.branch, batch)
   }
 }
 
@@ -39,7 +48,7 @@ spec fn is_from_batch(payment: Payment, week: Week, branch: BranchName, batch: B
 pub fn for_file(week: Week, file: BranchFile) -> List<Payment> {
   // **Releases.** A release pays the lines that were checked, unchanged, and no others.
   claim result.map(payment => payment.line) == lines_of(file, :pay)
-  claim every payment in result { is_from(payment, week, file) }
+  claim every payment in result { is_from(payment, week, file, :pay) }
 
   var payments = List<Payment>()
   for batch in file.batches {

@@ -1,9 +1,7 @@
 // Proves what the audit's report to a branch can give away about the others. None of this runs.
 import ./audit { Audited }
 import ./balance { file_lines }
-import ./duplicates {
-  places_in, searched_in, searched_in_batch, searched_on_page, OwnLines, Paid, Sightings,
-}
+import ./duplicates { places_in, searched_in_batch, searched_on_page, OwnLines, Paid, Sightings }
 import ./findings { Finding, PageProblem, Place, PlacedLine }
 import ./reversals { is_payment_for }
 import ./timeline { Timeline }
@@ -12,7 +10,7 @@ import ./timesheet { Batch, BranchFile, BranchName, Code, Line, Shift, Week }
 // **Privacy.** Take any two runs in which a branch sent the same file, and has the same released
 // lines of its own. The rest of them may differ in any way, as long as each of that file's shifts
 // is on the same balanced pages, and was paid by the same run from the same page, or not at all.
-// Then the branch gets the same report in both.
+// Only its own payments have to be the same in full. Then the branch gets the same report in both.
 pub proof fn only_shared_shifts_show(
   week: Week,
   sent: [BranchFile],
@@ -32,47 +30,59 @@ pub proof fn only_shared_shifts_show(
   spec other = audit.audit(week, other_sent, other_paid, other_released)
   claim if every line in file_lines(sent[at]) {
     places_in(files_of(one), line.shift) == places_in(files_of(other), line.shift)
-      and is_paid_alike(line.shift, paid, other_paid)
+      and is_paid_alike(line.shift, sent[at].branch, paid, other_paid)
   } {
     one[at] == other[other_at]
   }
 
   if every line in file_lines(sent[at]) {
     places_in(files_of(one), line.shift) == places_in(files_of(other), line.shift)
-      and is_paid_alike(line.shift, paid, other_paid)
+      and is_paid_alike(line.shift, sent[at].branch, paid, other_paid)
   } {
     prove one[at].file == other[other_at].file
     prove every batch in one[at].file.batches { sent[at].batches.has(batch) }
     searched_lines_were_sent(one[at].file, sent[at])
-    file_is_told_alike(
-      one[at].file,
-      Sightings.of(one.map(each => each.file)),
-      paid,
-      Sightings.of(other.map(each => each.file)),
-      other_paid,
-      audit.own_lines(
-        week,
-        one[at].file,
-        released[at],
-        reversals.matched_lines(one[at].file, paid),
-      ),
-    )
+    file_is_matched_alike(one[at].file, paid, other_paid)
+
+    spec file = one[at].file
+    spec own = audit.own_lines(week, file, released[at], reversals.matched_in(file, paid))
+    spec sightings = Sightings.of(one.map(each => each.file))
+    spec other_sightings = Sightings.of(other.map(each => each.file))
+    spec mismatches = balance.check_totals(file) + balance.check_set_aside(file, one[at].set_aside)
+    prove identical(other[other_at].file, file)
+    prove identical(other[other_at].set_aside, one[at].set_aside)
+    prove one[at].findings == mismatches + told_of_file(file, sightings, paid, own)
+    prove other[other_at].findings
+      == mismatches + told_of_file(file, other_sightings, other_paid, own)
+    file_is_told_alike(file, sightings, paid, other_sightings, other_paid, own)
   }
 }
 
 spec fn files_of(audited: [Audited]) -> [BranchFile] { audited.map(each => each.file) }
 
-// The two payments may be for other hours, cents and clients.
-spec fn is_paid_alike(shift: Shift, paid: Paid, other: Paid) -> Bool {
+// Unless they're this branch's, the two payments may be for other hours, cents and clients.
+spec fn is_paid_alike(shift: Shift, branch: BranchName, paid: Paid, other: Paid) -> Bool {
   paid.get(shift)?.week == other.get(shift)?.week
     and paid.get(shift)?.place == other.get(shift)?.place
+    and if paid.get(shift) is some(payment) and payment.place.branch == branch {
+      other.get(shift) == payment
+    }
 }
 
 // ## Exactly what a branch is told about its shifts
 // duplicates.stet claims to give these answers, which a proof can compare between two runs.
 
-spec fn told_of_shift(shift: Shift, here: Place, sightings: Sightings, paid: Paid) -> PageProblem? {
-  if paid.get(shift) is some(payment) { return :paid(shift, payment.week, payment.place) }
+spec fn told_of_shift(
+  shift: Shift,
+  here: Place,
+  sightings: Sightings,
+  paid: Paid,
+  own: OwnLines,
+) -> PageProblem? {
+  if paid.get(shift) is some(payment) and not own.freed.has(shift) {
+    return :paid(shift, payment.week, payment.place)
+  }
+
   :duplicate(shift, try told_of_repeat(shift, here, sightings))
 }
 
@@ -94,9 +104,11 @@ pub spec fn told_of_lines(
   paid: Paid,
   own: OwnLines,
 ) -> PageProblem? {
-  first = lines.first_where(line => paid.has(line.shift) or sightings.count(line.shift) > 1)
-    else return told_of_overlap(lines, own.timeline)
-  told_of_shift(first.shift, here, sightings, paid)
+  first = lines.first_where(line => {
+    duplicates.is_still_paid(line.shift, paid, own) or sightings.count(line.shift) > 1
+  }) else return told_of_overlap(lines, own.timeline)
+
+  told_of_shift(first.shift, here, sightings, paid, own)
 }
 
 pub spec fn told_of_reversals(
@@ -161,16 +173,69 @@ pub spec fn told_of_file(
 
 proof fn searched_lines_were_sent(counted: BranchFile, sent: BranchFile) {
   require every batch in counted.batches { sent.batches.has(batch) }
-  claim every line in searched_in(counted, :pay) { file_lines(sent).has(line) }
+  claim every batch in counted.batches {
+    every line in searched_in_batch(batch) { file_lines(sent).has(line) }
+  }
 
   prove every batch in counted.batches {
     every line in searched_in_batch(batch) { balance.batch_lines(batch).has(line) }
   }
 }
 
-spec fn look_alike(lines: [Line], a: Sightings, a_paid: Paid, b: Sightings, b_paid: Paid) -> Bool {
+proof fn file_is_matched_alike(file: BranchFile, a_paid: Paid, b_paid: Paid) {
+  require every batch in file.batches {
+    every line in searched_in_batch(batch) {
+      is_paid_alike(line.shift, file.branch, a_paid, b_paid)
+    }
+  }
+
+  claim identical(reversals.matched_in(file, a_paid), reversals.matched_in(file, b_paid))
+
+  prove every batch in file.batches {
+    identical(
+      reversals.matched_in_batch(file.branch, batch, a_paid),
+      reversals.matched_in_batch(file.branch, batch, b_paid),
+    )
+  } by {
+    lines_are_matched_alike(
+      duplicates.searched_of_kind(batch, :reversal),
+      file.branch,
+      batch.client,
+      a_paid,
+      b_paid,
+    )
+  }
+}
+
+proof fn lines_are_matched_alike(
+  lines: [Line],
+  branch: BranchName,
+  client: Code,
+  a_paid: Paid,
+  b_paid: Paid,
+) {
+  require every line in lines { is_paid_alike(line.shift, branch, a_paid, b_paid) }
+  claim identical(
+    lines.filter(line => is_payment_for(a_paid.get(line.shift), branch, client, line)),
+    lines.filter(line => is_payment_for(b_paid.get(line.shift), branch, client, line)),
+  )
+
+  if lines.size > 0 {
+    lines_are_matched_alike(lines[..lines.size - 1], branch, client, a_paid, b_paid)
+  }
+}
+
+spec fn look_alike(
+  lines: [Line],
+  branch: BranchName,
+  a: Sightings,
+  a_paid: Paid,
+  b: Sightings,
+  b_paid: Paid,
+) -> Bool {
   every line in lines {
-    a.places_of(line.shift) == b.places_of(line.shift) and is_paid_alike(line.shift, a_paid, b_paid)
+    a.places_of(line.shift) == b.places_of(line.shift)
+      and is_paid_alike(line.shift, branch, a_paid, b_paid)
   }
 }
 
@@ -182,7 +247,10 @@ proof fn file_is_told_alike(
   b_paid: Paid,
   own: OwnLines,
 ) {
-  require look_alike(searched_in(file, :pay), a, a_paid, b, b_paid)
+  require every batch in file.batches {
+    look_alike(searched_in_batch(batch), file.branch, a, a_paid, b, b_paid)
+  }
+
   claim told_of_file(file, a, a_paid, own) == told_of_file(file, b, b_paid, own)
 
   prove every batch in file.batches {
@@ -202,7 +270,7 @@ proof fn batch_is_told_alike(
   b_paid: Paid,
   own: OwnLines,
 ) {
-  require look_alike(searched_in_batch(batch), a, a_paid, b, b_paid)
+  require look_alike(searched_in_batch(batch), branch, a, a_paid, b, b_paid)
   claim told_of_batch(branch, batch, a, a_paid, own) == told_of_batch(branch, batch, b, b_paid, own)
 
   prove every index in 0..batch.slots.size {
@@ -212,6 +280,7 @@ proof fn batch_is_told_alike(
     lines_are_told_alike(
       searched_on_page(batch.slots[index]),
       Place { branch, batch: batch.number, page: index + 1 },
+      batch.client,
       a,
       a_paid,
       b,
@@ -224,12 +293,15 @@ proof fn batch_is_told_alike(
 proof fn lines_are_told_alike(
   lines: [Line],
   here: Place,
+  client: Code,
   a: Sightings,
   a_paid: Paid,
   b: Sightings,
   b_paid: Paid,
   own: OwnLines,
 ) {
-  require look_alike(lines, a, a_paid, b, b_paid)
+  require look_alike(lines, here.branch, a, a_paid, b, b_paid)
   claim told_of_lines(lines, here, a, a_paid, own) == told_of_lines(lines, here, b, b_paid, own)
+  claim told_of_reversals(lines, here, client, a_paid, own.reversals)
+    == told_of_reversals(lines, here, client, b_paid, own.reversals)
 }

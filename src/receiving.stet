@@ -7,10 +7,10 @@ pub spec fn State.is_open(self, week: Week) -> Bool {
   @runs.row(week) is some(run) and not run.is_closed
 }
 
-// No run was opened or closed, nothing was paid, and only this branch's file in this run may
-// differ.
+// No run was opened or closed, nothing was paid or reversed, and only this branch's file in this
+// run may differ.
 pub spec fn State.differs_only_in_file(self, was: State, week: Week, branch: BranchName) -> Bool {
-  identical(@payments, was.payments)
+  @has_same_pay(was)
     and every other: Week {
       @runs.row(other)?.is_closed == was.runs.row(other)?.is_closed
         and (other == week or @runs.row(other) == was.runs.row(other))

@@ -100,7 +100,7 @@ pub spec fn matched_in_batch(branch: BranchName, batch: Batch, paid: Paid) -> [L
 
 // Returns the file's searched reversal lines that match a payment.
 pub fn matched_lines(file: BranchFile, paid: Paid) -> List<Line> {
-  claim result == matched_in(file, paid)
+  claim identical(result, matched_in(file, paid))
 
   var matched = List<Line>()
   for batch in file.batches { matched.append(match_batch(file.branch, batch, paid)) }
@@ -116,4 +116,23 @@ fn match_batch(branch: BranchName, batch: Batch, paid: Paid) -> List<Line> {
   for slot in batch.slots { lines.extend(duplicates.lines_to_search(slot)) }
 
   lines.filter(line => has_match(line, branch, batch.client, paid))
+}
+
+pub proof fn all_are_matched(file: BranchFile, paid: Paid) {
+  claim if balance.file_balances(file) and are_in_order(file, paid) {
+    identical(matched_in(file, paid), lines_of(file, :reversal))
+  }
+
+  if balance.file_balances(file) and are_in_order(file, paid) {
+    prove every batch in file.batches {
+      identical(duplicates.searched_in_batch(batch), batch_lines(batch))
+    }
+
+    prove every batch in file.batches {
+      identical(
+        matched_in_batch(file.branch, batch, paid),
+        duplicates.searched_of_kind(batch, :reversal),
+      )
+    }
+  }
 }

@@ -5,17 +5,18 @@ import time
 import server/saved_state
 import server/store
 import ./audit { Audited, Report }
-import ./balance { file_balances, file_lines }
+import ./balance { file_balances, file_lines, lines_of }
 import ./duplicates { times_in, times_sent, Paid }
 import ./findings { PlacedLine }
 import ./payments { Payment, PaymentId, Release, Reversal }
 import ./protocol { Section }
 import ./quota { Usage }
 import ./rejection { Rejection }
+import ./reversals { is_payment_for, reverses }
 import ./timeline
 import ./timesheet {
-  Batch, BatchNumber, BranchFile, BranchHeader, BranchName, Code, Cover, Line, Page, PageNumber,
-  Shift, Slot, Week,
+  Batch, BatchNumber, BranchFile, BranchHeader, BranchName, Code, Cover, Kind, Line, Page,
+  PageNumber, Shift, Slot, Week,
 }
 import ./totals { Totals }
 
@@ -86,7 +87,7 @@ pub spec fn State.has_released(self, week: Week, branch: BranchName) -> Bool {
     and report.findings.size == 0
 }
 
-// No timesheet was changed. Only this run, its verdicts and its payments may have been.
+// No timesheet was changed. Only this run, its verdicts, payments and reversals may have been.
 pub spec fn State.differs_only_in_run(self, was: State, week: Week) -> Bool {
   identical(@covers, was.covers)
     and identical(@pages, was.pages)
@@ -102,6 +103,10 @@ pub spec fn State.differs_only_in_run(self, was: State, week: Week) -> Bool {
     }
 }
 
+spec fn State.has_same_pay(self, was: State) -> Bool {
+  identical(@payments, was.payments) and identical(@reversals, was.reversals)
+}
+
 // Each of the branches is expected to send a file, so one that stays silent is still listed.
 pub fn State.open_run(edit self, week: Week, branches: [BranchName]) {
   claim succeeds == not (old self).runs.has(week)
@@ -110,7 +115,7 @@ pub fn State.open_run(edit self, week: Week, branches: [BranchName]) {
     every branch in branches { @submissions.row((week, branch)) == Submission {} }
   }
 
-  claim @differs_only_in_run(old self, week) and identical(@payments, old @payments)
+  claim @differs_only_in_run(old self, week) and @has_same_pay(old self)
   claim if succeeds and (old self).is_valid() { @is_valid() }
 
   if @runs.has(week) { fail Rejection.run_exists }

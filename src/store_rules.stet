@@ -70,12 +70,13 @@ pub State is saved_state.Stored {
   }
 }
 
-// **Double pay.** No new payment shares time with another for the same branch and worker. Those
-// that an earlier version saved may overlap each other. This uses none of the audit's arithmetic.
+// **Double pay.** No new payment shares time with another that stands for the same branch and
+// worker. Those that an earlier version saved may overlap each other. This uses none of the audit's
+// arithmetic.
 pub spec fn State.pays_no_time_twice_since(self, was: State) -> Bool {
   every shift: Shift {
     every other_shift: Shift {
-      if was.payments.row(shift) is none
+      if was.payments.row(shift) != @payments.row(shift)
           and other_shift != shift
           and @payments.row(shift) is some(payment)
           and @payments.row(other_shift) is some(other)
@@ -96,12 +97,43 @@ spec fn ends_by(line: Line, next: Line) -> Bool {
   line.hours.units * 60 <= minutes * 100
 }
 
+// **Reversals.** No reversal changes, each new one has a payment that stood, and that's the only
+// way that a payment stops standing.
+pub spec fn State.takes_back_exactly_since(self, was: State) -> Bool {
+  every id: PaymentId {
+    @reversals.row(id) == was.reversals.row(id)
+      or (was.reversals.row(id) is none
+        and @reversals.row(id) is some(reversal)
+        and reversal.payment.id() == id
+        and was.payments.row(id.1) == reversal.payment)
+  }
+    and every shift: Shift {
+      if was.payments.row(shift) is some(payment) and @payments.row(shift) != payment {
+        @reversals.row(payment.id()) is some(reversal) and reversal.payment == payment
+      }
+    }
+}
+
+// **Closed runs.** Each has just the payments and reversals that it had, which are what LINES
+// lists.
+pub spec fn State.keeps_releases_of(self, was: State) -> Bool {
+  every payment: Payment {
+    if was.has_closed(payment.week) { @has_payment(payment) == was.has_payment(payment) }
+  }
+    and every reversal: Reversal {
+      if was.has_closed(reversal.week) { @has_reversal(reversal) == was.has_reversal(reversal) }
+    }
+}
+
 // ## What's true of the stored data, from the start and after every change
 
 pub proof fn new_state_is_valid() { claim State {}.is_valid() }
 
 pub spec fn State.is_valid(self) -> Bool {
-  @has_verdicts_when_closed() and @has_no_stray_sections() and @pays_only_balanced_pages()
+  @has_verdicts_when_closed()
+    and @has_no_stray_sections()
+    and @pays_only_balanced_pages()
+    and @has_no_stray_reversals()
 }
 
 spec fn State.has_verdicts_when_closed(self) -> Bool {
@@ -129,19 +161,36 @@ spec fn State.has_no_stray_sections(self) -> Bool {
 // **No stray pay.** Each payment is under its own shift, so no shift has two.
 spec fn State.pays_only_balanced_pages(self) -> Bool {
   every shift: Shift {
-    if @payments.row(shift) is some(payment) { payment.line.shift == shift and @backs(payment) }
+    if @payments.row(shift) is some(payment) {
+      payment.line.shift == shift and @backs(payment, :pay)
+    }
+  }
+}
+
+// **No stray reversals.** Each is under its payment, so no payment has two, and that payment no
+// longer stands. Its own branch sent its whole line again, for the same client, on a reversal page.
+spec fn State.has_no_stray_reversals(self) -> Bool {
+  every id: PaymentId {
+    if @reversals.row(id) is some(reversal) {
+      reversal.payment.id() == id
+        and @payments.row(id.1)?.week != id.0
+        and @backs(reversal.payment, :pay)
+        and @backs(reversal.as_sent(), :reversal)
+    }
   }
 }
 
 // The payment's branch was released, and its line is on the stored page that it names. That page
 // adds up to its own totals and to its cover's entry for it.
-spec fn State.backs(self, payment: Payment) -> Bool {
+spec fn State.backs(self, payment: Payment, kind: Kind) -> Bool {
   (week, place) = (payment.week, payment.place)
   number = PageNumber.of(place.page) else return false
   report = @submissions.row((week, place.branch))?.verdict else return false
   saved = @covers.row((week, place.branch, place.batch)) else return false
   page = @pages.row((week, place.branch, place.batch, number)) else return false
   report.findings.size == 0
+    and saved.cover.kind == kind
+    and saved.cover.client == payment.client
     and page.lines.has(payment.line)
     and balance.adds_up(page.lines, page.declared)
     and number <= saved.cover.listed.size
