@@ -44,6 +44,10 @@ pub fn State.cut_off(edit self, week: Week) {
     }
   }
 
+  claim if succeeds and not (old self).has_closed(week) and (old self).is_valid() {
+    @has_every_reversal(old self, week, (old self).audit_run(week))
+  }
+
   // Nothing else is paid, and just the payments that it reverses stop standing.
   claim if succeeds and not (old self).has_closed(week) {
     @has_settled(old self, week, (old self).audit_run(week))
@@ -62,6 +66,7 @@ pub fn State.cut_off(edit self, week: Week) {
   spec before = self
   @take_back_all(week, all)  // This comes first, to make room for the corrections.
   spec between = self
+  proof @saves_every_reversal(before, week, all)
   proof reversals_make_room(before, between, week, all)
   @release_all(week, all)
   _ = @runs.update(week, run => { run.is_closed = true })

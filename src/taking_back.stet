@@ -32,6 +32,19 @@ spec fn State.has_only_released_reversals(self, was: State, week: Week, all: [Au
   }
 }
 
+// Each reversal line that's released has its payment in a new reversal.
+spec fn State.has_every_reversal(self, was: State, week: Week, all: [Audited]) -> Bool {
+  every shift: Shift {
+    if audit.is_taken_back(all, shift) {
+      was.payments.row(shift) is some(payment)
+        and was.reversals.row(payment.id()) is none
+        and @reversals.row(payment.id()) is some(reversal)
+        and reversal.payment == payment
+        and reversal.week == week
+    }
+  }
+}
+
 fn State.take_back_all(edit self, week: Week, all: [Audited]) {
   proved require all.map(each => each.file).all_distinct(file => file.branch)
   proved require every each in all {
@@ -87,11 +100,18 @@ fn State.take_back(edit self, week: Week, file: BranchFile) {
         }
     }
 
+    invariant every id: PaymentId {
+      @reversals.row(id) == (old self).reversals.row(id) or @payments.row(id.1) is none
+    }
+
     PlacedLine { line, batch, page, .. } = placed
 
     // This step is the proof that the payment is still there.
     prove @payments.row(line.shift) is not none
     payment = @payments.get(line.shift) else panic("the audit matched it with a payment")
+
+    // And this is the proof that `insert` can't panic.
+    prove if (old self).is_valid() { @reversals.row(payment.id()) is none }
     @payments.remove(line.shift)
     @reversals.insert(payment.id(), Reversal { week, batch, page, payment })
   }
@@ -114,4 +134,17 @@ proof fn State.placed_line_matches(self, placed: PlacedLine, week: Week, file: B
   }
 
   claim @can_take_back_line(placed, week, file)
+}
+
+proof fn State.saves_every_reversal(self, was: State, week: Week, all: [Audited]) {
+  require @has_taken_back(was, week, all)
+  require every each in all {
+    if each.is_releasable() { was.can_take_back(each.file) }
+  }
+
+  claim if was.is_valid() { @has_every_reversal(was, week, all) }
+
+  prove every shift: Shift {
+    if audit.is_taken_back(all, shift) { was.payments.row(shift) is not none }
+  }
 }
