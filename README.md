@@ -3,7 +3,8 @@ A TCP server that receives a staffing agency's weekly timesheets. Each branch se
 pages, which are grouped into one client's batches. Every page, batch and branch declares control
 totals: a count of lines, and sums of hours and cents. The server checks each level, asks only for
 the pages that could explain a mismatch, and counts a batch once if it's resent under a new number.
-At cutoff it releases the branches that balance, and lists what's held back and why.
+At cutoff it releases the branches that balance, and lists what's held back and why. A branch can
+reverse or correct released pay in another run.
 
 ## Running it
     stet build
@@ -78,6 +79,47 @@ Payroll closes the run, and fetches what to pay. South sent nothing.
     < LINE W2 2027-01-04 09:00 7.50 11250 ACME 7 1
     < END
 
+## A correction
+W1 left half an hour early on the 4th. Once payroll has opened the next run, north reverses that
+line in one batch, and sends the right one in another. Its own totals are net.
+
+    LOGIN example-north-token
+    < OK north
+    REVERSE 2027-01-17 1 ACME 1 8 12000
+    1 8 12000
+    END
+    < OK
+    PAGE 2027-01-17 1 1 1 8 12000
+    W1 2027-01-04 09:00 8 12000
+    END
+    < OK
+    BATCH 2027-01-17 2 ACME 1 7.5 11250
+    1 7.5 11250
+    END
+    < OK
+    PAGE 2027-01-17 2 1 1 7.5 11250
+    W1 2027-01-04 09:00 7.5 11250
+    END
+    < OK
+    BRANCH 2027-01-17 2 2 -0.5 -750
+    < OK
+
+    LOGIN example-payroll-token
+    < OK payroll
+    CUTOFF 2027-01-17
+    < OK 2 -0.50 -750
+    < RELEASED north 2 -0.50 -750
+    < HELD south 0 0.00 0
+    < WHY south BRANCH missing
+    < END
+    LINES 2027-01-17 north
+    < OK 2 -0.50 -750
+    < REVERSAL W1 2027-01-04 09:00 -8.00 -12000 ACME 1 1 2027-01-10
+    < LINE W1 2027-01-04 09:00 7.50 11250 ACME 2 1
+    < END
+
+A worker's net pay in a run can be negative, as W1's is here. Recovering it is left to payroll.
+
 ## The protocol
 A request is a line of words. A *week* is the date of its last day, and *totals* are three words,
 `lines hours cents`. Hours have up to two decimal places. A worker's or a client's code is 1 to 32
@@ -87,13 +129,14 @@ of `A-Z`, `0-9` and `-`. A branch's name is the same, in small letters.
 |-|-|-|
 | `LOGIN token` | anyone | Has to come first |
 | `OPEN week` | payroll | Opens a run |
-| `BRANCH week batches totals` | a branch | Declares how many batches it has, and their totals |
+| `BRANCH week batches totals` | a branch | Declares how many batches it has, and their net totals |
 | `BATCH week batch client totals` | a branch | Sends a batch's *cover*. Each page's `totals` follow, one to a line, and then `END` |
+| `REVERSE week batch client totals` | a branch | Sends a reversal batch's cover, in the same way |
 | `PAGE week batch page totals` | a branch | Sends a page of a batch whose cover has come. Lines of `worker date HH:MM hours cents` follow, and then `END` |
 | `DROP week batch` | a branch | Withdraws a batch |
 | `STATUS week branch` | payroll or that branch | Says `balanced` or `unbalanced`, or after cutoff `released` or `held`. Lists the batches that count, those that were resent, and what to send |
 | `CUTOFF week` | payroll | Closes the run. Gives the released totals, and the totals of the lines that came from each branch, released or held |
-| `LINES week branch` | payroll or that branch | Lists the released lines, each with its client, batch and page |
+| `LINES week branch` | payroll or that branch | Lists the released lines and reversals, each with its client, batch and page |
 
 A section that's sent again replaces the earlier copy, and a second `CUTOFF` only repeats its reply,
 so any request is safe to retry. A section's `OK` means that it's saved, and not that it balances.
@@ -108,26 +151,28 @@ what was added up less what was declared.
 | `PAGE batch page off gap` | Its lines don't add up to its own totals |
 | `PAGE batch page differs gap` | It doesn't match its entry on the cover. If the page is right, send a new cover |
 | `PAGE batch page duplicate worker date start branch batch page` | That shift is also on that page |
-| `PAGE batch page paid worker date start week branch batch page` | That week's run has released that shift |
+| `PAGE batch page paid worker date start week branch batch page` | That week's run has released that shift, and the payment stands |
 | `PAGE batch page overlaps worker date start date start week batch page` | That line shares time with the branch's line that has the second date and start, on that run's page |
-| `BATCH batch off gap` | The cover's entries don't add up to its totals |
+| `PAGE batch page unpaid worker date start` | That reversal line matches no payment that stands |
+| `BATCH batch off gap` | The cover's entries don't add up to its totals, in either kind of batch |
 | `BRANCH missing` | The branch hasn't declared its totals |
 | `BRANCH off batches gap` | The covers don't add up to the branch's count or totals. Compare the status's list of batches with your own |
 
 Hours are time on the clock, so any extra pay goes in the cents. A line lasts from its start for
-exactly its hours (0.01 is 36 seconds), and every day has 24. Two lines *overlap* if they're from
-the same branch, for the same worker, and share some time, whatever their clients. A line may start
-just as another ends, and one of 0 hours overlaps nothing. A branch is held if one of its lines
-overlaps another in that run, or one that any run has released for it. The request names the page's
-first overlapping line and, of the lines that it overlaps, the one that starts first. A page that
-gets `duplicate` or `paid` gets just that.
+exactly its hours (0.01 is 36 seconds), and every day has 24. Two pay lines *overlap* if they're
+from the same branch, for the same worker, and share some time, whatever their clients. A line may
+start just as another ends, and one of 0 hours overlaps nothing. A branch is held if one of its
+lines overlaps another in that run, or a payment of its own that stands. The request names the
+page's first overlapping line and, of the lines that it overlaps, the one that starts first. A page
+that gets `duplicate` or `paid` gets just that.
 
 That catches a corrected start, but not every correction. A line that moves to another worker, or
 clear of its old time, or to another branch with a new start, is a new shift, and is paid.
 
-A batch is *resent* if a later one from the same branch, for the same client, has every shift that
-has come for it. The status says `RESENT 7 AS 9`, and only the later one counts, so the branch's
-totals should include it once. If a resend leaves out some shifts, `DROP` the old batch.
+A batch is *resent* if a later one from the same branch, of the same kind and for the same client,
+has every shift that has come for it. The status says `RESENT 7 AS 9`, and only the later one
+counts, so the branch's totals should include it once. If a resend leaves out some shifts, `DROP`
+the old batch.
 
 A lost or misnumbered page can make a batch look resent when it wasn't. So while a branch declares
 more batches than count, it's also asked for the missing and wrong sections of the resent ones. Send
@@ -136,6 +181,24 @@ those before you change the branch's totals.
 Payroll can't withdraw a batch, and taking a branch's token away leaves its batches in the run. To
 withdraw a closed branch's batches, give it a new token in `TOKENS`, restart the server, and send
 `DROP` with that token.
+
+### Reversals
+A payment *stands* from its release until a reversal of it is released. Each line of a reversal
+batch has to match a standing payment, from any run, in branch, client, worker, date, start, hours
+and cents. It's a `duplicate` only of another of the branch's reversal lines in that run.
+
+A batch's latest cover sets its kind, and a status lists a reversal batch as `REVERSE`. Both kinds
+share their numbers, quotas and checks on totals, and no amount on a page or a cover is negative.
+Above the batch, totals are *net*: a reversal counts as a line, and its hours and cents are
+subtracted. So `BRANCH` accepts a minus sign on each of those.
+
+A branch's pay lines are checked as though the payments that it reverses in that run were gone, as
+long as the reversal's page balances and its batch counts. For other branches and runs they stand
+until that cutoff is over, and a held branch reverses nothing. After that, the shift and its time
+can be paid again through any branch. The run that made the payment still answers as it did.
+
+`LINES` lists a reversal before any `LINE` for the same shift, with its hours and cents negated, its
+own batch and page, and the week of the run that made the payment.
 
 ### Errors and limits
 A refusal is `ERR` and a word, and changes nothing. [src/rejection.stet](src/rejection.stet)
@@ -149,10 +212,11 @@ of its memory, so enough branches together can still fill it, and then payroll g
 
 A line may have 256 bytes, a page 500 lines and a batch 1,000 pages. In one run, a branch may have
 1,000 batches, 10,000 pages and 50,000 lines, and all branches together 20,000 batches, 50,000 pages
-and 200,000 lines. A cutoff of 10,000 lines takes about 0.05 s. One of 200,000 takes about 2 s, and
-other changes wait for it. Every run stays in memory, at under 1 KB a line, and none is ever
-removed. The largest cutoff needs about 250 MB more while it runs. Without that room it closes the
-connection and leaves the run open, so restart the server with more memory, and send `CUTOFF` again.
+and 200,000 lines. A cutoff of 10,000 lines takes about 0.05 s. One of 200,000 takes about 2 s, or 5
+s if they're all reversals, and other changes wait for it. Every run stays in memory, at under 1 KB
+a line, and none is ever removed. The largest cutoff needs about 250 MB more while it runs, or 400
+MB for reversals. Without that room it closes the connection and leaves the run open, so restart the
+server with more memory, and send `CUTOFF` again.
 
 ## What a branch can learn of another
 No reply to a branch has another's hours, pay, clients or totals. It can learn these things:
@@ -160,38 +224,49 @@ No reply to a branch has another's hours, pay, clients or totals. It can learn t
   page, and so tells that this page balances and that its batch counts. A `paid` names the run,
   branch, batch and page that released the shift. A branch can send any worker, date and start, and
   drop the batch afterward, so it can test a guess about who worked when for another branch.
-- **Whether another branch was released,** by whether a shift that it sent is `paid`. A released
-  branch had no overlaps, so one who guesses two of a worker's starts there knows that those lines
-  shared no time.
+- **Whether another branch's payment stands,** and so whether that branch was released, by whether a
+  shift that it sent is `paid`. A released branch had no overlaps, so one who guesses two of a
+  worker's starts there knows that those lines shared no time. Reversing another branch's line
+  always gets `unpaid`, even if the guess is right.
 - **How full the run is.** `over_quota` may come from the limits that all branches share.
 - **How busy the server is,** from `busy` and from how long a reply takes.
 
-A branch can't change another's file, but it can hold that branch back by sending one of its shifts.
+A branch can't change another's file, but it can hold that branch back by sending a pay line for one
+of its shifts.
 
 ## How far it's checked
 ### Proved
 Here a *shift* is a worker, a date and a start time.
 
-- **Totals.** Leaving out resent batches, a branch can be released exactly when its stored lines add
-  up to the count, hours and cents declared by each page, each cover and the branch, it has as many
-  batches as it declared, none of its shifts has been paid or is on another line of a page that
-  balances, and it has no overlaps. So page errors can't cancel out.
-- **Overlaps.** No command pays a line that shares time with another paid line of the same branch
-  and worker, in that run or any other. Lines that an earlier version paid may overlap each other.
-- **Cutoff.** It audits every branch of the run, on just the stored sections and earlier payments,
-  and saves each verdict. It pays each line of the branches that can be released, under the page
-  that it came from, and nothing else. No shift is among those lines twice, or has been paid before.
-  A second cutoff changes nothing.
+- **Totals.** Leaving out resent batches, a branch can be released exactly when all of these hold.
+  So page errors can't cancel out.
+  - Its stored lines add up to the count, hours and cents declared by each page and each cover, and
+    net to the branch's, and it has as many batches as it declared.
+  - Each reversal line matches a standing payment, and no two match the same one.
+  - No shift that it pays is on another pay line of a page that balances, or has a standing payment
+    that it doesn't reverse.
+  - It has no overlaps, leaving out the payments that it reverses.
+- **Overlaps.** No command pays a line that shares time with another standing payment of the same
+  branch and worker, from that run or any other. Lines that an earlier version paid may overlap each
+  other.
+- **Cutoff.** It audits every branch of the run, on just the stored sections and standing payments,
+  and saves each verdict. It pays each pay line of the branches that can be released, under the page
+  that it came from, and nothing else. No shift is among those lines twice, or has another payment
+  that still stands. A second cutoff changes nothing.
+- **Reversals.** Each reversal line that's released takes back one payment that stood, with the same
+  branch, client, shift, hours and cents. Nothing else stops a payment from standing, and none is
+  taken back twice. No command changes which payments and reversals a closed run has.
 - **Resends.** A batch is set aside exactly when at least one of its shifts has come, and a later
-  batch for the same client has all that have. Each is listed once as `RESENT`, with such a batch
-  that does count. So no shift that has come is lost.
+  batch of the same kind and client has all that have. Each is listed once as `RESENT`, with such a
+  batch that does count. So no shift that has come is lost.
 - **Requests.** Among the batches that count, a page is asked for exactly when it's missing, it
   contradicts its own totals or a cover that adds up, or it balances and has a repeated or paid
-  shift or an overlap. A cover is asked for exactly when it doesn't add up, and the declaration when
-  it's missing or disagrees with the covers. Each gap has the right figures, and a shift that's
-  named is on that page, and at the other place or in the payment that's named. An overlap's other
-  line does overlap it, and none that does starts earlier. A resent batch's missing or wrong pages
-  and cover are asked for too, exactly while the branch declares more batches than count.
+  shift, an overlap or an unmatched reversal. A cover is asked for exactly when it doesn't add up,
+  and the declaration when it's missing or disagrees with the covers. Each gap has the right
+  figures, and a shift that's named is on that page, and at the other place or in the standing
+  payment that's named. An `unpaid` line does match nothing. An overlap's other line does overlap
+  it, and none that does starts earlier. A resent batch's missing or wrong pages and cover are asked
+  for too, exactly while the branch declares more batches than count.
 - **Corrections.** A section replaces its earlier copy and leaves the rest of the file alone, except
   that a shorter cover or a `DROP` removes the pages that it should. In an open run, and unless it
   can't be saved, a branch's section is refused only for a missing cover, a page that the cover
@@ -201,29 +276,32 @@ Here a *shift* is a worker, a date and a start time.
   change a timesheet in a run. A branch that asks about another always gets `forbidden`.
   Unless the server is busy or can't save, payroll can always open a new run and close one that
   exists, and payroll and the branch itself can always get its status and its released lines.
-- **Privacy.** The audit's report to a branch depends on nothing but its own file, its own released
-  lines, the list of balanced pages that have each of its shifts, and which run and page paid them.
-  `LINES` is made from all of that branch's payments in the run, and no others.
-- **After any change at all,** no payment has been changed or removed, and nothing in a closed run
-  has changed. Each payment is its shift's only one, and is a line of a released branch's stored
-  page that adds up. Every stored page and cover belongs to a file that the audit reads.
+- **Privacy.** The audit's report to a branch depends on nothing but its own file, its own standing
+  payments, the list of balanced pay pages that have each of its shifts, and which run and page made
+  any standing payment for them. `LINES` is made from all of that branch's payments and reversals in
+  the run, and no others.
+- **After any change at all,** no payment or reversal has been changed or lost, and nothing in a
+  closed run has changed. No shift has two standing payments. Each payment and each reversal is a
+  line of a released branch's stored page that adds up, in a batch of its kind and client. Every
+  stored page and cover belongs to a file that the audit reads.
 
 The proofs begin with a parsed request and the caller that `LOGIN` gave, and end with the values
 that a reply is written from. They're about calls that return, so they don't rule out a panic or
 running out of memory, which fail that request. They take the store's word for how its tables
-behave, and that it saves a change whole or not at all. What's said of every stored payment, page
-and cover holds for a store that began empty. That no overlap with another run is missed is proved
-on one condition, which is only tested: a range of payments that's read from the store leaves none
-out.
+behave, and that it saves a change whole or not at all. What's said of every stored payment,
+reversal, page and cover holds for a store that began empty. That no overlap with another run is
+missed is proved on one condition, which is only tested: a range of payments that's read from the
+store leaves none out.
 
 ### Checked on every change
 A change isn't saved unless these hold. They use none of the audit's checks.
-- A released branch's payments add up to the totals declared by each page, each cover and the
-  branch, and a held one has none.
-- A payment is never changed or removed, and nothing in a run changes after its cutoff.
+- A released branch's payments and reversals add up to the totals declared by each page, each cover
+  and the branch, and a held one has none.
+- A new reversal holds a payment that stood until then, and no longer does.
+- A payment or a reversal is never changed or lost, and nothing in a run changes after its cutoff.
 
 ### Only tested
-- Reading requests, writing replies, checking a token, quotas, and the order of `LINES`.
+- Reading requests, writing replies, checking a token, quotas, and the order and total of `LINES`.
 - Which line an `overlaps` names when several start together.
 - The limit on a branch's connections.
 - That a confirmed change survives a crash, and that a refused one is discarded.
@@ -232,8 +310,9 @@ A change isn't saved unless these hold. They use none of the audit's checks.
   released. That's tested below the quotas, and not for timing.
 
 A plain model gives the expected reply to every request in generated histories, which have wrong
-pages, covers and declarations, resends, overlaps, and several runs open at once. Another test loses
-and misnumbers a right file's pages, and checks that sending just those asked for gets everyone
-paid. There are also simulated races, crashes and disk failures, and the built server is given a run
-of 200,000 lines, one with 10,000 held pages, one whose 200,000 lines all overlap, and more
-connections than it has room for.
+pages, covers and declarations, resends, overlaps, reversals, corrections, and several runs open at
+once. Another test loses and misnumbers a right file's pages, and checks that sending just those
+asked for gets everyone paid. There are also simulated races, crashes and disk failures, and the
+built server is given a run of 200,000 lines, one with 10,000 held pages, one whose 200,000 lines
+all overlap, one of 100,000 corrections, one of 200,000 reversals, and more connections than it has
+room for.
