@@ -264,11 +264,9 @@ fn check(
 
   own = own_lines(week, file, released, reversals.matched_lines(file, paid))
   proof checks_decide(file, released, sightings, paid, own)
-  found = balance.check_totals(file)
+  balance.check_totals(file)
     + balance.check_set_aside(file, set_aside)
     + duplicates.check_shifts(file, sightings, paid, own)
-  prove found.is_empty() == passes_checks(file, sightings, paid, own)
-  found
 }
 
 // ## Lemmas

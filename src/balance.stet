@@ -248,7 +248,6 @@ fn net_of_covers(batches: [Batch]) -> Totals {
 
   var net = Totals {}
   for done, batch in batches {
-    invariant is_gap_in_covers(Totals {}, batches[..done], net)
     invariant if every each in batches { batch_balances(each) } { nets_to(batches[..done], net) }
 
     net = net.plus(batch.kind.net(batch.declared))

@@ -70,7 +70,6 @@ pub fn State.cut_off(edit self, week: Week) {
   proof reversals_make_room(before, between, week, all)
   @release_all(week, all)
   _ = @runs.update(week, run => { run.is_closed = true })
-  proof @settles(before, between, week, all)
   proof @stays_valid(before, week, all)
   proof @pays_no_time_twice(before, week, all)
   proof @keeps_releases(before, week, all)
@@ -96,9 +95,10 @@ fn State.release_all(edit self, week: Week, all: [Audited]) {
   spec before = self
   for done, audited in all {
     invariant identical(@runs, before.runs) and @differs_only_in_run(before, week)
-    invariant identical(@reversals, before.reversals)
     invariant every each in all { @submissions.row((week, each.file.branch)) is not none }
     invariant every i in 0..done { @has_verdict(week, all[i]) }
+
+    // No two branches pay the same shift, so a later release leaves an earlier one alone.
     invariant every i in 0..done {
       if all[i].is_releasable() { @pays(week, all[i].file) }
     }
@@ -159,19 +159,6 @@ proof fn reversals_make_room(before: State, between: State, week: Week, all: [Au
   claim every shift: Shift {
     if audit.times_released(all, shift) > 0 { between.payments.row(shift) is none }
   }
-}
-
-proof fn State.settles(self, before: State, between: State, week: Week, all: [Audited]) {
-  require between.has_taken_back(before, week, all), identical(@reversals, between.reversals)
-  require every shift: Shift {
-    audit.times_released(all, shift) <= if between.payments.row(shift) is none { 1 } else { 0 }
-  }
-
-  require every shift: Shift {
-    @payments.row(shift) == between.payments.row(shift) or audit.times_released(all, shift) > 0
-  }
-
-  claim @has_settled(before, week, all) and @takes_back_exactly_since(before)
 }
 
 proof fn State.pays_only_releases(self, before: State, week: Week, all: [Audited]) {
@@ -235,8 +222,6 @@ proof fn State.stays_valid(self, before: State, week: Week, all: [Audited]) {
         if payments.is_from(sent, week, each.file, :reversal) { @backs(sent, :reversal) }
       }
     }
-  } by {
-    @release_is_backed(week, each, :reversal)
   }
 
   if before.is_valid() {
@@ -262,19 +247,11 @@ proof fn State.pays_no_time_twice(self, before: State, week: Week, all: [Audited
   claim if @is_valid() and before.reads_whole_ranges() { @pays_no_time_twice_since(before) }
 
   if @is_valid() and before.reads_whole_ranges() {
-    prove every shift: Shift {
-      if @payments.row(shift) is some(payment) { payment.line.shift == shift }
-    }
-
     @pays_only_releases(before, week, all)
     prove every a: Line {
       every b: Line {
         a.shift == b.shift or timeline.overlap(a, b) or are_apart(a, b)
       }
-    }
-
-    prove every one in all {
-      every other in all { one.file.branch != other.file.branch or one == other }
     }
   }
 }

@@ -111,6 +111,7 @@ fn State.released_on(self, dates: Dates, branch: BranchName, worker: Code) -> Li
   prove every shift: Shift {
     if shift.worker == worker and dates.has(shift.date) { first <= shift <= last }
   } by {
+    // Dates are in the same order as their day numbers.
     time.epoch_day_is_monotonic(shift.date, dates.first)
     time.epoch_day_is_monotonic(dates.last, shift.date)
   }

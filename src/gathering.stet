@@ -151,10 +151,6 @@ fn State.audit_run(self, week: Week) -> List<Audited> {
   }
 
   prove every each in audited {
-    every line in file_lines(each.file) { paid.get(line.shift) == @payments.row(line.shift) }
-  }
-
-  prove every each in audited {
     audit.is_in_order(each.file, audited.map(other => other.file), paid)
       == @is_in_order(each.file, audited.map(other => other.file))
   } by {

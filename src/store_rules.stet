@@ -181,7 +181,7 @@ spec fn State.has_no_stray_reversals(self) -> Bool {
 }
 
 // The payment's branch was released, and its line is on the stored page that it names. That page
-// adds up to its own totals and to its cover's entry for it.
+// adds up to its own totals and to its entry on a cover that has this kind and its client.
 spec fn State.backs(self, payment: Payment, kind: Kind) -> Bool {
   (week, place) = (payment.week, payment.place)
   number = PageNumber.of(place.page) else return false

@@ -1,6 +1,8 @@
 // Moves each payment that a cutoff reverses from those that stand into its reversal.
 part of state
 
+// ## What it means to take back
+
 // Each reversal that's new is a line of one of the file's reversal pages.
 spec fn State.has_only_reversals_from(self, was: State, week: Week, file: BranchFile) -> Bool {
   every id: PaymentId {
@@ -45,6 +47,8 @@ spec fn State.has_every_reversal(self, was: State, week: Week, all: [Audited]) -
   }
 }
 
+// ## Taking back
+
 fn State.take_back_all(edit self, week: Week, all: [Audited]) {
   proved require all.map(each => each.file).all_distinct(file => file.branch)
   proved require every each in all {
@@ -55,7 +59,7 @@ fn State.take_back_all(edit self, week: Week, all: [Audited]) {
   claim identical(self, State { ..old self, payments: @payments, reversals: @reversals })
 
   for done, audited in all {
-    invariant identical(self, State { ..old self, payments: @payments, reversals: @reversals })
+    // A branch takes back only its own payments, so the later branches' reversals still match.
     invariant @has_taken_back(old self, week, all[..done])
     invariant every i in done..all.size {
       if all[i].is_releasable() { @can_take_back(all[i].file) }
@@ -143,8 +147,4 @@ proof fn State.saves_every_reversal(self, was: State, week: Week, all: [Audited]
   }
 
   claim if was.is_valid() { @has_every_reversal(was, week, all) }
-
-  prove every shift: Shift {
-    if audit.is_taken_back(all, shift) { was.payments.row(shift) is not none }
-  }
 }

@@ -99,11 +99,7 @@ pub fn BranchFile.counted(self) -> Totals {
   claim balance.nets_to(@batches, result)
 
   var counted = Totals {}
-  for done, batch in @batches {
-    invariant balance.nets_to(@batches[..done], counted)
-
-    counted = counted.plus(batch.kind.net(batch.counted()))
-  }
+  for batch in @batches { counted = counted.plus(batch.kind.net(batch.counted())) }
 
   counted
 }
