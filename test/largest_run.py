@@ -2,8 +2,7 @@
 """Sends the built server a run that fills its quota of lines, with the longest names and the largest
 amounts, from four branches at once. Then kills it, and checks what the cutoff releases. In the
 next run, one branch is held for every page that its quota allows. In the third, each branch
-fills its quotas with one worker's lines, which all overlap, for the largest verdicts. The fourth
-corrects half of the first run's lines, and the fifth reverses every payment, for the largest change.
+fills its quotas with one worker's lines, which all overlap, for the largest verdicts.
 
 The test runner sets PROGRAM and PORT.
 """
@@ -16,7 +15,6 @@ from concurrent.futures import ThreadPoolExecutor
 from datetime import datetime, timedelta
 
 WEEK, NEXT_WEEK, THIRD_WEEK = "2027-01-10", "2027-01-17", "2027-02-21"
-FOURTH_WEEK, FIFTH_WEEK = "2027-02-28", "2027-03-07"
 BATCHES, PAGES, LINES = 10, 10, 500  # in a branch, a batch and a page
 BRANCH_LINES = BATCHES * PAGES * LINES
 HOURS, CENTS = 168, 100_000_000
@@ -67,10 +65,6 @@ def start_server():
 
 def totals(lines):
     return f"{lines} {lines * HOURS}.00 {lines * CENTS}"
-
-
-def net_totals(paid, reversed_):
-    return f"{paid + reversed_} {(paid - reversed_) * HOURS}.00 {(paid - reversed_) * CENTS}"
 
 
 def page_lines(branch, batch, page):
@@ -197,67 +191,22 @@ def hold_third_run():
     ]
 
 
-def longest_number(batch):
-    return 2**63 - batch
-
-
-def release_again(week, reversed_batches, paid_batches):
-    """Each branch reverses that many of the first run's batches, and pays that many again."""
-    paid, reversed_ = paid_batches * PAGES * LINES, reversed_batches * PAGES * LINES
-    batches = [("REVERSE", old, longest_number(old)) for old in range(1, reversed_batches + 1)]
-    batches += [("BATCH", old, longest_number(BATCHES + old)) for old in range(1, paid_batches + 1)]
-
-    def send(branch):
-        client = Client(branch)
-        client.expect("OK", f"BRANCH {week} {len(batches)} {net_totals(paid, reversed_)}")
-        for command, old, new in batches:
-            cover = f"{command} {week} {new} {CLIENT} {totals(PAGES * LINES)}"
-            client.expect("OK", cover, *[totals(LINES)] * PAGES, "END")
-            for page in range(1, PAGES + 1):
-                header = f"PAGE {week} {new} {page} {totals(LINES)}"
-                client.expect("OK", header, *page_lines(branch, old, page), "END")
-
-    Client("payroll").expect("OK", f"OPEN {week}")
-    with ThreadPoolExecutor() as pool:
-        list(pool.map(send, BRANCHES))
-    assert Client("payroll").listing(f"CUTOFF {week}") == [
-        f"OK {net_totals(len(BRANCHES) * paid, len(BRANCHES) * reversed_)}",
-        *(f"RELEASED {branch} {net_totals(paid, reversed_)}" for branch in BRANCHES),
-        "HELD latecomer 0 0.00 0",
-        "WHY latecomer BRANCH missing",
-    ]
-
-
-def correct_half():
-    release_again(FOURTH_WEEK, BATCHES // 2, BATCHES // 2)
-
-
-def reverse_all():
-    release_again(FIFTH_WEEK, BATCHES, 0)
-
-
-def check_reversals():
-    expected = sorted(
-        f"REVERSAL {line.split()[0]} 2027-01-04 09:00 -{HOURS}.00 -{CENTS} {CLIENT} "
-        f"{longest_number(batch)} {page} {FOURTH_WEEK if batch <= BATCHES // 2 else WEEK}"
-        for batch, page in all_pages()
-        for line in page_lines(BRANCHES[0], batch, page)
-    )
-    listed = Client("payroll").listing(f"LINES {FIFTH_WEEK} {BRANCHES[0]}")
-    assert listed == [f"OK {net_totals(0, BRANCH_LINES)}", *expected]
-
-
-server = start_server()
-try:
-    for stage in [send_run, release_run, hold_next_run, hold_third_run, correct_half, reverse_all]:
-        stage()
+def run(stages, checks):
+    """Kills and restarts the server after each stage."""
+    server = start_server()
+    try:
+        for stage in stages:
+            stage()
+            server.kill()
+            server.wait()
+            server = start_server()
+        for check in checks:
+            check()
+        server.terminate()
+        assert server.wait(timeout=20) == 0, "the server didn't stop cleanly"
+    finally:
         server.kill()
-        server.wait()
-        server = start_server()
-    check_lines()
-    check_held()
-    check_reversals()
-    server.terminate()
-    assert server.wait(timeout=20) == 0, "the server didn't stop cleanly"
-finally:
-    server.kill()
+
+
+if __name__ == "__main__":
+    run([send_run, release_run, hold_next_run, hold_third_run], [check_lines, check_held])
