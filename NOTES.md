@@ -1,7 +1,11 @@
 # Notes
 
 ## Open questions about the spec
-None.
+- **Should a branch's `WORKER` list what other branches paid that worker?** The ticket wants one
+  request "for payroll and the branches alike", but those rows have another branch's hours, pay and
+  clients, which rule 8 forbids. So a branch gets just its own rows and their totals, with no sign
+  that there are others. A worker who was paid through several branches has to ask payroll for the
+  whole of it.
 
 ## Rules that must always hold
 1. The lines that are released add up exactly to the declared totals of their page, their batch and
@@ -19,6 +23,9 @@ None.
 9. One branch's logged-in connections never keep payroll or another branch from logging in.
 10. Each released reversal takes back exactly one payment of its own branch, in full, and no payment
     is taken back twice.
+11. Each row of a worker's lookup is one that `LINES` gives for that run and branch, and is listed
+    once.
+12. A lookup's totals are exactly those of the rows that it lists.
 
 ## Other rules
 - A branch is released whole or held whole, and one that's held doesn't stop the others.
