@@ -45,8 +45,14 @@ pub fn Caller.own_branch(self) -> BranchName {
   name
 }
 
+pub fn Caller.may_read(self, branch: BranchName) -> Bool {
+  claim result == (self is :payroll or self == :branch(branch))
+
+  if self is :branch(own) { own == branch } else { true }
+}
+
 pub fn Caller.check_may_read(self, branch: BranchName) {
   claim succeeds == (self is :payroll or self == :branch(branch))
 
-  if self is :branch(own) and own != branch { fail Rejection.forbidden }
+  if not @may_read(branch) { fail Rejection.forbidden }
 }

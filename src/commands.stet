@@ -82,6 +82,7 @@ pub fn answer(state: State, caller: Caller, query: Query) -> Text {
     match query {
       :status(week, branch) => succeeds == state.has_branch(week, branch)
       :lines(week, branch) => succeeds == state.has_released(week, branch)
+      :worker(_) => succeeds
     }
   }
 
@@ -90,6 +91,7 @@ pub fn answer(state: State, caller: Caller, query: Query) -> Text {
       :status(week, branch) =>
         result == replies.status(state.report(week, branch), state.is_closed(week))
       :lines(week, branch) => result == replies.lines(state.released(week, branch))
+      :worker(worker) => result == replies.worker(state.pay_of(worker, caller))
     }
   }
 
@@ -102,5 +104,6 @@ pub fn answer(state: State, caller: Caller, query: Query) -> Text {
       caller.check_may_read(branch)
       replies.lines(state.released(week, branch))
     }
+    :worker(worker) => replies.worker(state.pay_of(worker, caller))
   }
 }

@@ -2,6 +2,8 @@
 part of state
 
 const max_days_per_line = 7
+const first_date = time.Date { year: 0, month: 1, day: 1 }
+const last_date = time.Date { year: 9999, month: 12, day: 31 }
 
 // ## Which dates to read
 
@@ -47,8 +49,8 @@ fn Dates.widened(self) -> Dates {
   }
 
   Dates {
-    first: @first.plus_days(-max_days_per_line) else time.Date { year: 0, month: 1, day: 1 },
-    last: @last.plus_days(max_days_per_line) else time.Date { year: 9999, month: 12, day: 31 },
+    first: @first.plus_days(-max_days_per_line) else first_date,
+    last: @last.plus_days(max_days_per_line) else last_date,
   }
 }
 

@@ -20,7 +20,7 @@ pub type Section =
   | drop(batch: BatchNumber)
 
 pub type Command = open(Week) | send(Week, Section) | cutoff(Week)
-pub type Query = status(Week, BranchName) | lines(Week, BranchName)
+pub type Query = status(Week, BranchName) | lines(Week, BranchName) | worker(Code)
 
 // A command changes the state, and a query only reads it.
 pub type Request = command(Command) | query(Query)
@@ -66,6 +66,10 @@ fn parse_request(name: Str, arguments: [Str], body: [List<u8>]) -> Request? {
     "LINES" => {
       (week, branch) = try parse_week_and_branch(arguments)
       :query(:lines(week, branch))
+    }
+    "WORKER" => {
+      [worker] = arguments else return none
+      :query(:worker(try Code.of(worker)))
     }
     else => fail Rejection.unknown_command
   }

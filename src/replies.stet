@@ -1,7 +1,7 @@
 // Writes the replies that have more than one line. Each begins with OK and ends with END.
 import ./audit { Report }
 import ./findings { Finding, PageProblem, Place, PlacedLine }
-import ./payments { Payment, Release, Reversal }
+import ./payments { Payment, Release, Reversal, RunPay }
 import ./timesheet { BranchName, Kind, Shift }
 import ./totals { Totals }
 
@@ -47,16 +47,27 @@ pub fn cutoff(verdicts: [(BranchName, Report)]) -> Text {
 }
 
 pub fn lines(release: Release) -> Text {
+  var reply = "OK {release.totals()}\n"
+  add_rows(edit reply, release)
+  reply + "END"
+}
+
+pub fn worker(runs: [RunPay]) -> Text {
+  var reply = "OK {totals.sum(runs.map(run => run.release.totals()))}\n"
+  for RunPay { week, branch, release } in runs {
+    reply.add("RUN {week} {branch} {release.totals()}\n")
+    add_rows(edit reply, release)
+  }
+
+  reply + "END"
+}
+
+fn add_rows(edit reply: Text, release: Release) {
   // The sort is stable, so a shift's reversal stays before its new payment.
   var rows = release.reversals.map(each => (each.payment.line.shift, reversal_text(each)))
   rows.append(release.payments.map(each => (each.line.shift, payment_text(each))))
   rows.sort_with((a, b) => a.0 < b.0)
-
-  paid = timesheet.count(release.payments.map(each => each.line))
-  taken_back = timesheet.count(release.reversals.map(each => each.payment.line))
-  var reply = "OK {paid.plus(Kind.reversal.net(taken_back))}\n"
   for (_, text) in rows { reply.add("{text}\n") }
-  reply + "END"
 }
 
 fn payment_text(payment: Payment) -> Text {

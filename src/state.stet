@@ -1,14 +1,15 @@
 // The stored data, and how it's read. The parts have the changes to it, and their rules.
-part cutoff, earlier_lines, gathering, receiving, store_rules, taking_back
+part cutoff, earlier_lines, gathering, lookup, receiving, store_rules, taking_back
 
 import time
 import server/saved_state
 import server/store
+import ./access { Caller }
 import ./audit { Audited, Report }
 import ./balance { file_balances, file_lines, lines_of }
 import ./duplicates { times_in, times_sent, Paid }
 import ./findings { PlacedLine }
-import ./payments { Payment, PaymentId, Release, Reversal }
+import ./payments { Payment, PaymentId, Release, Reversal, RunPay }
 import ./protocol { Section }
 import ./quota { Usage }
 import ./rejection { Rejection }
@@ -43,12 +44,14 @@ PaymentIndexes is store.Indexes<Shift, Payment> {
 data ReversalIndexes {
   release: store.Index<(Week, BranchName)>,
   payment_release: store.Index<(Week, BranchName)>,
+  worker: store.Index<Code>,
 }
 
 ReversalIndexes is store.Indexes<PaymentId, Reversal> {
   fn add_keys(edit self, _id: PaymentId, reversal: Reversal) {
     @release.add((reversal.week, reversal.payment.place.branch))
     @payment_release.add((reversal.payment.week, reversal.payment.place.branch))
+    @worker.add(reversal.payment.line.shift.worker)
   }
 }
 

@@ -1,0 +1,204 @@
+// Examples of looking up one worker's pay.
+import ./access { Caller }
+import ./commands { send, send_all }
+import ./samples { one_page_file, written_file, Written }
+import ./state { State }
+
+const north: Caller = :branch("north")
+const south: Caller = :branch("south")
+
+const first = "2027-01-10"
+const second = "2027-01-17"
+const third = "2027-01-24"
+
+const nothing = "OK 0 0.00 0\nEND"
+
+// Each branch has declared that it has no work, in each run.
+fn three_runs() -> State {
+  var state = State.new()
+  for run in [first, second, third] {
+    send_all(edit state, :payroll, ["OPEN {run}"])
+    for branch in [north, south] { send_all(edit state, branch, written_file([], run)) }
+  }
+
+  state
+}
+
+fn release(edit state: State, run: Str) {
+  reply = send(edit state, :payroll, "CUTOFF {run}")
+  expect reply.starts_with("OK") and not reply.contains("HELD")
+}
+
+fn pay(number: Int, line: Str) -> Written { Written { number, pages: [[line]] } }
+
+fn reversal(number: Int, line: Str) -> Written {
+  Written { ..pay(number, line), is_reversal: true }
+}
+
+const w1_line = "W1 2027-01-04 09:00 8 12000"
+
+fn before_payday() -> State {
+  var state = three_runs()
+  lines: List<Text> = ["W1 2027-01-05 13:00 4 6000", "W10 2027-01-04 09:00 7.5 11250", w1_line]
+  send_all(edit state, north, one_page_file(lines, first))
+  state
+}
+
+const w1_paid = """
+  OK 2 12.00 18000
+  RUN 2027-01-10 north 2 12.00 18000
+  LINE W1 2027-01-04 09:00 8.00 12000 ACME 1 1
+  LINE W1 2027-01-05 13:00 4.00 6000 ACME 1 1
+  END
+  """
+
+test "a worker's lines are listed from their cutoff on, without those of a longer code" {
+  var state = before_payday()
+  caller = each(Caller.payroll, north)
+  expect send(edit state, caller, "WORKER W1") == nothing
+  release(edit state, first)
+  expect send(edit state, caller, "WORKER W1") == w1_paid
+}
+
+test "a payment that was corrected is still listed, under the run that made it" {
+  var state = before_payday()
+  caller = each(Caller.payroll, north)
+  release(edit state, first)
+  correction = [reversal(1, w1_line), pay(2, "W1 2027-01-04 09:00 7.5 11250")]
+  send_all(edit state, north, written_file(correction, second))
+  expect send(edit state, caller, "WORKER W1") == w1_paid
+
+  release(edit state, second)
+  expect send(edit state, caller, "WORKER W1") == """
+    OK 4 11.50 17250
+    RUN 2027-01-10 north 2 12.00 18000
+    LINE W1 2027-01-04 09:00 8.00 12000 ACME 1 1
+    LINE W1 2027-01-05 13:00 4.00 6000 ACME 1 1
+    RUN 2027-01-17 north 2 -0.50 -750
+    REVERSAL W1 2027-01-04 09:00 -8.00 -12000 ACME 1 1 2027-01-10
+    LINE W1 2027-01-04 09:00 7.50 11250 ACME 2 1
+    END
+    """
+}
+
+fn for_bolt(line: Str, run: Str) -> List<Text> {
+  written_file([Written { ..pay(3, line), client: "BOLT" }], run)
+}
+
+fn paid_through_both() -> State {
+  var state = three_runs()
+  send_all(edit state, south, for_bolt("W2 2027-01-11 09:00 6 9600", second))
+  send_all(edit state, north, one_page_file(["W2 2027-01-12 09:00 8 12000"], second))
+  send_all(edit state, south, for_bolt("W2 2027-01-06 22:00 5.25 8400", first))
+  for run in [second, first] { release(edit state, run) }
+  state
+}
+
+test "the groups go by week, whichever run closed first, and then by branch" {
+  var state = paid_through_both()
+  expect send(edit state, :payroll, "WORKER W2") == """
+    OK 3 19.25 30000
+    RUN 2027-01-10 south 1 5.25 8400
+    LINE W2 2027-01-06 22:00 5.25 8400 BOLT 3 1
+    RUN 2027-01-17 north 1 8.00 12000
+    LINE W2 2027-01-12 09:00 8.00 12000 ACME 1 1
+    RUN 2027-01-17 south 1 6.00 9600
+    LINE W2 2027-01-11 09:00 6.00 9600 BOLT 3 1
+    END
+    """
+}
+
+test "a branch gets only its own rows and their totals, whatever another paid or reversed" {
+  var state = paid_through_both()
+  taken_back = Written { ..reversal(1, "W2 2027-01-11 09:00 6 9600"), client: "BOLT" }
+  send_all(edit state, south, written_file([taken_back], third))
+  release(edit state, third)
+
+  expect send(edit state, :branch("west"), "WORKER W2") == nothing
+  expect send(edit state, north, "WORKER W2") == """
+    OK 1 8.00 12000
+    RUN 2027-01-17 north 1 8.00 12000
+    LINE W2 2027-01-12 09:00 8.00 12000 ACME 1 1
+    END
+    """
+}
+
+test "the lines of a held branch and of a resent batch aren't listed" {
+  var state = State.new()
+  line = "W3 2027-01-04 09:00 8 12000"
+  send_all(edit state, :payroll, [first, second, third].map(run => "OPEN {run}"))
+  send_all(
+    edit state,
+    north,
+    one_page_file([line], first).filter(each => not each.starts_with("BRANCH")),
+  )
+  expect send(edit state, :payroll, "CUTOFF {first}").contains("HELD north")
+  expect send(edit state, north, "WORKER W3") == nothing
+
+  send_all(edit state, north, written_file([pay(7, line), pay(9, line)], second))
+  send_all(edit state, north, ["BRANCH {second} 1 1 8 12000"])
+  expect send(edit state, :payroll, "CUTOFF {second}").contains("RELEASED north")
+  expect send(edit state, north, "WORKER W3") == """
+    OK 1 8.00 12000
+    RUN 2027-01-17 north 1 8.00 12000
+    LINE W3 2027-01-04 09:00 8.00 12000 ACME 9 1
+    END
+    """
+}
+
+test "a reversal in an earlier week comes before the payment that it took back" {
+  var state = three_runs()
+  line = "W4 2027-01-04 09:00 8 12000"
+  send_all(edit state, north, written_file([pay(1, line)], third))
+  release(edit state, third)
+  send_all(edit state, north, written_file([reversal(1, line)], second))
+  release(edit state, second)
+  expect send(edit state, :payroll, "WORKER W4") == """
+    OK 2 0.00 0
+    RUN 2027-01-17 north 1 -8.00 -12000
+    REVERSAL W4 2027-01-04 09:00 -8.00 -12000 ACME 1 1 2027-01-24
+    RUN 2027-01-24 north 1 8.00 12000
+    LINE W4 2027-01-04 09:00 8.00 12000 ACME 1 1
+    END
+    """
+}
+
+test "a lookup takes one well-formed code, which has to match in full" {
+  var state = before_payday()
+  release(edit state, first)
+  for request in ["WORKER", "WORKER w1", "WORKER W1 W10", "WORKER {"W".repeat(33)}"] {
+    expect send(edit state, north, request) == "ERR bad_arguments"
+  }
+
+  for code in ["W", "W99"] { expect send(edit state, north, "WORKER {code}") == nothing }
+}
+
+test "shifts on the first and the last dates that there are get listed" {
+  var state = State.new()
+  run = "9999-12-31"
+  send_all(edit state, :payroll, ["OPEN {run}"])
+  send_all(edit state, north, one_page_file(["W {run} 23:59 1 1", "W 0000-01-01 00:00 0 0"], run))
+  expect send(edit state, :payroll, "CUTOFF {run}").contains("RELEASED north")
+  expect send(edit state, north, "WORKER W") == """
+    OK 2 1.00 1
+    RUN 9999-12-31 north 2 1.00 1
+    LINE W 0000-01-01 00:00 0.00 0 ACME 1 1
+    LINE W 9999-12-31 23:59 1.00 1 ACME 1 1
+    END
+    """
+}
+
+test "a run's branches come in the order that its cutoff has them" {
+  var state = three_runs()
+  for day, name in ["north2", "north-2", "9", "10", "north", "-"] {
+    send_all(edit state, :branch(name), one_page_file(["W 2027-01-0{day + 1} 09:00 8 1"], first))
+  }
+
+  released = send(edit state, :payroll, "CUTOFF {first}")
+    .lines()
+    .filter(line => line.starts_with("RELEASED") and not line.contains("south"))
+    .map(line => line.replace("RELEASED", "RUN {first}"))
+  listed = send(edit state, :payroll, "WORKER W")
+  expect released.size == 6
+  expect listed.lines().filter(line => line.starts_with("RUN")).map(line => copy line) == released
+}
