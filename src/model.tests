@@ -17,7 +17,7 @@ pub table Kind | word: Str | sign: Int {
   reversal     | "REVERSE" | -1
 }
 
-// Each request is for one week's run.
+// Each request but the last is for one week's run.
 pub type Request =
   | open
   | header(Header)
@@ -27,6 +27,7 @@ pub type Request =
   | status(branch: Text)
   | cutoff
   | lines(branch: Text)
+  | worker(code: Text)
 
 pub fn Sums.plus(self, other: Sums, times: Int = 1) -> Sums {
   Sums {
@@ -109,7 +110,7 @@ fn File.receive(edit self, request: Request) -> Text {
       at = @position(batch) else return "ERR no_such_batch"
       _ = @batches.remove(at)
     }
-    :open | :status(_) | :cutoff | :lines(_) => panic("that isn't a section")
+    :open | :status(_) | :cutoff | :lines(_) | :worker(_) => panic("that isn't a section")
   }
 
   "OK"
@@ -232,15 +233,17 @@ pub fn Model.reply(edit self, caller: Str, week: Str, request: Request) -> Text 
     :open | :cutoff => caller == "payroll"
     :status(branch) | :lines(branch) => caller == "payroll" or caller == branch
     :header(_) | :cover(_, _, _, _, _) | :page(_, _, _) | :drop(_) => caller != "payroll"
+    :worker(_) => true
   }
 
   if not is_allowed { return "ERR forbidden" }
-  if request is not :open and not @runs.has(week) { return "ERR no_such_run" }
+  if request is not :open | :worker(_) and not @runs.has(week) { return "ERR no_such_run" }
   match request {
     :open => @open(week)
     :status(branch) => @status(week, branch)
     :cutoff => @cut_off(week)
     :lines(branch) => @lines(week, branch)
+    :worker(code) => @worker(caller, code)
     :header(_) | :cover(_, _, _, _, _) | :page(_, _, _) | :drop(_) =>
       @receive(week, caller, request)
   }
@@ -386,4 +389,32 @@ fn Model.lines(self, week: Str, branch: Str) -> Text {
   }
 
   reply + "END"
+}
+
+// Does what the caller would have done by hand: fetches LINES for every run, searches it, and adds
+// up.
+fn Model.worker(self, caller: Str, code: Str) -> Text {
+  var listing = "", total = Sums {}
+  for week in @runs.keys().sorted() {
+    for branch in @names(week) {
+      if caller != "payroll" and caller != branch { continue }
+      lines = @lines(week, branch)
+      rows = lines.lines()[1..].filter(row => row.words().get(1) == code)
+      if rows.is_empty() { continue }
+      sums = add_up(rows.map(row => row_sums(row)))
+      total = total.plus(sums)
+      listing.add("RUN {week} {branch} {sums.words()}\n{rows.join("\n")}\n")
+    }
+  }
+
+  "OK {total.words()}\n{listing}END"
+}
+
+fn row_sums(row: Str) -> Sums {
+  words = row.words().list()
+  Sums {
+    lines: 1,
+    hours: Hours.read(words[4]) else panic("those aren't hours"),
+    cents: words[5].to_int() else panic("those aren't cents"),
+  }
 }

@@ -33,7 +33,7 @@ fn Disguise.request(self, request: Request) -> Request {
       declared: @sums(declared),
       entries: entries.map(entry => @entry(entry)),
     })
-    :open | :drop(_) | :status(_) | :cutoff | :lines(_) => request
+    :open | :drop(_) | :status(_) | :cutoff | :lines(_) | :worker(_) => request
   }
 }
 

@@ -94,6 +94,7 @@ fn request_text(week: Str, request: Request) -> Text {
     :status(branch) => "STATUS {week} {branch}"
     :cutoff => "CUTOFF {week}"
     :lines(branch) => "LINES {week} {branch}"
+    :worker(code) => "WORKER {code}"
   }
 }
 
@@ -248,11 +249,19 @@ fn Trial.look(edit self) {
   }
 }
 
+// Every caller looks up every worker.
+fn Trial.look_up_workers(edit self) {
+  for name in ["payroll", "north", "south", "west"] {
+    for code in ["A", "B", "B-2", "C", "W"] { _ = @send(name, @current, :worker(code)) }
+  }
+}
+
 // Takes the steps, and then closes every run.
 fn Trial.play(edit self, steps: [Step]) {
   for step in steps + [Step.cutoff(:second), :cutoff(:first), :cutoff(:third)] {
     @take_step(step)
     @look()
+    @look_up_workers()
   }
 }
 
