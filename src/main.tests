@@ -440,3 +440,55 @@ test "whatever fails, a correction is released whole or not at all, and only onc
     expect first_run_answers("after") == before
   })
 }
+
+// ## Lookups
+
+const before_correction = """
+  OK 1 8.00 12000
+  RUN 2027-01-10 north 1 8.00 12000
+  LINE W1 2027-01-04 09:00 8.00 12000 ACME 1 1
+  END
+  """
+
+const after_correction = """
+  OK 3 7.50 11250
+  RUN 2027-01-10 north 1 8.00 12000
+  LINE W1 2027-01-04 09:00 8.00 12000 ACME 1 1
+  RUN 2027-01-17 north 2 -0.50 -750
+  REVERSAL W1 2027-01-04 09:00 -8.00 -12000 ACME 1 1 2027-01-10
+  LINE W1 2027-01-04 09:00 7.50 11250 ACME 2 1
+  END
+  """
+
+test "lookups that race a cutoff have all of its rows or none, and a restart loses none" {
+  with_server(() => {
+    pay_old_line()
+    open_with_correction(next_week)
+    log_in("clerk", "payroll")
+    (cutoff, lookups) = simulate(
+      only: [],
+      () => tasks.all(
+        () => send("payroll", "CUTOFF {next_week}"),
+        () => tasks.map(["clerk", "north"], name => send(name, "WORKER W1")),
+      ),
+    )
+
+    expect releases_correction(cutoff)
+    expect lookups.all(reply => reply == before_correction or reply == after_correction)
+
+    restart()
+    for name in ["payroll", "north"] { expect send(name, "WORKER W1") == after_correction }
+    expect send("south", "WORKER W1") == "OK 0 0.00 0\nEND"
+  })
+}
+
+test "a bad lookup leaves the connection usable" {
+  with_server(() => {
+    pay_old_line()
+    for request in ["WORKER", "WORKER w1", "WORKER W1 W10", "WORKER {"W".repeat(33)}"] {
+      expect send("north", request) == "ERR bad_arguments"
+    }
+
+    expect send("north", "WORKER W1") == before_correction
+  })
+}
