@@ -82,9 +82,11 @@ pub fn answer(state: State, caller: Caller, query: Query) -> Text {
     match query {
       :status(week, branch) => succeeds == state.has_branch(week, branch)
       :lines(week, branch) => succeeds == state.has_released(week, branch)
-      :worker(_) => succeeds
+      :worker(_) => true
     }
   }
+
+  claim if query is :worker(_) { succeeds }
 
   claim if succeeds {
     match query {

@@ -2,7 +2,7 @@
 import ./balance { batch_lines, lines_in, lines_of }
 import ./findings { Place, PlacedLine }
 import ./timesheet { Batch, BatchNumber, BranchFile, BranchName, Code, Kind, Line, Shift, Week }
-import ./totals { Totals }
+import ./totals { Hours, Totals }
 
 pub data Payment { week: Week, place: Place, client: Code, line: Line }
 
@@ -24,7 +24,21 @@ pub fn Payment.placed_line(self) -> PlacedLine {
   PlacedLine { line: @line, week: @week, batch: @place.batch, page: @place.page }
 }
 
+spec fn Release.row_count(self) -> Int { @payments.size + @reversals.size }
+
+spec fn Release.net_hours(self) -> Hours {
+  @payments.sum(each => each.line.hours) - @reversals.sum(each => each.payment.line.hours)
+}
+
+spec fn Release.net_cents(self) -> Int {
+  @payments.sum(each => each.line.cents) - @reversals.sum(each => each.payment.line.cents)
+}
+
 pub fn Release.totals(self) -> Totals {
+  claim result.lines == @row_count()
+    and result.hours == @net_hours()
+    and result.cents == @net_cents()
+
   paid = timesheet.count(@payments.map(each => each.line))
   taken_back = timesheet.count(@reversals.map(each => each.payment.line))
   paid.plus(Kind.reversal.net(taken_back))
@@ -55,20 +69,6 @@ spec fn is_from_batch(payment: Payment, week: Week, branch: BranchName, batch: B
     and lines_in(batch.slots[payment.place.page - 1]).has(payment.line)
 }
 
-// Groups one worker's payments and reversals by the run and the branch that released them.
-pub fn by_run(payments: [Payment], reversals: [Reversal]) -> List<RunPay> {
-  paid = payments.group_by(each => (each.week, copy each.place.branch))
-  taken_back = reversals.group_by(each => (each.week, copy each.payment.place.branch))
-  var keys = paid.keys() + taken_back.keys()
-  keys.sort()
-  keys.dedup()
-  keys.map(key => RunPay {
-    week: key.0,
-    branch: key.1,
-    release: Release { payments: paid.get(key) else [], reversals: taken_back.get(key) else [] },
-  })
-}
-
 pub fn for_file(week: Week, file: BranchFile) -> List<Payment> {
   // **Releases.** A release pays the lines that were checked, unchanged, and no others.
   claim result.map(payment => payment.line) == lines_of(file, :pay)
@@ -93,4 +93,115 @@ fn for_batch(week: Week, branch: BranchName, batch: Batch) -> List<Payment> {
   }
 
   payments
+}
+
+// ## One worker's pay
+
+// They go by week and then by branch, and no run has a branch twice.
+pub spec fn are_in_order(runs: [RunPay]) -> Bool {
+  runs.strictly_sorted((a, b) => (a.week, a.branch) < (b.week, b.branch))
+}
+
+pub spec fn lists_payment(runs: [RunPay], payment: Payment) -> Bool {
+  any run in runs { run.release.payments.has(payment) }
+}
+
+pub spec fn lists_reversal(runs: [RunPay], reversal: Reversal) -> Bool {
+  any run in runs { run.release.reversals.has(reversal) }
+}
+
+pub spec fn RunPay.has_rows(self) -> Bool {
+  @release.payments.size > 0 or @release.reversals.size > 0
+}
+
+pub spec fn RunPay.has_no_repeats(self) -> Bool {
+  @release.payments.all_distinct(each => each.id())
+    and @release.reversals.all_distinct(each => each.payment.id())
+}
+
+// Groups payments and reversals by the run and the branch that released them.
+pub fn by_run(payments: [Payment], reversals: [Reversal]) -> List<RunPay> {
+  claim are_in_order(result)
+  claim every run in result { run.has_rows() }
+  claim every run in result {
+    every payment: Payment {
+      run.release.payments.has(payment)
+        == (payments.has(payment)
+          and payment.week == run.week
+          and payment.place.branch == run.branch)
+    }
+  }
+
+  claim every run in result {
+    every reversal: Reversal {
+      run.release.reversals.has(reversal)
+        == (reversals.has(reversal)
+          and reversal.week == run.week
+          and reversal.payment.place.branch == run.branch)
+    }
+  }
+
+  claim every payment in payments { lists_payment(result, payment) }
+  claim every reversal in reversals { lists_reversal(result, reversal) }
+  claim if payments.all_distinct(each => each.id())
+      and reversals.all_distinct(each => each.payment.id()) {
+    every run in result { run.has_no_repeats() }
+  }
+
+  paid = payments.group_by(each => (each.week, copy each.place.branch))
+  taken_back = reversals.group_by(each => (each.week, copy each.payment.place.branch))
+  prove every key: (Week, BranchName) {
+    (paid.get(key) else []) == payments.filter(each => (each.week, each.place.branch) == key)
+  }
+
+  prove every key: (Week, BranchName) {
+    (taken_back.get(key) else [])
+      == reversals.filter(each => (each.week, each.payment.place.branch) == key)
+  }
+
+  prove if payments.all_distinct(each => each.id()) {
+    every key: (Week, BranchName) {
+      payments.filter(each => (each.week, each.place.branch) == key).all_distinct(each => each.id())
+    }
+  }
+
+  prove if reversals.all_distinct(each => each.payment.id()) {
+    every key: (Week, BranchName) {
+      reversals
+        .filter(each => (each.week, each.payment.place.branch) == key)
+        .all_distinct(each => each.payment.id())
+    }
+  }
+
+  keys = sorted_once(paid.keys() + taken_back.keys())
+  prove every key: (Week, BranchName) { keys.has(key) == (paid.has(key) or taken_back.has(key)) }
+  runs = keys.map(key => RunPay {
+    week: key.0,
+    branch: key.1,
+    release: Release { payments: paid.get(key) else [], reversals: taken_back.get(key) else [] },
+  })
+
+  prove every i, key in keys { runs[i].week == key.0 and runs[i].branch == key.1 }
+  prove every payment in payments { keys.has((payment.week, payment.place.branch)) }
+  prove every reversal in reversals { keys.has((reversal.week, reversal.payment.place.branch)) }
+  runs
+}
+
+fn sorted_once(take keys: List<(Week, BranchName)>) -> List<(Week, BranchName)> {
+  claim result.strictly_sorted((a, b) => a < b)
+  claim every key: (Week, BranchName) { result.has(key) == (old keys).has(key) }
+
+  keys.sort()
+  keys.dedup()
+  keys
+}
+
+pub fn total_of(runs: [RunPay]) -> Totals {
+  claim result.lines == runs.sum(run => run.release.row_count())
+  claim result.hours == runs.sum(run => run.release.net_hours())
+  claim result.cents == runs.sum(run => run.release.net_cents())
+
+  var total = Totals {}
+  for run in runs { total = total.plus(run.release.totals()) }
+  total
 }

@@ -53,7 +53,7 @@ pub fn lines(release: Release) -> Text {
 }
 
 pub fn worker(runs: [RunPay]) -> Text {
-  var reply = "OK {totals.sum(runs.map(run => run.release.totals()))}\n"
+  var reply = "OK {payments.total_of(runs)}\n"
   for RunPay { week, branch, release } in runs {
     reply.add("RUN {week} {branch} {release.totals()}\n")
     add_rows(edit reply, release)

@@ -258,7 +258,7 @@ fn NearbyShift.shift(self) -> Shift {
   }
 }
 
-// The proofs take this as given, in `reads_whole_ranges`.
+// The proofs take this as given, in `reads_whole_ranges` and `reads_only_ranges`.
 test "a range of payments has just those whose shifts are between its ends" (
   paid: List<NearbyShift>,
   first: NearbyShift,
