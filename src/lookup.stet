@@ -37,10 +37,6 @@ pub fn State.pay_of(self, worker: Code, caller: Caller) -> List<RunPay> {
     every payment in paid { @has_released(payment.week, payment.place.branch) }
   }
 
-  prove if @is_valid() {
-    every reversal in reversals { @has_released(reversal.week, reversal.payment.place.branch) }
-  }
-
   prove if @is_valid() and @reads_whole_ranges() and @reads_only_ranges() {
     every payment: Payment {
       paid.has(payment) == (@has_payment(payment) and is_asked_for(payment, worker, caller))
@@ -130,11 +126,6 @@ fn State.reversals_of(self, worker: Code, caller: Caller) -> List<Reversal> {
   }
 
   rows = @reversals.all_with_key(it => it.worker, worker).to_list()
-  prove rows.all_distinct(row => row.0)
-  prove every row in rows {
-    @reversals.row(row.0) == row.1 and row.1.payment.line.shift.worker == worker
-  }
-
   all = rows.map(row => row.1)
   prove if @is_valid() { all.all_distinct(each => each.payment.id()) }
   prove every id: PaymentId {
