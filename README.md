@@ -4,7 +4,7 @@ pages, which are grouped into one client's batches. Every page, batch and branch
 totals: a count of lines, and sums of hours and cents. The server checks each level, asks only for
 the pages that could explain a mismatch, and counts a batch once if it's resent under a new number.
 At cutoff it releases the branches that balance, and lists what's held back and why. A branch can
-reverse or correct released pay in another run.
+reverse or correct released pay in another run, and one request looks up a worker's pay.
 
 ## Running it
     stet build
@@ -120,6 +120,23 @@ line in one batch, and sends the right one in another. Its own totals are net.
 
 A worker's net pay in a run can be negative, as W1's is here. Recovering it is left to payroll.
 
+## A lookup
+W1 rings north to ask what they've been paid. The reversed line is still listed, and totals are net.
+
+    LOGIN example-north-token
+    < OK north
+    WORKER W1
+    < OK 4 11.50 17250
+    < RUN 2027-01-10 north 2 12.00 18000
+    < LINE W1 2027-01-04 09:00 8.00 12000 ACME 7 1
+    < LINE W1 2027-01-05 13:00 4.00 6000 ACME 7 2
+    < RUN 2027-01-17 north 2 -0.50 -750
+    < REVERSAL W1 2027-01-04 09:00 -8.00 -12000 ACME 1 1 2027-01-10
+    < LINE W1 2027-01-04 09:00 7.50 11250 ACME 2 1
+    < END
+
+A branch gets only what it released itself. Payroll gets what every branch did.
+
 ## The protocol
 A request is a line of words. A *week* is the date of its last day, and *totals* are three words,
 `lines hours cents`. Hours have up to two decimal places. A worker's or a client's code is 1 to 32
@@ -137,6 +154,7 @@ of `A-Z`, `0-9` and `-`. A branch's name is the same, in small letters.
 | `STATUS week branch` | payroll or that branch | Says `balanced` or `unbalanced`, or after cutoff `released` or `held`. Lists the batches that count, those that were resent, and what to send |
 | `CUTOFF week` | payroll | Closes the run. Gives the released totals, and the totals of the lines that came from each branch, released or held |
 | `LINES week branch` | payroll or that branch | Lists the released lines and reversals, each with its client, batch and page |
+| `WORKER worker` | payroll or a branch | Lists that worker's released lines and reversals from all closed runs. A branch gets only its own |
 
 A section that's sent again replaces the earlier copy, and a second `CUTOFF` only repeats its reply,
 so any request is safe to retry. A section's `OK` means that it's saved, and not that it balances.
@@ -200,6 +218,15 @@ can be paid again through any branch. The run that made the payment still answer
 `LINES` lists a reversal before any `LINE` for the same shift, with its hours and cents negated, its
 own batch and page, and the week of the run that made the payment.
 
+### Lookups
+`WORKER` has a `RUN week branch totals` for each run and branch that released something for the
+worker, by week and then by branch. Its rows follow, as `LINES` has them. The first line has the
+totals of all the rows that are listed. The code has to match in full, and with nothing to list the
+reply is `OK 0 0.00 0` and `END`.
+
+A lookup reads only that worker's pay, so an ordinary one takes under a millisecond with several of
+the largest runs stored. One of 400,000 rows takes about 0.6 s.
+
 ### Errors and limits
 A refusal is `ERR` and a word, and changes nothing. [src/rejection.stet](src/rejection.stet)
 explains most of the words. `not_saved` and `busy` mean try again later, and so does `maybe_saved`,
@@ -214,7 +241,7 @@ A line may have 256 bytes, a page 500 lines and a batch 1,000 pages. In one run,
 1,000 batches, 10,000 pages and 50,000 lines, and all branches together 20,000 batches, 50,000 pages
 and 200,000 lines. A cutoff of 10,000 lines takes about 0.05 s. One of 200,000 takes about 2 s, or 5
 s if they're all reversals, and other changes wait for it. Every run stays in memory, at under 1 KB
-a line, and none is ever removed. The largest cutoff needs about 250 MB more while it runs, or 400
+a line, and none is ever removed. The largest cutoff needs about 250 MB more while it runs, or 460
 MB for reversals. Without that room it closes the connection and leaves the run open, so restart the
 server with more memory, and send `CUTOFF` again.
 
@@ -230,6 +257,8 @@ No reply to a branch has another's hours, pay, clients or totals. It can learn t
   always gets `unpaid`, even if the guess is right.
 - **How full the run is.** `over_quota` may come from the limits that all branches share.
 - **How busy the server is,** from `busy` and from how long a reply takes.
+- **Whether a worker has a great many rows at other branches,** from how long a lookup takes. It
+  passes over them, which takes about 0.1 s for 400,000.
 
 A branch can't change another's file, but it can hold that branch back by sending a pay line for one
 of its shifts.
@@ -271,15 +300,21 @@ Here a *shift* is a worker, a date and a start time.
   that a shorter cover or a `DROP` removes the pages that it should. In an open run, and unless it
   can't be saved, a branch's section is refused only for a missing cover, a page that the cover
   doesn't list, or a quota.
+- **Lookups.** Each row is a payment or a reversal that `LINES` is made from, for the released run
+  and branch that it's listed under, and none comes twice. The groups go by week and then by branch,
+  and none is empty or repeated. The rows are all of the worker's that the caller may read, and no
+  other worker's. Each group's totals, and the first line's, are the net totals of their rows, as
+  are those of `LINES`.
 - **Who may do what.** Each request is carried out for the caller who logged in. A branch changes
   only its own file in the run that it names, and can't open, close or pay a run. Payroll can't
   change a timesheet in a run. A branch that asks about another always gets `forbidden`.
   Unless the server is busy or can't save, payroll can always open a new run and close one that
   exists, and payroll and the branch itself can always get its status and its released lines.
+  Unless it's busy, any caller can look up any worker.
 - **Privacy.** The audit's report to a branch depends on nothing but its own file, its own standing
   payments, the list of balanced pay pages that have each of its shifts, and which run and page made
   any standing payment for them. `LINES` is made from all of that branch's payments and reversals in
-  the run, and no others.
+  the run, and no others. A branch's lookup has none of another branch's rows.
 - **After any change at all,** no payment or reversal has been changed or lost, and nothing in a
   closed run has changed. No shift has two standing payments. Each payment and each reversal is a
   line of a released branch's stored page that adds up, in a batch of its kind and client. Every
@@ -290,8 +325,9 @@ that a reply is written from. They're about calls that return, so they don't rul
 running out of memory, which fail that request. They take the store's word for how its tables
 behave, and that it saves a change whole or not at all. What's said of every stored payment,
 reversal, page and cover holds for a store that began empty. That no overlap with another run is
-missed is proved on one condition, which is only tested: a range of payments that's read from the
-store leaves none out.
+missed, and that a lookup has all of its worker's payments and no other's, are proved on one
+condition, which is only tested: a range of payments that's read from the store has just those
+between its ends.
 
 ### Checked on every change
 A change isn't saved unless these hold. They use none of the audit's checks.
@@ -301,7 +337,8 @@ A change isn't saved unless these hold. They use none of the audit's checks.
 - A payment or a reversal is never changed or lost, and nothing in a run changes after its cutoff.
 
 ### Only tested
-- Reading requests, writing replies, checking a token, quotas, and the order and total of `LINES`.
+- Reading requests, writing replies, checking a token, quotas, and the order of the rows in `LINES`
+  and under a `RUN`.
 - Which line an `overlaps` names when several start together.
 - The limit on a branch's connections.
 - That a confirmed change survives a crash, and that a refused one is discarded.
@@ -311,8 +348,8 @@ A change isn't saved unless these hold. They use none of the audit's checks.
 
 A plain model gives the expected reply to every request in generated histories, which have wrong
 pages, covers and declarations, resends, overlaps, reversals, corrections, and several runs open at
-once. Another test loses and misnumbers a right file's pages, and checks that sending just those
-asked for gets everyone paid. There are also simulated races, crashes and disk failures, and the
-built server is given a run of 200,000 lines, one with 10,000 held pages, one whose 200,000 lines
-all overlap, one of 100,000 corrections, one of 200,000 reversals, and more connections than it has
-room for.
+once. Workers are looked up after each step. Another test loses and misnumbers a right file's pages,
+and checks that sending just those asked for gets everyone paid. There are also simulated races,
+crashes and disk failures, and the built server is given a run of 200,000 lines, one with 10,000
+held pages, one whose 200,000 lines all overlap, one of 100,000 corrections, one of 200,000
+reversals, a worker with 400,000 rows, and more connections than it has room for.
