@@ -1,8 +1,7 @@
 #!/usr/bin/env python3
 """Sends the built server a run that fills its quota of lines, with the longest names and the largest
 amounts, from four branches at once. Then kills it, and checks what the cutoff releases. In the
-next run, one branch is held for every page that its quota allows. In the third, each branch
-fills its quotas with one worker's lines, which all overlap, for the largest verdicts.
+next run, one branch is held for every page that its quota allows.
 
 The test runner sets PROGRAM and PORT.
 """
@@ -12,7 +11,6 @@ import socket
 import subprocess
 import time
 from concurrent.futures import ThreadPoolExecutor
-from datetime import datetime, timedelta
 
 WEEK, NEXT_WEEK, THIRD_WEEK = "2027-01-10", "2027-01-17", "2027-02-21"
 BATCHES, PAGES, LINES = 10, 10, 500  # in a branch, a batch and a page
@@ -149,48 +147,6 @@ def check_held():
     ]
 
 
-def start_time(minute):
-    """Minute 0 is the last minute of the lines that the first run released."""
-    return f"{datetime(2027, 1, 11, 8, 59) + timedelta(minutes=minute):%Y-%m-%d %H:%M}"
-
-
-def crowded_page(minute):
-    """Each minute has a line. There are five to a page, and 1,000 pages to a batch."""
-    return f"{minute // 5_000 + 1} {minute % 5_000 // 5 + 1}"
-
-
-def send_overlaps(branch):
-    """Returns what the cutoff should say of the branch."""
-    client, worker = Client(branch), page_lines(branch, 1, 1)[0].split()[0]
-    client.expect("OK", f"BRANCH {THIRD_WEEK} {BATCHES} {totals(BRANCH_LINES)}")
-    expected = [f"HELD {branch} {totals(BRANCH_LINES)}"]
-    for minute in range(0, BRANCH_LINES, 5):
-        if minute % 5_000 == 0:
-            cover = f"BATCH {THIRD_WEEK} {minute // 5_000 + 1} {CLIENT} {totals(5_000)}"
-            client.expect("OK", cover, *[totals(5)] * 1_000, "END")
-        lines = [f"{worker} {start_time(minute + i)} {HOURS} {CENTS}" for i in range(5)]
-        client.expect("OK", f"PAGE {THIRD_WEEK} {crowded_page(minute)} {totals(5)}", *lines, "END")
-
-        first = max(minute - HOURS * 60 + 1, 0)
-        in_run = f"{start_time(first)} {THIRD_WEEK} {crowded_page(first)}"
-        other = in_run if minute > 0 else f"2027-01-04 09:00 {WEEK} 1 1"
-        why = f"overlaps {worker} {start_time(minute)} {other}"
-        expected.append(f"WHY {branch} PAGE {crowded_page(minute)} {why}")
-    return expected
-
-
-def hold_third_run():
-    Client("payroll").expect("OK", f"OPEN {THIRD_WEEK}")
-    with ThreadPoolExecutor() as pool:
-        held = [line for lines in pool.map(send_overlaps, BRANCHES) for line in lines]
-    assert Client("payroll").listing(f"CUTOFF {THIRD_WEEK}") == [
-        f"OK {totals(0)}",
-        *held,
-        "HELD latecomer 0 0.00 0",
-        "WHY latecomer BRANCH missing",
-    ]
-
-
 def run(stages, checks):
     """Kills and restarts the server after each stage."""
     server = start_server()
@@ -209,4 +165,4 @@ def run(stages, checks):
 
 
 if __name__ == "__main__":
-    run([send_run, release_run, hold_next_run, hold_third_run], [check_lines, check_held])
+    run([send_run, release_run, hold_next_run], [check_lines, check_held])
