@@ -265,80 +265,91 @@ of its shifts.
 
 ## How far it's checked
 ### Proved
-Here a *shift* is a worker, a date and a start time.
+Here a *shift* is a worker, a date and a start time. A page *balances* if its lines add up to its
+own totals and to its entry on the cover. A batch *counts* unless it's set aside as resent.
+
+These rules are proved of how a request is decided, and of the figures and rows that are worked out
+for it. Getting the request there, and making the reply from the answer, are only tested.
 
 - **Totals.** Leaving out resent batches, a branch can be released exactly when all of these hold.
   So page errors can't cancel out.
   - Its stored lines add up to the count, hours and cents declared by each page and each cover, and
     net to the branch's, and it has as many batches as it declared.
   - Each reversal line matches a standing payment, and no two match the same one.
-  - No shift that it pays is on another pay line of a page that balances, or has a standing payment
-    that it doesn't reverse.
+  - No shift that it pays is on another pay line in the run, on any branch's page that balances.
+  - No shift that it pays has a standing payment, unless it reverses that payment.
   - It has no overlaps, leaving out the payments that it reverses.
-- **Overlaps.** No command pays a line that shares time with another standing payment of the same
-  branch and worker, from that run or any other. Lines that an earlier version paid may overlap each
-  other.
-- **Cutoff.** It audits every branch of the run, on just the stored sections and standing payments,
-  and saves each verdict. It pays each pay line of the branches that can be released, under the page
-  that it came from, and nothing else. No shift is among those lines twice, or has another payment
-  that still stands. A second cutoff changes nothing.
+- **Overlaps.** No line is paid that shares time with another standing payment of the same branch
+  and worker, from that run or any other. Different branches' lines may share time, and so may those
+  that an earlier version of the server paid.
+- **Cutoff.** It checks every branch of the run, on just the stored sections and standing payments,
+  and saves whether each is released or held, and why. It pays each pay line that counts in the
+  branches that can be released, under the page that it came from, and nothing else. No shift is
+  among those lines twice, or has another payment that still stands. A second cutoff changes
+  nothing.
 - **Reversals.** Each reversal line that's released takes back one payment that stood, with the same
   branch, client, shift, hours and cents. Nothing else stops a payment from standing, and none is
-  taken back twice. No command changes which payments and reversals a closed run has.
-- **Resends.** A batch is set aside exactly when at least one of its shifts has come, and a later
-  batch of the same kind and client has all that have. Each is listed once as `RESENT`, with such a
-  batch that does count. So no shift that has come is lost.
-- **Requests.** Among the batches that count, a page is asked for exactly when it's missing, it
-  contradicts its own totals or a cover that adds up, or it balances and has a repeated or paid
-  shift, an overlap or an unmatched reversal. A cover is asked for exactly when it doesn't add up,
-  and the declaration when it's missing or disagrees with the covers. Each gap has the right
-  figures, and a shift that's named is on that page, and at the other place or in the standing
-  payment that's named. An `unpaid` line does match nothing. An overlap's other line does overlap
-  it, and none that does starts earlier. A resent batch's missing or wrong pages and cover are asked
-  for too, exactly while the branch declares more batches than count.
-- **Corrections.** A section replaces its earlier copy and leaves the rest of the file alone, except
-  that a shorter cover or a `DROP` removes the pages that it should. In an open run, and unless it
-  can't be saved, a branch's section is refused only for a missing cover, a page that the cover
-  doesn't list, or a quota.
+  taken back twice. No request changes which payments and reversals a closed run has.
+- **Resends.** A batch is set aside exactly when at least one of its lines has come, and a later
+  batch of the same branch, kind and client has the shift of each such line. It's listed once as
+  `RESENT`, with such a batch that does count, so none of its shifts is lost. Hours and cents aren't
+  compared: the later batch's count, even if the earlier one was corrected since.
+- **What's asked for.**
+  - In a batch that counts, a page is asked for exactly when it's missing, it contradicts its own
+    totals or a cover that adds up, or it balances and has a repeated or paid shift, an overlap or
+    an unmatched reversal. The cover is asked for exactly when it doesn't add up.
+  - A resent batch's missing pages, and its pages and cover whose totals are wrong, are asked for
+    exactly while the branch declares more batches than count.
+  - The branch's totals are asked for exactly when they're missing or disagree with the covers.
+  - Each reason is true. A gap has the right figures. A shift that's named is on that page, and on
+    the other page or in the standing payment that's named. An `unpaid` line matches no standing
+    payment. An overlap's other line does overlap it, and none that does starts earlier.
+- **Sending a section.** A page, a cover or a branch's totals replace their earlier copy and leave
+  the rest of the file alone, except that a shorter cover or a `DROP` removes the pages that it
+  should. In an open run, a section is refused only for a missing cover, for a page that the cover
+  doesn't list, or as `over_quota`. That `over_quota` comes just when a quota would be passed is
+  only tested.
 - **Lookups.** Each row is a payment or a reversal that `LINES` is made from, for the released run
   and branch that it's listed under, and none comes twice. The groups go by week and then by branch,
   and none is empty or repeated. The rows are all of the worker's that the caller may read, and no
-  other worker's. Each group's totals, and the first line's, are the net totals of their rows, as
-  are those of `LINES`.
-- **Who may do what.** Each request is carried out for the caller who logged in. A branch changes
+  other worker's. The totals that are worked out for a group, for a whole lookup and for `LINES` are
+  the net totals of their rows.
+- **Who may do what.** A request is only carried out as the caller who logged in. A branch changes
   only its own file in the run that it names, and can't open, close or pay a run. Payroll can't
-  change a timesheet in a run. A branch that asks about another always gets `forbidden`.
-  Unless the server is busy or can't save, payroll can always open a new run and close one that
-  exists, and payroll and the branch itself can always get its status and its released lines.
-  Unless it's busy, any caller can look up any worker.
-- **Privacy.** The audit's report to a branch depends on nothing but its own file, its own standing
-  payments, the list of balanced pay pages that have each of its shifts, and which run and page made
-  any standing payment for them. `LINES` is made from all of that branch's payments and reversals in
-  the run, and no others. A branch's lookup has none of another branch's rows.
+  change a timesheet. A branch that asks about another gets `forbidden`. Payroll may open any new
+  run and close any that exists. Payroll and the branch itself may get its status in any run that
+  it's part of, and its released lines. Any caller may look up any worker.
+- **Privacy.** A branch's status depends on nothing but its own file, its own standing payments,
+  which balanced pay pages have each of its shifts, and which run, branch and page made any standing
+  payment for them. `LINES` is made from all of that branch's payments and reversals in the run, and
+  no others. A branch's lookup has none of another branch's rows.
 - **After any change at all,** no payment or reversal has been changed or lost, and nothing in a
   closed run has changed. No shift has two standing payments. Each payment and each reversal is a
-  line of a released branch's stored page that adds up, in a batch of its kind and client. Every
-  stored page and cover belongs to a file that the audit reads.
+  line of a released branch's stored page that balances, in a batch of its kind and client. Every
+  stored page is listed on a cover, and every cover belongs to one of its run's branches.
 
-The proofs begin with a parsed request and the caller that `LOGIN` gave, and end with the values
-that a reply is written from. They're about calls that return, so they don't rule out a panic or
-running out of memory, which fail that request. They take the store's word for how its tables
-behave, and that it saves a change whole or not at all. What's said of every stored payment,
-reversal, page and cover holds for a store that began empty. That no overlap with another run is
-missed, and that a lookup has all of its worker's payments and no other's, are proved on one
-condition, which is only tested: a range of payments that's read from the store has just those
-between its ends.
+The proofs have these limits:
+- A request can still fail if the server is busy, can't save, runs out of memory or panics.
+- They trust Stet's store to keep its tables correctly, and to save a change whole or not at all.
+- They assume that the data began empty, and that only this server has changed it.
+- That no overlap with another run is missed, and that a lookup has all of its worker's payments and
+  no other's, are proved on one condition, which is only tested: when the store is asked for a
+  worker's payments between two dates, it gives just those.
 
 ### Checked on every change
-A change isn't saved unless these hold. They use none of the audit's checks.
+A change isn't saved unless these hold. They're checked apart from the code that decides a release.
 - A released branch's payments and reversals add up to the totals declared by each page, each cover
   and the branch, and a held one has none.
 - A new reversal holds a payment that stood until then, and no longer does.
 - A payment or a reversal is never changed or lost, and nothing in a run changes after its cutoff.
 
 ### Only tested
-- Reading requests, writing replies, checking a token, quotas, and the order of the rows in `LINES`
-  and under a `RUN`.
+- Reading a request, passing it on to be decided, and telling who is calling from their token.
+- Making each reply. That includes adding up the run's total on the first line of `CUTOFF`, the
+  words that say whether a branch is balanced, released or held, the minus signs on a `REVERSAL`,
+  which totals go on which line, and the order of the rows in `LINES` and under a `RUN`.
+- That a new run expects every branch that has a token, so that a silent one is listed as held.
+- The quotas.
 - Which line an `overlaps` names when several start together.
 - The limit on a branch's connections.
 - That a confirmed change survives a crash, and that a refused one is discarded.
