@@ -52,3 +52,50 @@ README.md or NOTES.md allows each of these, but each could hurt a user. All were
     was told north's run, batch and page, and dropped the batch.
 11. **A branch's lookup can be just part of a worker's pay, and doesn't say so.** After case 2,
     north's `WORKER W1` gave 12000 cents. This is the open question in NOTES.md.
+
+## 2027-01-07, a second review, at 3339474
+**No bug was found.** Case 12 below comes closest.
+
+### What was tried, on the built server
+- Data from three earlier builds (5adfa3b, 15ee97c and 3719b7d), opened directly and by each in
+  turn. It had open runs, paid overlaps, and dates back to the year 0. Closed runs kept their
+  answers, old pay could be reversed, and each lookup matched `LINES`. A build from before reversals
+  refuses data that has them.
+- Sixty rounds of eight branches sending at once, with kills, `SIGTERM` and real write failures, and
+  ten kills while the log was being rewritten. No confirmed page was lost, and none that got
+  `not_saved` was kept. `SIGTERM` during the largest cutoff left it whole or undone, as it replied.
+- 150 races of three cutoffs for the same shifts, while 24 connections changed their pages. No shift
+  was paid twice, and each cutoff used the last confirmed page.
+- 200,000 reversals with the longest names and numbers, beside 19,980 held batches whose 48,960
+  pages were all wrong. That cutoff was saved. So were 16 runs of 200,000 lines, one after another.
+- Resets, unread replies, a half-closed connection, a missing `END`, both timeouts, and floods of
+  requests on a branch's 16 connections. A branch always got its 16 places back.
+- Two tokens for one name, one token for two names, and malformed `TOKENS`.
+
+### For the owner to decide
+All were seen. The numbers go on from the list above, and *the line* is the same.
+
+12. **One branch, or a stranger, can keep payroll out about half of the time.** With a limit of
+    128 MB, north logged in 50 times a second, sent `FOO` on each connection, and went on writing to
+    each every 0.2 s after its `ERR unknown_command`. In 40 s, 33 of payroll's 65 logins got
+    `ERR busy`, and so did 32 of south's. With 1 GB and 200 a second, 12 of payroll's 72 did. A line
+    that's too long does the same, and so does a wrong token. This is against the aim of rule 9. It
+    isn't counted as a bug because those connections are no longer logged in, and it's the server
+    library's way of closing them.
+13. **An unfinished copy of a page can replace a newer one.** North began the line's page on one
+    connection, and then sent the page with W2 in place of W1 on another, which got `OK`. When the
+    first connection's `END` came, the old copy won. W1 was paid, and W2 wasn't. A client that
+    retries over a stalled link could do this.
+14. **Dropping a resend brings back the amounts that it corrected.** North sent batch 7, resent it
+    as 9 with an hour's pay moved from W1 to W2, and dropped 9. The status said `balanced`, with 7.
+15. **A mistyped year is paid.** The line was released beside copies dated 2026-01-04 and
+    0027-01-04, for 36000 cents. `OPEN 2072-01-10` is accepted too, and can't be undone.
+16. **A wrong page lets another branch take a disputed shift.** South sent the line's shift for 100
+    cents, and got `duplicate`. North then resent its page with another line one cent off, and the
+    cutoff released south. In the next run north was held as `paid`, and only south can reverse it.
+17. **A cutoff can take three or four times as long as README.md says.** With random worker codes of
+    32 characters, 200,000 reversals took 10 to 17 s, and not 5, and another branch's change waited
+    15 s. After twelve runs, 200,000 pay lines took 8 s, and not 2. Lookups didn't wait.
+18. **A server whose memory has filled only says to try later.** With 128 MB and 5,000 lines a week,
+    the 98th `OPEN` got `ERR not_saved`, and `LINES` for the run that had just been released was
+    closed with no reply. It answered after a restart. Payroll had no warning before that.
