@@ -88,6 +88,7 @@ pub data Batch {
 // `batches` are oldest first.
 pub data File { header: Header? = none, batches: List<Batch> = [] }
 
+// Unless the reply is OK, discard the File.
 fn File.receive(edit self, request: Request) -> Text {
   match request {
     :header(header) => @header = header
@@ -105,6 +106,9 @@ fn File.receive(edit self, request: Request) -> Text {
       at = @position(batch) else return "ERR no_such_batch"
       if number > @batches[at].listed.size { return "ERR no_such_page" }
       @batches[at].sheets[number] = sheet
+      if @resent_as(at) is some(later) and not sheet.entries.all(each => later.entries().has(each)) {
+        return "ERR resent {later.number}"
+      }
     }
     :drop(batch) => {
       at = @position(batch) else return "ERR no_such_batch"
@@ -120,15 +124,15 @@ fn File.position(self, number: Int) -> Int? { @batches.find_where(batch => batch
 
 pub fn Batch.entries(self) -> List<Entry> { @sheets.values().flat_map(sheet => sheet.entries) }
 
-// The number of the latest batch that the one at `index` was resent as.
-fn File.resent_as(self, index: Int) -> Int? {
+// The latest batch that the one at `index` was resent as.
+fn File.resent_as(self, index: Int) -> Batch? {
   batch = @batches[index]
   if batch.entries().is_empty() { return none }
   @batches[index + 1..].last_where(later => {
     later.kind == batch.kind
       and later.client == batch.client
       and batch.entries().all(entry => later.entries().any(each => each.shift == entry.shift))
-  })?.number
+  })
 }
 
 pub fn File.counted(self) -> List<Batch> {
@@ -333,7 +337,7 @@ fn Model.status(self, week: Str, branch: Str) -> Text {
   }
 
   for index, batch in file.batches {
-    if file.resent_as(index) is some(later) { reply.add("RESENT {batch.number} AS {later}\n") }
+    if file.resent_as(index) is some(later) { reply.add("RESENT {batch.number} AS {later.number}\n") }
   }
 
   for section in asked { reply.add("SEND {section}\n") }

@@ -100,6 +100,11 @@ pub fn State.receive(edit self, week: Week, branch: BranchName, section: Section
   claim if succeeds { @has_received(old self, week, branch, section) }
   claim if succeeds and (old self).is_valid() { @is_valid() }
 
+  // **Confirmed pages.** None is ignored: its lines count, with their hours and cents.
+  claim if succeeds and section is :page(batch, _, page) {
+    @counts_lines((week, branch, batch), page.lines)
+  }
+
   var run = @runs.get(week) else fail Rejection.no_such_run
   if run.is_closed { fail Rejection.run_closed }
 

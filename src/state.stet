@@ -1,5 +1,5 @@
 // The stored data, and how it's read. The parts have the changes to it, and their rules.
-part cutoff, earlier_lines, gathering, lookup, receiving, store_rules, taking_back
+part cutoff, earlier_lines, gathering, lookup, receiving, resent_pages, store_rules, taking_back
 
 import time
 import server/saved_state

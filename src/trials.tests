@@ -369,6 +369,29 @@ test "corrections get the model's replies, and each reversal takes back one paym
   trial.check_ledger()
 }
 
+// ## Batches that mostly repeat each other, and are corrected afterward
+
+type Either = Int where 0 <= it < 2
+data NearPick { shift: Small, hours: Either, cents: Either }
+type NearPicks = List<NearPick> where it.size <= 3
+type PageSends = List<(Small, Either, NearPicks)> where it.size <= 12
+
+test "a page of a resent batch gets the model's reply, whatever its resends have" (
+  order: List<(Small, Kind)>,
+  sends: PageSends,
+) {
+  var trial = Trial.new()
+  for (batch, kind) in order {
+    trial.act(:first, :north, :cover(batch, kind, :acme, [[], []], :no_slip, :no_slip))
+  }
+
+  for (batch, page, near) in sends {
+    picks = near.map(each => Pick { shift: each.shift, hours: each.hours, cents: each.cents })
+    _ = trial.send("north", :first, page_of(batch, page + 1, entries_of(:north, picks), :no_slip))
+    _ = trial.send("north", :first, :status("north"))
+  }
+}
+
 // ## One worker's lines, which often touch or overlap
 
 const dates: List<Text> = ["2026-12-27", "2027-01-02", "2027-01-03", "2027-01-10"]
