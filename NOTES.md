@@ -26,6 +26,7 @@
 11. Each row of a worker's lookup is one that `LINES` gives for that run and branch, and is listed
     once.
 12. A lookup's totals are exactly those of the rows that it lists.
+13. When a page gets `OK`, each of its lines is in a batch that counts.
 
 ## Other rules
 - A branch is released whole or held whole, and one that's held doesn't stop the others.

@@ -192,6 +192,10 @@ has every shift that has come for it. The status says `RESENT 7 AS 9`, and only 
 counts, so the branch's totals should include it once. If a resend leaves out some shifts, `DROP`
 the old batch.
 
+Corrections go to the batch that counts. A page of either kind gets `ERR resent 9` if, with it in
+place, its batch would be listed as resent as 9, and one of its lines isn't in batch 9 with the same
+hours and cents. That's judged as the page comes, so a later resend can still replace its lines.
+
 A lost or misnumbered page can make a batch look resent when it wasn't. So while a branch declares
 more batches than count, it's also asked for the missing and wrong sections of the resent ones. Send
 those before you change the branch's totals.
@@ -292,8 +296,9 @@ for it. Getting the request there, and making the reply from the answer, are onl
   taken back twice. No request changes which payments and reversals a closed run has.
 - **Resends.** A batch is set aside exactly when at least one of its lines has come, and a later
   batch of the same branch, kind and client has the shift of each such line. It's listed once as
-  `RESENT`, with such a batch that does count, so none of its shifts is lost. Hours and cents aren't
-  compared: the later batch's count, even if the earlier one was corrected since.
+  `RESENT`, with such a batch that does count, so none of its shifts is lost. The later batch's
+  hours and cents count. When a page is accepted, each of its lines is in a batch that counts, of
+  the same kind and client, with the same hours and cents.
 - **What's asked for.**
   - In a batch that counts, a page is asked for exactly when it's missing, it contradicts its own
     totals or a cover that adds up, or it balances and has a repeated or paid shift, an overlap or
@@ -307,7 +312,8 @@ for it. Getting the request there, and making the reply from the answer, are onl
 - **Sending a section.** A page, a cover or a branch's totals replace their earlier copy and leave
   the rest of the file alone, except that a shorter cover or a `DROP` removes the pages that it
   should. In an open run, a section is refused only for a missing cover, for a page that the cover
-  doesn't list, or as `over_quota`. That `over_quota` comes just when a quota would be passed is
+  doesn't list, as `over_quota`, or as `resent`. That names the latest resend of the page's batch,
+  which does lack one of its lines. That `over_quota` comes just when a quota would be passed is
   only tested.
 - **Lookups.** Each row is a payment or a reversal that `LINES` is made from, for the released run
   and branch that it's listed under, and none comes twice. The groups go by week and then by branch,

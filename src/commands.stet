@@ -33,7 +33,9 @@ pub fn apply(edit state: State, caller: Caller, command: Command, branches: [Bra
     :send(week, section) => if caller is :branch(own)
         and (old state).is_open(week)
         and (old state).has_place_for(week, own, section) {
-      succeeds or fails Rejection.over_quota
+      succeeds
+        or fails Rejection.over_quota
+        or (fails Rejection.resent(later) and state.ignores(week, own, section, later))
     }
   }
 

@@ -106,7 +106,8 @@ fn File.receive(edit self, request: Request) -> Text {
       at = @position(batch) else return "ERR no_such_batch"
       if number > @batches[at].listed.size { return "ERR no_such_page" }
       @batches[at].sheets[number] = sheet
-      if @resent_as(at) is some(later) and not sheet.entries.all(each => later.entries().has(each)) {
+      if @resent_as(at) is some(later)
+          and not sheet.entries.all(each => later.entries().has(each)) {
         return "ERR resent {later.number}"
       }
     }
@@ -337,7 +338,9 @@ fn Model.status(self, week: Str, branch: Str) -> Text {
   }
 
   for index, batch in file.batches {
-    if file.resent_as(index) is some(later) { reply.add("RESENT {batch.number} AS {later.number}\n") }
+    if file.resent_as(index) is some(later) {
+      reply.add("RESENT {batch.number} AS {later.number}\n")
+    }
   }
 
   for section in asked { reply.add("SEND {section}\n") }

@@ -93,17 +93,39 @@ pub fn State.receive(edit self, week: Week, branch: BranchName, section: Section
   claim if not (old self).is_open(week) { fails and identical(self, old self) }
 
   claim if (old self).is_open(week) and (old self).has_place_for(week, branch, section) {
-    succeeds or fails Rejection.over_quota
+    succeeds
+      or fails Rejection.over_quota
+      or (fails Rejection.resent(later) and @ignores(week, branch, section, later))
   }
 
   // **Corrections.** The section replaces its earlier copy, and the rest of the file is kept.
-  claim if succeeds { @has_received(old self, week, branch, section) }
+  claim if succeeds or fails Rejection.resent(_) { @has_received(old self, week, branch, section) }
   claim if succeeds and (old self).is_valid() { @is_valid() }
 
   // **Confirmed pages.** None is ignored: its lines count, with their hours and cents.
   claim if succeeds and section is :page(batch, _, page) {
     @counts_lines((week, branch, batch), page.lines)
   }
+
+  @put_section(week, branch, section)
+  if section is :page(batch, number, page) {
+    proof @page_is_in_its_batch((week, branch, batch), number, page)
+    @check_page_counts((week, branch, batch), page)
+  }
+}
+
+// Stores the section if there's a place and room for it.
+fn State.put_section(edit self, week: Week, branch: BranchName, section: Section) {
+  claim @differs_only_in_file(old self, week, branch)
+  claim if not (old self).is_open(week) { fails and identical(self, old self) }
+  claim if (old self).is_open(week) and (old self).has_place_for(week, branch, section) {
+    succeeds or fails Rejection.over_quota
+  } else {
+    fails
+  }
+
+  claim if succeeds { @has_received(old self, week, branch, section) }
+  claim if succeeds and (old self).is_valid() { @is_valid() }
 
   var run = @runs.get(week) else fail Rejection.no_such_run
   if run.is_closed { fail Rejection.run_closed }

@@ -1,4 +1,6 @@
 // Why a request was rejected. A rejected request changes nothing.
+import ./timesheet { BatchNumber }
+
 pub type Rejection =
   | unknown_command  // There's no such command.
   | bad_arguments    // An argument is missing, malformed or out of range.
@@ -12,8 +14,14 @@ pub type Rejection =
   | no_such_batch    // The branch has no cover with that number.
   | no_such_page     // The batch's cover doesn't list that many pages.
   | over_quota       // The branch or the run would hold too much.
+  // That batch counts in place of the page's own, and lacks one of its lines.
+  | resent(BatchNumber)
 
 // The reply that the client gets.
 pub fn Rejection.reply(self) -> Text {
-  if self is :bad_line(number) { "ERR bad_line {number}" } else { "ERR {self}" }
+  match self {
+    :bad_line(number) => "ERR bad_line {number}"
+    :resent(batch) => "ERR resent {batch}"
+    else => "ERR {self}"
+  }
 }

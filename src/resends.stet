@@ -15,14 +15,14 @@ spec fn has_all_shifts(later: Batch, earlier: Batch) -> Bool {
 }
 
 // `later` would be a resend of `earlier`, if it came after it.
-spec fn repeats(later: Batch, earlier: Batch) -> Bool {
+pub spec fn repeats(later: Batch, earlier: Batch) -> Bool {
   later.kind == earlier.kind
     and later.client == earlier.client
     and earlier.shifts().size > 0
     and has_all_shifts(later, earlier)
 }
 
-spec fn is_resent(batches: [Batch], index: Int) -> Bool {
+pub spec fn is_resent(batches: [Batch], index: Int) -> Bool {
   0 <= index < batches.size
     and any later in index + 1..batches.size { repeats(batches[later], batches[index]) }
 }

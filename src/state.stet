@@ -13,6 +13,7 @@ import ./payments { Payment, PaymentId, Release, Reversal, RunPay }
 import ./protocol { Section }
 import ./quota { Usage }
 import ./rejection { Rejection }
+import ./resends
 import ./reversals { is_payment_for, reverses }
 import ./timeline
 import ./timesheet {
@@ -32,6 +33,14 @@ type PageKey = (Week, BranchName, BatchNumber, PageNumber)
 
 // `arrival` orders the batches by when each one's first cover came.
 data SavedCover { arrival: Int, cover: Cover }
+
+data CoverIndexes { arrival: store.Index<(BranchName, Int)> }
+
+CoverIndexes is store.Indexes<BatchKey, SavedCover> {
+  fn add_keys(edit self, batch: BatchKey, saved: SavedCover) {
+    @arrival.add((batch.1, saved.arrival))
+  }
+}
 
 data PaymentIndexes { release: store.Index<(Week, BranchName)> }
 
@@ -59,7 +68,7 @@ ReversalIndexes is store.Indexes<PaymentId, Reversal> {
 pub type State {
   runs: store.Table<Week, Run> = store.Table(),
   submissions: store.Table<(Week, BranchName), Submission> = store.Table(),
-  covers: store.Table<BatchKey, SavedCover> = store.Table(),
+  covers: store.Table<BatchKey, SavedCover, store.InMemory, CoverIndexes> = store.Table(),
   pages: store.Table<(Week, BranchName, BatchNumber, PageNumber), Page> = store.Table(),
 
   // The payments that stand. There's no room for a second one of a shift.

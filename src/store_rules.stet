@@ -132,6 +132,7 @@ pub proof fn new_state_is_valid() { claim State {}.is_valid() }
 pub spec fn State.is_valid(self) -> Bool {
   @has_verdicts_when_closed()
     and @has_no_stray_sections()
+    and @has_no_tied_batches()
     and @pays_only_balanced_pages()
     and @has_no_stray_reversals()
 }
@@ -156,6 +157,16 @@ spec fn State.has_no_stray_sections(self) -> Bool {
         @covers.row((key.0, key.1, key.2)) is some(saved) and key.3 <= saved.cover.listed.size
       }
     }
+}
+
+spec fn State.has_no_tied_batches(self) -> Bool {
+  every one: BatchKey {
+    every other: BatchKey {
+      if @covers.row(one) is some(a) and @covers.row(other) is some(b) and a.arrival == b.arrival {
+        one == other
+      }
+    }
+  }
 }
 
 // **No stray pay.** Each payment is under its own shift, so no shift has two.
