@@ -1,5 +1,5 @@
 import ./protocol
-import ./samples { batch, cover, header, page, week }
+import ./samples { batch, cover, header, page, week, written_file, Written }
 
 const north: Caller = :branch("north")
 const south: Caller = :branch("south")
@@ -156,6 +156,21 @@ test "a page under another batch's number is asked for, though that batch now lo
 
   send_all(edit state, north, batch(7, seven)[1..])
   expect status(edit state, "north") == ["OK balanced"]
+}
+
+// ## A cover for another client
+
+test "a batch that's sent again for another client becomes the latest" {
+  var state = opened()
+  send_all(edit state, north, written_file([
+    Written { pages: [["W2 2027-01-04 09:00 8 12000"]] },
+    Written { number: 2, client: "BOLT", pages: [["W1 2027-01-04 09:00 8 12000"]] },
+  ]))
+
+  again = Written { client: "BOLT", pages: [["W1 2027-01-04 09:00 7.5 11250"]] }
+  send_all(edit state, north, written_file([again]))
+  expect send(edit state, north, "STATUS {week} north")
+    == "OK balanced\nBATCH 1 BOLT 1 7.50 11250\nRESENT 2 AS 1\nEND"
 }
 
 // ## Repeated shifts

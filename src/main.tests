@@ -105,6 +105,24 @@ test "a page that's too long closes the connection" {
   })
 }
 
+test "a cover for another client doesn't take over the batch's pages, even after a restart" {
+  with_server(() => {
+    send_all("payroll", ["OPEN {week}"])
+    file = one_page_file([old_line])
+    send_all("north", file + [file[0]])
+    expect send("north", "STATUS {week} north") == "OK balanced\nBATCH 1 ACME 1 8.00 12000\nEND"
+
+    send_all("north", [file[0].replace("ACME", "BOLT")])
+    missing = "OK unbalanced\nBATCH 1 BOLT 1 8.00 12000\nSEND PAGE 1 1 missing\nEND"
+    expect send("north", "STATUS {week} north") == missing
+    restart()
+    expect send("north", "STATUS {week} north") == missing
+
+    send_all("north", [file[0]])
+    expect send("north", "STATUS {week} north") == missing.replace("BOLT", "ACME")
+  })
+}
+
 // ## How many may log in
 
 type Who = payroll | north | south
