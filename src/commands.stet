@@ -45,7 +45,10 @@ pub fn apply(edit state: State, caller: Caller, command: Command, branches: [Bra
     state.is_closed(week) and result == replies.cutoff(state.verdicts(week))
   }
 
-  claim if succeeds and (old state).is_valid() { state.is_valid() }
+  claim if succeeds and (old state).is_valid() {
+    state.is_valid() and state.keeps_clients_of(old state)
+  }
+
   claim if (old state).is_valid() and (old state).reads_whole_ranges() {
     state.pays_no_time_twice_since(old state)
   }

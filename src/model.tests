@@ -93,6 +93,7 @@ fn File.receive(edit self, request: Request) -> Text {
   match request {
     :header(header) => @header = header
     :cover(number, kind, client, declared, listed) => {
+      @batches.retain(each => each.number != number or each.client == client)
       var batch = Batch { number, kind, client, declared, listed }
       if @position(number) is some(at) {
         batch.sheets = @batches[at].sheets

@@ -100,7 +100,7 @@ pub fn State.receive(edit self, week: Week, branch: BranchName, section: Section
 
   // **Corrections.** The section replaces its earlier copy, and the rest of the file is kept.
   claim if succeeds or fails Rejection.resent(_) { @has_received(old self, week, branch, section) }
-  claim if succeeds and (old self).is_valid() { @is_valid() }
+  claim if succeeds and (old self).is_valid() { @is_valid() and @keeps_clients_of(old self) }
 
   // **Confirmed pages.** None is ignored: its lines count, with their hours and cents.
   claim if succeeds and section is :page(batch, _, page) {
@@ -125,7 +125,7 @@ fn State.put_section(edit self, week: Week, branch: BranchName, section: Section
   }
 
   claim if succeeds { @has_received(old self, week, branch, section) }
-  claim if succeeds and (old self).is_valid() { @is_valid() }
+  claim if succeeds and (old self).is_valid() { @is_valid() and @keeps_clients_of(old self) }
 
   var run = @runs.get(week) else fail Rejection.no_such_run
   if run.is_closed { fail Rejection.run_closed }

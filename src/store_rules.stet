@@ -66,6 +66,17 @@ pub State is saved_state.Stored {
 
     if not tx.skips_proof {
       proved require if before.is_valid() { after.is_valid() }
+      proved require if before.is_valid() { after.keeps_clients_of(before) }
+    }
+  }
+}
+
+// **Clients.** For as long as a page is stored, its batch has the client that it was sent for.
+pub spec fn State.keeps_clients_of(self, was: State) -> Bool {
+  every key: PageKey {
+    batch = (key.0, key.1, key.2)
+    if @pages.row(key) is not none {
+      @covers.row(batch)?.cover.client == was.covers.row(batch)?.cover.client
     }
   }
 }
