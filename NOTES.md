@@ -26,7 +26,8 @@
 11. Each row of a worker's lookup is one that `LINES` gives for that run and branch, and is listed
     once.
 12. A lookup's totals are exactly those of the rows that it lists.
-13. When a page gets `OK`, each of its lines is in a batch that counts.
+13. When a page gets `OK`, each of its lines is in a batch that counts. It's never paid under
+    another client.
 
 ## Other rules
 - A branch is released whole or held whole, and one that's held doesn't stop the others.
@@ -55,7 +56,8 @@
   is refused leaves the earlier one in place.
 - A cover that lists fewer pages than before discards the pages beyond them.
 - A cover that doesn't add up isn't held against its pages, until a new one comes.
-- Of two batches, the later is the one whose first cover came later, whatever their numbers.
+- Of two batches, the later is the one whose first cover came later, whatever their numbers. A cover
+  that changes the client counts as a first one.
 - A batch that was set aside as resent still uses quota, and counts again if its replacement is
   dropped or loses one of its shifts.
 - A page that doesn't balance isn't searched for repeated shifts or overlaps, and nor is a resent

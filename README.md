@@ -159,6 +159,10 @@ of `A-Z`, `0-9` and `-`. A branch's name is the same, in small letters.
 A section that's sent again replaces the earlier copy, and a second `CUTOFF` only repeats its reply,
 so any request is safe to retry. A section's `OK` means that it's saved, and not that it balances.
 
+A cover that changes its batch's client acts as a `DROP` and then a first cover, in one change. The
+old pages go, with their quota, and the batch becomes the latest. A cover for the same client keeps
+the pages that it lists, even if it changes the kind.
+
 ### What the server asks for
 These follow `SEND` in a status, and `WHY branch` at cutoff. A *gap* has the form of totals, and is
 what was added up less what was declared.
@@ -310,11 +314,11 @@ for it. Getting the request there, and making the reply from the answer, are onl
     the other page or in the standing payment that's named. An `unpaid` line matches no standing
     payment. An overlap's other line does overlap it, and none that does starts earlier.
 - **Sending a section.** A page, a cover or a branch's totals replace their earlier copy and leave
-  the rest of the file alone, except that a shorter cover or a `DROP` removes the pages that it
-  should. In an open run, a section is refused only for a missing cover, for a page that the cover
-  doesn't list, as `over_quota`, or as `resent`. That names the latest resend of the page's batch,
-  which does lack one of its lines. That `over_quota` comes just when a quota would be passed is
-  only tested.
+  the rest of the file alone, except that a shorter cover, one for another client or a `DROP`
+  removes the pages that it should. In an open run, a section is refused only for a missing cover,
+  for a page that the cover doesn't list, as `over_quota`, or as `resent`. That names the latest
+  resend of the page's batch, which does lack one of its lines. That `over_quota` comes just when a
+  quota would be passed is only tested.
 - **Lookups.** Each row is a payment or a reversal that `LINES` is made from, for the released run
   and branch that it's listed under, and none comes twice. The groups go by week and then by branch,
   and none is empty or repeated. The rows are all of the worker's that the caller may read, and no
@@ -332,7 +336,8 @@ for it. Getting the request there, and making the reply from the answer, are onl
 - **After any change at all,** no payment or reversal has been changed or lost, and nothing in a
   closed run has changed. No shift has two standing payments. Each payment and each reversal is a
   line of a released branch's stored page that balances, in a batch of its kind and client. Every
-  stored page is listed on a cover, and every cover belongs to one of its run's branches.
+  stored page is listed on a cover, and every cover belongs to one of its run's branches. No page
+  outlasts a change of its batch's client, so none is paid under another client.
 
 The proofs have these limits:
 - A request can still fail if the server is busy, can't save, runs out of memory or panics.

@@ -328,6 +328,18 @@ test "the released lines are listed once each, as last corrected, and only after
 
 // ## Quotas
 
+test "a cover for another client that's over the quota leaves the old batch as it was" {
+  var state = opened()
+  pages = List.filled(1_000, List<samples.Pay>())
+  for number in 1..=10 { send_all(edit state, north, [cover(number, pages[1..])]) }
+  send_all(edit state, north, batch(11, [[("A", 100)]]))
+
+  before = send(edit state, north, "STATUS {week} north")
+  expect send(edit state, north, cover(11, pages[..11], client: "BOLT")) == "ERR over_quota"
+  expect send(edit state, north, "STATUS {week} north") == before
+  send_all(edit state, north, [cover(11, pages[..10], client: "BOLT")])
+}
+
 test "a branch that's at its quota can still correct, and has room again after a DROP" {
   var state = opened()
   pages = List.filled(1_000, List<samples.Pay>())

@@ -58,12 +58,15 @@ pub spec fn State.has_received(
   }
 }
 
-// A batch keeps its place in the order of arrival, and a new one goes last.
+// A batch keeps its place in the order of arrival. One that's new, or has a new client, goes last
+// and has no pages.
 spec fn State.has_new_cover(self, was: State, batch: BatchKey, cover: Cover) -> Bool {
   saved = @covers.row(batch) else return false
   saved.cover == cover
     and @covers.differs_only_at(was.covers, batch)
-    and if was.covers.row(batch) is some(earlier) {
+    and if was.changes_client(batch, cover) {
+      saved.arrival == @arrivals and @arrivals > was.arrivals and @keeps_pages_up_to(was, batch, 0)
+    } else if was.covers.row(batch) is some(earlier) {
       saved.arrival == earlier.arrival and @keeps_pages_up_to(was, batch, cover.listed.size)
     } else {
       saved.arrival == @arrivals and @arrivals > was.arrivals and identical(@pages, was.pages)
@@ -148,15 +151,23 @@ fn State.put_section(edit self, week: Week, branch: BranchName, section: Section
   @runs.put(week, run)
 }
 
+fn State.changes_client(self, batch: BatchKey, cover: Cover) -> Bool {
+  claim result == (@covers.row(batch) is some(saved) and saved.cover.client != cover.client)
+
+  @covers.read(batch, saved => saved.cover.client != cover.client) == true
+}
+
 // Each of these three returns how much it added to the run.
 fn State.put_cover(edit self, batch: BatchKey, cover: Cover) -> Usage {
-  claim @has_new_cover(old self, batch, cover)
+  claim succeeds and @has_new_cover(old self, batch, cover)
   claim identical(self, State { ..old self, covers: @covers, pages: @pages, arrivals: @arrivals })
 
+  var growth = if @changes_client(batch, cover) { @drop_batch(batch) } else { Usage {} }
   earlier = @covers.get(batch) else {
     @arrivals += 1
     @covers.insert(batch, SavedCover { arrival: @arrivals, cover })
-    return Usage { batches: 1, pages: cover.listed.size }
+    growth.add(Usage { batches: 1, pages: cover.listed.size })
+    return growth
   }
 
   @covers.put(batch, SavedCover { arrival: earlier.arrival, cover })

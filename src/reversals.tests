@@ -109,8 +109,8 @@ test "a reversal batch can be resent, but a line that's in it twice is a duplica
 
 test "a reversal that matches nothing is unpaid, and still makes a duplicate of one that matches" {
   var state = after_payday()
-  send_all(edit state, north, written_file([reversal(1, new_line), reversal(2, old_line)], second))
-  send_all(edit state, north, ["REVERSE {second} 1 BOLT 1 7.5 11250\n1 7.5 11250\nEND"])
+  for_bolt = Written { ..reversal(1, new_line), client: "BOLT" }
+  send_all(edit state, north, written_file([for_bolt, reversal(2, old_line)], second))
   expect status(edit state, "north", second)
     == ["OK unbalanced", unpaid, "SEND PAGE 2 1 duplicate W1 2027-01-04 09:00 north 1 1"]
 }

@@ -158,6 +158,7 @@ test "usage follows what's stored, as sections are added, replaced and dropped" 
       Section.cover(7, Cover { ..longer, listed: [declared] }),
       Usage { batches: 1, pages: 1, lines: 2 },
     ),
+    (Section.cover(7, Cover { ..longer, client: "BOLT" }), Usage { batches: 1, pages: 2 }),
     (Section.drop(7), Usage {}),
   ] {
     state.receive(week, "north", section)
