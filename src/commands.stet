@@ -53,6 +53,7 @@ pub fn apply(edit state: State, caller: Caller, command: Command, branches: [Bra
     state.pays_no_time_twice_since(old state)
   }
 
+  claim state.pays_nothing_old_since(old state)
   claim state.takes_back_exactly_since(old state) and state.keeps_releases_of(old state)
 
   match command {

@@ -53,6 +53,7 @@ pub fn State.cut_off(edit self, week: Week) {
     @has_settled(old self, week, (old self).audit_run(week))
   }
 
+  claim @pays_nothing_old_since(old self)
   claim @takes_back_exactly_since(old self) and @keeps_releases_of(old self)
   claim if (old self).is_valid() and (old self).reads_whole_ranges() {
     @pays_no_time_twice_since(old self)

@@ -284,11 +284,13 @@ fn Model.asked(self, week: Str, branch: Str) -> List<Text> {
   reversals = own.filter(line => line.kind is :reversal)
   standing = @paid.filter(payment => payment.reversed_in is none)
   left = standing.filter(payment => not reversals.any(line => line.matches(payment)))
+  matched = reversals.filter(line => standing.any(payment => line.matches(payment)))
   for page, lines in own.group_by(line => line.page) {
     problems = match lines[0].kind {
       :reversal => lines.filter_map(line => reversal_problem(line, standing, reversals))
       :pay => lines.filter_map(line => shift_problem(line, left, whole_run))
         + lines.filter_map(line => overlap(week, line, left, whole_run))
+        + lines.filter_map(line => too_old(week, line, matched))
     }
 
     if problems.first() is some(problem) { asked.push("PAGE {page} {problem}") }
@@ -327,6 +329,14 @@ fn overlap(week: Str, line: Placed, paid: [Payment], whole_run: [Placed]) -> Tex
 
   other = try others.min_by(each => each.line.entry.start())
   "overlaps {line.entry.shift} {other.line.entry.date_and_start()} {other.week} {other.line.page}"
+}
+
+// `matched` has the branch's reversal lines that match a payment.
+fn too_old(week: Str, line: Placed, matched: [Placed]) -> Text? {
+  last_day = time.parse("{week}T00:00:00Z") else panic("that isn't a week")
+  if line.entry.start() >= last_day - 24h * 182 { return none }
+  if matched.any(each => each.entry.shift == line.entry.shift) { return none }
+  "too_old {line.entry.shift}"
 }
 
 fn Model.status(self, week: Str, branch: Str) -> Text {

@@ -108,6 +108,17 @@ spec fn ends_by(line: Line, next: Line) -> Bool {
   line.hours.units * 60 <= minutes * 100
 }
 
+// **Old lines.** No new payment is dated more than 182 days before its run, unless it takes the
+// place of its own branch's payment for that shift.
+pub spec fn State.pays_nothing_old_since(self, was: State) -> Bool {
+  every shift: Shift {
+    if @payments.row(shift) is some(payment)
+        and payment.week.day_number() - shift.date.day_number() > 182 {
+      was.payments.row(shift)?.place.branch == payment.place.branch
+    }
+  }
+}
+
 // **Reversals.** No reversal changes, each new one has a payment that stood, and that's the only
 // way that a payment stops standing.
 pub spec fn State.takes_back_exactly_since(self, was: State) -> Bool {

@@ -426,7 +426,46 @@ test "the server names the model's overlaps, within a run and with lines that we
 }
 
 fn Trial.send_stints(edit self, run: Run, office: Office, batch: Int, pages: [Stints]) {
-  entries = pages.map(stints => stints.map(stint => stint.entry()))
-  for request in whole_batch(batch, "ACME", entries) { _ = @send(office.name, run, request) }
+  @send_entries(run, office, batch, pages.map(stints => stints.map(stint => stint.entry())))
+}
+
+fn Trial.send_entries(edit self, run: Run, office: Office, batch: Int, pages: [List<Entry>]) {
+  for request in whole_batch(batch, "ACME", pages) { _ = @send(office.name, run, request) }
   @act(run, office, :header(:no_slip, false))
+}
+
+// ## Lines that are about as old as a run can pay
+
+// The last three are each the earliest date that one of the runs pays.
+const old_dates: List<Text> = [
+  "0027-01-04", "2026-07-11", "2026-07-18", "2026-07-12", "2026-07-19", "2026-07-26",
+]
+
+data OldStint { date: Amount, start: StartChoice, length: LengthChoice }
+type OldStints = List<OldStint> where it.size <= 2
+
+fn OldStint.entry(self) -> Entry {
+  Entry { shift: "W {old_dates[@date]} {starts[@start]}", hours: lengths[@length], cents: 1 }
+}
+
+type OldBatch = pay(OldStints) | pay_again | reverse(Miss)
+
+test "old lines get the model's replies, with and without reversals of their shifts" (
+  batches: List<(Run, Office, Small, OldBatch)>,
+) {
+  var trial = Trial.new()
+  paid = OldStint { date: 3, start: 0, length: 1 }.entry()
+  trial.send_entries(:first, :north, 1, [[paid]])
+  for step in [Step.cutoff(:first), :open(:third)] { trial.take_step(step) }
+  for (run, office, number, batch) in batches {
+    match batch {
+      :pay(stints) => trial.send_entries(run, office, number, [stints.map(each => each.entry())])
+      :pay_again => trial.send_entries(run, office, number, [[paid]])
+      :reverse(miss) => trial.act(run, office, :reverse(number, 0, miss))
+    }
+
+    trial.look()
+  }
+
+  trial.play([])
 }
