@@ -43,7 +43,7 @@
   its page is asked for as `unpaid` or `duplicate`.
 - A reversal line names no run, so it takes back whichever matching payment stands at its cutoff.
 - `BRANCH` reads `-0` as 0.
-- A closed run keeps its answers, even if it paid overlapping lines.
+- A closed run keeps its answers, even if it paid lines that overlap or are too old.
 - A shift may be dated before its run's week, but not after it, even on a reversal line. It pays up
   to 168 hours and 100,000,000 cents. The server doesn't check hours against cents, since it knows
   no rates.
@@ -60,8 +60,8 @@
   that changes the client counts as a first one.
 - A batch that was set aside as resent still uses quota, and counts again if its replacement is
   dropped or loses one of its shifts.
-- A page that doesn't balance isn't searched for repeated shifts or overlaps, and nor is a resent
-  batch. For a page that is, only the first repeated or paid shift is named.
+- A page that doesn't balance isn't searched for repeated shifts, overlaps or old lines, and nor is
+  a resent batch. For a page that is, only the first repeated or paid shift is named.
 - Of overlapped lines that start together, a released one is named, and else the first by batch and
   page. Batches go in the order that they came, whatever their numbers.
 - A retried `OPEN` or `DROP` that had gone through gets `run_exists` or `no_such_batch`.

@@ -175,6 +175,7 @@ what was added up less what was declared.
 | `PAGE batch page duplicate worker date start branch batch page` | That shift is also on that page |
 | `PAGE batch page paid worker date start week branch batch page` | That week's run has released that shift, and the payment stands |
 | `PAGE batch page overlaps worker date start date start week batch page` | That line shares time with the branch's line that has the second date and start, on that run's page |
+| `PAGE batch page too_old worker date start` | That pay line is dated more than 182 days before the run's week ends |
 | `PAGE batch page unpaid worker date start` | That reversal line matches no payment that stands |
 | `BATCH batch off gap` | The cover's entries don't add up to its totals, in either kind of batch |
 | `BRANCH missing` | The branch hasn't declared its totals |
@@ -190,6 +191,12 @@ that gets `duplicate` or `paid` gets just that.
 
 That catches a corrected start, but not every correction. A line that moves to another worker, or
 clear of its old time, or to another branch with a new start, is a new shift, and is paid.
+
+A pay line is *too old* if it's dated more than 182 days before the last day of its run's week,
+which catches a mistyped year. Older back pay goes on a recent line of 0 hours. A reversal line may
+be of any age, and so may a pay line whose branch reverses a payment of the same shift in that run,
+on a page that balances in a batch that counts. The request names the page's first line that's too
+old. A page that gets `duplicate`, `paid` or `overlaps` gets just that.
 
 A batch is *resent* if a later one from the same branch, of the same kind and for the same client,
 has every shift that has come for it. The status says `RESENT 7 AS 9`, and only the later one
@@ -287,9 +294,12 @@ for it. Getting the request there, and making the reply from the answer, are onl
   - No shift that it pays is on another pay line in the run, on any branch's page that balances.
   - No shift that it pays has a standing payment, unless it reverses that payment.
   - It has no overlaps, leaving out the payments that it reverses.
+  - No pay line is more than 182 days old, unless it reverses a payment of that shift.
 - **Overlaps.** No line is paid that shares time with another standing payment of the same branch
   and worker, from that run or any other. Different branches' lines may share time, and so may those
   that an earlier version of the server paid.
+- **Old lines.** No line is paid that's dated more than 182 days before its run's last day, unless
+  it takes the place of the same branch's payment for that shift.
 - **Cutoff.** It checks every branch of the run, on just the stored sections and standing payments,
   and saves whether each is released or held, and why. It pays each pay line that counts in the
   branches that can be released, under the page that it came from, and nothing else. No shift is
@@ -305,14 +315,16 @@ for it. Getting the request there, and making the reply from the answer, are onl
   the same kind and client, with the same hours and cents.
 - **What's asked for.**
   - In a batch that counts, a page is asked for exactly when it's missing, it contradicts its own
-    totals or a cover that adds up, or it balances and has a repeated or paid shift, an overlap or
-    an unmatched reversal. The cover is asked for exactly when it doesn't add up.
+    totals or a cover that adds up, or it balances and has a repeated or paid shift, an overlap, a
+    line that's too old or an unmatched reversal. The cover is asked for exactly when it doesn't add
+    up.
   - A resent batch's missing pages, and its pages and cover whose totals are wrong, are asked for
     exactly while the branch declares more batches than count.
   - The branch's totals are asked for exactly when they're missing or disagree with the covers.
   - Each reason is true. A gap has the right figures. A shift that's named is on that page, and on
     the other page or in the standing payment that's named. An `unpaid` line matches no standing
-    payment. An overlap's other line does overlap it, and none that does starts earlier.
+    payment, and a `too_old` line is too old. An overlap's other line does overlap it, and none that
+    does starts earlier.
 - **Sending a section.** A page, a cover or a branch's totals replace their earlier copy and leave
   the rest of the file alone, except that a shorter cover, one for another client or a `DROP`
   removes the pages that it should. In an open run, a section is refused only for a missing cover,

@@ -100,6 +100,11 @@ pub spec fn has_no_overlaps(file: BranchFile, released: [PlacedLine]) -> Bool {
   }
 }
 
+// Each of the file's old pay lines is for a shift that it reverses.
+pub spec fn has_nothing_too_old(file: BranchFile, week: Week) -> Bool {
+  every line in lines_of(file, :pay) { not line.shift.is_old(week) or reverses(file, line.shift) }
+}
+
 // Each finding is true, and each section that's wrong has one.
 spec fn is_whole_truth(
   found: [Finding],
@@ -162,11 +167,13 @@ pub fn audit(
         + privacy.told_of_file(each.file, Sightings.of(result.map(other => other.file)), paid, own)
   }
 
-  // **Cutoff.** A branch can be released exactly when it's in order, and has no overlaps.
+  // **Cutoff.** A branch can be released exactly when it's in order, and has no overlaps and
+  // nothing too old.
   claim every index, each in result {
     each.is_releasable()
       == (is_in_order(each.file, result.map(other => other.file), paid)
-        and has_no_overlaps(each.file, released[index]))
+        and has_no_overlaps(each.file, released[index])
+        and has_nothing_too_old(each.file, week))
   }
 
   // **Double pay.** No shift is released twice, or while another payment of it would still stand.
@@ -210,7 +217,7 @@ pub fn own_lines(
   claim result.timeline.lines
     == released.filter(each => not result.freed.has(each.line.shift))
       + duplicates.placed_lines(week, file, :pay)
-  claim result.reversals.are_reversals_of(file)
+  claim result.week == week and result.reversals.are_reversals_of(file)
   claim if file_balances(file) and matched == lines_of(file, :reversal) {
     has_no_overlaps(file, released)
       == every line in lines_of(file, :pay) { timeline.is_clear(line, result.timeline.lines) }
@@ -220,6 +227,7 @@ pub fn own_lines(
   freed = Set.of(matched.map(line => line.shift))
   standing = released.filter(each => not freed.has(each.line.shift))
   OwnLines {
+    week,
     // The released lines come first, so that they win a tie.
     timeline: Timeline.of(standing + duplicates.placed_lines(week, file, :pay)),
     reversals: Sightings.of_reversals(file),
@@ -251,7 +259,8 @@ fn check(
   claim result.is_empty()
     == (is_sound(file, paid)
       and has_no_repeats(file, sightings)
-      and has_no_overlaps(file, released))
+      and has_no_overlaps(file, released)
+      and has_nothing_too_old(file, week))
 
   claim matched_in(file, paid).size <= Size.max_items()
   claim own_lines(week, file, released, matched_in(file, paid)) returns _
@@ -290,7 +299,8 @@ proof fn checks_decide(
   claim passes_checks(file, sightings, paid, own)
     == (is_sound(file, paid)
       and has_no_repeats(file, sightings)
-      and has_no_overlaps(file, released))
+      and has_no_overlaps(file, released)
+      and has_nothing_too_old(file, own.week))
 
   duplicates.all_are_searched(file, :reversal)
   reversals.all_are_matched(file, paid)

@@ -73,6 +73,7 @@ pub fn State.cut_off(edit self, week: Week) {
   _ = @runs.update(week, run => { run.is_closed = true })
   proof @stays_valid(before, week, all)
   proof @pays_no_time_twice(before, week, all)
+  proof @pays_nothing_old(before, week, all)
   proof @keeps_releases(before, week, all)
 }
 
@@ -252,6 +253,30 @@ proof fn State.pays_no_time_twice(self, before: State, week: Week, all: [Audited
     prove every a: Line {
       every b: Line {
         a.shift == b.shift or timeline.overlap(a, b) or are_apart(a, b)
+      }
+    }
+  }
+}
+
+proof fn State.pays_nothing_old(self, before: State, week: Week, all: [Audited]) {
+  require @has_settled(before, week, all)
+  require every each in all {
+    if each.is_releasable() { @pays(week, each.file) }
+  }
+
+  require every each in all {
+    if each.is_releasable() {
+      before.can_take_back(each.file) and audit.has_nothing_too_old(each.file, week)
+    }
+  }
+
+  claim @pays_nothing_old_since(before)
+
+  @pays_only_releases(before, week, all)
+  prove every each in all {
+    every shift: Shift {
+      if each.is_releasable() and reverses(each.file, shift) {
+        before.payments.row(shift)?.place.branch == each.file.branch
       }
     }
   }

@@ -1,6 +1,6 @@
 // Finds the shifts that are on more than one pay line of a run, in any of its branches, or that
-// another run has paid, and the pay lines that overlap another of their own branch's. Reversal
-// pages are passed to reversals.stet.
+// another run has paid, and the pay lines that overlap another of their own branch's or are too
+// old. Reversal pages are passed to reversals.stet.
 //
 // Only pages that balance are searched. The others have to be sent again anyway, and a line that's
 // on one by mistake shouldn't cast doubt on a good page.
@@ -292,6 +292,7 @@ pub type Paid = Map<Shift, Payment>
 
 // One branch's lines, which only its own are checked against.
 pub data OwnLines {
+  week: Week,
   timeline: Timeline,
   reversals: Sightings,
   freed: Set<Shift>,  // Its reversal lines match these shifts' payments.
@@ -301,11 +302,17 @@ pub spec fn is_still_paid(shift: Shift, paid: Paid, own: OwnLines) -> Bool {
   paid.has(shift) and not own.freed.has(shift)
 }
 
+// A correction may be of any age.
+pub fn OwnLines.is_too_old(self, shift: Shift) -> Bool {
+  shift.is_old(@week) and not @freed.has(shift)
+}
+
 pub spec fn are_payable(lines: [Line], sightings: Sightings, paid: Paid, own: OwnLines) -> Bool {
   every line in lines {
     sightings.count(line.shift) <= 1
       and not is_still_paid(line.shift, paid, own)
       and timeline.is_clear(line, own.timeline.lines)
+      and not own.is_too_old(line.shift)
   }
 }
 
@@ -344,6 +351,7 @@ spec fn is_true_of_lines(
     :overlaps(shift, other) => any line in lines {
       line.shift == shift and timeline.is_first_overlap(other, line, own.timeline.lines)
     }
+    :too_old(shift) => times_in(lines, shift) > 0 and own.is_too_old(shift)
     :missing | :off(_) | :differs(_) | :unpaid(_) => false
   }
 }
@@ -405,7 +413,8 @@ pub spec fn asks_for_every_repeat(
   }
 }
 
-// Returns the first paid or repeated shift of the page that's `here`, or else its first overlap.
+// Returns the first paid or repeated shift of the page that's `here`, or else its first overlap,
+// or else its first line that's too old.
 fn page_problem(
   lines: [Line],
   here: Place,
@@ -431,7 +440,8 @@ fn page_problem(
     if own.timeline.first_overlap(line) is some(other) { return :overlaps(line.shift, other) }
   }
 
-  none
+  too_old = try lines.first_where(line => own.is_too_old(line.shift))
+  :too_old(too_old.shift)
 }
 
 fn check_batch(

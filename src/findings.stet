@@ -16,6 +16,7 @@ pub type PageProblem =
   | paid(Shift, Week, Place)     // Another run has released this shift, from that place.
   | overlaps(Shift, PlacedLine)  // This shift of its shares some time with that line.
   | unpaid(Shift)                // Its reversal of this shift matches no payment that stands.
+  | too_old(Shift)               // This shift of its is dated too long before the run.
 
 pub type Finding =
   | page(batch: BatchNumber, number: Int, problem: PageProblem)

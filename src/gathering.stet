@@ -117,7 +117,9 @@ fn State.audit_run(self, week: Week) -> List<Audited> {
   claim @has_just_branches(week, counted)
   claim every each in result { @stores_all_of(week, each.file) }
   claim every each in result {
-    if each.is_releasable() { @is_in_order(each.file, counted) }
+    if each.is_releasable() {
+      @is_in_order(each.file, counted) and audit.has_nothing_too_old(each.file, week)
+    }
   }
 
   claim every each in result {
@@ -125,7 +127,10 @@ fn State.audit_run(self, week: Week) -> List<Audited> {
   }
 
   claim every each in result {
-    if @is_valid() and @is_in_order(each.file, counted) and @has_no_overlaps(each.file) {
+    if @is_valid()
+        and @is_in_order(each.file, counted)
+        and @has_no_overlaps(each.file)
+        and audit.has_nothing_too_old(each.file, week) {
       each.is_releasable()
     }
   }

@@ -175,14 +175,17 @@ test "a lookup takes one well-formed code, which has to match in full" {
 
 test "shifts on the first and the last dates that there are get listed" {
   var state = State.new()
-  run = "9999-12-31"
-  send_all(edit state, :payroll, ["OPEN {run}"])
-  send_all(edit state, north, one_page_file(["W {run} 23:59 1 1", "W 0000-01-01 00:00 0 0"], run))
-  expect send(edit state, :payroll, "CUTOFF {run}").contains("RELEASED north")
+  for (run, rest) in [("9999-12-31", "23:59 1 1"), ("0000-01-01", "00:00 0 0")] {
+    send_all(edit state, :payroll, ["OPEN {run}"])
+    send_all(edit state, north, one_page_file(["W {run} {rest}"], run))
+    expect send(edit state, :payroll, "CUTOFF {run}").contains("RELEASED north")
+  }
+
   expect send(edit state, north, "WORKER W") == """
     OK 2 1.00 1
-    RUN 9999-12-31 north 2 1.00 1
+    RUN 0000-01-01 north 1 0.00 0
     LINE W 0000-01-01 00:00 0.00 0 ACME 1 1
+    RUN 9999-12-31 north 1 1.00 1
     LINE W 9999-12-31 23:59 1.00 1 ACME 1 1
     END
     """

@@ -155,9 +155,9 @@ test "the longest line overlaps one that starts seven dates later, even at the c
   (long, late) = ("{first} 23:59", "{last} 23:58")
   (paid, sent) = each((long, late), (late, long))
   var state = State.new()
-  release(edit state, ["W1 {paid} 168 1"], "9999-12-30")
+  release(edit state, ["W1 {paid} 168 1"], last)
   send_all(edit state, :payroll, ["OPEN 9999-12-31"])
   send_all(edit state, north, one_page_file(["W1 {sent} 168 1"], "9999-12-31"))
   expect status(edit state, "north", "9999-12-31")
-    == ["OK unbalanced", "SEND PAGE 1 1 overlaps W1 {sent} {paid} 9999-12-30 1 1"]
+    == ["OK unbalanced", "SEND PAGE 1 1 overlaps W1 {sent} {paid} {last} 1 1"]
 }

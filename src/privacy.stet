@@ -97,6 +97,11 @@ spec fn told_of_overlap(lines: [Line], own: Timeline) -> PageProblem? {
   :overlaps(first.shift, try own.first_overlap(first))
 }
 
+spec fn told_of_age(lines: [Line], own: OwnLines) -> PageProblem? {
+  first = try lines.first_where(line => own.is_too_old(line.shift))
+  :too_old(first.shift)
+}
+
 pub spec fn told_of_lines(
   lines: [Line],
   here: Place,
@@ -106,7 +111,7 @@ pub spec fn told_of_lines(
 ) -> PageProblem? {
   first = lines.first_where(line => {
     duplicates.is_still_paid(line.shift, paid, own) or sightings.count(line.shift) > 1
-  }) else return told_of_overlap(lines, own.timeline)
+  }) else return (told_of_overlap(lines, own.timeline) else told_of_age(lines, own))
 
   told_of_shift(first.shift, here, sightings, paid, own)
 }

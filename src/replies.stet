@@ -100,6 +100,7 @@ fn describe_problem(problem: PageProblem) -> Text {
     :overlaps(shift, PlacedLine { line, week, batch, page }) =>
       "overlaps {shift_text(shift)} {start_text(line.shift)} {week} {batch} {page}"
     :unpaid(shift) => "unpaid {shift_text(shift)}"
+    :too_old(shift) => "too_old {shift_text(shift)}"
   }
 }
 

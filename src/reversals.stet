@@ -55,7 +55,7 @@ pub spec fn is_true_of_lines(
       line.shift == shift and not is_payment_for(paid.get(shift), here.branch, client, line)
     }
     :duplicate(shift, other) => times_in(lines, shift) > 0 and sent.is_repeat(shift, here, other)
-    :missing | :off(_) | :differs(_) | :paid(_, _, _) | :overlaps(_, _) => false
+    :missing | :off(_) | :differs(_) | :paid(_, _, _) | :overlaps(_, _) | :too_old(_) => false
   }
 }
 

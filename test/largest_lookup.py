@@ -25,7 +25,7 @@ def totals(lines, sign=1):
 
 def page_shifts(branch, batch, page):
     first = BRANCHES.index(branch) * BRANCH_LINES + ((batch - 1) * PAGES + page - 1) * LINES
-    starts = (datetime(2026, 1, 1) + timedelta(minutes=first + i) for i in range(LINES))
+    starts = (datetime(2026, 8, 1) + timedelta(minutes=first + i) for i in range(LINES))
     return [f"{WORKER} {start:%Y-%m-%d %H:%M}" for start in starts]
 
 
