@@ -1,7 +1,7 @@
 // These tests run the real main on a simulated network, disk and clock.
 import tasks
 import server/scenarios { checkpoint, close, power_loss, set_disk_fault, start, write_bytes }
-import ./samples { batch, header, one_page_file, page, week, written_file, Written }
+import ./samples { batch, header, one_page_file, page, week, written_file, written_page, Written }
 
 with scenarios
 
@@ -508,5 +508,49 @@ test "a bad lookup leaves the connection usable" {
     }
 
     expect send("north", "WORKER W1") == before_correction
+  })
+}
+
+// ## Sections that are overtaken while they arrive
+
+const w2_line = "W2 2027-01-04 09:00 8 12000"
+
+// Sends all of the section but its END, and lets a second pass.
+fn begin(connection: Str, section: Str) {
+  expect write_bytes(connection, section.trim_suffix("END"), 1s).bytes().is_empty()
+}
+
+test "an unfinished page doesn't replace its correction, but may repeat it" {
+  with_server(() => {
+    send_all("payroll", ["OPEN {week}"])
+    [cover, original, declaration] = one_page_file([old_line]) else panic("it has one page")
+    correction = written_page(1, 1, [w2_line])
+    send_all("north", [cover, declaration])
+    for index, section in [original, correction, original] {
+      log_in("stalled-{index}", "north")
+      begin("stalled-{index}", section)
+    }
+
+    send_all("north", [correction])
+    expect send("stalled-0", "END") == "ERR stale"
+    expect send("stalled-1", "END") == "OK"
+    expect send("payroll", "CUTOFF {week}").contains("RELEASED north")
+    expect send("stalled-2", "END") == "ERR run_closed"
+    expect send("stalled-0", "LINES {week} north")
+      == "OK 1 8.00 12000\nLINE W2 2027-01-04 09:00 8.00 12000 ACME 1 1\nEND"
+  })
+}
+
+test "an unfinished cover doesn't bring back a batch that was dropped" {
+  with_server(() => {
+    send_all("payroll", ["OPEN {next_week}"])
+    cover = one_page_file([old_line], next_week)[0]
+    send_all("north", [cover])
+    begin("north", cover)
+
+    log_in("other", "north")
+    send_all("other", ["DROP {next_week} 1"])
+    expect send("north", "END") == "ERR stale"
+    expect send("north", "STATUS {next_week} north") == "OK unbalanced\nSEND BRANCH missing\nEND"
   })
 }
