@@ -1,7 +1,9 @@
 // These tests run the real main on a simulated network, disk and clock.
 import tasks
 import server/scenarios { checkpoint, close, power_loss, set_disk_fault, start, write_bytes }
+import ./model { Entry, Links, Model, Request, Sheet, Sums }
 import ./samples { batch, header, one_page_file, page, week, written_file, written_page, Written }
+import ./trials { request_text }
 
 with scenarios
 
@@ -552,5 +554,138 @@ test "an unfinished cover doesn't bring back a batch that was dropped" {
     send_all("other", ["DROP {next_week} 1"])
     expect send("north", "END") == "ERR stale"
     expect send("north", "STATUS {next_week} north") == "OK unbalanced\nSEND BRANCH missing\nEND"
+  })
+}
+
+type Few = Int where 1 <= it <= 2
+
+type Part =
+  | cover(batch: Few, client: Few, pages: Few)
+  | page(batch: Few, number: Few, cents: Few)
+  | drop(batch: Few)
+
+type Link = Int where 0 <= it < 3
+
+// A link finishes the section that it has begun before it sends another.
+type Move = begin(Link, Part) | whole(Link, Part) | finish(Link) | hang_up(Link)
+type Moves = List<Move> where it.size <= 20
+
+// No page balances, so that a status shows which copy of it is stored.
+fn Part.request(self) -> Request {
+  match self {
+    :cover(batch, client, pages) =>
+      :cover(batch, :pay, "C{client}", Sums {}, List.filled(pages, Sums {}))
+    :page(batch, number, cents) => :page(batch, number, Sheet {
+      declared: Sums {},
+      entries: [Entry { shift: "W1 2027-01-04 09:00", hours: 8, cents }],
+    })
+    :drop(batch) => :drop(batch)
+  }
+}
+
+// North's links, and what the model expects of them.
+type Race {
+  model: Model = Model { branches: ["north"] },
+  links: Links = Links { week, branch: "north" },
+}
+
+fn Race.finish(edit self, link: Link) {
+  if @links.begun.has("{link}") {
+    expect send("{link}", "END") == @links.finish("{link}", edit @model)
+  }
+}
+
+fn Race.play(edit self, move: Move) {
+  match move {
+    :begin(link, sent) | :whole(link, sent) => {
+      @finish(link)
+      @links.begin("{link}", sent.request())
+      text = request_text(week, sent.request())
+      if move is :whole(_, _) or sent is :drop(_) {
+        expect send("{link}", text) == @links.finish("{link}", edit @model)
+      } else {
+        begin("{link}", text)
+      }
+    }
+    :finish(link) => @finish(link)
+    :hang_up(link) => {
+      close("{link}")
+      _ = @links.begun.swap_remove("{link}")
+      log_in("{link}", "north")
+    }
+  }
+
+  expect send("north", "STATUS {week} north") == @model.reply("north", week, :status("north"))
+}
+
+fn play_moves(moves: [Move]) {
+  with_server(() => {
+    var race = Race {}
+    expect send("payroll", "OPEN {week}") == race.model.reply("payroll", week, :open)
+    for link in 0..3 { log_in("{link}", "north") }
+    for move in moves { race.play(move) }
+    for link in 0..3 { race.play(:finish(link)) }
+  })
+}
+
+test "sections that arrive on several connections at once get the model's replies" (moves: Moves) {
+  play_moves([Move.whole(0, :cover(1, 1, 2)), :whole(0, :cover(2, 1, 2))] + moves)
+}
+
+test "a section is stale just when it was overtaken, even if that has since been undone" {
+  (cover, shorter, other_client) = (Part.cover(1, 1, 2), Part.cover(1, 1, 1), Part.cover(1, 2, 2))
+  (own_page, correction) = (Part.page(1, 2, 1), Part.page(1, 2, 2))
+  before: List<Part> = each([], [cover], [cover, correction], [shorter])
+  meanwhile: List<Part> = each(
+    [cover],
+    [shorter],
+    [correction],
+    [correction, own_page],
+    [:page(1, 1, 2)],
+    [cover, :drop(1)],
+    [:drop(1), cover],
+    [cover, :drop(1), cover],
+    [other_client],
+    [other_client, cover],
+    [shorter, cover],
+    [correction, shorter, cover],
+    [correction, :cover(2, 1, 1), :page(2, 1, 2)],
+  )
+
+  unrelated: List<Part> = [:cover(2, 1, 1), :cover(2, 1, 2)]
+  play_moves(
+    before.map(sent => Move.whole(0, sent))
+      + [Move.begin(1, cover), :begin(2, own_page)]
+      + (meanwhile + unrelated).map(sent => Move.whole(0, sent))
+  )
+}
+
+test "of two copies that have both begun and end at once, the one that's confirmed is kept" {
+  with_server(() => {
+    open_with_north()
+    for i in 0..2 {
+      log_in("north-{i}", "north")
+      begin("north-{i}", page(7, 1, [("A", 101 + i)]))
+    }
+
+    replies = simulate(only: [], () => tasks.map_index(2, i => send("north-{i}", "END")))
+    expect replies.sorted() == ["ERR stale", "OK"]
+    kept = if replies[0] == "OK" { 1 } else { 2 }
+    expect send("north", "STATUS {week} north").contains("differs 0 0.00 {kept}\n")
+  })
+}
+
+test "a page that can't be saved makes no other stale, and one that was stale stays so" {
+  with_server(() => {
+    open_with_north()
+    log_in("stalled", "north")
+    begin("stalled", page(7, 1, [("A", 110)]))
+    is_overtaken = each(false, true)
+    if is_overtaken { send_all("north", [page(7, 1, [("A", 120)])]) }
+
+    set_disk_fault(:full)
+    expect send("north", page(7, 1, [("A", 130)])) == "ERR not_saved"
+    set_disk_fault(:ok)
+    expect send("stalled", "END") == if is_overtaken { "ERR stale" } else { "OK" }
   })
 }

@@ -436,3 +436,47 @@ fn row_sums(row: Str) -> Sums {
     cents: words[5].to_int() else panic("those aren't cents"),
   }
 }
+
+// ## Sections that take a while to arrive
+
+// One branch's connections to one run. `begun` has the section that each is partway through, and
+// whether another has overtaken it.
+pub data Links { week: Text, branch: Text, begun: Map<Text, (Request, Bool)> = Map() }
+
+pub fn Links.begin(edit self, link: Str, request: Request) { @begun[link] = (request, false) }
+
+pub fn Links.finish(edit self, link: Str, edit model: Model) -> Text {
+  (request, is_overtaken) = @begun.swap_remove(link) else panic("it hasn't begun a section")
+  file = model.file(@week, @branch)
+  var after = copy model
+  reply = after.reply(@branch, @week, request)
+  if reply != "OK" and not reply.starts_with("ERR resent") { return reply }
+  if is_overtaken and not file.stores(request) { return "ERR stale" }
+  if reply != "OK" { return reply }
+
+  model = after
+  for name in @begun.keys() {
+    if file.overtakes(request, @begun[name].0) { @begun[name].1 = true }
+  }
+
+  reply
+}
+
+fn File.stores(self, request: Request) -> Bool {
+  @batches.any(batch => {
+    request == :cover(batch.number, batch.kind, batch.client, batch.declared, batch.listed)
+      or batch.sheets.any((number, sheet) => request == :page(batch.number, number, sheet))
+  })
+}
+
+// The file is as it was before `saved`.
+fn File.overtakes(self, saved: Request, unfinished: Request) -> Bool {
+  :cover(own, _, _, _, _) | :page(own, _, _) = unfinished else return false
+  match saved {
+    :page(batch, number, _) => batch == own and unfinished is :page(_, page, _) and page == number
+    :cover(batch, _, client, _, _) => batch == own
+      and (unfinished is :cover(_, _, _, _, _) or @batches.any(each => each.number == batch and each.client != client))
+    :drop(batch) => batch == own
+    else => false
+  }
+}

@@ -78,7 +78,7 @@ fn Slip.applied_to(self, sums: Sums) -> Sums {
   }
 }
 
-fn request_text(week: Str, request: Request) -> Text {
+pub fn request_text(week: Str, request: Request) -> Text {
   match request {
     :open => "OPEN {week}"
     :header(header) => "BRANCH {week} {header.batches} {header.declared.words()}"
