@@ -28,6 +28,8 @@
 12. A lookup's totals are exactly those of the rows that it lists.
 13. When a page gets `OK`, each of its lines is in a batch that counts. It's never paid under
     another client.
+14. A confirmed page or cover is never replaced by a different copy that the server had already
+    begun to read.
 
 ## Other rules
 - A branch is released whole or held whole, and one that's held doesn't stop the others.
@@ -52,8 +54,10 @@
   run by sending something.
 - Several runs may be open at once. If two have the same shift, the first to release it pays it.
   If two reverse the same payment, the first to release its reversal takes it back.
-- The latest copy of a section wins, even if it doesn't balance and the earlier one did. A copy that
-  is refused leaves the earlier one in place.
+- Two copies are the same if they have the same values in the same order, however they're spelled.
+  One that gets `OK` makes the different copies that have begun `stale`, even if it changed nothing.
+- Unless it's `stale` or `resent`, the latest copy of a section wins, even if it doesn't balance and
+  the earlier one did. A copy that is refused leaves the earlier one in place.
 - A cover that lists fewer pages than before discards the pages beyond them.
 - A cover that doesn't add up isn't held against its pages, until a new one comes.
 - Of two batches, the later is the one whose first cover came later, whatever their numbers. A cover

@@ -163,6 +163,11 @@ A cover that changes its batch's client acts as a `DROP` and then a first cover,
 old pages go, with their quota, and the batch becomes the latest. A cover for the same client keeps
 the pages that it lists, even if it changes the kind.
 
+A page or a cover gets `ERR stale` if, since the server read its first line, another connection has
+saved a copy of that section, dropped its batch or changed its batch's client. One that's the same
+as the copy now stored is never stale. The server can't tell when a request was sent, so one that's
+delayed whole counts as new, and does replace the stored copy.
+
 ### What the server asks for
 These follow `SEND` in a status, and `WHY branch` at cutoff. A *gap* has the form of totals, and is
 what was added up less what was declared.
@@ -244,9 +249,9 @@ the largest runs stored. One of 400,000 rows takes about 0.6 s.
 
 ### Errors and limits
 A refusal is `ERR` and a word, and changes nothing. [src/rejection.stet](src/rejection.stet)
-explains most of the words. `not_saved` and `busy` mean try again later, and so does `maybe_saved`,
-though that change may have been made. The server closes the connection after a failed login,
-`unknown_command` or `too_long`.
+explains most of the words. Where several apply, `stale` and then `resent` come after the others.
+`not_saved` and `busy` mean try again later, and so does `maybe_saved`, though that change may have
+been made. The server closes the connection after a failed login, `unknown_command` or `too_long`.
 
 A branch may have 16 connections logged in at once, and payroll any number. A further `LOGIN` gets
 `ERR busy`, until one of the 16 has ended. The server has room for about one connection for each MB
@@ -328,9 +333,12 @@ for it. Getting the request there, and making the reply from the answer, are onl
 - **Sending a section.** A page, a cover or a branch's totals replace their earlier copy and leave
   the rest of the file alone, except that a shorter cover, one for another client or a `DROP`
   removes the pages that it should. In an open run, a section is refused only for a missing cover,
-  for a page that the cover doesn't list, as `over_quota`, or as `resent`. That names the latest
-  resend of the page's batch, which does lack one of its lines. That `over_quota` comes just when a
-  quota would be passed is only tested.
+  for a page that the cover doesn't list, as `over_quota`, as `stale` or as `resent`. The last names
+  the latest resend of the page's batch, which does lack one of its lines. That `over_quota` comes
+  just when a quota would be passed is only tested.
+- **Stale copies.** If the server's record shows that a page or a cover was overtaken, that copy
+  changes no stored page or cover. Only such a copy gets `stale`. That the record is right for each
+  connection is only tested.
 - **Lookups.** Each row is a payment or a reversal that `LINES` is made from, for the released run
   and branch that it's listed under, and none comes twice. The groups go by week and then by branch,
   and none is empty or repeated. The rows are all of the worker's that the caller may read, and no

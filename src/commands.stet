@@ -1,5 +1,6 @@
 // Carries out each request for its caller, and returns the reply. Nothing here waits.
 import ./access { Caller }
+import ./history { Start }
 import ./protocol { Command, Query }
 import ./rejection { Rejection }
 import ./replies
@@ -7,7 +8,13 @@ import ./state { State }
 import ./timesheet { BranchName }
 
 // This edits a draft of the State, which is discarded if the command is rejected.
-pub fn apply(edit state: State, caller: Caller, command: Command, branches: [BranchName]) -> Text {
+pub fn apply(
+  edit state: State,
+  caller: Caller,
+  command: Command,
+  start: Start,
+  branches: [BranchName],
+) -> Text {
   // **Ownership.** A branch can change only its own file. It can't open, close or pay a run.
   claim if caller is :branch(own) {
     if command is :send(week, section) {
@@ -35,6 +42,7 @@ pub fn apply(edit state: State, caller: Caller, command: Command, branches: [Bra
         and (old state).has_place_for(week, own, section) {
       succeeds
         or fails Rejection.over_quota
+        or (fails Rejection.stale and (old state).is_stale(week, own, section, start))
         or (fails Rejection.resent(later) and state.ignores(week, own, section, later))
     }
   }
@@ -63,7 +71,7 @@ pub fn apply(edit state: State, caller: Caller, command: Command, branches: [Bra
       "OK"
     }
     :send(week, section) => {
-      state.receive(week, caller.own_branch(), section)
+      state.receive(week, caller.own_branch(), section, start)
       "OK"
     }
     :cutoff(week) => {

@@ -15,8 +15,10 @@ pub fn send(edit state: State, caller: Caller, text: Str) -> Text {
 }
 
 fn respond(edit state: State, caller: Caller, line: [u8], body: [List<u8>]) -> Text {
+  changes = if caller is :branch(branch) { state.history_of(branch).changes } else { 0 }
+  start = Start { changes, unfinished: [] }
   match protocol.parse(line, body) {
-    :command(command) => apply(edit state, caller, command, ["north", "south"])
+    :command(command) => apply(edit state, caller, command, start, ["north", "south"])
     :query(query) => answer(state, caller, query)
   }
 }

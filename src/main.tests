@@ -557,6 +557,22 @@ test "an unfinished cover doesn't bring back a batch that was dropped" {
   })
 }
 
+test "over_quota comes before stale, and stale before resent" {
+  with_server(() => {
+    open_with_north()
+    for name in ["page", "cover"] { log_in(name, "north") }
+    many_pages = List.filled(1_000, List<samples.Pay>())
+    begin("page", page(7, 1, [("A", 130)]))
+    begin("cover", samples.cover(7, many_pages))
+
+    send_all("north", batch(7, [[("A", 100)]]) + batch(9, [[("A", 100)]]))
+    for number in 11..=19 { send_all("north", [samples.cover(number, many_pages)]) }
+    expect send("cover", "END") == "ERR over_quota"
+    expect send("page", "END") == "ERR stale"
+    expect send("page", page(7, 1, [("A", 130)])) == "ERR resent 9"
+  })
+}
+
 type Few = Int where 1 <= it <= 2
 
 type Part =

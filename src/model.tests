@@ -475,7 +475,8 @@ fn File.overtakes(self, saved: Request, unfinished: Request) -> Bool {
   match saved {
     :page(batch, number, _) => batch == own and unfinished is :page(_, page, _) and page == number
     :cover(batch, _, client, _, _) => batch == own
-      and (unfinished is :cover(_, _, _, _, _) or @batches.any(each => each.number == batch and each.client != client))
+      and (unfinished is :cover(_, _, _, _, _)
+        or @batches.any(each => each.number == batch and each.client != client))
     :drop(batch) => batch == own
     else => false
   }

@@ -1,5 +1,6 @@
 // Turns what a client sends into a request.
 import time
+import ./history { Spot }
 import ./rejection { Rejection }
 import ./timesheet {
   BatchNumber, BranchHeader, BranchName, Code, Cover, Kind, Line, Page, PageNumber, Shift,
@@ -18,6 +19,16 @@ pub type Section =
   | cover(batch: BatchNumber, cover: Cover)
   | page(batch: BatchNumber, number: PageNumber, page: Page)
   | drop(batch: BatchNumber)
+
+// A branch's totals are no part of a batch.
+pub fn Section.spot(self, week: Week) -> Spot? {
+  match self {
+    :header(_) => none
+    :cover(batch, _) => Spot { week, batch, part: :cover }
+    :page(batch, number, _) => Spot { week, batch, part: :page(number) }
+    :drop(batch) => Spot { week, batch, part: :whole_batch }
+  }
+}
 
 pub type Command = open(Week) | send(Week, Section) | cutoff(Week)
 pub type Query = status(Week, BranchName) | lines(Week, BranchName) | worker(Code)
@@ -38,6 +49,13 @@ pub fn max_body_lines(line: [u8]) -> Int? {
     "PAGE" => timesheet.max_lines_per_page
     else => none
   }
+}
+
+// Returns what the request would change, going by its first line.
+pub fn spot_begun_by(line: [u8]) -> Spot? {
+  request = parse(line, []) catch _ { return none }
+  :command(:send(week, section)) = request else return none
+  section.spot(week)
 }
 
 pub fn ends_body(line: [u8]) -> Bool { line.trim() == "END" }

@@ -14,6 +14,7 @@ pub type Rejection =
   | no_such_batch    // The branch has no cover with that number.
   | no_such_page     // The batch's cover doesn't list that many pages.
   | over_quota       // The branch or the run would hold too much.
+  | stale            // Another connection overtook the page or the cover while it was arriving.
   // That batch counts in place of the page's own, and lacks one of its lines.
   | resent(BatchNumber)
 

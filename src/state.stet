@@ -1,5 +1,13 @@
 // The stored data, and how it's read. The parts have the changes to it, and their rules.
-part cutoff, earlier_lines, gathering, lookup, receiving, resent_pages, store_rules, taking_back
+part cutoff
+part earlier_lines
+part gathering
+part lookup
+part receiving
+part resent_pages
+part staleness
+part store_rules
+part taking_back
 
 import time
 import server/saved_state
@@ -9,6 +17,7 @@ import ./audit { Audited, Report }
 import ./balance { file_balances, file_lines, lines_of }
 import ./duplicates { times_in, times_sent, Paid }
 import ./findings { PlacedLine }
+import ./history { History, Spot, Start }
 import ./payments { Payment, PaymentId, Release, Reversal, RunPay }
 import ./protocol { Section }
 import ./quota { Usage }
@@ -77,6 +86,9 @@ pub type State {
   // Each of the other payments is in its reversal. There's no room for a second one of a payment.
   reversals: store.Table<PaymentId, Reversal, store.InMemory, ReversalIndexes> = store.Table(),
   arrivals: Int = 0,
+
+  // No request outlasts a restart, so these needn't either.
+  histories: store.Table<BranchName, History, store.Unsaved> = store.Table(),
 }
 
 pub State is store.Tables

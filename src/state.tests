@@ -12,9 +12,14 @@ const page = Page { declared, lines: [Line { shift, hours: 8, cents: 100 }] }
 fn before_cutoff() -> State {
   var state = State.new()
   state.open_run(week, ["north", "south"])
-  state.receive(week, "north", :header(BranchHeader { batches: 1, declared }))
-  state.receive(week, "north", :cover(7, Cover { client: "ACME", declared, listed: [declared] }))
-  state.receive(week, "north", :page(7, 1, page))
+  state.put_section(week, "north", :header(BranchHeader { batches: 1, declared }))
+  state.put_section(week, "north", :cover(7, Cover {
+    client: "ACME",
+    declared,
+    listed: [declared],
+  }))
+
+  state.put_section(week, "north", :page(7, 1, page))
   state
 }
 
@@ -60,17 +65,26 @@ fn with_three_pages() -> State {
   var state = State.new()
   state.open_run(week, ["north"])
   two = declared.plus(declared)
-  state.receive(week, "north", :header(BranchHeader { batches: 2, declared: two.plus(declared) }))
-  state.receive(week, "north", :cover(7, Cover {
+  state.put_section(week, "north", :header(BranchHeader {
+    batches: 2,
+    declared: two.plus(declared),
+  }))
+
+  state.put_section(week, "north", :cover(7, Cover {
     client: "ACME",
     declared: two,
     listed: [declared, declared],
   }))
 
-  state.receive(week, "north", :cover(8, Cover { client: "ACME", declared, listed: [declared] }))
-  state.receive(week, "north", :page(7, 1, page))
-  state.receive(week, "north", :page(7, 2, page_for("B")))
-  state.receive(week, "north", :page(8, 1, page_for("C")))
+  state.put_section(week, "north", :cover(8, Cover {
+    client: "ACME",
+    declared,
+    listed: [declared],
+  }))
+
+  state.put_section(week, "north", :page(7, 1, page))
+  state.put_section(week, "north", :page(7, 2, page_for("B")))
+  state.put_section(week, "north", :page(8, 1, page_for("C")))
   state
 }
 
@@ -161,7 +175,7 @@ test "usage follows what's stored, as sections are added, replaced and dropped" 
     (Section.cover(7, Cover { ..longer, client: "BOLT" }), Usage { batches: 1, pages: 2 }),
     (Section.drop(7), Usage {}),
   ] {
-    state.receive(week, "north", section)
+    state.put_section(week, "north", section)
     expect state.submissions.get((week, "north"))?.usage == expected
     expect state.runs.get(week)?.usage == expected
   }
@@ -184,7 +198,7 @@ fn before_reversal() -> State {
     :cover(1, Cover { client: "ACME", declared, listed: [declared], kind: :reversal }),
     :page(1, 1, page),
   ] {
-    state.receive(next_week, "north", section)
+    state.put_section(next_week, "north", section)
   }
 
   state

@@ -8,9 +8,11 @@ import server/rules
 import server/slots
 import ./access { Accounts, Caller }
 import ./commands
+import ./history { Start }
 import ./protocol { Request }
 import ./rejection { Rejection }
 import ./state { database }
+import ./unfinished
 
 const max_line_size = 256
 const branch_connections = slots.Limit { name: "branch connections", max_per_key: 16 }
@@ -24,7 +26,7 @@ pub const options: listener.Options = listener.Options {
 
 pub fn handle_connection(edit connection: listener.Connection, accounts: Accounts) {
   // **Callers.** Each request is carried out for whoever logged in on this connection.
-  claim before respond(acting, _, _) {
+  claim before respond(acting, _, _, _) {
     last identify returned some(logged_in) and logged_in == acting
   }
 
@@ -51,10 +53,11 @@ fn serve(edit connection: listener.Connection, caller: Caller, accounts: Account
   loop {
     connection.mark_idle()  // A shutdown doesn't wait for a connection that is between requests.
     line = connection.read_line(max_line_size)
+    (start, _entry) = unfinished.begin(caller, line)
     var body = List<List<u8>>()
     if protocol.max_body_lines(line) is some(limit) { body = read_body(edit connection, limit) }
 
-    reply = respond(caller, protocol.parse(line, body), accounts) catch e {
+    reply = respond(caller, protocol.parse(line, body), start, accounts) catch e {
       match e {
         // The client may be speaking another protocol, so its later lines mustn't run as commands.
         Rejection(:unknown_command) => return connection.send("ERR unknown_command\n")
@@ -99,8 +102,8 @@ fn read_body(edit connection: listener.Connection, max_lines: Int) -> List<List<
   }
 }
 
-fn respond(caller: Caller, request: Request, accounts: Accounts) -> Text {
-  claim before commands.apply(_, acting, given, _) {
+fn respond(caller: Caller, request: Request, start: Start, accounts: Accounts) -> Text {
+  claim before commands.apply(_, acting, given, _, _) {
     acting == caller and request == :command(given)
   }
 
@@ -114,7 +117,7 @@ fn respond(caller: Caller, request: Request, accounts: Accounts) -> Text {
       cores.compute(() => commands.answer(saved, caller, query)) else "ERR busy"
     }
     :command(command) => database.change(rules.no_caller(), (state, _) => {
-      commands.apply(edit state, caller, command, accounts.branches)
+      commands.apply(edit state, caller, command, start, accounts.branches)
     })
   }
 }

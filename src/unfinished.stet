@@ -1,0 +1,35 @@
+// Keeps track of the pages and covers that the server has begun to read, and hasn't yet answered.
+import ./access { Caller }
+import ./history { Spot, Start }
+import ./protocol
+import ./state { database }
+import ./timesheet { BranchName }
+
+type Sections { by_id: Map<Int, (BranchName, Spot)> = Map(), last_id: Int = 0 }
+
+shared port Unfinished = Sections { add, remove, of_branch }
+
+default Unfinished = Sections {}
+
+// Its section is unfinished until this is dropped.
+pub unique type Entry { id: Int } cleanup Unfinished.remove(id)
+
+fn Sections.add(edit self, branch: BranchName, spot: Spot) -> Entry {
+  @last_id += 1
+  @by_id[@last_id] = (branch, spot)
+  Entry { id: @last_id }
+}
+
+fn Sections.remove(edit self, id: Int) { _ = @by_id.swap_remove(id) }
+
+fn Sections.of_branch(self, branch: BranchName) -> List<Spot> {
+  @by_id.filter_map((_, (sender, spot)) => if sender == branch { spot } else { none })
+}
+
+// Call this with a request's first line, and keep the Entry until the request has been decided.
+pub fn begin(caller: Caller, line: [u8]) -> (Start, Entry?) {
+  :branch(branch) = caller else return (Start { changes: 0, unfinished: [] }, none)
+  entry = protocol.spot_begun_by(line).map(spot => Unfinished.add(branch, spot))
+  changes = database.state().history_of(branch).changes
+  (Start { changes, unfinished: Unfinished.of_branch(branch) }, entry)
+}
