@@ -30,6 +30,9 @@ pub fn handle_connection(edit connection: listener.Connection, accounts: Account
     last identify returned some(logged_in) and logged_in == acting
   }
 
+  // **Logins.** A connection that's over isn't left for the listener to close.
+  claim if succeeds { Net.close called }
+
   caller = identify(edit connection, accounts) else return
   :branch(branch) = caller else return serve(edit connection, caller, accounts)
 

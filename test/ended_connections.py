@@ -12,8 +12,10 @@ import subprocess
 import time
 from concurrent.futures import ThreadPoolExecutor
 
-TOKENS = {name: secrets.token_hex(16) for name in ["payroll", "north", "south"]}
-MEMORY = "128M"  # That has room for 128 connections.
+CROWD = [f"branch-{i}" for i in range(13)]
+TOKENS = {name: secrets.token_hex(16) for name in ["payroll", "north", "south", *CROWD]}
+MEMORY, MORE_THAN_FIT = "128M", 200  # That has room for 128 connections.
+IDLE_SECONDS = 7  # The listener takes a connection to be idle after 5.
 
 # Each has whether north logs in first, what's sent, and the last reply.
 ENDINGS = [
@@ -21,6 +23,14 @@ ENDINGS = [
     (True, "A" * 300, "ERR too_long"),
     (False, f"LOGIN {'0' * 32}", "ERR bad_token"),
     (False, "FOO", "ERR login_first"),
+]
+
+RARER_ENDINGS = [
+    (True, "", "ERR unknown_command"),
+    (True, "PAGE" + "\nx" * 501, "ERR too_long"),
+    (True, "PAGE\n" + "A" * 300, "ERR too_long"),
+    (False, "A" * 300, "ERR too_long"),
+    (False, "GET / HTTP/1.1\r", ""),
 ]
 
 
@@ -94,6 +104,40 @@ def end_fifty_a_second(port, ending):
                 ended = write_to_each(ended)
 
 
+def end_in_bursts(port):
+    with running_server(port):
+        for ending in ENDINGS + RARER_ENDINGS:
+            ended = []
+            for _ in range(MORE_THAN_FIT):
+                ended = write_to_each([*ended, get_ended(port, ending)])
+            check_logins(port)
+
+
+def evict_slow_senders(port):
+    """Branches fill the server with requests that never finish, and some are ended to make room."""
+    with running_server(port), ThreadPoolExecutor() as pool:
+        slow = []
+        for i in range(MORE_THAN_FIT):
+            connection = connect(port)
+            if ask(connection, f"LOGIN {TOKENS[CROWD[i % len(CROWD)]]}") != "ERR busy":
+                slow.append(connection)
+        assert len(slow) < MORE_THAN_FIT
+
+        def trickle(connections, seconds):
+            for _ in range(seconds * 5):
+                connections = write_to_each(connections)
+                time.sleep(0.2)
+            return connections
+
+        slow = trickle(slow, IDLE_SECONDS)
+        login = pool.submit(log_in, port, "payroll")
+        slow = trickle(slow, 4)
+        login.result(timeout=0)
+
+
 first_port = int(os.environ["PORT"])
-with ThreadPoolExecutor() as pool:
+with ThreadPoolExecutor(len(ENDINGS) + 1) as pool:
+    eviction = pool.submit(evict_slow_senders, first_port + len(ENDINGS))
     list(pool.map(end_fifty_a_second, range(first_port, first_port + len(ENDINGS)), ENDINGS))
+    eviction.result()
+end_in_bursts(first_port)
