@@ -30,6 +30,7 @@
     another client.
 14. A confirmed page or cover is never replaced by a different copy that the server had already
     begun to read.
+15. Connections that the server has ended never keep payroll or a branch from logging in.
 
 ## Other rules
 - A branch is released whole or held whole, and one that's held doesn't stop the others.
@@ -71,5 +72,4 @@
 - A retried `OPEN` or `DROP` that had gone through gets `run_exists` or `no_such_batch`.
 - A connection is closed after five idle minutes, or if a request takes a minute to arrive.
   When the server is full, a branch's is closed after five idle seconds, to let another caller in.
-- A branch's 17th connection is closed at once after its `ERR busy`. A client that sent more without
-  waiting for that reply may see only a reset.
+- A connection counts among its branch's 16 until its last reply has been sent.

@@ -252,6 +252,8 @@ A refusal is `ERR` and a word, and changes nothing. [src/rejection.stet](src/rej
 explains most of the words. Where several apply, `stale` and then `resent` come after the others.
 `not_saved` and `busy` mean try again later, and so does `maybe_saved`, though that change may have
 been made. The server closes the connection after a failed login, `unknown_command` or `too_long`.
+It does so at once, so that ended connections keep nobody out. A client that has sent more may then
+see only a reset, and not its `ERR`.
 
 A branch may have 16 connections logged in at once, and payroll any number. A further `LOGIN` gets
 `ERR busy`, until one of the 16 has ended. The server has room for about one connection for each MB
@@ -382,7 +384,7 @@ A change isn't saved unless these hold. They're checked apart from the code that
 - That a new run expects every branch that has a token, so that a silent one is listed as held.
 - The quotas.
 - Which line an `overlaps` names when several start together.
-- The limit on a branch's connections.
+- The limit on a branch's connections, and that ended connections keep nobody from logging in.
 - That a confirmed change survives a crash, and that a refused one is discarded.
 - That the whole text of every reply to a branch, refusals included, is the same whatever the other
   branches' hours, pay and clients are, as long as the same pages balance and the same branches are

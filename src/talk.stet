@@ -30,29 +30,42 @@ pub fn handle_connection(edit connection: listener.Connection, accounts: Account
     last identify returned some(logged_in) and logged_in == acting
   }
 
-  // **Logins.** A connection that's over isn't left for the listener to close.
+  // **Logins.** A connection that's over isn't left for the listener to close, since that lets it
+  // keep its place for seconds if the client goes on writing.
   claim if succeeds { Net.close called }
 
-  caller = identify(edit connection, accounts) else return
+  if identify(edit connection, accounts) is some(caller) {
+    admit(edit connection, caller, accounts)
+  }
+
+  Net.close(connection.socket)
+}
+
+fn admit(edit connection: listener.Connection, caller: Caller, accounts: Accounts) {
   :branch(branch) = caller else return serve(edit connection, caller, accounts)
 
   // If the server is full, a branch's idle connection makes way, so that it can't shut others out.
   connection.evict_when_full = :any_idle
   served = slots.try_run(branch_connections, branch, () => serve(edit connection, caller, accounts))
-  if served is none { turn_away(edit connection) }
+  if served is none { refuse(edit connection, "busy") }
 }
 
-// The listener would take seconds to close the connection, and a branch's refused logins could fill
-// the server meanwhile.
-fn turn_away(edit connection: listener.Connection) {
-  connection.send("ERR busy\n")
+// Sends a connection's last reply.
+fn refuse(edit connection: listener.Connection, reason: Str) {
+  connection.send("ERR {reason}\n")
   connection.flush()
-  Net.close(connection.socket)
 }
 
-// Confirms the login, and answers requests until the connection ends.
+// Confirms the login, and answers requests until the connection ends. Even the last reply is sent
+// from here, so that a client who won't read it still counts among its branch's connections.
 fn serve(edit connection: listener.Connection, caller: Caller, accounts: Accounts) {
   connection.send("OK {caller.token_name()}\n")
+  answer_requests(edit connection, caller, accounts) catch :too_long {
+    refuse(edit connection, "too_long")
+  }
+}
+
+fn answer_requests(edit connection: listener.Connection, caller: Caller, accounts: Accounts) {
   loop {
     connection.mark_idle()  // A shutdown doesn't wait for a connection that is between requests.
     line = connection.read_line(max_line_size)
@@ -63,7 +76,7 @@ fn serve(edit connection: listener.Connection, caller: Caller, accounts: Account
     reply = respond(caller, protocol.parse(line, body), start, accounts) catch e {
       match e {
         // The client may be speaking another protocol, so its later lines mustn't run as commands.
-        Rejection(:unknown_command) => return connection.send("ERR unknown_command\n")
+        Rejection(:unknown_command) => return refuse(edit connection, "unknown_command")
         Rejection(reason) => reason.reply()
         error.Error(failure) => {
           Log.line("can't save a change: {failure}")
@@ -81,14 +94,14 @@ fn identify(edit connection: listener.Connection, accounts: Accounts) -> Caller?
   connection.mark_idle()
   line = connection.read_line(max_line_size)
   token = protocol.parse_login(line) else {
-    connection.send("ERR login_first\n")
+    refuse(edit connection, "login_first")
     return none
   }
 
   match auth_throttle.verify_token_text(connection.socket, token, accounts.tokens) {
     :valid(name) => return accounts.caller(name)
-    :invalid => connection.send("ERR bad_token\n")
-    :try_later => connection.send("ERR busy\n")
+    :invalid => refuse(edit connection, "bad_token")
+    :try_later => refuse(edit connection, "busy")
   }
 
   none
@@ -126,10 +139,16 @@ fn respond(caller: Caller, request: Request, start: Start, accounts: Accounts) -
 }
 
 // The listener calls this whenever a connection ends, unless handle_connection returned normally.
+// It's left to close just those that keep nobody out: one that has no place, or any at a shutdown.
 pub fn send_goodbye(socket: net.Conn, reason: listener.EndReason) {
   match reason {
     :full => _ = Net.write(socket, "ERR busy\n")
-    :too_long => _ = Net.write(socket, "ERR too_long\n")
-    :draining | :idle | :stopped(_) | :closed | :aborted => {}
+    :too_long => {
+      _ = Net.write(socket, "ERR too_long\n")
+      Net.close(socket)
+    }
+    :idle | :closed => Net.close(socket)
+    :stopped(_) | :aborted => net.reset(socket)
+    :draining => {}
   }
 }
