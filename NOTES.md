@@ -1,11 +1,9 @@
 # Notes
 
 ## Open questions about the spec
-- **Should a branch's `WORKER` list what other branches paid that worker?** The ticket wants one
-  request "for payroll and the branches alike", but those rows have another branch's hours, pay and
-  clients, which rule 8 forbids. So a branch gets just its own rows and their totals, with no sign
-  that there are others. A worker who was paid through several branches has to ask payroll for the
-  whole of it.
+- **Should a branch be told when a confirmed correction is set aside afterward?** `ERR resent` is
+  judged as a page comes. If batch 7 is corrected while its resend, 9, is still arriving, that gets
+  `OK`, and 9's amounts count once 9 has all of the shifts. The status says only `RESENT 7 AS 9`.
 
 ## Rules that must always hold
 1. The lines that are released add up exactly to the declared totals of their page, their batch and

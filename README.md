@@ -210,7 +210,9 @@ the old batch.
 
 Corrections go to the batch that counts. A page of either kind gets `ERR resent 9` if, with it in
 place, its batch would be listed as resent as 9, and one of its lines isn't in batch 9 with the same
-hours and cents. That's judged as the page comes, so a later resend can still replace its lines.
+hours and cents. That's judged as the page comes, so a later resend can still replace its lines. The
+check costs next to nothing while batches come one after another. A page of an earlier batch is
+looked for in the later ones, which takes up to about 10 ms in the largest file.
 
 A lost or misnumbered page can make a batch look resent when it wasn't. So while a branch declares
 more batches than count, it's also asked for the missing and wrong sections of the resent ones. Send
@@ -364,7 +366,8 @@ for it. Getting the request there, and making the reply from the answer, are onl
 The proofs have these limits:
 - A request can still fail if the server is busy, can't save, runs out of memory or panics.
 - They trust Stet's store to keep its tables correctly, and to save a change whole or not at all.
-- They assume that the data began empty, and that only this server has changed it.
+- They assume that the data began empty, and that only this server has changed it. Pages that an
+  earlier version let a new client's cover take over stay under that client.
 - That no overlap with another run is missed, and that a lookup has all of its worker's payments and
   no other's, are proved on one condition, which is only tested: when the store is asked for a
   worker's payments between two dates, it gives just those.
@@ -393,7 +396,8 @@ A change isn't saved unless these hold. They're checked apart from the code that
 A plain model gives the expected reply to every request in generated histories, which have wrong
 pages, covers and declarations, resends, overlaps, reversals, corrections, and several runs open at
 once. Workers are looked up after each step. Another test loses and misnumbers a right file's pages,
-and checks that sending just those asked for gets everyone paid. There are also simulated races,
-crashes and disk failures, and the built server is given a run of 200,000 lines, one with 10,000
-held pages, one whose 200,000 lines all overlap, one of 100,000 corrections, one of 200,000
-reversals, a worker with 400,000 rows, and more connections than it has room for.
+and checks that sending just those asked for gets everyone paid. Pages, covers and drops are
+interleaved on several connections, against the model. There are also simulated races, crashes and
+disk failures, and the built server is given a run of 200,000 lines, one with 10,000 held pages, one
+whose 200,000 lines all overlap, one of 100,000 corrections, one of 200,000 reversals, a worker with
+400,000 rows, more connections than it has room for, and clients that go on writing to ended ones.

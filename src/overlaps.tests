@@ -131,7 +131,6 @@ test "a released line wins a tie, and holds no other branch" {
   ]
 }
 
-// This is the open question in NOTES.md.
 test "another branch can tell that a shift wasn't paid, but not that an overlap held it" {
   var state = opened()
   (hours, expected): (Int, List<Text>) = each(
