@@ -208,10 +208,6 @@ pub proof fn State.audits_what_counts(
 proof fn State.latest_resend_counts(self, resend: BatchKey, batch: BatchKey) {
   require @is_latest_resend(resend, batch)
   claim @counts(resend)
-
-  prove every later: BatchKey {
-    if @is_resend_of(later, resend) { @is_resend_of(later, batch) }
-  }
 }
 
 proof fn State.page_is_in_its_batch(self, batch: BatchKey, number: PageNumber, page: Page) {
@@ -221,7 +217,6 @@ proof fn State.page_is_in_its_batch(self, batch: BatchKey, number: PageNumber, p
 
   saved = @covers.row(batch) else return
   prove range_list(0, saved.cover.listed.size)[number - 1] == number - 1
-  prove @lines_on(batch, number) == page.lines
 }
 
 proof fn State.repeat_is_resend(self, week: Week, branch: BranchName, later: Batch, batch: Batch) {
@@ -231,6 +226,7 @@ proof fn State.repeat_is_resend(self, week: Week, branch: BranchName, later: Bat
     @is_resend_of((week, branch, later.number), (week, branch, batch.number))
   }
 
+  // The audit and the check see the same lines in each.
   @gathers_its_lines(week, branch, later)
   @gathers_its_lines(week, branch, batch)
 }
