@@ -342,7 +342,7 @@ for it. Getting the request there, and making the reply from the answer, are onl
   just when a quota would be passed is only tested.
 - **Stale copies.** If the server's record shows that a page or a cover was overtaken, that copy
   changes no stored page or cover. Only such a copy gets `stale`. That the record is right for each
-  connection is only tested.
+  connection, and that a repeat of the stored copy is never stale, are only tested.
 - **Lookups.** Each row is a payment or a reversal that `LINES` is made from, for the released run
   and branch that it's listed under, and none comes twice. The groups go by week and then by branch,
   and none is empty or repeated. The rows are all of the worker's that the caller may read, and no

@@ -304,6 +304,8 @@ pub spec fn is_still_paid(shift: Shift, paid: Paid, own: OwnLines) -> Bool {
 
 // A correction may be of any age.
 pub fn OwnLines.is_too_old(self, shift: Shift) -> Bool {
+  claim result == (@week.day_number() - shift.date.day_number() > 182 and not @freed.has(shift))
+
   shift.is_old(@week) and not @freed.has(shift)
 }
 

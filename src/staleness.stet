@@ -12,6 +12,12 @@ pub fn State.is_stale(
   section: Section,
   start: Start,
 ) -> Bool {
+  claim if result {
+    section is :cover(_, _) | :page(_, _, _)
+      and section.spot(week) is some(own)
+      and @history_of(branch).has_changed(own, start.changes)
+  }
+
   spot = section.spot(week) else return false
   if not @history_of(branch).has_changed(spot, since: start.changes) { return false }
   match section {
