@@ -210,9 +210,10 @@ the old batch.
 
 Corrections go to the batch that counts. A page of either kind gets `ERR resent 9` if, with it in
 place, its batch would be listed as resent as 9, and one of its lines isn't in batch 9 with the same
-hours and cents. That's judged as the page comes, so a later resend can still replace its lines. The
-check costs next to nothing while batches come one after another. A page of an earlier batch is
-looked for in the later ones, which takes up to about 10 ms in the largest file.
+hours and cents. That's judged as the page comes. So a correction to batch 7 gets `OK` while 9 is
+still arriving, and 9's amounts count once it has all of the shifts. The check costs next to nothing
+while batches come one after another. A page of an earlier batch is looked for in the later ones,
+which takes up to about 10 ms in the largest file.
 
 A lost or misnumbered page can make a batch look resent when it wasn't. So while a branch declares
 more batches than count, it's also asked for the missing and wrong sections of the resent ones. Send
