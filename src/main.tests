@@ -9,10 +9,14 @@ with scenarios
 
 fn token_of(name: Str) -> Text { "{name}-0123456789abcdef" }
 
+fn tokens_for(names: [Str]) -> Text {
+  "TOKENS={names.map(name => "{name}:{token_of(name)}").join(",")}"
+}
+
 // Starts the server, with a connection for each caller that's named after them.
 fn with_server(scenario: fn()) {
-  tokens = ["payroll", "north", "south"].map(name => "{name}:{token_of(name)}").join(",")
-  scenarios.run(main, settings: ["--listen", "127.0.0.1:8090", "TOKENS={tokens}"], () => {
+  tokens = tokens_for(["payroll", "north", "south"])
+  scenarios.run(main, settings: ["--listen", "127.0.0.1:8090", tokens], () => {
     log_everyone_in()
     scenario()
   })
@@ -104,6 +108,65 @@ test "a page that's too long closes the connection" {
   with_server(() => {
     lines = "W1 2027-01-04 09:00 8 100\n".repeat(501)
     expect_last_reply("north", "PAGE 2027-01-10 7 1 1 8 100\n{lines}END\n", "ERR too_long\n")
+  })
+}
+
+test "carriage returns, tabs and other spellings of a number are accepted" {
+  with_server(() => {
+    send_all("payroll", ["OPEN {week}"])
+    expect send("loose", "LOGIN {token_of("north")}\r") == "OK north"
+    sections: List<Text> = [
+      "BATCH {week} 007 ACME 1 .5 750\n1 0.50 750\nEND",
+      "PAGE {week} 7 01 1 0.500 750\nW1 2027-01-04 09:00 .5 0750\nEND",
+      "BRANCH {week} 1 1 0.5 750",
+    ]
+
+    send_all("loose", sections.map(text => text.replace(" ", "\t").replace("\n", "\r\n") + "\r"))
+    expect send("loose", "STATUS\t{week}\tnorth\r") == "OK balanced\nBATCH 7 ACME 1 0.50 750\nEND"
+  })
+}
+
+test "a line of 257 bytes closes the connection, and so does a cover of 1,001 pages" {
+  with_server(() => {
+    send_all("payroll", ["OPEN {week}"])
+    no_work = "BRANCH {week} 0 0 0 0"
+    expect send("north", no_work.pad_end(256)) == "OK"
+    expect_last_reply("north", "{no_work.pad_end(257)}\n", "ERR too_long\n")
+
+    log_in("again", "north")
+    entries = "0 0 0\n".repeat(1_001)
+    expect_last_reply("again", "BATCH {week} 1 ACME 0 0 0\n{entries}END\n", "ERR too_long\n")
+    expect send("payroll", "STATUS {week} north") == "OK balanced\nEND"
+  })
+}
+
+test "a second LOGIN isn't a command, and nor is one in small letters" {
+  with_server(() => {
+    send_all("payroll", ["OPEN {week}"])
+    expect_last_reply("north", "LOGIN {token_of("payroll")}\n", "ERR unknown_command\n")
+    log_in("again", "north")
+    expect_last_reply("again", "status {week} north\n", "ERR unknown_command\n")
+  })
+}
+
+test "a branch that loses its token is still released, and one that gains a token isn't expected" {
+  with_server(() => {
+    send_all("payroll", ["OPEN {week}"])
+    send_all("south", one_page_file([old_line]))
+    power_loss()
+    start([tokens_for(["payroll", "north", "west"])])
+
+    expect_last_reply("revoked", "LOGIN {token_of("south")}\n", "ERR bad_token\n")
+    log_in("west", "west")
+    expect send("west", "STATUS {week} west") == "ERR no_such_branch"
+    log_in("after", "payroll")
+    expect send("after", "CUTOFF {week}") == """
+      OK 1 8.00 12000
+      HELD north 0 0.00 0
+      WHY north BRANCH missing
+      RELEASED south 1 8.00 12000
+      END
+      """
   })
 }
 
@@ -540,6 +603,22 @@ test "an unfinished page doesn't replace its correction, but may repeat it" {
     expect send("stalled-2", "END") == "ERR run_closed"
     expect send("stalled-0", "LINES {week} north")
       == "OK 1 8.00 12000\nLINE W2 2027-01-04 09:00 8.00 12000 ACME 1 1\nEND"
+  })
+}
+
+test "a copy is the same however its numbers are spelled, but not with its lines in another order" {
+  with_server(() => {
+    send_all("payroll", ["OPEN {week}"])
+    lines: List<Text> = [old_line, w2_line]
+    send_all("north", [one_page_file(lines)[0]])
+    respelled = lines.map(line => line.replace(" 8 ", " 8.00 "))
+    for name in ["respelled", "reordered"] { log_in(name, "north") }
+    begin("respelled", written_page(1, 1, respelled))
+    begin("reordered", written_page(1, 1, respelled.reversed()))
+
+    send_all("north", [written_page(1, 1, lines)])
+    expect send("respelled", "END") == "OK"
+    expect send("reordered", "END") == "ERR stale"
   })
 }
 

@@ -49,3 +49,25 @@ test "a page of either kind is compared with the latest resend, even if it hasn'
   expect send(edit state, north, written_page(7, 1, original)) == "ERR resent 3"
   expect send(edit state, north, written_page(7, 1, corrected)) == "OK"
 }
+
+test "a correction is accepted while a resend is still arriving, and the resend's amounts are paid" {
+  var state = opened()
+  [cover, first_page, second_page, declaration] = written_file([
+    Written { number: 9, pages: [[original[0]], [original[1]]] },
+  ]) else panic("it has two pages")
+  send_all(edit state, north, written_file([Written { number: 7, pages: [original] }])[..2])
+  send_all(edit state, north, [cover, first_page])
+  expect send(edit state, north, written_page(7, 1, corrected)) == "OK"
+
+  send_all(edit state, north, [second_page, declaration])
+  expect send(edit state, north, "STATUS {week} north")
+    == "OK balanced\nBATCH 9 ACME 2 16.00 24000\nRESENT 7 AS 9\nEND"
+
+  _ = send(edit state, :payroll, "CUTOFF {week}")
+  expect send(edit state, north, "LINES {week} north") == """
+    OK 2 16.00 24000
+    LINE W1 2027-01-04 09:00 8.00 12000 ACME 9 1
+    LINE W2 2027-01-04 09:00 8.00 12000 ACME 9 2
+    END
+    """
+}
