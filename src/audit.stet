@@ -1,10 +1,13 @@
 // Works out, from all that the branches have sent for a run, what holds each of them back.
 import ./balance { file_balances, lines_of }
-import ./duplicates { times_in, times_sent, OwnLines, Paid, Sightings }
+import ./duplicates { OwnLines }
 import ./findings { Finding, PlacedLine }
+import ./payments { Paid }
 import ./privacy
 import ./resends { Resend }
 import ./reversals { matched_in, reverses }
+import ./searched { searched_in_batch, times_in, times_sent }
+import ./sightings { Sightings }
 import ./timeline { Timeline }
 import ./timesheet { Batch, BatchNumber, BranchFile, Code, Kind, Line, Shift, Week }
 import ./totals { Totals }
@@ -216,20 +219,20 @@ pub fn own_lines(
   claim every shift: Shift { result.freed.has(shift) == (times_in(matched, shift) > 0) }
   claim result.timeline.lines
     == released.filter(each => not result.freed.has(each.line.shift))
-      + duplicates.placed_lines(week, file, :pay)
+      + searched.placed_lines(week, file, :pay)
   claim result.week == week and result.reversals.are_reversals_of(file)
   claim if file_balances(file) and matched == lines_of(file, :reversal) {
     has_no_overlaps(file, released)
       == every line in lines_of(file, :pay) { timeline.is_clear(line, result.timeline.lines) }
   }
 
-  proof duplicates.all_are_searched(file, :pay)
+  proof searched.all_are_searched(file, :pay)
   freed = Set.of(matched.map(line => line.shift))
   standing = released.filter(each => not freed.has(each.line.shift))
   OwnLines {
     week,
     // The released lines come first, so that they win a tie.
-    timeline: Timeline.of(standing + duplicates.placed_lines(week, file, :pay)),
+    timeline: Timeline.of(standing + searched.placed_lines(week, file, :pay)),
     reversals: Sightings.of_reversals(file),
     freed,
   }
@@ -237,14 +240,7 @@ pub fn own_lines(
 
 spec fn passes_checks(file: BranchFile, sightings: Sightings, paid: Paid, own: OwnLines) -> Bool {
   file_balances(file) and every batch in file.batches {
-    duplicates.are_acceptable(
-      duplicates.searched_in_batch(batch),
-      file.branch,
-      batch,
-      sightings,
-      paid,
-      own,
-    )
+    duplicates.are_acceptable(searched_in_batch(batch), file.branch, batch, sightings, paid, own)
   }
 }
 
@@ -302,11 +298,11 @@ proof fn checks_decide(
       and has_no_overlaps(file, released)
       and has_nothing_too_old(file, own.week))
 
-  duplicates.all_are_searched(file, :reversal)
+  searched.all_are_searched(file, :reversal)
   reversals.all_are_matched(file, paid)
   if file_balances(file) {
     prove every batch in file.batches {
-      identical(duplicates.searched_in_batch(batch), balance.batch_lines(batch))
+      identical(searched_in_batch(batch), balance.batch_lines(batch))
     }
   }
 
@@ -330,6 +326,6 @@ proof fn released_once(audited: [Audited], files: [BranchFile], paid: Paid, shif
 
   if audited.last() is some(last) {
     released_once(audited[..audited.size - 1], files, paid, shift)
-    duplicates.all_are_searched(last.file, :pay)
+    searched.all_are_searched(last.file, :pay)
   }
 }

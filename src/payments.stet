@@ -9,6 +9,9 @@ pub data Payment { week: Week, place: Place, client: Code, line: Line }
 // A run pays a shift at most once.
 pub type PaymentId = (Week, Shift)
 
+// The payments that stand for the shifts in one run's files.
+pub type Paid = Map<Shift, Payment>
+
 // A payment that was taken back, with the run and the page of its branch's line that did so.
 pub data Reversal { week: Week, batch: BatchNumber, page: Int, payment: Payment }
 

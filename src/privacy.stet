@@ -1,9 +1,12 @@
 // Proves what the audit's report to a branch can give away about the others. None of this runs.
 import ./audit { Audited }
 import ./balance { file_lines }
-import ./duplicates { places_in, searched_in_batch, searched_on_page, OwnLines, Paid, Sightings }
+import ./duplicates { OwnLines }
 import ./findings { Finding, PageProblem, Place, PlacedLine }
+import ./payments { Paid }
 import ./reversals { is_payment_for }
+import ./searched { searched_in_batch, searched_of_kind, searched_on_page }
+import ./sightings { places_in, Sightings }
 import ./timeline { Timeline }
 import ./timesheet { Batch, BranchFile, BranchName, Code, Line, Shift, Week }
 
@@ -203,7 +206,7 @@ proof fn file_is_matched_alike(file: BranchFile, a_paid: Paid, b_paid: Paid) {
     )
   } by {
     lines_are_matched_alike(
-      duplicates.searched_of_kind(batch, :reversal),
+      searched_of_kind(batch, :reversal),
       file.branch,
       batch.client,
       a_paid,

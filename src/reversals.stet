@@ -1,9 +1,10 @@
 // Matches a branch's reversal lines with the payments that stand.
 import ./balance { batch_lines, lines_of }
-import ./duplicates { times_in, Paid, Sightings }
 import ./findings { PageProblem, Place }
-import ./payments { Payment }
+import ./payments { Paid, Payment }
 import ./privacy
+import ./searched { searched_in_batch, searched_of_kind, times_in }
+import ./sightings { Sightings }
 import ./timesheet { Batch, BranchFile, BranchName, Code, Line, Shift }
 
 pub spec fn is_payment_for(found: Payment?, branch: BranchName, client: Code, line: Line) -> Bool {
@@ -94,7 +95,7 @@ pub spec fn matched_in(file: BranchFile, paid: Paid) -> [Line] {
 }
 
 pub spec fn matched_in_batch(branch: BranchName, batch: Batch, paid: Paid) -> [Line] {
-  duplicates.searched_of_kind(batch, :reversal)
+  searched_of_kind(batch, :reversal)
     .filter(line => is_payment_for(paid.get(line.shift), branch, batch.client, line))
 }
 
@@ -113,7 +114,7 @@ fn match_batch(branch: BranchName, batch: Batch, paid: Paid) -> List<Line> {
 
   if batch.kind is :pay { return [] }
   var lines = List<Line>()
-  for slot in batch.slots { lines.extend(duplicates.lines_to_search(slot)) }
+  for slot in batch.slots { lines.extend(searched.lines_to_search(slot)) }
 
   lines.filter(line => has_match(line, branch, batch.client, paid))
 }
@@ -124,15 +125,10 @@ pub proof fn all_are_matched(file: BranchFile, paid: Paid) {
   }
 
   if balance.file_balances(file) and are_in_order(file, paid) {
-    prove every batch in file.batches {
-      identical(duplicates.searched_in_batch(batch), batch_lines(batch))
-    }
+    prove every batch in file.batches { identical(searched_in_batch(batch), batch_lines(batch)) }
 
     prove every batch in file.batches {
-      identical(
-        matched_in_batch(file.branch, batch, paid),
-        duplicates.searched_of_kind(batch, :reversal),
-      )
+      identical(matched_in_batch(file.branch, batch, paid), searched_of_kind(batch, :reversal))
     }
   }
 }

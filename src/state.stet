@@ -15,15 +15,15 @@ import server/store
 import ./access { Caller }
 import ./audit { Audited, Report }
 import ./balance { file_balances, file_lines, lines_of }
-import ./duplicates { times_in, times_sent, Paid }
 import ./findings { PlacedLine }
 import ./history { History, Spot, Start }
-import ./payments { Payment, PaymentId, Release, Reversal, RunPay }
+import ./payments { Paid, Payment, PaymentId, Release, Reversal, RunPay }
 import ./protocol { Section }
 import ./quota { Usage }
 import ./rejection { Rejection }
 import ./resends
 import ./reversals { is_payment_for, reverses }
+import ./searched { times_in, times_sent }
 import ./timeline
 import ./timesheet {
   Batch, BatchNumber, BranchFile, BranchHeader, BranchName, Code, Cover, Kind, Line, Page,

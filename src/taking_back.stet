@@ -86,8 +86,8 @@ fn State.take_back(edit self, week: Week, file: BranchFile) {
 
   claim identical(self, State { ..old self, payments: @payments, reversals: @reversals })
 
-  due = duplicates.placed_lines(week, file, :reversal)
-  proof duplicates.all_are_searched(file, :reversal)
+  due = searched.placed_lines(week, file, :reversal)
+  proof searched.all_are_searched(file, :reversal)
   prove every i, line in lines_of(file, :reversal) { due[i].line == line }
   prove every placed in due { @can_take_back_line(placed, week, file) } by {
     @placed_line_matches(placed, week, file)
@@ -134,7 +134,7 @@ spec fn State.can_take_back_line(self, placed: PlacedLine, week: Week, file: Bra
 proof fn State.placed_line_matches(self, placed: PlacedLine, week: Week, file: BranchFile) {
   require @can_take_back(file)
   require any batch in file.batches {
-    batch.kind == :reversal and duplicates.is_placed_in(placed, week, batch)
+    batch.kind == :reversal and searched.is_placed_in(placed, week, batch)
   }
 
   claim @can_take_back_line(placed, week, file)
