@@ -1,7 +1,9 @@
 // Works out, from all that the branches have sent for a run, what holds each of them back.
 import ./balance { file_balances, lines_of }
-import ./duplicates { OwnLines }
+import ./duplicates
+import ./evidence { Evidence, OwnLines }
 import ./findings { Finding, PlacedLine }
+import ./old_lines { is_old }
 import ./payments { Paid }
 import ./privacy
 import ./resends { Resend }
@@ -105,7 +107,7 @@ pub spec fn has_no_overlaps(file: BranchFile, released: [PlacedLine]) -> Bool {
 
 // Each of the file's old pay lines is for a shift that it reverses.
 pub spec fn has_nothing_too_old(file: BranchFile, week: Week) -> Bool {
-  every line in lines_of(file, :pay) { not line.shift.is_old(week) or reverses(file, line.shift) }
+  every line in lines_of(file, :pay) { not is_old(line.shift, week) or reverses(file, line.shift) }
 }
 
 // Each finding is true, and each section that's wrong has one.
@@ -113,18 +115,16 @@ spec fn is_whole_truth(
   found: [Finding],
   file: BranchFile,
   set_aside: [Batch],
-  sightings: Sightings,
-  paid: Paid,
-  own: OwnLines,
+  evidence: Evidence,
 ) -> Bool {
   every finding in found {
     balance.is_true_mismatch(finding, file)
       or balance.is_true_of_set_aside(finding, file, set_aside)
-      or duplicates.is_true_repeat(finding, file, sightings, paid, own)
+      or duplicates.is_true_repeat(finding, file, evidence)
   }
     and balance.asks_for_every_mismatch(found, file)
     and balance.asks_for_all_set_aside(found, file, set_aside)
-    and duplicates.asks_for_every_repeat(found, file, sightings, paid, own)
+    and duplicates.asks_for_every_repeat(found, file, evidence)
 }
 
 // Beside each file, `released` has the lines that its branch has been paid for, and that it could
@@ -158,16 +158,18 @@ pub fn audit(
   claim every index, each in result {
     sightings = Sightings.of(result.map(other => other.file))
     own = own_lines(week, each.file, released[index], matched_in(each.file, paid))
-    is_whole_truth(each.findings, each.file, each.set_aside, sightings, paid, own)
+    evidence = Evidence { week, sightings, paid, own }
+    is_whole_truth(each.findings, each.file, each.set_aside, evidence)
   }
 
   // privacy.stet builds on this.
   claim every index, each in result {
+    sightings = Sightings.of(result.map(other => other.file))
     own = own_lines(week, each.file, released[index], matched_in(each.file, paid))
     each.findings
       == balance.check_totals(each.file)
         + balance.check_set_aside(each.file, each.set_aside)
-        + privacy.told_of_file(each.file, Sightings.of(result.map(other => other.file)), paid, own)
+        + privacy.told_of_file(each.file, Evidence { week, sightings, paid, own })
   }
 
   // **Cutoff.** A branch can be released exactly when it's in order, and has no overlaps and
@@ -220,7 +222,7 @@ pub fn own_lines(
   claim result.timeline.lines
     == released.filter(each => not result.freed.has(each.line.shift))
       + searched.placed_lines(week, file, :pay)
-  claim result.week == week and result.reversals.are_reversals_of(file)
+  claim result.reversals.are_reversals_of(file)
   claim if file_balances(file) and matched == lines_of(file, :reversal) {
     has_no_overlaps(file, released)
       == every line in lines_of(file, :pay) { timeline.is_clear(line, result.timeline.lines) }
@@ -230,7 +232,6 @@ pub fn own_lines(
   freed = Set.of(matched.map(line => line.shift))
   standing = released.filter(each => not freed.has(each.line.shift))
   OwnLines {
-    week,
     // The released lines come first, so that they win a tie.
     timeline: Timeline.of(standing + searched.placed_lines(week, file, :pay)),
     reversals: Sightings.of_reversals(file),
@@ -238,9 +239,9 @@ pub fn own_lines(
   }
 }
 
-spec fn passes_checks(file: BranchFile, sightings: Sightings, paid: Paid, own: OwnLines) -> Bool {
+spec fn passes_checks(file: BranchFile, evidence: Evidence) -> Bool {
   file_balances(file) and every batch in file.batches {
-    duplicates.are_acceptable(searched_in_batch(batch), file.branch, batch, sightings, paid, own)
+    duplicates.are_acceptable(searched_in_batch(batch), file.branch, batch, evidence)
   }
 }
 
@@ -260,29 +261,32 @@ fn check(
 
   claim matched_in(file, paid).size <= Size.max_items()
   claim own_lines(week, file, released, matched_in(file, paid)) returns _
-  spec against = own_lines(week, file, released, matched_in(file, paid))
-  claim is_whole_truth(result, file, set_aside, sightings, paid, against)
+  spec against = Evidence {
+    week,
+    sightings,
+    paid,
+    own: own_lines(week, file, released, matched_in(file, paid)),
+  }
+
+  claim is_whole_truth(result, file, set_aside, against)
   claim result
     == balance.check_totals(file)
       + balance.check_set_aside(file, set_aside)
-      + privacy.told_of_file(file, sightings, paid, against)
+      + privacy.told_of_file(file, against)
 
   own = own_lines(week, file, released, reversals.matched_lines(file, paid))
-  proof checks_decide(file, released, sightings, paid, own)
+  evidence = Evidence { week, sightings, paid, own }
+  proof checks_decide(file, released, evidence)
   balance.check_totals(file)
     + balance.check_set_aside(file, set_aside)
-    + duplicates.check_shifts(file, sightings, paid, own)
+    + duplicates.check_shifts(file, evidence)
 }
 
 // ## Lemmas
 
-proof fn checks_decide(
-  file: BranchFile,
-  released: [PlacedLine],
-  sightings: Sightings,
-  paid: Paid,
-  own: OwnLines,
-) {
+proof fn checks_decide(file: BranchFile, released: [PlacedLine], evidence: Evidence) {
+  spec paid = evidence.paid
+  spec own = evidence.own
   spec matched = matched_in(file, paid)
 
   require every shift: Shift { own.freed.has(shift) == (times_in(matched, shift) > 0) }
@@ -292,11 +296,11 @@ proof fn checks_decide(
       == every line in lines_of(file, :pay) { timeline.is_clear(line, own.timeline.lines) }
   }
 
-  claim passes_checks(file, sightings, paid, own)
+  claim passes_checks(file, evidence)
     == (is_sound(file, paid)
-      and has_no_repeats(file, sightings)
+      and has_no_repeats(file, evidence.sightings)
       and has_no_overlaps(file, released)
-      and has_nothing_too_old(file, own.week))
+      and has_nothing_too_old(file, evidence.week))
 
   searched.all_are_searched(file, :reversal)
   reversals.all_are_matched(file, paid)
@@ -306,10 +310,10 @@ proof fn checks_decide(
     }
   }
 
-  prove passes_checks(file, sightings, paid, own)
+  prove passes_checks(file, evidence)
     == (file_balances(file)
       and reversals.are_in_order(file, paid)
-      and duplicates.are_payable(lines_of(file, :pay), sightings, paid, own))
+      and duplicates.are_payable(lines_of(file, :pay), evidence))
 }
 
 // If a shift is released at all, it was sent just once, and a release has only lines that were

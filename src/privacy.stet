@@ -1,8 +1,9 @@
 // Proves what the audit's report to a branch can give away about the others. None of this runs.
 import ./audit { Audited }
 import ./balance { file_lines }
-import ./duplicates { OwnLines }
+import ./evidence { Evidence }
 import ./findings { Finding, PageProblem, Place, PlacedLine }
+import ./old_lines { is_too_old }
 import ./payments { Paid }
 import ./reversals { is_payment_for }
 import ./searched { searched_in_batch, searched_of_kind, searched_on_page }
@@ -51,13 +52,14 @@ pub proof fn only_shared_shifts_show(
     spec own = audit.own_lines(week, file, released[at], reversals.matched_in(file, paid))
     spec sightings = Sightings.of(one.map(each => each.file))
     spec other_sightings = Sightings.of(other.map(each => each.file))
+    spec evidence = Evidence { week, sightings, paid, own }
+    spec other_evidence = Evidence { week, sightings: other_sightings, paid: other_paid, own }
     spec mismatches = balance.check_totals(file) + balance.check_set_aside(file, one[at].set_aside)
     prove identical(other[other_at].file, file)
     prove identical(other[other_at].set_aside, one[at].set_aside)
-    prove one[at].findings == mismatches + told_of_file(file, sightings, paid, own)
-    prove other[other_at].findings
-      == mismatches + told_of_file(file, other_sightings, other_paid, own)
-    file_is_told_alike(file, sightings, paid, other_sightings, other_paid, own)
+    prove one[at].findings == mismatches + told_of_file(file, evidence)
+    prove other[other_at].findings == mismatches + told_of_file(file, other_evidence)
+    file_is_told_alike(file, evidence, other_evidence)
   }
 }
 
@@ -75,18 +77,12 @@ spec fn is_paid_alike(shift: Shift, branch: BranchName, paid: Paid, other: Paid)
 // ## Exactly what a branch is told about its shifts
 // duplicates.stet claims to give these answers, which a proof can compare between two runs.
 
-spec fn told_of_shift(
-  shift: Shift,
-  here: Place,
-  sightings: Sightings,
-  paid: Paid,
-  own: OwnLines,
-) -> PageProblem? {
-  if paid.get(shift) is some(payment) and not own.freed.has(shift) {
+spec fn told_of_shift(shift: Shift, here: Place, evidence: Evidence) -> PageProblem? {
+  if evidence.paid.get(shift) is some(payment) and not evidence.own.freed.has(shift) {
     return :paid(shift, payment.week, payment.place)
   }
 
-  :duplicate(shift, try told_of_repeat(shift, here, sightings))
+  :duplicate(shift, try told_of_repeat(shift, here, evidence.sightings))
 }
 
 pub spec fn told_of_repeat(shift: Shift, here: Place, sightings: Sightings) -> Place? {
@@ -100,81 +96,60 @@ spec fn told_of_overlap(lines: [Line], own: Timeline) -> PageProblem? {
   :overlaps(first.shift, try own.first_overlap(first))
 }
 
-spec fn told_of_age(lines: [Line], own: OwnLines) -> PageProblem? {
-  first = try lines.first_where(line => own.is_too_old(line.shift))
+spec fn told_of_age(lines: [Line], evidence: Evidence) -> PageProblem? {
+  first = try lines.first_where(line => is_too_old(line.shift, evidence))
   :too_old(first.shift)
 }
 
-pub spec fn told_of_lines(
-  lines: [Line],
-  here: Place,
-  sightings: Sightings,
-  paid: Paid,
-  own: OwnLines,
-) -> PageProblem? {
+pub spec fn told_of_lines(lines: [Line], here: Place, evidence: Evidence) -> PageProblem? {
   first = lines.first_where(line => {
-    duplicates.is_still_paid(line.shift, paid, own) or sightings.count(line.shift) > 1
-  }) else return (told_of_overlap(lines, own.timeline) else told_of_age(lines, own))
+    evidence.is_still_paid(line.shift) or evidence.sightings.count(line.shift) > 1
+  }) else return (told_of_overlap(lines, evidence.own.timeline) else told_of_age(lines, evidence))
 
-  told_of_shift(first.shift, here, sightings, paid, own)
+  told_of_shift(first.shift, here, evidence)
 }
 
 pub spec fn told_of_reversals(
   lines: [Line],
   here: Place,
   client: Code,
-  paid: Paid,
-  sent: Sightings,
+  evidence: Evidence,
 ) -> PageProblem? {
   first = try lines.first_where(line => {
-    not is_payment_for(paid.get(line.shift), here.branch, client, line)
-      or sent.count(line.shift) > 1
+    not is_payment_for(evidence.paid.get(line.shift), here.branch, client, line)
+      or evidence.own.reversals.count(line.shift) > 1
   })
 
-  if not is_payment_for(paid.get(first.shift), here.branch, client, first) {
+  if not is_payment_for(evidence.paid.get(first.shift), here.branch, client, first) {
     return :unpaid(first.shift)
   }
 
-  :duplicate(first.shift, try told_of_repeat(first.shift, here, sent))
+  :duplicate(first.shift, try told_of_repeat(first.shift, here, evidence.own.reversals))
 }
 
 pub spec fn told_of_page(
   branch: BranchName,
   batch: Batch,
   index: Int,
-  sightings: Sightings,
-  paid: Paid,
-  own: OwnLines,
+  evidence: Evidence,
 ) -> [Finding] {
   if not 0 <= index < batch.slots.size { return [] }
   here = Place { branch, batch: batch.number, page: index + 1 }
   lines = searched_on_page(batch.slots[index])
   told = match batch.kind {
-    :pay => told_of_lines(lines, here, sightings, paid, own)
-    :reversal => told_of_reversals(lines, here, batch.client, paid, own.reversals)
+    :pay => told_of_lines(lines, here, evidence)
+    :reversal => told_of_reversals(lines, here, batch.client, evidence)
   }
 
   if told is some(problem) { [:page(batch.number, index + 1, problem)] } else { [] }
 }
 
-pub spec fn told_of_batch(
-  branch: BranchName,
-  batch: Batch,
-  sightings: Sightings,
-  paid: Paid,
-  own: OwnLines,
-) -> [Finding] {
-  range_list(0, batch.slots.size)
-    .flat_map(index => told_of_page(branch, batch, index, sightings, paid, own))
+pub spec fn told_of_batch(branch: BranchName, batch: Batch, evidence: Evidence) -> [Finding] {
+  range_list(0, batch.slots.size).flat_map(index => told_of_page(branch, batch, index, evidence))
 }
 
-pub spec fn told_of_file(
-  file: BranchFile,
-  sightings: Sightings,
-  paid: Paid,
-  own: OwnLines,
-) -> [Finding] {
-  file.batches.flat_map(batch => told_of_batch(file.branch, batch, sightings, paid, own))
+pub spec fn told_of_file(file: BranchFile, evidence: Evidence) -> [Finding] {
+  file.batches.flat_map(batch => told_of_batch(file.branch, batch, evidence))
 }
 
 // ## Lemmas
@@ -233,83 +208,43 @@ proof fn lines_are_matched_alike(
   }
 }
 
-spec fn look_alike(
-  lines: [Line],
-  branch: BranchName,
-  a: Sightings,
-  a_paid: Paid,
-  b: Sightings,
-  b_paid: Paid,
-) -> Bool {
-  every line in lines {
-    a.places_of(line.shift) == b.places_of(line.shift)
-      and is_paid_alike(line.shift, branch, a_paid, b_paid)
+spec fn look_alike(lines: [Line], branch: BranchName, a: Evidence, b: Evidence) -> Bool {
+  a.week == b.week and identical(a.own, b.own) and every line in lines {
+    a.sightings.places_of(line.shift) == b.sightings.places_of(line.shift)
+      and is_paid_alike(line.shift, branch, a.paid, b.paid)
   }
 }
 
-proof fn file_is_told_alike(
-  file: BranchFile,
-  a: Sightings,
-  a_paid: Paid,
-  b: Sightings,
-  b_paid: Paid,
-  own: OwnLines,
-) {
-  require every batch in file.batches {
-    look_alike(searched_in_batch(batch), file.branch, a, a_paid, b, b_paid)
-  }
-
-  claim told_of_file(file, a, a_paid, own) == told_of_file(file, b, b_paid, own)
+proof fn file_is_told_alike(file: BranchFile, a: Evidence, b: Evidence) {
+  require every batch in file.batches { look_alike(searched_in_batch(batch), file.branch, a, b) }
+  claim told_of_file(file, a) == told_of_file(file, b)
 
   prove every batch in file.batches {
-    told_of_batch(file.branch, batch, a, a_paid, own)
-      == told_of_batch(file.branch, batch, b, b_paid, own)
+    told_of_batch(file.branch, batch, a) == told_of_batch(file.branch, batch, b)
   } by {
-    batch_is_told_alike(file.branch, batch, a, a_paid, b, b_paid, own)
+    batch_is_told_alike(file.branch, batch, a, b)
   }
 }
 
-proof fn batch_is_told_alike(
-  branch: BranchName,
-  batch: Batch,
-  a: Sightings,
-  a_paid: Paid,
-  b: Sightings,
-  b_paid: Paid,
-  own: OwnLines,
-) {
-  require look_alike(searched_in_batch(batch), branch, a, a_paid, b, b_paid)
-  claim told_of_batch(branch, batch, a, a_paid, own) == told_of_batch(branch, batch, b, b_paid, own)
+proof fn batch_is_told_alike(branch: BranchName, batch: Batch, a: Evidence, b: Evidence) {
+  require look_alike(searched_in_batch(batch), branch, a, b)
+  claim told_of_batch(branch, batch, a) == told_of_batch(branch, batch, b)
 
   prove every index in 0..batch.slots.size {
-    told_of_page(branch, batch, index, a, a_paid, own)
-      == told_of_page(branch, batch, index, b, b_paid, own)
+    told_of_page(branch, batch, index, a) == told_of_page(branch, batch, index, b)
   } by {
     lines_are_told_alike(
       searched_on_page(batch.slots[index]),
       Place { branch, batch: batch.number, page: index + 1 },
       batch.client,
       a,
-      a_paid,
       b,
-      b_paid,
-      own,
     )
   }
 }
 
-proof fn lines_are_told_alike(
-  lines: [Line],
-  here: Place,
-  client: Code,
-  a: Sightings,
-  a_paid: Paid,
-  b: Sightings,
-  b_paid: Paid,
-  own: OwnLines,
-) {
-  require look_alike(lines, here.branch, a, a_paid, b, b_paid)
-  claim told_of_lines(lines, here, a, a_paid, own) == told_of_lines(lines, here, b, b_paid, own)
-  claim told_of_reversals(lines, here, client, a_paid, own.reversals)
-    == told_of_reversals(lines, here, client, b_paid, own.reversals)
+proof fn lines_are_told_alike(lines: [Line], here: Place, client: Code, a: Evidence, b: Evidence) {
+  require look_alike(lines, here.branch, a, b)
+  claim told_of_lines(lines, here, a) == told_of_lines(lines, here, b)
+  claim told_of_reversals(lines, here, client, a) == told_of_reversals(lines, here, client, b)
 }

@@ -6,6 +6,7 @@ import ./privacy
 import ./searched { searched_in_batch, searched_of_kind, times_in }
 import ./sightings { Sightings }
 import ./timesheet { Batch, BranchFile, BranchName, Code, Line, Shift }
+import ./evidence
 
 pub spec fn is_payment_for(found: Payment?, branch: BranchName, client: Code, line: Line) -> Bool {
   found is some(payment)
@@ -30,16 +31,15 @@ pub spec fn are_in_order(file: BranchFile, paid: Paid) -> Bool {
   }
 }
 
-// Here and below, `sent` has the branch's own reversal lines.
 pub spec fn are_reversible(
   lines: [Line],
   branch: BranchName,
   client: Code,
-  paid: Paid,
-  sent: Sightings,
+  evidence: evidence.Evidence,
 ) -> Bool {
   every line in lines {
-    is_payment_for(paid.get(line.shift), branch, client, line) and sent.count(line.shift) <= 1
+    is_payment_for(evidence.paid.get(line.shift), branch, client, line)
+      and evidence.own.reversals.count(line.shift) <= 1
   }
 }
 
@@ -48,14 +48,15 @@ pub spec fn is_true_of_lines(
   lines: [Line],
   here: Place,
   client: Code,
-  paid: Paid,
-  sent: Sightings,
+  evidence: evidence.Evidence,
 ) -> Bool {
   match problem {
     :unpaid(shift) => any line in lines {
-      line.shift == shift and not is_payment_for(paid.get(shift), here.branch, client, line)
+      line.shift == shift
+        and not is_payment_for(evidence.paid.get(shift), here.branch, client, line)
     }
-    :duplicate(shift, other) => times_in(lines, shift) > 0 and sent.is_repeat(shift, here, other)
+    :duplicate(shift, other) =>
+      times_in(lines, shift) > 0 and evidence.own.reversals.is_repeat(shift, here, other)
     :missing | :off(_) | :differs(_) | :paid(_, _, _) | :overlaps(_, _) | :too_old(_) => false
   }
 }
@@ -73,16 +74,17 @@ pub fn page_problem(
   lines: [Line],
   here: Place,
   client: Code,
-  paid: Paid,
-  sent: Sightings,
+  evidence: evidence.Evidence,
 ) -> PageProblem? {
-  claim (result is none) == are_reversible(lines, here.branch, client, paid, sent)
-  claim if result is some(problem) { is_true_of_lines(problem, lines, here, client, paid, sent) }
-  claim result == privacy.told_of_reversals(lines, here, client, paid, sent)
+  claim (result is none) == are_reversible(lines, here.branch, client, evidence)
+  claim if result is some(problem) { is_true_of_lines(problem, lines, here, client, evidence) }
+  claim result == privacy.told_of_reversals(lines, here, client, evidence)
 
   for line in lines {
-    if not has_match(line, here.branch, client, paid) { return :unpaid(line.shift) }
-    if sent.other_place(line.shift, here) is some(other) { return :duplicate(line.shift, other) }
+    if not has_match(line, here.branch, client, evidence.paid) { return :unpaid(line.shift) }
+    if evidence.own.reversals.other_place(line.shift, here) is some(other) {
+      return :duplicate(line.shift, other)
+    }
   }
 
   none

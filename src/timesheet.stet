@@ -6,7 +6,6 @@ import ./totals { Hours, Totals }
 
 pub const max_lines_per_page = 500
 pub const max_pages_per_batch = 1_000
-const max_age_in_days = 182
 
 // A run is named by the last day of its week.
 pub type Week = time.Date
@@ -59,13 +58,6 @@ fn is_branch_name(text: Str) -> Bool {
 
 fn is_code(text: Str) -> Bool {
   1 <= text.size <= 32 and text.bytes.all(c => c is 'A'..='Z' | '0'..='9' | '-')
-}
-
-// A date as early as this is more likely mistyped than late.
-pub fn Shift.is_old(self, week: Week) -> Bool {
-  claim result == (week.day_number() - @date.day_number() > 182)
-
-  @date.day_number() < week.day_number() - max_age_in_days
 }
 
 // What the lines really add up to.
