@@ -1,9 +1,10 @@
 // Works out, from all that the branches have sent for a run, what holds each of them back.
 import ./balance { file_balances, lines_of }
-import ./duplicates
 import ./evidence { Evidence, OwnLines }
 import ./findings { Finding, PlacedLine }
+import ./line_checks
 import ./old_lines { is_old }
+import ./pay_lines
 import ./payments { Paid }
 import ./privacy
 import ./resends { Resend }
@@ -120,11 +121,11 @@ spec fn is_whole_truth(
   every finding in found {
     balance.is_true_mismatch(finding, file)
       or balance.is_true_of_set_aside(finding, file, set_aside)
-      or duplicates.is_true_repeat(finding, file, evidence)
+      or line_checks.is_true_problem(finding, file, evidence)
   }
     and balance.asks_for_every_mismatch(found, file)
     and balance.asks_for_all_set_aside(found, file, set_aside)
-    and duplicates.asks_for_every_repeat(found, file, evidence)
+    and line_checks.asks_for_every_problem(found, file, evidence)
 }
 
 // Beside each file, `released` has the lines that its branch has been paid for, and that it could
@@ -241,7 +242,7 @@ pub fn own_lines(
 
 spec fn passes_checks(file: BranchFile, evidence: Evidence) -> Bool {
   file_balances(file) and every batch in file.batches {
-    duplicates.are_acceptable(searched_in_batch(batch), file.branch, batch, evidence)
+    line_checks.are_acceptable(searched_in_batch(batch), file.branch, batch, evidence)
   }
 }
 
@@ -279,7 +280,7 @@ fn check(
   proof checks_decide(file, released, evidence)
   balance.check_totals(file)
     + balance.check_set_aside(file, set_aside)
-    + duplicates.check_shifts(file, evidence)
+    + line_checks.check_lines(file, evidence)
 }
 
 // ## Lemmas
@@ -313,7 +314,7 @@ proof fn checks_decide(file: BranchFile, released: [PlacedLine], evidence: Evide
   prove passes_checks(file, evidence)
     == (file_balances(file)
       and reversals.are_in_order(file, paid)
-      and duplicates.are_payable(lines_of(file, :pay), evidence))
+      and pay_lines.are_payable(lines_of(file, :pay), evidence))
 }
 
 // If a shift is released at all, it was sent just once, and a release has only lines that were

@@ -75,7 +75,7 @@ spec fn is_paid_alike(shift: Shift, branch: BranchName, paid: Paid, other: Paid)
 }
 
 // ## Exactly what a branch is told about its shifts
-// duplicates.stet claims to give these answers, which a proof can compare between two runs.
+// line_checks.stet claims to give these answers, which a proof can compare between two runs.
 
 spec fn told_of_shift(shift: Shift, here: Place, evidence: Evidence) -> PageProblem? {
   if evidence.paid.get(shift) is some(payment) and not evidence.own.freed.has(shift) {

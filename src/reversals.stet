@@ -1,12 +1,11 @@
 // Matches a branch's reversal lines with the payments that stand.
 import ./balance { batch_lines, lines_of }
+import ./evidence { Evidence }
 import ./findings { PageProblem, Place }
 import ./payments { Paid, Payment }
 import ./privacy
 import ./searched { searched_in_batch, searched_of_kind, times_in }
-import ./sightings { Sightings }
 import ./timesheet { Batch, BranchFile, BranchName, Code, Line, Shift }
-import ./evidence
 
 pub spec fn is_payment_for(found: Payment?, branch: BranchName, client: Code, line: Line) -> Bool {
   found is some(payment)
@@ -35,7 +34,7 @@ pub spec fn are_reversible(
   lines: [Line],
   branch: BranchName,
   client: Code,
-  evidence: evidence.Evidence,
+  evidence: Evidence,
 ) -> Bool {
   every line in lines {
     is_payment_for(evidence.paid.get(line.shift), branch, client, line)
@@ -48,7 +47,7 @@ pub spec fn is_true_of_lines(
   lines: [Line],
   here: Place,
   client: Code,
-  evidence: evidence.Evidence,
+  evidence: Evidence,
 ) -> Bool {
   match problem {
     :unpaid(shift) => any line in lines {
@@ -70,12 +69,7 @@ fn has_match(line: Line, branch: BranchName, client: Code, paid: Paid) -> Bool {
 
 // Returns the first unmatched or repeated line of the page that's `here`. An `unpaid` gives no
 // reason, so that a branch can't use it to guess another's hours, pay or client.
-pub fn page_problem(
-  lines: [Line],
-  here: Place,
-  client: Code,
-  evidence: evidence.Evidence,
-) -> PageProblem? {
+pub fn page_problem(lines: [Line], here: Place, client: Code, evidence: Evidence) -> PageProblem? {
   claim (result is none) == are_reversible(lines, here.branch, client, evidence)
   claim if result is some(problem) { is_true_of_lines(problem, lines, here, client, evidence) }
   claim result == privacy.told_of_reversals(lines, here, client, evidence)
