@@ -1,5 +1,5 @@
 import ./protocol
-import ./samples { batch, cover, header, page, week, written_file, Written }
+import ./samples { batch, cover, header, page, shift, week, whole_file, SampleBatch }
 
 const north: Caller = :branch("north")
 const south: Caller = :branch("south")
@@ -47,47 +47,56 @@ test "a branch is told what's still to send, until it balances" {
   var state = opened()
   expect status(edit state, "north") == ["OK unbalanced", "SEND BRANCH missing"]
 
-  send_all(edit state, north, [header(1, [("A", 100), ("B", 200)])])
+  send_all(edit state, north, [header(1, [shift("A", 100), shift("B", 200)])])
   expect status(edit state, "north") == ["OK unbalanced", "SEND BRANCH off -1 -2 -15.50 -300"]
 
-  send_all(edit state, north, [cover(7, [[("A", 100)], [("B", 200)]]), page(7, 2, [("B", 200)])])
+  send_all(edit state, north, [
+    cover(7, [[shift("A", 100)], [shift("B", 200)]]),
+    page(7, 2, [shift("B", 200)]),
+  ])
   expect status(edit state, "north") == ["OK unbalanced", "SEND PAGE 7 1 missing"]
 
-  send_all(edit state, north, [page(7, 1, [("A", 100)]).replace("09:00 8.00 100", "09:00 7.5 110")])
+  send_all(edit state, north, [
+    page(7, 1, [shift("A", 100)]).replace("09:00 8.00 100", "09:00 7.5 110"),
+  ])
   expect status(edit state, "north") == ["OK unbalanced", "SEND PAGE 7 1 off 0 -0.50 10"]
 
-  send_all(edit state, north, [page(7, 1, [("A", 100)])])
+  send_all(edit state, north, [page(7, 1, [shift("A", 100)])])
   expect send(edit state, north, "STATUS {week} north")
     == "OK balanced\nBATCH 7 ACME 2 15.50 300\nEND"
 }
 
 test "two pages whose hours are swapped hold the branch, though every cent is right" {
   var state = opened()
-  send_all(edit state, north, [cover(7, [[("A", 100)], [("B", 100)]])])
-  send_all(edit state, north, [page(7, 1, [("B", 100)]), page(7, 2, [("A", 100)])])
-  send_all(edit state, north, [header(1, [("A", 100), ("B", 100)])])
+  send_all(edit state, north, [cover(7, [[shift("A", 100)], [shift("B", 100)]])])
+  send_all(edit state, north, [page(7, 1, [shift("B", 100)]), page(7, 2, [shift("A", 100)])])
+  send_all(edit state, north, [header(1, [shift("A", 100), shift("B", 100)])])
   expect status(edit state, "north")
     == ["OK unbalanced", "SEND PAGE 7 1 differs 0 -0.50 0", "SEND PAGE 7 2 differs 0 0.50 0"]
 }
 
 test "a corrected page replaces the old one, and balances once the totals above it follow" {
   var state = opened()
-  send_all(edit state, north, batch(7, [[("A", 100)]]) + [header(1, [("A", 100)])])
-  send_all(edit state, north, [page(7, 1, [("A", 130)]), page(7, 1, [("A", 130)])])
+  send_all(edit state, north, batch(7, [[shift("A", 100)]]) + [header(1, [shift("A", 100)])])
+  send_all(edit state, north, [page(7, 1, [shift("A", 130)]), page(7, 1, [shift("A", 130)])])
   expect status(edit state, "north") == ["OK unbalanced", "SEND PAGE 7 1 differs 0 0.00 30"]
 
-  send_all(edit state, north, [cover(7, [[("A", 130)]])])
+  send_all(edit state, north, [cover(7, [[shift("A", 130)]])])
   expect status(edit state, "north") == ["OK unbalanced", "SEND BRANCH off 0 0 0.00 30"]
 
-  send_all(edit state, north, [header(1, [("A", 130)])])
+  send_all(edit state, north, [header(1, [shift("A", 130)])])
   expect status(edit state, "north") == ["OK balanced"]
 }
 
 test "pages that a shorter cover or a DROP removed don't come back" {
   var state = opened()
-  both = cover(7, [[("A", 100)], [("B", 200)]])
-  send_all(edit state, north, batch(7, [[("A", 100)], [("B", 200)]]))
-  send_all(edit state, north, [header(1, [("A", 100), ("B", 200)]), cover(7, [[("A", 100)]]), both])
+  both = cover(7, [[shift("A", 100)], [shift("B", 200)]])
+  send_all(edit state, north, batch(7, [[shift("A", 100)], [shift("B", 200)]]))
+  send_all(edit state, north, [
+    header(1, [shift("A", 100), shift("B", 200)]),
+    cover(7, [[shift("A", 100)]]),
+    both,
+  ])
   expect status(edit state, "north") == ["OK unbalanced", "SEND PAGE 7 2 missing"]
 
   send_all(edit state, north, ["DROP {week} 7", both])
@@ -107,47 +116,53 @@ test "a branch sees only its own status" {
 
 test "a batch that's resent under a new number is counted once, however it's split into pages" {
   var state = opened()
-  send_all(edit state, north, batch(7, [[("A", 100)], [("B", 200)]]))
-  send_all(edit state, north, batch(3, [[("B", 200), ("A", 100)]]))
-  send_all(edit state, north, [header(1, [("A", 100), ("B", 200)])])
+  send_all(edit state, north, batch(7, [[shift("A", 100)], [shift("B", 200)]]))
+  send_all(edit state, north, batch(3, [[shift("B", 200), shift("A", 100)]]))
+  send_all(edit state, north, [header(1, [shift("A", 100), shift("B", 200)])])
   expect send(edit state, north, "STATUS {week} north")
     == "OK balanced\nBATCH 3 ACME 2 15.50 300\nRESENT 7 AS 3\nEND"
 
   // A late repeat of the old batch doesn't make it the newer one.
-  send_all(edit state, north, batch(7, [[("A", 100)], [("B", 200)]]))
+  send_all(edit state, north, batch(7, [[shift("A", 100)], [shift("B", 200)]]))
   expect status(edit state, "north") == ["OK balanced", "RESENT 7 AS 3"]
 }
 
 test "a branch whose totals count a resent batch twice doesn't balance" {
   var state = opened()
-  send_all(edit state, north, batch(7, [[("A", 100)]]) + batch(8, [[("A", 100)]]))
-  send_all(edit state, north, [header(2, [("A", 100), ("A", 100)])])
+  send_all(edit state, north, batch(7, [[shift("A", 100)]]) + batch(8, [[shift("A", 100)]]))
+  send_all(edit state, north, [header(2, [shift("A", 100), shift("A", 100)])])
   expect status(edit state, "north")
     == ["OK unbalanced", "RESENT 7 AS 8", "SEND BRANCH off -1 -1 -8.00 -100"]
 }
 
 test "a resend replaces a batch that was cut short or had the wrong pay" {
   var state = opened()
-  send_all(edit state, north, [cover(7, [[("A", 100)], [("B", 200)]]), page(7, 1, [("A", 100)])])
-  send_all(edit state, north, batch(8, [[("A", 100)], [("B", 200)]]))
-  send_all(edit state, north, batch(9, [[("A", 150)], [("B", 200)]]))
-  send_all(edit state, north, [header(1, [("A", 150), ("B", 200)])])
+  send_all(edit state, north, [
+    cover(7, [[shift("A", 100)], [shift("B", 200)]]),
+    page(7, 1, [shift("A", 100)]),
+  ])
+  send_all(edit state, north, batch(8, [[shift("A", 100)], [shift("B", 200)]]))
+  send_all(edit state, north, batch(9, [[shift("A", 150)], [shift("B", 200)]]))
+  send_all(edit state, north, [header(1, [shift("A", 150), shift("B", 200)])])
   expect status(edit state, "north") == ["OK balanced", "RESENT 7 AS 9", "RESENT 8 AS 9"]
 }
 
 test "batches with the same totals but other shifts both count, and so does one with no lines yet" {
   var state = opened()
-  send_all(edit state, north, [cover(6, [[("C", 100)]])])
-  send_all(edit state, north, batch(7, [[("A", 100)]]) + batch(8, [[("D", 100)]]))
-  send_all(edit state, north, [header(3, [("A", 100), ("D", 100), ("C", 100)])])
+  send_all(edit state, north, [cover(6, [[shift("C", 100)]])])
+  send_all(edit state, north, batch(7, [[shift("A", 100)]]) + batch(8, [[shift("D", 100)]]))
+  send_all(edit state, north, [header(3, [shift("A", 100), shift("D", 100), shift("C", 100)])])
   expect status(edit state, "north") == ["OK unbalanced", "SEND PAGE 6 1 missing"]
 }
 
 test "a page under another batch's number is asked for, though that batch now looks resent" {
   var state = opened()
-  seven: List<List<samples.Pay>> = [[("A", 100)], [("B", 200)]]
-  send_all(edit state, north, [header(2, [("A", 100), ("B", 200), ("C", 300)]), cover(7, seven)])
-  send_all(edit state, north, batch(8, [[("C", 300)]]) + [page(7, 1, [("C", 300)])])
+  seven: List<List<Text>> = [[shift("A", 100)], [shift("B", 200)]]
+  send_all(edit state, north, [
+    header(2, [shift("A", 100), shift("B", 200), shift("C", 300)]),
+    cover(7, seven),
+  ])
+  send_all(edit state, north, batch(8, [[shift("C", 300)]]) + [page(7, 1, [shift("C", 300)])])
   expect status(edit state, "north") == [
     "OK unbalanced",
     "RESENT 7 AS 8",
@@ -164,13 +179,13 @@ test "a page under another batch's number is asked for, though that batch now lo
 
 test "a batch that's sent again for another client becomes the latest" {
   var state = opened()
-  send_all(edit state, north, written_file([
-    Written { pages: [["W2 2027-01-04 09:00 8 12000"]] },
-    Written { number: 2, client: "BOLT", pages: [["W1 2027-01-04 09:00 8 12000"]] },
+  send_all(edit state, north, whole_file([
+    SampleBatch { pages: [["W2 2027-01-04 09:00 8 12000"]] },
+    SampleBatch { number: 2, client: "BOLT", pages: [["W1 2027-01-04 09:00 8 12000"]] },
   ]))
 
-  again = Written { client: "BOLT", pages: [["W1 2027-01-04 09:00 7.5 11250"]] }
-  send_all(edit state, north, written_file([again]))
+  again = SampleBatch { client: "BOLT", pages: [["W1 2027-01-04 09:00 7.5 11250"]] }
+  send_all(edit state, north, whole_file([again]))
   expect send(edit state, north, "STATUS {week} north")
     == "OK balanced\nBATCH 1 BOLT 1 7.50 11250\nRESENT 2 AS 1\nEND"
 }
@@ -179,8 +194,8 @@ test "a batch that's sent again for another client becomes the latest" {
 
 test "a shift that's on two pages holds the branch, even if every total counts it twice" {
   var state = opened()
-  send_all(edit state, north, batch(7, [[("A", 100)], [("B", 200)], [("A", 120)]]))
-  send_all(edit state, north, [header(1, [("A", 100), ("B", 200), ("A", 120)])])
+  send_all(edit state, north, batch(7, [[shift("A", 100)], [shift("B", 200)], [shift("A", 120)]]))
+  send_all(edit state, north, [header(1, [shift("A", 100), shift("B", 200), shift("A", 120)])])
   expect status(edit state, "north") == [
     "OK unbalanced",
     "SEND PAGE 7 1 duplicate A 2027-01-04 09:00 north 7 3",
@@ -190,7 +205,7 @@ test "a shift that's on two pages holds the branch, even if every total counts i
 
 test "a shift that's twice on one page holds the branch, but a worker's second shift doesn't" {
   var state = opened()
-  twice: List<samples.Pay> = [("A", 100), ("A", 100)]
+  twice: List<Text> = [shift("A", 100), shift("A", 100)]
   send_all(edit state, north, batch(7, [twice]) + [header(1, twice)])
   expect status(edit state, "north")
     == ["OK unbalanced", "SEND PAGE 7 1 duplicate A 2027-01-04 09:00 north 7 1"]
@@ -203,8 +218,8 @@ test "a shift that's twice on one page holds the branch, but a worker's second s
 
 test "a shift is repeated even if its hours are different" {
   var state = opened()
-  send_all(edit state, north, batch(7, [[("B", 200)]]) + [header(1, [("B", 200)])])
-  longer = batch(2, [[("B", 200)]]).map(section => section.replace("7.50", "9"))
+  send_all(edit state, north, batch(7, [[shift("B", 200)]]) + [header(1, [shift("B", 200)])])
+  longer = batch(2, [[shift("B", 200)]]).map(section => section.replace("7.50", "9"))
   send_all(edit state, south, longer)
   expect status(edit state, "north")
     == ["OK unbalanced", "SEND PAGE 7 1 duplicate B 2027-01-10 22:30 south 2 1"]
@@ -212,8 +227,8 @@ test "a shift is repeated even if its hours are different" {
 
 test "a shift that two branches send holds both, until one takes it out" {
   var state = opened()
-  send_all(edit state, north, batch(7, [[("A", 100)]]) + [header(1, [("A", 100)])])
-  send_all(edit state, south, batch(2, [[("A", 100)]]) + [header(1, [("A", 100)])])
+  send_all(edit state, north, batch(7, [[shift("A", 100)]]) + [header(1, [shift("A", 100)])])
+  send_all(edit state, south, batch(2, [[shift("A", 100)]]) + [header(1, [shift("A", 100)])])
   expect status(edit state, "north")
     == ["OK unbalanced", "SEND PAGE 7 1 duplicate A 2027-01-04 09:00 south 2 1"]
   expect status(edit state, "south")
@@ -225,16 +240,17 @@ test "a shift that two branches send holds both, until one takes it out" {
 
 test "a line that strays onto another page doesn't get the good page asked for" {
   var state = opened()
-  send_all(edit state, north, batch(7, [[("A", 100)], [("B", 200)]]))
-  send_all(edit state, north, [header(1, [("A", 100), ("B", 200)])])
-  send_all(edit state, north, [page(7, 1, [("A", 100), ("B", 200)])])
+  send_all(edit state, north, batch(7, [[shift("A", 100)], [shift("B", 200)]]))
+  send_all(edit state, north, [header(1, [shift("A", 100), shift("B", 200)])])
+  send_all(edit state, north, [page(7, 1, [shift("A", 100), shift("B", 200)])])
   expect status(edit state, "north") == ["OK unbalanced", "SEND PAGE 7 1 differs 1 7.50 200"]
 }
 
 test "batches that share only some shifts, or are for different clients, aren't taken for a resend" {
   var state = opened()
-  (lines, client) = each(([("A", 100), ("C", 5)], "ACME"), ([("A", 100), ("B", 5)], "OTHER"))
-  send_all(edit state, north, batch(7, [[("A", 100), ("B", 5)]]))
+  (lines, client) =
+    each(([shift("A", 100), shift("C", 5)], "ACME"), ([shift("A", 100), shift("B", 5)], "OTHER"))
+  send_all(edit state, north, batch(7, [[shift("A", 100), shift("B", 5)]]))
   send_all(edit state, north, batch(8, [copy lines[..]], client: client))
   send_all(edit state, north, [header(1, lines)])
   expect status(edit state, "north") == [
@@ -252,9 +268,9 @@ const next_week = "2027-01-17"
 // North balances, and south's second page never comes.
 fn after_cutoff() -> State {
   var state = opened()
-  send_all(edit state, north, batch(7, [[("A", 100)]]) + [header(1, [("A", 100)])])
-  send_all(edit state, south, batch(2, [[("B", 200)], [("C", 300)]])[..2])
-  send_all(edit state, south, [header(1, [("B", 200), ("C", 300)])])
+  send_all(edit state, north, batch(7, [[shift("A", 100)]]) + [header(1, [shift("A", 100)])])
+  send_all(edit state, south, batch(2, [[shift("B", 200)], [shift("C", 300)]])[..2])
+  send_all(edit state, south, [header(1, [shift("B", 200), shift("C", 300)])])
   expect send(edit state, north, "CUTOFF {week}") == "ERR forbidden"
   expect send(edit state, :payroll, "CUTOFF {week}") == first_cutoff
   state
@@ -270,7 +286,7 @@ const first_cutoff = """
 
 test "cutoff releases the branch that balances, holds the other, and is final" {
   var state = after_cutoff()
-  expect send(edit state, south, page(2, 2, [("C", 300)])) == "ERR run_closed"
+  expect send(edit state, south, page(2, 2, [shift("C", 300)])) == "ERR run_closed"
   expect send(edit state, north, "DROP {week} 7") == "ERR run_closed"
   expect send(edit state, :payroll, "OPEN {week}") == "ERR run_exists"
   expect send(edit state, :payroll, "CUTOFF {week}") == first_cutoff
@@ -281,7 +297,11 @@ test "cutoff releases the branch that balances, holds the other, and is final" {
 test "a silent branch is held, one with no work is released, and a new one can join" {
   var state = opened()
   send_all(edit state, south, [header(0, [])])
-  send_all(edit state, :branch("west"), batch(1, [[("A", 100)]]) + [header(1, [("A", 100)])])
+  send_all(
+    edit state,
+    :branch("west"),
+    batch(1, [[shift("A", 100)]]) + [header(1, [shift("A", 100)])],
+  )
   expect send(edit state, :payroll, "CUTOFF {week}") == """
     OK 1 8.00 100
     HELD north 0 0.00 0
@@ -295,10 +315,10 @@ test "a silent branch is held, one with no work is released, and a new one can j
 test "the next run pays the shifts that were held back, and not those that were released" {
   var state = after_cutoff()
   send_all(edit state, :payroll, ["OPEN {next_week}"])
-  send_all(edit state, north, batch(8, [[("A", 100)]], next_week))
-  send_all(edit state, north, [header(1, [("A", 100)], next_week)])
-  send_all(edit state, south, batch(2, [[("B", 200)], [("C", 300)]], next_week))
-  send_all(edit state, south, [header(1, [("B", 200), ("C", 300)], next_week)])
+  send_all(edit state, north, batch(8, [[shift("A", 100)]], next_week))
+  send_all(edit state, north, [header(1, [shift("A", 100)], next_week)])
+  send_all(edit state, south, batch(2, [[shift("B", 200)], [shift("C", 300)]], next_week))
+  send_all(edit state, south, [header(1, [shift("B", 200), shift("C", 300)], next_week)])
   expect send(edit state, :payroll, "CUTOFF {next_week}") == """
     OK 2 7.75 500
     HELD north 1 8.00 100
@@ -311,10 +331,10 @@ test "the next run pays the shifts that were held back, and not those that were 
 
 test "the released lines are listed once each, as last corrected, and only after a release" {
   var state = opened()
-  send_all(edit state, north, batch(7, [[("B", 200)], [("A", 100)]]))
-  send_all(edit state, north, batch(8, [[("B", 200)], [("A", 100)]]))
-  send_all(edit state, north, batch(8, [[("B", 200)], [("A", 130)]]))
-  send_all(edit state, north, [header(1, [("A", 130), ("B", 200)])])
+  send_all(edit state, north, batch(7, [[shift("B", 200)], [shift("A", 100)]]))
+  send_all(edit state, north, batch(8, [[shift("B", 200)], [shift("A", 100)]]))
+  send_all(edit state, north, batch(8, [[shift("B", 200)], [shift("A", 130)]]))
+  send_all(edit state, north, [header(1, [shift("A", 130), shift("B", 200)])])
   expect send(edit state, north, "LINES {week} north") == "ERR not_released"
 
   _ = send(edit state, :payroll, "CUTOFF {week}")
@@ -332,9 +352,9 @@ test "the released lines are listed once each, as last corrected, and only after
 
 test "a cover for another client that's over the quota leaves the old batch as it was" {
   var state = opened()
-  pages = List.filled(1_000, List<samples.Pay>())
+  pages = List.filled(1_000, List<Text>())
   for number in 1..=10 { send_all(edit state, north, [cover(number, pages[1..])]) }
-  send_all(edit state, north, batch(11, [[("A", 100)]]))
+  send_all(edit state, north, batch(11, [[shift("A", 100)]]))
 
   before = send(edit state, north, "STATUS {week} north")
   expect send(edit state, north, cover(11, pages[..11], client: "BOLT")) == "ERR over_quota"
@@ -344,12 +364,12 @@ test "a cover for another client that's over the quota leaves the old batch as i
 
 test "a branch that's at its quota can still correct, and has room again after a DROP" {
   var state = opened()
-  pages = List.filled(1_000, List<samples.Pay>())
+  pages = List.filled(1_000, List<Text>())
   for number in 1..=10 { send_all(edit state, north, [cover(number, pages)]) }
 
-  one_more = cover(11, [[("A", 100)]])
+  one_more = cover(11, [[shift("A", 100)]])
   expect send(edit state, north, one_more) == "ERR over_quota"
-  expect send(edit state, north, page(11, 1, [("A", 100)])) == "ERR no_such_batch"
+  expect send(edit state, north, page(11, 1, [shift("A", 100)])) == "ERR no_such_batch"
   send_all(edit state, south, [one_more])
   send_all(edit state, north, [cover(1, pages, client: "OTHER"), "DROP {week} 1", one_more])
 }

@@ -1,7 +1,7 @@
 // Examples of looking up one worker's pay.
 import ./access { Caller }
 import ./commands { send, send_all }
-import ./samples { one_page_file, written_file, Written }
+import ./samples { one_page_file, whole_file, SampleBatch }
 import ./state { State }
 
 const north: Caller = :branch("north")
@@ -18,7 +18,7 @@ fn three_runs() -> State {
   var state = State.new()
   for run in [first, second, third] {
     send_all(edit state, :payroll, ["OPEN {run}"])
-    for branch in [north, south] { send_all(edit state, branch, written_file([], run)) }
+    for branch in [north, south] { send_all(edit state, branch, whole_file([], run)) }
   }
 
   state
@@ -29,10 +29,10 @@ fn release(edit state: State, run: Str) {
   expect reply.starts_with("OK") and not reply.contains("HELD")
 }
 
-fn pay(number: Int, line: Str) -> Written { Written { number, pages: [[line]] } }
+fn pay(number: Int, line: Str) -> SampleBatch { SampleBatch { number, pages: [[line]] } }
 
-fn reversal(number: Int, line: Str) -> Written {
-  Written { ..pay(number, line), is_reversal: true }
+fn reversal(number: Int, line: Str) -> SampleBatch {
+  SampleBatch { ..pay(number, line), is_reversal: true }
 }
 
 const w1_line = "W1 2027-01-04 09:00 8 12000"
@@ -65,7 +65,7 @@ test "a payment that was corrected is still listed, under the run that made it" 
   caller = each(Caller.payroll, north)
   release(edit state, first)
   correction = [reversal(1, w1_line), pay(2, "W1 2027-01-04 09:00 7.5 11250")]
-  send_all(edit state, north, written_file(correction, second))
+  send_all(edit state, north, whole_file(correction, second))
   expect send(edit state, caller, "WORKER W1") == w1_paid
 
   release(edit state, second)
@@ -82,7 +82,7 @@ test "a payment that was corrected is still listed, under the run that made it" 
 }
 
 fn for_bolt(line: Str, run: Str) -> List<Text> {
-  written_file([Written { ..pay(3, line), client: "BOLT" }], run)
+  whole_file([SampleBatch { ..pay(3, line), client: "BOLT" }], run)
 }
 
 fn paid_through_both() -> State {
@@ -110,8 +110,8 @@ test "the groups go by week, whichever run closed first, and then by branch" {
 
 test "a branch gets only its own rows and their totals, whatever another paid or reversed" {
   var state = paid_through_both()
-  taken_back = Written { ..reversal(1, "W2 2027-01-11 09:00 6 9600"), client: "BOLT" }
-  send_all(edit state, south, written_file([taken_back], third))
+  taken_back = SampleBatch { ..reversal(1, "W2 2027-01-11 09:00 6 9600"), client: "BOLT" }
+  send_all(edit state, south, whole_file([taken_back], third))
   release(edit state, third)
 
   expect send(edit state, :branch("west"), "WORKER W2") == nothing
@@ -135,7 +135,7 @@ test "the lines of a held branch and of a resent batch aren't listed" {
   expect send(edit state, :payroll, "CUTOFF {first}").contains("HELD north")
   expect send(edit state, north, "WORKER W3") == nothing
 
-  send_all(edit state, north, written_file([pay(7, line), pay(9, line)], second))
+  send_all(edit state, north, whole_file([pay(7, line), pay(9, line)], second))
   send_all(edit state, north, ["BRANCH {second} 1 1 8 12000"])
   expect send(edit state, :payroll, "CUTOFF {second}").contains("RELEASED north")
   expect send(edit state, north, "WORKER W3") == """
@@ -149,9 +149,9 @@ test "the lines of a held branch and of a resent batch aren't listed" {
 test "a reversal in an earlier week comes before the payment that it took back" {
   var state = three_runs()
   line = "W4 2027-01-04 09:00 8 12000"
-  send_all(edit state, north, written_file([pay(1, line)], third))
+  send_all(edit state, north, whole_file([pay(1, line)], third))
   release(edit state, third)
-  send_all(edit state, north, written_file([reversal(1, line)], second))
+  send_all(edit state, north, whole_file([reversal(1, line)], second))
   release(edit state, second)
   expect send(edit state, :payroll, "WORKER W4") == """
     OK 2 0.00 0

@@ -2,7 +2,7 @@
 import tasks
 import server/scenarios { checkpoint, close, power_loss, set_disk_fault, start, write_bytes }
 import ./model { Entry, Links, Model, Request, Sheet, Sums }
-import ./samples { batch, header, one_page_file, page, week, written_file, written_page, Written }
+import ./samples { batch, cover, header, one_page_file, page, shift, week, whole_file, SampleBatch }
 import ./trials { request_text }
 
 with scenarios
@@ -284,7 +284,7 @@ fn send_all(connection: Str, requests: [Text]) {
 // Opens a run, in which north sends all of a file that pays A 100 cents.
 fn open_with_north(run: Str = week) {
   expect send("payroll", "OPEN {run}") == "OK"
-  send_all("north", batch(7, [[("A", 100)]], run) + [header(1, [("A", 100)], run)])
+  send_all("north", batch(7, [[shift("A", 100)]], run) + [header(1, [shift("A", 100)], run)])
 }
 
 const north_released = """
@@ -300,7 +300,7 @@ const north_lines = "OK 1 8.00 100\nLINE A 2027-01-04 09:00 8.00 100 ACME 7 1\nE
 test "a correction that's cut off before its END changes nothing" {
   with_server(() => {
     open_with_north()
-    expect send("north", page(7, 1, [("A", 130)]).trim_suffix("\nEND")) == ""
+    expect send("north", page(7, 1, [shift("A", 130)]).trim_suffix("\nEND")) == ""
     close("north")
     expect send("payroll", "CUTOFF {week}") == north_released
   })
@@ -312,7 +312,7 @@ test "a correction that races the cutoff is either refused, or holds the branch"
     (correction, cutoff) = simulate(
       only: [],
       () => tasks.all(
-        () => send("north", page(7, 1, [("A", 130)])),
+        () => send("north", page(7, 1, [shift("A", 130)])),
         () => send("payroll", "CUTOFF {week}"),
       ),
     )
@@ -331,10 +331,10 @@ test "a batch that's sent on several connections at once, under two numbers, is 
     expect send("payroll", "OPEN {week}") == "OK"
     for i in 0..3 { log_in("north-{i}", "north") }
     simulate(only: [], () => {
-      _ = tasks.map_index(3, i => send_all("north-{i}", batch(7 + i % 2, [[("A", 100)]])))
+      _ = tasks.map_index(3, i => send_all("north-{i}", batch(7 + i % 2, [[shift("A", 100)]])))
     })
 
-    send_all("north", [header(1, [("A", 100)])])
+    send_all("north", [header(1, [shift("A", 100)])])
     expect send("payroll", "CUTOFF {week}") == north_released
   })
 }
@@ -344,8 +344,8 @@ test "branches that use the same batch number at the same time each change and s
     expect send("payroll", "OPEN {week}") == "OK"
     simulate(only: [], () => {
       _ = tasks.all(
-        () => send_all("north", batch(7, [[("A", 100)]]) + [header(1, [("A", 100)])]),
-        () => send_all("south", batch(7, [[("B", 200)]]) + [samples.cover(7, []), "DROP {week} 7"]),
+        () => send_all("north", batch(7, [[shift("A", 100)]]) + [header(1, [shift("A", 100)])]),
+        () => send_all("south", batch(7, [[shift("B", 200)]]) + [cover(7, []), "DROP {week} 7"]),
       )
     })
 
@@ -401,7 +401,7 @@ test "a page that can't be saved is refused, and isn't counted" {
   with_server(() => {
     open_with_north()
     set_disk_fault(:full)
-    expect send("north", page(7, 1, [("A", 130)])) == "ERR not_saved"
+    expect send("north", page(7, 1, [shift("A", 130)])) == "ERR not_saved"
     set_disk_fault(:ok)
     expect send("payroll", "CUTOFF {week}") == north_released
   })
@@ -412,7 +412,7 @@ test "a page that can't be saved is refused, and isn't counted" {
 test "whatever fails, a confirmed correction is kept, and a refused one isn't" {
   with_server(() => {
     open_with_north()
-    reply = simulate(() => send("north", page(7, 1, [("A", 130)])))
+    reply = simulate(() => send("north", page(7, 1, [shift("A", 130)])))
 
     log_in("after", "north")
     status = send("after", "STATUS {week} north")
@@ -458,10 +458,10 @@ fn open_with_correction(run: Str) {
   send_all("payroll", ["OPEN {run}"])
   send_all(
     "north",
-    written_file(
+    whole_file(
       [
-        Written { is_reversal: true, pages: [[old_line]] },
-        Written { number: 2, pages: [["W1 2027-01-04 09:00 7.5 11250"]] },
+        SampleBatch { is_reversal: true, pages: [[old_line]] },
+        SampleBatch { number: 2, pages: [["W1 2027-01-04 09:00 7.5 11250"]] },
       ],
       run,
     ),
@@ -589,7 +589,7 @@ test "an unfinished page doesn't replace its correction, but may repeat it" {
   with_server(() => {
     send_all("payroll", ["OPEN {week}"])
     [cover, original, declaration] = one_page_file([old_line]) else panic("it has one page")
-    correction = written_page(1, 1, [w2_line])
+    correction = page(1, 1, [w2_line])
     send_all("north", [cover, declaration])
     for index, section in [original, correction, original] {
       log_in("stalled-{index}", "north")
@@ -613,10 +613,10 @@ test "a copy is the same however its numbers are spelled, but not with its lines
     send_all("north", [one_page_file(lines)[0]])
     respelled = lines.map(line => line.replace(" 8 ", " 8.00 "))
     for name in ["respelled", "reordered"] { log_in(name, "north") }
-    begin("respelled", written_page(1, 1, respelled))
-    begin("reordered", written_page(1, 1, respelled.reversed()))
+    begin("respelled", page(1, 1, respelled))
+    begin("reordered", page(1, 1, respelled.reversed()))
 
-    send_all("north", [written_page(1, 1, lines)])
+    send_all("north", [page(1, 1, lines)])
     expect send("respelled", "END") == "OK"
     expect send("reordered", "END") == "ERR stale"
   })
@@ -640,15 +640,15 @@ test "over_quota comes before stale, and stale before resent" {
   with_server(() => {
     open_with_north()
     for name in ["page", "cover"] { log_in(name, "north") }
-    many_pages = List.filled(1_000, List<samples.Pay>())
-    begin("page", page(7, 1, [("A", 130)]))
-    begin("cover", samples.cover(7, many_pages))
+    many_pages = List.filled(1_000, List<Text>())
+    begin("page", page(7, 1, [shift("A", 130)]))
+    begin("cover", cover(7, many_pages))
 
-    send_all("north", batch(7, [[("A", 100)]]) + batch(9, [[("A", 100)]]))
-    for number in 11..=19 { send_all("north", [samples.cover(number, many_pages)]) }
+    send_all("north", batch(7, [[shift("A", 100)]]) + batch(9, [[shift("A", 100)]]))
+    for number in 11..=19 { send_all("north", [cover(number, many_pages)]) }
     expect send("cover", "END") == "ERR over_quota"
     expect send("page", "END") == "ERR stale"
-    expect send("page", page(7, 1, [("A", 130)])) == "ERR resent 9"
+    expect send("page", page(7, 1, [shift("A", 130)])) == "ERR resent 9"
   })
 }
 
@@ -760,7 +760,7 @@ test "of two copies that have both begun and end at once, the one that's confirm
     open_with_north()
     for i in 0..2 {
       log_in("north-{i}", "north")
-      begin("north-{i}", page(7, 1, [("A", 101 + i)]))
+      begin("north-{i}", page(7, 1, [shift("A", 101 + i)]))
     }
 
     replies = simulate(only: [], () => tasks.map_index(2, i => send("north-{i}", "END")))
@@ -774,12 +774,12 @@ test "a page that can't be saved makes no other stale, and one that was stale st
   with_server(() => {
     open_with_north()
     log_in("stalled", "north")
-    begin("stalled", page(7, 1, [("A", 110)]))
+    begin("stalled", page(7, 1, [shift("A", 110)]))
     is_overtaken = each(false, true)
-    if is_overtaken { send_all("north", [page(7, 1, [("A", 120)])]) }
+    if is_overtaken { send_all("north", [page(7, 1, [shift("A", 120)])]) }
 
     set_disk_fault(:full)
-    expect send("north", page(7, 1, [("A", 130)])) == "ERR not_saved"
+    expect send("north", page(7, 1, [shift("A", 130)])) == "ERR not_saved"
     set_disk_fault(:ok)
     expect send("stalled", "END") == if is_overtaken { "ERR stale" } else { "OK" }
   })

@@ -1,7 +1,7 @@
 // Examples of lines that are dated long before their run.
 import ./access { Caller }
 import ./commands { opened, send, send_all, status }
-import ./samples { one_page_file, week, written_file, written_page, Written }
+import ./samples { one_page_file, page, week, whole_file, SampleBatch }
 import ./state { State }
 
 const north: Caller = :branch("north")
@@ -17,7 +17,7 @@ test "a mistyped year holds the branch, and so does a line of 183 days ago, but 
     == ["OK unbalanced", "SEND PAGE 1 1 too_old W1 2026-01-04 09:00"]
 
   nearer = ["2027-01-04", "2026-07-12", "2026-07-11"].map(line_on)
-  send_all(edit state, north, [written_page(1, 1, nearer)])
+  send_all(edit state, north, [page(1, 1, nearer)])
   expect send(edit state, :payroll, "CUTOFF {week}") == """
     OK 0 0.00 0
     HELD north 3 24.00 36000
@@ -44,17 +44,17 @@ test "an old payment can be reversed and corrected, but not moved to another sta
   send_all(
     edit state,
     north,
-    written_file(
+    whole_file(
       [
-        Written { is_reversal: true, pages: [[oldest]] },
-        Written { number: 2, pages: [["W1 2026-07-12 09:00 7.5 11250"]] },
+        SampleBatch { is_reversal: true, pages: [[oldest]] },
+        SampleBatch { number: 2, pages: [["W1 2026-07-12 09:00 7.5 11250"]] },
       ],
       next_week,
     ),
   )
   expect status(edit state, "north", next_week) == ["OK balanced"]
 
-  send_all(edit state, north, [written_page(2, 1, ["W1 2026-07-12 09:30 7.5 11250"], next_week)])
+  send_all(edit state, north, [page(2, 1, ["W1 2026-07-12 09:30 7.5 11250"], next_week)])
   expect status(edit state, "north", next_week)
     == ["OK unbalanced", "SEND PAGE 2 1 too_old W1 2026-07-12 09:30"]
 
@@ -68,9 +68,9 @@ test "an old payment can be reversed and corrected, but not moved to another sta
 test "a reversal that matches no payment doesn't excuse an old line" {
   var state = opened()
   line = line_on("2026-01-04")
-  send_all(edit state, north, written_file([
-    Written { is_reversal: true, pages: [[line]] },
-    Written { number: 2, pages: [[line]] },
+  send_all(edit state, north, whole_file([
+    SampleBatch { is_reversal: true, pages: [[line]] },
+    SampleBatch { number: 2, pages: [[line]] },
   ]))
 
   expect status(edit state, "north") == [
@@ -87,7 +87,7 @@ test "a paid or repeated shift comes before an earlier line that's too old" {
     [line_on("2025-01-01"), oldest],
     [line_on("2025-01-02"), recent, recent],
   ]
-  send_all(edit state, north, written_file([Written { pages }], next_week))
+  send_all(edit state, north, whole_file([SampleBatch { pages }], next_week))
   expect status(edit state, "north", next_week) == [
     "OK unbalanced",
     "SEND PAGE 1 1 paid W1 2026-07-12 09:00 2027-01-10 north 1 1",

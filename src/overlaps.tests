@@ -1,7 +1,7 @@
 // Examples of lines that share some time, and of lines that only come close.
 import ./access { Caller }
 import ./commands { opened, send, send_all, status }
-import ./samples { one_page_file, week, written_file, written_page, Written }
+import ./samples { one_page_file, page, week, whole_file, SampleBatch }
 import ./state { State }
 
 const north: Caller = :branch("north")
@@ -14,9 +14,9 @@ fn status_of(sections: [Text]) -> List<Text> {
 }
 
 test "both pages are asked for, whatever their clients, until one line starts as the other ends" {
-  file = written_file([
-    Written { pages: [["W1 2027-01-04 09:00 8 12000"]] },
-    Written {
+  file = whole_file([
+    SampleBatch { pages: [["W1 2027-01-04 09:00 8 12000"]] },
+    SampleBatch {
       number: 2,
       client: "BOLT",
       pages: [["W2 2027-01-04 09:00 8 12000"], ["W1 2027-01-04 16:59 2 3000"]],
@@ -29,7 +29,7 @@ test "both pages are asked for, whatever their clients, until one line starts as
     "SEND PAGE 2 2 overlaps W1 2027-01-04 16:59 2027-01-04 09:00 2027-01-10 1 1",
   ]
 
-  expect status_of(file + [written_page(2, 2, ["W1 2027-01-04 17:00 2 3000"])]) == ["OK balanced"]
+  expect status_of(file + [page(2, 2, ["W1 2027-01-04 17:00 2 3000"])]) == ["OK balanced"]
 }
 
 test "a hundredth of an hour is under a minute, and a line of no hours overlaps nothing" {
@@ -43,8 +43,8 @@ test "a hundredth of an hour is under a minute, and a line of no hours overlaps 
 
 test "a long line overlaps each line within it, but only while its page balances" {
   long = "W1 2027-01-04 06:00 12 18000"
-  file = written_file([
-    Written { pages: [[long], ["W1 2027-01-04 08:00 1 1500"], ["W1 2027-01-04 15:00 1 1500"]] },
+  file = whole_file([
+    SampleBatch { pages: [[long], ["W1 2027-01-04 08:00 1 1500"], ["W1 2027-01-04 15:00 1 1500"]] },
   ])
 
   expect status_of(file) == [
@@ -54,7 +54,7 @@ test "a long line overlaps each line within it, but only while its page balances
     "SEND PAGE 1 3 overlaps W1 2027-01-04 15:00 2027-01-04 06:00 2027-01-10 1 1",
   ]
 
-  wrong = written_page(1, 1, [long]).replace("18000\nEND", "18001\nEND")
+  wrong = page(1, 1, [long]).replace("18000\nEND", "18001\nEND")
   expect status_of(file + [wrong]) == ["OK unbalanced", "SEND PAGE 1 1 off 0 0.00 1"]
 }
 
@@ -67,18 +67,21 @@ test "lines from two branches don't overlap" {
 }
 
 test "a batch that was resent overlaps nothing" {
-  file = written_file([
-    Written { number: 7, pages: [["W1 2027-01-04 09:00 8 12000"]] },
-    Written { number: 9, pages: [["W1 2027-01-04 09:00 4 6000", "W1 2027-01-04 13:00 4 6000"]] },
+  file = whole_file([
+    SampleBatch { number: 7, pages: [["W1 2027-01-04 09:00 8 12000"]] },
+    SampleBatch {
+      number: 9,
+      pages: [["W1 2027-01-04 09:00 4 6000", "W1 2027-01-04 13:00 4 6000"]],
+    },
   ])
 
   expect status_of(file + ["BRANCH {week} 1 2 8 12000"]) == ["OK balanced", "RESENT 7 AS 9"]
 }
 
 test "a duplicate comes before an earlier line's overlap, and a tie goes to the batch that came first" {
-  file = written_file([
-    Written { number: 9, pages: [["W1 2027-01-04 08:00 1.5 1", "W1 2027-01-04 09:00 4 1"]] },
-    Written { number: 2, pages: [["W1 2027-01-04 09:00 8 1"], ["W1 2027-01-04 12:00 1 1"]] },
+  file = whole_file([
+    SampleBatch { number: 9, pages: [["W1 2027-01-04 08:00 1.5 1", "W1 2027-01-04 09:00 4 1"]] },
+    SampleBatch { number: 2, pages: [["W1 2027-01-04 09:00 8 1"], ["W1 2027-01-04 12:00 1 1"]] },
   ])
 
   expect status_of(file) == [
@@ -117,8 +120,8 @@ test "a released line wins a tie, and holds no other branch" {
   var state = opened()
   release(edit state, ["W1 2027-01-04 09:00 8 1"], next_week)
   send_all(edit state, south, one_page_file(["W1 2027-01-04 11:00 1 1"]))
-  send_all(edit state, north, written_file([
-    Written {
+  send_all(edit state, north, whole_file([
+    SampleBatch {
       pages: [["W1 2027-01-04 08:00 2 1", "W1 2027-01-04 09:00 8 1"], ["W1 2027-01-04 10:00 1 1"]],
     },
   ]))

@@ -1,7 +1,7 @@
 // Examples of pages that come for a batch after it has been resent.
 import ./access { Caller }
 import ./commands { opened, send, send_all, status }
-import ./samples { week, written_file, written_page, Written }
+import ./samples { batch, page, week, whole_file, SampleBatch }
 import ./state { State }
 
 const north: Caller = :branch("north")
@@ -12,16 +12,16 @@ const corrected: List<Text> = ["W1 2027-01-04 09:00 7 10500", "W2 2027-01-04 09:
 // North sends the original lines under each of these numbers in turn, and declares them once.
 fn sent_as(numbers: [Int], is_reversal: Bool = false) -> State {
   var state = opened()
-  batches = numbers.map(number => Written { number, is_reversal, pages: [original] })
-  send_all(edit state, north, written_file(batches) + ["BRANCH {week} 1 2 16 24000"])
+  batches = numbers.map(number => SampleBatch { number, is_reversal, pages: [original] })
+  send_all(edit state, north, whole_file(batches) + ["BRANCH {week} 1 2 16 24000"])
   state
 }
 
 test "a correction to a resent batch is refused, and is paid once it's sent to the one that counts" {
   var state = sent_as([7, 9])
-  expect send(edit state, north, written_page(7, 1, original)) == "OK"
-  expect send(edit state, north, written_page(7, 1, corrected)) == "ERR resent 9"
-  expect send(edit state, north, written_page(9, 1, corrected)) == "OK"
+  expect send(edit state, north, page(7, 1, original)) == "OK"
+  expect send(edit state, north, page(7, 1, corrected)) == "ERR resent 9"
+  expect send(edit state, north, page(9, 1, corrected)) == "OK"
 
   _ = send(edit state, :payroll, "CUTOFF {week}")
   expect send(edit state, north, "LINES {week} north") == """
@@ -34,9 +34,9 @@ test "a correction to a resent batch is refused, and is paid once it's sent to t
 
 test "a page that makes a resent batch count again is accepted" {
   var state = sent_as([7, 9])
-  expect send(edit state, north, written_page(7, 1, corrected)) == "ERR resent 9"
+  expect send(edit state, north, page(7, 1, corrected)) == "ERR resent 9"
 
-  with_w3 = written_page(7, 1, [corrected[0], "W3 2027-01-04 09:00 9 13500"])
+  with_w3 = page(7, 1, [corrected[0], "W3 2027-01-04 09:00 9 13500"])
   send_all(edit state, north, [with_w3, "DROP {week} 9"])
   expect send(edit state, north, "STATUS {week} north")
     == "OK balanced\nBATCH 7 ACME 2 16.00 24000\nEND"
@@ -44,22 +44,19 @@ test "a page that makes a resent batch count again is accepted" {
 
 test "a page of either kind is compared with the latest resend, even if it hasn't changed" {
   var state = sent_as([7, 9, 3], is_reversal: each(false, true))
-  send_all(edit state, north, [written_page(3, 1, corrected)])
+  send_all(edit state, north, [page(3, 1, corrected)])
   expect status(edit state, "north").has("RESENT 7 AS 3")
-  expect send(edit state, north, written_page(7, 1, original)) == "ERR resent 3"
-  expect send(edit state, north, written_page(7, 1, corrected)) == "OK"
+  expect send(edit state, north, page(7, 1, original)) == "ERR resent 3"
+  expect send(edit state, north, page(7, 1, corrected)) == "OK"
 }
 
 test "a correction is accepted while a resend is still arriving, and the resend's amounts are paid" {
   var state = opened()
-  [cover, first_page, second_page, declaration] = written_file([
-    Written { number: 9, pages: [[original[0]], [original[1]]] },
-  ]) else panic("it has two pages")
-  send_all(edit state, north, written_file([Written { number: 7, pages: [original] }])[..2])
-  send_all(edit state, north, [cover, first_page])
-  expect send(edit state, north, written_page(7, 1, corrected)) == "OK"
+  resend = batch(9, [[original[0]], [original[1]]])
+  send_all(edit state, north, batch(7, [original]) + resend[..2])
+  expect send(edit state, north, page(7, 1, corrected)) == "OK"
 
-  send_all(edit state, north, [second_page, declaration])
+  send_all(edit state, north, [resend[2], "BRANCH {week} 1 2 16 24000"])
   expect send(edit state, north, "STATUS {week} north")
     == "OK balanced\nBATCH 9 ACME 2 16.00 24000\nRESENT 7 AS 9\nEND"
 

@@ -1,7 +1,7 @@
 // Examples of reversals and corrections.
 import ./access { Caller }
 import ./commands { send, send_all, status }
-import ./samples { one_page_file, written_file, Written }
+import ./samples { one_page_file, whole_file, SampleBatch }
 import ./state { State }
 
 const north: Caller = :branch("north")
@@ -19,7 +19,7 @@ fn after_payday() -> State {
   var state = State.new()
   for run in [first, second, third] {
     send_all(edit state, :payroll, ["OPEN {run}"])
-    send_all(edit state, south, written_file([], run))
+    send_all(edit state, south, whole_file([], run))
   }
 
   send_all(edit state, north, one_page_file([old_line], first))
@@ -27,15 +27,15 @@ fn after_payday() -> State {
   state
 }
 
-fn pay(number: Int, line: Str) -> Written { Written { number, pages: [[line]] } }
+fn pay(number: Int, line: Str) -> SampleBatch { SampleBatch { number, pages: [[line]] } }
 
-fn reversal(number: Int, line: Str) -> Written {
-  Written { ..pay(number, line), is_reversal: true }
+fn reversal(number: Int, line: Str) -> SampleBatch {
+  SampleBatch { ..pay(number, line), is_reversal: true }
 }
 
 test "a branch's totals are net of its reversals, and a pay batch doesn't resend a reversal" {
   var state = after_payday()
-  send_all(edit state, north, written_file([reversal(1, old_line), pay(2, new_line)], second))
+  send_all(edit state, north, whole_file([reversal(1, old_line), pay(2, new_line)], second))
   send_all(edit state, north, ["BRANCH {second} 2 2 15.5 23250"])
   expect send(edit state, north, "STATUS {second} north").lines()[..4] == [
     "OK unbalanced",
@@ -83,22 +83,22 @@ test "a reversal with other cents, hours, client or branch gets the same request
   (branch, batch) = each(
     ("north", reversal(1, "W1 2027-01-04 09:00 8 11999")),
     ("north", reversal(1, "W1 2027-01-04 09:00 7 12000")),
-    ("north", Written { ..reversal(1, old_line), client: "BOLT" }),
+    ("north", SampleBatch { ..reversal(1, old_line), client: "BOLT" }),
     ("south", reversal(1, old_line)),
   )
 
-  send_all(edit state, :branch(branch), written_file([batch], second))
+  send_all(edit state, :branch(branch), whole_file([batch], second))
   expect status(edit state, branch, second) == ["OK unbalanced", unpaid]
 }
 
 test "a reversal batch can be resent, but a line that's in it twice is a duplicate" {
   var state = after_payday()
-  send_all(edit state, north, written_file([reversal(7, old_line), reversal(9, old_line)], second))
+  send_all(edit state, north, whole_file([reversal(7, old_line), reversal(9, old_line)], second))
   send_all(edit state, north, ["BRANCH {second} 1 1 -8 -12000"])
   expect status(edit state, "north", second) == ["OK balanced", "RESENT 7 AS 9"]
 
-  twice = Written { number: 9, is_reversal: true, pages: [[old_line], [old_line]] }
-  send_all(edit state, north, written_file([twice], second) + ["BRANCH {second} 1 2 -16 -24000"])
+  twice = SampleBatch { number: 9, is_reversal: true, pages: [[old_line], [old_line]] }
+  send_all(edit state, north, whole_file([twice], second) + ["BRANCH {second} 1 2 -16 -24000"])
   expect status(edit state, "north", second) == [
     "OK unbalanced",
     "RESENT 7 AS 9",
@@ -109,8 +109,8 @@ test "a reversal batch can be resent, but a line that's in it twice is a duplica
 
 test "a reversal that matches nothing is unpaid, and still makes a duplicate of one that matches" {
   var state = after_payday()
-  for_bolt = Written { ..reversal(1, new_line), client: "BOLT" }
-  send_all(edit state, north, written_file([for_bolt, reversal(2, old_line)], second))
+  for_bolt = SampleBatch { ..reversal(1, new_line), client: "BOLT" }
+  send_all(edit state, north, whole_file([for_bolt, reversal(2, old_line)], second))
   expect status(edit state, "north", second)
     == ["OK unbalanced", unpaid, "SEND PAGE 2 1 duplicate W1 2027-01-04 09:00 north 1 1"]
 }
@@ -130,15 +130,15 @@ test "a batch's latest cover sets its kind" {
 
 test "another branch can't hold a reversal back, with a line of either kind" {
   var state = after_payday()
-  send_all(edit state, north, written_file([reversal(1, old_line)], second))
-  send_all(edit state, south, written_file([each(pay(1, old_line), reversal(1, old_line))], second))
+  send_all(edit state, north, whole_file([reversal(1, old_line)], second))
+  send_all(edit state, south, whole_file([each(pay(1, old_line), reversal(1, old_line))], second))
   expect status(edit state, "north", second) == ["OK balanced"]
 }
 
 // ## Releasing
 
-fn release(edit state: State, batches: [Written], run: Str) {
-  send_all(edit state, north, written_file(batches, run))
+fn release(edit state: State, batches: [SampleBatch], run: Str) {
+  send_all(edit state, north, whole_file(batches, run))
   expect send(edit state, :payroll, "CUTOFF {run}").contains("RELEASED north")
 }
 
@@ -151,7 +151,7 @@ fn answers(edit state: State, closed_run: Str) -> List<Text> {
 test "of two open runs that reverse a payment, the first to close takes it back" {
   var state = after_payday()
   for run in [second, third] {
-    send_all(edit state, north, written_file([reversal(1, old_line)], run))
+    send_all(edit state, north, whole_file([reversal(1, old_line)], run))
   }
 
   for run in [second, third] { expect status(edit state, "north", run) == ["OK balanced"] }
@@ -162,7 +162,7 @@ test "of two open runs that reverse a payment, the first to close takes it back"
 test "another branch can be paid for a reversed shift, but only after that cutoff" {
   var state = after_payday()
   line = "W1 2027-01-04 09:00 8 13000"
-  send_all(edit state, north, written_file([reversal(1, old_line)], second))
+  send_all(edit state, north, whole_file([reversal(1, old_line)], second))
   send_all(edit state, south, one_page_file([line], second))
   expect send(edit state, :payroll, "CUTOFF {second}") == """
     OK 1 -8.00 -12000
@@ -180,7 +180,7 @@ test "a run's answers stay the same once some of its pay is reversed, and zero g
   var state = after_payday()
   nothing = "B 2027-01-11 09:00 0 0"
   lines: List<Text> = ["C 2027-01-11 09:00 1 1", nothing, "A 2027-01-11 09:00 1 1"]
-  release(edit state, [Written { pages: [lines] }], second)
+  release(edit state, [SampleBatch { pages: [lines] }], second)
   before = answers(edit state, second)
 
   release(edit state, [reversal(4, nothing)], third)
@@ -191,12 +191,12 @@ test "a run's answers stay the same once some of its pay is reversed, and zero g
 
 // ## Correcting
 
-fn correction() -> List<Written> { [reversal(1, old_line), pay(2, new_line)] }
+fn correction() -> List<SampleBatch> { [reversal(1, old_line), pay(2, new_line)] }
 
 test "a correction can't be released twice, and its own payment can be reversed in turn" {
   var state = after_payday()
   release(edit state, correction(), second)
-  send_all(edit state, north, written_file(correction(), third))
+  send_all(edit state, north, whole_file(correction(), third))
   expect status(edit state, "north", third)
     == ["OK unbalanced", unpaid, "SEND PAGE 2 1 paid W1 2027-01-04 09:00 2027-01-17 north 2 1"]
 
@@ -209,7 +209,7 @@ test "a correction can't be released twice, and its own payment can be reversed 
 test "a reversal frees its time only while its page balances, and a held branch reverses nothing" {
   var state = after_payday()
   file = [pay(1, "W1 2027-01-04 09:15 7.75 12400"), reversal(2, old_line)]
-  send_all(edit state, north, written_file(file, second) + ["BRANCH {second} 2 2 -0.25 400"])
+  send_all(edit state, north, whole_file(file, second) + ["BRANCH {second} 2 2 -0.25 400"])
   expect status(edit state, "north", second) == ["OK balanced"]
 
   send_all(edit state, north, ["PAGE {second} 2 1 1 8 12000\nW1 2027-01-04 09:00 8 12001\nEND"])
@@ -227,15 +227,15 @@ test "a reversal frees its time only while its page balances, and a held branch 
 
 test "a reversal line that matches frees its shift, though another on its page doesn't" {
   var state = after_payday()
-  both = Written { is_reversal: true, pages: [["W2 2027-01-04 09:00 1 1", old_line]] }
-  send_all(edit state, north, written_file([both, pay(2, new_line)], second))
+  both = SampleBatch { is_reversal: true, pages: [["W2 2027-01-04 09:00 1 1", old_line]] }
+  send_all(edit state, north, whole_file([both, pay(2, new_line)], second))
   expect status(edit state, "north", second)
     == ["OK unbalanced", "SEND PAGE 1 1 unpaid W2 2027-01-04 09:00"]
 }
 
 test "a corrected shift that another branch also sends holds both" {
   var state = after_payday()
-  send_all(edit state, north, written_file(correction(), second))
+  send_all(edit state, north, whole_file(correction(), second))
   send_all(edit state, south, one_page_file([new_line], second))
   expect status(edit state, "north", second)
     == ["OK unbalanced", "SEND PAGE 2 1 duplicate W1 2027-01-04 09:00 south 1 1"]
