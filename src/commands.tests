@@ -1,46 +1,8 @@
-import ./protocol
-import ./samples { batch, cover, header, page, shift, week, whole_file, SampleBatch }
-
-const north: Caller = :branch("north")
-const south: Caller = :branch("south")
-
-// Handles a request as talk.stet does, but with no connection and no disk.
-pub fn send(edit state: State, caller: Caller, text: Str) -> Text {
-  lines = text.lines().map(line => copy line.bytes)
-  body = lines[1..].filter(line => not protocol.ends_body(line))
-  var draft = copy state
-  reply = respond(edit draft, caller, lines[0], body) catch reason { return reason.reply() }
-  state = draft
-  reply
-}
-
-fn respond(edit state: State, caller: Caller, line: [u8], body: [List<u8>]) -> Text {
-  changes = if caller is :branch(branch) { state.history_of(branch).changes } else { 0 }
-  start = Start { changes, unfinished: [] }
-  match protocol.parse(line, body) {
-    :command(command) => apply(edit state, caller, command, start, ["north", "south"])
-    :query(query) => answer(state, caller, query)
-  }
-}
-
-pub fn opened() -> State {
-  var state = State.new()
-  expect send(edit state, :payroll, "OPEN {week}") == "OK"
-  state
-}
-
-pub fn send_all(edit state: State, caller: Caller, sections: [Text]) {
-  for section in sections { expect send(edit state, caller, section) == "OK" }
-}
-
-// The lines of a branch's status, apart from its list of batches and the END.
-pub fn status(edit state: State, branch: Str, run: Str = week) -> List<Text> {
-  reply = send(edit state, :payroll, "STATUS {run} {branch}")
-  reply.lines()
-    .filter(
-      line => not line.starts_with("BATCH") and not line.starts_with("REVERSE") and line != "END"
-    )
-    .map(line => copy line)
+// Examples of what requests do, from a run's first section to its cutoff.
+import ./in_memory { cut_off, north, opened, send, send_all, south, status }
+import ./samples {
+  batch, cover, header, next_week, page, shift, w1_corrected, w1_line, w2_line, week, whole_file,
+  SampleBatch,
 }
 
 test "a branch is told what's still to send, until it balances" {
@@ -180,11 +142,11 @@ test "a page under another batch's number is asked for, though that batch now lo
 test "a batch that's sent again for another client becomes the latest" {
   var state = opened()
   send_all(edit state, north, whole_file([
-    SampleBatch { pages: [["W2 2027-01-04 09:00 8 12000"]] },
-    SampleBatch { number: 2, client: "BOLT", pages: [["W1 2027-01-04 09:00 8 12000"]] },
+    SampleBatch { pages: [[w2_line]] },
+    SampleBatch { number: 2, client: "BOLT", pages: [[w1_line]] },
   ]))
 
-  again = SampleBatch { client: "BOLT", pages: [["W1 2027-01-04 09:00 7.5 11250"]] }
+  again = SampleBatch { client: "BOLT", pages: [[w1_corrected]] }
   send_all(edit state, north, whole_file([again]))
   expect send(edit state, north, "STATUS {week} north")
     == "OK balanced\nBATCH 1 BOLT 1 7.50 11250\nRESENT 2 AS 1\nEND"
@@ -263,8 +225,6 @@ test "batches that share only some shifts, or are for different clients, aren't 
 
 // ## Cutoff
 
-const next_week = "2027-01-17"
-
 // North balances, and south's second page never comes.
 fn after_cutoff() -> State {
   var state = opened()
@@ -272,7 +232,7 @@ fn after_cutoff() -> State {
   send_all(edit state, south, batch(2, [[shift("B", 200)], [shift("C", 300)]])[..2])
   send_all(edit state, south, [header(1, [shift("B", 200), shift("C", 300)])])
   expect send(edit state, north, "CUTOFF {week}") == "ERR forbidden"
-  expect send(edit state, :payroll, "CUTOFF {week}") == first_cutoff
+  expect cut_off(edit state) == first_cutoff
   state
 }
 
@@ -289,7 +249,7 @@ test "cutoff releases the branch that balances, holds the other, and is final" {
   expect send(edit state, south, page(2, 2, [shift("C", 300)])) == "ERR run_closed"
   expect send(edit state, north, "DROP {week} 7") == "ERR run_closed"
   expect send(edit state, :payroll, "OPEN {week}") == "ERR run_exists"
-  expect send(edit state, :payroll, "CUTOFF {week}") == first_cutoff
+  expect cut_off(edit state) == first_cutoff
   expect status(edit state, "north") == ["OK released"]
   expect status(edit state, "south") == ["OK held", "SEND PAGE 2 2 missing"]
 }
@@ -302,7 +262,7 @@ test "a silent branch is held, one with no work is released, and a new one can j
     :branch("west"),
     batch(1, [[shift("A", 100)]]) + [header(1, [shift("A", 100)])],
   )
-  expect send(edit state, :payroll, "CUTOFF {week}") == """
+  expect cut_off(edit state) == """
     OK 1 8.00 100
     HELD north 0 0.00 0
     WHY north BRANCH missing
@@ -319,14 +279,14 @@ test "the next run pays the shifts that were held back, and not those that were 
   send_all(edit state, north, [header(1, [shift("A", 100)], next_week)])
   send_all(edit state, south, batch(2, [[shift("B", 200)], [shift("C", 300)]], next_week))
   send_all(edit state, south, [header(1, [shift("B", 200), shift("C", 300)], next_week)])
-  expect send(edit state, :payroll, "CUTOFF {next_week}") == """
+  expect cut_off(edit state, next_week) == """
     OK 2 7.75 500
     HELD north 1 8.00 100
     WHY north PAGE 8 1 paid A 2027-01-04 09:00 2027-01-10 north 7 1
     RELEASED south 2 7.75 500
     END
     """
-  expect send(edit state, :payroll, "CUTOFF {week}") == first_cutoff
+  expect cut_off(edit state) == first_cutoff
 }
 
 test "the released lines are listed once each, as last corrected, and only after a release" {
@@ -337,7 +297,7 @@ test "the released lines are listed once each, as last corrected, and only after
   send_all(edit state, north, [header(1, [shift("A", 130), shift("B", 200)])])
   expect send(edit state, north, "LINES {week} north") == "ERR not_released"
 
-  _ = send(edit state, :payroll, "CUTOFF {week}")
+  _ = cut_off(edit state)
   expect send(edit state, each(north, Caller.payroll), "LINES {week} north") == """
     OK 2 15.50 330
     LINE A 2027-01-04 09:00 8.00 130 ACME 8 2

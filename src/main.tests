@@ -2,8 +2,10 @@
 import tasks
 import server/scenarios { checkpoint, close, power_loss, set_disk_fault, start, write_bytes }
 import ./model { Entry, Links, Model, Request, Sheet, Sums }
-import ./samples { batch, cover, header, one_page_file, page, shift, week, whole_file, SampleBatch }
-import ./trials { request_text }
+import ./samples {
+  batch, cover, header, next_week, one_page_file, page, shift, third_week, w1_correction, w1_line,
+  w2_line, week, whole_file,
+}
 
 with scenarios
 
@@ -152,7 +154,7 @@ test "a second LOGIN isn't a command, and nor is one in small letters" {
 test "a branch that loses its token is still released, and one that gains a token isn't expected" {
   with_server(() => {
     send_all("payroll", ["OPEN {week}"])
-    send_all("south", one_page_file([old_line]))
+    send_all("south", one_page_file([w1_line]))
     power_loss()
     start([tokens_for(["payroll", "north", "west"])])
 
@@ -173,7 +175,7 @@ test "a branch that loses its token is still released, and one that gains a toke
 test "a cover for another client doesn't take over the batch's pages, even after a restart" {
   with_server(() => {
     send_all("payroll", ["OPEN {week}"])
-    file = one_page_file([old_line])
+    file = one_page_file([w1_line])
     send_all("north", file + [file[0]])
     expect send("north", "STATUS {week} north") == "OK balanced\nBATCH 1 ACME 1 8.00 12000\nEND"
 
@@ -359,7 +361,7 @@ test "branches that use the same batch number at the same time each change and s
 
 test "of two runs that have the same shift and close at once, only one pays it" {
   with_server(() => {
-    runs: List<Text> = [week, "2027-01-17"]
+    runs: List<Text> = [week, next_week]
     for run in runs {
       open_with_north(run)
       log_in(run, "payroll")
@@ -374,10 +376,10 @@ test "of two runs that have the same shift and close at once, only one pays it" 
 test "a shift that was paid isn't paid again with a corrected start, even after a restart" {
   with_server(() => {
     send_all("payroll", ["OPEN 2027-01-10", "OPEN 2027-01-17"])
-    send_all("north", one_page_file(["W1 2027-01-04 09:00 8 12000"]))
+    send_all("north", one_page_file([w1_line]))
     expect send("payroll", "CUTOFF 2027-01-10").contains("RELEASED north 1 8.00 12000")
 
-    send_all("north", one_page_file(["W1 2027-01-04 09:15 7.75 11625"], "2027-01-17"))
+    send_all("north", one_page_file(["W1 2027-01-04 09:15 7.75 11625"], next_week))
     why = "PAGE 1 1 overlaps W1 2027-01-04 09:15 2027-01-04 09:00 2027-01-10 1 1"
     status = "BATCH 1 ACME 1 7.75 11625\nSEND {why}\nEND"
     expect send("north", "STATUS 2027-01-17 north") == "OK unbalanced\n{status}"
@@ -438,9 +440,6 @@ test "whatever fails, a cutoff happens whole or not at all, and a retry pays not
 
 // ## Corrections
 
-const next_week = "2027-01-17"
-const old_line = "W1 2027-01-04 09:00 8 12000"
-
 const corrected_lines = """
   OK 2 -0.50 -750
   REVERSAL W1 2027-01-04 09:00 -8.00 -12000 ACME 1 1 2027-01-10
@@ -448,24 +447,15 @@ const corrected_lines = """
   END
   """
 
-fn pay_old_line() {
+fn pay_w1() {
   send_all("payroll", ["OPEN {week}"])
-  send_all("north", one_page_file([old_line]))
+  send_all("north", one_page_file([w1_line]))
   expect send("payroll", "CUTOFF {week}").contains("RELEASED north 1 8.00 12000")
 }
 
 fn open_with_correction(run: Str) {
   send_all("payroll", ["OPEN {run}"])
-  send_all(
-    "north",
-    whole_file(
-      [
-        SampleBatch { is_reversal: true, pages: [[old_line]] },
-        SampleBatch { number: 2, pages: [["W1 2027-01-04 09:00 7.5 11250"]] },
-      ],
-      run,
-    ),
-  )
+  send_all("north", whole_file(w1_correction(), run))
 }
 
 fn releases_correction(cutoff: Str) -> Bool {
@@ -480,7 +470,7 @@ fn first_run_answers(connection: Str) -> List<Text> {
 
 test "a correction survives a restart, and the run that it corrects answers as before" {
   with_server(() => {
-    pay_old_line()
+    pay_w1()
     before = first_run_answers("payroll")
     open_with_correction(next_week)
     expect send("north", "STATUS {next_week} north")
@@ -495,8 +485,8 @@ test "a correction survives a restart, and the run that it corrects answers as b
 
 test "of two runs that have the same correction and close at once, only one releases it" {
   with_server(() => {
-    pay_old_line()
-    runs: List<Text> = [next_week, "2027-01-24"]
+    pay_w1()
+    runs: List<Text> = [next_week, third_week]
     for run in runs {
       open_with_correction(run)
       log_in(run, "payroll")
@@ -510,7 +500,7 @@ test "of two runs that have the same correction and close at once, only one rele
 
 test "whatever fails, a correction is released whole or not at all, and only once" {
   with_server(() => {
-    pay_old_line()
+    pay_w1()
     before = first_run_answers("payroll")
     open_with_correction(next_week)
     reply = simulate(() => send("payroll", "CUTOFF {next_week}"))
@@ -545,7 +535,7 @@ const after_correction = """
 
 test "lookups that race a cutoff have all of its rows or none, and a restart loses none" {
   with_server(() => {
-    pay_old_line()
+    pay_w1()
     open_with_correction(next_week)
     log_in("clerk", "payroll")
     (cutoff, lookups) = simulate(
@@ -567,7 +557,7 @@ test "lookups that race a cutoff have all of its rows or none, and a restart los
 
 test "a bad lookup leaves the connection usable" {
   with_server(() => {
-    pay_old_line()
+    pay_w1()
     for request in ["WORKER", "WORKER w1", "WORKER W1 W10", "WORKER {"W".repeat(33)}"] {
       expect send("north", request) == "ERR bad_arguments"
     }
@@ -578,8 +568,6 @@ test "a bad lookup leaves the connection usable" {
 
 // ## Sections that are overtaken while they arrive
 
-const w2_line = "W2 2027-01-04 09:00 8 12000"
-
 // Sends all of the section but its END, and lets a second pass.
 fn begin(connection: Str, section: Str) {
   expect write_bytes(connection, section.trim_suffix("END"), 1s).bytes().is_empty()
@@ -588,7 +576,7 @@ fn begin(connection: Str, section: Str) {
 test "an unfinished page doesn't replace its correction, but may repeat it" {
   with_server(() => {
     send_all("payroll", ["OPEN {week}"])
-    [cover, original, declaration] = one_page_file([old_line]) else panic("it has one page")
+    [cover, original, declaration] = one_page_file([w1_line]) else panic("it has one page")
     correction = page(1, 1, [w2_line])
     send_all("north", [cover, declaration])
     for index, section in [original, correction, original] {
@@ -609,7 +597,7 @@ test "an unfinished page doesn't replace its correction, but may repeat it" {
 test "a copy is the same however its numbers are spelled, but not with its lines in another order" {
   with_server(() => {
     send_all("payroll", ["OPEN {week}"])
-    lines: List<Text> = [old_line, w2_line]
+    lines: List<Text> = [w1_line, w2_line]
     send_all("north", [one_page_file(lines)[0]])
     respelled = lines.map(line => line.replace(" 8 ", " 8.00 "))
     for name in ["respelled", "reordered"] { log_in(name, "north") }
@@ -625,7 +613,7 @@ test "a copy is the same however its numbers are spelled, but not with its lines
 test "an unfinished cover doesn't bring back a batch that was dropped" {
   with_server(() => {
     send_all("payroll", ["OPEN {next_week}"])
-    cover = one_page_file([old_line], next_week)[0]
+    cover = one_page_file([w1_line], next_week)[0]
     send_all("north", [cover])
     begin("north", cover)
 
@@ -695,7 +683,7 @@ fn Race.play(edit self, move: Move) {
     :begin(link, sent) | :whole(link, sent) => {
       @finish(link)
       @links.begin("{link}", sent.request())
-      text = request_text(week, sent.request())
+      text = sent.request().text(week)
       if move is :whole(_, _) or sent is :drop(_) {
         expect send("{link}", text) == @links.finish("{link}", edit @model)
       } else {

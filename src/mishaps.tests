@@ -1,10 +1,10 @@
 // A branch's covers and declaration are right, and it resends no batch, but some of its pages are
 // lost or come under the wrong number. This knows nothing of the server's rules, only which pages
 // went wrong.
+import ./in_memory { send_request }
 import ./model { add_up, sums_of, Entry, Header, Request, Sheet }
 import ./samples { week }
 import ./state { State }
-import ./trials
 
 type Position = Int where 0 <= it < 3
 
@@ -19,19 +19,19 @@ fn sheet(batch: Int, page: Int) -> Sheet {
   Sheet { declared: sums_of([entry]), entries: [entry] }
 }
 
-fn send(edit state: State, request: Request) {
-  expect trials.send(edit state, "north", week, request) == "OK"
+fn send_section(edit state: State, request: Request) {
+  expect send_request(edit state, "north", week, request) == "OK"
 }
 
 fn declare(edit state: State, file: [BatchFates]) {
   var covers = List<model.Sums>()
   for index, pages in file {
     listed = List.filled_by(pages.size, page => sheet(index + 1, page + 1).declared)
-    send(edit state, :cover(index + 1, :pay, "ACME", add_up(listed), listed))
+    send_section(edit state, :cover(index + 1, :pay, "ACME", add_up(listed), listed))
     covers.push(add_up(listed))
   }
 
-  send(edit state, :header(Header { batches: file.size, declared: add_up(covers) }))
+  send_section(edit state, :header(Header { batches: file.size, declared: add_up(covers) }))
 }
 
 // Returns the batch and the number of each page that didn't arrive as it should have.
@@ -46,7 +46,7 @@ fn deliver(edit state: State, file: [BatchFates]) -> List<(Int, Int)> {
         :mixed_up_with(other_batch, other_page) => sheet(other_batch + 1, other_page + 1)
       }
 
-      if arrived is some(received) { send(edit state, :page(batch, page, received)) }
+      if arrived is some(received) { send_section(edit state, :page(batch, page, received)) }
       if arrived != sheet(batch, page) { wrong.push((batch, page)) }
     }
   }
@@ -55,7 +55,7 @@ fn deliver(edit state: State, file: [BatchFates]) -> List<(Int, Int)> {
 }
 
 fn pages_asked_for(edit state: State) -> List<(Int, Int)> {
-  trials.send(edit state, "north", week, :status("north")).lines().filter_map(line => {
+  send_request(edit state, "north", week, :status("north")).lines().filter_map(line => {
     ["SEND", "PAGE", batch, page, ..] = line.words().list() else return none
     (try batch.to_int(), try page.to_int())
   })
@@ -65,12 +65,15 @@ test "just the pages that went wrong are asked for, and sending them gets every 
   file: FileFates,
 ) {
   var state = State.new()
-  expect trials.send(edit state, "payroll", week, :open) == "OK"
+  expect send_request(edit state, "payroll", week, :open) == "OK"
   declare(edit state, file)
   wrong = deliver(edit state, file)
   expect pages_asked_for(edit state).sorted() == wrong
 
-  for (batch, page) in wrong { send(edit state, :page(batch, page, sheet(batch, page))) }
-  cutoff = trials.send(edit state, "payroll", week, :cutoff)
+  for (batch, page) in wrong {
+    send_section(edit state, :page(batch, page, sheet(batch, page)))
+  }
+
+  cutoff = send_request(edit state, "payroll", week, :cutoff)
   expect cutoff.contains("RELEASED north {file.sum(pages => pages.size)} ")
 }

@@ -29,6 +29,27 @@ pub type Request =
   | lines(branch: Text)
   | worker(code: Text)
 
+// The request as it's sent.
+pub fn Request.text(self, week: Str) -> Text {
+  match self {
+    :open => "OPEN {week}"
+    :header(header) => "BRANCH {week} {header.batches} {header.declared.words()}"
+    :cover(batch, kind, client, declared, listed) => {
+      body = listed.map(sums => "{sums.words()}\n").join("")
+      "{kind.word} {week} {batch} {client} {declared.words()}\n{body}END"
+    }
+    :page(batch, number, sheet) => {
+      body = sheet.entries.map(entry => "{entry.shift} {entry.hours} {entry.cents}\n").join("")
+      "PAGE {week} {batch} {number} {sheet.declared.words()}\n{body}END"
+    }
+    :drop(batch) => "DROP {week} {batch}"
+    :status(branch) => "STATUS {week} {branch}"
+    :cutoff => "CUTOFF {week}"
+    :lines(branch) => "LINES {week} {branch}"
+    :worker(code) => "WORKER {code}"
+  }
+}
+
 pub fn Sums.plus(self, other: Sums, times: Int = 1) -> Sums {
   Sums {
     lines: @lines + other.lines * times,

@@ -1,11 +1,7 @@
 // Examples of lines that are dated long before their run.
-import ./access { Caller }
-import ./commands { opened, send, send_all, status }
-import ./samples { one_page_file, page, week, whole_file, SampleBatch }
+import ./in_memory { cut_off, north, opened, send_all, status }
+import ./samples { next_week, one_page_file, page, pay, reversal, whole_file, SampleBatch }
 import ./state { State }
-
-const north: Caller = :branch("north")
-const next_week = "2027-01-17"
 
 fn line_on(date: Str) -> Text { "W1 {date} 09:00 8 12000" }
 
@@ -18,7 +14,7 @@ test "a mistyped year holds the branch, and so does a line of 183 days ago, but 
 
   nearer = ["2027-01-04", "2026-07-12", "2026-07-11"].map(line_on)
   send_all(edit state, north, [page(1, 1, nearer)])
-  expect send(edit state, :payroll, "CUTOFF {week}") == """
+  expect cut_off(edit state) == """
     OK 0 0.00 0
     HELD north 3 24.00 36000
     WHY north PAGE 1 1 too_old W1 2026-07-11 09:00
@@ -34,24 +30,15 @@ const oldest = "W1 2026-07-12 09:00 8 12000"
 fn after_paying_oldest() -> State {
   var state = opened()
   send_all(edit state, north, one_page_file([oldest]))
-  expect send(edit state, :payroll, "CUTOFF {week}").contains("RELEASED north 1 8.00 12000")
+  expect cut_off(edit state).contains("RELEASED north 1 8.00 12000")
   send_all(edit state, :payroll, ["OPEN {next_week}"])
   state
 }
 
 test "an old payment can be reversed and corrected, but not moved to another start" {
   var state = after_paying_oldest()
-  send_all(
-    edit state,
-    north,
-    whole_file(
-      [
-        SampleBatch { is_reversal: true, pages: [[oldest]] },
-        SampleBatch { number: 2, pages: [["W1 2026-07-12 09:00 7.5 11250"]] },
-      ],
-      next_week,
-    ),
-  )
+  correction = [reversal(1, oldest), pay(2, "W1 2026-07-12 09:00 7.5 11250")]
+  send_all(edit state, north, whole_file(correction, next_week))
   expect status(edit state, "north", next_week) == ["OK balanced"]
 
   send_all(edit state, north, [page(2, 1, ["W1 2026-07-12 09:30 7.5 11250"], next_week)])
@@ -68,11 +55,7 @@ test "an old payment can be reversed and corrected, but not moved to another sta
 test "a reversal that matches no payment doesn't excuse an old line" {
   var state = opened()
   line = line_on("2026-01-04")
-  send_all(edit state, north, whole_file([
-    SampleBatch { is_reversal: true, pages: [[line]] },
-    SampleBatch { number: 2, pages: [[line]] },
-  ]))
-
+  send_all(edit state, north, whole_file([reversal(1, line), pay(2, line)]))
   expect status(edit state, "north") == [
     "OK unbalanced",
     "SEND PAGE 1 1 unpaid W1 2026-01-04 09:00",

@@ -1,11 +1,8 @@
 // Examples of lines that share some time, and of lines that only come close.
-import ./access { Caller }
-import ./commands { opened, send, send_all, status }
-import ./samples { one_page_file, page, week, whole_file, SampleBatch }
-import ./state { State }
-
-const north: Caller = :branch("north")
-const south: Caller = :branch("south")
+import ./in_memory { cut_off, north, opened, release_north, send_all, south, status }
+import ./samples {
+  next_week, one_page_file, page, pay, w1_line, w2_line, week, whole_file, SampleBatch,
+}
 
 fn status_of(sections: [Text]) -> List<Text> {
   var state = opened()
@@ -15,12 +12,8 @@ fn status_of(sections: [Text]) -> List<Text> {
 
 test "both pages are asked for, whatever their clients, until one line starts as the other ends" {
   file = whole_file([
-    SampleBatch { pages: [["W1 2027-01-04 09:00 8 12000"]] },
-    SampleBatch {
-      number: 2,
-      client: "BOLT",
-      pages: [["W2 2027-01-04 09:00 8 12000"], ["W1 2027-01-04 16:59 2 3000"]],
-    },
+    SampleBatch { pages: [[w1_line]] },
+    SampleBatch { number: 2, client: "BOLT", pages: [[w2_line], ["W1 2027-01-04 16:59 2 3000"]] },
   ])
 
   expect status_of(file) == [
@@ -60,15 +53,15 @@ test "a long line overlaps each line within it, but only while its page balances
 
 test "lines from two branches don't overlap" {
   var state = opened()
-  send_all(edit state, north, one_page_file(["W1 2027-01-04 09:00 8 12000"]))
+  send_all(edit state, north, one_page_file([w1_line]))
   send_all(edit state, south, one_page_file(["W1 2027-01-04 10:00 4 6000"]))
-  expect send(edit state, :payroll, "CUTOFF {week}")
+  expect cut_off(edit state)
     == "OK 2 12.00 18000\nRELEASED north 1 8.00 12000\nRELEASED south 1 4.00 6000\nEND"
 }
 
 test "a batch that was resent overlaps nothing" {
   file = whole_file([
-    SampleBatch { number: 7, pages: [["W1 2027-01-04 09:00 8 12000"]] },
+    SampleBatch { number: 7, pages: [[w1_line]] },
     SampleBatch {
       number: 9,
       pages: [["W1 2027-01-04 09:00 4 6000", "W1 2027-01-04 13:00 4 6000"]],
@@ -94,22 +87,13 @@ test "a duplicate comes before an earlier line's overlap, and a tie goes to the 
 
 // ## Across runs
 
-const next_week = "2027-01-17"
-
-fn release(edit state: State, lines: [Text], run: Str) {
-  send_all(edit state, :payroll, ["OPEN {run}"])
-  send_all(edit state, north, one_page_file(lines, run))
-  expect send(edit state, :payroll, "CUTOFF {run}").contains("RELEASED north")
-}
-
 test "of two open runs whose lines overlap, the first to close releases its own" {
-  var state = opened()
-  send_all(edit state, :payroll, ["OPEN {next_week}"])
+  var state = opened([week, next_week])
   send_all(edit state, north, one_page_file(["W1 2027-01-10 22:00 8 12000"]))
   send_all(edit state, north, one_page_file(["W1 2027-01-11 05:00 4 6000"], next_week))
   for run in [week, next_week] { expect status(edit state, "north", run) == ["OK balanced"] }
 
-  expect send(edit state, :payroll, "CUTOFF {next_week}").contains("RELEASED north 1 4.00 6000")
+  expect cut_off(edit state, next_week).contains("RELEASED north 1 4.00 6000")
   expect status(edit state, "north") == [
     "OK unbalanced",
     "SEND PAGE 1 1 overlaps W1 2027-01-10 22:00 2027-01-11 05:00 2027-01-17 1 1",
@@ -117,8 +101,8 @@ test "of two open runs whose lines overlap, the first to close releases its own"
 }
 
 test "a released line wins a tie, and holds no other branch" {
-  var state = opened()
-  release(edit state, ["W1 2027-01-04 09:00 8 1"], next_week)
+  var state = opened([week, next_week])
+  release_north(edit state, [pay(1, "W1 2027-01-04 09:00 8 1")], next_week)
   send_all(edit state, south, one_page_file(["W1 2027-01-04 11:00 1 1"]))
   send_all(edit state, north, whole_file([
     SampleBatch {
@@ -145,7 +129,7 @@ test "another branch can tell that a shift wasn't paid, but not that an overlap 
     "W1 2027-01-04 09:00 {hours} 1",
     "W1 2027-01-04 13:00 4 1",
   ]))
-  _ = send(edit state, :payroll, "CUTOFF {week}")
+  _ = cut_off(edit state)
   send_all(edit state, :payroll, ["OPEN {next_week}"])
   send_all(edit state, south, one_page_file(["W1 2027-01-04 09:00 1 1"], next_week))
   expect status(edit state, "south", next_week) == expected
@@ -156,8 +140,8 @@ test "the longest line overlaps one that starts seven dates later, even at the c
     each(("2028-02-25", "2028-03-03"), ("0000-01-01", "0000-01-08"), ("9999-12-23", "9999-12-30"))
   (long, late) = ("{first} 23:59", "{last} 23:58")
   (paid, sent) = each((long, late), (late, long))
-  var state = State.new()
-  release(edit state, ["W1 {paid} 168 1"], last)
+  var state = opened([last])
+  release_north(edit state, [pay(1, "W1 {paid} 168 1")], last)
   send_all(edit state, :payroll, ["OPEN 9999-12-31"])
   send_all(edit state, north, one_page_file(["W1 {sent} 168 1"], "9999-12-31"))
   expect status(edit state, "north", "9999-12-31")

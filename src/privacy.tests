@@ -1,5 +1,6 @@
 // Each test plays a generated history again with a difference that south shouldn't be able to see.
 // South shares shifts with both of the other offices.
+import ./in_memory { send_request }
 import ./model { Entry, Header, Request, Sheet, Sums }
 import ./state { State }
 import ./trials { history_of, Step }
@@ -46,12 +47,12 @@ fn compare_in_disguise(steps: [Step]) {
   var state = State.new()
   for past in history_of(steps) {
     if past.name == "south" {
-      expect trials.send(edit state, past.name, past.week, past.request) == past.reply
+      expect send_request(edit state, past.name, past.week, past.request) == past.reply
       continue
     }
 
     // A branch that's held for an overlap has no shift paid, and south can see that from then on.
-    reply = trials.send(edit state, past.name, past.week, disguise.request(past.request))
+    reply = send_request(edit state, past.name, past.week, disguise.request(past.request))
     if released_by(reply) != released_by(past.reply) {
       expect disguise.changes_hours and reply.contains(" overlaps ")
       expect released_by(reply).has("south") == released_by(past.reply).has("south")
@@ -83,11 +84,11 @@ test "branches that share no shift with it make no difference to a branch's repl
   var together = State.new(), alone = State.new()
   for past in history_of(steps) {
     if past.name == "south" or past.name == "payroll" {
-      reply = trials.send(edit together, past.name, past.week, past.request)
-      reply_alone = trials.send(edit alone, past.name, past.week, past.request)
+      reply = send_request(edit together, past.name, past.week, past.request)
+      reply_alone = send_request(edit alone, past.name, past.week, past.request)
       if past.name == "south" { expect reply == reply_alone }
     } else {
-      _ = trials.send(edit together, past.name, past.week, with_other_shifts(past.request))
+      _ = send_request(edit together, past.name, past.week, with_other_shifts(past.request))
     }
   }
 }

@@ -1,12 +1,9 @@
 // Examples of pages that come for a batch after it has been resent.
-import ./access { Caller }
-import ./commands { opened, send, send_all, status }
-import ./samples { batch, page, week, whole_file, SampleBatch }
+import ./in_memory { cut_off, north, opened, send, send_all, status }
+import ./samples { batch, page, w1_line, w2_line, week, whole_file, SampleBatch }
 import ./state { State }
 
-const north: Caller = :branch("north")
-
-const original: List<Text> = ["W1 2027-01-04 09:00 8 12000", "W2 2027-01-04 09:00 8 12000"]
+const original: List<Text> = [w1_line, w2_line]
 const corrected: List<Text> = ["W1 2027-01-04 09:00 7 10500", "W2 2027-01-04 09:00 9 13500"]
 
 // North sends the original lines under each of these numbers in turn, and declares them once.
@@ -23,7 +20,7 @@ test "a correction to a resent batch is refused, and is paid once it's sent to t
   expect send(edit state, north, page(7, 1, corrected)) == "ERR resent 9"
   expect send(edit state, north, page(9, 1, corrected)) == "OK"
 
-  _ = send(edit state, :payroll, "CUTOFF {week}")
+  _ = cut_off(edit state)
   expect send(edit state, north, "LINES {week} north") == """
     OK 2 16.00 24000
     LINE W1 2027-01-04 09:00 7.00 10500 ACME 9 1
@@ -50,7 +47,7 @@ test "a page of either kind is compared with the latest resend, even if it hasn'
   expect send(edit state, north, page(7, 1, corrected)) == "OK"
 }
 
-test "a correction is accepted while a resend is still arriving, and the resend's amounts are paid" {
+test "a correction is accepted while a resend is still arriving, but the resend is what's paid" {
   var state = opened()
   resend = batch(9, [[original[0]], [original[1]]])
   send_all(edit state, north, batch(7, [original]) + resend[..2])
@@ -60,7 +57,7 @@ test "a correction is accepted while a resend is still arriving, and the resend'
   expect send(edit state, north, "STATUS {week} north")
     == "OK balanced\nBATCH 9 ACME 2 16.00 24000\nRESENT 7 AS 9\nEND"
 
-  _ = send(edit state, :payroll, "CUTOFF {week}")
+  _ = cut_off(edit state)
   expect send(edit state, north, "LINES {week} north") == """
     OK 2 16.00 24000
     LINE W1 2027-01-04 09:00 8.00 12000 ACME 9 1

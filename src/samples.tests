@@ -3,8 +3,14 @@
 import ./totals { Hours, Totals }
 
 pub const week = "2027-01-10"
+pub const next_week = "2027-01-17"
+pub const third_week = "2027-01-24"
 
 // ## Lines
+
+pub const w1_line = "W1 2027-01-04 09:00 8 12000"
+pub const w1_corrected = "W1 2027-01-04 09:00 7.5 11250"
+pub const w2_line = "W2 2027-01-04 09:00 8 12000"
 
 // For tests that only care what's paid. Each of the workers A to D has one shift.
 pub fn shift(worker: Str, cents: Int) -> Text {
@@ -73,6 +79,14 @@ pub data SampleBatch {
   is_reversal: Bool = false,
   pages: List<List<Text>>,
 }
+
+pub fn pay(number: Int, line: Str) -> SampleBatch { SampleBatch { number, pages: [[line]] } }
+
+pub fn reversal(number: Int, line: Str) -> SampleBatch {
+  SampleBatch { ..pay(number, line), is_reversal: true }
+}
+
+pub fn w1_correction() -> List<SampleBatch> { [reversal(1, w1_line), pay(2, w1_corrected)] }
 
 // Each batch's sections, and then the branch's net totals.
 pub fn whole_file(batches: [SampleBatch], run: Str = week) -> List<Text> {

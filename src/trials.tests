@@ -1,8 +1,8 @@
 // Takes generated steps on both the server and the model, and compares every reply. There are few
 // shifts, amounts and numbers, so that steps often collide.
-import ./access { Caller }
-import ./commands
+import ./in_memory { send_request }
 import ./model { add_up, sums_of, Entry, Header, Hours, Kind, Model, Request, Sheet, Sums }
+import ./samples
 import ./state { State }
 
 // West gets its token after the runs are opened.
@@ -13,9 +13,9 @@ table Office | first_shift: Int {
 }
 
 table Run | week: Str {
-  first   | "2027-01-10"
-  second  | "2027-01-17"
-  third   | "2027-01-24"
+  first   | samples.week
+  second  | samples.next_week
+  third   | samples.third_week
 }
 
 // Each office draws five of these, from its `first_shift`, so it shares some with its neighbor.
@@ -78,33 +78,8 @@ fn Slip.applied_to(self, sums: Sums) -> Sums {
   }
 }
 
-pub fn request_text(week: Str, request: Request) -> Text {
-  match request {
-    :open => "OPEN {week}"
-    :header(header) => "BRANCH {week} {header.batches} {header.declared.words()}"
-    :cover(batch, kind, client, declared, listed) => {
-      body = listed.map(sums => "{sums.words()}\n").join("")
-      "{kind.word} {week} {batch} {client} {declared.words()}\n{body}END"
-    }
-    :page(batch, number, sheet) => {
-      body = sheet.entries.map(entry => "{entry.shift} {entry.hours} {entry.cents}\n").join("")
-      "PAGE {week} {batch} {number} {sheet.declared.words()}\n{body}END"
-    }
-    :drop(batch) => "DROP {week} {batch}"
-    :status(branch) => "STATUS {week} {branch}"
-    :cutoff => "CUTOFF {week}"
-    :lines(branch) => "LINES {week} {branch}"
-    :worker(code) => "WORKER {code}"
-  }
-}
-
 // `name` is the caller's.
 pub data Exchange { name: Text, week: Text, request: Request, reply: Text }
-
-pub fn send(edit state: State, name: Str, week: Str, request: Request) -> Text {
-  caller: Caller = if name == "payroll" { :payroll } else { :branch(name) }
-  commands.send(edit state, caller, request_text(week, request))
-}
 
 type Trial {
   state: State = State.new(),
@@ -121,7 +96,7 @@ fn Trial.new() -> Trial {
 }
 
 fn Trial.send(edit self, name: Str, run: Run, request: Request) -> Text {
-  reply = send(edit @state, name, run.week, request)
+  reply = send_request(edit @state, name, run.week, request)
   expect reply == @model.reply(name, run.week, request)
   @history.push(Exchange { name, week: run.week, request, reply })
   reply
