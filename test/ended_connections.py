@@ -1,21 +1,13 @@
-#!/usr/bin/env python3
+#!/usr/bin/env -S python3 -B
 """A client goes on writing to connections that the built server has ended. Payroll and the other
 branches still have to be able to log in.
-
-The test runner sets PROGRAM and PORT.
 """
-import contextlib
-import os
-import secrets
-import socket
-import subprocess
 import time
 from concurrent.futures import ThreadPoolExecutor
 
+from harness import IDLE_SECONDS, MORE_THAN_FIT, SMALL_MEMORY, Server
+
 CROWD = [f"branch-{i}" for i in range(13)]
-TOKENS = {name: secrets.token_hex(16) for name in ["payroll", "north", "south", *CROWD]}
-MEMORY, MORE_THAN_FIT = "128M", 200  # That has room for 128 connections.
-IDLE_SECONDS = 7  # The listener takes a connection to be idle after 5.
 
 # Each has whether north logs in first, what's sent, and the last reply.
 ENDINGS = [
@@ -34,44 +26,14 @@ RARER_ENDINGS = [
 ]
 
 
-@contextlib.contextmanager
-def running_server(port):
-    tokens = ",".join(f"{name}:{token}" for name, token in TOKENS.items())
-    server = subprocess.Popen(
-        [os.environ["PROGRAM"], "--listen", f"127.0.0.1:{port}"],
-        env={**os.environ, "TOKENS": tokens, "DATA": f"data-{port}", "STET_MEMORY": MEMORY},
-        stdout=subprocess.PIPE,
-    )
-    try:
-        assert server.stdout.readline().startswith(b"listening on")
-        yield
-    finally:
-        server.kill()
-        server.wait()
+def small_server(port_offset):
+    return Server(["north", "south", *CROWD], SMALL_MEMORY, port_offset)
 
 
-def connect(port):
-    return socket.create_connection(("127.0.0.1", port), timeout=60)
-
-
-def ask(connection, request):
-    connection.sendall(f"{request}\n".encode())
-    with connection.makefile() as stream:
-        return stream.readline().rstrip("\n")
-
-
-def log_in(port, name):
-    connection = connect(port)
-    reply = ask(connection, f"LOGIN {TOKENS[name]}")
-    assert reply == f"OK {name}", f"{name}'s LOGIN gave {reply}"
-    return connection
-
-
-def get_ended(port, ending):
+def get_ended(server, ending):
     logs_in, request, expected = ending
-    connection = log_in(port, "north") if logs_in else connect(port)
-    reply = ask(connection, request)
-    assert reply == expected, f"{request[:20]} gave {reply}"
+    connection = server.log_in("north") if logs_in else server.connect()
+    connection.expect(expected, request)
     return connection
 
 
@@ -80,46 +42,46 @@ def write_to_each(connections):
     still_open = []
     for connection in connections:
         try:
-            connection.sendall(b"x")
+            connection.write("x")
             still_open.append(connection)
         except ConnectionError:
             connection.close()
     return still_open
 
 
-def check_logins(port):
+def check_logins(server):
     for name in ["payroll", "south"]:
-        log_in(port, name).close()
+        server.log_in(name).close()
 
 
-def end_fifty_a_second(port, ending):
-    with running_server(port):
+def end_fifty_a_second(port_offset, ending):
+    with small_server(port_offset) as server:
         ended, began = [], time.monotonic()
         for tick in range(20 * 50):
             time.sleep(max(began + tick / 50 - time.monotonic(), 0))
             if tick % 25 == 0:
-                check_logins(port)
-            ended.append(get_ended(port, ending))
+                check_logins(server)
+            ended.append(get_ended(server, ending))
             if tick % 10 == 0:
                 ended = write_to_each(ended)
 
 
-def end_in_bursts(port):
-    with running_server(port):
+def end_in_bursts(port_offset):
+    with small_server(port_offset) as server:
         for ending in ENDINGS + RARER_ENDINGS:
             ended = []
             for _ in range(MORE_THAN_FIT):
-                ended = write_to_each([*ended, get_ended(port, ending)])
-            check_logins(port)
+                ended = write_to_each([*ended, get_ended(server, ending)])
+            check_logins(server)
 
 
-def evict_slow_senders(port):
+def evict_slow_senders(port_offset):
     """Branches fill the server with requests that never finish, and some are ended to make room."""
-    with running_server(port), ThreadPoolExecutor() as pool:
+    with small_server(port_offset) as server, ThreadPoolExecutor() as pool:
         slow = []
         for i in range(MORE_THAN_FIT):
-            connection = connect(port)
-            if ask(connection, f"LOGIN {TOKENS[CROWD[i % len(CROWD)]]}") != "ERR busy":
+            connection, reply = server.try_log_in(CROWD[i % len(CROWD)])
+            if reply != "ERR busy":
                 slow.append(connection)
         assert len(slow) < MORE_THAN_FIT
 
@@ -130,14 +92,13 @@ def evict_slow_senders(port):
             return connections
 
         slow = trickle(slow, IDLE_SECONDS)
-        login = pool.submit(log_in, port, "payroll")
+        login = pool.submit(server.log_in, "payroll")
         slow = trickle(slow, 4)
         login.result(timeout=0)
 
 
-first_port = int(os.environ["PORT"])
 with ThreadPoolExecutor(len(ENDINGS) + 1) as pool:
-    eviction = pool.submit(evict_slow_senders, first_port + len(ENDINGS))
-    list(pool.map(end_fifty_a_second, range(first_port, first_port + len(ENDINGS)), ENDINGS))
+    eviction = pool.submit(evict_slow_senders, port_offset=len(ENDINGS))
+    list(pool.map(end_fifty_a_second, range(len(ENDINGS)), ENDINGS))
     eviction.result()
-end_in_bursts(first_port)
+end_in_bursts(port_offset=0)

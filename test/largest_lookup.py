@@ -1,19 +1,14 @@
-#!/usr/bin/env python3
+#!/usr/bin/env -S python3 -B
 """Releases a run whose 200,000 lines are all one worker's, and reverses them all in the next. Then
 kills the server, and looks that worker up, and another who has no pay.
-
-The test runner sets PROGRAM and PORT.
 """
-import sys
 import time
-from concurrent.futures import ThreadPoolExecutor
 from datetime import datetime, timedelta
 
-sys.dont_write_bytecode = True  # so that the import leaves nothing in test/
-from largest_run import (
-    BATCHES, BRANCH_LINES, BRANCHES, CENTS, CLIENT, LINES, NEXT_WEEK, PAGES, WEEK, Client, all_pages,
-    run,
+from full_run import (
+    BATCHES, BRANCH_LINES, BRANCHES, CENTS, CLIENT, LINES, PAGES, all_pages, open_and_send, run,
 )
+from harness import NEXT_WEEK, WEEK
 
 WORKER = "W" * 32
 
@@ -29,9 +24,8 @@ def page_shifts(branch, batch, page):
     return [f"{WORKER} {start:%Y-%m-%d %H:%M}" for start in starts]
 
 
-def release(week, command, sign):
-    def send(branch):
-        client = Client(branch)
+def release(server, week, command, sign):
+    def send(client, branch):
         client.expect("OK", f"BRANCH {week} {BATCHES} {totals(BRANCH_LINES, sign)}")
         for batch, page in all_pages():
             if page == 1:
@@ -40,16 +34,14 @@ def release(week, command, sign):
             lines = [f"{shift} 0.01 {CENTS}" for shift in page_shifts(branch, batch, page)]
             client.expect("OK", f"PAGE {week} {batch} {page} {totals(LINES)}", *lines, "END")
 
-    Client("payroll").expect("OK", f"OPEN {week}")
-    with ThreadPoolExecutor() as pool:
-        list(pool.map(send, BRANCHES))
-    released = Client("payroll").listing(f"CUTOFF {week}")[0]
+    open_and_send(server, week, send)
+    released = server.log_in("payroll").listing(f"CUTOFF {week}")[0]
     assert released == f"OK {totals(len(BRANCHES) * BRANCH_LINES, sign)}"
 
 
-def pay_and_reverse():
-    release(WEEK, "BATCH", 1)
-    release(NEXT_WEEK, "REVERSE", -1)
+def pay_and_reverse(server):
+    release(server, WEEK, "BATCH", 1)
+    release(server, NEXT_WEEK, "REVERSE", -1)
 
 
 def expected_lookup(branches):
@@ -64,15 +56,15 @@ def expected_lookup(branches):
     return [f"OK {2 * len(branches) * BRANCH_LINES} 0.00 0", *paid, *taken_back]
 
 
-def check_lookups():
-    assert Client("payroll").listing(f"WORKER {WORKER}") == expected_lookup(BRANCHES)
-    assert Client(BRANCHES[1]).listing(f"WORKER {WORKER}") == expected_lookup(BRANCHES[1:2])
-    assert Client("latecomer").listing(f"WORKER {WORKER}") == ["OK 0 0.00 0"]
+def check_lookups(server):
+    assert server.log_in("payroll").listing(f"WORKER {WORKER}") == expected_lookup(BRANCHES)
+    assert server.log_in(BRANCHES[1]).listing(f"WORKER {WORKER}") == expected_lookup(BRANCHES[1:2])
+    assert server.log_in("latecomer").listing(f"WORKER {WORKER}") == ["OK 0 0.00 0"]
 
 
-def check_speed():
+def check_speed(server):
     """These take about 0.1 s. If each read every stored row, they'd take minutes."""
-    payroll, began = Client("payroll"), time.monotonic()
+    payroll, began = server.log_in("payroll"), time.monotonic()
     for _ in range(1_000):
         payroll.expect("OK 0 0.00 0", f"WORKER {WORKER[:-1]}")
         assert payroll.read_line() == "END"

@@ -1,18 +1,16 @@
-#!/usr/bin/env python3
-"""Releases largest_run.py's first run. In a later one, each branch fills its quotas with one
-worker's lines, which all overlap, for the largest verdicts.
-
-The test runner sets PROGRAM and PORT.
+#!/usr/bin/env -S python3 -B
+"""Releases full_run.py's run. In a later one, each branch fills its quotas with one worker's lines,
+which all overlap, for the largest verdicts.
 """
-import sys
-from concurrent.futures import ThreadPoolExecutor
 from datetime import datetime, timedelta
 
-sys.dont_write_bytecode = True  # so that the import leaves nothing in test/
-from largest_run import (
-    BATCHES, BRANCH_LINES, BRANCHES, CENTS, CLIENT, HOURS, THIRD_WEEK, WEEK, Client, check_lines,
-    page_lines, release_run, run, send_run, totals,
+from full_run import (
+    BATCHES, BRANCH_LINES, CENTS, CLIENT, HOURS, check_lines, open_and_send, page_lines,
+    release_run, run, send_run, totals,
 )
+from harness import WEEK
+
+LATER_WEEK = "2027-02-21"  # The lines take five weeks to start, and none may be after its run.
 
 
 def start_time(minute):
@@ -25,31 +23,29 @@ def crowded_page(minute):
     return f"{minute // 5_000 + 1} {minute % 5_000 // 5 + 1}"
 
 
-def send_overlaps(branch):
+def send_overlaps(client, branch):
     """Returns what the cutoff should say of the branch."""
-    client, worker = Client(branch), page_lines(branch, 1, 1)[0].split()[0]
-    client.expect("OK", f"BRANCH {THIRD_WEEK} {BATCHES} {totals(BRANCH_LINES)}")
+    worker = page_lines(branch, 1, 1)[0].split()[0]
+    client.expect("OK", f"BRANCH {LATER_WEEK} {BATCHES} {totals(BRANCH_LINES)}")
     expected = [f"HELD {branch} {totals(BRANCH_LINES)}"]
     for minute in range(0, BRANCH_LINES, 5):
         if minute % 5_000 == 0:
-            cover = f"BATCH {THIRD_WEEK} {minute // 5_000 + 1} {CLIENT} {totals(5_000)}"
+            cover = f"BATCH {LATER_WEEK} {minute // 5_000 + 1} {CLIENT} {totals(5_000)}"
             client.expect("OK", cover, *[totals(5)] * 1_000, "END")
         lines = [f"{worker} {start_time(minute + i)} {HOURS} {CENTS}" for i in range(5)]
-        client.expect("OK", f"PAGE {THIRD_WEEK} {crowded_page(minute)} {totals(5)}", *lines, "END")
+        client.expect("OK", f"PAGE {LATER_WEEK} {crowded_page(minute)} {totals(5)}", *lines, "END")
 
         first = max(minute - HOURS * 60 + 1, 0)
-        in_run = f"{start_time(first)} {THIRD_WEEK} {crowded_page(first)}"
+        in_run = f"{start_time(first)} {LATER_WEEK} {crowded_page(first)}"
         other = in_run if minute > 0 else f"2027-01-04 09:00 {WEEK} 1 1"
         why = f"overlaps {worker} {start_time(minute)} {other}"
         expected.append(f"WHY {branch} PAGE {crowded_page(minute)} {why}")
     return expected
 
 
-def hold_third_run():
-    Client("payroll").expect("OK", f"OPEN {THIRD_WEEK}")
-    with ThreadPoolExecutor() as pool:
-        held = [line for lines in pool.map(send_overlaps, BRANCHES) for line in lines]
-    assert Client("payroll").listing(f"CUTOFF {THIRD_WEEK}") == [
+def hold_later_run(server):
+    held = [line for lines in open_and_send(server, LATER_WEEK, send_overlaps) for line in lines]
+    assert server.log_in("payroll").listing(f"CUTOFF {LATER_WEEK}") == [
         f"OK {totals(0)}",
         *held,
         "HELD latecomer 0 0.00 0",
@@ -57,5 +53,4 @@ def hold_third_run():
     ]
 
 
-if __name__ == "__main__":
-    run([send_run, release_run, hold_third_run], [check_lines])
+run([send_run, release_run, hold_later_run], [check_lines])

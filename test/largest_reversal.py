@@ -1,18 +1,15 @@
-#!/usr/bin/env python3
-"""Releases largest_run.py's first run, and corrects half of its lines in the next. The third reverses
-every payment, which is the largest change that the server saves. Then kills the server, and checks
-what the first and the third runs list.
-
-The test runner sets PROGRAM and PORT.
+#!/usr/bin/env -S python3 -B
+"""Releases full_run.py's run, and corrects half of its lines in the next. The third reverses every
+payment, which is the largest change that the server saves. Then kills the server, and checks what
+the first and the third runs list.
 """
-import sys
-from concurrent.futures import ThreadPoolExecutor
-
-sys.dont_write_bytecode = True  # so that the import leaves nothing in test/
-from largest_run import (
-    BATCHES, BRANCH_LINES, BRANCHES, CENTS, CLIENT, HOURS, LINES, NEXT_WEEK, PAGES, THIRD_WEEK, WEEK,
-    Client, all_pages, check_lines, page_lines, release_run, run, send_run, totals,
+from full_run import (
+    BATCHES, BRANCH_LINES, BRANCHES, CENTS, CLIENT, HOURS, LINES, PAGES, all_pages, check_lines,
+    open_and_send, page_lines, release_run, run, send_run, totals,
 )
+from harness import NEXT_WEEK, WEEK
+
+THIRD_WEEK = "2027-01-24"
 
 
 def net_totals(paid, reversed_):
@@ -23,14 +20,13 @@ def longest_number(batch):
     return 2**63 - batch
 
 
-def release_again(week, reversed_batches, paid_batches):
+def release_again(server, week, reversed_batches, paid_batches):
     """Each branch reverses that many of the first run's batches, and pays that many again."""
     paid, reversed_ = paid_batches * PAGES * LINES, reversed_batches * PAGES * LINES
     batches = [("REVERSE", old, longest_number(old)) for old in range(1, reversed_batches + 1)]
     batches += [("BATCH", old, longest_number(BATCHES + old)) for old in range(1, paid_batches + 1)]
 
-    def send(branch):
-        client = Client(branch)
+    def send(client, branch):
         client.expect("OK", f"BRANCH {week} {len(batches)} {net_totals(paid, reversed_)}")
         for command, old, new in batches:
             cover = f"{command} {week} {new} {CLIENT} {totals(PAGES * LINES)}"
@@ -39,10 +35,8 @@ def release_again(week, reversed_batches, paid_batches):
                 header = f"PAGE {week} {new} {page} {totals(LINES)}"
                 client.expect("OK", header, *page_lines(branch, old, page), "END")
 
-    Client("payroll").expect("OK", f"OPEN {week}")
-    with ThreadPoolExecutor() as pool:
-        list(pool.map(send, BRANCHES))
-    assert Client("payroll").listing(f"CUTOFF {week}") == [
+    open_and_send(server, week, send)
+    assert server.log_in("payroll").listing(f"CUTOFF {week}") == [
         f"OK {net_totals(len(BRANCHES) * paid, len(BRANCHES) * reversed_)}",
         *(f"RELEASED {branch} {net_totals(paid, reversed_)}" for branch in BRANCHES),
         "HELD latecomer 0 0.00 0",
@@ -50,21 +44,21 @@ def release_again(week, reversed_batches, paid_batches):
     ]
 
 
-def pay_correct_and_reverse():
-    send_run()
-    release_run()
-    release_again(NEXT_WEEK, reversed_batches=BATCHES // 2, paid_batches=BATCHES // 2)
-    release_again(THIRD_WEEK, reversed_batches=BATCHES, paid_batches=0)
+def pay_correct_and_reverse(server):
+    send_run(server)
+    release_run(server)
+    release_again(server, NEXT_WEEK, reversed_batches=BATCHES // 2, paid_batches=BATCHES // 2)
+    release_again(server, THIRD_WEEK, reversed_batches=BATCHES, paid_batches=0)
 
 
-def check_reversals():
+def check_reversals(server):
     expected = sorted(
         f"REVERSAL {line.split()[0]} 2027-01-04 09:00 -{HOURS}.00 -{CENTS} {CLIENT} "
         f"{longest_number(batch)} {page} {NEXT_WEEK if batch <= BATCHES // 2 else WEEK}"
         for batch, page in all_pages()
         for line in page_lines(BRANCHES[0], batch, page)
     )
-    listed = Client("payroll").listing(f"LINES {THIRD_WEEK} {BRANCHES[0]}")
+    listed = server.log_in("payroll").listing(f"LINES {THIRD_WEEK} {BRANCHES[0]}")
     assert listed == [f"OK {net_totals(0, BRANCH_LINES)}", *expected]
 
 
