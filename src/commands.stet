@@ -1,6 +1,6 @@
 // Carries out each request for its caller, and returns the reply. Nothing here waits.
 import ./access { Caller }
-import ./history { Start }
+import ./history { Baseline }
 import ./protocol { Command, Query }
 import ./rejection { Rejection }
 import ./replies
@@ -12,9 +12,11 @@ pub fn apply(
   edit state: State,
   caller: Caller,
   command: Command,
-  start: Start,
+  baseline: Baseline?,
   branches: [BranchName],
 ) -> Text {
+  proved require caller is :payroll or baseline is not none
+
   // **Ownership.** A branch can change only its own file. It can't open, close or pay a run.
   claim if caller is :branch(own) {
     if command is :send(week, section) {
@@ -42,7 +44,9 @@ pub fn apply(
         and (old state).has_place_for(week, own, section) {
       succeeds
         or fails Rejection.over_quota
-        or (fails Rejection.stale and (old state).is_stale(week, own, section, start))
+        or (fails Rejection.stale
+          and baseline is some(since)
+          and (old state).is_stale(week, own, section, since))
         or (fails Rejection.resent(later) and state.ignores(week, own, section, later))
     }
   }
@@ -71,7 +75,8 @@ pub fn apply(
       "OK"
     }
     :send(week, section) => {
-      state.receive(week, caller.own_branch(), section, start)
+      branch = caller.own_branch()
+      state.receive(week, branch, section, baseline else panic("a branch's request has a baseline"))
       "OK"
     }
     :cutoff(week) => {

@@ -1,9 +1,12 @@
 // When a branch's pages and covers last changed, so that a copy which was overtaken while it
 // arrived can be refused. Comparing what's stored wouldn't do, since a change can be undone.
+// staleness.stet describes the whole rule.
 import ./timesheet { BatchNumber, PageNumber, Week }
 
 // A DROP changes the whole batch, and so does a new client.
 pub type Part = cover | page(PageNumber) | whole_batch
+
+// What a request changes in its branch's files.
 pub data Spot { week: Week, batch: BatchNumber, part: Part }
 
 pub fn Spot.whole_batch(self) -> Spot { Spot { ..self, part: :whole_batch } }
@@ -12,7 +15,7 @@ pub fn Spot.is_within(self, changed: Spot) -> Bool { changed == self or changed 
 
 // How things stood when the server read a request's first line: how many of its branch's changes
 // had been saved, and which of its sections were unfinished.
-pub data Start { changes: Int, unfinished: List<Spot> }
+pub data Baseline { changes: Int, unfinished: List<Spot> }
 
 // One branch's changes are numbered from 1. `latest` has only those that may still be asked about.
 pub type History { pub readonly changes: Int = 0, latest: Map<Spot, Int> = Map() }
@@ -26,14 +29,14 @@ pub fn History.has_changed(self, spot: Spot, since: Int) -> Bool {
     or (@latest.get(spot.whole_batch()) is some(whole) and whole > since)
 }
 
-// `start` is that of the request that made the change.
-pub fn History.record(edit self, changed: Spot, start: Start) {
+// `baseline` is that of the request that made the change.
+pub fn History.record(edit self, changed: Spot, baseline: Baseline) {
   claim @changes == old @changes + 1 and @has_changed(changed, old @changes)
 
-  // For any section that was unfinished at `start`, or has begun since, nothing is forgotten.
+  // For any section that was unfinished at `baseline`, or has begun since, nothing is forgotten.
   claim every spot: Spot {
     every since: Int {
-      if since <= old @changes and (start.unfinished.has(spot) or since >= start.changes) {
+      if since <= old @changes and (baseline.unfinished.has(spot) or since >= baseline.changes) {
         @has_changed(spot, since)
           == (spot.is_within(changed) or (old self).has_changed(spot, since))
       }
@@ -42,7 +45,7 @@ pub fn History.record(edit self, changed: Spot, start: Start) {
 
   // Dropped batches use no quota, so without this they could fill the server's memory.
   @latest.retain((earlier, number) => {
-    number > start.changes or start.unfinished.any(spot => spot.is_within(earlier))
+    number > baseline.changes or baseline.unfinished.any(spot => spot.is_within(earlier))
   })
 
   @changes += 1
@@ -54,8 +57,8 @@ test "a history stays small while a section is stalled, and remembers what overt
   stalled = Spot { week, batch: 1, part: :page(1) }
   var history = History.new()
   for batch in 1..=1_000 {
-    start = Start { changes: history.changes, unfinished: [stalled] }
-    history.record(Spot { week, batch, part: :whole_batch }, start)
+    baseline = Baseline { changes: history.changes, unfinished: [stalled] }
+    history.record(Spot { week, batch, part: :whole_batch }, baseline)
   }
 
   expect history.latest.size == 2

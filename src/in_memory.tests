@@ -1,7 +1,7 @@
 // Helpers for tests that send requests straight to a State, with no connection and no disk.
 import ./access { Caller }
 import ./commands
-import ./history { Start }
+import ./history { Baseline }
 import ./model
 import ./protocol
 import ./samples { week, whole_file, SampleBatch }
@@ -21,10 +21,13 @@ pub fn send(edit state: State, caller: Caller, text: Str) -> Text {
 }
 
 fn respond(edit state: State, caller: Caller, line: [u8], body: [List<u8>]) -> Text {
-  changes = if caller is :branch(branch) { state.history_of(branch).changes } else { 0 }
-  start = Start { changes, unfinished: [] }
+  baseline: Baseline? = match caller {
+    :payroll => none
+    :branch(branch) => Baseline { changes: state.history_of(branch).changes, unfinished: [] }
+  }
+
   match protocol.parse(line, body) {
-    :command(command) => commands.apply(edit state, caller, command, start, ["north", "south"])
+    :command(command) => commands.apply(edit state, caller, command, baseline, ["north", "south"])
     :query(query) => commands.answer(state, caller, query)
   }
 }

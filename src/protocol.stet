@@ -51,7 +51,9 @@ pub fn max_body_lines(line: [u8]) -> Int? {
   }
 }
 
-// Returns what the request would change, going by its first line.
+// Returns what the request would change, before its body has come. Parsing it with no body is
+// enough, since its first line names the run, the batch and the page, and a body may always be
+// empty. That the totals then don't add up is for the audit to find, and not the parser.
 pub fn spot_begun_by(line: [u8]) -> Spot? {
   request = parse(line, []) catch _ { return none }
   :command(:send(week, section)) = request else return none

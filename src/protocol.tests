@@ -20,6 +20,17 @@ test "a cover is read with the totals of each page" {
   expect cover.listed.map(listed => "{listed}") == ["1 8.00 120", "2 16.00 240"]
 }
 
+test "a section's first line is enough to tell what it would change" {
+  text = each(
+    "PAGE 2027-01-10 7 2 1 8 100\nW1 2027-01-04 09:00 8 100",
+    "BATCH 2027-01-10 7 ACME 1 8 100\n1 8 100",
+    "REVERSE 2027-01-10 7 ACME 1 8 100\n1 8 100",
+  )
+
+  :command(:send(week, section)) = parse_text(text) else panic("it isn't a section")
+  expect spot_begun_by(text.lines()[0]) is some(spot) and section.spot(week) == spot
+}
+
 test "a branch's hours and cents may each be negative, and zero has no sign" {
   (sent, expected) = each(
     ("2 -0.5 -750", "2 -0.50 -750"),

@@ -90,7 +90,13 @@ spec fn State.keeps_pages_up_to(self, was: State, batch: BatchKey, last: Int) ->
 // ## Receiving
 
 // If this fails, discard the State, since the section may be in it.
-pub fn State.receive(edit self, week: Week, branch: BranchName, section: Section, start: Start) {
+pub fn State.receive(
+  edit self,
+  week: Week,
+  branch: BranchName,
+  section: Section,
+  baseline: Baseline,
+) {
   // **Ownership.** No other branch's file changes, and nothing in another run.
   claim @differs_only_in_file(old self, week, branch)
   claim if not (old self).is_open(week) { fails and identical(self, old self) }
@@ -98,7 +104,7 @@ pub fn State.receive(edit self, week: Week, branch: BranchName, section: Section
   claim if (old self).is_open(week) and (old self).has_place_for(week, branch, section) {
     succeeds
       or fails Rejection.over_quota
-      or (fails Rejection.stale and (old self).is_stale(week, branch, section, start))
+      or (fails Rejection.stale and (old self).is_stale(week, branch, section, baseline))
       or (fails Rejection.resent(later) and @ignores(week, branch, section, later))
   }
 
@@ -110,7 +116,7 @@ pub fn State.receive(edit self, week: Week, branch: BranchName, section: Section
   claim if succeeds
       and section is :cover(_, _) | :page(_, _, _)
       and section.spot(week) is some(spot)
-      and (old self).history_of(branch).has_changed(spot, start.changes)
+      and (old self).history_of(branch).has_changed(spot, baseline.changes)
       and (old self).is_valid() {
     every key: BatchKey { @covers.row(key) == (old self).covers.row(key) }
       and every key: PageKey { @pages.row(key) == (old self).pages.row(key) }
@@ -126,11 +132,11 @@ pub fn State.receive(edit self, week: Week, branch: BranchName, section: Section
     @counts_lines((week, branch, batch), page.lines)
   }
 
-  is_stale = @is_stale(week, branch, section, start)
+  is_stale = @is_stale(week, branch, section, baseline)
   changed = @spot_changed_by(week, branch, section)
   @put_section(week, branch, section)  // Its refusals come first.
   if is_stale { fail Rejection.stale }
-  if changed is some(spot) { @record_change(branch, spot, start) }
+  if changed is some(spot) { @record_change(branch, spot, baseline) }
 
   if section is :page(batch, number, page) {
     proof @page_is_in_its_batch((week, branch, batch), number, page)

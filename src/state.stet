@@ -16,7 +16,7 @@ import ./access { Caller }
 import ./audit { Audited, Report }
 import ./balance { file_balances, file_lines, lines_of }
 import ./findings { PlacedLine }
-import ./history { History, Spot, Start }
+import ./history { Baseline, History, Spot }
 import ./payments { Paid, Payment, PaymentId, Release, Reversal, RunPay }
 import ./protocol { Section }
 import ./quota { Usage }

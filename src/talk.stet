@@ -8,11 +8,10 @@ import server/rules
 import server/slots
 import ./access { Accounts, Caller }
 import ./commands
-import ./history { Start }
 import ./protocol { Request }
 import ./rejection { Rejection }
 import ./state { database }
-import ./unfinished
+import ./unfinished { Pending }
 
 const max_line_size = 256
 const branch_connections = slots.Limit { name: "branch connections", max_per_key: 16 }
@@ -69,11 +68,11 @@ fn answer_requests(edit connection: listener.Connection, caller: Caller, account
   loop {
     connection.mark_idle()  // A shutdown doesn't wait for a connection that is between requests.
     line = connection.read_line(max_line_size)
-    (start, _entry) = unfinished.begin(caller, line)
+    pending = unfinished.begin(caller, line)  // Other connections act while the body arrives.
     var body = List<List<u8>>()
     if protocol.max_body_lines(line) is some(limit) { body = read_body(edit connection, limit) }
 
-    reply = respond(caller, protocol.parse(line, body), start, accounts) catch e {
+    reply = respond(caller, protocol.parse(line, body), pending, accounts) catch e {
       match e {
         // The client may be speaking another protocol, so its later lines mustn't run as commands.
         Rejection(:unknown_command) => return refuse(edit connection, "unknown_command")
@@ -118,7 +117,9 @@ fn read_body(edit connection: listener.Connection, max_lines: Int) -> List<List<
   }
 }
 
-fn respond(caller: Caller, request: Request, start: Start, accounts: Accounts) -> Text {
+fn respond(caller: Caller, request: Request, pending: Pending?, accounts: Accounts) -> Text {
+  proved require caller is :payroll or pending is not none
+
   claim before commands.apply(_, acting, given, _, _) {
     acting == caller and request == :command(given)
   }
@@ -133,7 +134,7 @@ fn respond(caller: Caller, request: Request, start: Start, accounts: Accounts) -
       cores.compute(() => commands.answer(saved, caller, query)) else "ERR busy"
     }
     :command(command) => database.change(rules.no_caller(), (state, _) => {
-      commands.apply(edit state, caller, command, start, accounts.branches)
+      commands.apply(edit state, caller, command, pending?.baseline, accounts.branches)
     })
   }
 }

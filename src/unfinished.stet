@@ -1,6 +1,7 @@
 // Keeps track of the pages and covers that the server has begun to read, and hasn't yet answered.
+// staleness.stet describes the rule that this is for.
 import ./access { Caller }
-import ./history { Spot, Start }
+import ./history { Baseline, Spot }
 import ./protocol
 import ./state { database }
 import ./timesheet { BranchName }
@@ -12,7 +13,7 @@ shared port Unfinished = Sections { add, remove, of_branch }
 default Unfinished = Sections {}
 
 // Its section is unfinished until this is dropped.
-pub unique type Entry { id: Int } cleanup Unfinished.remove(id)
+unique type Entry { id: Int } cleanup Unfinished.remove(id)
 
 fn Sections.add(edit self, branch: BranchName, spot: Spot) -> Entry {
   @last_id += 1
@@ -26,10 +27,16 @@ fn Sections.of_branch(self, branch: BranchName) -> List<Spot> {
   @by_id.filter_map((_, (sender, spot)) => if sender == branch { spot } else { none })
 }
 
-// Call this with a request's first line, and keep the Entry until the request has been decided.
-pub fn begin(caller: Caller, line: [u8]) -> (Start, Entry?) {
-  :branch(branch) = caller else return (Start { changes: 0, unfinished: [] }, none)
+// A branch's request, from its first line until it's decided. The Baseline is only good while the
+// Entry lasts, since a History may forget what overtook a section that isn't listed.
+pub unique type Pending { pub readonly baseline: Baseline, entry: Entry? }
+
+// Call this with a request's first line. Payroll sends no sections, so it has nothing to track.
+pub fn begin(caller: Caller, line: [u8]) -> Pending? {
+  claim (result is none) == (caller is :payroll)
+
+  :branch(branch) = caller else return none
   entry = protocol.spot_begun_by(line).map(spot => Unfinished.add(branch, spot))
   changes = database.state().history_of(branch).changes
-  (Start { changes, unfinished: Unfinished.of_branch(branch) }, entry)
+  Pending { baseline: Baseline { changes, unfinished: Unfinished.of_branch(branch) }, entry }
 }
