@@ -82,14 +82,14 @@ pub spec fn is_taken_back(audited: [Audited], shift: Shift) -> Bool {
 // The file balances, its reversals match, and it reverses any payment of a shift that it pays.
 spec fn is_sound(file: BranchFile, paid: Paid) -> Bool {
   file_balances(file)
-    and reversals.are_in_order(file, paid)
+    and reversals.all_match_once(file, paid)
     and every line in lines_of(file, :pay) {
       not paid.has(line.shift) or reverses(file, line.shift)
     }
 }
 
 // It's sound, and no shift that it pays is repeated among `files`.
-pub spec fn is_in_order(file: BranchFile, files: [BranchFile], paid: Paid) -> Bool {
+pub spec fn is_sound_among(file: BranchFile, files: [BranchFile], paid: Paid) -> Bool {
   is_sound(file, paid) and every line in lines_of(file, :pay) { times_sent(files, line.shift) <= 1 }
 }
 
@@ -173,11 +173,11 @@ pub fn audit(
         + privacy.told_of_file(each.file, Evidence { week, sightings, paid, own })
   }
 
-  // **Cutoff.** A branch can be released exactly when it's in order, and has no overlaps and
-  // nothing too old.
+  // **Cutoff.** A branch can be released exactly when its file is sound, and has no repeats, no
+  // overlaps and nothing too old.
   claim every index, each in result {
     each.is_releasable()
-      == (is_in_order(each.file, result.map(other => other.file), paid)
+      == (is_sound_among(each.file, result.map(other => other.file), paid)
         and has_no_overlaps(each.file, released[index])
         and has_nothing_too_old(each.file, week))
   }
@@ -313,7 +313,7 @@ proof fn checks_decide(file: BranchFile, released: [PlacedLine], evidence: Evide
 
   prove passes_checks(file, evidence)
     == (file_balances(file)
-      and reversals.are_in_order(file, paid)
+      and reversals.all_match_once(file, paid)
       and pay_lines.are_payable(lines_of(file, :pay), evidence))
 }
 
@@ -321,7 +321,7 @@ proof fn checks_decide(file: BranchFile, released: [PlacedLine], evidence: Evide
 // sent.
 proof fn released_once(audited: [Audited], files: [BranchFile], paid: Paid, shift: Shift) {
   require every each in audited {
-    if each.findings.size == 0 { is_in_order(each.file, files, paid) }
+    if each.findings.size == 0 { is_sound_among(each.file, files, paid) }
   }
 
   claim times_released(audited, shift) <= times_sent(audited.map(each => each.file), shift)

@@ -54,7 +54,7 @@ pub fn apply(
   // A run is opened or closed when that's confirmed, and a cutoff's reply has the saved verdicts.
   claim if succeeds and command is :open(week) { state.is_open(week) }
   claim if succeeds and command is :cutoff(week) {
-    state.is_closed(week) and result == replies.cutoff(state.verdicts(week))
+    state.has_closed(week) and result == replies.cutoff(state.verdicts(week))
   }
 
   claim if succeeds and (old state).is_valid() {
@@ -110,7 +110,7 @@ pub fn answer(state: State, caller: Caller, query: Query) -> Text {
   claim if succeeds {
     match query {
       :status(week, branch) =>
-        result == replies.status(state.report(week, branch), state.is_closed(week))
+        result == replies.status(state.report(week, branch), state.has_closed(week))
       :lines(week, branch) => result == replies.lines(state.released(week, branch))
       :worker(worker) => result == replies.worker(state.pay_of(worker, caller))
     }
@@ -119,7 +119,7 @@ pub fn answer(state: State, caller: Caller, query: Query) -> Text {
   match query {
     :status(week, branch) => {
       caller.check_may_read(branch)
-      replies.status(state.report(week, branch), state.is_closed(week))
+      replies.status(state.report(week, branch), state.has_closed(week))
     }
     :lines(week, branch) => {
       caller.check_may_read(branch)

@@ -62,7 +62,8 @@ pub fn State.cut_off(edit self, week: Week) {
   claim @differs_only_in_run(old self, week)
   claim if succeeds and (old self).is_valid() { @is_valid() }
 
-  if @is_closed(week) { return }
+  @check_has_run(week)
+  if @has_closed(week) { return }
   all = @audit_run(week)
   spec before = self
   @take_back_all(week, all)  // This comes first, to make room for the corrections.
@@ -155,7 +156,9 @@ fn State.release(edit self, week: Week, file: BranchFile) {
 proof fn reversals_make_room(before: State, between: State, week: Week, all: [Audited]) {
   require between.has_taken_back(before, week, all)
   require every each in all {
-    if each.is_releasable() { before.is_in_order(each.file, all.map(other => other.file)) }
+    if each.is_releasable() {
+      before.is_sound_among(each.file, all.map(other => other.file))
+    }
   }
 
   claim every shift: Shift {

@@ -84,18 +84,6 @@ pub spec fn State.reads_whole_ranges(self) -> Bool {
   }
 }
 
-// The same goes for this, which is a condition of the claim that a lookup has just its worker's
-// pay.
-spec fn State.reads_only_ranges(self) -> Bool {
-  every first: Shift {
-    every last: Shift {
-      every shift: Shift {
-        if @payments.all().from(first).through(last).plan.rows.has(shift) { first <= shift <= last }
-      }
-    }
-  }
-}
-
 spec fn State.has_paid(self, branch: BranchName, placed: PlacedLine) -> Bool {
   any shift: Shift {
     @payments.row(shift) is some(payment)

@@ -26,10 +26,6 @@ spec fn State.is_batch_of(
     }
 }
 
-spec fn State.arrival_of(self, week: Week, branch: BranchName, batch: Batch) -> Int {
-  @covers.row((week, branch, batch.number))?.arrival else 0
-}
-
 // The file has each of the branch's batches once, in the order that they arrived, and no others.
 spec fn State.stores_batches(self, week: Week, branch: BranchName, batches: [Batch]) -> Bool {
   every batch in batches { @stores_batch(week, branch, batch) }
@@ -40,7 +36,7 @@ spec fn State.stores_batches(self, week: Week, branch: BranchName, batches: [Bat
     }
     and batches.all_distinct(batch => batch.number)
     and every i in 1..batches.size {
-      @arrival_of(week, branch, batches[i - 1]) <= @arrival_of(week, branch, batches[i])
+      @arrival((week, branch, batches[i - 1].number)) <= @arrival((week, branch, batches[i].number))
     }
 }
 
@@ -82,7 +78,7 @@ spec fn State.can_take_back(self, file: BranchFile) -> Bool {
 
 // The file balances, its reversals match, and no shift that it pays is repeated among `files` or
 // has a stored payment that it doesn't reverse.
-spec fn State.is_in_order(self, file: BranchFile, files: [BranchFile]) -> Bool {
+spec fn State.is_sound_among(self, file: BranchFile, files: [BranchFile]) -> Bool {
   file_balances(file) and @can_take_back(file) and every line in lines_of(file, :pay) {
     times_sent(files, line.shift) <= 1
       and (@payments.row(line.shift) is none or reverses(file, line.shift))
@@ -118,7 +114,7 @@ fn State.audit_run(self, week: Week) -> List<Audited> {
   claim every each in result { @stores_all_of(week, each.file) }
   claim every each in result {
     if each.is_releasable() {
-      @is_in_order(each.file, counted) and audit.has_nothing_too_old(each.file, week)
+      @is_sound_among(each.file, counted) and audit.has_nothing_too_old(each.file, week)
     }
   }
 
@@ -128,7 +124,7 @@ fn State.audit_run(self, week: Week) -> List<Audited> {
 
   claim every each in result {
     if @is_valid()
-        and @is_in_order(each.file, counted)
+        and @is_sound_among(each.file, counted)
         and @has_no_overlaps(each.file)
         and audit.has_nothing_too_old(each.file, week) {
       each.is_releasable()
@@ -156,8 +152,8 @@ fn State.audit_run(self, week: Week) -> List<Audited> {
   }
 
   prove every each in audited {
-    audit.is_in_order(each.file, audited.map(other => other.file), paid)
-      == @is_in_order(each.file, audited.map(other => other.file))
+    audit.is_sound_among(each.file, audited.map(other => other.file), paid)
+      == @is_sound_among(each.file, audited.map(other => other.file))
   } by {
     @looked_up_payments_decide(each.file, audited.map(other => other.file), paid)
   }
@@ -260,7 +256,7 @@ proof fn counted_lines_were_sent(counted: BranchFile, sent: BranchFile) {
 
 proof fn State.looked_up_payments_decide(self, file: BranchFile, files: [BranchFile], paid: Paid) {
   require every line in file_lines(file) { paid.get(line.shift) == @payments.row(line.shift) }
-  claim audit.is_in_order(file, files, paid) == @is_in_order(file, files)
+  claim audit.is_sound_among(file, files, paid) == @is_sound_among(file, files)
 
   prove every batch in file.batches {
     every line in balance.batch_lines(batch) { file_lines(file).has(line) }

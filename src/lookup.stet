@@ -7,7 +7,7 @@ pub fn State.pay_of(self, worker: Code, caller: Caller) -> List<RunPay> {
   claim every run in result { caller is :payroll or caller == :branch(run.branch) }
 
   // **Rows.** Each is one that LINES gives for its run and branch, and is listed once.
-  claim payments.are_in_order(result)
+  claim payments.are_sorted(result)
   claim every run in result { run.has_rows() and @has_rows_of(run) }
   claim if @is_valid() {
     every run in result { @has_released(run.week, run.branch) and run.has_no_repeats() }
@@ -65,6 +65,18 @@ pub fn State.pay_of(self, worker: Code, caller: Caller) -> List<RunPay> {
   }
 
   runs
+}
+
+// Like `reads_whole_ranges`, this is promised by the store and tested in state.tests. It's a
+// condition of the claim that a lookup has just its worker's pay.
+spec fn State.reads_only_ranges(self) -> Bool {
+  every first: Shift {
+    every last: Shift {
+      every shift: Shift {
+        if @payments.all().from(first).through(last).plan.rows.has(shift) { first <= shift <= last }
+      }
+    }
+  }
 }
 
 spec fn is_asked_for(payment: Payment, worker: Code, caller: Caller) -> Bool {

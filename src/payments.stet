@@ -101,7 +101,7 @@ fn for_batch(week: Week, branch: BranchName, batch: Batch) -> List<Payment> {
 // ## One worker's pay
 
 // They go by week and then by branch, and no run has a branch twice.
-pub spec fn are_in_order(runs: [RunPay]) -> Bool {
+pub spec fn are_sorted(runs: [RunPay]) -> Bool {
   runs.strictly_sorted((a, b) => (a.week, a.branch) < (b.week, b.branch))
 }
 
@@ -124,7 +124,7 @@ pub spec fn RunPay.has_no_repeats(self) -> Bool {
 
 // Groups payments and reversals by the run and the branch that released them.
 pub fn by_run(payments: [Payment], reversals: [Reversal]) -> List<RunPay> {
-  claim are_in_order(result)
+  claim are_sorted(result)
   claim every run in result { run.has_rows() }
   claim every run in result {
     every payment: Payment {

@@ -32,8 +32,6 @@ spec fn State.are_alike(self, one: BatchKey, other: BatchKey) -> Bool {
     and a.cover.client == b.cover.client
 }
 
-spec fn State.arrival(self, batch: BatchKey) -> Int { @covers.row(batch)?.arrival else 0 }
-
 spec fn State.is_resend_of(self, later: BatchKey, batch: BatchKey) -> Bool {
   @are_alike(later, batch)
     and @arrival(later) > @arrival(batch)
@@ -186,7 +184,8 @@ pub proof fn State.audits_what_counts(
 
   prove every j, later in file.batches {
     every i in 0..j {
-      @arrival_of(week, file.branch, file.batches[i]) <= @arrival_of(week, file.branch, later)
+      @arrival((week, file.branch, file.batches[i].number))
+        <= @arrival((week, file.branch, later.number))
     }
   }
 
@@ -221,7 +220,7 @@ proof fn State.page_is_in_its_batch(self, batch: BatchKey, number: PageNumber, p
 
 proof fn State.repeat_is_resend(self, week: Week, branch: BranchName, later: Batch, batch: Batch) {
   require @stores_batch(week, branch, later), @stores_batch(week, branch, batch)
-  require @arrival_of(week, branch, later) > @arrival_of(week, branch, batch)
+  require @arrival((week, branch, later.number)) > @arrival((week, branch, batch.number))
   claim if resends.repeats(later, batch) {
     @is_resend_of((week, branch, later.number), (week, branch, batch.number))
   }

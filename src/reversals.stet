@@ -19,7 +19,7 @@ pub spec fn reverses(file: BranchFile, shift: Shift) -> Bool {
 }
 
 // Each of the file's reversal lines matches a payment, and no two match the same one.
-pub spec fn are_in_order(file: BranchFile, paid: Paid) -> Bool {
+pub spec fn all_match_once(file: BranchFile, paid: Paid) -> Bool {
   every batch in file.batches {
     if batch.kind is :reversal {
       every line in batch_lines(batch) {
@@ -116,11 +116,11 @@ fn match_batch(branch: BranchName, batch: Batch, paid: Paid) -> List<Line> {
 }
 
 pub proof fn all_are_matched(file: BranchFile, paid: Paid) {
-  claim if balance.file_balances(file) and are_in_order(file, paid) {
+  claim if balance.file_balances(file) and all_match_once(file, paid) {
     identical(matched_in(file, paid), lines_of(file, :reversal))
   }
 
-  if balance.file_balances(file) and are_in_order(file, paid) {
+  if balance.file_balances(file) and all_match_once(file, paid) {
     prove every batch in file.batches { identical(searched_in_batch(batch), batch_lines(batch)) }
 
     prove every batch in file.batches {

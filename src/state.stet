@@ -97,7 +97,11 @@ pub const database = saved_state.Database<State>.new()
 
 pub fn State.new() -> State { State {} }
 
-fn State.has_closed(self, week: Week) -> Bool { @runs.get(week) is some(run) and run.is_closed }
+fn State.check_has_run(self, week: Week) {
+  if not @runs.has(week) { fail Rejection.no_such_run }
+}
+
+pub fn State.has_closed(self, week: Week) -> Bool { @runs.get(week) is some(run) and run.is_closed }
 
 pub spec fn State.has_run(self, week: Week) -> Bool { @runs.has(week) }
 
@@ -110,6 +114,9 @@ pub spec fn State.has_released(self, week: Week, branch: BranchName) -> Bool {
     and @submissions.row((week, branch))?.verdict is some(report)
     and report.findings.size == 0
 }
+
+// The batch's place in the order that first covers came.
+spec fn State.arrival(self, batch: BatchKey) -> Int { @covers.row(batch)?.arrival else 0 }
 
 // No timesheet was changed. Only this run, its verdicts, payments and reversals may have been.
 pub spec fn State.differs_only_in_run(self, was: State, week: Week) -> Bool {
@@ -145,11 +152,6 @@ pub fn State.open_run(edit self, week: Week, branches: [BranchName]) {
   if @runs.has(week) { fail Rejection.run_exists }
   @runs.insert(week, Run {})
   for branch in branches { @submissions.put((week, branch), Submission {}) }
-}
-
-pub fn State.is_closed(self, week: Week) -> Bool {
-  run = @runs.get(week) else fail Rejection.no_such_run
-  run.is_closed
 }
 
 // ## After cutoff
@@ -224,7 +226,8 @@ pub fn State.released(self, week: Week, branch: BranchName) -> Release {
     result.reversals.size == @reversals.rows_with(it => it.release, (week, branch)).size()
   }
 
-  if not @is_closed(week) or not @report(week, branch).is_clean() { fail Rejection.not_released }
+  @check_has_run(week)
+  if not @has_closed(week) or not @report(week, branch).is_clean() { fail Rejection.not_released }
   standing = @payments.all_with_key(it => it.release, (week, branch)).values()
   reversed_since = @reversals.all_with_key(it => it.payment_release, (week, branch)).values()
   Release {
@@ -249,9 +252,9 @@ pub fn State.report(self, week: Week, branch: BranchName) -> Report {
     any each in @audit_run(week) { each.file.branch == branch and result.is_of(each) }
   }
 
-  is_closed = @is_closed(week)
+  @check_has_run(week)
   submission = @submissions.get((week, branch)) else fail Rejection.no_such_branch
-  if is_closed {
+  if @has_closed(week) {
     return submission.verdict else panic("cutoff gives every branch a verdict")
   }
 
