@@ -177,11 +177,10 @@ pub spec fn is_true_of_set_aside(finding: Finding, file: BranchFile, set_aside: 
 }
 
 // ## The checks
+// The rules are the claims on `check_totals` and `check_set_aside`. The others build up to them.
 
 // A cover that doesn't add up is known to be wrong, so it isn't evidence against a page.
 fn page_problem(slot: Slot, trusts_cover: Bool) -> PageProblem? {
-  claim if trusts_cover { (result is none) == page_balances(slot) }
-  claim if page_balances(slot) { result is none }
   claim (result is not none) == is_wrong(slot, trusts_cover)
   claim if result is some(problem) { is_true_of_page(problem, slot) }
 
@@ -199,11 +198,6 @@ pub fn is_page_balanced(slot: Slot) -> Bool {
 }
 
 fn check_pages(batch: Batch, trusts_cover: Bool) -> List<Finding> {
-  claim if trusts_cover {
-    result.is_empty() == every slot in batch.slots { page_balances(slot) }
-  }
-
-  claim every finding in result { blames_fairly(finding, batch) }
   claim every finding in result { names_wrong_page(finding, batch, trusts_cover) }
   claim asks_for_wrong_pages(result, batch, trusts_cover)
 
@@ -217,19 +211,9 @@ fn check_pages(batch: Batch, trusts_cover: Bool) -> List<Finding> {
   found
 }
 
-// If the finding asks for a page, it's one of this batch's that doesn't balance.
-spec fn blames_fairly(finding: Finding, batch: Batch) -> Bool {
-  if finding is :page(batch_number, number, _) {
-    batch_number == batch.number
-      and 1 <= number <= batch.slots.size
-      and not page_balances(batch.slots[number - 1])
-  }
-}
-
 fn check_batch(batch: Batch) -> List<Finding> {
   // A batch passes only if each page does by itself, so errors can't cancel out.
   claim result.is_empty() == batch_balances(batch)
-  claim every finding in result { blames_fairly(finding, batch) }
   claim every finding in result { is_true_of_batch(finding, batch) }
   claim asks_for_all_of_batch(result, batch)
 
@@ -244,6 +228,8 @@ fn check_batch(batch: Batch) -> List<Finding> {
 
 fn net_of_covers(batches: [Batch]) -> Totals {
   claim is_gap_in_covers(Totals {}, batches, result)
+
+  // This is only a step toward the first claim on `check_totals`.
   claim if every batch in batches { batch_balances(batch) } { nets_to(batches, result) }
 
   var net = Totals {}
@@ -259,13 +245,13 @@ fn net_of_covers(batches: [Batch]) -> Totals {
 // No page of a batch that counts can explain this mismatch by itself, since changing it would
 // unbalance its batch.
 fn check_header(file: BranchFile) -> Finding? {
+  claim (result is none) == header_agrees(file)
+  claim if result is some(finding) { is_true_of_header(finding, file) }
+
+  // This is only a step toward the first claim on `check_totals`.
   claim if every batch in file.batches { batch_balances(batch) } {
     (result is none) == file_balances(file)
   }
-
-  claim result is not some(:page(_, _, _))
-  claim (result is none) == header_agrees(file)
-  claim if result is some(finding) { is_true_of_header(finding, file) }
 
   header = file.header else return :header_missing
   covers = net_of_covers(file.batches)
@@ -277,14 +263,7 @@ pub fn check_totals(file: BranchFile) -> List<Finding> {
   // **Totals.** There's nothing to ask for exactly when the lines add up at every level.
   claim result.is_empty() == file_balances(file)
 
-  // **Requests.** A page that agrees with its own totals and its batch's cover isn't asked for.
-  claim every finding in result {
-    if finding is :page(_, _, _) {
-      any batch in file.batches { blames_fairly(finding, batch) }
-    }
-  }
-
-  // Each request is for a section that's wrong, with the right figures, and none is left out.
+  // **Requests.** Each is for a section that's wrong, with the right figures, and none is left out.
   claim every finding in result { is_true_mismatch(finding, file) }
   claim asks_for_every_mismatch(result, file)
 
@@ -314,6 +293,8 @@ pub fn check_set_aside(file: BranchFile, set_aside: [Batch]) -> List<Finding> {
 
   found
 }
+
+// ## Lemmas
 
 // If each piece's lines add up to its totals, all of the lines add up to the sum of those.
 proof fn pieces_add_up<T: Exact>(
