@@ -1,32 +1,46 @@
 # Pay run control totals
-A TCP server that receives a staffing agency's weekly timesheets. Each branch sends its lines in
-pages, which are grouped into one client's batches. Every page, batch and branch declares control
-totals: a count of lines, and sums of hours and cents. The server checks each level, asks only for
-the pages that could explain a mismatch, and counts a batch once if it's resent under a new number.
-At cutoff it releases the branches that balance, and lists what's held back and why. A branch can
-reverse or correct released pay in another run, and one request looks up a worker's pay.
+This is a TCP server that collects a staffing agency's weekly timesheets from its branches, and
+tells the payroll office what to pay. It's there to catch lines that were lost, mistyped or sent
+twice, before anyone is paid.
 
-## Running it
+Each timesheet *line* gives the hours and the pay for one *shift*, which is a worker, a date and a
+start time. A branch sends its lines in *pages*, and groups the pages into *batches*, each for one
+client. Every page, batch and branch declares *control totals*, which are a count of lines and the
+sums of their hours and cents. The server checks each level, and asks only for the pages that could
+explain a mismatch. If a batch is resent under a new number, it's counted once.
+
+One week's pay is a *run*. At the run's *cutoff*, the server *releases* the branches that balance,
+so that payroll can pay their lines, and lists those that are *held* back, and why. A branch can
+reverse or correct released pay in another run, and can look up what a worker has been paid.
+
+## Starting the server
     stet build
     export TOKENS=payroll:example-payroll-token,north:example-north-token,south:example-south-token
     DATA=data tmp/main --listen 127.0.0.1:7000
 
 `TOKENS` names the callers. `payroll` is the payroll office, and every other name is a branch. Use
 random tokens of 16 bytes or more. The protocol is plain text, so keep it on a private network or
-behind a TLS tunnel. Everything is saved in the folder `DATA`, and a change gets its `OK` once it's
-on disk.
+behind a TLS tunnel.
 
-## An example
-Connect with any line-based client, such as `nc 127.0.0.1 7000`. Replies are marked here with `<`,
-and each `LOGIN` begins a new connection. Payroll opens the week:
+Everything is saved in the folder `DATA`, and a change gets its `OK` once it's on disk. The server
+may use all of its machine's or its container's memory, unless you set a limit, as in
+`STET_MEMORY=2G`. Read [Limits](#limits) before you use it for real pay.
+
+## Running a week's pay
+These examples run in order on a new server. Connect with any line-based client, such as
+`nc 127.0.0.1 7000`, and open a new connection for each `LOGIN`. Replies are marked here with `<`.
+
+### Payroll opens the run
+A run is named by the last day of its week.
 
     LOGIN example-payroll-token
     < OK payroll
     OPEN 2027-01-10
     < OK
 
-North sends a batch of two pages. One page is 10 dollars over and the other is 10 under, so the
-batch's total is right, but both are asked for.
+### Each branch sends its timesheets
+North declares that it has one batch, with 3 lines, 19.5 hours and 29,250 cents. Then it sends the
+*cover* of batch 7, for the client ACME, which lists the totals of each of the batch's two pages.
 
     LOGIN example-north-token
     < OK north
@@ -37,6 +51,10 @@ batch's total is right, but both are asked for.
     1 4 6000
     END
     < OK
+
+The pages follow, each with its own totals. An `OK` means that a page is saved, and not that it
+balances.
+
     PAGE 2027-01-10 7 1 2 15.5 23250
     W1 2027-01-04 09:00 8 13000
     W2 2027-01-04 09:00 7.5 11250
@@ -46,12 +64,20 @@ batch's total is right, but both are asked for.
     W1 2027-01-05 13:00 4 5000
     END
     < OK
+
+### The branch sends whatever its status asks for
+One page is 10 dollars over and the other is 10 under. The batch's total is right, but both pages
+are asked for.
+
     STATUS 2027-01-10 north
     < OK unbalanced
     < BATCH 7 ACME 3 19.50 29250
     < SEND PAGE 7 1 off 0 0.00 1000
     < SEND PAGE 7 2 off 0 0.00 -1000
     < END
+
+North corrects them, and now it balances.
+
     PAGE 2027-01-10 7 1 2 15.5 23250
     W1 2027-01-04 09:00 8 12000
     W2 2027-01-04 09:00 7.5 11250
@@ -61,8 +87,14 @@ batch's total is right, but both are asked for.
     W1 2027-01-05 13:00 4 6000
     END
     < OK
+    STATUS 2027-01-10 north
+    < OK balanced
+    < BATCH 7 ACME 3 19.50 29250
+    < END
 
-Payroll closes the run, and fetches what to pay. South sent nothing.
+### Payroll closes the run, and fetches what to pay
+The cutoff is final. Each branch is released whole or held whole, and one that's held doesn't stop
+the others. South sent nothing, so it's held. Held or late shifts go in a later run.
 
     LOGIN example-payroll-token
     < OK payroll
@@ -79,9 +111,17 @@ Payroll closes the run, and fetches what to pay. South sent nothing.
     < LINE W2 2027-01-04 09:00 7.50 11250 ACME 7 1
     < END
 
-## A correction
-W1 left half an hour early on the 4th. Once payroll has opened the next run, north reverses that
-line in one batch, and sends the right one in another. Its own totals are net.
+### Correcting released pay
+It turns out that W1 left half an hour early on the 4th. That's corrected in the next run, which
+payroll opens.
+
+    LOGIN example-payroll-token
+    < OK payroll
+    OPEN 2027-01-17
+    < OK
+
+North reverses the old line in one batch, and sends the right one in another. Its own totals are
+net of the reversal.
 
     LOGIN example-north-token
     < OK north
@@ -104,6 +144,8 @@ line in one batch, and sends the right one in another. Its own totals are net.
     BRANCH 2027-01-17 2 2 -0.5 -750
     < OK
 
+Payroll closes that run as it did the first.
+
     LOGIN example-payroll-token
     < OK payroll
     CUTOFF 2027-01-17
@@ -120,7 +162,7 @@ line in one batch, and sends the right one in another. Its own totals are net.
 
 A worker's net pay in a run can be negative, as W1's is here. Recovering it is left to payroll.
 
-## A lookup
+### Looking up a worker's pay
 W1 rings north to ask what they've been paid. The reversed line is still listed, and totals are net.
 
     LOGIN example-north-token
@@ -134,8 +176,6 @@ W1 rings north to ask what they've been paid. The reversed line is still listed,
     < REVERSAL W1 2027-01-04 09:00 -8.00 -12000 ACME 1 1 2027-01-10
     < LINE W1 2027-01-04 09:00 7.50 11250 ACME 2 1
     < END
-
-A branch gets only what it released itself. Payroll gets what every branch did.
 
 ## The protocol
 A request is a line of words. A *week* is the date of its last day, and *totals* are three words,

@@ -9,10 +9,14 @@ pub fn tokens_for(names: [Str]) -> Text {
   "TOKENS={names.map(name => "{name}:{token_of(name)}").join(",")}"
 }
 
+// Starts the server with this setting of TOKENS.
+pub fn with_tokens(setting: Str, scenario: fn()) {
+  scenarios.run(main.main, settings: ["--listen", "127.0.0.1:8090", setting], () => scenario())
+}
+
 // Starts the server, with a connection for each caller that's named after them.
 pub fn with_server(scenario: fn()) {
-  tokens = tokens_for(["payroll", "north", "south"])
-  scenarios.run(main.main, settings: ["--listen", "127.0.0.1:8090", tokens], () => {
+  with_tokens(tokens_for(["payroll", "north", "south"]), () => {
     log_everyone_in()
     scenario()
   })
