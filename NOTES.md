@@ -28,18 +28,12 @@
 These are the rules that neither SPEC.md nor README.md gives.
 
 ### Runs
-- A branch is released whole or held whole, and one that's held doesn't stop the others.
-- Cutoff is when payroll sends `CUTOFF`, and it's final. Held or late shifts go in a later run.
-- A run expects the branches that had a token when it was opened. One that's added later joins the
-  run by sending something.
 - Several runs may be open at once. If two have the same shift, the first to release it pays it.
   If two reverse the same payment, the first to release its reversal takes it back.
 
 ### Sections
-- A shift may be dated before its run's week, but not after it, even on a reversal line. It pays up
-  to 168 hours and 100,000,000 cents. The server doesn't check hours against cents, since it knows
-  no rates.
-- A page may have no lines, and a batch no pages. A branch with no work declares `0 0 0 0`.
+- The server doesn't check hours against cents, since it knows no rates.
+- A page may have no lines, and a batch no pages.
 - `BRANCH` reads `-0` as 0.
 - The latest copy of a section that's accepted wins, even if it doesn't balance and the earlier one
   did.

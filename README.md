@@ -178,9 +178,10 @@ W1 rings north to ask what they've been paid. The reversed line is still listed,
     < END
 
 ## The protocol
-A request is a line of words. A *week* is the date of its last day, and *totals* are three words,
-`lines hours cents`. Hours have up to two decimal places. A worker's or a client's code is 1 to 32
-of `A-Z`, `0-9` and `-`. A branch's name is the same, in small letters.
+A request is a line of words, with spaces or tabs between them. A line ends with a line feed, which
+may follow a carriage return. A *week* is the date of its last day, and *totals* are three words,
+`lines hours cents`. Hours go in steps of 0.01. A worker's or a client's code has 1 to 32 of the
+characters `A-Z`, `0-9` and `-`. A branch's name is the same, in small letters.
 
 | Request | From | What it does |
 |-|-|-|
@@ -196,8 +197,13 @@ of `A-Z`, `0-9` and `-`. A branch's name is the same, in small letters.
 | `LINES week branch` | payroll or that branch | Lists the released lines and reversals, each with its client, batch and page |
 | `WORKER worker` | payroll or a branch | Lists that worker's released lines and reversals from all closed runs. A branch gets only its own |
 
-A section that's sent again replaces the earlier copy, and a second `CUTOFF` only repeats its reply,
-so any request is safe to retry. A section's `OK` means that it's saved, and not that it balances.
+A run expects the branches that had a token when it was opened. One that's added later joins the run
+by sending something. A branch with no work declares `0 0 0 0`.
+
+### Sending a section again
+A *section* is a page, a cover or a branch's totals, and a branch's *file* is all of its sections in
+one run. A section that's sent again replaces the earlier copy, and a second `CUTOFF` only repeats
+its reply, so any request is safe to retry.
 
 A cover that changes its batch's client acts as a `DROP` and then a first cover, in one change. The
 old pages go, with their quota, and the batch becomes the latest. A cover for the same client keeps
@@ -205,12 +211,12 @@ the pages that it lists, even if it changes the kind.
 
 A page or a cover gets `ERR stale` if, since the server read its first line, another connection has
 saved a copy of that section, dropped its batch or changed its batch's client. One that's the same
-as the copy now stored is never stale. The server can't tell when a request was sent, so one that's
-delayed whole counts as new, and does replace the stored copy.
+as the copy now stored is never stale.
 
 ### What the server asks for
 These follow `SEND` in a status, and `WHY branch` at cutoff. A *gap* has the form of totals, and is
-what was added up less what was declared.
+what was added up less what was declared. A page *balances* if its lines add up to its own totals
+and to its entry on the cover.
 
 | Request for | Because |
 |-|-|
@@ -226,6 +232,7 @@ what was added up less what was declared.
 | `BRANCH missing` | The branch hasn't declared its totals |
 | `BRANCH off batches gap` | The covers don't add up to the branch's count or totals. Compare the status's list of batches with your own |
 
+### Overlaps
 Hours are time on the clock, so any extra pay goes in the cents. A line lasts from its start for
 exactly its hours (0.01 is 36 seconds), and every day has 24. Two pay lines *overlap* if they're
 from the same branch, for the same worker, and share some time, whatever their clients. A line may
@@ -234,34 +241,26 @@ lines overlaps another in that run, or a payment of its own that stands. The req
 page's first overlapping line and, of the lines that it overlaps, the one that starts first. A page
 that gets `duplicate` or `paid` gets just that.
 
-That catches a corrected start, but not every correction. A line that moves to another worker, or
-clear of its old time, or to another branch with a new start, is a new shift, and is paid.
-
+### Old lines
 A pay line is *too old* if it's dated more than 182 days before the last day of its run's week,
 which catches a mistyped year. Older back pay goes on a recent line of 0 hours. A reversal line may
 be of any age, and so may a pay line whose branch reverses a payment of the same shift in that run,
 on a page that balances in a batch that counts. The request names the page's first line that's too
 old. A page that gets `duplicate`, `paid` or `overlaps` gets just that.
 
+### Resent batches
 A batch is *resent* if a later one from the same branch, of the same kind and for the same client,
 has every shift that has come for it. The status says `RESENT 7 AS 9`, and only the later one
-counts, so the branch's totals should include it once. If a resend leaves out some shifts, `DROP`
+*counts*, so the branch's totals should include it once. If a resend leaves out some shifts, `DROP`
 the old batch.
 
 Corrections go to the batch that counts. A page of either kind gets `ERR resent 9` if, with it in
 place, its batch would be listed as resent as 9, and one of its lines isn't in batch 9 with the same
-hours and cents. That's judged as the page comes. So a correction to batch 7 gets `OK` while 9 is
-still arriving, and 9's amounts count once it has all of the shifts. The check costs next to nothing
-while batches come one after another. A page of an earlier batch is looked for in the later ones,
-which takes up to about 10 ms in the largest file.
+hours and cents.
 
 A lost or misnumbered page can make a batch look resent when it wasn't. So while a branch declares
 more batches than count, it's also asked for the missing and wrong sections of the resent ones. Send
 those before you change the branch's totals.
-
-Payroll can't withdraw a batch, and taking a branch's token away leaves its batches in the run. To
-withdraw a closed branch's batches, give it a new token in `TOKENS`, restart the server, and send
-`DROP` with that token.
 
 ### Reversals
 A payment *stands* from its release until a reversal of it is released. Each line of a reversal
@@ -287,30 +286,100 @@ worker, by week and then by branch. Its rows follow, as `LINES` has them. The fi
 totals of all the rows that are listed. The code has to match in full, and with nothing to list the
 reply is `OK 0 0.00 0` and `END`.
 
-A lookup reads only that worker's pay, so an ordinary one takes under a millisecond with several of
-the largest runs stored. One of 400,000 rows takes about 0.6 s.
+### Errors
+A refusal is `ERR` and a word. Except for `maybe_saved`, it means that nothing was changed. Where
+several words apply, `stale` and then `resent` come after the others.
 
-### Errors and limits
-A refusal is `ERR` and a word, and changes nothing. [src/rejection.stet](src/rejection.stet)
-explains most of the words. Where several apply, `stale` and then `resent` come after the others.
-`not_saved` and `busy` mean try again later, and so does `maybe_saved`, though that change may have
-been made. The server closes the connection after a failed login, `unknown_command` or `too_long`.
+| `ERR` | What it means |
+|-|-|
+| `login_first` | The connection's first line wasn't `LOGIN` and a token. |
+| `bad_token` | That token isn't in `TOKENS`. |
+| `unknown_command` | The line doesn't begin with a request's name, in capitals. An empty line gets this, and so does a second `LOGIN`. |
+| `too_long` | A line has more than 256 bytes, a page more than 500 lines, or a cover more than 1,000 entries. |
+| `bad_arguments` | A word on the request's first line is missing, extra, malformed or out of range. |
+| `bad_line N` | The same is true of the page's or the cover's Nth line after the first, or that line is dated after its run's week. |
+| `forbidden` | This caller may not make that request, or may not ask about that branch. |
+| `run_exists` | That week's run was opened before. |
+| `no_such_run` | Payroll hasn't opened that week's run. |
+| `run_closed` | That run is past its cutoff. Send the lines in another. |
+| `not_released` | `LINES` has nothing to give, because the run is still open or the branch was held. |
+| `no_such_branch` | That branch had no token when the run was opened, and has sent nothing to it since. |
+| `no_such_batch` | The branch has no cover with that number in that run. A cover has to come before its pages. |
+| `no_such_page` | The batch's cover doesn't list that many pages. |
+| `over_quota` | The branch or the run would pass one of its [quotas](#sizes). |
+| `stale` | Another connection [overtook this copy](#sending-a-section-again) while it was arriving. If it's the right one, send it again. |
+| `resent N` | Batch N [counts in place of this page's batch](#resent-batches), and lacks one of its lines. Send the correction to batch N. |
+| `busy` | The server is too busy or has no room for the connection, the branch has 16 connections already, or the address has tried too many wrong tokens. Try again later. |
+| `not_saved` | The change couldn't be saved, as when the disk or the memory is full. The server's log says why. Try again once that's mended. |
+| `maybe_saved` | Saving failed, but the change may have been made. Send it again later. |
+
+The server closes the connection after any failed login, and after `unknown_command` or `too_long`.
 It does so at once, so that ended connections keep nobody out. A client that has sent more may then
 see only a reset, and not its `ERR`.
 
-A branch may have 16 connections logged in at once, and payroll any number. A further `LOGIN` gets
-`ERR busy`, until one of the 16 has ended. The server has room for about one connection for each MB
-of its memory, so enough branches together can still fill it, and then payroll gets `ERR busy` too.
+## Limits
+### Sizes
+A line may have 256 bytes, a page 500 lines and a batch 1,000 pages. A shift may pay up to 168 hours
+and 100,000,000 cents. Each run has these quotas:
 
-A line may have 256 bytes, a page 500 lines and a batch 1,000 pages. In one run, a branch may have
-1,000 batches, 10,000 pages and 50,000 lines, and all branches together 20,000 batches, 50,000 pages
-and 200,000 lines. A cutoff of 10,000 lines takes about 0.05 s. One of 200,000 takes about 2 s, or 5
-s if they're all reversals, and other changes wait for it. Every run stays in memory, at under 1 KB
-a line, and none is ever removed. The largest cutoff needs about 250 MB more while it runs, or 460
-MB for reversals. Without that room it closes the connection and leaves the run open, so restart the
-server with more memory, and send `CUTOFF` again.
+| | Batches | Pages that covers list | Lines |
+|-|-|-|-|
+| One branch | 1,000 | 10,000 | 50,000 |
+| All branches together | 20,000 | 50,000 | 200,000 |
 
-## What a branch can learn of another
+A branch may have 16 connections logged in at once, and payroll any number. The server has room for
+about one connection for each MB of its memory.
+
+### Time
+- A cutoff of 10,000 lines takes about 0.05 s. One of 200,000 takes about 2 s, and took 8 s with
+  twelve such runs stored. With random worker codes of 32 characters, 200,000 reversals took 8 to
+  12 s. Other changes wait for a cutoff.
+- An ordinary lookup takes under a millisecond, even with several of the largest runs stored. One
+  of 400,000 rows takes about 0.6 s.
+- A file is received fastest batch by batch. A page of an earlier batch has to be looked for in the
+  later ones, which takes up to about 10 ms a page in the largest file.
+
+### Memory and data
+- **Memory fills without warning to payroll or the branches.** Only the server's log mentions it.
+  Every run stays in memory, at under 1 KB a line, and none is ever removed. At 5,000 lines a week,
+  128 MB ran out in week 87. Changes then get `ERR not_saved`, and a large request may be closed
+  with no reply, until you restart the server with more memory.
+- **A cutoff needs room of its own.** The largest needs about 250 MB more while it runs, or 460 MB
+  for reversals. Without that room it closes the connection and leaves the run open, so restart the
+  server with more memory, and send `CUTOFF` again.
+- **`STATUS` requests can take the memory that a cutoff needs.** Each takes about 130 MB on the
+  largest run. With 400 MB, one branch's repeated requests made nine cutoffs in a row fail.
+- **Keep a backup of `DATA`.** The server won't start if its data is damaged, or if another server
+  is using it. If the damage looks like a last write that a crash tore, it drops that write and
+  starts.
+
+### Mistakes that it doesn't catch
+- **Some corrections are paid twice,** unless the branch reverses the first line. A line is a new
+  shift if it moves to another worker or clear of its old time, or has 0 hours and a new start.
+- **Two branches can pay a worker for the same hours,** if their lines have different starts.
+- **An old batch that's sent to a later run can undo a correction.** It pays a reversed line again.
+  An old reversal batch would then take that payment back too.
+- **A resend can set aside a correction that got `OK`,** because `resent` is judged as a page comes.
+  If batch 7 is corrected while its resend, 9, is still arriving, 9's amounts count once it has all
+  of the shifts. The status says only `RESENT 7 AS 9`.
+- **Dropping a resend brings back the earlier batch,** with any amounts that the resend corrected.
+- **A request that's delayed whole counts as new,** and replaces the stored copy, since the server
+  can't tell when it was sent.
+- **A mistyped `OPEN` can't be undone,** and any date is accepted.
+- **A branch's lookup may be only part of a worker's pay,** and doesn't say so.
+
+### What one branch can do to another
+A branch can't change another's file, but it can get in its way.
+- **It can hold back all of another's pay,** by sending a pay line for one of its shifts.
+- **It can take a disputed shift,** if the other branch's page doesn't balance at the cutoff. Only
+  the branch that was paid can reverse that.
+- **Several branches together can shut the others out,** by filling the run's quota or the server's
+  connections. On a full server, even payroll's login gets `ERR busy`.
+- **Taking away its token doesn't stop what it has sent from being paid,** and payroll can't
+  withdraw a batch. To withdraw a closed branch's batches, or those sent with a stolen token, give
+  the branch a new token in `TOKENS`, restart the server, and send `DROP` with that token.
+
+### What a branch can learn of another
 No reply to a branch has another's hours, pay, clients or totals. It can learn these things:
 - **Where one of its own shifts also is.** A `duplicate` names the other branch, and its batch and
   page, and so tells that this page balances and that its batch counts. A `paid` names the run,
@@ -324,9 +393,6 @@ No reply to a branch has another's hours, pay, clients or totals. It can learn t
 - **How busy the server is,** from `busy` and from how long a reply takes.
 - **Whether a worker has a great many rows at other branches,** from how long a lookup takes. It
   passes over them, which takes about 0.1 s for 400,000.
-
-A branch can't change another's file, but it can hold that branch back by sending a pay line for one
-of its shifts.
 
 ## How far it's checked
 ### Proved
