@@ -13,6 +13,20 @@ One week's pay is a *run*. At the run's *cutoff*, the server *releases* the bran
 so that payroll can pay their lines, and lists those that are *held* back, and why. A branch can
 reverse or correct released pay in another run, and can look up what a worker has been paid.
 
+## What's proved, and what's only tested
+The server is written in Stet, whose compiler proves these rules about how a request is decided:
+- Released lines add up exactly to the totals of their page, their batch and their branch. Two page
+  errors can't cancel out.
+- No shift is paid again unless its earlier payment is reversed, and no payment is reversed twice.
+- A branch is only asked for what's missing or could explain a problem, and each reason is true.
+- Nothing in a run changes after its cutoff.
+- A branch can change only its own timesheets, and only payroll can open or close a run.
+
+Reading a request, checking a token and writing a reply are only tested. So are the quotas, the
+limits on connections, and surviving a crash. The proofs trust Stet's store, and assume that only
+this server has changed its data. [How it's checked](#how-its-checked) has the whole list, and the
+conditions.
+
 ## Starting the server
     stet build
     export TOKENS=payroll:example-payroll-token,north:example-north-token,south:example-south-token
@@ -394,90 +408,113 @@ No reply to a branch has another's hours, pay, clients or totals. It can learn t
 - **Whether a worker has a great many rows at other branches,** from how long a lookup takes. It
   passes over them, which takes about 0.1 s for 400,000.
 
-## How far it's checked
-### Proved
-Here a *shift* is a worker, a date and a start time. A page *balances* if its lines add up to its
-own totals and to its entry on the cover. A batch *counts* unless it's set aside as resent.
-
-These rules are proved of how a request is decided, and of the figures and rows that are worked out
-for it. Getting the request there, and making the reply from the answer, are only tested.
-
-- **Totals.** Leaving out resent batches, a branch can be released exactly when all of these hold.
-  So page errors can't cancel out.
-  - Its stored lines add up to the count, hours and cents declared by each page and each cover, and
-    net to the branch's, and it has as many batches as it declared.
-  - Each reversal line matches a standing payment, and no two match the same one.
-  - No shift that it pays is on another pay line in the run, on any branch's page that balances.
-  - No shift that it pays has a standing payment, unless it reverses that payment.
-  - It has no overlaps, leaving out the payments that it reverses.
-  - No pay line is more than 182 days old, unless it reverses a payment of that shift.
-- **Overlaps.** No line is paid that shares time with another standing payment of the same branch
-  and worker, from that run or any other. Different branches' lines may share time, and so may those
-  that an earlier version of the server paid.
-- **Old lines.** No line is paid that's dated more than 182 days before its run's last day, unless
-  it takes the place of the same branch's payment for that shift.
-- **Cutoff.** It checks every branch of the run, on just the stored sections and standing payments,
-  and saves whether each is released or held, and why. It pays each pay line that counts in the
-  branches that can be released, under the page that it came from, and nothing else. No shift is
-  among those lines twice, or has another payment that still stands. A second cutoff changes
-  nothing.
-- **Reversals.** Each reversal line that's released takes back one payment that stood, with the same
-  branch, client, shift, hours and cents. Nothing else stops a payment from standing, and none is
-  taken back twice. No request changes which payments and reversals a closed run has.
-- **Resends.** A batch is set aside exactly when at least one of its lines has come, and a later
-  batch of the same branch, kind and client has the shift of each such line. It's listed once as
-  `RESENT`, with such a batch that does count, so none of its shifts is lost. The later batch's
-  hours and cents count. When a page is accepted, each of its lines is in a batch that counts, of
-  the same kind and client, with the same hours and cents.
-- **What's asked for.**
-  - In a batch that counts, a page is asked for exactly when it's missing, it contradicts its own
-    totals or a cover that adds up, or it balances and has a repeated or paid shift, an overlap, a
-    line that's too old or an unmatched reversal. The cover is asked for exactly when it doesn't add
-    up.
-  - A resent batch's missing pages, and its pages and cover whose totals are wrong, are asked for
-    exactly while the branch declares more batches than count.
-  - The branch's totals are asked for exactly when they're missing or disagree with the covers.
-  - Each reason is true. A gap has the right figures. A shift that's named is on that page, and on
-    the other page or in the standing payment that's named. An `unpaid` line matches no standing
-    payment, and a `too_old` line is too old. An overlap's other line does overlap it, and none that
-    does starts earlier.
-- **Sending a section.** A page, a cover or a branch's totals replace their earlier copy and leave
-  the rest of the file alone, except that a shorter cover, one for another client or a `DROP`
-  removes the pages that it should. In an open run, a section is refused only for a missing cover,
-  for a page that the cover doesn't list, as `over_quota`, as `stale` or as `resent`. The last names
-  the latest resend of the page's batch, which does lack one of its lines. That `over_quota` comes
-  just when a quota would be passed is only tested.
-- **Stale copies.** If the server's record shows that a page or a cover was overtaken, that copy
-  changes no stored page or cover. Only such a copy gets `stale`. That the record is right for each
-  connection, and that a repeat of the stored copy is never stale, are only tested.
-- **Lookups.** Each row is a payment or a reversal that `LINES` is made from, for the released run
-  and branch that it's listed under, and none comes twice. The groups go by week and then by branch,
-  and none is empty or repeated. The rows are all of the worker's that the caller may read, and no
-  other worker's. The totals that are worked out for a group, for a whole lookup and for `LINES` are
-  the net totals of their rows.
-- **Who may do what.** A request is only carried out as the caller who logged in. A branch changes
-  only its own file in the run that it names, and can't open, close or pay a run. Payroll can't
-  change a timesheet. A branch that asks about another gets `forbidden`. Payroll may open any new
-  run and close any that exists. Payroll and the branch itself may get its status in any run that
-  it's part of, and its released lines. Any caller may look up any worker.
-- **Privacy.** A branch's status depends on nothing but its own file, its own standing payments,
-  which balanced pay pages have each of its shifts, and which run, branch and page made any standing
-  payment for them. `LINES` is made from all of that branch's payments and reversals in the run, and
-  no others. A branch's lookup has none of another branch's rows.
-- **After any change at all,** no payment or reversal has been changed or lost, and nothing in a
-  closed run has changed. No shift has two standing payments. Each payment and each reversal is a
-  line of a released branch's stored page that balances, in a batch of its kind and client. Every
-  stored page is listed on a cover, and every cover belongs to one of its run's branches. No page
-  outlasts a change of its batch's client, so none is paid under another client.
-
-The proofs have these limits:
+## How it's checked
+### The conditions of the proofs
+The proofs cover how a request is decided, and the figures and rows that are worked out for it.
+Getting the request there, and making the reply from the answer, are only tested.
 - A request can still fail if the server is busy, can't save, runs out of memory or panics.
-- They trust Stet's store to keep its tables correctly, and to save a change whole or not at all.
-- They assume that the data began empty, and that only this server has changed it. Pages that an
-  earlier version let a new client's cover take over stay under that client.
-- That no overlap with another run is missed, and that a lookup has all of its worker's payments and
-  no other's, are proved on one condition, which is only tested: when the store is asked for a
-  worker's payments between two dates, it gives just those.
+- The proofs trust Stet's store to keep its tables correctly, and to save a change whole or not at
+  all.
+- They assume that the data began empty, and that only this server has changed it. An earlier
+  version let a new client's cover take over a batch's pages, and those stay under that client.
+- Two results depend on a condition that is only tested: when the store is asked for a worker's
+  payments between two dates, it gives just those. The results are that no overlap with another run
+  is missed, and that a lookup has all of its worker's payments and no other worker's.
+
+### Proved
+**Who is released.** Leaving out its resent batches, a branch can be released exactly when all of
+these hold:
+- Its stored lines add up to the count, hours and cents declared by each page and each cover, so
+  page errors can't cancel out.
+- Its net totals and its number of batches are what it declared.
+- Each reversal line matches a standing payment, and no two match the same one.
+- No shift that it pays is on another pay line in the run, on any branch's page that balances.
+- No shift that it pays has a standing payment, unless it reverses that payment.
+- It has no overlaps, leaving out the payments that it reverses.
+- No pay line is more than 182 days old, unless the branch reverses a payment of that shift.
+
+**What a cutoff pays.**
+- It checks every branch of the run, going by just the stored sections and the standing payments.
+  It saves whether each is released or held, and why. A second cutoff changes nothing.
+- It pays each pay line that counts in the branches that can be released, under the page that the
+  line came from. It pays nothing else.
+- No shift is among those lines twice, or has another payment that still stands.
+- No line that it pays shares time with another standing payment of the same branch and worker, from
+  any run. Different branches' lines may share time, and so may those that an earlier version paid.
+- No line that it pays is dated more than 182 days before the run's last day, unless it takes the
+  place of the same branch's payment for that shift.
+
+**Reversals.**
+- Each reversal line that's released takes back one payment that stood, with the same branch,
+  client, shift, hours and cents.
+- Nothing else stops a payment from standing, and none is taken back twice.
+- No request changes which payments and reversals a closed run has.
+
+**Resends.**
+- A batch is set aside exactly when at least one of its lines has come, and a later batch of the
+  same branch, kind and client has the shift of each such line.
+- It's listed once as `RESENT`, with such a batch that does count, so none of its shifts is lost.
+  The later batch's hours and cents are the ones that count.
+- When a page is accepted, each of its lines is in a batch that counts, of the same kind and client,
+  with the same hours and cents.
+
+**What's asked for.**
+- In a batch that counts, a page is asked for exactly when one of these is true:
+  - It's missing.
+  - It contradicts its own totals, or a cover that adds up.
+  - It balances, and has a repeated or paid shift, an overlap, a line that's too old or an unmatched
+    reversal.
+- That batch's cover is asked for exactly when it doesn't add up.
+- A resent batch's missing pages, and its pages and cover whose totals are wrong, are asked for
+  exactly while the branch declares more batches than count.
+- The branch's totals are asked for exactly when they're missing or disagree with the covers.
+
+**Each reason is true.**
+- A gap has the right figures.
+- A shift that's named is on that page, and on the other page or in the standing payment that's
+  named.
+- An `unpaid` line matches no standing payment, and a `too_old` line is too old.
+- An overlap's other line does overlap it, and none that does starts earlier.
+
+**Sending a section.**
+- A section replaces its earlier copy, and leaves the rest of the file alone. The exceptions are a
+  shorter cover, a cover for another client and a `DROP`, which remove the pages that they should.
+- In an open run, a section is refused only for a missing cover, for a page that the cover doesn't
+  list, or as `over_quota`, `stale` or `resent`.
+- `resent` names the latest resend of the page's batch, which does lack one of the page's lines.
+- If the server's record shows that a page or a cover was overtaken, that copy changes no stored
+  page or cover. Only such a copy gets `stale`.
+
+**Lookups.**
+- Each row is a payment or a reversal that `LINES` is made from, for the released run and branch
+  that it's listed under, and none comes twice.
+- The rows are all of the worker's that the caller may read, and no other worker's.
+- The groups go by week and then by branch, and none is empty or repeated.
+- The totals that are worked out for a group, for a whole lookup and for `LINES` are the net totals
+  of their rows.
+
+**Who may do what.**
+- A request is only carried out as the caller who logged in.
+- A branch changes only its own file in the run that it names, and can't open, close or pay a run.
+  If it asks about another branch, it gets `forbidden`.
+- Payroll can't change a timesheet. It may open any new run, and close any that exists.
+- Payroll and the branch itself may get its status in any run that it's part of, and its released
+  lines. Any caller may look up any worker.
+
+**Privacy.**
+- A branch's status depends on nothing but its own file, its own standing payments, which balanced
+  pay pages have each of its shifts, and which run, branch and page made any standing payment for
+  them.
+- `LINES` is made from all of that branch's payments and reversals in the run, and no others.
+- A branch's lookup has none of another branch's rows.
+
+**The stored data.** These hold after any change at all:
+- No payment or reversal has been changed or lost, and nothing in a closed run has changed.
+- No shift has two standing payments.
+- Each payment and each reversal is a line of a released branch's stored page that balances, in a
+  batch of its kind and client.
+- Every stored page is listed on a cover, and every cover belongs to one of its run's branches.
+- No page outlasts a change of its batch's client, so none is paid under another client.
 
 ### Checked on every change
 A change isn't saved unless these hold. They're checked apart from the code that decides a release.
@@ -487,12 +524,15 @@ A change isn't saved unless these hold. They're checked apart from the code that
 - A payment or a reversal is never changed or lost, and nothing in a run changes after its cutoff.
 
 ### Only tested
+These have tests, but no proof:
 - Reading a request, passing it on to be decided, and telling who is calling from their token.
 - Making each reply. That includes adding up the run's total on the first line of `CUTOFF`, the
   words that say whether a branch is balanced, released or held, the minus signs on a `REVERSAL`,
   which totals go on which line, and the order of the rows in `LINES` and under a `RUN`.
 - That a new run expects every branch that has a token, so that a silent one is listed as held.
-- The quotas.
+- The quotas, and that `over_quota` comes just when one would be passed.
+- That the record of what was overtaken is right for each connection, and that a repeat of the
+  stored copy is never `stale`.
 - Which line an `overlaps` names when several start together.
 - The limit on a branch's connections, and that ended connections keep nobody from logging in.
 - That a confirmed change survives a crash, and that a refused one is discarded.
@@ -500,11 +540,16 @@ A change isn't saved unless these hold. They're checked apart from the code that
   branches' hours, pay and clients are, as long as the same pages balance and the same branches are
   released. That's tested below the quotas, and not for timing.
 
-A plain model gives the expected reply to every request in generated histories, which have wrong
-pages, covers and declarations, resends, overlaps, reversals, corrections, and several runs open at
-once. Workers are looked up after each step. Another test loses and misnumbers a right file's pages,
-and checks that sending just those asked for gets everyone paid. Pages, covers and drops are
-interleaved on several connections, against the model. There are also simulated races, crashes and
-disk failures, and the built server is given a run of 200,000 lines, one with 10,000 held pages, one
-whose 200,000 lines all overlap, one of 100,000 corrections, one of 200,000 reversals, a worker with
-400,000 rows, more connections than it has room for, and clients that go on writing to ended ones.
+The tests work in several ways:
+- A plain model gives the expected reply to every request in generated histories. Those have wrong
+  sections, resends, overlaps, reversals, corrections, lookups, and several runs open at once. Other
+  histories interleave pages, covers and drops on several connections.
+- One test loses and misnumbers a right file's pages, and checks that sending just those asked for
+  gets everyone paid.
+- A simulated server meets races, crashes and disk failures, and plays the examples on this page.
+- The built server is given the largest runs, with lines that are paid, held, overlapping, corrected
+  and reversed, and a worker with 400,000 rows. It also gets more connections than it has room for,
+  and clients that go on writing to ended ones.
+
+To check it all, run `stet prove --thorough` and then `stet test --thorough --scripts`.
+[NOTES.md](NOTES.md) has the rules that must always hold, and the finer ones that aren't given here.
