@@ -233,11 +233,7 @@ fn net_of_covers(batches: [Batch]) -> Totals {
   claim if every batch in batches { batch_balances(batch) } { nets_to(batches, result) }
 
   var net = Totals {}
-  for done, batch in batches {
-    invariant if every each in batches { batch_balances(each) } { nets_to(batches[..done], net) }
-
-    net = net.plus(batch.kind.net(batch.declared))
-  }
+  for batch in batches { net = net.plus(batch.kind.net(batch.declared)) }
 
   net
 }

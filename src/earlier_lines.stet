@@ -115,7 +115,7 @@ fn State.released_on(self, dates: Dates, branch: BranchName, worker: Code) -> Li
   } by {
     // Dates are in the same order as their day numbers.
     time.epoch_day_is_monotonic(shift.date, dates.first)
-    time.epoch_day_is_monotonic(dates.last, shift.date)
+    time.epoch_day_is_monotonic(dates.last, shift.date)  // The same goes for the other end.
   }
 
   paid.filter(payment => payment.place.branch == branch).map(payment => payment.placed_line())
