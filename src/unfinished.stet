@@ -27,9 +27,14 @@ fn Sections.of_branch(self, branch: BranchName) -> List<Spot> {
   @by_id.filter_map((_, (sender, spot)) => if sender == branch { spot } else { none })
 }
 
-// A branch's request, from its first line until it's decided. The Baseline is only good while the
-// Entry lasts, since a History may forget what overtook a section that isn't listed.
-pub unique type Pending { pub readonly baseline: Baseline, entry: Entry? }
+// A branch's request, from its first line until it's decided.
+pub unique type Pending {
+  pub readonly baseline: Baseline,
+
+  // Nothing reads this, but holding it keeps the section listed. Without that, the branch's History
+  // could forget what overtook it.
+  entry: Entry?,
+}
 
 // Call this with a request's first line. Payroll sends no sections, so it has nothing to track.
 pub fn begin(caller: Caller, line: [u8]) -> Pending? {
